@@ -1,0 +1,127 @@
+// The grammar of one line of a settings file. A line is cut into pieces that join up to exactly
+// what was read, so that one piece can be edited without disturbing the others.
+
+const blanks = ascii_set(" \t")
+const comment_marks = ascii_set("#;")
+
+// A line with a colon before its `=` is probably `key: value`, which would be misread.
+const banned_in_key = ascii_set("=:#;\"")
+
+// `key = value  # comment`
+pub data Assignment {
+  indent: Text = "",
+  key: Text,
+  equals: Text = " = ",  // with the blanks around it
+  quote: Text = "",      // the mark on each side of the value, if there is one
+  value: Text,
+  tail: Text = "",  // blanks, and perhaps a comment
+}
+
+// `[name]  # comment`
+pub data Header { opening: Text = "[", name: Text, closing: Text = "]", tail: Text = "" }
+
+pub type Content = blank | comment | header(Header) | assignment(Assignment)
+
+pub fn Assignment.line(self) -> Text { "{@indent}{@key}{@equals}{@quote}{@value}{@quote}{@tail}" }
+
+pub fn Header.line(self) -> Text { "{@opening}{@name}{@closing}{@tail}" }
+
+pub fn trim(text: Str) -> Str { text.trim_chars(blanks) }
+
+pub fn indent_of(text: Str) -> Str { text[..text.size - text.trim_start_chars(blanks).size] }
+
+fn trailing_blanks(text: Str) -> Str { text[text.trim_end_chars(blanks).size..] }
+
+pub fn is_comment(text: Str) -> Bool { trim(text).get(0) is some(mark) and comment_marks.has(mark) }
+
+// Whether this may follow a header or a quoted value.
+fn is_tail(text: Str) -> Bool { trim(text).is_empty() or is_comment(text) }
+
+pub fn is_key(text: Str) -> Bool {
+  not text.is_empty()
+    and text == trim(text)
+    and not text.starts_with("[")
+    and text.bytes.find_in(banned_in_key) is none
+}
+
+// Reads a line that has no line ending. Returns none if a settings file can't hold it.
+pub fn read_line(line: Str) -> Content? {
+  if line.has('\r') { return none }
+  if trim(line).is_empty() { return :blank }
+  if is_comment(line) { return :comment }
+  if trim(line).starts_with("[") { return :header(try read_header(line)) }
+  :assignment(try read_assignment(line))
+}
+
+fn read_header(line: Str) -> Header? {
+  (indent, some(rest)) = line.cut('[') else return none
+  (inside, some(tail)) = rest.cut(']') else return none
+  name = trim(inside)
+  if name.is_empty() or not is_tail(tail) { return none }
+  Header {
+    opening: "{indent}[{indent_of(inside)}",
+    name,
+    closing: "{trailing_blanks(inside)}]",
+    tail,
+  }
+}
+
+fn read_assignment(line: Str) -> Assignment? {
+  (left, some(right)) = line.cut('=') else return none
+  key = trim(left)
+  if not is_key(key) { return none }
+
+  written = right[indent_of(right).size..]
+  start = Assignment {
+    indent: indent_of(left),
+    key,
+    equals: "{trailing_blanks(left)}={indent_of(right)}",
+    value: "",
+  }
+
+  for quote in ["\"", "'"] {
+    if written.strip_prefix(quote) is some(rest)
+        and rest.cut_text(quote) is (value, some(tail))
+        and is_tail(tail) {
+      return Assignment { ..start, quote, value, tail }
+    }
+  }
+
+  value = written[..comment_start(written)].trim_end_chars(blanks)
+  Assignment { ..start, value, tail: written[value.size..] }
+}
+
+// Where the comment after an unquoted value starts, or else the end. A mark has to follow a blank,
+// so `a#b` is a value. As the first character it has to stand alone, so `#ff0000` is a value too.
+fn comment_start(written: Str) -> Int {
+  for at, byte in written.bytes {
+    if not comment_marks.has(byte) { continue }
+    neighbor = if at == 0 { written.get(1) } else { written.get(at - 1) }
+    if neighbor is none or (neighbor is some(next) and blanks.has(next)) { return at }
+  }
+
+  written.size
+}
+
+// The same line with another value, in the same quotes if they can hold it. Returns none if no way
+// of quoting the value would read back as that value.
+pub fn Assignment.with_value(self, value: Str) -> Assignment? {
+  for quote in [@quote[..], "", "\"", "'"] {
+    line = Assignment { ..self, quote, value }.line()
+    if read_line(line) is some(:assignment(read))
+        and read.value == value
+        and trim(read.tail) == trim(@tail) {
+      return read
+    }
+  }
+
+  none
+}
+
+// The same line with another key. If the `=` was lined up by spaces, it keeps its column if it can.
+pub fn Assignment.with_key(self, key: Str) -> Assignment {
+  if not @equals.starts_with("  ") { return Assignment { ..self, key } }
+  from_sign = @equals.trim_start_chars(" ")
+  column = @key.char_count() + @equals.size - from_sign.size
+  Assignment { ..self, key, equals: " ".repeat(max(column - key.char_count(), 1)) + from_sign }
+}

@@ -1,0 +1,73 @@
+fn assignment(line: Str) -> Assignment {
+  some(:assignment(read)) = read_line(line) else panic("not an assignment")
+  read
+}
+
+fn value_and_comment(line: Str) -> (Text, Text) {
+  read = assignment(line)
+  (read.value, trim(read.tail))
+}
+
+test value_and_comment {
+  "a=1"                   => ("1", "")
+  "  a b\t=  two words  " => ("two words", "")
+  "a = 1 # one"           => ("1", "# one")
+  "a = 1\t;one"           => ("1", ";one")
+  "a = x#y;z"             => ("x#y;z", "")
+  "a = #ff0000 # red"     => ("#ff0000", "# red")
+  "a = # nothing"         => ("", "# nothing")
+  "a ="                   => ("", "")
+  "a = b = c"             => ("b = c", "")
+  `a = " x # y " # z`     => (" x # y ", "# z")
+  `a = 'say "é"'`         => (`say "é"`, "")
+  `a = "x" "y"`           => (`"x" "y"`, "")
+  `a = "open`             => (`"open`, "")
+}
+
+expect read_line(" \t") == :blank
+expect read_line("  ; a = 1") == :comment
+
+expect read_line(" [ a.b c ] # d")
+  == :header(Header { opening: " [ ", name: "a.b c", closing: " ]", tail: " # d" })
+
+test "lines of other formats are refused" {
+  expect read_line(each("flag", "= 1", "url: x?a=b", "[a", "[]", "[a] b", "# a\rb = 1")) is none
+}
+
+fn rewritten(line: Str, value: Str) -> Text? { assignment(line).with_value(value)?.line() }
+
+test rewritten {
+  "a=1 # c", "2"    => "a=2 # c"
+  "a = '1'", "2"    => "a = '2'"
+  "a = 1", "x # y"  => `a = "x # y"`
+  "a = 1", " x"     => `a = " x"`
+  `a = "1"`, `x" #` => `a = 'x" #'`
+  "a = 1 #c", ""    => `a = "" #c`
+  "a = 1", `"' #`   => none
+}
+
+expect assignment("ab    = 1").with_key("abcd").line() == "abcd  = 1"
+expect assignment("ab  = 1").with_key("abcdef").line() == "abcdef = 1"
+expect assignment("abcd = 1").with_key("ab").line() == "ab = 1"
+
+table Piece    | spelling: Str {
+  word         | "é"
+  space        | " "
+  tab          | "\t"
+  equals       | "="
+  hash         | "#"
+  semicolon    | ";"
+  double_quote | "\""
+  single_quote | "'"
+  open         | "["
+  close        | "]"
+}
+
+test "a line's pieces join up to what was read" (pieces: List<Piece>) {
+  line = each("", "a =", "[a") + pieces.map(piece => piece.spelling).join("")
+  match read_line(line) {
+    some(:assignment(read)) => expect read.line() == line
+    some(:header(read)) => expect read.line() == line
+    else => {}
+  }
+}
