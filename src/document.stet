@@ -1,0 +1,176 @@
+// A settings file as sections of entries, with all that's needed to write it back byte for byte.
+
+import ./syntax { Assignment, Header }
+import ./values { Name, Values }
+
+const byte_order_mark = "\u{feff}"
+const stamp_label = "settings-release:"
+
+pub table Ending | spelling: Str {
+  lf             | "\n"
+  crlf           | "\r\n"
+}
+
+pub data Line { text: Text, ending: Ending }
+
+// A setting, and the comments that travel with it.
+pub data Entry {
+  above: List<Line> = [],
+  assignment: Assignment,
+  ending: Ending,
+  below: List<Line> = [],    // the rest of a comment that starts beside the value
+  line_number: Int? = none,  // where it was read, unless an upgrade added it
+}
+
+pub data Heading { above: List<Line> = [], header: Header, ending: Ending }
+
+pub type Item =
+  | entry(Entry)
+  | loose(Line)  // a blank line, or a comment that belongs to no key
+  | stamp(Line)  // the comment that says which release the file is for
+
+// Only the first section has no heading. Several may have the same name.
+pub data Section { heading: Heading? = none, items: List<Item> = [] }
+
+pub data Document {
+  has_byte_order_mark: Bool,
+  sections: List<Section>,
+  ending: Ending,  // for new lines
+  has_final_ending: Bool,
+  release: Text? = none,
+}
+
+pub data Unreadable { line_number: Int, problem: Text }
+
+pub fn Section.name(self) -> Str {
+  if @heading is some(heading) { heading.header.name } else { "" }
+}
+
+// Whether a line that comes right after this entry would be read as more of its comment.
+fn Entry.is_continued_by(self, line: Str) -> Bool {
+  syntax.is_comment(@assignment.tail)
+    and syntax.is_comment(line)
+    and syntax.indent_of(line).size > @assignment.indent.size
+}
+
+// The release that a comment such as `# settings-release: 2.0` names.
+fn stamped_release(comment: Str) -> Str? {
+  syntax.trim(try syntax.trim(syntax.trim(comment)[1..]).strip_prefix(stamp_label))
+}
+
+fn Section.add_loose(edit self, take lines: List<Line>) {
+  for line in take lines { @items.push(:loose(line)) }
+}
+
+// Adds a comment to the entry just before it, if that's where it belongs.
+fn Section.continue_entry(edit self, comment: Line) -> Bool {
+  if edit @items.last() is some(:entry(entry)) and entry.is_continued_by(comment.text) {
+    entry.below.push(comment)
+    return true
+  }
+
+  false
+}
+
+pub fn parse(text: Str) -> Document {
+  body = text.trim_prefix(byte_order_mark)
+  var document = Document {
+    has_byte_order_mark: body.size < text.size,
+    sections: [],
+    ending: if body.cut('\n').0.ends_with("\r") { :crlf } else { :lf },
+    has_final_ending: body.is_empty() or body.ends_with("\n"),
+  }
+
+  // Comments wait until the next line shows whom they belong to.
+  var section = Section {}, comments = List<Line>(), first_lines = Map<Name, Int>()
+  for index, whole_line in body.split_inclusive('\n') {
+    line_number = index + 1
+    line = cut_ending(whole_line, document.ending)
+    content = syntax.read_line(line.text) else fail Unreadable {
+      line_number,
+      problem: "expected `key = value`, `[section]` or a comment",
+    }
+
+    match take content {
+      :blank => section.add_loose(replace(edit comments, []) + [line])
+      :comment => if stamped_release(line.text) is some(release) {
+        if document.release is not none {
+          fail Unreadable { line_number, problem: "the file's release is given twice" }
+        }
+
+        document.release = release
+        section.add_loose(replace(edit comments, []))
+        section.items.push(:stamp(line))
+      } else if not (comments.is_empty() and section.continue_entry(line)) {
+        comments.push(line)
+      }
+      :header(header) => {
+        heading = Heading { above: replace(edit comments, []), header, ending: line.ending }
+        document.sections.push(replace(edit section, Section { heading }))
+      }
+      :assignment(assignment) => {
+        name = Name { section: section.name(), key: assignment.key }
+        if first_lines.put(name, line_number) is some(first) {
+          fail Unreadable { line_number, problem: "{name} is already set on line {first}" }
+        }
+
+        above = replace(edit comments, [])
+        section.items.push(:entry(Entry { above, assignment, ending: line.ending, line_number }))
+      }
+    }
+  }
+
+  section.add_loose(comments)
+  document.sections.push(section)
+  document
+}
+
+fn cut_ending(line: Str, usual: Ending) -> Line {
+  if line.strip_suffix("\r\n") is some(text) { return Line { text, ending: :crlf } }
+  if line.strip_suffix("\n") is some(text) { return Line { text, ending: :lf } }
+  Line { text: line, ending: usual }
+}
+
+pub fn Document.values(self) -> Values {
+  var found = Values()
+  for section in @sections {
+    for item in section.items {
+      :entry(entry) = item else continue
+      found[Name { section: section.name(), key: entry.assignment.key }] = entry.assignment.value
+    }
+  }
+
+  found
+}
+
+fn Heading.lines(self) -> List<Line> { @above + [Line { text: @header.line(), ending: @ending }] }
+
+fn Item.lines(self) -> List<Line> {
+  match self {
+    :entry(entry) => {
+      entry.above + [Line { text: entry.assignment.line(), ending: entry.ending }] + entry.below
+    }
+    :loose(line) | :stamp(line) => [line]
+  }
+}
+
+fn Document.lines(self) -> List<Line> {
+  var lines = List<Line>()
+  for section in @sections {
+    if section.heading is some(heading) { lines.append(heading.lines()) }
+    for item in section.items { lines.append(item.lines()) }
+  }
+
+  lines
+}
+
+pub fn Document.render(self) -> Text {
+  var text: Text = if @has_byte_order_mark { byte_order_mark } else { "" }
+  lines = @lines()
+  for index, line in lines {
+    text.add(line.text)
+    if index < lines.size - 1 or @has_final_ending { text.add(line.ending.spelling) }
+  }
+
+  text
+}

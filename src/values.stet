@@ -1,0 +1,13 @@
+// What a settings file says, apart from how it's written.
+
+// The section is empty for a key that comes before the first header.
+pub data Name { section: Text = "", key: Text }
+
+pub Name is Shown {
+  fn text(self) -> Text {
+    if @section.is_empty() { @key } else { "[{@section}] {@key}" }
+  }
+}
+
+// The settings that a file sets. Any other has its release's default.
+pub type Values = Map<Name, Text>
