@@ -3,7 +3,7 @@
 import ./syntax { Assignment, Header }
 import ./values { Name, Values }
 
-const byte_order_mark = "\u{feff}"
+pub const byte_order_mark = "\u{feff}"
 const stamp_label = "settings-release:"
 
 pub table Ending | spelling: Str {

@@ -1,0 +1,62 @@
+// Reads a list of changes. README.md describes its format.
+
+import ./changes { Change, Release }
+import ./document { Unreadable }
+import ./syntax
+import ./words { Mistake, Words }
+
+// Returns the releases, oldest first. There is at least one.
+pub fn parse(text: Str) -> List<Release> {
+  var releases = List<Release>()
+  for index, line in text.trim_prefix(document.byte_order_mark).lines() {
+    add_line(edit releases, line) catch mistake {
+      fail Unreadable { line_number: index + 1, problem: mistake.problem }
+    }
+  }
+
+  if releases.is_empty() {
+    fail Unreadable { line_number: 1, problem: "no release is listed" }
+  }
+
+  releases
+}
+
+fn add_line(edit releases: List<Release>, line: Str) {
+  // Words from this line end up in the settings file, where such a character could break a line.
+  if line.replace("\t", "").has_controls() {
+    fail Mistake { problem: "the line has a control character" }
+  }
+
+  var reader = Words(line)
+  if reader.is_at_end() { return }
+  if reader.skip("release") {
+    name = reader.text("the release's name")
+    if name.is_empty() or name != syntax.trim(name) {
+      fail Mistake { problem: "a release's name can't be empty, or start or end with a blank" }
+    }
+
+    if releases.any(release => release.name == name) {
+      fail Mistake { problem: "release {name} is listed twice" }
+    }
+
+    releases.push(Release { name })
+  } else {
+    edit release = releases.last() else fail reader.expected("`release`")
+    release.changes.push(read_change(edit reader))
+  }
+
+  reader.finish()
+}
+
+fn read_change(edit reader: Words) -> Change {
+  if reader.skip("rename") { return read_rename(edit reader) }
+  fail reader.expected("`release` or a change")
+}
+
+fn read_rename(edit reader: Words) -> Change {
+  source = reader.name()
+  reader.keyword("to")
+  target = reader.name(source.section)
+  if target == source { fail Mistake { problem: "{source} is renamed to itself" } }
+  :replace(source, :rename(target))
+}

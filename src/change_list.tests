@@ -1,0 +1,48 @@
+import ./values { Name }
+
+fn change(line: Str) -> Change { parse("release 1\n{line}")[0].changes[0] }
+
+fn problem(lines: Str) -> Text {
+  _ = parse("release 1\n{lines}") catch e { return e.problem }
+  "accepted"
+}
+
+test "releases keep their order, and comments are skipped" {
+  releases = parse("# History\r\nrelease 9\n\nrelease 10  # big\n\trename a to b\nrelease '2 b'")
+  expect releases.map(release => release.name) == ["9", "10", "2 b"]
+  expect releases.map(release => release.changes.size) == [0, 1, 0]
+}
+
+test "a new name is in the old one's section unless it says otherwise" {
+  source = Name { section: "a b", key: "c.d" }
+  expect change("rename [a b] c.d to e")
+    == :replace(source, :rename(Name { section: "a b", key: "e" }))
+  expect change(`rename [ a b ]c.d to [s] "e f"`)
+    == :replace(source, :rename(Name { section: "s", key: "e f" }))
+  expect change("rename [a b] c.d to [] to") == :replace(source, :rename(Name { key: "to" }))
+}
+
+test problem {
+  "release 1"        => "release 1 is listed twice"
+  "release"          => "expected the release's name before the end of the line"
+  "release ''"       => "a release's name can't be empty, or start or end with a blank"
+  "renam a to b"     => "expected `release` or a change, but found `renam`"
+  "rename a b"       => "expected `to`, but found `b`"
+  "rename a to b c"  => "expected the end of the line, but found `c`"
+  "rename a to a"    => "a is renamed to itself"
+  "rename a to b=c"  => "`b=c` can't be a key"
+  "rename [s a to b" => "a closing ] is missing"
+  "rename a to b\rc" => "the line has a control character"
+}
+
+expect parse("# nothing") fails Unreadable { problem: "no release is listed", .. }
+
+expect parse("\nrename a to b") fails Unreadable {
+  line_number: 2,
+  problem: "expected `release`, but found `rename`",
+}
+
+test "no line makes the reader panic" (text: Text) {
+  start = each("", "release ", "rename ", "rename a to ")
+  expect not problem(start + text).is_empty()
+}

@@ -1,0 +1,64 @@
+// Reads one line of a list of changes, a word at a time.
+
+import ./syntax
+import ./values { Name }
+
+const blanks = ascii_set(" \t")
+
+pub data Mistake { problem: Text }
+
+pub type Words { rest: Str }
+
+pub fn Words.new(line: Str) -> Words { Words { rest: syntax.trim(line) } }
+
+pub fn Words.is_at_end(self) -> Bool { @rest.is_empty() or @rest.starts_with("#") }
+
+pub fn Words.expected(self, what: Str) -> Mistake {
+  if @is_at_end() {
+    return Mistake { problem: "expected {what} before the end of the line" }
+  }
+
+  Mistake { problem: "expected {what}, but found `{@rest.cut_in(blanks).0}`" }
+}
+
+pub fn Words.finish(self) {
+  if not @is_at_end() { fail @expected("the end of the line") }
+}
+
+// Skips the keyword if it comes next, and says whether it did.
+pub fn Words.skip(edit self, keyword: Str) -> Bool {
+  (word, rest) = @rest.cut_in(blanks)
+  if word != keyword { return false }
+  @rest = syntax.trim(rest else "")
+  true
+}
+
+pub fn Words.keyword(edit self, keyword: Str) {
+  if not @skip(keyword) { fail @expected("`{keyword}`") }
+}
+
+// One word, or anything between quotes. `what` is for the message if it's missing.
+pub fn Words.text(edit self, what: Str) -> Text {
+  if @is_at_end() { fail @expected(what) }
+  if @enclosed("\"", "\"") is some(text) { return text }
+  if @enclosed("'", "'") is some(text) { return text }
+  (word, rest) = @rest.cut_in(blanks)
+  @rest = syntax.trim(rest else "")
+  word
+}
+
+fn Words.enclosed(edit self, open: Str, close: Str) -> Text? {
+  opened = try @rest.strip_prefix(open)
+  (inside, some(rest)) = opened.cut_text(close)
+    else fail Mistake { problem: "a closing {close} is missing" }
+  @rest = syntax.trim(rest)
+  inside
+}
+
+// `[section] key`, or just `key` for one in `usual_section`. `[] key` is outside all sections.
+pub fn Words.name(edit self, usual_section: Str = "") -> Name {
+  section = @enclosed("[", "]") else usual_section
+  key = @text("a key")
+  if not syntax.is_key(key) { fail Mistake { problem: "`{key}` can't be a key" } }
+  Name { section: syntax.trim(section), key }
+}
