@@ -1,0 +1,37 @@
+// What each change does to a file's values. Nothing here knows about text, so an edited file can be
+// checked against it.
+
+import ./changes { Change, Rule }
+import ./values { Name, Values }
+
+pub data Setting { name: Name, value: Text }
+
+// Why a change can't be made without altering what the file means.
+pub type Obstacle = | conflict(source: Setting, existing: Setting, wanted: Text)
+
+// The settings that take the place of `source`.
+pub fn successors(source: Setting, rule: Rule) -> List<Setting> {
+  match rule {
+    :rename(name) => [Setting { name, value: source.value }]
+  }
+}
+
+pub fn apply(edit settings: Values, change: Change) {
+  match change {
+    :replace(name, rule) => if settings.get(name) is some(value) {
+      source = Setting { name, value }
+      substitute(edit settings, source, successors(source, rule))
+    }
+  }
+}
+
+fn substitute(edit settings: Values, source: Setting, replacements: [Setting]) {
+  settings.swap_remove(source.name)
+  for replacement in replacements {
+    if settings.get(replacement.name) is some(value) and value != replacement.value {
+      fail Obstacle.conflict(source, Setting { name: replacement.name, value }, replacement.value)
+    }
+
+    settings[replacement.name] = replacement.value
+  }
+}

@@ -1,0 +1,27 @@
+import ./change_list
+import ./document
+
+fn read(text: Str) -> Values { document.parse(text).values() }
+
+fn after(change: Str, text: Str) -> Values {
+  var settings = read(text)
+  apply(edit settings, change_list.parse("release 1\n{change}")[0].changes[0])
+  settings
+}
+
+fn setting(key: Str, value: Str) -> Setting { Setting { name: Name { key }, value } }
+
+test "a renamed key keeps its value" {
+  expect after("rename a to [s] b", "a = 1\nb = 2") == read("b = 2\n[s]\nb = 1")
+  expect after("rename a to b", "c = 1") == read("c = 1")
+  expect after("rename a to b", "b = 1") == read("b = 1")
+}
+
+test "a key and its replacement merge only if they agree" {
+  expect after("rename a to b", "a = 1\nb = '1'") == read("b = 1")
+  expect after("rename a to b", "a = 1\nb = 2") fails Obstacle.conflict(
+    setting("a", "1"),
+    setting("b", "2"),
+    "1",
+  )
+}
