@@ -46,6 +46,21 @@ pub fn Section.name(self) -> Str {
   if @heading is some(heading) { heading.header.name } else { "" }
 }
 
+pub fn Item.is_blank(self) -> Bool { self is :loose(line) and not syntax.is_comment(line.text) }
+
+pub fn Item.starts_with_comment(self) -> Bool { syntax.is_comment(@lines()[0].text) }
+
+pub fn Document.blank(self) -> Item { :loose(Line { text: "", ending: @ending }) }
+
+// All of an entry's comments, each as a line of its own.
+pub fn Entry.comments(self) -> List<Line> {
+  @above + comment_in(@assignment.tail, @ending) + @below
+}
+
+fn comment_in(tail: Str, ending: Ending) -> List<Line> {
+  if syntax.is_comment(tail) { [Line { text: syntax.trim(tail), ending }] } else { [] }
+}
+
 // Whether a line that comes right after this entry would be read as more of its comment.
 fn Entry.is_continued_by(self, line: Str) -> Bool {
   syntax.is_comment(@assignment.tail)
@@ -154,14 +169,38 @@ fn Item.lines(self) -> List<Line> {
   }
 }
 
+// Lays the file out. Where an edit has put a comment next to a key that doesn't own it, a blank
+// line goes between them, or the next upgrade would carry the comment off with that key.
 fn Document.lines(self) -> List<Line> {
+  gap = Line { text: "", ending: @ending }
   var lines = List<Line>()
+  var previous: read Item? = none
   for section in @sections {
-    if section.heading is some(heading) { lines.append(heading.lines()) }
-    for item in section.items { lines.append(item.lines()) }
+    if section.heading is some(heading) {
+      own = heading.lines()
+      if needs_gap(previous, own[0], is_owner: true) { lines.push(gap) }
+      lines.append(own)
+      previous = none
+    }
+
+    for item in section.items {
+      own = item.lines()
+      if needs_gap(previous, own[0], is_owner: item is :entry(_)) { lines.push(gap) }
+      lines.append(own)
+      previous = item
+    }
   }
 
   lines
+}
+
+// `is_owner` says whether `next` starts an entry or a heading, which own the comments above them.
+fn needs_gap(previous: read Item?, next: Line, is_owner: Bool) -> Bool {
+  match previous {
+    some(:entry(entry)) => entry.is_continued_by(next.text) and stamped_release(next.text) is none
+    some(:loose(line)) => is_owner and syntax.is_comment(line.text)
+    some(:stamp(_)) | none => false
+  }
 }
 
 pub fn Document.render(self) -> Text {

@@ -1,0 +1,129 @@
+// Edits to a settings file that keep its comments and its layout.
+
+import ./document { Document, Entry, Heading, Item, Line, Section }
+import ./meaning { Setting }
+import ./syntax { Header }
+import ./values { Name }
+
+// No way of quoting this value would read back as the same value.
+pub data Unwritable { setting: Setting }
+
+data Place { section: Int, item: Int }
+
+fn find(file: Document, name: Name) -> Place? {
+  for index, section in file.sections {
+    if section.name() != name.section { continue }
+    found = section.items.find_where(item => {
+      item is :entry(entry) and entry.assignment.key == name.key
+    })
+
+    if found is some(item) { return Place { section: index, item } }
+  }
+
+  none
+}
+
+fn entry_at(file: Document, place: Place) -> edit Entry {
+  if edit file.sections[place.section].items[place.item] is :entry(entry) { return entry }
+  panic("a place holds an entry")
+}
+
+// Puts `successors` in place of the entry for `name`. One of them inherits its comments: the one
+// that keeps its name, or else the first. A successor that the file already sets has to agree.
+pub fn replace_entry(edit file: Document, name: Name, successors: [Setting]) {
+  place = find(file, name) else panic("only a key that's set is replaced")
+  original = copy entry_at(file, place)
+  bare = Entry {
+    assignment: syntax.Assignment { ..original.assignment, tail: "" },
+    ending: original.ending,
+  }
+
+  heir = successors.find_where(successor => successor.name == name) else 0
+  var staying = List<Item>(), leaving = List<(Text, Entry)>()
+  for index, successor in successors {
+    entry = reassigned(if index == heir { original } else { bare }, successor)
+    if successor.name != name and find(file, successor.name) is some(existing) {
+      add_comments(edit entry_at(edit file, existing), entry.comments())
+    } else if successor.name.section == name.section {
+      staying.push(:entry(entry))
+    } else {
+      leaving.push((successor.name.section, entry))
+    }
+  }
+
+  replace_item(edit file.sections[place.section].items, place.item, staying)
+  for (section, entry) in take leaving { add_items(edit file, section, [:entry(entry)]) }
+}
+
+fn reassigned(entry: Entry, setting: Setting) -> Entry {
+  assignment = entry.assignment.with_key(setting.name.key).with_value(setting.value)
+    else fail Unwritable { setting }
+  Entry { ..entry, assignment }
+}
+
+fn add_comments(edit entry: Entry, comments: [Line]) {
+  indent = entry.assignment.indent
+  entry.above =
+    comments.map(line => Line { ..line, text: indent + syntax.trim(line.text) }) + entry.above
+}
+
+fn replace_item(edit items: List<Item>, at: Int, take replacements: List<Item>) {
+  // An item that stood between blank lines takes one of them with it.
+  is_paragraph = 0 < at < items.size - 1 and items[at - 1].is_blank() and items[at + 1].is_blank()
+  removed = if replacements.is_empty() and is_paragraph { 2 } else { 1 }
+  items.remove_range(at, at + removed)
+  insert_items(edit items, at, replacements)
+}
+
+fn insert_items(edit items: List<Item>, at: Int, take added: List<Item>) {
+  rest = items.split_off(at)
+  items.append(added)
+  items.append(rest)
+}
+
+// Adds items after the last entry of a section, indented as that entry is.
+fn add_items(edit file: Document, section_name: Str, take added: List<Item>) {
+  index = find_or_add_section(edit file, section_name)
+  is_last_section = index == file.sections.size - 1
+  blank = file.blank()
+  edit items = file.sections[index].items
+  if items.find_last_where(item => item is :entry(_)) is some(last) {
+    :entry(neighbor) = items[last] else panic("that item is an entry")
+    for edit item in added {
+      if edit item is :entry(entry) { reindent(edit entry, neighbor.assignment.indent) }
+    }
+
+    if added.first() is some(first) and first.starts_with_comment() { added.insert(0, blank) }
+    return insert_items(edit items, last + 1, added)
+  }
+
+  // Outside all sections, the comments that introduce the file stay first.
+  var at = 0
+  if index == 0 and items.find_last_where(item => not item.is_blank()) is some(last) {
+    at = last + 1
+    added.insert(0, blank)
+  }
+
+  is_crowded = if items.get(at) is some(next) { not next.is_blank() } else { not is_last_section }
+  if is_crowded { added.push(blank) }
+  insert_items(edit items, at, added)
+}
+
+fn find_or_add_section(edit file: Document, name: Str) -> Int {
+  if file.sections.find_last_where(section => section.name() == name) is some(index) {
+    return index
+  }
+
+  blank = file.blank()
+  edit last = file.sections.last() else panic("there's always a first section")
+  is_crowded = if last.items.last() is some(item) { not item.is_blank() } else { last.name() != "" }
+  if is_crowded { last.items.push(blank) }
+  file.sections.push(Section { heading: Heading { header: Header { name }, ending: file.ending } })
+  file.sections.size - 1
+}
+
+fn reindent(edit entry: Entry, indent: Str) {
+  previous = replace(edit entry.assignment.indent, indent)
+  for edit line in entry.above { line.text = indent + line.text.trim_prefix(previous) }
+  for edit line in entry.below { line.text = indent + line.text.trim_prefix(previous) }
+}
