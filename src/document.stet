@@ -57,6 +57,8 @@ pub fn Entry.comments(self) -> List<Line> {
   @above + comment_in(@assignment.tail, @ending) + @below
 }
 
+pub fn Heading.comments(self) -> List<Line> { @above + comment_in(@header.tail, @ending) }
+
 fn comment_in(tail: Str, ending: Ending) -> List<Line> {
   if syntax.is_comment(tail) { [Line { text: syntax.trim(tail), ending }] } else { [] }
 }
@@ -156,6 +158,45 @@ pub fn Document.values(self) -> Values {
   }
 
   found
+}
+
+// Every comment but the stamp, without the blanks around it.
+pub fn Document.comments(self) -> List<Text> {
+  var lines = List<Line>()
+  for section in @sections {
+    if section.heading is some(heading) { lines.append(heading.comments()) }
+    for item in section.items {
+      match item {
+        :entry(entry) => lines.append(entry.comments())
+        :loose(line) => if not item.is_blank() { lines.push(line) }
+        :stamp(_) => {}
+      }
+    }
+  }
+
+  lines.map(line => copy syntax.trim(line.text))
+}
+
+// Updates the stamp, or adds one at the top.
+pub fn Document.set_release(edit self, release: Str) {
+  @release = release
+  for edit section in @sections {
+    for edit item in section.items {
+      if edit item is :stamp(line) {
+        line.text = "{line.text.cut_text(stamp_label).0}{stamp_label} {release}"
+        return
+      }
+    }
+  }
+
+  is_crowded = if @sections[0].items.first() is some(first) {
+    not first.is_blank()
+  } else {
+    @sections.size > 1
+  }
+
+  if is_crowded { @sections[0].items.insert(0, @blank()) }
+  @sections[0].items.insert(0, :stamp(Line { text: "# {stamp_label} {release}", ending: @ending }))
 }
 
 fn Heading.lines(self) -> List<Line> { @above + [Line { text: @header.line(), ending: @ending }] }

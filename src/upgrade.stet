@@ -1,0 +1,57 @@
+// Takes the text of a settings file through releases.
+
+import ./changes { Change, Release }
+import ./document { Document }
+import ./editing
+import ./meaning { Setting }
+import ./values { Values }
+
+// The edited text didn't read back with the right values and all its comments.
+pub data FailedCheck { release: Text }
+
+// Nothing but text passes from one release to the next. That's why one run through two releases
+// can't differ from two runs.
+pub fn through(text: Str, releases: [Release]) -> Text {
+  last = releases.last() else return text
+  to_next(through(text, releases[..releases.size - 1]), last)
+}
+
+fn to_next(text: Str, release: Release) -> Text {
+  var file = document.parse(text), settings = file.values()
+  comments = file.comments()
+  file.set_release(release.name)
+  for change in release.changes {
+    edit_text(edit file, change, settings)
+    meaning.apply(edit settings, change)
+  }
+
+  upgraded = file.render()
+  if not reads_as(upgraded, release.name, settings, comments) {
+    fail FailedCheck { release: release.name }
+  }
+
+  upgraded
+}
+
+fn edit_text(edit file: Document, change: Change, settings: Values) {
+  match change {
+    :replace(name, rule) => if settings.get(name) is some(value) {
+      editing.replace_entry(edit file, name, meaning.successors(Setting { name, value }, rule))
+    }
+  }
+}
+
+// Whether a text is stamped with this release, sets exactly these values and has all these
+// comments.
+fn reads_as(text: Str, release: Str, settings: Values, comments: [Text]) -> Bool {
+  file = document.parse(text) catch _ { return false }
+  file.release == release and file.values() == settings and includes_all(file.comments(), comments)
+}
+
+// A comment that's wanted twice has to be found twice.
+fn includes_all(found: [Text], wanted: [Text]) -> Bool {
+  var spare = Map<Text, Int>()
+  for comment in found { spare.increment(comment) }
+  for comment in wanted { spare.get_or_insert(comment, 0) -= 1 }
+  spare.all((_, count) => count >= 0)
+}

@@ -1,0 +1,37 @@
+import ./change_list
+
+// Upgrades a text, and leaves out the stamp that this puts at its top.
+fn upgraded(changes: Str, text: Str) -> Text {
+  through(text, change_list.parse("release 2\n{changes}")).trim_prefix("# settings-release: 2\n\n")
+}
+
+test "a stamp is added once, and then updated where it is" {
+  releases = change_list.parse("release 2\nrelease 3")
+  expect through("a = 1", []) == "a = 1"
+  expect through("", releases) == "# settings-release: 3\n"
+  expect through("\u{feff}[s]\r\n", releases) == "\u{feff}# settings-release: 3\r\n\r\n[s]\r\n"
+  expect through("a = 1 # a\n ;settings-release:1", releases) == "a = 1 # a\n ;settings-release: 3"
+}
+
+test "each change sees what the ones before it did" {
+  expect upgraded("rename a to t\nrename b to a\nrename t to b", "# a\na = 1\n# b\nb = 2\n")
+    == "# a\nb = 1\n# b\na = 2\n"
+}
+
+test "a conflict stops the upgrade" {
+  expect upgraded("rename a to b", "a = 1\nb = 2") fails meaning.Obstacle.conflict(_, _, _)
+}
+
+test "the check refuses a wrong stamp, a wrong or extra value, and a lost comment" {
+  settings = document.parse("a = 1").values()
+  comments: List<Text> = ["# x", "# x"]
+  stamp = "# settings-release: 2\n"
+  expect reads_as(stamp + "# x\n# new\na = 1 # x", "2", settings, comments)
+  expect not reads_as(stamp + "# x\na = 1 # x", "3", settings, comments)
+  wrong = each("# x\na = 2 # x", "# x\na = 1 # x\nb = 1", "# x\n# x", "a = 1 # x", "# x\na # x")
+  expect not reads_as(stamp + wrong, "2", settings, comments)
+}
+
+test "a comment that would turn into a second stamp is caught by the check" {
+  expect upgraded("rename a to b", "a = 1 # settings-release: 9\nb = 1") fails FailedCheck { .. }
+}
