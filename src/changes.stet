@@ -9,3 +9,9 @@ pub type Change = replace(source: Name, Rule)  // one key gives way to others
 
 // How the keys that replace an old one get their values.
 pub type Rule = rename(Name)
+
+pub fn Rule.targets(self) -> List<Name> {
+  match self {
+    :rename(name) => [name]
+  }
+}

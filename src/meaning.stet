@@ -2,9 +2,14 @@
 // checked against it.
 
 import ./changes { Change, Rule }
+import ./syntax
 import ./values { Name, Values }
 
 pub data Setting { name: Name, value: Text }
+
+pub Setting is Shown {
+  fn text(self) -> Text { "{@name} = {syntax.shown_value(@value)}" }
+}
 
 // Why a change can't be made without altering what the file means.
 pub type Obstacle = | conflict(source: Setting, existing: Setting, wanted: Text)

@@ -125,3 +125,8 @@ pub fn Assignment.with_key(self, key: Str) -> Assignment {
   column = @key.char_count() + @equals.size - from_sign.size
   Assignment { ..self, key, equals: " ".repeat(max(column - key.char_count(), 1)) + from_sign }
 }
+
+// A value for a message or a comment, in quotes if it would otherwise be hard to see.
+pub fn shown_value(value: Str) -> Text {
+  if value.is_empty() or value != trim(value) { "\"{value}\"" } else { value }
+}

@@ -1,0 +1,107 @@
+// Tells the administrator what an upgrade does to her file, or why it has to stop. Whichever
+// release a problem comes up in, it's traced to the lines that she wrote.
+
+import ./changes { Change, Release, Rule }
+import ./document { Document }
+import ./meaning { Obstacle, Setting }
+import ./values { Name, Values }
+
+pub data Stopped { explanation: Text }
+
+// Where a value first came from, and what it looked like there.
+data Origin { place: Text, setting: Setting }
+
+data Progress { settings: Values, origins: Map<Name, Origin> }
+
+// Returns a line for each change that matters to this file.
+pub fn describe(file: Document, releases: [Release]) -> List<Text> {
+  var progress = Progress(file), lines = List<Text>()
+  for release in releases {
+    for change in release.changes {
+      events = progress.advance(change) catch obstacle {
+        explanation = "can't upgrade to release {release.name}: {progress.explain(obstacle)}"
+        fail Stopped { explanation }
+      }
+
+      for event in events { lines.push("{release.name}: {event}") }
+    }
+  }
+
+  lines
+}
+
+fn Progress.new(file: Document) -> Progress {
+  var origins = Map<Name, Origin>()
+  for section in file.sections {
+    for item in section.items {
+      :entry(entry) = item else continue
+      line_number = entry.line_number else panic("the file hasn't been edited")
+      name = Name { section: section.name(), key: entry.assignment.key }
+      setting = Setting { name, value: entry.assignment.value }
+      origins[name] = Origin { place: "line {line_number}", setting }
+    }
+  }
+
+  Progress { settings: file.values(), origins }
+}
+
+// Makes a change, and says what it did. If it fails, the origins are as they were.
+fn Progress.advance(edit self, change: Change) -> List<Text> {
+  events = events_of(change, @settings)
+  heirs = inheritances(change, @settings)
+  meaning.apply(edit @settings, change)
+  for (source, targets) in heirs {
+    origin = @origins.swap_remove(source) else panic("every setting has an origin")
+    for target in targets {
+      if not @origins.has(target) { @origins[target] = origin }
+    }
+  }
+
+  events
+}
+
+// The settings that a change takes away, each with the names that get its value.
+fn inheritances(change: Change, settings: Values) -> List<(Name, List<Name>)> {
+  match change {
+    :replace(name, rule) => if settings.has(name) { [(name, rule.targets())] } else { [] }
+  }
+}
+
+fn events_of(change: Change, settings: Values) -> List<Text> {
+  match change {
+    :replace(name, rule) => replacement_events(name, rule, settings)
+  }
+}
+
+fn replacement_events(name: Name, rule: Rule, settings: Values) -> List<Text> {
+  already_set = rule.targets().filter(target => target != name and settings.has(target))
+  if not settings.has(name) {
+    return already_set.map(
+      target => "check {target}: you had already set it, and it replaces {name}"
+    )
+  }
+
+  event: Text = match rule {
+    :rename(target) => "renamed {name} to {target}"
+  }
+
+  [event] + already_set.map(target => "{target} was already set to the same value")
+}
+
+fn Progress.explain(self, obstacle: Obstacle) -> Text {
+  match obstacle {
+    :conflict(source, existing, wanted) => """
+      an old key and its replacement disagree
+        {@trace(source.name, Setting { name: existing.name, value: wanted })}
+        {@trace(existing.name, existing)}
+      Make them agree, or delete the one that you don't want.
+      """
+  }
+}
+
+// Shows where a setting came from, and what the upgrade makes of it if that's different.
+fn Progress.trace(self, name: Name, outcome: Setting) -> Text {
+  origin = @origins.get(name) else panic("every setting has an origin")
+  start = "{origin.place}: {origin.setting}"
+  if origin.setting == outcome { start } else { "{start}, which gives {outcome}" }
+}

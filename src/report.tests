@@ -1,0 +1,30 @@
+import ./change_list
+
+fn told(changes: Str, text: Str) -> Text {
+  lines = describe(
+    document.parse(text),
+    change_list.parse("release 2\n{changes}"),
+  ) catch Stopped(stopped) {
+    return stopped.explanation
+  }
+
+  lines.join("\n")
+}
+
+test "renames are reported only if they touch the file" {
+  expect told("rename a to b", "a = 1") == "2: renamed a to b"
+  expect told("rename a to b", "c = 1") == ""
+  expect told("rename a to b", "a = 1\nb = 1")
+    == "2: renamed a to b\n2: b was already set to the same value"
+  expect told("rename a to b", "b = 1") == "2: check b: you had already set it, and it replaces a"
+}
+
+test "a conflict in a later release shows both lines as she wrote them" {
+  changes = "rename a to b\nrelease 3\nrename b to [s] c"
+  expect told(changes, "# first\na =\n[s]\nc = 2") == """
+    can't upgrade to release 3: an old key and its replacement disagree
+      line 2: a = "", which gives [s] c = ""
+      line 4: [s] c = 2
+    Make them agree, or delete the one that you don't want.
+    """
+}
