@@ -1,0 +1,83 @@
+// These tests run the real main on a simulated machine.
+import server/scenarios {
+  CommandResult, check_all_or_nothing, check_concurrent, read_file, run_command, write_file,
+}
+
+const history = "release 1\nrelease 2\nrename a to b\nrelease 3\nrename b to [s] c\n"
+
+fn with_tool(scene: fn()) {
+  files: [(Str, [u8])] = [
+    ("changes", history),
+    ("plain", "# why\na = 1\n"),
+    ("stamped", "# settings-release: 1\na = 1\n"),
+  ]
+
+  scenarios.run(main, autostart: false, files: files, scene)
+}
+
+test "a file is upgraded in place, and then knows its release" with scenarios {
+  with_tool(() => {
+    expect run_command("changes plain --from 1 --to 2")
+      == CommandResult { stdout: "2: renamed a to b\nplain went from release 1 to 2\n" }
+    expect run_command("changes plain")
+      == CommandResult { stdout: "3: renamed b to [s] c\nplain went from release 2 to 3\n" }
+    expect run_command("changes plain")
+      == CommandResult { stdout: "plain is already at release 3\n" }
+    expect read_file("plain") == "# settings-release: 3\n\n[s]\n# why\nc = 1\n"
+  })
+}
+
+test "a conflict in the last release leaves the file as it was" with scenarios {
+  with_tool(() => {
+    text = "a = 1\n[s]\nc = 2\n"
+    write_file("plain", text)
+    expect run_command("changes plain --from 1") == CommandResult {
+      exit_code: 1,
+      stderr: """
+        plain: can't upgrade to release 3: an old key and its replacement disagree
+          line 1: a = 1, which gives [s] c = 1
+          line 3: [s] c = 2
+        Make them agree, or delete the one that you don't want.
+        The file hasn't been changed.
+
+        """,
+    }
+
+    expect read_file("plain") == text
+  })
+}
+
+fn refusal(message: Str) -> CommandResult { CommandResult { exit_code: 2, stderr: "{message}\n" } }
+
+test "bad input is refused with its reason" with scenarios {
+  with_tool(() => {
+    write_file("latin", [u8(0xe9)])
+    write_file("yaml", "# c\na: 1\n")
+    expect run_command("changes plain")
+      == refusal("plain: it doesn't say which release it's for, so give that with --from")
+    expect run_command("changes stamped --from 2")
+      == refusal("stamped: it says that it's for release 1, not 2")
+    expect run_command("changes stamped --to 4")
+      == refusal("stamped: the list of changes has no release 4")
+    expect run_command("changes plain --from 3 --to 1")
+      == refusal("plain: it's for release 3, and can't go back to 1")
+    expect run_command("changes none") == refusal("none: no such file or folder")
+    expect run_command("none plain") == refusal("none: no such file or folder")
+    expect run_command("changes latin") == refusal("latin: it isn't UTF-8")
+    expect run_command("changes yaml")
+      == refusal("yaml: line 2: expected `key = value`, `[section]` or a comment")
+    expect run_command("plain changes")
+      == refusal("plain: line 2: expected `release`, but found `a`")
+    expect run_command("changes").exit_code == 2
+    expect read_file("none") is none
+  })
+}
+
+test "whatever fails, the file is the old one or the new one" with scenarios {
+  with_tool(() => check_all_or_nothing("changes stamped"))
+}
+
+test "two upgrades at once act as if one ran after the other" with scenarios {
+  first = each("changes stamped", "changes stamped --to 2")
+  with_tool(() => check_concurrent(first, "changes stamped"))
+}
