@@ -1,6 +1,6 @@
 // Reads a list of changes. README.md describes its format.
 
-import ./changes { Change, Release }
+import ./changes { Change, NewDefault, Release }
 import ./document { Unreadable }
 import ./syntax
 import ./words { Mistake, Words }
@@ -50,6 +50,7 @@ fn add_line(edit releases: List<Release>, line: Str) {
 
 fn read_change(edit reader: Words) -> Change {
   if reader.skip("rename") { return read_rename(edit reader) }
+  if reader.skip("default") { return read_default(edit reader) }
   fail reader.expected("`release` or a change")
 }
 
@@ -59,4 +60,18 @@ fn read_rename(edit reader: Words) -> Change {
   target = reader.name(source.section)
   if target == source { fail Mistake { problem: "{source} is renamed to itself" } }
   :replace(source, :rename(target))
+}
+
+fn read_default(edit reader: Words) -> Change {
+  name = reader.name()
+  reader.keyword("from")
+  before = reader.text("the old default")
+  reader.keyword("to")
+  after = reader.text("the new default")
+  if before == after {
+    fail Mistake { problem: "the old and new defaults are the same" }
+  }
+
+  reason: Text? = if reader.skip("because") { reader.text("a reason") } else { none }
+  :new_default(NewDefault { name, before, after, reason })
 }

@@ -22,17 +22,27 @@ test "a new name is in the old one's section unless it says otherwise" {
   expect change("rename [a b] c.d to [] to") == :replace(source, :rename(Name { key: "to" }))
 }
 
+expect change(`default a from "" to '#fff' because "It's lighter." # agreed`)
+  == :new_default(NewDefault {
+    name: Name { key: "a" },
+    before: "",
+    after: "#fff",
+    reason: "It's lighter.",
+  })
+
 test problem {
-  "release 1"        => "release 1 is listed twice"
-  "release"          => "expected the release's name before the end of the line"
-  "release ''"       => "a release's name can't be empty, or start or end with a blank"
-  "renam a to b"     => "expected `release` or a change, but found `renam`"
-  "rename a b"       => "expected `to`, but found `b`"
-  "rename a to b c"  => "expected the end of the line, but found `c`"
-  "rename a to a"    => "a is renamed to itself"
-  "rename a to b=c"  => "`b=c` can't be a key"
-  "rename [s a to b" => "a closing ] is missing"
-  "rename a to b\rc" => "the line has a control character"
+  "default a from 1 to 1"       => "the old and new defaults are the same"
+  "default a from #fff to #000" => "expected the old default before the end of the line"
+  "release 1"                   => "release 1 is listed twice"
+  "release"                     => "expected the release's name before the end of the line"
+  "release ''"                  => "a release's name can't be empty, or start or end with a blank"
+  "renam a to b"                => "expected `release` or a change, but found `renam`"
+  "rename a b"                  => "expected `to`, but found `b`"
+  "rename a to b c"             => "expected the end of the line, but found `c`"
+  "rename a to a"               => "a is renamed to itself"
+  "rename a to b=c"             => "`b=c` can't be a key"
+  "rename [s a to b"            => "a closing ] is missing"
+  "rename a to b\rc"            => "the line has a control character"
 }
 
 expect parse("# nothing") fails Unreadable { problem: "no release is listed", .. }

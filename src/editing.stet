@@ -2,7 +2,7 @@
 
 import ./document { Document, Entry, Heading, Item, Line, Section }
 import ./meaning { Setting }
-import ./syntax { Header }
+import ./syntax { Assignment, Header }
 import ./values { Name }
 
 // No way of quoting this value would read back as the same value.
@@ -34,7 +34,7 @@ pub fn replace_entry(edit file: Document, name: Name, successors: [Setting]) {
   place = find(file, name) else panic("only a key that's set is replaced")
   original = copy entry_at(file, place)
   bare = Entry {
-    assignment: syntax.Assignment { ..original.assignment, tail: "" },
+    assignment: Assignment { ..original.assignment, tail: "" },
     ending: original.ending,
   }
 
@@ -53,6 +53,30 @@ pub fn replace_entry(edit file: Document, name: Name, successors: [Setting]) {
 
   replace_item(edit file.sections[place.section].items, place.item, staying)
   for (section, entry) in take leaving { add_items(edit file, section, [:entry(entry)]) }
+}
+
+// Adds a setting that the file doesn't have, below comments that explain it.
+pub fn add_entry(edit file: Document, setting: Setting, notes: [Text]) {
+  entry = Entry {
+    above: notes.map(note => Line { text: "# {note}", ending: file.ending }),
+    assignment: usual_assignment(file, setting.name.section),
+    ending: file.ending,
+  }
+
+  add_items(edit file, setting.name.section, [:entry(reassigned(entry, setting))])
+}
+
+// An assignment whose `=` is spaced like the last one in the section.
+fn usual_assignment(file: Document, section_name: Str) -> Assignment {
+  if file.sections.last_where(section => section.name() == section_name) is some(section) {
+    for item in reverse section.items {
+      if item is :entry(entry) and not entry.assignment.value.is_empty() {
+        return Assignment { key: entry.assignment.key, equals: entry.assignment.equals, value: "" }
+      }
+    }
+  }
+
+  Assignment { key: "", value: "" }
 }
 
 fn reassigned(entry: Entry, setting: Setting) -> Entry {

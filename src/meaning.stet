@@ -27,6 +27,9 @@ pub fn apply(edit settings: Values, change: Change) {
       source = Setting { name, value }
       substitute(edit settings, source, successors(source, rule))
     }
+    :new_default(default) => if not settings.has(default.name) {
+      settings[default.name] = default.before
+    }
   }
 }
 

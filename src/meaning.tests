@@ -25,3 +25,9 @@ test "a key and its replacement merge only if they agree" {
     "1",
   )
 }
+
+test "an old default is written down only where she relied on it" {
+  expect after("default a from 1 to 2", "b = 5") == read("a = 1\nb = 5")
+  text = each("a = 1", "a = 2", "a = 3", "a =")
+  expect after("default a from 1 to 2", text) == read(text)
+}

@@ -4,6 +4,7 @@
 import ./changes { Change, Release, Rule }
 import ./document { Document }
 import ./meaning { Obstacle, Setting }
+import ./syntax
 import ./values { Name, Values }
 
 pub data Stopped { explanation: Text }
@@ -18,7 +19,7 @@ pub fn describe(file: Document, releases: [Release]) -> List<Text> {
   var progress = Progress(file), lines = List<Text>()
   for release in releases {
     for change in release.changes {
-      events = progress.advance(change) catch obstacle {
+      events = progress.advance(change, release.name) catch obstacle {
         explanation = "can't upgrade to release {release.name}: {progress.explain(obstacle)}"
         fail Stopped { explanation }
       }
@@ -46,7 +47,7 @@ fn Progress.new(file: Document) -> Progress {
 }
 
 // Makes a change, and says what it did. If it fails, the origins are as they were.
-fn Progress.advance(edit self, change: Change) -> List<Text> {
+fn Progress.advance(edit self, change: Change, release: Str) -> List<Text> {
   events = events_of(change, @settings)
   heirs = inheritances(change, @settings)
   meaning.apply(edit @settings, change)
@@ -57,6 +58,11 @@ fn Progress.advance(edit self, change: Change) -> List<Text> {
     }
   }
 
+  if change is :new_default(default) and not @origins.has(default.name) {
+    setting = Setting { name: default.name, value: default.before }
+    @origins[default.name] = Origin { place: "the default before release {release}", setting }
+  }
+
   events
 }
 
@@ -64,12 +70,18 @@ fn Progress.advance(edit self, change: Change) -> List<Text> {
 fn inheritances(change: Change, settings: Values) -> List<(Name, List<Name>)> {
   match change {
     :replace(name, rule) => if settings.has(name) { [(name, rule.targets())] } else { [] }
+    :new_default(_) => []
   }
 }
 
 fn events_of(change: Change, settings: Values) -> List<Text> {
   match change {
     :replace(name, rule) => replacement_events(name, rule, settings)
+    :new_default(default) => {
+      if settings.has(default.name) { return [] }
+      kept = Setting { name: default.name, value: default.before }
+      ["added {kept}, since the default is now {syntax.shown_value(default.after)}"]
+    }
   }
 }
 

@@ -28,3 +28,11 @@ test "a conflict in a later release shows both lines as she wrote them" {
     Make them agree, or delete the one that you don't want.
     """
 }
+
+expect told("default a from 1 to 2", "") == "2: added a = 1, since the default is now 2"
+expect told("default a from 1 to 2", "a = 1") == ""
+
+test "a default that she relied on can conflict too" {
+  expect told("default a from 1 to 2\nrename a to b", "b = 2")
+    .contains("  the default before release 2: a = 1, which gives b = 1\n  line 1: b = 2\n")
+}

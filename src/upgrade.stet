@@ -1,9 +1,10 @@
 // Takes the text of a settings file through releases.
 
-import ./changes { Change, Release }
+import ./changes { Change, NewDefault, Release }
 import ./document { Document }
 import ./editing
 import ./meaning { Setting }
+import ./syntax
 import ./values { Values }
 
 // The edited text didn't read back with the right values and all its comments.
@@ -21,7 +22,7 @@ fn to_next(text: Str, release: Release) -> Text {
   comments = file.comments()
   file.set_release(release.name)
   for change in release.changes {
-    edit_text(edit file, change, settings)
+    edit_text(edit file, change, settings, release.name)
     meaning.apply(edit settings, change)
   }
 
@@ -33,12 +34,27 @@ fn to_next(text: Str, release: Release) -> Text {
   upgraded
 }
 
-fn edit_text(edit file: Document, change: Change, settings: Values) {
+fn edit_text(edit file: Document, change: Change, settings: Values, release: Str) {
   match change {
     :replace(name, rule) => if settings.get(name) is some(value) {
       editing.replace_entry(edit file, name, meaning.successors(Setting { name, value }, rule))
     }
+    :new_default(default) => if not settings.has(default.name) {
+      kept = Setting { name: default.name, value: default.before }
+      editing.add_entry(edit file, kept, default_notes(default, release))
+    }
   }
+}
+
+fn default_notes(default: NewDefault, release: Str) -> List<Text> {
+  before = syntax.shown_value(default.before)
+  after = syntax.shown_value(default.after)
+  var notes: List<Text> = [
+    "Release {release} changed the default of {default.name.key} from {before} to {after}.",
+  ]
+
+  if default.reason is some(reason) { notes.push("Why: {reason}") }
+  notes + ["This line keeps the old value. Delete it to take the new default."]
 }
 
 // Whether a text is stamped with this release, sets exactly these values and has all these

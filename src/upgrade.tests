@@ -35,3 +35,26 @@ test "the check refuses a wrong stamp, a wrong or extra value, and a lost commen
 test "a comment that would turn into a second stamp is caught by the check" {
   expect upgraded("rename a to b", "a = 1 # settings-release: 9\nb = 1") fails FailedCheck { .. }
 }
+
+test "an old default is added with an explanation, in the section's style" {
+  change = `default [s] wait from 30 to 5 because "Slow clients tie up workers."`
+  expect upgraded(change, "[s]\n  port=80\n  #wait=30\n\n[t]\n") == """
+    [s]
+      port=80
+
+      # Release 2 changed the default of wait from 30 to 5.
+      # Why: Slow clients tie up workers.
+      # This line keeps the old value. Delete it to take the new default.
+      wait=30
+      #wait=30
+
+    [t]
+
+    """
+  expect upgraded(change, "[s]\nwait = 5") == "[s]\nwait = 5"
+}
+
+test "an old default is quoted if it has to be, and stays if the default changes back" {
+  text = upgraded("default a from 'x # y' to z\nrelease 3\ndefault a from z to 'x # y'", "")
+  expect text.ends_with("\na = \"x # y\"\n") and text.count("Release") == 1
+}
