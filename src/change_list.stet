@@ -1,6 +1,6 @@
 // Reads a list of changes. README.md describes its format.
 
-import ./changes { Change, NewDefault, Release }
+import ./changes { Change, Move, NewDefault, Release }
 import ./document { Unreadable }
 import ./syntax
 import ./words { Mistake, Words }
@@ -50,6 +50,7 @@ fn add_line(edit releases: List<Release>, line: Str) {
 
 fn read_change(edit reader: Words) -> Change {
   if reader.skip("rename") { return read_rename(edit reader) }
+  if reader.skip("move") { return read_move(edit reader) }
   if reader.skip("default") { return read_default(edit reader) }
   fail reader.expected("`release` or a change")
 }
@@ -60,6 +61,14 @@ fn read_rename(edit reader: Words) -> Change {
   target = reader.name(source.section)
   if target == source { fail Mistake { problem: "{source} is renamed to itself" } }
   :replace(source, :rename(target))
+}
+
+fn read_move(edit reader: Words) -> Change {
+  from = reader.section()
+  reader.keyword("to")
+  to = reader.section()
+  if from == to { fail Mistake { problem: "[{from}] is moved to itself" } }
+  :move(Move { from, to })
 }
 
 fn read_default(edit reader: Words) -> Change {

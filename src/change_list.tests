@@ -30,7 +30,12 @@ expect change(`default a from "" to '#fff' because "It's lighter." # agreed`)
     reason: "It's lighter.",
   })
 
+expect change("move [a] to [ b c ]") == :move(Move { from: "a", to: "b c" })
+
 test problem {
+  "move a to [b]"               => "expected a [section], but found `a`"
+  "move [a] to []"              => "a section needs a name"
+  "move [a] to [a]"             => "[a] is moved to itself"
   "default a from 1 to 1"       => "the old and new defaults are the same"
   "default a from #fff to #000" => "expected the old default before the end of the line"
   "release 1"                   => "release 1 is listed twice"

@@ -7,7 +7,11 @@ pub data Release { name: Text, changes: List<Change> = [] }
 
 pub type Change =
   | replace(source: Name, Rule)  // one key gives way to others
+  | move(Move)
   | new_default(NewDefault)
+
+// All the keys of one section go to another.
+pub data Move { from: Text, to: Text } where from != to
 
 pub data NewDefault { name: Name, before: Text, after: Text, reason: Text? = none }
 
@@ -19,3 +23,5 @@ pub fn Rule.targets(self) -> List<Name> {
     :rename(name) => [name]
   }
 }
+
+pub fn Move.destination(self, name: Name) -> Name { Name { section: @to, key: name.key } }

@@ -1,5 +1,6 @@
 // Edits to a settings file that keep its comments and its layout.
 
+import ./changes { Move }
 import ./document { Document, Entry, Heading, Item, Line, Section }
 import ./meaning { Setting }
 import ./syntax { Assignment, Header }
@@ -77,6 +78,71 @@ fn usual_assignment(file: Document, section_name: Str) -> Assignment {
   }
 
   Assignment { key: "", value: "" }
+}
+
+// Renames a section where it is, or else merges it into the one that has its new name. A key that
+// both have has to agree.
+pub fn move_section(edit file: Document, move: Move) {
+  if not file.sections.any(section => section.name() == move.to) {
+    for edit section in file.sections {
+      if edit section.heading is some(heading) and heading.header.name == move.from {
+        heading.header.name = move.to
+      }
+    }
+
+    return
+  }
+
+  moving = take_sections(edit file, move.from)
+  existing = places_in(file, move.to)
+  var arriving = List<Item>()
+  for item in take moving {
+    if item is :entry(entry) and existing.get(entry.assignment.key) is some(place) {
+      add_comments(edit entry_at(edit file, place), entry.comments())
+    } else if not item.is_blank() or (arriving.last() is some(last) and not last.is_blank()) {
+      arriving.push(item)
+    }
+  }
+
+  drop_final_blanks(edit arriving)
+  if not arriving.is_empty() { add_items(edit file, move.to, arriving) }
+}
+
+// Removes the sections with this name, and returns all that they held but their headers.
+fn take_sections(edit file: Document, name: Str) -> List<Item> {
+  var taken = List<Item>()
+  for section in file.sections {
+    if section.heading is some(heading) and heading.header.name == name {
+      for comment in heading.comments() { taken.push(:loose(comment)) }
+      taken.extend(section.items)
+    }
+  }
+
+  ends_file = file.sections[file.sections.size - 1].name() == name
+  file.sections.retain(section => section.name() != name)
+  if ends_file {
+    drop_final_blanks(edit file.sections[file.sections.size - 1].items)
+  }
+
+  taken
+}
+
+fn drop_final_blanks(edit items: List<Item>) {
+  while items.last() is some(last) and last.is_blank() { _ = items.pop() }
+}
+
+fn places_in(file: Document, section_name: Str) -> Map<Text, Place> {
+  var places = Map<Text, Place>()
+  for index, section in file.sections {
+    if section.name() != section_name { continue }
+    for at, item in section.items {
+      if item is :entry(entry) {
+        places[entry.assignment.key] = Place { section: index, item: at }
+      }
+    }
+  }
+
+  places
 }
 
 fn reassigned(entry: Entry, setting: Setting) -> Entry {

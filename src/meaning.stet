@@ -1,7 +1,7 @@
 // What each change does to a file's values. Nothing here knows about text, so an edited file can be
 // checked against it.
 
-import ./changes { Change, Rule }
+import ./changes { Change, Move, Rule }
 import ./syntax
 import ./values { Name, Values }
 
@@ -27,6 +27,7 @@ pub fn apply(edit settings: Values, change: Change) {
       source = Setting { name, value }
       substitute(edit settings, source, successors(source, rule))
     }
+    :move(move) => move_section(edit settings, move)
     :new_default(default) => if not settings.has(default.name) {
       settings[default.name] = default.before
     }
@@ -35,11 +36,23 @@ pub fn apply(edit settings: Values, change: Change) {
 
 fn substitute(edit settings: Values, source: Setting, replacements: [Setting]) {
   settings.swap_remove(source.name)
-  for replacement in replacements {
-    if settings.get(replacement.name) is some(value) and value != replacement.value {
-      fail Obstacle.conflict(source, Setting { name: replacement.name, value }, replacement.value)
-    }
+  for replacement in replacements { hand_on(edit settings, source, replacement) }
+}
 
-    settings[replacement.name] = replacement.value
+fn move_section(edit settings: Values, move: Move) {
+  moving = settings.filter((name, _) => name.section == move.from)
+  for name, value in moving {
+    settings.swap_remove(name)
+    moved = Setting { name: move.destination(name), value }
+    hand_on(edit settings, Setting { name, value }, moved)
   }
+}
+
+// Sets a replacement, unless the file has it with another value.
+fn hand_on(edit settings: Values, source: Setting, replacement: Setting) {
+  if settings.get(replacement.name) is some(value) and value != replacement.value {
+    fail Obstacle.conflict(source, Setting { name: replacement.name, value }, replacement.value)
+  }
+
+  settings[replacement.name] = replacement.value
 }

@@ -31,3 +31,9 @@ test "an old default is written down only where she relied on it" {
   text = each("a = 1", "a = 2", "a = 3", "a =")
   expect after("default a from 1 to 2", text) == read(text)
 }
+
+test "a moved section joins one that's there, if their keys agree" {
+  expect after("move [s] to [t]", "a = 0\n[s]\na = 1\nb = 2\n[t]\nb = 2\nc = 3\n[s.u]\nd = 4")
+    == read("a = 0\n[t]\na = 1\nb = 2\nc = 3\n[s.u]\nd = 4")
+  expect after("move [s] to [t]", "[s]\na = 1\n[t]\na = 2") fails Obstacle.conflict(_, _, "1")
+}

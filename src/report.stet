@@ -70,6 +70,9 @@ fn Progress.advance(edit self, change: Change, release: Str) -> List<Text> {
 fn inheritances(change: Change, settings: Values) -> List<(Name, List<Name>)> {
   match change {
     :replace(name, rule) => if settings.has(name) { [(name, rule.targets())] } else { [] }
+    :move(move) => settings.filter_map((name, _) => {
+      if name.section == move.from { (name, [move.destination(name)]) } else { none }
+    })
     :new_default(_) => []
   }
 }
@@ -77,6 +80,11 @@ fn inheritances(change: Change, settings: Values) -> List<(Name, List<Name>)> {
 fn events_of(change: Change, settings: Values) -> List<Text> {
   match change {
     :replace(name, rule) => replacement_events(name, rule, settings)
+    :move(move) => {
+      count = settings.count((name, _) => name.section == move.from)
+      if count == 0 { return [] }
+      ["moved {count.with_noun("key", "keys")} from [{move.from}] to [{move.to}]"]
+    }
     :new_default(default) => {
       if settings.has(default.name) { return [] }
       kept = Setting { name: default.name, value: default.before }

@@ -36,3 +36,10 @@ test "a default that she relied on can conflict too" {
   expect told("default a from 1 to 2\nrename a to b", "b = 2")
     .contains("  the default before release 2: a = 1, which gives b = 1\n  line 1: b = 2\n")
 }
+
+test "a moved section is counted, and its keys are traced" {
+  expect told("move [s] to [t]", "[s]\na = 1\nb = 2") == "2: moved 2 keys from [s] to [t]"
+  expect told("move [s] to [t]", "[t]\na = 1") == ""
+  expect told("move [s] to [t]\nmove [t] to [u]", "[s]\na = 1\n[u]\na = 2")
+    .contains("  line 2: [s] a = 1, which gives [u] a = 1\n  line 4: [u] a = 2\n")
+}

@@ -39,6 +39,7 @@ fn edit_text(edit file: Document, change: Change, settings: Values, release: Str
     :replace(name, rule) => if settings.get(name) is some(value) {
       editing.replace_entry(edit file, name, meaning.successors(Setting { name, value }, rule))
     }
+    :move(move) => editing.move_section(edit file, move)
     :new_default(default) => if not settings.has(default.name) {
       kept = Setting { name: default.name, value: default.before }
       editing.add_entry(edit file, kept, default_notes(default, release))

@@ -58,3 +58,45 @@ test "an old default is quoted if it has to be, and stays if the default changes
   text = upgraded("default a from 'x # y' to z\nrelease 3\ndefault a from z to 'x # y'", "")
   expect text.ends_with("\na = \"x # y\"\n") and text.count("Release") == 1
 }
+
+test "a moved section is renamed where it stands" {
+  expect upgraded("move [s] to [t]", "# s\n[ s ] # h\na = 1\n[u]\n[s]\nb = 2\n")
+    == "# s\n[ t ] # h\na = 1\n[u]\n[t]\nb = 2\n"
+  expect upgraded("move [s] to [t]", "[t]\na = 1\n\n") == "[t]\na = 1\n\n"
+}
+
+test "a moved section merges into one that's there, with all its comments" {
+  text = """
+    [t]
+    b = 2
+
+    [u]
+
+    # About s
+    [s] # beside s
+    # About a
+    a = 1
+
+    # About b
+    b = 2
+
+    # c = 3
+
+    """
+  expect upgraded("move [s] to [t]", text) == """
+    [t]
+    # About b
+    b = 2
+
+    # About s
+    # beside s
+
+    # About a
+    a = 1
+
+    # c = 3
+
+    [u]
+
+    """
+}

@@ -55,6 +55,12 @@ fn Words.enclosed(edit self, open: Str, close: Str) -> Text? {
   inside
 }
 
+pub fn Words.section(edit self) -> Text {
+  inside = @enclosed("[", "]") else fail @expected("a [section]")
+  if syntax.trim(inside).is_empty() { fail Mistake { problem: "a section needs a name" } }
+  syntax.trim(inside)
+}
+
 // `[section] key`, or just `key` for one in `usual_section`. `[] key` is outside all sections.
 pub fn Words.name(edit self, usual_section: Str = "") -> Name {
   section = @enclosed("[", "]") else usual_section
