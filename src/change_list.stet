@@ -1,8 +1,10 @@
 // Reads a list of changes. README.md describes its format.
 
-import ./changes { Change, Move, NewDefault, Release }
+import ./changes { Change, Move, NewDefault, Release, Split }
 import ./document { Unreadable }
+import ./splitting { Cuts }
 import ./syntax
+import ./values { Name }
 import ./words { Mistake, Words }
 
 // Returns the releases, oldest first. There is at least one.
@@ -51,6 +53,7 @@ fn add_line(edit releases: List<Release>, line: Str) {
 fn read_change(edit reader: Words) -> Change {
   if reader.skip("rename") { return read_rename(edit reader) }
   if reader.skip("move") { return read_move(edit reader) }
+  if reader.skip("split") { return read_split(edit reader) }
   if reader.skip("default") { return read_default(edit reader) }
   fail reader.expected("`release` or a change")
 }
@@ -69,6 +72,34 @@ fn read_move(edit reader: Words) -> Change {
   to = reader.section()
   if from == to { fail Mistake { problem: "[{from}] is moved to itself" } }
   :move(Move { from, to })
+}
+
+fn read_split(edit reader: Words) -> Change {
+  source = reader.name()
+  reader.keyword("at")
+  cuts: Cuts = if reader.skip("first") {
+    :first
+  } else if reader.skip("last") {
+    :last
+  } else {
+    :all
+  }
+
+  separator = reader.text("a separator")
+  if separator.is_empty() { fail Mistake { problem: "the separator is empty" } }
+
+  reader.keyword("into")
+  var targets = List<Name>()
+  targets.push(reader.name(source.section))
+  reader.keyword("and")
+  loop {
+    target = reader.name(source.section)
+    if targets.has(target) { fail Mistake { problem: "{target} is given two parts" } }
+    targets.push(target)
+    if not reader.skip("and") { break }
+  }
+
+  :replace(source, :split(Split { separator, cuts, targets }))
 }
 
 fn read_default(edit reader: Words) -> Change {

@@ -1,5 +1,3 @@
-import ./values { Name }
-
 fn change(line: Str) -> Change { parse("release 1\n{line}")[0].changes[0] }
 
 fn problem(lines: Str) -> Text {
@@ -32,7 +30,21 @@ expect change(`default a from "" to '#fff' because "It's lighter." # agreed`)
 
 expect change("move [a] to [ b c ]") == :move(Move { from: "a", to: "b c" })
 
+test "a split names its separator and two or more keys" {
+  targets: List<Name> = [
+    Name { section: "s", key: "b" },
+    Name { section: "t", key: "c" },
+    Name { section: "s", key: "a" },
+  ]
+
+  expect change("split [s] a at last : into b and [t] c and a")
+    == :replace(targets[2], :split(Split { separator: ":", cuts: :last, targets }))
+}
+
 test problem {
+  "split a at '' into b and c"  => "the separator is empty"
+  "split a at : into b"         => "expected `and` before the end of the line"
+  "split a at : into b and b"   => "b is given two parts"
   "move a to [b]"               => "expected a [section], but found `a`"
   "move [a] to []"              => "a section needs a name"
   "move [a] to [a]"             => "[a] is moved to itself"

@@ -1,5 +1,6 @@
 // What can change from one release to the next.
 
+import ./splitting { Cuts }
 import ./values { Name }
 
 // The changes take effect in order, so each sees the names and units that earlier ones left.
@@ -16,11 +17,15 @@ pub data Move { from: Text, to: Text } where from != to
 pub data NewDefault { name: Name, before: Text, after: Text, reason: Text? = none }
 
 // How the keys that replace an old one get their values.
-pub type Rule = rename(Name)
+pub type Rule = rename(Name) | split(Split)
+
+pub data Split { separator: Text, cuts: Cuts, targets: List<Name> }
+  where not separator.is_empty() and targets.size >= 2
 
 pub fn Rule.targets(self) -> List<Name> {
   match self {
     :rename(name) => [name]
+    :split(split) => split.targets
   }
 }
 

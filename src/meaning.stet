@@ -1,7 +1,8 @@
 // What each change does to a file's values. Nothing here knows about text, so an edited file can be
 // checked against it.
 
-import ./changes { Change, Move, Rule }
+import ./changes { Change, Move, Rule, Split }
+import ./splitting
 import ./syntax
 import ./values { Name, Values }
 
@@ -12,12 +13,22 @@ pub Setting is Shown {
 }
 
 // Why a change can't be made without altering what the file means.
-pub type Obstacle = | conflict(source: Setting, existing: Setting, wanted: Text)
+pub type Obstacle =
+  | conflict(source: Setting, existing: Setting, wanted: Text)
+  | wrong_shape(source: Setting, Split)
 
 // The settings that take the place of `source`.
 pub fn successors(source: Setting, rule: Rule) -> List<Setting> {
   match rule {
     :rename(name) => [Setting { name, value: source.value }]
+    :split(split) => {
+      parts = splitting.cut(source.value, split.separator, split.targets.size, split.cuts)
+        else fail Obstacle.wrong_shape(source, split)
+      List.filled_by(parts.size, i => Setting {
+        name: split.targets[i],
+        value: syntax.trim(parts[i]),
+      })
+    }
   }
 }
 

@@ -37,3 +37,16 @@ test "a moved section joins one that's there, if their keys agree" {
     == read("a = 0\n[t]\na = 1\nb = 2\nc = 3\n[s.u]\nd = 4")
   expect after("move [s] to [t]", "[s]\na = 1\n[t]\na = 2") fails Obstacle.conflict(_, _, "1")
 }
+
+test "each part of a split value has to agree with a key that's already set" {
+  split = "split a at , into b and c"
+  expect after(split, "a = 1 , 2") == read("b = 1\nc = 2")
+  expect after(split, "a = 1,2\nc = 2") == read("b = 1\nc = 2")
+  expect after(split, "a = 1,2\nc = 3") fails Obstacle.conflict(
+    setting("a", "1,2"),
+    setting("c", "3"),
+    "2",
+  )
+  expect after(split, "a = 1") fails Obstacle.wrong_shape(_, _)
+  expect after("split a at , into b and a", "a = 1,2") == read("b = 1\na = 2")
+}

@@ -103,10 +103,13 @@ fn replacement_events(name: Name, rule: Rule, settings: Values) -> List<Text> {
 
   event: Text = match rule {
     :rename(target) => "renamed {name} to {target}"
+    :split(split) => "split {name} into {listed(split.targets)}"
   }
 
   [event] + already_set.map(target => "{target} was already set to the same value")
 }
+
+fn listed(names: [Name]) -> Text { names.map(name => "{name}").join(" and ") }
 
 fn Progress.explain(self, obstacle: Obstacle) -> Text {
   match obstacle {
@@ -115,6 +118,11 @@ fn Progress.explain(self, obstacle: Obstacle) -> Text {
         {@trace(source.name, Setting { name: existing.name, value: wanted })}
         {@trace(existing.name, existing)}
       Make them agree, or delete the one that you don't want.
+      """
+    :wrong_shape(source, split) => """
+      a value can't be split into {listed(split.targets)}
+        {@trace(source.name, source)}
+      It needs {split.targets.size} parts, with "{split.separator}" between them.
       """
   }
 }

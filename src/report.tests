@@ -43,3 +43,15 @@ test "a moved section is counted, and its keys are traced" {
   expect told("move [s] to [t]\nmove [t] to [u]", "[s]\na = 1\n[u]\na = 2")
     .contains("  line 2: [s] a = 1, which gives [u] a = 1\n  line 4: [u] a = 2\n")
 }
+
+test "a split is reported, and so is a value of the wrong shape" {
+  split = "split a at : into b and c"
+  expect told(split, "a = 1:2") == "2: split a into b and c"
+  expect told(split, "a = 1:2\nc = 3")
+    .contains("  line 1: a = 1:2, which gives c = 2\n  line 2: c = 3")
+  expect told(split, "a = 1") == """
+    can't upgrade to release 2: a value can't be split into b and c
+      line 1: a = 1
+    It needs 2 parts, with ":" between them.
+    """
+}

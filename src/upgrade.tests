@@ -100,3 +100,19 @@ test "a moved section merges into one that's there, with all its comments" {
 
     """
 }
+
+test "a split value's comments go to the first part, or to the one that keeps its name" {
+  text = "# why\n  a  = 'x:80' # how\nz = 0\n"
+  expect upgraded("split a at : into b and c", text)
+    == "# why\n  b  = 'x' # how\n  c  = '80'\nz = 0\n"
+  expect upgraded("split a at : into b and a", text)
+    == "  b  = 'x'\n# why\n  a  = '80' # how\nz = 0\n"
+  expect upgraded("split a at : into [s] b and c", text)
+    == "  c  = '80'\nz = 0\n\n[s]\n# why\n  b  = 'x' # how\n"
+}
+
+test "a part is quoted if it has to be, or else stops the upgrade" {
+  split = "split a at : into b and c"
+  expect upgraded(split, "a = :'x'") == "b = \nc = \"'x'\""
+  expect upgraded(split, `a = x:'"#'`) fails editing.Unwritable { .. }
+}
