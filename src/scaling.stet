@@ -1,0 +1,48 @@
+// Exact arithmetic on decimal numbers of any size, for changes of unit.
+
+import big { Nat }
+
+// The number is `digits` with the point moved `places` to the left.
+pub data Number { is_negative: Bool, digits: Nat, places: Size }
+
+pub data Factor { times: Nat, divided_by: Nat }
+  where not times.is_zero() and not divided_by.is_zero()
+
+pub fn read_digits(text: Str) -> Nat? { Nat.parse_decimal(text, max_digits: text.size) }
+
+// Reads a number such as 5, +5 or -0.25.
+pub fn Number.read(text: Str) -> Number? {
+  is_negative = text.starts_with("-")
+  unsigned = if is_negative { text.trim_prefix("-") } else { text.trim_prefix("+") }
+  (whole, after_point) = unsigned.cut('.')
+  if whole.is_empty() or after_point == "" { return none }
+  fraction = after_point else ""
+  Number { is_negative, digits: try read_digits(whole + fraction), places: fraction.size }
+}
+
+// The shortest way to write the number, which has a point only if it isn't whole.
+pub fn Number.written(self) -> Text {
+  digits = @digits.decimal().pad_start(@places + 1, '0')
+  point = digits.size - @places
+  fraction = digits[point..].trim_end_chars("0")
+  sign = if @is_negative and not @digits.is_zero() { "-" } else { "" }
+  if fraction.is_empty() { "{sign}{digits[..point]}" } else { "{sign}{digits[..point]}.{fraction}" }
+}
+
+// Returns none if the answer's digits never end, as those of a third don't.
+pub fn Number.scaled(self, factor: Factor) -> Number? {
+  var dividend = @digits.mul(factor.times)
+
+  // Each extra place cancels a 2 and a 5 in the divisor, which has fewer of either than it has
+  // bits.
+  for extra in 0..factor.divided_by.bit_length() {
+    division = dividend.div_rem(factor.divided_by) else panic("a factor's divisor isn't 0")
+    if division.remainder.is_zero() {
+      return Number { ..self, digits: division.quotient, places: @places + extra }
+    }
+
+    dividend = dividend.mul(Nat.from_u64(10))
+  }
+
+  none
+}
