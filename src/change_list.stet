@@ -1,7 +1,9 @@
 // Reads a list of changes. README.md describes its format.
 
-import ./changes { Change, Move, NewDefault, Release, Split }
+import big { Nat }
+import ./changes { Change, Conversion, Move, NewDefault, Release, Split }
 import ./document { Unreadable }
+import ./scaling { Factor }
 import ./splitting { Cuts }
 import ./syntax
 import ./values { Name }
@@ -54,6 +56,7 @@ fn read_change(edit reader: Words) -> Change {
   if reader.skip("rename") { return read_rename(edit reader) }
   if reader.skip("move") { return read_move(edit reader) }
   if reader.skip("split") { return read_split(edit reader) }
+  if reader.skip("convert") { return read_conversion(edit reader) }
   if reader.skip("default") { return read_default(edit reader) }
   fail reader.expected("`release` or a change")
 }
@@ -100,6 +103,52 @@ fn read_split(edit reader: Words) -> Change {
   }
 
   :replace(source, :split(Split { separator, cuts, targets }))
+}
+
+fn read_conversion(edit reader: Words) -> Change {
+  source = reader.name()
+  target = if reader.skip("into") { reader.name(source.section) } else { source }
+  reader.keyword("from")
+  old_unit = reader.text("the old unit")
+  reader.keyword("to")
+  new_unit = reader.text("the new unit")
+  factor = read_factor(edit reader)
+  is_whole = reader.skip("whole")
+
+  var exceptions = List<Text>()
+  var has_more = reader.skip("except")
+  while has_more {
+    exceptions.push(reader.text("a value"))
+    has_more = reader.skip("and")
+  }
+
+  :replace(source, :convert(Conversion {
+    target,
+    old_unit,
+    new_unit,
+    factor,
+    is_whole,
+    exceptions,
+  }))
+}
+
+// `times N`, `divided by N` or both.
+fn read_factor(edit reader: Words) -> Factor {
+  has_times = reader.skip("times")
+  times = if has_times { read_positive(edit reader) } else { Nat.from_u64(1) }
+  if reader.skip("divided") {
+    reader.keyword("by")
+    return Factor { times, divided_by: read_positive(edit reader) }
+  }
+
+  if not has_times { fail reader.expected("`times` or `divided by`") }
+  Factor { times, divided_by: Nat.from_u64(1) }
+}
+
+fn read_positive(edit reader: Words) -> Nat {
+  word = reader.text("a number")
+  if scaling.read_digits(word) is some(number) and not number.is_zero() { return number }
+  fail Mistake { problem: "expected a whole number above 0, but found `{word}`" }
 }
 
 fn read_default(edit reader: Words) -> Change {

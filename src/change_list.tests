@@ -41,25 +41,40 @@ test "a split names its separator and two or more keys" {
     == :replace(targets[2], :split(Split { separator: ":", cuts: :last, targets }))
 }
 
+test "a conversion can have a new name, a ratio and exceptions" {
+  line = "convert a into b from in to cm times 254 divided by 100 whole except -1 and off"
+  expect change(line) == :replace(Name { key: "a" }, :convert(Conversion {
+    target: Name { key: "b" },
+    old_unit: "in",
+    new_unit: "cm",
+    factor: Factor { times: Nat.from_u64(254), divided_by: Nat.from_u64(100) },
+    is_whole: true,
+    exceptions: ["-1", "off"],
+  }))
+}
+
 test problem {
-  "split a at '' into b and c"  => "the separator is empty"
-  "split a at : into b"         => "expected `and` before the end of the line"
-  "split a at : into b and b"   => "b is given two parts"
-  "move a to [b]"               => "expected a [section], but found `a`"
-  "move [a] to []"              => "a section needs a name"
-  "move [a] to [a]"             => "[a] is moved to itself"
-  "default a from 1 to 1"       => "the old and new defaults are the same"
-  "default a from #fff to #000" => "expected the old default before the end of the line"
-  "release 1"                   => "release 1 is listed twice"
-  "release"                     => "expected the release's name before the end of the line"
-  "release ''"                  => "a release's name can't be empty, or start or end with a blank"
-  "renam a to b"                => "expected `release` or a change, but found `renam`"
-  "rename a b"                  => "expected `to`, but found `b`"
-  "rename a to b c"             => "expected the end of the line, but found `c`"
-  "rename a to a"               => "a is renamed to itself"
-  "rename a to b=c"             => "`b=c` can't be a key"
-  "rename [s a to b"            => "a closing ] is missing"
-  "rename a to b\rc"            => "the line has a control character"
+  "convert a from s to ms"               => "expected `times` or `divided by` before the end of the line"
+  "convert a from s to ms times 0"       => "expected a whole number above 0, but found `0`"
+  "convert a from s to ms divided by .1" => "expected a whole number above 0, but found `.1`"
+  "split a at '' into b and c"           => "the separator is empty"
+  "split a at : into b"                  => "expected `and` before the end of the line"
+  "split a at : into b and b"            => "b is given two parts"
+  "move a to [b]"                        => "expected a [section], but found `a`"
+  "move [a] to []"                       => "a section needs a name"
+  "move [a] to [a]"                      => "[a] is moved to itself"
+  "default a from 1 to 1"                => "the old and new defaults are the same"
+  "default a from #fff to #000"          => "expected the old default before the end of the line"
+  "release 1"                            => "release 1 is listed twice"
+  "release"                              => "expected the release's name before the end of the line"
+  "release ''"                           => "a release's name can't be empty, or start or end with a blank"
+  "renam a to b"                         => "expected `release` or a change, but found `renam`"
+  "rename a b"                           => "expected `to`, but found `b`"
+  "rename a to b c"                      => "expected the end of the line, but found `c`"
+  "rename a to a"                        => "a is renamed to itself"
+  "rename a to b=c"                      => "`b=c` can't be a key"
+  "rename [s a to b"                     => "a closing ] is missing"
+  "rename a to b\rc"                     => "the line has a control character"
 }
 
 expect parse("# nothing") fails Unreadable { problem: "no release is listed", .. }

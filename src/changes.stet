@@ -1,5 +1,6 @@
 // What can change from one release to the next.
 
+import ./scaling { Factor }
 import ./splitting { Cuts }
 import ./values { Name }
 
@@ -17,15 +18,25 @@ pub data Move { from: Text, to: Text } where from != to
 pub data NewDefault { name: Name, before: Text, after: Text, reason: Text? = none }
 
 // How the keys that replace an old one get their values.
-pub type Rule = rename(Name) | split(Split)
+pub type Rule = rename(Name) | split(Split) | convert(Conversion)
 
 pub data Split { separator: Text, cuts: Cuts, targets: List<Name> }
   where not separator.is_empty() and targets.size >= 2
+
+pub data Conversion {
+  target: Name,  // which may be the old name
+  old_unit: Text,
+  new_unit: Text,
+  factor: Factor,
+  is_whole: Bool,          // whether the new release refuses fractions
+  exceptions: List<Text>,  // values that have no unit, such as -1 for "never"
+}
 
 pub fn Rule.targets(self) -> List<Name> {
   match self {
     :rename(name) => [name]
     :split(split) => split.targets
+    :convert(conversion) => [conversion.target]
   }
 }
 

@@ -67,6 +67,14 @@ pub fn add_entry(edit file: Document, setting: Setting, notes: [Text]) {
   add_items(edit file, setting.name.section, [:entry(reassigned(entry, setting))])
 }
 
+// Adds a comment between a key and the ones that it already has.
+pub fn add_note(edit file: Document, name: Name, note: Str) {
+  place = find(file, name) else panic("only a key that's set gets a note")
+  ending = file.ending
+  edit entry = entry_at(edit file, place)
+  entry.above.push(Line { text: "{entry.assignment.indent}# {note}", ending })
+}
+
 // An assignment whose `=` is spaced like the last one in the section.
 fn usual_assignment(file: Document, section_name: Str) -> Assignment {
   if file.sections.last_where(section => section.name() == section_name) is some(section) {

@@ -1,7 +1,8 @@
 // What each change does to a file's values. Nothing here knows about text, so an edited file can be
 // checked against it.
 
-import ./changes { Change, Move, Rule, Split }
+import ./changes { Change, Conversion, Move, Rule, Split }
+import ./scaling { Number }
 import ./splitting
 import ./syntax
 import ./values { Name, Values }
@@ -16,11 +17,17 @@ pub Setting is Shown {
 pub type Obstacle =
   | conflict(source: Setting, existing: Setting, wanted: Text)
   | wrong_shape(source: Setting, Split)
+  | not_convertible(source: Setting, Conversion, Misfit)
+
+pub type Misfit = not_a_number | needs_rounding
 
 // The settings that take the place of `source`.
 pub fn successors(source: Setting, rule: Rule) -> List<Setting> {
   match rule {
     :rename(name) => [Setting { name, value: source.value }]
+    :convert(conversion) => [
+      Setting { name: conversion.target, value: converted(source, conversion) },
+    ]
     :split(split) => {
       parts = splitting.cut(source.value, split.separator, split.targets.size, split.cuts)
         else fail Obstacle.wrong_shape(source, split)
@@ -30,6 +37,18 @@ pub fn successors(source: Setting, rule: Rule) -> List<Setting> {
       })
     }
   }
+}
+
+fn converted(source: Setting, conversion: Conversion) -> Text {
+  if conversion.exceptions.has(source.value) { return source.value }
+  number =
+    Number.read(source.value) else fail Obstacle.not_convertible(source, conversion, :not_a_number)
+  if number.scaled(conversion.factor) is some(scaled) {
+    written = scaled.written()
+    if not (conversion.is_whole and written.has('.')) { return written }
+  }
+
+  fail Obstacle.not_convertible(source, conversion, :needs_rounding)
 }
 
 pub fn apply(edit settings: Values, change: Change) {

@@ -50,3 +50,25 @@ test "each part of a split value has to agree with a key that's already set" {
   expect after(split, "a = 1") fails Obstacle.wrong_shape(_, _)
   expect after("split a at , into b and a", "a = 1,2") == read("b = 1\na = 2")
 }
+
+test "a conversion is exact, or it stops" {
+  convert = "convert a from s to min divided by 60"
+  expect after(convert, "a = 90") == read("a = 1.5")
+  expect after(convert, "a = 100") fails Obstacle.not_convertible(_, _, :needs_rounding)
+  expect after(convert, "a = off") fails Obstacle.not_convertible(_, _, :not_a_number)
+  expect after(convert + " whole", "a = 120.0") == read("a = 2")
+  expect after(convert + " whole", "a = 90") fails Obstacle.not_convertible(_, _, :needs_rounding)
+  special = each("a = -1", "a = off")
+  expect after(convert + " except -1 and off", special) == read(special)
+}
+
+test "a replacement in the new unit is compared in that unit, and isn't converted" {
+  convert = "convert a into b from s to ms times 1000"
+  expect after(convert, "a = 2\nb = 2000") == read("b = 2000")
+  expect after(convert, "b = 2000") == read("b = 2000")
+  expect after(convert, "a = 2\nb = 2") fails Obstacle.conflict(
+    setting("a", "2"),
+    setting("b", "2"),
+    "2000",
+  )
+}

@@ -3,7 +3,7 @@
 
 import ./changes { Change, Release, Rule }
 import ./document { Document }
-import ./meaning { Obstacle, Setting }
+import ./meaning { Misfit, Obstacle, Setting }
 import ./syntax
 import ./values { Name, Values }
 
@@ -104,6 +104,10 @@ fn replacement_events(name: Name, rule: Rule, settings: Values) -> List<Text> {
   event: Text = match rule {
     :rename(target) => "renamed {name} to {target}"
     :split(split) => "split {name} into {listed(split.targets)}"
+    :convert(conversion) => {
+      new_name = if conversion.target == name { "" } else { " into {conversion.target}" }
+      "converted {name}{new_name} from {conversion.old_unit} to {conversion.new_unit}"
+    }
   }
 
   [event] + already_set.map(target => "{target} was already set to the same value")
@@ -124,7 +128,17 @@ fn Progress.explain(self, obstacle: Obstacle) -> Text {
         {@trace(source.name, source)}
       It needs {split.targets.size} parts, with "{split.separator}" between them.
       """
+    :not_convertible(source, conversion, misfit) => """
+      a value can't be converted from {conversion.old_unit} to {conversion.new_unit}
+        {@trace(source.name, source)}
+      {advice(misfit)}
+      """
   }
+}
+
+table advice(misfit: Misfit) -> Str {
+  :not_a_number   => "It has to be a plain number, such as 90 or 1.5."
+  :needs_rounding => "It would have to be rounded, so choose a value that converts exactly."
 }
 
 // Shows where a setting came from, and what the upgrade makes of it if that's different.

@@ -55,3 +55,16 @@ test "a split is reported, and so is a value of the wrong shape" {
     It needs 2 parts, with ":" between them.
     """
 }
+
+test "a conversion is reported, and so is a value that doesn't convert" {
+  convert = "convert a from s to min divided by 60"
+  expect told(convert, "a = 60") == "2: converted a from s to min"
+  expect told("convert a into b from s to ms times 1000", "a = 1")
+    == "2: converted a into b from s to ms"
+  expect told(convert, "a = 1m").ends_with("It has to be a plain number, such as 90 or 1.5.")
+  expect told("rename z to a\nrelease 3\n{convert}", "z = 100") == """
+    can't upgrade to release 3: a value can't be converted from s to min
+      line 1: z = 100, which gives a = 100
+    It would have to be rounded, so choose a value that converts exactly.
+    """
+}

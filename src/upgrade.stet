@@ -1,6 +1,6 @@
 // Takes the text of a settings file through releases.
 
-import ./changes { Change, NewDefault, Release }
+import ./changes { Change, Conversion, NewDefault, Release }
 import ./document { Document }
 import ./editing
 import ./meaning { Setting }
@@ -38,6 +38,11 @@ fn edit_text(edit file: Document, change: Change, settings: Values, release: Str
   match change {
     :replace(name, rule) => if settings.get(name) is some(value) {
       editing.replace_entry(edit file, name, meaning.successors(Setting { name, value }, rule))
+
+      // Her own comments may speak of the old unit.
+      if rule is :convert(conversion) and not conversion.exceptions.has(value) {
+        editing.add_note(edit file, conversion.target, unit_note(conversion, value, release))
+      }
     }
     :move(move) => editing.move_section(edit file, move)
     :new_default(default) => if not settings.has(default.name) {
@@ -45,6 +50,11 @@ fn edit_text(edit file: Document, change: Change, settings: Values, release: Str
       editing.add_entry(edit file, kept, default_notes(default, release))
     }
   }
+}
+
+fn unit_note(conversion: Conversion, value: Str, release: Str) -> Text {
+  "Release {release} changed the unit to {conversion.new_unit}. "
+    + "This was {value} {conversion.old_unit}."
 }
 
 fn default_notes(default: NewDefault, release: Str) -> List<Text> {

@@ -116,3 +116,11 @@ test "a part is quoted if it has to be, or else stops the upgrade" {
   expect upgraded(split, "a = :'x'") == "b = \nc = \"'x'\""
   expect upgraded(split, `a = x:'"#'`) fails editing.Unwritable { .. }
 }
+
+test "a converted value gets a note, unless it has no unit" {
+  convert = "convert a from minutes to seconds times 60 except -1"
+  expect upgraded(convert, " # why\r\n a='5' # how\r\n").ends_with(
+    " # why\r\n # Release 2 changed the unit to seconds. This was 5 minutes.\r\n a='300' # how\r\n"
+  )
+  expect upgraded(convert, "a = -1") == "a = -1"
+}
