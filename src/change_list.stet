@@ -58,6 +58,7 @@ fn read_change(edit reader: Words) -> Change {
   if reader.skip("split") { return read_split(edit reader) }
   if reader.skip("convert") { return read_conversion(edit reader) }
   if reader.skip("default") { return read_default(edit reader) }
+  if reader.skip("remove") { return read_removal(edit reader) }
   fail reader.expected("`release` or a change")
 }
 
@@ -161,6 +162,14 @@ fn read_default(edit reader: Words) -> Change {
     fail Mistake { problem: "the old and new defaults are the same" }
   }
 
-  reason: Text? = if reader.skip("because") { reader.text("a reason") } else { none }
-  :new_default(NewDefault { name, before, after, reason })
+  :new_default(NewDefault { name, before, after, reason: read_reason(edit reader) })
+}
+
+fn read_removal(edit reader: Words) -> Change {
+  name = reader.name()
+  :remove(name, read_reason(edit reader))
+}
+
+fn read_reason(edit reader: Words) -> Text? {
+  if reader.skip("because") { reader.text("a reason") } else { none }
 }

@@ -53,6 +53,8 @@ test "a conversion can have a new name, a ratio and exceptions" {
   }))
 }
 
+expect change("remove a because 'It did nothing.'") == :remove(Name { key: "a" }, "It did nothing.")
+
 test problem {
   "convert a from s to ms"               => "expected `times` or `divided by` before the end of the line"
   "convert a from s to ms times 0"       => "expected a whole number above 0, but found `0`"

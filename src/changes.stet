@@ -11,6 +11,7 @@ pub type Change =
   | replace(source: Name, Rule)  // one key gives way to others
   | move(Move)
   | new_default(NewDefault)
+  | remove(Name, reason: Text?)
 
 // All the keys of one section go to another.
 pub data Move { from: Text, to: Text } where from != to

@@ -67,6 +67,22 @@ pub fn add_entry(edit file: Document, setting: Setting, notes: [Text]) {
   add_items(edit file, setting.name.section, [:entry(reassigned(entry, setting))])
 }
 
+// Turns an entry into comments, with notes that say why.
+pub fn comment_out(edit file: Document, name: Name, notes: [Text]) {
+  place = find(file, name) else panic("only a key that's set is commented out")
+  entry = copy entry_at(file, place)
+  indent = entry.assignment.indent
+  assignment = Assignment { ..entry.assignment, indent: "", tail: "" }
+  added =
+    (copy notes + [assignment.line()]).map(text => Line { text: "# {text}", ending: entry.ending })
+  lines = indented(entry.comments() + added, indent)
+  replace_item(
+    edit file.sections[place.section].items,
+    place.item,
+    lines.map(line => Item.loose(line)),
+  )
+}
+
 // Adds a comment between a key and the ones that it already has.
 pub fn add_note(edit file: Document, name: Name, note: Str) {
   place = find(file, name) else panic("only a key that's set gets a note")
@@ -160,9 +176,11 @@ fn reassigned(entry: Entry, setting: Setting) -> Entry {
 }
 
 fn add_comments(edit entry: Entry, comments: [Line]) {
-  indent = entry.assignment.indent
-  entry.above =
-    comments.map(line => Line { ..line, text: indent + syntax.trim(line.text) }) + entry.above
+  entry.above = indented(comments, entry.assignment.indent) + entry.above
+}
+
+fn indented(comments: [Line], indent: Str) -> List<Line> {
+  comments.map(line => Line { ..line, text: indent + syntax.trim(line.text) })
 }
 
 fn replace_item(edit items: List<Item>, at: Int, take replacements: List<Item>) {

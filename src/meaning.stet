@@ -58,6 +58,7 @@ pub fn apply(edit settings: Values, change: Change) {
       substitute(edit settings, source, successors(source, rule))
     }
     :move(move) => move_section(edit settings, move)
+    :remove(name, _) => settings.swap_remove(name)
     :new_default(default) => if not settings.has(default.name) {
       settings[default.name] = default.before
     }

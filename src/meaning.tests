@@ -72,3 +72,5 @@ test "a replacement in the new unit is compared in that unit, and isn't converte
     "2000",
   )
 }
+
+expect after("remove a", "a = 1\n[s]\na = 2") == read("[s]\na = 2")

@@ -73,6 +73,7 @@ fn inheritances(change: Change, settings: Values) -> List<(Name, List<Name>)> {
     :move(move) => settings.filter_map((name, _) => {
       if name.section == move.from { (name, [move.destination(name)]) } else { none }
     })
+    :remove(name, _) => if settings.has(name) { [(name, [])] } else { [] }
     :new_default(_) => []
   }
 }
@@ -84,6 +85,11 @@ fn events_of(change: Change, settings: Values) -> List<Text> {
       count = settings.count((name, _) => name.section == move.from)
       if count == 0 { return [] }
       ["moved {count.with_noun("key", "keys")} from [{move.from}] to [{move.to}]"]
+    }
+    :remove(name, _) => if settings.has(name) {
+      ["commented out {name}, which is gone"]
+    } else {
+      []
     }
     :new_default(default) => {
       if settings.has(default.name) { return [] }

@@ -68,3 +68,5 @@ test "a conversion is reported, and so is a value that doesn't convert" {
     It would have to be rounded, so choose a value that converts exactly.
     """
 }
+
+expect told("remove a\nremove b", "a = 1") == "2: commented out a, which is gone"

@@ -45,6 +45,10 @@ fn edit_text(edit file: Document, change: Change, settings: Values, release: Str
       }
     }
     :move(move) => editing.move_section(edit file, move)
+    :remove(name, reason) => if settings.has(name) {
+      notes = with_reason("Release {release} no longer has this setting.", reason)
+      editing.comment_out(edit file, name, notes)
+    }
     :new_default(default) => if not settings.has(default.name) {
       kept = Setting { name: default.name, value: default.before }
       editing.add_entry(edit file, kept, default_notes(default, release))
@@ -60,12 +64,13 @@ fn unit_note(conversion: Conversion, value: Str, release: Str) -> Text {
 fn default_notes(default: NewDefault, release: Str) -> List<Text> {
   before = syntax.shown_value(default.before)
   after = syntax.shown_value(default.after)
-  var notes: List<Text> = [
-    "Release {release} changed the default of {default.name.key} from {before} to {after}.",
-  ]
+  note = "Release {release} changed the default of {default.name.key} from {before} to {after}."
+  with_reason(note, default.reason)
+    + ["This line keeps the old value. Delete it to take the new default."]
+}
 
-  if default.reason is some(reason) { notes.push("Why: {reason}") }
-  notes + ["This line keeps the old value. Delete it to take the new default."]
+fn with_reason(note: Str, reason: Text?) -> List<Text> {
+  if reason is some(why) { [note, "Why: {why}"] } else { [note] }
 }
 
 // Whether a text is stamped with this release, sets exactly these values and has all these

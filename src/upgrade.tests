@@ -124,3 +124,21 @@ test "a converted value gets a note, unless it has no unit" {
   )
   expect upgraded(convert, "a = -1") == "a = -1"
 }
+
+test "a removed key becomes comments, which the next key doesn't take" {
+  changes = "remove a because 'It did nothing.'\nrelease 3\nrename b to [s] b"
+  expect upgraded(changes, "# why\na = 1 ; how\nb = 2\n") == """
+    # settings-release: 3
+
+    # why
+    ; how
+    # Release 2 no longer has this setting.
+    # Why: It did nothing.
+    # a = 1
+
+    [s]
+    b = 2
+
+    """
+  expect upgraded("remove a", "b = 2") == "b = 2"
+}
