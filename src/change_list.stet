@@ -3,6 +3,7 @@
 import big { Nat }
 import ./changes { Change, Conversion, Move, NewDefault, Release, Split }
 import ./document { Unreadable }
+import ./ordering
 import ./scaling { Factor }
 import ./splitting { Cuts }
 import ./syntax
@@ -46,7 +47,9 @@ fn add_line(edit releases: List<Release>, line: Str) {
     releases.push(Release { name })
   } else {
     edit release = releases.last() else fail reader.expected("`release`")
-    release.changes.push(read_change(edit reader))
+    change = read_change(edit reader)
+    if ordering.problem(release.changes, change) is some(problem) { fail Mistake { problem } }
+    release.changes.push(change)
   }
 
   reader.finish()

@@ -90,3 +90,25 @@ test "no line makes the reader panic" (text: Text) {
   start = each("", "release ", "rename ", "rename a to ")
   expect not problem(start + text).is_empty()
 }
+
+const to_ms = "convert [s] b from s to ms times 1000"
+
+test "a release can't use a name that it has taken away" {
+  taken =
+    each("rename [s] b to c", "move [s] to [t]", "remove [s] b", "split [s] b at : into c and d")
+  used = each("default [s] b from 1 to 2", "rename [s] b to e", "remove [s] b", to_ms)
+  expect problem("{taken}\n{used}") == "an earlier change in this release took [s] b away"
+  expect problem("{taken}\nrelease 2\n{used}") == "accepted"
+}
+
+test "a release can't rewrite a key that it has just named" {
+  given = each("rename [s] a to b", "move [t] to [s]", "split [s] a at : into b and c", to_ms)
+  rewritten = each(to_ms, "split [s] b at : into b and d")
+  expect problem("{given}\n{rewritten}")
+    == "an earlier change in this release sets [s] b, so put this first or use another name"
+  expect problem("{given}\nrelease 2\n{rewritten}") == "accepted"
+  expect problem("{given}\ndefault [s] b from 1 to 2") == "accepted"
+  expect problem("{given}\nconvert [s] b into e from s to ms times 1000") == "accepted"
+}
+
+expect problem("default [s] b from 1 to 2\n{to_ms}\nmove [s] to [t]") == "accepted"
