@@ -1,6 +1,7 @@
-// upgrade-settings CHANGES FILE [--from RELEASE] [--to RELEASE]
+// upgrade-settings CHANGES FILE [--from RELEASE] [--to RELEASE] [--dry-run]
 
 import cli
+import diff
 import io
 import printf
 import ./change_list
@@ -16,8 +17,9 @@ import ./upgrade
 data Options {
   changes: cli.File,
   file: cli.File,
-  from: Text?,  // the release that FILE is for, if it doesn't say
-  to: Text?,    // the release to stop at, if not the latest
+  from: Text?,    // the release that FILE is for, if it doesn't say
+  to: Text?,      // the release to stop at, if not the latest
+  dry_run: Bool,  // show the edits as a diff, and leave FILE alone
 }
 
 Options is cli.Cli {
@@ -32,37 +34,38 @@ table Trouble | exit_code: u8 {
 
 data Failure { trouble: Trouble, message: Text }
 
-data Outcome { text: Text, summary: List<Text> }
+data Outcome { text: Text, events: List<Text>, start: Text, end: Text }
+
+fn bad_input(file: cli.File, problem: Str) -> Failure {
+  Failure { trouble: :bad_input, message: "{file.text()}: {problem}" }
+}
 
 fn unreadable(file: cli.File, e: Unreadable) -> Failure {
-  Failure { trouble: :bad_input, message: "{file.text()}: line {e.line_number}: {e.problem}" }
+  bad_input(file, "line {e.line_number}: {e.problem}")
+}
+
+fn stopped(file: cli.File, explanation: Str) -> Failure {
+  message = "{file.text()}: {explanation}\nThe file hasn't been changed."
+  Failure { trouble: :stopped, message }
 }
 
 fn read_history(file: cli.File) -> List<Release> {
-  text = io.read_text(file.path()) catch e {
-    fail Failure { trouble: :bad_input, message: "{file.text()}: {e.reason}" }
-  }
-
-  change_list.parse(text) catch e { fail unreadable(file, e) }
+  change_list.parse(read_text(file)) catch Unreadable(e) { fail unreadable(file, e) }
 }
 
-// Works out the new text from what the file holds.
-fn prepare(options: Options, history: [Release], contents: [u8]) -> Outcome {
-  name = options.file.text()
-  text = contents.utf8()
-    else fail Failure { trouble: :bad_input, message: "{name}: it isn't UTF-8" }
+fn read_text(file: cli.File) -> Text {
+  io.read_text(file.path()) catch e { fail bad_input(file, "{e.reason}") }
+}
+
+fn prepare(options: Options, history: [Release], text: Str) -> Outcome {
   file = document.parse(text) catch e { fail unreadable(options.file, e) }
   way = route.choose(history, file.release, options.from, options.to) catch e {
-    fail Failure { trouble: :bad_input, message: "{name}: {e.message()}" }
+    fail bad_input(options.file, e.message())
   }
 
-  if way.releases.is_empty() {
-    return Outcome { text, summary: ["{name} is already at release {way.start}"] }
-  }
-
-  events = report.describe(file, way.releases) catch e { fail stopped(name, e.explanation) }
+  events = report.describe(file, way.releases) catch e { fail stopped(options.file, e.explanation) }
   upgraded = upgrade.through(text, way.releases) catch e {
-    fail stopped(name, match e {
+    fail stopped(options.file, match e {
       editing.Unwritable(unwritable) => "no quotes can hold the value in {unwritable.setting}"
       upgrade.FailedCheck(check) =>
         "the text for release {check.release} didn't read back correctly"
@@ -70,36 +73,52 @@ fn prepare(options: Options, history: [Release], contents: [u8]) -> Outcome {
     })
   }
 
-  summary = events + ["{name} went from release {way.start} to {way.end()}"]
-  Outcome { text: upgraded, summary }
+  Outcome { text: upgraded, events, start: way.start, end: way.end() }
 }
 
-fn stopped(name: Str, explanation: Str) -> Failure {
-  Failure { trouble: :stopped, message: "{name}: {explanation}\nThe file hasn't been changed." }
+fn print_summary(outcome: Outcome, file: cli.File, verb: Str) {
+  for event in outcome.events { Console.print(printf.replace_control_chars(event)) }
+  Console.print(
+    printf.replace_control_chars(
+      if outcome.start == outcome.end {
+        "{file.text()} is already at release {outcome.start}"
+      } else {
+        "{file.text()} {verb} from release {outcome.start} to {outcome.end}"
+      }
+    )
+  )
 }
 
-// Returns the lines to print.
-fn upgrade_in_place(options: Options, history: [Release]) -> List<Text> {
-  name = options.file.text()
-  var summary = List<Text>()
-  io.update(options.file.path(), contents => {
-    found = contents
-      else fail Failure { trouble: :bad_input, message: "{name}: no such file or folder" }
-    outcome = prepare(options, history, found)
-    summary = outcome.summary
-    copy outcome.text.bytes
-  }) catch io.Error(e) {
-    fail Failure { trouble: :not_saved, message: "{name}: can't update it: {e.reason}" }
+fn preview(options: Options, history: [Release]) {
+  text = read_text(options.file)
+  outcome = prepare(options, history, text)
+  for line in diff.unified(text, outcome.text, 3).utf8_lossy().lines() {
+    Console.print(line.split('\t').map(part => printf.replace_control_chars(part)).join("\t"))
   }
 
-  summary
+  print_summary(outcome, options.file, "would go")
+}
+
+// Runs on the same file take turns, so each sees the stamp that the one before it left.
+fn upgrade_in_place(options: Options, history: [Release]) {
+  var saved: Outcome? = none
+  io.update(options.file.path(), contents => {
+    found = contents else fail bad_input(options.file, "no such file or folder")
+    text = found.utf8() else fail bad_input(options.file, "it isn't UTF-8 text")
+    outcome = prepare(options, history, text)
+    saved = outcome
+    copy outcome.text.bytes
+  }) catch io.Error(e) {
+    message = "{options.file.text()}: can't update it: {e.reason}"
+    fail Failure { trouble: :not_saved, message }
+  }
+
+  print_summary(saved else panic("an update that succeeds has an outcome"), options.file, "went")
 }
 
 fn run(options: Options) {
   history = read_history(options.changes)
-  for line in upgrade_in_place(options, history) {
-    Console.print(printf.replace_control_chars(line))
-  }
+  if options.dry_run { preview(options, history) } else { upgrade_in_place(options, history) }
 }
 
 fn main() -> u8 {

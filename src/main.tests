@@ -47,6 +47,25 @@ test "a conflict in the last release leaves the file as it was" with scenarios {
   })
 }
 
+test "a dry run shows a diff and changes nothing" with scenarios {
+  with_tool(() => {
+    expect run_command("changes stamped --to 2 --dry-run") == CommandResult {
+      stdout: """
+        @@ -1,2 +1,2 @@
+        -# settings-release: 1
+        -a = 1
+        +# settings-release: 2
+        +b = 1
+        2: renamed a to b
+        stamped would go from release 1 to 2
+
+        """,
+    }
+
+    expect read_file("stamped") == "# settings-release: 1\na = 1\n"
+  })
+}
+
 fn refusal(message: Str) -> CommandResult { CommandResult { exit_code: 2, stderr: "{message}\n" } }
 
 test "bad input is refused with its reason" with scenarios {
@@ -63,7 +82,8 @@ test "bad input is refused with its reason" with scenarios {
       == refusal("plain: it's for release 3, and can't go back to 1")
     expect run_command("changes none") == refusal("none: no such file or folder")
     expect run_command("none plain") == refusal("none: no such file or folder")
-    expect run_command("changes latin") == refusal("latin: it isn't UTF-8")
+    expect run_command("changes latin" + each("", " --dry-run"))
+      == refusal("latin: it isn't UTF-8 text")
     expect run_command("changes yaml")
       == refusal("yaml: line 2: expected `key = value`, `[section]` or a comment")
     expect run_command("plain changes")
