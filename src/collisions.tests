@@ -1,0 +1,147 @@
+// Tries upgrades with so few names that keys keep landing on each other, in untidy files. A plain
+// list of settings says whether each one has to stop, and what it has to leave.
+
+import ./change_list
+import ./document
+import ./meaning
+import ./report
+import ./upgrade
+import ./values { Name }
+
+type Group = red | blue
+type Word = a | b
+type Digit = Int where 1 <= it <= 2
+
+data Slot { group: Group?, word: Word }
+data Pair { slot: Slot, value: Text }
+
+type Row =
+  | blank
+  | comment(is_indented: Bool)
+  | header(Group, has_comment: Bool)
+  | setting(Word, Digit, second: Digit?, is_indented: Bool, has_comment: Bool)
+
+type Step =
+  | rename(Slot, Slot)
+  | move(Group)
+  | split(Slot, Slot, Slot)
+  | double(Slot, Slot)
+  | new_default(Slot, Digit)
+  | remove(Slot)
+
+fn Slot.spelled(self) -> Text { "[{@group?.name else ""}] {@word.name}" }
+
+fn other(group: Group) -> Group {
+  if group is :red { :blue } else { :red }
+}
+
+fn written(rows: [Row]) -> (Text, List<Pair>) {
+  var text = "", pairs = List<Pair>()
+  var group: Group? = none
+  for number, row in rows {
+    comment = " # note {number}."
+    match row {
+      :blank => text.add("\n")
+      :comment(is_indented) => text.add("{if is_indented { comment } else { comment.trim() }}\n")
+      :header(next, has_comment) => {
+        group = next
+        text.add("[{next.name}]{if has_comment { comment } else { "" }}\n")
+      }
+      :setting(word, first, second, is_indented, has_comment) => {
+        slot = Slot { group, word }
+        if pairs.any(pair => pair.slot == slot) { continue }
+        value = if second is some(digit) { "{first}:{digit}" } else { "{first}" }
+        pairs.push(Pair { slot, value })
+        text.add("{if is_indented { "\t" } else { "" }}{word.name}={value}")
+        text.add("{if has_comment { comment } else { "" }}\n")
+      }
+    }
+  }
+
+  (text, pairs)
+}
+
+fn Step.line(self) -> Text? {
+  match self {
+    :rename(from, to) if from != to => "rename {from.spelled()} to {to.spelled()}"
+    :move(from) => "move [{from.name}] to [{other(from).name}]"
+    :split(from, first, second) if first != second => {
+      "split {from.spelled()} at : into {first.spelled()} and {second.spelled()}"
+    }
+    :double(from, to) => "convert {from.spelled()} into {to.spelled()} from pairs to socks times 2"
+    :new_default(slot, digit) => "default {slot.spelled()} from {digit} to 9"
+    :remove(slot) => "remove {slot.spelled()}"
+    else => none
+  }
+}
+
+// What a step makes of one setting, or none if its value doesn't suit the step.
+fn Step.images(self, pair: Pair) -> List<Pair>? {
+  match self {
+    :rename(from, slot) if pair.slot == from => [Pair { ..pair, slot }]
+    :move(from) if pair.slot.group == from => {
+      [Pair { ..pair, slot: Slot { ..pair.slot, group: other(from) } }]
+    }
+    :split(from, first, second) if pair.slot == from => {
+      (left, right) = pair.value.cut(':')
+      [Pair { slot: first, value: left }, Pair { slot: second, value: try right }]
+    }
+    :double(from, slot) if pair.slot == from => [
+      Pair { slot, value: "{2 * try pair.value.to_int()}" },
+    ]
+    :remove(slot) if pair.slot == slot => []
+    else => [pair]
+  }
+}
+
+// The settings after these steps, or none if the upgrade has to stop.
+fn expected(start: [Pair], steps: [Step]) -> List<Pair>? {
+  var pairs = copy start
+  for step in steps {
+    var next = List<Pair>()
+    for pair in pairs {
+      for image in try step.images(pair) { next.push_unique(image) }
+    }
+
+    if next.any(one => next.count(two => two.slot == one.slot) > 1) { return none }
+    if step is :new_default(slot, digit) and not next.any(pair => pair.slot == slot) {
+      next.push(Pair { slot, value: "{digit}" })
+    }
+
+    pairs = next
+  }
+
+  pairs
+}
+
+type Rows = List<Row> where it.size <= 20
+type Steps = List<Step> where it.size <= 6
+
+test "an upgrade stops exactly when it has to, and otherwise loses nothing" (
+  rows: Rows,
+  drawn: Steps,
+) {
+  (text, start) = written(rows)
+  steps = drawn.filter(step => step.line() is not none)
+  var history = "release first\n"
+  for number, line in steps.filter_map(step => step.line()) {
+    history.add("release {number}\n{line}\n")
+  }
+
+  releases = change_list.parse(history)
+  pairs = expected(start, steps) else {
+    expect report.describe(document.parse(text), releases) fails report.Stopped { .. }
+    expect upgrade.through(text, releases) fails meaning.Obstacle(_)
+    return
+  }
+
+  expect report.describe(document.parse(text), releases) succeeds
+  upgraded = upgrade.through(text, releases)
+  expect document.parse(upgraded).values() == Map.of(pairs, pair => {
+    (Name { section: pair.slot.group?.name else "", key: pair.slot.word.name }, pair.value)
+  })
+
+  for number in 0..rows.size {
+    expect upgraded.count("# note {number}.") == text.count("# note {number}.")
+  }
+}
