@@ -117,6 +117,9 @@ fn upgrade_in_place(options: Options, history: [Release]) {
 }
 
 fn run(options: Options) {
+  claim if options.dry_run { io.update never called }
+  claim never uses files except [files.read, io.update]
+
   history = read_history(options.changes)
   if options.dry_run { preview(options, history) } else { upgrade_in_place(options, history) }
 }

@@ -51,7 +51,81 @@ fn converted(source: Setting, conversion: Conversion) -> Text {
   fail Obstacle.not_convertible(source, conversion, :needs_rounding)
 }
 
+// Whether a change takes this key's value elsewhere, or drops it.
+pub spec fn is_source(change: Change, name: Name) -> Bool {
+  match change {
+    :replace(source, _) | :remove(source, _) => name == source
+    :move(move) => name.section == move.from
+    :new_default(_) => false
+  }
+}
+
+// Whether a change may give this key a value.
+pub spec fn is_target(change: Change, name: Name) -> Bool {
+  match change {
+    :replace(_, :rename(target)) => name == target
+    :replace(_, :split(split)) => split.targets.has(name)
+    :replace(_, :convert(conversion)) => name == conversion.target
+    :move(move) => name.section == move.to
+    :new_default(default) => name == default.name
+    :remove(_, _) => false
+  }
+}
+
 pub fn apply(edit settings: Values, change: Change) {
+  // No change overwrites or drops another setting, not even the replacement that it's aiming for.
+  claim if succeeds {
+    every name: Name {
+      if (old settings).has(name) and not is_source(change, name) {
+        settings.get(name) == (old settings).get(name)
+      }
+    }
+  }
+
+  // Old keys are gone, and no key appears that the change doesn't name.
+  claim if succeeds {
+    every name: Name {
+      if settings.has(name) and not is_target(change, name) {
+        (old settings).has(name) and not is_source(change, name)
+      }
+    }
+  }
+
+  // With the new default, a setting comes out as it did with the old one.
+  claim if change is :new_default(default) {
+    succeeds
+      and (settings.get(default.name) else default.after)
+        == ((old settings).get(default.name) else default.before)
+  }
+
+  // A renamed key keeps its value, and it stops the upgrade exactly if its replacement disagrees.
+  claim if change is :replace(source, :rename(target))
+      and (old settings).get(source) is some(value) {
+    if (old settings).get(target) is some(other) and other != value {
+      fails :conflict(was, existing, _)
+        and was == Setting { name: source, value }
+        and existing == Setting { name: target, value: other }
+    } else {
+      succeeds and settings.get(target) == value
+    }
+  }
+
+  // Whatever the rule, each key that replaces an old one gets the value that the rule gives it.
+  claim if succeeds and change is :replace(name, rule) and (old settings).get(name) is some(value) {
+    every successor in successors(Setting { name, value }, rule) {
+      settings.get(successor.name) == successor.value
+    }
+  }
+
+  // Each key of a moved section has the same value in its new one.
+  claim if succeeds and change is :move(move) {
+    every name: Name {
+      if name.section == move.from and (old settings).has(name) {
+        settings.get(Name { section: move.to, key: name.key }) == (old settings).get(name)
+      }
+    }
+  }
+
   match change {
     :replace(name, rule) => if settings.get(name) is some(value) {
       source = Setting { name, value }
@@ -67,7 +141,12 @@ pub fn apply(edit settings: Values, change: Change) {
 
 fn substitute(edit settings: Values, source: Setting, replacements: [Setting]) {
   settings.swap_remove(source.name)
-  for replacement in replacements { hand_on(edit settings, source, replacement) }
+  spec rest = settings
+  for at, replacement in replacements {
+    invariant if at == 0 { identical(settings, rest) }
+
+    hand_on(edit settings, source, replacement)
+  }
 }
 
 fn move_section(edit settings: Values, move: Move) {

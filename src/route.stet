@@ -26,6 +26,17 @@ pub fn Route.end(self) -> Text {
 
 // `stamped` is the release that the file names. With no `target`, the route ends at the latest.
 pub fn choose(history: [Release], stamped: Text?, given: Text?, target: Text?) -> Route {
+  // The route is the stretch of history right after the file's own release.
+  claim if succeeds {
+    any at in 0..history.size {
+      history[at].name == result.start and result.releases.is_prefix_of(history[at + 1..])
+    }
+  }
+
+  claim if succeeds and target is none { result.end() == history[history.size - 1].name }
+  claim if succeeds and stamped is some(name) { result.start == name }
+  claim if succeeds and target is some(name) { result.end() == name }
+
   start = stamped else given else fail NoRoute.no_start
   if given is some(other) and other != start { fail NoRoute.disputed_start(start, other) }
 

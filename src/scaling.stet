@@ -31,11 +31,21 @@ pub fn Number.written(self) -> Text {
 
 // Returns none if the answer's digits never end, as those of a third don't.
 pub fn Number.scaled(self, factor: Factor) -> Number? {
+  // Nothing is rounded: the two sides are result = self * times / divided_by, without fractions.
+  claim if result is some(scaled) {
+    scaled.is_negative == @is_negative
+      and scaled.places >= @places
+      and scaled.digits.value() * factor.divided_by.value()
+        == @digits.value() * factor.times.value() * 10.power(scaled.places - @places)
+  }
+
   var dividend = @digits.mul(factor.times)
 
   // Each extra place cancels a 2 and a 5 in the divisor, which has fewer of either than it has
   // bits.
   for extra in 0..factor.divided_by.bit_length() {
+    invariant dividend.value() == @digits.value() * factor.times.value() * 10.power(extra)
+
     division = dividend.div_rem(factor.divided_by) else panic("a factor's divisor isn't 0")
     if division.remainder.is_zero() {
       return Number { ..self, digits: division.quotient, places: @places + extra }

@@ -17,6 +17,38 @@ pub fn through(text: Str, releases: [Release]) -> Text {
   to_next(through(text, releases[..releases.size - 1]), last)
 }
 
+// Wherever she stops on the way, going on from there ends with the same text.
+pub proof fn stopping_makes_no_difference(text: Str, releases: [Release], stop: Int) {
+  require 0 <= stop <= releases.size
+  claim if through(text, releases[..stop]) returns halfway
+      and through(halfway, releases[stop..]) returns twice
+      and through(text, releases) returns once {
+    once == twice
+  }
+
+  // Nor does one way stop where the other gets through.
+  claim if through(text, releases[..stop]) fails _ { not (through(text, releases) succeeds) }
+  claim if through(text, releases[..stop]) returns halfway
+      and through(halfway, releases[stop..]) fails _ {
+    not (through(text, releases) succeeds)
+  }
+
+  claim if through(text, releases[..stop]) returns halfway
+      and through(halfway, releases[stop..]) succeeds {
+    not (through(text, releases) fails _)
+  }
+
+  if stop < releases.size {
+    earlier = releases[..releases.size - 1]
+    stopping_makes_no_difference(text, earlier, stop)
+    prove earlier[..stop] == releases[..stop]
+    prove earlier[stop..] == releases[stop..][..releases.size - stop - 1]
+  } else {
+    prove releases[..stop] == releases
+    prove releases[stop..].size == 0
+  }
+}
+
 fn to_next(text: Str, release: Release) -> Text {
   var file = document.parse(text), settings = file.values()
   comments = file.comments()
