@@ -41,11 +41,6 @@ pub proof fn stopping_makes_no_difference(text: Str, releases: [Release], stop: 
   if stop < releases.size {
     earlier = releases[..releases.size - 1]
     stopping_makes_no_difference(text, earlier, stop)
-    prove earlier[..stop] == releases[..stop]
-    prove earlier[stop..] == releases[stop..][..releases.size - stop - 1]
-  } else {
-    prove releases[..stop] == releases
-    prove releases[stop..].size == 0
   }
 }
 
