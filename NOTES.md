@@ -12,3 +12,18 @@
 5. Upgrading through two releases at once gives the same text as upgrading twice.
 6. No release's changes are applied to my file twice.
 7. My file is upgraded completely or not at all, even if the command stops or the power fails.
+
+## Other rules
+- A file with a key that's set twice, or with a line of another format, is refused even if no change touches it. Programs differ on what such lines mean.
+- A `--from` that contradicts the stamp is refused, and so is going back to an earlier release.
+- A file that's already at the target is left alone, and gets no stamp.
+- Two values agree only if they're the same text, apart from quotes. So `yes` and `true` disagree, as do `90` and `90.0`.
+- If an old key and its replacement agree, the old line goes, and its comments go above the replacement.
+- An old default that has been written down is then like any other setting. Later releases convert it, it can conflict with a replacement, and it stays if the default changes back.
+- `#` or `;` right after `=` starts a value, as in `color = #fff`, unless a blank follows it.
+- A split trims the blanks around each part. The comments go to the part that keeps the old name, or else to the first.
+- A converted value gets a comment with what it was, since her own comments may speak of the old unit. Only plain decimals convert, and `010` is ten.
+- A key that changes section goes after the last key there, and takes its indentation. A missing section is added at the end. A section that renames have emptied keeps its header.
+- Moving `[a]` doesn't move `[a.b]`.
+- Blank lines may be added or dropped next to an edit, to keep comments with the right key. A byte-order mark, each line's ending and a missing final newline are kept.
+- Within one release, a change can't be about a name that an earlier one took away. Nor can it convert or split a key under its own name once an earlier change has set that name, since she may have written it in its final form.
