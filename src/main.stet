@@ -77,16 +77,13 @@ fn prepare(options: Options, history: [Release], text: Str) -> Outcome {
 }
 
 fn print_summary(outcome: Outcome, file: cli.File, verb: Str) {
-  for event in outcome.events { Console.print(printf.replace_control_chars(event)) }
-  Console.print(
-    printf.replace_control_chars(
-      if outcome.start == outcome.end {
-        "{file.text()} is already at release {outcome.start}"
-      } else {
-        "{file.text()} {verb} from release {outcome.start} to {outcome.end}"
-      }
-    )
-  )
+  conclusion = if outcome.start == outcome.end {
+    "{file.text()} is already at release {outcome.start}"
+  } else {
+    "{file.text()} {verb} from release {outcome.start} to {outcome.end}"
+  }
+
+  for line in outcome.events + [conclusion] { Console.print(printf.replace_control_chars(line)) }
 }
 
 fn preview(options: Options, history: [Release]) {
