@@ -93,6 +93,29 @@ test "bad input is refused with its reason" with scenarios {
   })
 }
 
+test "text that can't be carried over stops the upgrade" with scenarios {
+  with_tool(() => {
+    (text, reason) = each(
+      (`a = x:'"#'`, `no quotes can hold the value in c = '"#'`),
+      ("a = 1:2 # settings-release: 9\nb = 1", "the text for release 2 didn't read back correctly"),
+    )
+
+    write_file("changes", "release 1\nrelease 2\nsplit a at : into b and c")
+    write_file("plain", text)
+    expect run_command("changes plain --from 1")
+      == CommandResult { exit_code: 1, stderr: "plain: {reason}\nThe file hasn't been changed.\n" }
+    expect read_file("plain") == text
+  })
+}
+
+test "a file that can't be updated has its own exit code" with scenarios {
+  with_tool(() => {
+    write_file("folder/file", "")
+    expect run_command("changes folder --from 1")
+      == CommandResult { exit_code: 3, stderr: "folder: can't update it: it's a folder\n" }
+  })
+}
+
 test "whatever fails, the file is the old one or the new one" with scenarios {
   with_tool(() => check_all_or_nothing("changes stamped"))
 }

@@ -48,6 +48,7 @@ test "each part of a split value has to agree with a key that's already set" {
     "2",
   )
   expect after(split, "a = 1") fails Obstacle.wrong_shape(_, _)
+  expect after("split a at first , into b and c", "a = 1,2,3") == read("b = 1\nc = 2,3")
   expect after("split a at , into b and a", "a = 1,2") == read("b = 1\na = 2")
 }
 
