@@ -2,7 +2,7 @@
 
 import ./scaling { Factor }
 import ./splitting { Cuts }
-import ./values { Name }
+import ./values { Name, SectionName }
 
 // The changes take effect in order, so each sees the names and units that earlier ones left.
 pub data Release { name: Text, changes: List<Change> = [] }
@@ -14,7 +14,8 @@ pub type Change =
   | remove(Name, reason: Text?)
 
 // All the keys of one section go to another.
-pub data Move { from: Text, to: Text } where from != to
+pub data Move { from: SectionName, to: SectionName }
+  where from != to and not from.is_empty() and not to.is_empty()
 
 pub data NewDefault { name: Name, before: Text, after: Text, reason: Text? = none }
 

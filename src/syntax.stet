@@ -5,7 +5,8 @@ const blanks = ascii_set(" \t")
 const comment_marks = ascii_set("#;")
 
 // A line with a colon before its `=` is probably `key: value`, which would be misread.
-const banned_in_key = ascii_set("=:#;\"")
+const banned_in_key = ascii_set("=:#;\"\r\n")
+const banned_in_section = ascii_set("]\r\n")
 
 // `key = value  # comment`
 pub data Assignment {
@@ -42,6 +43,11 @@ pub fn is_key(text: Str) -> Bool {
     and text == trim(text)
     and not text.starts_with("[")
     and text.bytes.find_in(banned_in_key) is none
+}
+
+// The empty name stands for the part of the file before the first header.
+pub fn is_section_name(text: Str) -> Bool {
+  text == trim(text) and text.bytes.find_in(banned_in_section) is none
 }
 
 // Reads a line that has no line ending. Returns none if a settings file can't hold it.
