@@ -3,6 +3,7 @@
 ## Open questions
 - **Which format?** SPEC.md names none. Settings files are taken to be INI files, and the list of changes has a small format of its own. README.md gives both.
 - **She has set a replacement, but not the old key.** We can't tell whether her old release already read the new name. Her line is taken as the setting's value and is kept, and the report points it out. Should the command stop instead?
+- **A special value that's written another way,** such as `-1.0` under `except -1`. A program that compares numbers takes it for the special value, and one that compares text doesn't, so the command stops and asks her. Should it keep the value instead?
 
 ## Rules that must always hold
 1. Every setting that survives means after the upgrade what it meant before, whether I wrote it down or relied on its default.

@@ -48,9 +48,11 @@ List the releases from oldest to newest, each followed by its changes, as in [ex
 | `move [logging] to [log]` | Renames a section, or merges it into one that's there |
 | `split [server] listen at ":" into host and port` | Cuts a value into two or more parts. `at first ":"` and `at last ":"` leave any extra separators in the last or the first part |
 | `convert [cache] ttl from minutes to seconds times 60` | Changes a number's unit, without rounding |
-| `convert [cache] ttl into ttl_s from ms to s divided by 1000 whole except -1 and off` | `into` gives a new name, `whole` refuses fractions, and `except` lists values that stay as they are. `times` and `divided by` take whole numbers, and can be used together |
+| `convert [cache] ttl into ttl_s from ms to s divided by 1000 whole except -1 and off` | `into` gives a new name, `whole` refuses fractions, and `except` lists special values, which stay as they are. `times` and `divided by` take whole numbers, and can be used together |
 | `default [server] timeout from 5 to 1 because "…"` | Adds the old value with an explanation, if the key isn't set |
 | `remove [server] threads because "…"` | Comments the key out |
+
+A conversion stops at a number that would turn into a special value, as `-1000` would in the example above. It also stops at one that equals a special value but is written another way, such as `-1.0`.
 
 A new name is in the old one's section unless it gives its own. A key outside all sections is `key`, or `[] key` as a new name. `because` is optional, and `#` starts a comment. Quote anything that's empty, has a blank or starts with `#`.
 

@@ -2,7 +2,7 @@
 // checked against it.
 
 import ./changes { Change, Conversion, Move, Rule, Split }
-import ./scaling { Number }
+import ./converting { Misfit }
 import ./splitting
 import ./syntax
 import ./values { Name, Values }
@@ -18,8 +18,6 @@ pub type Obstacle =
   | conflict(source: Setting, existing: Setting, wanted: Text)
   | wrong_shape(source: Setting, Split)
   | not_convertible(source: Setting, Conversion, Misfit)
-
-pub type Misfit = not_a_number | needs_rounding
 
 // The settings that take the place of `source`.
 pub fn successors(source: Setting, rule: Rule) -> List<Setting> {
@@ -40,15 +38,9 @@ pub fn successors(source: Setting, rule: Rule) -> List<Setting> {
 }
 
 fn converted(source: Setting, conversion: Conversion) -> Text {
-  if conversion.exceptions.has(source.value) { return source.value }
-  number =
-    Number.read(source.value) else fail Obstacle.not_convertible(source, conversion, :not_a_number)
-  if number.scaled(conversion.factor) is some(scaled) {
-    written = scaled.written()
-    if not (conversion.is_whole and written.has('.')) { return written }
+  converting.converted(source.value, conversion) catch misfit {
+    fail Obstacle.not_convertible(source, conversion, misfit)
   }
-
-  fail Obstacle.not_convertible(source, conversion, :needs_rounding)
 }
 
 // Whether a change takes this key's value elsewhere, or drops it.

@@ -2,8 +2,9 @@
 // release a problem comes up in, it's traced to the lines that she wrote.
 
 import ./changes { Change, Release, Rule }
+import ./converting { Misfit }
 import ./document { Document }
-import ./meaning { Misfit, Obstacle, Setting }
+import ./meaning { Obstacle, Setting }
 import ./syntax
 import ./values { Name, Values }
 
@@ -142,9 +143,14 @@ fn Progress.explain(self, obstacle: Obstacle) -> Text {
   }
 }
 
-table advice(misfit: Misfit) -> Str {
-  :not_a_number   => "It has to be a plain number, such as 90 or 1.5."
-  :needs_rounding => "It would have to be rounded, so choose a value that converts exactly."
+fn advice(misfit: Misfit) -> Text {
+  match misfit {
+    :not_a_number => "It has to be a plain number, such as 90 or 1.5."
+    :needs_rounding => "It would have to be rounded, so choose a value that converts exactly."
+    :resembles_exception(exception) => "It equals {exception}, which has a special meaning. If you mean that, write it as {exception}."
+    :becomes_exception(exception) =>
+      "It would become {exception}, which has a special meaning, so choose another value."
+  }
 }
 
 // Shows where a setting came from, and what the upgrade makes of it if that's different.

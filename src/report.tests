@@ -69,4 +69,17 @@ test "a conversion is reported, and so is a value that doesn't convert" {
     """
 }
 
+test "a number that's too like a special value is reported, with what to do" {
+  expect told("convert a from ms to s divided by 1000 except -1", "a = -1000") == """
+    can't upgrade to release 2: a value can't be converted from ms to s
+      line 1: a = -1000
+    It would become -1, which has a special meaning, so choose another value.
+    """
+  expect told("convert a from s to ms times 1000 except -1", "a = -1.0") == """
+    can't upgrade to release 2: a value can't be converted from s to ms
+      line 1: a = -1.0
+    It equals -1, which has a special meaning. If you mean that, write it as -1.
+    """
+}
+
 expect told("remove a\nremove b", "a = 1") == "2: commented out a, which is gone"

@@ -29,6 +29,13 @@ pub fn Number.written(self) -> Text {
   if fraction.is_empty() { "{sign}{digits[..point]}" } else { "{sign}{digits[..point]}.{fraction}" }
 }
 
+// Whether two numbers are the same, however each is written.
+pub fn Number.equals(self, other: Number) -> Bool {
+  ten = Nat.from_u64(10)
+  (@is_negative == other.is_negative or @digits.is_zero())
+    and @digits.mul(ten.pow(other.places)).compare(other.digits.mul(ten.pow(@places))) == 0
+}
+
 // Returns none if the answer's digits never end, as those of a third don't.
 pub fn Number.scaled(self, factor: Factor) -> Number? {
   // Nothing is rounded: the two sides are result = self * times / divided_by, without fractions.
