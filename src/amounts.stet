@@ -1,0 +1,44 @@
+// What a decimal number is worth, for claims. No code uses this, so a slip in reading, scaling or
+// writing a number can't be repeated here.
+
+// The fraction units / 10^places.
+pub spec data Amount { units: Int, places: Int }
+
+pub spec fn is_digits(text: [u8]) -> Bool {
+  text.size > 0 and every c in text { '0' <= c <= '9' }
+}
+
+// Digits, and perhaps a point with more digits after it.
+pub spec fn unsigned_amount(text: [u8]) -> Amount? {
+  (whole, some(fraction)) = text.cut('.') else {
+    return if is_digits(text) {
+      Amount { units: value_of_digits(text, 10), places: 0 }
+    } else {
+      none
+    }
+  }
+
+  if not (is_digits(whole) and is_digits(fraction)) { return none }
+  Amount { units: value_of_digits(whole + fraction, 10), places: fraction.size }
+}
+
+// Returns none if the text isn't a plain decimal.
+pub spec fn amount(text: [u8]) -> Amount? {
+  if text.size == 0 { return none }
+  if text[0] == '+' { return unsigned_amount(text[1..]) }
+  if text[0] != '-' { return unsigned_amount(text) }
+  size = try unsigned_amount(text[1..])
+  Amount { units: -size.units, places: size.places }
+}
+
+// Whether after = before * times / divided_by, exactly.
+pub spec fn is_scaled(after: Amount, before: Amount, times: Int, divided_by: Int) -> Bool {
+  after.units * divided_by * 10.power(before.places)
+    == before.units * times * 10.power(after.places)
+}
+
+pub spec fn is_same(one: Amount, other: Amount) -> Bool {
+  one.units * 10.power(other.places) == other.units * 10.power(one.places)
+}
+
+pub spec fn is_whole(number: Amount) -> Bool { number.units.abs() % 10.power(number.places) == 0 }
