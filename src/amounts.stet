@@ -37,6 +37,11 @@ pub spec fn is_scaled(after: Amount, before: Amount, times: Int, divided_by: Int
     == before.units * times * 10.power(after.places)
 }
 
+// Whether some decimal is exactly before * times / divided_by.
+pub spec fn can_be_scaled(before: Amount, times: Int, divided_by: Int) -> Bool {
+  any after: Amount { is_scaled(after, before, times, divided_by) }
+}
+
 pub spec fn is_same(one: Amount, other: Amount) -> Bool {
   one.units * 10.power(other.places) == other.units * 10.power(one.places)
 }

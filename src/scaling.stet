@@ -3,7 +3,7 @@
 part proofs/scaling
 
 import big { Nat }
-import ./amounts { Amount, amount, is_same, is_whole, unsigned_amount }
+import ./amounts { Amount, amount, can_be_scaled, is_same, is_scaled, is_whole }
 
 // The number is `digits` with the point moved `places` to the left.
 pub data Number { is_negative: Bool, digits: Nat, places: Size }
@@ -71,19 +71,33 @@ pub fn Number.scaled(self, factor: Factor) -> Number? {
         == @digits.value() * factor.times.value() * 10.power(scaled.places - @places)
   }
 
+  spec times = factor.times.value()
+  spec divided_by = factor.divided_by.value()
+  claim if result is some(scaled) {
+    is_scaled(scaled.worth(), @worth(), times, divided_by)
+  } else {
+    not can_be_scaled(@worth(), times, divided_by)
+  }
+
   var dividend = @digits.mul(factor.times)
 
   // Each extra place cancels a 2 and a 5 in the divisor, which has fewer of either than it has
   // bits.
   for extra in 0..factor.divided_by.bit_length() {
     invariant dividend.value() == @digits.value() * factor.times.value() * 10.power(extra)
+    invariant extra == 0 or @digits.value() * times * 10.power(extra - 1) % divided_by != 0
 
     division = dividend.div_rem(factor.divided_by) else panic("a factor's divisor isn't 0")
     if division.remainder.is_zero() {
+      proof power_of_sum(10, @places, extra)
       return Number { ..self, digits: division.quotient, places: @places + extra }
     }
 
     dividend = dividend.mul(Nat.from_u64(10))
+  }
+
+  prove every after: Amount { not is_scaled(after, @worth(), times, divided_by) } by {
+    never_ends(after, @worth(), times, divided_by, big.bit_size(divided_by) - 1)
   }
 
   none

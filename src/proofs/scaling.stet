@@ -51,3 +51,56 @@ proof fn more_places(units: Int, places: Int, zeros: Int) {
     }
   }
 }
+
+// If a quotient's digits haven't ended after as many places as the divisor has bits, they never do.
+proof fn never_ends(after: Amount, before: Amount, times: Int, divisor: Int, places: Int) {
+  require times >= 0, places >= 0, 1 <= divisor < big.power(2, places + 1)
+  require before.units.abs() * times * 10.power(places) % divisor != 0
+  claim not is_scaled(after, before, times, divisor)
+
+  if is_scaled(after, before, times, divisor) {
+    sign = if before.units < 0 { -1 } else { 1 }
+    quotient = sign * after.units * 10.power(before.places)
+    dividend = before.units.abs() * times
+    prove dividend * 10.power(after.places) == quotient * divisor
+    ends_soon(dividend, divisor, after.places, quotient, places)
+  }
+}
+
+proof fn ends_soon(dividend: Int, divisor: Int, far: Int, quotient: Int, near: Int) {
+  require dividend >= 0, near >= 0, 1 <= divisor < big.power(2, near + 1)
+  require dividend * 10.power(far) == quotient * divisor
+  claim dividend * 10.power(near) % divisor == 0
+  decreases (near, max(far, 0))
+
+  if far <= 0 {
+    index_splits(quotient * 10.power(near), 0, divisor)
+  } else if divisor % 2 == 0 or divisor % 5 == 0 {
+    shared = if divisor % 2 == 0 { 2 } else { 5 }
+    smaller = divisor / shared
+    larger = dividend * (10 / shared)
+    prove near >= 1
+    prove larger * 10.power(far - 1) == quotient * smaller
+    ends_soon(larger, smaller, far - 1, quotient, near - 1)
+    exact = larger * 10.power(near - 1) / smaller
+    prove larger * 10.power(near - 1) == exact * smaller
+    prove dividend * 10.power(near) == exact * divisor
+    index_splits(exact, 0, divisor)
+  } else {
+    tens_stay_in_the_quotient(quotient, divisor, dividend * 10.power(far - 1))
+    ends_soon(dividend, divisor, far - 1, quotient / 10, near)
+  }
+}
+
+proof fn tens_stay_in_the_quotient(quotient: Int, divisor: Int, tens: Int) {
+  require tens >= 0,
+    divisor >= 1,
+    divisor % 2 != 0,
+    divisor % 5 != 0,
+    quotient * divisor == 10 * tens
+  claim quotient / 10 * divisor == tens
+
+  prove quotient >= 0
+  prove quotient * divisor == 10 * (quotient * (divisor / 10)) + quotient * (divisor % 10)
+  prove quotient % 10 == 0 by { cases divisor % 10 }
+}
