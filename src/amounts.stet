@@ -47,3 +47,32 @@ pub spec fn is_same(one: Amount, other: Amount) -> Bool {
 }
 
 pub spec fn is_whole(number: Amount) -> Bool { number.units.abs() % 10.power(number.places) == 0 }
+
+// The answers to one scaling are the ways of writing one number.
+pub proof fn one_answer(one: Amount, other: Amount, before: Amount, times: Int, divided_by: Int) {
+  require divided_by >= 1, is_scaled(one, before, times, divided_by)
+  claim is_scaled(other, before, times, divided_by) == is_same(other, one)
+
+  below = divided_by * 10.power(before.places)
+  above = before.units * times
+  prove below >= 1
+  multiply_both_sides(one.units * below, above * 10.power(one.places), 10.power(other.places))
+  cancel(other.units * below, above * 10.power(other.places), 10.power(one.places))
+  cancel(other.units * 10.power(one.places), one.units * 10.power(other.places), below)
+}
+
+pub proof fn stays_whole(one: Amount, other: Amount) {
+  require is_same(one, other), is_whole(one)
+  claim is_whole(other)
+
+  count = one.units.abs() / 10.power(one.places)
+  prove one.units.abs() * 10.power(other.places) == other.units.abs() * 10.power(one.places)
+  prove one.units.abs() == count * 10.power(one.places)
+  cancel(count * 10.power(other.places), other.units.abs(), 10.power(one.places))
+  index_splits(count, 0, 10.power(other.places))
+}
+
+proof fn cancel(left: Int, right: Int, factor: Int) {
+  require factor >= 1
+  claim (left * factor == right * factor) == (left == right)
+}
