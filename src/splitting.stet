@@ -1,5 +1,7 @@
 // Cuts one value into several.
 
+part proofs/splitting
+
 // Which separators to cut at. With `all`, there have to be just enough of them.
 pub type Cuts = all | first | last
 
@@ -9,32 +11,69 @@ pub spec fn joined(parts: [Text], separator: Str) -> [u8] {
   parts[0] + separator + joined(parts[1..], separator)
 }
 
+// How many separators a value has, where no two overlap.
+pub spec fn separators_in(value: [u8], separator: [u8]) -> Int {
+  decreases value.size
+  claim result >= 0
+
+  if separator.size == 0 or value.size == 0 { return 0 }
+  if appears_at(value, separator, 0) {
+    return 1 + separators_in(value[separator.size..], separator)
+  }
+
+  separators_in(value[1..], separator)
+}
+
+pub spec fn has_shape(value: [u8], separator: [u8], count: Int, cuts: Cuts) -> Bool {
+  found = separators_in(value, separator)
+  if cuts is :all { found == count - 1 } else { found >= count - 1 }
+}
+
 // Returns exactly `count` parts, or none if the value doesn't have that shape.
 pub fn cut(value: Str, separator: Str, count: Int, cuts: Cuts) -> List<Text>? {
-  require count >= 1
+  require count >= 1, not separator.is_empty()
+  claim (result is not none) == has_shape(value, separator, count, cuts)
   claim if result is some(parts) { parts.size == count and joined(parts, separator) == value }
 
+  // Extra separators stay in the last part with `first`, and in the first part with `last`.
+  claim if result is some(parts) {
+    every at, part in parts {
+      if part.contains(separator) {
+        (cuts is :first and at == count - 1) or (cuts is :last and at == 0)
+      }
+    }
+  }
+
+  proof none_counted(value, separator)
   if count == 1 {
     return if cuts is :all and value.contains(separator) { none } else { [value] }
   }
 
   if cuts is :last {
     (rest, some(part)) = value.cut_last_text(separator) else return none
+    proof counted_from_last(value, separator, rest.size)
+    prove rest == value.bytes[..rest.size]
     var parts = try cut(rest, separator, count - 1, cuts)
     proof joined_with_one_more(parts, part, separator)
     parts.push(part)
     return parts
   }
 
+  prove every at in 0..=value.size {
+    appears_at(value, separator, at) == can_split_at(value, separator, at)
+  } by {
+    utf8_match(value, separator, at)
+  }
+
   (part, some(rest)) = value.cut_text(separator) else return none
+  proof counted_from_first(value, separator, part.size)
+  prove rest == value.bytes[part.size + separator.size..]
+  prove part == value.bytes[..part.size]
+  prove every at in 0..=part.size { not appears_at(part, separator, at) } by {
+    prove not appears_at(value, separator, at) or at == part.size
+  }
+
   var parts = try cut(rest, separator, count - 1, cuts)
   parts.insert(0, part)
   parts
-}
-
-proof fn joined_with_one_more(parts: [Text], part: Text, separator: Str) {
-  require parts.size >= 1
-  claim joined(parts + [part], separator) == joined(parts, separator) + separator + part
-
-  if parts.size > 1 { joined_with_one_more(parts[1..], part, separator) }
 }
