@@ -21,6 +21,28 @@ pub type Obstacle =
 
 // The settings that take the place of `source`.
 pub fn successors(source: Setting, rule: Rule) -> List<Setting> {
+  // The first part goes to the first key, and so on. A part loses only the blanks around it.
+  claim if rule is :split(split) {
+    if splitting.cut(source.value, split.separator, split.targets.size, split.cuts) is some(parts) {
+      succeeds and result.size == parts.size and every at, successor in result {
+        successor.name == split.targets[at]
+          and successor.value == parts[at].bytes.trim_chars(ascii_set(" \t"))
+      }
+    } else {
+      fails :wrong_shape(was, _) and was == source
+    }
+  }
+
+  claim if rule is :convert(conversion)
+      and converting.converted(source.value, conversion) returns value {
+    succeeds and result == [Setting { name: conversion.target, value }]
+  }
+
+  claim if rule is :convert(conversion)
+      and converting.converted(source.value, conversion) fails misfit {
+    fails :not_convertible(was, _, reason) and was == source and reason == misfit
+  }
+
   match rule {
     :rename(name) => [Setting { name, value: source.value }]
     :convert(conversion) => [
