@@ -23,7 +23,10 @@ pub data NewDefault { name: Name, before: Text, after: Text, reason: Text? = non
 pub type Rule = rename(Name) | split(Split) | convert(Conversion)
 
 pub data Split { separator: Text, cuts: Cuts, targets: List<Name> }
-  where not separator.is_empty() and targets.size >= 2
+  where not separator.is_empty() and targets.size >= 2,
+    every later in 0..targets.size {
+      every earlier in 0..later { targets[earlier] != targets[later] }
+    }
 
 pub data Conversion {
   target: Name,  // which may be the old name

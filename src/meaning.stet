@@ -86,6 +86,18 @@ pub spec fn is_target(change: Change, name: Name) -> Bool {
   }
 }
 
+// Whether the file already sets a replacement for the key `source`, and to another value.
+pub spec fn disagrees(settings: Values, source: Name, replacement: Setting) -> Bool {
+  replacement.name != source
+    and settings.get(replacement.name) is some(value)
+    and value != replacement.value
+}
+
+// Whether a setting is one that the file has.
+pub spec fn is_set(settings: Values, setting: Setting) -> Bool {
+  settings.get(setting.name) == setting.value
+}
+
 pub fn apply(edit settings: Values, change: Change) {
   // No change overwrites or drops another setting, not even the replacement that it's aiming for.
   claim if succeeds {
@@ -140,6 +152,66 @@ pub fn apply(edit settings: Values, change: Change) {
     }
   }
 
+  // Whatever the rule, a value that suits it stops the upgrade exactly if a replacement disagrees,
+  // and then both are given.
+  claim if change is :replace(name, rule)
+      and (old settings).get(name) is some(value)
+      and successors(Setting { name, value }, rule) returns replacements {
+    if any replacement in replacements { disagrees(old settings, name, replacement) } {
+      fails :conflict(was, existing, wanted)
+        and was == Setting { name, value }
+        and is_set(old settings, existing)
+        and replacements.has(Setting { name: existing.name, value: wanted })
+        and disagrees(old settings, name, Setting { name: existing.name, value: wanted })
+    } else {
+      succeeds
+    }
+  }
+
+  // A value that doesn't suit its rule stops the upgrade, for that reason.
+  claim if change is :replace(name, rule)
+      and (old settings).get(name) is some(value)
+      and successors(Setting { name, value }, rule) fails obstacle {
+    fails Obstacle(reason) and reason == obstacle
+  }
+
+  // A move stops exactly if both sections have a key and its values differ, and then both are
+  // given.
+  claim if change is :move(move) {
+    if any name, value in old settings {
+      name.section == move.from and disagrees(old settings, name, Setting {
+        name: Name { section: move.to, key: name.key },
+        value,
+      })
+    } {
+      fails :conflict(was, existing, wanted)
+        and was.name.section == move.from
+        and existing.name == Name { section: move.to, key: was.name.key }
+        and is_set(old settings, was)
+        and is_set(old settings, existing)
+        and wanted == was.value
+        and wanted != existing.value
+    } else {
+      succeeds
+    }
+  }
+
+  // A key that she hasn't set gets no replacement, so that keeps its default. Nor does a move make
+  // one up.
+  claim if change is :replace(name, _) and not (old settings).has(name) {
+    succeeds and identical(settings, old settings)
+  }
+
+  claim if succeeds and change is :move(move) {
+    every name: Name {
+      if settings.has(name) and not (old settings).has(name) {
+        (old settings).has(Name { section: move.from, key: name.key })
+      }
+    }
+  }
+
+  claim if change is :remove(_, _) { succeeds }
+
   match change {
     :replace(name, rule) => if settings.get(name) is some(value) {
       source = Setting { name, value }
@@ -154,22 +226,95 @@ pub fn apply(edit settings: Values, change: Change) {
 }
 
 fn substitute(edit settings: Values, source: Setting, replacements: [Setting]) {
+  proved require every later in 0..replacements.size {
+    every earlier in 0..later { replacements[earlier].name != replacements[later].name }
+  }
+
+  claim if succeeds {
+    every replacement in replacements {
+      is_set(settings, replacement) and not disagrees(old settings, source.name, replacement)
+    }
+  } else {
+    fails :conflict(was, existing, wanted)
+      and was == source
+      and is_set(old settings, existing)
+      and replacements.has(Setting { name: existing.name, value: wanted })
+      and disagrees(old settings, source.name, Setting { name: existing.name, value: wanted })
+  }
+
+  claim if succeeds {
+    every name: Name {
+      if replacements.all(replacement => replacement.name != name) {
+        settings.get(name) == if name == source.name { none } else { (old settings).get(name) }
+      }
+    }
+  }
+
   settings.swap_remove(source.name)
   spec rest = settings
   for at, replacement in replacements {
-    invariant if at == 0 { identical(settings, rest) }
+    invariant every done in replacements[..at] {
+      is_set(settings, done) and not disagrees(old settings, source.name, done)
+    }
+
+    invariant every name: Name {
+      if replacements[..at].all(done => done.name != name) { settings.get(name) == rest.get(name) }
+    }
 
     hand_on(edit settings, source, replacement)
   }
 }
 
 fn move_section(edit settings: Values, move: Move) {
+  claim if succeeds {
+    every name: Name { settings.get(name) == after_move(old settings, move, name) }
+  }
+
+  claim if succeeds {
+    every name, value in old settings {
+      if name.section == move.from {
+        not disagrees(old settings, name, Setting { name: move.destination(name), value })
+      }
+    }
+  } else {
+    fails :conflict(was, existing, wanted)
+      and was.name.section == move.from
+      and existing.name == move.destination(was.name)
+      and is_set(old settings, was)
+      and is_set(old settings, existing)
+      and wanted == was.value
+      and wanted != existing.value
+  }
+
   moving = settings.filter((name, _) => name.section == move.from)
   for name, value in moving {
+    invariant every other: Name {
+      origin = Name { section: move.from, key: other.key }
+      settings.get(other)
+        == if _rest.has(origin) {
+          (old settings).get(other)
+        } else {
+          after_move(old settings, move, other)
+        }
+    }
+
+    invariant every done, done_value in moving {
+      _rest.has(done) or not disagrees(old settings, done, Setting {
+        name: move.destination(done),
+        value: done_value,
+      })
+    }
+
     settings.swap_remove(name)
     moved = Setting { name: move.destination(name), value }
     hand_on(edit settings, Setting { name, value }, moved)
   }
+}
+
+spec fn after_move(settings: Values, move: Move, name: Name) -> Text? {
+  if name.section == move.from { return none }
+  if name.section != move.to { return settings.get(name) }
+  settings.get(name) else settings.get(Name { section: move.from, key: name.key })
 }
 
 // Sets a replacement, unless the file has it with another value.
