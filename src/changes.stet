@@ -2,7 +2,8 @@
 
 import ./scaling { Factor }
 import ./splitting { Cuts }
-import ./values { Name, SectionName }
+import ./syntax { SectionName }
+import ./values { Name }
 
 // The changes take effect in order, so each sees the names and units that earlier ones left.
 pub data Release { name: Text, changes: List<Change> = [] }

@@ -40,10 +40,19 @@ pub data Document {
   release: Text? = none,
 }
 
+// Every comment but the stamp, without the blanks around it. A header's belong to no key.
+pub data Comments { owned: Map<Name, List<Text>> = Map(), unowned: List<Text> = [] }
+
 pub data Unreadable { line_number: Int, problem: Text }
 
 pub fn Section.name(self) -> Str {
   if @heading is some(heading) { heading.header.name } else { "" }
+}
+
+// The full name of a key in this section.
+pub fn Section.name_of(self, assignment: Assignment) -> Name {
+  some(heading) = @heading else return Name { key: assignment.key }
+  Name { section: heading.header.name, key: assignment.key }
 }
 
 pub fn Item.is_blank(self) -> Bool { self is :loose(line) and not syntax.is_comment(line.text) }
@@ -126,7 +135,7 @@ pub fn parse(text: Str) -> Document {
         document.sections.push(replace(edit section, Section { heading }))
       }
       :assignment(assignment) => {
-        name = Name { section: section.name(), key: assignment.key }
+        name = section.name_of(assignment)
         if first_lines.put(name, line_number) is some(first) {
           fail Unreadable { line_number, problem: "{name} is already set on line {first}" }
         }
@@ -153,28 +162,42 @@ pub fn Document.values(self) -> Values {
   for section in @sections {
     for item in section.items {
       :entry(entry) = item else continue
-      found[Name { section: section.name(), key: entry.assignment.key }] = entry.assignment.value
+      found[section.name_of(entry.assignment)] = entry.assignment.value
     }
   }
 
   found
 }
 
-// Every comment but the stamp, without the blanks around it.
-pub fn Document.comments(self) -> List<Text> {
-  var lines = List<Line>()
+pub fn Document.comments(self) -> Comments {
+  var found = Comments {}
   for section in @sections {
-    if section.heading is some(heading) { lines.append(heading.comments()) }
+    if section.heading is some(heading) {
+      found.unowned.append(trimmed(heading.above, heading.header.tail, []))
+    }
+
     for item in section.items {
       match item {
-        :entry(entry) => lines.append(entry.comments())
-        :loose(line) => if not item.is_blank() { lines.push(line) }
+        :entry(entry) => {
+          own = trimmed(entry.above, entry.assignment.tail, entry.below)
+          if not own.is_empty() { found.owned[section.name_of(entry.assignment)] = own }
+        }
+        :loose(line) => if not item.is_blank() { found.unowned.push(syntax.trim(line.text)) }
         :stamp(_) => {}
       }
     }
   }
 
-  lines.map(line => copy syntax.trim(line.text))
+  found
+}
+
+// This doesn't use Entry.comments, which the edits do, so a comment that they miss is still wanted.
+fn trimmed(above: [Line], tail: Str, below: [Line]) -> List<Text> {
+  var texts = List<Text>()
+  for line in above { texts.push(syntax.trim(line.text)) }
+  if syntax.is_comment(tail) { texts.push(syntax.trim(tail)) }
+  for line in below { texts.push(syntax.trim(line.text)) }
+  texts
 }
 
 // Updates the stamp, or adds one at the top.

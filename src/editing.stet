@@ -3,7 +3,7 @@
 import ./changes { Move }
 import ./document { Document, Entry, Heading, Item, Line, Section }
 import ./meaning { Setting }
-import ./syntax { Assignment, Header }
+import ./syntax { Assignment, Header, SectionName }
 import ./values { Name }
 
 // No way of quoting this value would read back as the same value.
@@ -40,7 +40,7 @@ pub fn replace_entry(edit file: Document, name: Name, successors: [Setting]) {
   }
 
   heir = successors.find_where(successor => successor.name == name) else 0
-  var staying = List<Item>(), leaving = List<(Text, Entry)>()
+  var staying = List<Item>(), leaving = List<(SectionName, Entry)>()
   for index, successor in successors {
     entry = reassigned(if index == heir { original } else { bare }, successor)
     if successor.name != name and find(file, successor.name) is some(existing) {
@@ -60,7 +60,7 @@ pub fn replace_entry(edit file: Document, name: Name, successors: [Setting]) {
 pub fn add_entry(edit file: Document, setting: Setting, notes: [Text]) {
   entry = Entry {
     above: notes.map(note => Line { text: "# {note}", ending: file.ending }),
-    assignment: usual_assignment(file, setting.name.section),
+    assignment: usual_assignment(file, setting.name),
     ending: file.ending,
   }
 
@@ -92,8 +92,8 @@ pub fn add_note(edit file: Document, name: Name, note: Str) {
 }
 
 // An assignment whose `=` is spaced like the last one in the section.
-fn usual_assignment(file: Document, section_name: Str) -> Assignment {
-  if file.sections.last_where(section => section.name() == section_name) is some(section) {
+fn usual_assignment(file: Document, name: Name) -> Assignment {
+  if file.sections.last_where(section => section.name() == name.section) is some(section) {
     for item in reverse section.items {
       if item is :entry(entry) and not entry.assignment.value.is_empty() {
         return Assignment { key: entry.assignment.key, equals: entry.assignment.equals, value: "" }
@@ -101,7 +101,7 @@ fn usual_assignment(file: Document, section_name: Str) -> Assignment {
     }
   }
 
-  Assignment { key: "", value: "" }
+  Assignment { key: name.key, value: "" }
 }
 
 // Renames a section where it is, or else merges it into the one that has its new name. A key that
@@ -198,7 +198,7 @@ fn insert_items(edit items: List<Item>, at: Int, take added: List<Item>) {
 }
 
 // Adds items after the last entry of a section, indented as that entry is.
-fn add_items(edit file: Document, section_name: Str, take added: List<Item>) {
+fn add_items(edit file: Document, section_name: SectionName, take added: List<Item>) {
   index = find_or_add_section(edit file, section_name)
   is_last_section = index == file.sections.size - 1
   blank = file.blank()
@@ -225,7 +225,7 @@ fn add_items(edit file: Document, section_name: Str, take added: List<Item>) {
   insert_items(edit items, at, added)
 }
 
-fn find_or_add_section(edit file: Document, name: Str) -> Int {
+fn find_or_add_section(edit file: Document, name: SectionName) -> Int {
   if file.sections.find_last_where(section => section.name() == name) is some(index) {
     return index
   }

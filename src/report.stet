@@ -38,7 +38,7 @@ fn Progress.new(file: Document) -> Progress {
     for item in section.items {
       :entry(entry) = item else continue
       line_number = entry.line_number else panic("the file hasn't been edited")
-      name = Name { section: section.name(), key: entry.assignment.key }
+      name = section.name_of(entry.assignment)
       setting = Setting { name, value: entry.assignment.value }
       origins[name] = Origin { place: "line {line_number}", setting }
     }

@@ -8,10 +8,14 @@ const comment_marks = ascii_set("#;")
 const banned_in_key = ascii_set("=:#;\"\r\n")
 const banned_in_section = ascii_set("]\r\n")
 
+// Only names that a file can hold. Any other would be written one way and read back another.
+pub type KeyName = Text where is_key(it)
+pub type SectionName = Text where is_section_name(it)
+
 // `key = value  # comment`
 pub data Assignment {
   indent: Text = "",
-  key: Text,
+  key: KeyName,
   equals: Text = " = ",  // with the blanks around it
   quote: Text = "",      // the mark on each side of the value, if there is one
   value: Text,
@@ -19,7 +23,7 @@ pub data Assignment {
 }
 
 // `[name]  # comment`
-pub data Header { opening: Text = "[", name: Text, closing: Text = "]", tail: Text = "" }
+pub data Header { opening: Text = "[", name: SectionName, closing: Text = "]", tail: Text = "" }
 
 pub type Content = blank | comment | header(Header) | assignment(Assignment)
 
@@ -62,7 +66,7 @@ pub fn read_line(line: Str) -> Content? {
 fn read_header(line: Str) -> Header? {
   (indent, some(rest)) = line.cut('[') else return none
   (inside, some(tail)) = rest.cut(']') else return none
-  name = trim(inside)
+  name = try SectionName.of(trim(inside))
   if name.is_empty() or not is_tail(tail) { return none }
   Header {
     opening: "{indent}[{indent_of(inside)}",
@@ -74,9 +78,7 @@ fn read_header(line: Str) -> Header? {
 
 fn read_assignment(line: Str) -> Assignment? {
   (left, some(right)) = line.cut('=') else return none
-  key = trim(left)
-  if not is_key(key) { return none }
-
+  key = try KeyName.of(trim(left))
   written = right[indent_of(right).size..]
   start = Assignment {
     indent: indent_of(left),
@@ -125,7 +127,7 @@ pub fn Assignment.with_value(self, value: Str) -> Assignment? {
 }
 
 // The same line with another key. If the `=` was lined up by spaces, it keeps its column if it can.
-pub fn Assignment.with_key(self, key: Str) -> Assignment {
+pub fn Assignment.with_key(self, key: KeyName) -> Assignment {
   if not @equals.starts_with("  ") { return Assignment { ..self, key } }
   from_sign = @equals.trim_start_chars(" ")
   column = @key.char_count() + @equals.size - from_sign.size

@@ -1,13 +1,14 @@
 // Takes the text of a settings file through releases.
 
 import ./changes { Change, Conversion, NewDefault, Release }
-import ./document { Document }
+import ./document { Comments, Document }
 import ./editing
 import ./meaning { Setting }
+import ./ownership
 import ./syntax
 import ./values { Values }
 
-// The edited text didn't read back with the right values and all its comments.
+// The edited text didn't read back with the right values, and all its comments in their places.
 pub data FailedCheck { release: Text }
 
 // Nothing but text passes from one release to the next. That's why one run through two releases
@@ -45,12 +46,12 @@ pub proof fn stopping_makes_no_difference(text: Str, releases: [Release], stop: 
 }
 
 fn to_next(text: Str, release: Release) -> Text {
-  var file = document.parse(text), settings = file.values()
-  comments = file.comments()
+  var file = document.parse(text), settings = file.values(), comments = file.comments()
   file.set_release(release.name)
   for change in release.changes {
     edit_text(edit file, change, settings, release.name)
     meaning.apply(edit settings, change)
+    ownership.follow(edit comments, change)
   }
 
   upgraded = file.render()
@@ -101,16 +102,10 @@ fn with_reason(note: Str, reason: Text?) -> List<Text> {
 }
 
 // Whether a text is stamped with this release, sets exactly these values and has all these
-// comments.
-fn reads_as(text: Str, release: Str, settings: Values, comments: [Text]) -> Bool {
+// comments, each with its own key.
+fn reads_as(text: Str, release: Str, settings: Values, comments: Comments) -> Bool {
   file = document.parse(text) catch _ { return false }
-  file.release == release and file.values() == settings and includes_all(file.comments(), comments)
-}
-
-// A comment that's wanted twice has to be found twice.
-fn includes_all(found: [Text], wanted: [Text]) -> Bool {
-  var spare = Map<Text, Int>()
-  for comment in found { spare.increment(comment) }
-  for comment in wanted { spare.get_or_insert(comment, 0) -= 1 }
-  spare.all((_, count) => count >= 0)
+  file.release == release
+    and file.values() == settings
+    and ownership.are_kept(comments, file.comments())
 }

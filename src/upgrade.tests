@@ -22,14 +22,15 @@ test "a conflict stops the upgrade" {
   expect upgraded("rename a to b", "a = 1\nb = 2") fails meaning.Obstacle.conflict(_, _, _)
 }
 
-test "the check refuses a wrong stamp, a wrong or extra value, and a lost comment" {
+test "the check refuses a wrong stamp, a wrong or extra value, and a lost or stray comment" {
   settings = document.parse("a = 1").values()
-  comments: List<Text> = ["# x", "# x"]
+  comments = document.parse("# x\na = 1 # x").comments()
   stamp = "# settings-release: 2\n"
   expect reads_as(stamp + "# x\n# new\na = 1 # x", "2", settings, comments)
   expect not reads_as(stamp + "# x\na = 1 # x", "3", settings, comments)
   wrong = each("# x\na = 2 # x", "# x\na = 1 # x\nb = 1", "# x\n# x", "a = 1 # x", "# x\na # x")
   expect not reads_as(stamp + wrong, "2", settings, comments)
+  expect not reads_as(stamp + "# x\n\na = 1 # x", "2", settings, comments)
 }
 
 test "a comment that would turn into a second stamp is caught by the check" {

@@ -1,6 +1,6 @@
 // Reads one line of a list of changes, a word at a time.
 
-import ./syntax
+import ./syntax { SectionName }
 import ./values { Name }
 
 const blanks = ascii_set(" \t")
@@ -55,10 +55,14 @@ fn Words.enclosed(edit self, open: Str, close: Str) -> Text? {
   inside
 }
 
-pub fn Words.section(edit self) -> Text {
+pub fn Words.section(edit self) -> SectionName {
   inside = @enclosed("[", "]") else fail @expected("a [section]")
   if syntax.trim(inside).is_empty() { fail Mistake { problem: "a section needs a name" } }
-  syntax.trim(inside)
+  section_name(inside)
+}
+
+fn section_name(inside: Str) -> SectionName {
+  SectionName.of(syntax.trim(inside)) else panic("a line has no line break, and `]` ends the name")
 }
 
 // `[section] key`, or just `key` for one in `usual_section`. `[] key` is outside all sections.
@@ -66,5 +70,5 @@ pub fn Words.name(edit self, usual_section: Str = "") -> Name {
   section = @enclosed("[", "]") else usual_section
   key = @text("a key")
   if not syntax.is_key(key) { fail Mistake { problem: "`{key}` can't be a key" } }
-  Name { section: syntax.trim(section), key }
+  Name { section: section_name(section), key }
 }

@@ -1,0 +1,47 @@
+// Which key each comment should be with after a change. Nothing here shares code with the edits, so
+// an edited file can be checked against it.
+
+import ./changes { Change }
+import ./document { Comments }
+import ./values { Name }
+
+pub fn follow(edit comments: Comments, change: Change) {
+  match change {
+    :replace(name, rule) => {
+      targets = rule.targets()
+      if not targets.has(name) { hand_on(edit comments, name, targets[0]) }
+    }
+    :move(move) => {
+      moving =
+        comments.owned.filter_map((name, _) => if name.section == move.from { name } else { none })
+      for name in moving { hand_on(edit comments, name, move.destination(name)) }
+    }
+    :remove(name, _) => if comments.owned.swap_remove(name) is some(left) {
+      comments.unowned.extend(left)
+    }
+    :new_default(_) => {}
+  }
+}
+
+fn hand_on(edit comments: Comments, from: Name, to: Name) {
+  if comments.owned.swap_remove(from) is some(carried) {
+    comments.owned.get_or_insert(to, []).extend(carried)
+  }
+}
+
+// Whether each wanted comment is found with its own key, or with no key if it has none.
+pub fn are_kept(wanted: Comments, found: Comments) -> Bool {
+  includes_all(found.unowned, wanted.unowned)
+    and wanted.owned.all(
+      (name, own) => found.owned.get(name) is some(there) and includes_all(there, own)
+    )
+}
+
+// A comment that's wanted twice has to be found twice.
+fn includes_all(found: [Text], wanted: [Text]) -> Bool {
+  if found == wanted { return true }  // Most keys aren't touched, so this saves time.
+  var spare = Map<Text, Int>()
+  for comment in found { spare.increment(comment) }
+  for comment in wanted { spare.get_or_insert(comment, 0) -= 1 }
+  spare.all((_, count) => count >= 0)
+}

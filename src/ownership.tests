@@ -1,0 +1,28 @@
+import ./change_list
+
+// Whether `after` has the comments of `before` where a change should leave them.
+fn accepts(change: Str, before: Str, after: Str) -> Bool {
+  var wanted = document.parse(before).comments()
+  follow(edit wanted, change_list.parse("release 1\n{change}")[0].changes[0])
+  are_kept(wanted, document.parse(after).comments())
+}
+
+test accepts {
+  "rename a to b", "# x\na = 1\nc = 2", "# x\n# new\nb = 1\nc = 2"              => true
+  "rename a to b", "# x\na = 1\nc = 2", "b = 1\n# x\nc = 2"                     => false
+  "rename a to b", "# x\na = 1\nc = 2", "# x\n\nb = 1\nc = 2"                   => false
+  "rename a to b", "a = 1 # x\nc = 2 # y", "b = 1 # y\nc = 2 # x"               => false
+  "rename a to b", "a = 1 # x\nb = 1 # x", "# x\nb = 1 # x"                     => true
+  "rename a to b", "a = 1 # x\nb = 1 # x", "b = 1 # x"                          => false
+  "rename a to b", "# x\n\na = 1", "# x\nb = 1"                                 => false
+  "split a at : into b and c", "a = 1:2 # x", "b = 1 # x\nc = 2"                => true
+  "split a at : into b and c", "a = 1:2 # x", "b = 1\nc = 2 # x"                => false
+  "split a at : into b and a", "a = 1:2 # x", "b = 1\na = 2 # x"                => true
+  "split a at : into b and a", "a = 1:2 # x", "b = 1 # x\na = 2"                => false
+  "move [s] to [t]", "[s] # h\na = 1 # x", "[t]\n# h\n\na = 1 # x"              => true
+  "move [s] to [t]", "[s] # h\na = 1 # x", "[t]\n# h\na = 1 # x"                => false
+  "move [s] to [t]", "[s]\na = 1 # x\n[u]\na = 1", "[t]\na = 1\n[u]\na = 1 # x" => false
+  "remove a", "# x\na = 1\nc = 2", "# x\n# a = 1\n\nc = 2"                      => true
+  "remove a", "# x\na = 1\nc = 2", "# x\n# a = 1\nc = 2"                        => false
+  "remove a", "# x\na = 1\nc = 2", "c = 2"                                      => false
+}
