@@ -1,7 +1,9 @@
 // Tries upgrades with so few names that keys keep landing on each other, in untidy files. A plain
-// list of settings says whether each one has to stop, and what it has to leave.
+// list of settings says whether each one has to stop, and what it has to leave. A plain reader says
+// which key has each comment.
 
 import ./change_list
+import ./changes { Release }
 import ./document
 import ./meaning
 import ./report
@@ -10,6 +12,7 @@ import ./values { Name }
 
 type Group = red | blue
 type Word = a | b
+type Depth = Int where 0 <= it <= 2
 type Digit = Int where 1 <= it <= 2
 
 data Slot { group: Group?, word: Word }
@@ -17,7 +20,7 @@ data Pair { slot: Slot, value: Text }
 
 type Row =
   | blank
-  | comment(is_indented: Bool)
+  | comment(Depth)
   | header(Group, has_comment: Bool)
   | setting(Word, Digit, second: Digit?, is_indented: Bool, has_comment: Bool)
 
@@ -42,7 +45,7 @@ fn written(rows: [Row]) -> (Text, List<Pair>) {
     comment = " # note {number}."
     match row {
       :blank => text.add("\n")
-      :comment(is_indented) => text.add("{if is_indented { comment } else { comment.trim() }}\n")
+      :comment(depth) => text.add("{" ".repeat(depth)}{comment.trim()}\n")
       :header(next, has_comment) => {
         group = next
         text.add("[{next.name}]{if has_comment { comment } else { "" }}\n")
@@ -114,6 +117,69 @@ fn expected(start: [Pair], steps: [Step]) -> List<Pair>? {
   pairs
 }
 
+fn releases_of(steps: [Step]) -> List<Release> {
+  var history = "release first\n"
+  for number, line in steps.filter_map(step => step.line()) {
+    history.add("release {number}\n{line}\n")
+  }
+
+  change_list.parse(history)
+}
+
+// A line, with its section and the key that it sets or is a comment on. The comments above a
+// header count as part of its section.
+data Seen { text: Text, group: Group?, owner: Slot? = none }
+
+fn indent(line: Str) -> Int { line.size - line.trim_start().size }
+
+// Reads a text by README.md's rules on who owns a comment.
+fn read_plainly(text: Str) -> List<Seen> {
+  var seen = List<Seen>(), first_waiting = 0
+  var group: Group? = none
+  var open: Seen? = none  // a key whose comment may go on below it
+  for line in text.lines() {
+    body = line.trim()
+    is_comment = body.starts_with("#") and not body.contains("settings-release")
+    if is_comment and open is some(key) and indent(line) > indent(key.text) {
+      seen.push(Seen { ..key, text: line })
+      first_waiting = seen.size
+      continue
+    }
+
+    open = none
+    seen.push(Seen { text: line, group })
+    if is_comment { continue }
+    if body.strip_prefix("[") is some(rest) {
+      group = Group.from_name(rest.cut(']').0)
+      for edit own in seen[first_waiting..] { own.group = group }
+    } else if Word.from_name(body.cut('=').0.trim()) is some(word) {
+      for edit own in seen[first_waiting..] { own.owner = Slot { group, word } }
+      if body.has('#') { open = seen[seen.size - 1] }
+    }
+
+    first_waiting = seen.size
+  }
+
+  seen
+}
+
+// The key that has each of her comments, by the comment's number.
+fn owners(text: Str) -> Map<Text, Slot?> {
+  Map.of_pairs(read_plainly(text)
+    .filter_map(line => { (copy try line.text.cut_text("# note ").1, line.owner) }))
+}
+
+// The key that has this one's comments after a step.
+fn Step.heir(self, slot: Slot) -> Slot? {
+  match self {
+    :rename(from, to) | :double(from, to) if slot == from => to
+    :move(from) if slot.group == from => Slot { ..slot, group: other(from) }
+    :split(from, first, second) if slot == from and second != from => first
+    :remove(gone) if slot == gone => none
+    else => slot
+  }
+}
+
 type Rows = List<Row> where it.size <= 20
 type Steps = List<Step> where it.size <= 6
 
@@ -123,12 +189,7 @@ test "an upgrade stops exactly when it has to, and otherwise loses nothing" (
 ) {
   (text, start) = written(rows)
   steps = drawn.filter(step => step.line() is not none)
-  var history = "release first\n"
-  for number, line in steps.filter_map(step => step.line()) {
-    history.add("release {number}\n{line}\n")
-  }
-
-  releases = change_list.parse(history)
+  releases = releases_of(steps)
   pairs = expected(start, steps) else {
     expect report.describe(document.parse(text), releases) fails report.Stopped { .. }
     expect upgrade.through(text, releases) fails meaning.Obstacle(_)
@@ -144,4 +205,13 @@ test "an upgrade stops exactly when it has to, and otherwise loses nothing" (
   for number in 0..rows.size {
     expect upgraded.count("# note {number}.") == text.count("# note {number}.")
   }
+
+  var heirs = owners(text)
+  for step in steps {
+    for _, edit owner in heirs {
+      if owner is some(slot) { owner = step.heir(slot) }
+    }
+  }
+
+  expect owners(upgraded) == heirs
 }
