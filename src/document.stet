@@ -269,7 +269,13 @@ fn needs_gap(previous: read Item?, next: Line, is_owner: Bool) -> Bool {
 
 pub fn Document.render(self) -> Text {
   var text: Text = if @has_byte_order_mark { byte_order_mark } else { "" }
-  lines = @lines()
+  var lines = @lines()
+
+  // If an edit has left an empty line last, the ending before it would become a final one.
+  while not @has_final_ending and lines.last() is some(last) and last.text.is_empty() {
+    _ = lines.pop()
+  }
+
   for index, line in lines {
     text.add(line.text)
     if index < lines.size - 1 or @has_final_ending { text.add(line.ending.spelling) }

@@ -34,6 +34,10 @@ test "a replacement that's already there gets the old key's comments" {
     == "[s]\n[t]\n # old\n ; beside\n # new\n b = '1'\n"
 }
 
+test "a missing final newline stays missing when the last key leaves" {
+  expect to_section("[t]\n[s]\nc = 2\n\n\na = 1", "t") == "[t]\nb = 1\n\n[s]\nc = 2"
+}
+
 test "closing a gap doesn't hand a comment to another key" {
   expect to_section("[t]\n[s]\nc = 2 # c\na = 1\n  # about d\n  d = 3\n", "t")
     == "[t]\nb = 1\n\n[s]\nc = 2 # c\n\n  # about d\n  d = 3\n"

@@ -229,8 +229,10 @@ test "every surviving setting keeps its effective value and its comments" (
     written = found.swap_remove(option.name())
       else Found { value: spelled(option.default), comments: [] }
     expect written == Found { value: spelled(option.effective), comments: option.comments }
-    if option.line is some(line) { expect text.lines().has(line) }
   }
+
+  untouched = world.options.filter_map(option => option.line)
+  expect text.lines().map(line => copy line).filter(line => untouched.has(line)) == untouched
 
   expect found.is_empty()
   for line in world.file.lines() {
