@@ -1,7 +1,7 @@
 // Reads a list of changes. README.md describes its format.
 
 import big { Nat }
-import ./changes { Change, Conversion, Move, NewDefault, Release, Split }
+import ./changes { Change, Conversion, Move, NewDefault, Release, Split, are_distinct }
 import ./document { Unreadable }
 import ./ordering
 import ./scaling { Factor }
@@ -12,8 +12,12 @@ import ./words { Mistake, Words }
 
 // Returns the releases, oldest first. There is at least one.
 pub fn parse(text: Str) -> List<Release> {
+  claim if succeeds { are_distinct(result) }
+
   var releases = List<Release>()
   for index, line in text.trim_prefix(document.byte_order_mark).lines() {
+    invariant are_distinct(releases)
+
     add_line(edit releases, line) catch mistake {
       fail Unreadable { line_number: index + 1, problem: mistake.problem }
     }
@@ -27,6 +31,8 @@ pub fn parse(text: Str) -> List<Release> {
 }
 
 fn add_line(edit releases: List<Release>, line: Str) {
+  claim if are_distinct(old releases) { are_distinct(releases) }
+
   // Words from this line end up in the settings file, where such a character could break a line.
   if line.replace("\t", "").has_controls() {
     fail Mistake { problem: "the line has a control character" }

@@ -8,6 +8,12 @@ import ./values { Name }
 // The changes take effect in order, so each sees the names and units that earlier ones left.
 pub data Release { name: Text, changes: List<Change> = [] }
 
+pub spec fn are_distinct(releases: [Release]) -> Bool {
+  every later in 0..releases.size {
+    every earlier in 0..later { releases[earlier].name != releases[later].name }
+  }
+}
+
 pub type Change =
   | replace(source: Name, Rule)  // one key gives way to others
   | move(Move)

@@ -58,6 +58,14 @@ fn read_text(file: cli.File) -> Text {
 }
 
 fn prepare(options: Options, history: [Release], text: Str) -> Outcome {
+  // The text goes through just the releases that its own stamp, or else --from, calls for.
+  claim if succeeds {
+    document.parse(text) returns read
+      and route.choose(history, read.release, options.from, options.to) returns chosen
+      and upgrade.through(text, chosen.releases) returns upgraded
+      and result.text == upgraded
+  }
+
   file = document.parse(text) catch e { fail unreadable(options.file, e) }
   way = route.choose(history, file.release, options.from, options.to) catch e {
     fail bad_input(options.file, e.message())
@@ -115,6 +123,7 @@ fn upgrade_in_place(options: Options, history: [Release]) {
 
 fn run(options: Options) {
   claim if options.dry_run { io.update never called }
+  claim io.update.calls.size <= 1
   claim never uses files except [files.read, io.update]
 
   history = read_history(options.changes)

@@ -1,6 +1,6 @@
 // Chooses the releases that a file has to go through.
 
-import ./changes { Release }
+import ./changes { Release, are_distinct }
 
 pub type NoRoute =
   | no_start
@@ -35,7 +35,29 @@ pub fn choose(history: [Release], stamped: Text?, given: Text?, target: Text?) -
 
   claim if succeeds and target is none { result.end() == history[history.size - 1].name }
   claim if succeeds and stamped is some(name) { result.start == name }
+  claim if succeeds and given is some(name) { result.start == name }
   claim if succeeds and target is some(name) { result.end() == name }
+
+  // No release that the file has been through is made again.
+  claim if succeeds and are_distinct(history) {
+    every at, release in history {
+      if release.name == result.start {
+        every past in history[..at + 1] { result.releases.all(next => next.name != past.name) }
+      }
+    }
+  }
+
+  // Going forward from a listed release is never refused.
+  claim if are_distinct(history) and (given is none or stamped is none or given == stamped) {
+    every last in 0..history.size {
+      every first in 0..=last {
+        if (stamped else given) == history[first].name
+            and (target else history[history.size - 1].name) == history[last].name {
+          succeeds and result.releases == history[first + 1..last + 1]
+        }
+      }
+    }
+  }
 
   start = stamped else given else fail NoRoute.no_start
   if given is some(other) and other != start { fail NoRoute.disputed_start(start, other) }

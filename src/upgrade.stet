@@ -11,9 +11,16 @@ import ./values { Values }
 // The edited text didn't read back with the right values, and all its comments in their places.
 pub data FailedCheck { release: Text }
 
+spec fn is_stamped(text: Str, release: Str) -> Bool {
+  document.parse(text) returns file and file.release == release
+}
+
 // Nothing but text passes from one release to the next. That's why one run through two releases
 // can't differ from two runs.
 pub fn through(text: Str, releases: [Release]) -> Text {
+  // The next run finds the stamp of the last release that was made.
+  claim if succeeds and releases.last() is some(release) { is_stamped(result, release.name) }
+
   last = releases.last() else return text
   to_next(through(text, releases[..releases.size - 1]), last)
 }
@@ -46,6 +53,8 @@ pub proof fn stopping_makes_no_difference(text: Str, releases: [Release], stop: 
 }
 
 fn to_next(text: Str, release: Release) -> Text {
+  claim if succeeds { is_stamped(result, release.name) }
+
   var file = document.parse(text), settings = file.values(), comments = file.comments()
   file.set_release(release.name)
   for change in release.changes {
