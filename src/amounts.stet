@@ -55,10 +55,8 @@ pub proof fn one_answer(one: Amount, other: Amount, before: Amount, times: Int, 
 
   below = divided_by * 10.power(before.places)
   above = before.units * times
-  prove below >= 1
   multiply_both_sides(one.units * below, above * 10.power(one.places), 10.power(other.places))
   cancel(other.units * below, above * 10.power(other.places), 10.power(one.places))
-  cancel(other.units * 10.power(one.places), one.units * 10.power(other.places), below)
 }
 
 pub proof fn stays_whole(one: Amount, other: Amount) {
@@ -68,8 +66,6 @@ pub proof fn stays_whole(one: Amount, other: Amount) {
   count = one.units.abs() / 10.power(one.places)
   prove one.units.abs() * 10.power(other.places) == other.units.abs() * 10.power(one.places)
   prove one.units.abs() == count * 10.power(one.places)
-  cancel(count * 10.power(other.places), other.units.abs(), 10.power(one.places))
-  index_splits(count, 0, 10.power(other.places))
 }
 
 proof fn cancel(left: Int, right: Int, factor: Int) {

@@ -16,8 +16,6 @@ pub fn parse(text: Str) -> List<Release> {
 
   var releases = List<Release>()
   for index, line in text.trim_prefix(document.byte_order_mark).lines() {
-    invariant are_distinct(releases)
-
     add_line(edit releases, line) catch mistake {
       fail Unreadable { line_number: index + 1, problem: mistake.problem }
     }

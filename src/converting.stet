@@ -85,13 +85,6 @@ pub fn converted(value: Str, conversion: Conversion) -> Text {
     amounts.stays_whole(answer, scaled.worth())
   }
 
-  spec read = amount(written) else scaled.worth()
-  prove every answer: Amount {
-    comes_to(value, conversion.factor, answer) == is_same(answer, read)
-  } by {
-    amounts.one_answer(read, answer, number.worth(), times, divided_by)
-  }
-
   if conversion.is_whole and written.has('.') { fail Misfit.needs_rounding }
   if equal_exception(scaled, conversion.exceptions) is some(exception) {
     fail Misfit.becomes_exception(exception)

@@ -55,7 +55,6 @@ pub fn Number.equals(self, other: Number) -> Bool {
   claim result == is_same(@worth(), other.worth())
 
   proof same_power(@places)
-  proof same_power(other.places)
   ten = Nat.from_u64(10)
   (@is_negative == other.is_negative or @digits.is_zero())
     and @digits.mul(ten.pow(other.places)).compare(other.digits.mul(ten.pow(@places))) == 0

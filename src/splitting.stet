@@ -52,7 +52,6 @@ pub fn cut(value: Str, separator: Str, count: Int, cuts: Cuts) -> List<Text>? {
   if cuts is :last {
     (rest, some(part)) = value.cut_last_text(separator) else return none
     proof counted_from_last(value, separator, rest.size)
-    prove rest == value.bytes[..rest.size]
     var parts = try cut(rest, separator, count - 1, cuts)
     proof joined_with_one_more(parts, part, separator)
     parts.push(part)
@@ -67,11 +66,6 @@ pub fn cut(value: Str, separator: Str, count: Int, cuts: Cuts) -> List<Text>? {
 
   (part, some(rest)) = value.cut_text(separator) else return none
   proof counted_from_first(value, separator, part.size)
-  prove rest == value.bytes[part.size + separator.size..]
-  prove part == value.bytes[..part.size]
-  prove every at in 0..=part.size { not appears_at(part, separator, at) } by {
-    prove not appears_at(value, separator, at) or at == part.size
-  }
 
   var parts = try cut(rest, separator, count - 1, cuts)
   parts.insert(0, part)

@@ -37,19 +37,6 @@ proof fn more_places(units: Int, places: Int, zeros: Int) {
   claim (units * 10.power(zeros) % 10.power(places + zeros) == 0) == (places == 0)
 
   power_of_sum(10, places, zeros)
-  if places == 0 {
-    index_splits(units, 0, 10.power(zeros))
-  } else {
-    index_splits(
-      units / 10.power(places),
-      (units % 10.power(places)) * 10.power(zeros),
-      10.power(places + zeros),
-    )
-    prove units % 10.power(places) != 0 by {
-      prove units
-        == 10 * (10.power(places - 1) * (units / 10.power(places))) + units % 10.power(places)
-    }
-  }
 }
 
 // If a quotient's digits haven't ended after as many places as the divisor has bits, they never do.
@@ -62,7 +49,6 @@ proof fn never_ends(after: Amount, before: Amount, times: Int, divisor: Int, pla
     sign = if before.units < 0 { -1 } else { 1 }
     quotient = sign * after.units * 10.power(before.places)
     dividend = before.units.abs() * times
-    prove dividend * 10.power(after.places) == quotient * divisor
     ends_soon(dividend, divisor, after.places, quotient, places)
   }
 }
@@ -74,19 +60,16 @@ proof fn ends_soon(dividend: Int, divisor: Int, far: Int, quotient: Int, near: I
   decreases (near, max(far, 0))
 
   if far <= 0 {
+    // The dividend is a multiple of the divisor already.
     index_splits(quotient * 10.power(near), 0, divisor)
   } else if divisor % 2 == 0 or divisor % 5 == 0 {
+    // One place cancels this factor, which at least halves the divisor.
     shared = if divisor % 2 == 0 { 2 } else { 5 }
     smaller = divisor / shared
     larger = dividend * (10 / shared)
-    prove near >= 1
-    prove larger * 10.power(far - 1) == quotient * smaller
     ends_soon(larger, smaller, far - 1, quotient, near - 1)
-    exact = larger * 10.power(near - 1) / smaller
-    prove larger * 10.power(near - 1) == exact * smaller
-    prove dividend * 10.power(near) == exact * divisor
-    index_splits(exact, 0, divisor)
   } else {
+    // The divisor shares no factor with 10, so the last place didn't help.
     tens_stay_in_the_quotient(quotient, divisor, dividend * 10.power(far - 1))
     ends_soon(dividend, divisor, far - 1, quotient / 10, near)
   }

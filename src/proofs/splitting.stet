@@ -9,25 +9,11 @@ proof fn joined_with_one_more(parts: [Text], part: Text, separator: Str) {
   if parts.size > 1 { joined_with_one_more(parts[1..], part, separator) }
 }
 
-proof fn shifted(value: [u8], separator: [u8], skipped: Int) {
-  require 0 <= skipped <= value.size
-  claim every at in 0..=value.size - skipped {
-    appears_at(value[skipped..], separator, at) == appears_at(value, separator, at + skipped)
-  }
-
-  claim every at in skipped..=value.size {
-    appears_at(value[skipped..], separator, at - skipped) == appears_at(value, separator, at)
-  }
-}
-
 proof fn none_counted(value: [u8], separator: [u8]) {
   require separator.size > 0
   claim (separators_in(value, separator) > 0) == value.contains(separator)
 
-  if value.size > 0 {
-    shifted(value, separator, 1)
-    none_counted(value[1..], separator)
-  }
+  if value.size > 0 { none_counted(value[1..], separator) }
 }
 
 proof fn counted_from_first(value: [u8], separator: [u8], first: Int) {
@@ -36,10 +22,7 @@ proof fn counted_from_first(value: [u8], separator: [u8], first: Int) {
   claim separators_in(value, separator)
     == 1 + separators_in(value[first + separator.size..], separator)
 
-  if first > 0 {
-    shifted(value, separator, 1)
-    counted_from_first(value[1..], separator, first - 1)
-  }
+  if first > 0 { counted_from_first(value[1..], separator, first - 1) }
 }
 
 proof fn counted_from_last(value: [u8], separator: [u8], last: Int) {
@@ -49,13 +32,9 @@ proof fn counted_from_last(value: [u8], separator: [u8], last: Int) {
   decreases value.size
 
   skipped = if appears_at(value, separator, 0) { separator.size } else { 1 }
-  shifted(value, separator, skipped)
   if skipped <= last {
     counted_from_last(value[skipped..], separator, last - skipped)
-    prove value[skipped..][..last - skipped] == value[..last][skipped..]
-    prove appears_at(value, separator, 0) == appears_at(value[..last], separator, 0)
   } else {
     none_counted(value[skipped..], separator)
-    none_counted(value[..last], separator)
   }
 }
