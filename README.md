@@ -59,22 +59,30 @@ A new name is in the old one's section unless it gives its own. A key outside al
 ## How far you can trust it
 
 **Proved**
-- Stopping at any release and going on from there gives the same text as going straight through, and neither way stops where the other succeeds. That's about the text and the releases passed in. Finding the stamp again in a second run is checked on every run.
-- The releases chosen are the ones that directly follow the file's stamp, up to the one asked for.
+- Stopping at any release and going on from there gives the same text as going straight through, and neither way stops where the other succeeds. That's about the text and the releases passed in.
+- The text goes through just the releases that follow its stamp, or else `--from`, up to the one asked for. None that it has been through is made again, and going forward from a listed release is never refused for its `--from` or `--to`, unless `--from` contradicts the stamp.
 - Of the values that a file should hold after a change:
   - A renamed key and the keys of a moved section keep their values.
   - A setting whose default changes has the same effective value as before.
-  - Old keys are gone, no other setting is altered, and no key appears that the change doesn't name.
-  - A replacement that disagrees is never overwritten or accepted. A rename stops in just that case, and gives both values.
-- A value is cut into parts that join up to the whole, and the arithmetic of a conversion never rounds.
-- A dry run writes no file.
+  - A split value is cut into parts that join up to the whole. Extra separators are left only where `at first` or `at last` puts them. The parts go to the keys in order, and lose only the blanks around them.
+  - A converted number is exactly the old one times the factor, from the digits read to the digits written. With `whole` it has no point.
+  - A special value stays as it is. No other value that is or would become the same number as a special one is accepted.
+  - Old keys are gone, and no other setting is altered. No key appears that the change doesn't name, and a replacement appears only if the old key was set.
+- Of when those values can't be worked out:
+  - A replacement that disagrees always stops a rename, a move, a split or a conversion. The two values given are ones that disagree.
+  - Apart from that, a split stops only at too few or too many separators. A conversion stops only at something that isn't a plain number, has no exact answer, has a fraction under `whole`, or clashes with a special value. Nothing else stops.
+- A dry run writes no file, and any other run makes at most one update.
 
-**Checked on every run.** After each release the new text is read back. It has to hold exactly those values, the new stamp and every comment, or nothing is saved.
+The proofs about values stop short of the text: nothing proves that the edits are right. They also say nothing of a run that panics or runs out of memory.
+
+**Checked on every run.** After each release the new text is read back. It has to hold exactly those values, the new stamp and every comment, or nothing is saved. A key's comments have to be with the key that took its place, and no other comment of yours may have joined a key. This check uses the same reader as the edits do.
 
 **Only tested**
-- Reading both formats, reading and writing numbers, and giving each part of a split to the right key.
-- That a move, a split or a conversion stops only when it has to, and the wording and line numbers of messages.
-- That comments stay with their own keys, and that other lines are untouched.
-- That a crash, a full disk or a second run at the same time leaves the old file or the new one.
+- Reading both formats, including which key a comment belongs to.
+- That the edits pass the check, and that a value is refused for its quotes only if none can hold it.
+- That lines which no change is about keep their text, their endings and their order, and that blank lines come and go only next to an edit.
+- That a converted number is written the shortest way, and which of two overlapping separators is cut at.
+- The wording and line numbers of messages.
+- That the upgraded text is what's saved, and that a crash, a full disk or a second run at the same time leaves the old file or the new one.
 
-The list of changes is taken on trust: a default that it doesn't mention can't be kept.
+The list of changes is taken on trust: a default or a special value that it doesn't mention can't be kept.

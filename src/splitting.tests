@@ -13,5 +13,7 @@ test shown {
   "a:b:c:d", ":", 3, :last  => "a:b|c|d"
   "[::1]:80", ":", 2, :last => "[::1]|80"
   "a:::b", "::", 2, :last   => "a:|b"
+  "a:::b", "::", 2, :first  => "a|:b"
+  "a:::b", "::", 2, :all    => "a|:b"
   "80×24", "×", 2, :all     => "80|24"
 }
