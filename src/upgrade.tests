@@ -143,3 +143,12 @@ test "a removed key becomes comments, which the next key doesn't take" {
     """
   expect upgraded("remove a", "b = 2") == "b = 2"
 }
+
+test "a comment mark between quotes stays in the value" {
+  expect upgraded("split a at first ' ' into b and c", `a = sh -c "x ; y"`)
+    == "b = sh\nc = -c \"x ; y\""
+  expect upgraded(
+    "rename a to b",
+    "a = echo 'x # y'\nb = echo 'x # z'",
+  ) fails meaning.Obstacle.conflict(_, _, _)
+}
