@@ -64,10 +64,45 @@ table Piece    | spelling: Str {
 }
 
 test "a line's pieces join up to what was read" (pieces: List<Piece>) {
-  line = each("", "a =", "[a") + pieces.map(piece => piece.spelling).join("")
+  line = each("", "a =", "[a") + spelled(pieces)
   match read_line(line) {
     some(:assignment(read)) => expect read.line() == line
     some(:header(read)) => expect read.line() == line
     else => {}
   }
+}
+
+// The words of a value. One that's in quotes may hold anything but its own quote.
+type Word =
+  | plain
+  | apostrophe
+  | inches
+  | with_mark
+  | quoted(List<Piece>, is_double: Bool, is_option: Bool, has_comma: Bool)
+
+fn spelled(pieces: [Piece]) -> Text { pieces.map(piece => piece.spelling).join("") }
+
+fn Word.spelled(self) -> Text {
+  match self {
+    :plain => "x"
+    :apostrophe => "é's"
+    :inches => `15"`
+    :with_mark => "x#y"
+    :quoted(pieces, is_double, is_option, has_comma) => {
+      quote = if is_double { `"` } else { "'" }
+      phrase = "{quote}{spelled(pieces).replace(quote, "")}{quote}"
+      "{if is_option { "--to=" } else { "" }}{phrase}{if has_comma { "," } else { "" }}"
+    }
+  }
+}
+
+test "a value of several words and its comment are read as she wrote them" (
+  first: Word,
+  second: Word,
+  others: List<Word>,
+  remark: List<Piece>,
+) {
+  value = ([first, second] + others).map(word => word.spelled()).join(" ")
+  comment = each("", "#{spelled(remark)}", "; {spelled(remark)}")
+  expect value_and_comment("a = {value} {comment}") == (value, trim(comment))
 }
