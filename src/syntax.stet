@@ -3,6 +3,7 @@
 
 const blanks = ascii_set(" \t")
 const comment_marks = ascii_set("#;")
+const quotes = ascii_set("\"'")
 
 // A line with a colon before its `=` is probably `key: value`, which would be misread.
 const banned_in_key = ascii_set("=:#;\"\r\n")
@@ -99,16 +100,34 @@ fn read_assignment(line: Str) -> Assignment? {
   Assignment { ..start, value, tail: written[value.size..] }
 }
 
-// Where the comment after an unquoted value starts, or else the end. A mark has to follow a blank,
-// so `a#b` is a value. As the first character it has to stand alone, so `#ff0000` is a value too.
+// Where the comment after an unquoted value starts, or else the end. Nothing in a quoted phrase
+// starts one, so `sh -c "a ; b"` is all value.
 fn comment_start(written: Str) -> Int {
-  for at, byte in written.bytes {
-    if not comment_marks.has(byte) { continue }
-    neighbor = if at == 0 { written.get(1) } else { written.get(at - 1) }
-    if neighbor is none or (neighbor is some(next) and blanks.has(next)) { return at }
+  var at = 0
+  while at < written.size and not starts_comment(written, at) {
+    at = (closing_quote(written, at) else at) + 1
   }
 
-  written.size
+  at
+}
+
+// A mark has to follow a blank, so `a#b` is a value. As the first character it has to stand alone,
+// so `#ff0000` is a value too.
+fn starts_comment(written: [u8], at: Int) -> Bool {
+  neighbor = if at == 0 { written.get(1) } else { written.get(at - 1) }
+  comment_marks.has(written[at]) and blanks.has(neighbor else ' ')
+}
+
+// Where the quoted phrase that opens here ends, if one does. A phrase has no letter or digit right
+// outside its quotes, so `it's` and `15"` don't open one.
+fn closing_quote(written: [u8], at: Int) -> Int? {
+  if not quotes.has(written[at]) or is_in_word(written, at - 1) { return none }
+  end = at + 1 + try written[at + 1..].find(written[at])
+  if is_in_word(written, end + 1) { none } else { end }
+}
+
+fn is_in_word(text: [u8], at: Int) -> Bool {
+  text.get(at) is some(byte) and (byte.is_letter() or byte.is_digit() or byte >= 0x80)
 }
 
 // The same line with another value, in the same quotes if they can hold it. Returns none if no way

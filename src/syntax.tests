@@ -22,6 +22,10 @@ test value_and_comment {
   `a = 'say "é"'`         => (`say "é"`, "")
   `a = "x" "y"`           => (`"x" "y"`, "")
   `a = "open`             => (`"open`, "")
+  `a = "open # x`         => (`"open`, "# x")
+  "a = 'n roll # it's"    => ("'n roll", "# it's")
+  `a = "x # y", "z" # c`  => (`"x # y", "z"`, "# c")
+  "a = ;"                 => ("", ";")
 }
 
 expect read_line(" \t") == :blank
