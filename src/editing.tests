@@ -42,3 +42,10 @@ test "closing a gap doesn't hand a comment to another key" {
   expect to_section("[t]\n[s]\nc = 2 # c\na = 1\n  # about d\n  d = 3\n", "t")
     == "[t]\nb = 1\n\n[s]\nc = 2 # c\n\n  # about d\n  d = 3\n"
 }
+
+test "a comment's depth is how it looks, when tabs and spaces are mixed" {
+  expect to_section("[s]\n\ta = 1 # a\n    # about c\n    c = 2\n", "t")
+    == "[s]\n    # about c\n    c = 2\n\n[t]\n\tb = 1 # a\n"
+  expect to_section("[s]\n    a = 1 # a\n\t\t# more\n    c = 2\n", "t")
+    == "[s]\n    c = 2\n\n[t]\n    b = 1 # a\n\t\t# more\n"
+}
