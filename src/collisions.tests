@@ -12,17 +12,27 @@ import ./values { Name }
 
 type Group = red | blue
 type Word = a | b
-type Depth = Int where 0 <= it <= 2
 type Digit = Int where 1 <= it <= 2
+
+table Margin    | spelling: Str {
+  flush         | ""
+  one_space     | " "
+  two_spaces    | "  "
+  four_spaces   | "    "
+  nine_spaces   | "         "
+  tab           | "\t"
+  two_tabs      | "\t\t"
+  space_and_tab | " \t"
+}
 
 data Slot { group: Group?, word: Word }
 data Pair { slot: Slot, value: Text }
 
 type Row =
   | blank
-  | comment(Depth)
+  | comment(Margin)
   | header(Group, has_comment: Bool)
-  | setting(Word, Digit, second: Digit?, is_indented: Bool, has_comment: Bool)
+  | setting(Word, Digit, second: Digit?, Margin, has_comment: Bool)
 
 type Step =
   | rename(Slot, Slot)
@@ -45,17 +55,17 @@ fn written(rows: [Row]) -> (Text, List<Pair>) {
     comment = " # note {number}."
     match row {
       :blank => text.add("\n")
-      :comment(depth) => text.add("{" ".repeat(depth)}{comment.trim()}\n")
+      :comment(margin) => text.add("{margin.spelling}{comment.trim()}\n")
       :header(next, has_comment) => {
         group = next
         text.add("[{next.name}]{if has_comment { comment } else { "" }}\n")
       }
-      :setting(word, first, second, is_indented, has_comment) => {
+      :setting(word, first, second, margin, has_comment) => {
         slot = Slot { group, word }
         if pairs.any(pair => pair.slot == slot) { continue }
         value = if second is some(digit) { "{first}:{digit}" } else { "{first}" }
         pairs.push(Pair { slot, value })
-        text.add("{if is_indented { "\t" } else { "" }}{word.name}={value}")
+        text.add("{margin.spelling}{word.name}={value}")
         text.add("{if has_comment { comment } else { "" }}\n")
       }
     }
@@ -130,7 +140,20 @@ fn releases_of(steps: [Step]) -> List<Release> {
 // header count as part of its section.
 data Seen { text: Text, group: Group?, owner: Slot? = none }
 
-fn indent(line: Str) -> Int { line.size - line.trim_start().size }
+// The blanks that an editor shows before a line.
+fn shown_margin(line: Str, tab_width: Int) -> Text {
+  var shown = ""
+  for blank in line[..line.size - line.trim_start().size].bytes {
+    shown.push(' ')
+    while blank == '\t' and shown.size % tab_width != 0 { shown.push(' ') }
+  }
+
+  shown
+}
+
+fn looks_deeper(line: Str, than: Str) -> Bool {
+  [4, 8].all(width => shown_margin(line, width).starts_with(shown_margin(than, width) + " "))
+}
 
 // Reads a text by README.md's rules on who owns a comment.
 fn read_plainly(text: Str) -> List<Seen> {
@@ -140,7 +163,7 @@ fn read_plainly(text: Str) -> List<Seen> {
   for line in text.lines() {
     body = line.trim()
     is_comment = body.starts_with("#") and not body.contains("settings-release")
-    if is_comment and open is some(key) and indent(line) > indent(key.text) {
+    if is_comment and open is some(key) and looks_deeper(line, key.text) {
       seen.push(Seen { ..key, text: line })
       first_waiting = seen.size
       continue
@@ -180,6 +203,18 @@ fn Step.heir(self, slot: Slot) -> Slot? {
   }
 }
 
+// The key that should have each of her comments after these steps.
+fn heirs(text: Str, steps: [Step]) -> Map<Text, Slot?> {
+  var found = owners(text)
+  for step in steps {
+    for _, edit owner in found {
+      if owner is some(slot) { owner = step.heir(slot) }
+    }
+  }
+
+  found
+}
+
 type Rows = List<Row> where it.size <= 20
 type Steps = List<Step> where it.size <= 6
 
@@ -206,14 +241,7 @@ test "an upgrade stops exactly when it has to, and otherwise loses nothing" (
     expect upgraded.count("# note {number}.") == text.count("# note {number}.")
   }
 
-  var heirs = owners(text)
-  for step in steps {
-    for _, edit owner in heirs {
-      if owner is some(slot) { owner = step.heir(slot) }
-    }
-  }
-
-  expect owners(upgraded) == heirs
+  expect owners(upgraded) == heirs(text, steps)
 }
 
 // Whether a step is about this line.
@@ -297,4 +325,19 @@ test "a byte-order mark and a missing final newline are kept, and change nothing
     expect next == upgrade.through("{unended}\n", [release]).trim_end()
     unended = next
   }
+}
+
+// Drawn files seldom have this shape, so it's tried with every margin.
+test "a comment between two keys goes with the one that it seems to belong to" {
+  rows: List<Row> = [
+    :setting(:a, 1, none, each(Margin.all), true),
+    :comment(each(Margin.all)),
+    :setting(:b, 1, none, :flush, false),
+    :header(:red, false),
+    :setting(:b, 1, none, each(Margin.all), true),
+  ]
+
+  text = written(rows).0
+  step = Step.rename(Slot { group: none, word: :a }, Slot { group: :red, word: :a })
+  expect owners(upgrade.through(text, releases_of([step]))) == heirs(text, [step])
 }
