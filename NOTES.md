@@ -23,6 +23,7 @@
 - An old default that has been written down is then like any other setting. Later releases convert it, it can conflict with a replacement, and it stays if the default changes back.
 - `#` or `;` right after `=` starts a value, as in `color = #fff`, unless a blank or the end of the line follows it.
 - A quoted phrase within a value runs to the next quote of its kind, and has no letter or digit right outside either quote. So `it's` and `15"` don't hide a comment.
+- A comment continues the one beside a key only if it's deeper than the key whether a tab is 4 or 8 columns wide.
 - A split trims the blanks around each part. Of two separators that overlap, it takes the first, or with `at last` the last. The comments go to the part that keeps the old name, or else to the first.
 - A converted value gets a comment with what it was, since her own comments may speak of the old unit. Only plain decimals convert, and `010` is ten. The result is written the shortest way.
 - A key that changes section goes after the last key there, and takes its indentation. A missing section is added at the end. A section that renames have emptied keeps its header.

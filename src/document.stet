@@ -76,7 +76,7 @@ fn comment_in(tail: Str, ending: Ending) -> List<Line> {
 fn Entry.is_continued_by(self, line: Str) -> Bool {
   syntax.is_comment(@assignment.tail)
     and syntax.is_comment(line)
-    and syntax.indent_of(line).size > @assignment.indent.size
+    and syntax.is_deeper(line, @assignment.indent)
 }
 
 // The release that a comment such as `# settings-release: 2.0` names.

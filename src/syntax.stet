@@ -36,6 +36,20 @@ pub fn trim(text: Str) -> Str { text.trim_chars(blanks) }
 
 pub fn indent_of(text: Str) -> Str { text[..text.size - text.trim_start_chars(blanks).size] }
 
+// Whether a line starts further right than another, whichever of the usual widths her tabs have.
+pub fn is_deeper(line: Str, other: Str) -> Bool {
+  [4, 8].all(tab_width => depth(line, tab_width) > depth(other, tab_width))
+}
+
+fn depth(line: Str, tab_width: Int) -> Int {
+  var column = 0
+  for blank in indent_of(line).bytes {
+    column += if blank == '\t' { tab_width - column % tab_width } else { 1 }
+  }
+
+  column
+}
+
 fn trailing_blanks(text: Str) -> Str { text[text.trim_end_chars(blanks).size..] }
 
 pub fn is_comment(text: Str) -> Bool { trim(text).get(0) is some(mark) and comment_marks.has(mark) }
