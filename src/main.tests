@@ -124,3 +124,11 @@ test "two upgrades at once act as if one ran after the other" with scenarios {
   first = each("changes stamped", "changes stamped --to 2")
   with_tool(() => check_concurrent(first, "changes stamped"))
 }
+
+test "a color code in a value can't hide or restyle a message" with scenarios {
+  with_tool(() => {
+    write_file("plain", "a = \u{1b}[8mx\ty\nb = 2\n")
+    expect run_command("changes plain --from 1").stderr
+      .contains("line 1: a = \u{fffd}[8mx\ty, which gives b = \u{fffd}[8mx\ty\n  line 2: b = 2\n")
+  })
+}
