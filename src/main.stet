@@ -84,6 +84,11 @@ fn prepare(options: Options, history: [Release], text: Str) -> Outcome {
   Outcome { text: upgraded, events, start: way.start, end: way.end() }
 }
 
+// A line as it's safe to show in a terminal, with its tabs.
+fn printable(line: Str) -> Text {
+  line.split('\t').map(part => printf.replace_control_chars(part)).join("\t")
+}
+
 fn print_summary(outcome: Outcome, file: cli.File, verb: Str) {
   conclusion = if outcome.start == outcome.end {
     "{file.text()} is already at release {outcome.start}"
@@ -91,14 +96,14 @@ fn print_summary(outcome: Outcome, file: cli.File, verb: Str) {
     "{file.text()} {verb} from release {outcome.start} to {outcome.end}"
   }
 
-  for line in outcome.events + [conclusion] { Console.print(printf.replace_control_chars(line)) }
+  for line in outcome.events + [conclusion] { Console.print(printable(line)) }
 }
 
 fn preview(options: Options, history: [Release]) {
   text = read_text(options.file)
   outcome = prepare(options, history, text)
   for line in diff.unified(text, outcome.text, 3).utf8_lossy().lines() {
-    Console.print(line.split('\t').map(part => printf.replace_control_chars(part)).join("\t"))
+    Console.print(printable(line))
   }
 
   print_summary(outcome, options.file, "would go")
@@ -133,7 +138,7 @@ fn run(options: Options) {
 fn main() -> u8 {
   options = cli.read<Options>("upgrade-settings") catch e { return cli.report(e) }
   run(options) catch failure {
-    io.print_error(failure.message)
+    for line in failure.message.lines() { io.print_error(printable(line)) }
     return failure.trouble.exit_code
   }
 
