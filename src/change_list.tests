@@ -112,3 +112,10 @@ test "a release can't rewrite a key that it has just named" {
 }
 
 expect problem("default [s] b from 1 to 2\n{to_ms}\nmove [s] to [t]") == "accepted"
+
+test "a section can't be moved twice, unless it has been given keys again" {
+  expect problem("move [s] to [t]\nmove [s] to [u]")
+    == "an earlier change in this release took [s] away"
+  between = each("release 2", "move [v] to [s]", "split a at : into b and [s] c")
+  expect problem("move [s] to [t]\n{between}\nmove [s] to [u]") == "accepted"
+}
