@@ -1,0 +1,36 @@
+import ./change_list
+import ./document
+import ./meaning
+
+const lines: List<Text> = [
+  "rename [s] a to b",
+  "rename [s] b to [t] a",
+  "rename [t] a to [s] a",
+  "split [s] a at 0 into [t] a and [t] b",
+  "convert [t] b into [s] b from x to y times 1",
+  "default [s] a from 0 to 1",
+  "remove [s] a",
+  "remove [t] b",
+  "move [s] to [t]",
+  "move [t] to [s]",
+]
+
+fn read(line: Str) -> Change { change_list.parse("release 1\n{line}")[0].changes[0] }
+
+// The section, or the section and key, that a line is about.
+fn topic(line: Str) -> Text {
+  line.words().list()[1..if line.starts_with("move") { 2 } else { 3 }].join(" ")
+}
+
+test "a name has been taken away exactly if no file can still have it" {
+  (first, second) = (each(lines), each(lines))
+  var is_found = false
+  for text in ["[s]\na = 0", "[s]\nb = 0", "[t]\na = 0", "[t]\nb = 0"] {
+    var settings = document.parse(text).values()
+    meaning.apply(edit settings, read(first))
+    if settings.any((name, _) => "{name}".starts_with(topic(second))) { is_found = true }
+  }
+
+  refusal = "an earlier change in this release took {topic(second)} away"
+  expect problem([read(first)], read(second)) == if is_found { none } else { refusal }
+}
