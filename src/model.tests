@@ -171,11 +171,17 @@ fn World.play(edit self, step: Step) -> Text? {
 
 fn World.move(edit self, from: Group, to: Group) -> Text? {
   if from == to or from is :top or to is :top { return none }
+
+  // A release may not move a section that it has taken away, so that starts a new one.
+  is_gone = @history.cut_last_text("release ").1 is some(so_far)
+    and so_far.contains("move {bracketed(from)}")
+    and not @options.any(option => option.group == from)
+  start = if is_gone { "release r{@serial}\n" } else { "" }
   for edit option in @options {
     if option.group == from { option = Option { ..option, group: to, line: none } }
   }
 
-  "move {bracketed(from)} to {bracketed(to)}"
+  "{start}move {bracketed(from)} to {bracketed(to)}"
 }
 
 data Found { value: Text, comments: List<Text> }

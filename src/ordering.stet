@@ -6,7 +6,14 @@ import ./values { Name }
 
 // What's wrong with making `change` after the `earlier` ones of the same release, if anything.
 pub fn problem(earlier: [Change], change: Change) -> Text? {
-  name = try subject(change)
+  match change {
+    :replace(name, _) | :remove(name, _) => key_problem(earlier, change, name)
+    :new_default(default) => key_problem(earlier, change, default.name)
+    :move(move) => section_problem(earlier, move.from)
+  }
+}
+
+fn key_problem(earlier: [Change], change: Change, name: Name) -> Text? {
   latest = try earlier.last_where(other => gives(other, name) or takes(other, name))
 
   // The change would miss the key, or add one that the new release doesn't read.
@@ -20,11 +27,18 @@ pub fn problem(earlier: [Change], change: Change) -> Text? {
   none
 }
 
-fn subject(change: Change) -> Name? {
+// A section that has moved away has no keys to move, until a change gives it some.
+fn section_problem(earlier: [Change], section: Str) -> Text? {
+  moved_at = try earlier.find_last_where(other => other is :move(move) and move.from == section)
+  if earlier[moved_at..].any(other => fills(other, section)) { return none }
+  "an earlier change in this release took [{section}] away"
+}
+
+fn fills(change: Change, section: Str) -> Bool {
   match change {
-    :replace(name, _) | :remove(name, _) => name
-    :new_default(default) => default.name
-    :move(_) => none
+    :replace(_, rule) => rule.targets().any(target => target.section == section)
+    :move(move) => move.to == section
+    :new_default(_) | :remove(_, _) => false
   }
 }
 
