@@ -105,7 +105,8 @@ test "a release can't rewrite a key that it has just named" {
   given = each("rename [s] a to b", "move [t] to [s]", "split [s] a at : into b and c", to_ms)
   rewritten = each(to_ms, "split [s] b at : into b and d")
   expect problem("{given}\n{rewritten}")
-    == "an earlier change in this release sets [s] b, so put this first or use another name"
+    == "an earlier change in this release sets [s] b, so either put this first and use the key's "
+      + "old name, or have that change set another name"
   expect problem("{given}\nrelease 2\n{rewritten}") == "accepted"
   expect problem("{given}\ndefault [s] b from 1 to 2") == "accepted"
   expect problem("{given}\nconvert [s] b into e from s to ms times 1000") == "accepted"
