@@ -1,4 +1,5 @@
 import ./change_list
+import ./values { Name }
 
 // Upgrades a text, and leaves out the stamp that this puts at its top.
 fn upgraded(changes: Str, text: Str) -> Text {
@@ -151,4 +152,18 @@ test "a comment mark between quotes stays in the value" {
     "rename a to b",
     "a = echo 'x # y'\nb = echo 'x # z'",
   ) fails meaning.Obstacle.conflict(_, _, _)
+}
+
+test "a key that's both given a name and converted comes out right, by either piece of advice" {
+  unit = "from min to s times 60"
+  (value, changes) = each(
+    ("5", "convert [s] a {unit}\nrename [s] a to [t] a"),
+    ("5", "convert [s] a {unit}\nmove [s] to [t]"),
+    ("5", "rename [s] a to x\nconvert [s] x into [t] a {unit}"),
+    ("5:1", "split [s] a at : into x and y\nconvert [s] x into [t] a {unit}"),
+  )
+
+  text = each("[s]\na = {value}", "[t]\na = 300")
+  expect document.parse(upgraded(changes, text)).values().get(Name { section: "t", key: "a" })
+    == "300"
 }
