@@ -21,7 +21,8 @@ fn key_problem(earlier: [Change], change: Change, name: Name) -> Text? {
 
   // She may have set the new key herself, already in its final form.
   if change is :replace(_, _) and gives(change, name) {
-    return "an earlier change in this release sets {name}, so put this first or use another name"
+    return "an earlier change in this release sets {name}, so either put this first and use the "
+      + "key's old name, or have that change set another name"
   }
 
   none
