@@ -39,7 +39,8 @@ test "a default that she relied on can conflict too" {
 
 test "a moved section is counted, and its keys are traced" {
   expect told("move [s] to [t]", "[s]\na = 1\nb = 2") == "2: moved 2 keys from [s] to [t]"
-  expect told("move [s] to [t]", "[t]\na = 1") == ""
+  expect told("move [s] to [t]", "[t]\na = 1")
+    == "2: check [t] a: you had already set it, and it replaces [s] a"
   expect told("move [s] to [t]\nmove [t] to [u]", "[s]\na = 1\n[u]\na = 2")
     .contains("  line 2: [s] a = 1, which gives [u] a = 1\n  line 4: [u] a = 2\n")
 }
@@ -83,3 +84,11 @@ test "a number that's too like a special value is reported, with what to do" {
 }
 
 expect told("remove a\nremove b", "a = 1") == "2: commented out a, which is gone"
+
+test "she's told that she had set a replacement only if she had" {
+  expect told("rename a to c\nrename b to c", "a = 1")
+    == "2: renamed a to c\n2: check c: you had already set it as a, and it replaces b"
+  expect told("default b from 1 to 2\nrelease 3\nrename a to b", "")
+    == "2: added b = 1, since the default is now 2"
+  expect told("rename [u] a to [t] a\nmove [s] to [t]", "[u]\na = 1") == "2: renamed [u] a to [t] a"
+}
