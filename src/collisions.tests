@@ -44,6 +44,8 @@ type Step =
 
 fn Slot.spelled(self) -> Text { "[{@group?.name else ""}] {@word.name}" }
 
+fn Slot.name(self) -> Name { Name { section: @group?.name else "", key: @word.name } }
+
 fn other(group: Group) -> Group {
   if group is :red { :blue } else { :red }
 }
@@ -233,9 +235,7 @@ test "an upgrade stops exactly when it has to, and otherwise loses nothing" (
 
   expect report.describe(document.parse(text), releases) succeeds
   upgraded = upgrade.through(text, releases)
-  expect document.parse(upgraded).values() == Map.of(pairs, pair => {
-    (Name { section: pair.slot.group?.name else "", key: pair.slot.word.name }, pair.value)
-  })
+  expect document.parse(upgraded).values() == Map.of(pairs, pair => (pair.slot.name(), pair.value))
 
   for number in 0..rows.size {
     expect upgraded.count("# note {number}.") == text.count("# note {number}.")
@@ -340,4 +340,41 @@ test "a comment between two keys goes with the one that it seems to belong to" {
   text = written(rows).0
   step = Step.rename(Slot { group: none, word: :a }, Slot { group: :red, word: :a })
   expect owners(upgrade.through(text, releases_of([step]))) == heirs(text, [step])
+}
+
+// Whether a step would give this key its value, had she set another that she hasn't.
+fn Step.stands_in(self, slot: Slot, pairs: [Pair]) -> Bool {
+  groups: List<Group?> = [none, :red, :blue]
+  unset = groups
+    .flat_map(group => Word.all.map(word => Slot { group, word }))
+    .filter(source => not pairs.any(pair => pair.slot == source))
+  unset.any(source => ["1", "1:1"].any(value => {
+    @images(Pair { slot: source, value }) is some(images)
+      and images.any(image => image.slot == slot)
+  }))
+}
+
+// The keys that the report says she had already set.
+fn to_check(text: Str, steps: [Step]) -> Set<Text> {
+  Set.of(report.describe(document.parse(text), releases_of(steps)).filter_map(line => {
+    (name, rest) = (try line.cut_text(": check ").1).cut_text(": you had already set it")
+    copy (try rest).cut(',').0.strip_prefix(" as ") else copy name
+  }))
+}
+
+test "she's asked to check each replacement that she set without its old key" (
+  rows: Rows,
+  step: Step,
+) {
+  (text, start) = written(rows)
+  if step.line() is none or expected(start, [step]) is none { return }
+  alone = start.filter(pair => step.stands_in(pair.slot, start))
+  expect to_check(text, [step]) == Set.of(alone.map(pair => "{pair.slot.name()}"))
+}
+
+test "she's never told that she set a key that isn't in her file" (rows: Rows, drawn: Steps) {
+  (text, start) = written(rows)
+  steps = drawn.filter(step => step.line() is not none)
+  if expected(start, steps) is none { return }
+  expect Set.of(start.map(pair => "{pair.slot.name()}")).has_all(to_check(text, steps))
 }
