@@ -27,6 +27,6 @@
 - A split trims the blanks around each part. Of two separators that overlap, it takes the first, or with `at last` the last. The comments go to the part that keeps the old name, or else to the first.
 - A converted value gets a comment with what it was, since her own comments may speak of the old unit. Only plain decimals convert, and `010` is ten. The result is written the shortest way.
 - A key that changes section goes after the last key there, and takes its indentation. A missing section is added at the end. A section that renames have emptied keeps its header.
-- Moving `[a]` doesn't move `[a.b]`.
+- Moving `[a]` doesn't move `[a.b]`. The report asks her to check each key that she had set in the new section and not in the old, even if the two are being merged.
 - Blank lines may be added or dropped next to an edit, to keep comments with the right key. A byte-order mark, each line's ending and a missing final newline are kept.
 - Within one release, a change can't be about a name that an earlier one took away. Nor can it convert or split a key under its own name once an earlier change has set that name, since she may have written it in its final form.

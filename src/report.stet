@@ -1,7 +1,7 @@
 // Tells the administrator what an upgrade does to her file, or why it has to stop. Whichever
 // release a problem comes up in, it's traced to the lines that she wrote.
 
-import ./changes { Change, Release, Rule }
+import ./changes { Change, Move, Release, Rule }
 import ./converting { Misfit }
 import ./document { Document }
 import ./meaning { Obstacle, Setting }
@@ -11,7 +11,18 @@ import ./values { Name, Values }
 pub data Stopped { explanation: Text }
 
 // Where a value first came from, and what it looked like there.
-data Origin { place: Text, setting: Setting }
+data Origin { place: Place, setting: Setting }
+
+type Place = line(Int) | old_default(release: Text)
+
+Place is Shown {
+  fn text(self) -> Text {
+    match self {
+      :line(number) => "line {number}"
+      :old_default(release) => "the default before release {release}"
+    }
+  }
+}
 
 data Progress { settings: Values, origins: Map<Name, Origin> }
 
@@ -40,16 +51,20 @@ fn Progress.new(file: Document) -> Progress {
       line_number = entry.line_number else panic("the file hasn't been edited")
       name = section.name_of(entry.assignment)
       setting = Setting { name, value: entry.assignment.value }
-      origins[name] = Origin { place: "line {line_number}", setting }
+      origins[name] = Origin { place: :line(line_number), setting }
     }
   }
 
   Progress { settings: file.values(), origins }
 }
 
+fn Progress.origin(self, name: Name) -> read Origin {
+  @origins.get(name) else panic("every setting has an origin")
+}
+
 // Makes a change, and says what it did. If it fails, the origins are as they were.
 fn Progress.advance(edit self, change: Change, release: Str) -> List<Text> {
-  events = events_of(change, @settings)
+  events = @events_of(change)
   heirs = inheritances(change, @settings)
   meaning.apply(edit @settings, change)
   for (source, targets) in heirs {
@@ -61,7 +76,7 @@ fn Progress.advance(edit self, change: Change, release: Str) -> List<Text> {
 
   if change is :new_default(default) and not @origins.has(default.name) {
     setting = Setting { name: default.name, value: default.before }
-    @origins[default.name] = Origin { place: "the default before release {release}", setting }
+    @origins[default.name] = Origin { place: :old_default(release), setting }
   }
 
   events
@@ -79,33 +94,27 @@ fn inheritances(change: Change, settings: Values) -> List<(Name, List<Name>)> {
   }
 }
 
-fn events_of(change: Change, settings: Values) -> List<Text> {
+fn Progress.events_of(self, change: Change) -> List<Text> {
   match change {
-    :replace(name, rule) => replacement_events(name, rule, settings)
-    :move(move) => {
-      count = settings.count((name, _) => name.section == move.from)
-      if count == 0 { return [] }
-      ["moved {count.with_noun("key", "keys")} from [{move.from}] to [{move.to}]"]
-    }
-    :remove(name, _) => if settings.has(name) {
+    :replace(name, rule) => @replacement_events(name, rule)
+    :move(move) => @move_events(move)
+    :remove(name, _) => if @settings.has(name) {
       ["commented out {name}, which is gone"]
     } else {
       []
     }
     :new_default(default) => {
-      if settings.has(default.name) { return [] }
+      if @settings.has(default.name) { return [] }
       kept = Setting { name: default.name, value: default.before }
       ["added {kept}, since the default is now {syntax.shown_value(default.after)}"]
     }
   }
 }
 
-fn replacement_events(name: Name, rule: Rule, settings: Values) -> List<Text> {
-  already_set = rule.targets().filter(target => target != name and settings.has(target))
-  if not settings.has(name) {
-    return already_set.map(
-      target => "check {target}: you had already set it, and it replaces {name}"
-    )
+fn Progress.replacement_events(self, name: Name, rule: Rule) -> List<Text> {
+  already_set = rule.targets().filter(target => target != name and @settings.has(target))
+  if not @settings.has(name) {
+    return already_set.filter_map(target => @notice(target, name))
   }
 
   event: Text = match rule {
@@ -118,6 +127,28 @@ fn replacement_events(name: Name, rule: Rule, settings: Values) -> List<Text> {
   }
 
   [event] + already_set.map(target => "{target} was already set to the same value")
+}
+
+fn Progress.move_events(self, move: Move) -> List<Text> {
+  // Keys that earlier changes brought from other sections are where the list means them to be.
+  notices = @settings.filter_map((name, _) => {
+    source = Name { section: move.from, key: name.key }
+    is_hers = name.section == move.to and @origin(name).setting.name.section == move.to
+    if is_hers and not @settings.has(source) { @notice(name, source) } else { none }
+  })
+
+  count = @settings.count((name, _) => name.section == move.from)
+  if count == 0 { return notices }
+  ["moved {count.with_noun("key", "keys")} from [{move.from}] to [{move.to}]"] + notices
+}
+
+// Points out a replacement that she has set without its old key. Her old release may have ignored
+// it, and used the old key's default.
+fn Progress.notice(self, replacement: Name, source: Name) -> Text? {
+  origin = @origin(replacement)
+  if origin.place is :old_default(_) { return none }
+  alias = if origin.setting.name == replacement { "" } else { " as {origin.setting.name}" }
+  "check {replacement}: you had already set it{alias}, and it replaces {source}"
 }
 
 fn listed(names: [Name]) -> Text { names.map(name => "{name}").join(" and ") }
@@ -155,7 +186,7 @@ fn advice(misfit: Misfit) -> Text {
 
 // Shows where a setting came from, and what the upgrade makes of it if that's different.
 fn Progress.trace(self, name: Name, outcome: Setting) -> Text {
-  origin = @origins.get(name) else panic("every setting has an origin")
+  origin = @origin(name)
   start = "{origin.place}: {origin.setting}"
   if origin.setting == outcome { start } else { "{start}, which gives {outcome}" }
 }
