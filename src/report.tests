@@ -92,3 +92,10 @@ test "she's told that she had set a replacement only if she had" {
     == "2: added b = 1, since the default is now 2"
   expect told("rename [u] a to [t] a\nmove [s] to [t]", "[u]\na = 1") == "2: renamed [u] a to [t] a"
 }
+
+test "a conflict with a default says how to settle it" {
+  changes = "default a from 1 to 2\nrename a to b"
+  expect told(changes, "b = 2")
+    .ends_with("\nMake them agree. To overrule a default, set its key in your file.")
+  expect told(changes, "b = 2\na = 2").starts_with("2: renamed a to b")
+}
