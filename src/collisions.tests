@@ -378,3 +378,13 @@ test "she's never told that she set a key that isn't in her file" (rows: Rows, d
   if expected(start, steps) is none { return }
   expect Set.of(start.map(pair => "{pair.slot.name()}")).has_all(to_check(text, steps))
 }
+
+test "she's told to delete one of two settings exactly if both are in her file" (
+  rows: Rows,
+  drawn: Steps,
+) {
+  releases = releases_of(drawn)
+  _ = report.describe(document.parse(written(rows).0), releases) catch report.Stopped(stopped) {
+    expect stopped.explanation.contains("delete") == (stopped.explanation.count("\n  line ") == 2)
+  }
+}
