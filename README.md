@@ -22,7 +22,7 @@ If an old key and its replacement disagree, nothing is written:
     Make them agree, or delete the one that you don't want.
     The file hasn't been changed.
 
-If you've set only the replacement, your line is kept, and the report asks you to check it.
+If you've set only the replacement, your line is kept, and the report asks you to check it. But if the old key's default changed first, you relied on that default, and the command stops if it disagrees with your line.
 
 | Exit code | Meaning |
 |-|-|

@@ -159,7 +159,7 @@ fn Progress.explain(self, obstacle: Obstacle) -> Text {
       an old key and its replacement disagree
         {@trace(source.name, Setting { name: existing.name, value: wanted })}
         {@trace(existing.name, existing)}
-      Make them agree, or delete the one that you don't want.
+      {@way_out(source.name, existing.name)}
       """
     :wrong_shape(source, split) => """
       a value can't be split into {listed(split.targets)}
@@ -171,6 +171,14 @@ fn Progress.explain(self, obstacle: Obstacle) -> Text {
         {@trace(source.name, source)}
       {advice(misfit)}
       """
+  }
+}
+
+fn Progress.way_out(self, one: Name, other: Name) -> Text {
+  if @origin(one).place is :line(_) and @origin(other).place is :line(_) {
+    "Make them agree, or delete the one that you don't want."
+  } else {
+    "Make them agree. To overrule a default, set its key in your file."
   }
 }
 
