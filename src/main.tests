@@ -1,4 +1,5 @@
 // These tests run the real main on a simulated machine.
+import file_details
 import server/scenarios {
   CommandResult, check_all_or_nothing, check_concurrent, read_file, run_command, write_file,
 }
@@ -81,6 +82,7 @@ test "bad input is refused with its reason" with scenarios {
     expect run_command("changes plain --from 3 --to 1")
       == refusal("plain: it's for release 3, and can't go back to 1")
     expect run_command("changes none") == refusal("none: no such file or folder")
+    expect run_command("changes no/file") == refusal("no/file: no such file or folder")
     expect run_command("none plain") == refusal("none: no such file or folder")
     expect run_command("changes latin" + each("", " --dry-run"))
       == refusal("latin: it isn't UTF-8 text")
@@ -130,5 +132,19 @@ test "a color code in a value can't hide or restyle a message" with scenarios {
     write_file("plain", "a = \u{1b}[8mx\ty\nb = 2\n")
     expect run_command("changes plain --from 1").stderr
       .contains("line 1: a = \u{fffd}[8mx\ty, which gives b = \u{fffd}[8mx\ty\n  line 2: b = 2\n")
+  })
+}
+
+fn make_read_only(path: Path) {
+  scenarios.main_host().run_function(() => {
+    file_details.chmod(path, 0o555) catch e { panic("{e}") }
+  })
+}
+
+test "a read-only file that's up to date is no failure" with scenarios {
+  with_tool(() => {
+    make_read_only("stamped")
+    expect run_command("changes stamped --to 1")
+      == CommandResult { stdout: "stamped is already at release 1\n" }
   })
 }
