@@ -148,3 +148,21 @@ test "a read-only file that's up to date is no failure" with scenarios {
       == CommandResult { stdout: "stamped is already at release 1\n" }
   })
 }
+
+test "without leave to write, a run ends as a dry run does unless it has to save" with scenarios {
+  with_tool(() => {
+    needs_saving = "a = 1"
+    text =
+      each(needs_saving, "# settings-release: 3", "a = 1\nb = 2", "a: 1", "# settings-release: 9")
+    write_file("etc/conf", text)
+    if each(true, false) { make_read_only("etc/conf") } else { make_read_only("etc") }
+
+    file = each("etc/conf", "etc/none", "etc/none/conf", "etc/conf/conf")
+    command = "changes {file}{if text.starts_with("#") { "" } else { " --from 1" }}"
+    denied = CommandResult { exit_code: 3, stderr: "etc/conf: can't update it: access is denied\n" }
+    dry_run = run_command("{command} --dry-run")
+    expect run_command(command)
+      == if file == "etc/conf" and text == needs_saving { denied } else { dry_run }
+    expect read_file("etc/conf") == text
+  })
+}
