@@ -36,6 +36,8 @@ data Failure { trouble: Trouble, message: Text }
 
 data Outcome { text: Text, events: List<Text>, start: Text, end: Text }
 
+fn Outcome.is_up_to_date(self) -> Bool { @start == @end }
+
 fn bad_input(file: cli.File, problem: Str) -> Failure {
   Failure { trouble: :bad_input, message: "{file.text()}: {problem}" }
 }
@@ -90,7 +92,7 @@ fn printable(line: Str) -> Text {
 }
 
 fn print_summary(outcome: Outcome, file: cli.File, verb: Str) {
-  conclusion = if outcome.start == outcome.end {
+  conclusion = if outcome.is_up_to_date() {
     "{file.text()} is already at release {outcome.start}"
   } else {
     "{file.text()} {verb} from release {outcome.start} to {outcome.end}"
@@ -119,6 +121,12 @@ fn upgrade_in_place(options: Options, history: [Release]) {
     saved = outcome
     copy outcome.text.bytes
   }) catch io.Error(e) {
+    // An update can be refused before it reads anything, and so when there's nothing to save.
+    if saved is none and e.reason is :denied | :read_only | :missing | :not_folder {
+      outcome = prepare(options, history, read_text(options.file))
+      if outcome.is_up_to_date() { return print_summary(outcome, options.file, "went") }
+    }
+
     message = "{options.file.text()}: can't update it: {e.reason}"
     fail Failure { trouble: :not_saved, message }
   }
