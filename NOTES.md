@@ -4,6 +4,9 @@
 - **Which format?** SPEC.md names none. Settings files are taken to be INI files, and the list of changes has a small format of its own. README.md gives both.
 - **She has set a replacement, but not the old key.** We can't tell whether her old release already read the new name. Her line is taken as the setting's value and is kept, and the report points it out. Should the command stop instead?
 - **A special value that's written another way,** such as `-1.0` under `except -1`. A program that compares numbers takes it for the special value, and one that compares text doesn't, so the command stops and asks her. Should it keep the value instead?
+- **A first line that has to stay first,** such as `#!/usr/bin/prog`. A new stamp goes above it. Should it go below?
+- **Quotes within a value that's split.** They're ordinary text, so `"x", "y"` gives parts that keep their quotes, written as `'"x"'`, and a separator between quotes is cut at. Should a split respect them?
+- **A lone mark,** as in `separator = ;`. It's read as an empty value and a comment, so it agrees with a replacement that's empty or `#`. Should it be a value?
 
 ## Rules that must always hold
 1. Every setting that survives means after the upgrade what it meant before, whether I wrote it down or relied on its default.
@@ -17,7 +20,9 @@
 ## Other rules
 - A file with a key that's set twice, or with a line of another format, is refused even if no change touches it. Programs differ on what such lines mean.
 - A `--from` that contradicts the stamp is refused, and so is going back to an earlier release.
-- A file that's already at the target is left alone, and gets no stamp.
+- A file that's already at the target is left alone, and gets no stamp. It may be read-only.
+- The upgraded file is a new one under the old name, so another hard link keeps the old text.
+- If a comment beside a key or a header starts with `settings-release:`, a change that would put it on a line of its own stops the upgrade.
 - Two values agree only if they're the same text, apart from quotes. So `yes` and `true` disagree, as do `90` and `90.0`.
 - If an old key and its replacement agree, the old line goes, and its comments go above the replacement.
 - An old default that has been written down is then like any other setting. Later releases convert it, it can conflict with a replacement, and it stays if the default changes back.

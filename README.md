@@ -30,6 +30,7 @@ If you've set only the replacement, your line is kept, and the report asks you t
 | 1 | The upgrade stopped at a conflict, or at something that can't be carried over exactly |
 | 2 | A mistake in the arguments or in either file |
 | 3 | The file couldn't be updated, as when it's read-only or the disk is full |
+| 101, 141 | The report couldn't be printed, or the pipe was closed. It's printed last, so the file may have been upgraded. 101 can also mean a bug |
 
 ## The settings file
 
@@ -82,7 +83,8 @@ The proofs about values stop short of the text: nothing proves that the edits ar
 - That the edits pass the check, and that a value is refused for its quotes only if none can hold it.
 - That lines which no change is about keep their text, their endings and their order, and that blank lines come and go only next to an edit.
 - That a converted number is written the shortest way, and which of two overlapping separators is cut at.
-- The wording and line numbers of messages.
+- That a change in the wrong order within its release is refused.
+- The wording and line numbers of messages, which replacements you're asked to check, and the exit codes.
 - That the upgraded text is what's saved, and that a crash, a full disk or a second run at the same time leaves the old file or the new one.
 
 The list of changes is taken on trust: a default or a special value that it doesn't mention can't be kept.
