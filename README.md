@@ -61,7 +61,7 @@ A new name is in the old one's section unless it gives its own. A key outside al
 
 **Proved**
 - Stopping at any release and going on from there gives the same text as going straight through, and neither way stops where the other succeeds. That's about the text and the releases passed in.
-- The text goes through just the releases that follow its stamp, or else `--from`, up to the one asked for. None that it has been through is made again, and going forward from a listed release is never refused for its `--from` or `--to`, unless `--from` contradicts the stamp.
+- The text goes through just the releases that follow its stamp, or else `--from`, up to the one asked for. None that it has been through is made again. The step that chooses the releases never refuses to go forward from a listed one, unless `--from` contradicts the stamp. That the command then goes ahead is only tested.
 - Of the values that a file should hold after a change:
   - A renamed key and the keys of a moved section keep their values.
   - A setting whose default changes has the same effective value as before.
