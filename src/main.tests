@@ -166,3 +166,44 @@ test "without leave to write, a run ends as a dry run does unless it has to save
     expect read_file("etc/conf") == text
   })
 }
+
+// A dry run of these changes, which start at line 3 of their list, on a file for release 1.
+fn previewed(changes: Str, text: Str) -> CommandResult {
+  write_file("changes", "release 1\nrelease 2\n{changes}\n")
+  write_file("app.conf", text)
+  run_command("changes app.conf --from 1 --dry-run")
+}
+
+test "a stray comma in a list of special values or new keys is refused" with scenarios {
+  with_tool(() => {
+    convert = "convert [a] t from m to s times 60 except"
+    (change, item) = each(
+      ("{convert} -1, and 0", "-1,"),
+      ("{convert} -1,0", "-1,0"),
+      ("split [a] t at : into x, and y", "x,"),
+    )
+
+    expect previewed(change, "[a]\nt = -1\n") == refusal(
+      "changes: line 3: `{item}` has a comma, so join the items with `and`, or use quotes if the "
+        + "comma is meant"
+    )
+  })
+}
+
+test "a comma in quotes is part of a special value" with scenarios {
+  with_tool(() => {
+    expect previewed(`convert [a] t from m to s times 60 except "1,5" and -1`, "[a]\nt = 1,5\n")
+      == CommandResult {
+        stdout: """
+          @@ -1,2 +1,4 @@
+          +# settings-release: 2
+          +
+           [a]
+           t = 1,5
+          2: converted [a] t from m to s
+          app.conf would go from release 1 to 2
+
+          """,
+      }
+  })
+}
