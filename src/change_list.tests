@@ -120,3 +120,78 @@ test "a section can't be moved twice, unless it has been given keys again" {
   between = each("release 2", "move [v] to [s]", "split a at : into b and [s] c")
   expect problem("move [s] to [t]\n{between}\nmove [s] to [u]") == "accepted"
 }
+
+// An item of a list, and how it's written.
+data Listed { comma: Comma?, quote: Quote?, has_section: Bool }
+type Comma = leading | inner | trailing
+
+table Quote | spelling: Str {
+  double    | "\""
+  single    | "'"
+}
+
+table Joint   | spelling: Str {
+  word        | " and "
+  comma       | ","
+  comma_blank | ", "
+  comma_word  | ", and "
+  loose_comma | " , "
+}
+
+fn Listed.meant(self, number: Int) -> Text {
+  match @comma {
+    none => "{number}"
+    some(:leading) => ",{number}"
+    some(:inner) => "{number},5"
+    some(:trailing) => "{number},"
+  }
+}
+
+// The special values or the new keys of a change.
+fn items_of(change: Change) -> List<Text> {
+  match change {
+    :replace(_, :convert(conversion)) => conversion.exceptions
+    :replace(_, rule) => rule.targets().map(target => target.key)
+    else => panic("the change has no list")
+  }
+}
+
+test "a list is read as it was meant, or refused if it has a comma outside quotes" (
+  first: Listed,
+  others: List<(Joint, Listed)>,
+) {
+  is_split = each(false, true)
+  var line: Text = if is_split {
+    "split a at , into k"
+  } else {
+    "convert a from m to s times 60 except k"
+  }
+
+  var meant: List<Text> = ["k"]
+  var has_bare_comma = false
+  for number, (joint, item) in [(Joint.word, first)] + others {
+    quote = item.quote?.spelling else ""
+    section = if is_split and item.has_section { "[s,t] " } else { "" }
+    line.add("{joint.spelling}{section}{quote}{item.meant(number)}{quote}")
+    meant.push(item.meant(number))
+    if joint != :word or (item.quote is none and item.comma is not none) { has_bare_comma = true }
+  }
+
+  if has_bare_comma {
+    expect change(line) fails Unreadable { line_number: 2, .. }
+  } else {
+    expect items_of(change(line)) == meant
+  }
+}
+
+test "a comma outside those lists is an ordinary character" {
+  expect problem(
+    each(
+      "release 2,1",
+      "rename a, to b,",
+      "split a, at , into b and c # d, e",
+      "convert a into b, from m, to s, times 60",
+      "default a from 1,5 to 2,5 because x,y",
+    )
+  ) == "accepted"
+}
