@@ -16,6 +16,7 @@
 5. Upgrading through two releases at once gives the same text as upgrading twice.
 6. No release's changes are applied to my file twice.
 7. My file is upgraded completely or not at all, even if the command stops or the power fails.
+8. No unquoted comma ends up in a special value or a split's new key.
 
 ## Other rules
 - A file with a key that's set twice, or with a line of another format, is refused even if no change touches it. Programs differ on what such lines mean.
@@ -29,6 +30,7 @@
 - `#` or `;` right after `=` starts a value, as in `color = #fff`, unless a blank or the end of the line follows it.
 - A quoted phrase within a value runs to the next quote of its kind, and has no letter or digit right outside either quote. So `it's` and `15"` don't hide a comment.
 - A comment continues the one beside a key only if it's deeper than the key whether a tab is 4 or 8 columns wide.
+- A section's name may have a comma even in a split's new name, as in `[a,b] x`, since its brackets show where it ends.
 - A split trims the blanks around each part. Of two separators that overlap, it takes the first, or with `at last` the last. The comments go to the part that keeps the old name, or else to the first.
 - A converted value gets a comment with what it was, since her own comments may speak of the old unit. Only plain decimals convert, and `010` is ten. The result is written the shortest way.
 - A key that changes section goes after the last key there, and takes its indentation. A missing section is added at the end. A section that renames have emptied keeps its header.

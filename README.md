@@ -55,7 +55,7 @@ List the releases from oldest to newest, each followed by its changes, as in [ex
 
 A conversion stops at a number that would turn into a special value, as `-1000` would in the example above. It also stops at one that equals a special value but is written another way, such as `-1.0`.
 
-A new name is in the old one's section unless it gives its own. A key outside all sections is `key`, or `[] key` as a new name. `because` is optional, and `#` starts a comment. Quote anything that's empty, has a blank or starts with `#`.
+A new name is in the old one's section unless it gives its own. A key outside all sections is `key`, or `[] key` as a new name. `because` is optional, and `#` starts a comment. Quote anything that's empty, has a blank or starts with `#`. Join special values, and a split's new names, with `and`. One that has a comma is refused unless it's in quotes, as in `except "1,5"`.
 
 ## How far you can trust it
 

@@ -101,10 +101,10 @@ fn read_split(edit reader: Words) -> Change {
 
   reader.keyword("into")
   var targets = List<Name>()
-  targets.push(reader.name(source.section))
+  targets.push(reader.listed_name(source.section))
   reader.keyword("and")
   loop {
-    target = reader.name(source.section)
+    target = reader.listed_name(source.section)
     if targets.has(target) { fail Mistake { problem: "{target} is given two parts" } }
     targets.push(target)
     if not reader.skip("and") { break }
@@ -126,7 +126,7 @@ fn read_conversion(edit reader: Words) -> Change {
   var exceptions = List<Text>()
   var has_more = reader.skip("except")
   while has_more {
-    exceptions.push(reader.text("a value"))
+    exceptions.push(reader.listed_text("a value"))
     has_more = reader.skip("and")
   }
 

@@ -47,6 +47,18 @@ pub fn Words.text(edit self, what: Str) -> Text {
   word
 }
 
+// The same, as an item of a list. A comma there may be meant to part two items, so it needs quotes.
+pub fn Words.listed_text(edit self, what: Str) -> Text {
+  is_quoted = @rest.starts_with("\"") or @rest.starts_with("'")
+  text = @text(what)
+  if text.has(',') and not is_quoted {
+    advice = "join the items with `and`, or use quotes if the comma is meant"
+    fail Mistake { problem: "`{text}` has a comma, so {advice}" }
+  }
+
+  text
+}
+
 fn Words.enclosed(edit self, open: Str, close: Str) -> Text? {
   opened = try @rest.strip_prefix(open)
   (inside, some(rest)) = opened.cut_text(close)
@@ -68,7 +80,16 @@ fn section_name(inside: Str) -> SectionName {
 // `[section] key`, or just `key` for one in `usual_section`. `[] key` is outside all sections.
 pub fn Words.name(edit self, usual_section: Str = "") -> Name {
   section = @enclosed("[", "]") else usual_section
-  key = @text("a key")
+  checked_name(section, @text("a key"))
+}
+
+// The same, as an item of a list.
+pub fn Words.listed_name(edit self, usual_section: Str) -> Name {
+  section = @enclosed("[", "]") else usual_section
+  checked_name(section, @listed_text("a key"))
+}
+
+fn checked_name(section: Str, key: Str) -> Name {
   if not syntax.is_key(key) { fail Mistake { problem: "`{key}` can't be a key" } }
   Name { section: section_name(section), key }
 }
