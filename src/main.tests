@@ -207,3 +207,40 @@ test "a comma in quotes is part of a special value" with scenarios {
       }
   })
 }
+
+const split_command = `split [a] cmd at first " " into prog and args`
+
+test "a split stops at a separator within a quoted phrase" with scenarios {
+  with_tool(() => {
+    expect previewed(split_command, "[a]\ncmd = \"/opt/my prog\" -v\n") == CommandResult {
+      exit_code: 1,
+      stderr: """
+        app.conf: can't upgrade to release 2: a value can't be split into [a] prog and [a] args without cutting a quoted phrase
+          line 2: [a] cmd = "/opt/my prog" -v
+        Only you know what those quotes mean, so set the new keys by hand, in place of the old one.
+        If it still stops, give the old key a value with no quotes for now, and set them after upgrading.
+        The file hasn't been changed.
+
+        """,
+    }
+  })
+}
+
+test "a part that has a whole phrase keeps its quotes" with scenarios {
+  with_tool(() => {
+    expect previewed(split_command, "[a]\ncmd = sh -c \"a b\"\n") == CommandResult {
+      stdout: """
+        @@ -1,2 +1,5 @@
+        +# settings-release: 2
+        +
+         [a]
+        -cmd = sh -c "a b"
+        +prog = sh
+        +args = -c "a b"
+        2: split [a] cmd into [a] prog and [a] args
+        app.conf would go from release 1 to 2
+
+        """,
+    }
+  })
+}
