@@ -75,3 +75,68 @@ test "a replacement in the new unit is compared in that unit, and isn't converte
 }
 
 expect after("remove a", "a = 1\n[s]\na = 2") == read("[s]\na = 2")
+
+// A stretch of a value. A phrase has this many separators between its quotes.
+type Field =
+  | empty
+  | plain
+  | apostrophe
+  | inches
+  | phrase(Few, is_double: Bool, has_other_quote: Bool)
+
+type Few = Int where 0 <= it <= 2
+type Fields = List<Field> where it.size <= 5
+
+// The text up to the next separator, and whether that separator is within a phrase.
+data Scrap { text: Text, is_open: Bool = false }
+
+fn Field.scraps(self) -> List<Scrap> {
+  match self {
+    :empty => [Scrap { text: "" }]
+    :plain => [Scrap { text: "x" }]
+    :apostrophe => [Scrap { text: "é's" }]
+    :inches => [Scrap { text: `15"` }]
+    :phrase(separators, is_double, has_other_quote) => {
+      (quote, other) = if is_double { (`"`, "'") } else { ("'", `"`) }
+      List.filled_by(separators + 1, at => {
+        start = if at == 0 { quote } else { "" }
+        end = if at == separators { quote } else { "" }
+        inside = if has_other_quote { other } else { "" }
+        Scrap { text: "{start}{inside}{end}", is_open: at < separators }
+      })
+    }
+  }
+}
+
+test "a split stops exactly if a separator that it would cut at is within a phrase" (
+  first: Field,
+  others: Fields,
+) {
+  separator = each(":", " ", "->")
+  cuts = each(splitting.Cuts.all, :first, :last)
+  targets = ["b", "c", "d"][..each(2, 3)].map(key => Name { key })
+  scraps = ([first] + others).flat_map(field => field.scraps())
+  texts = scraps.map(scrap => scrap.text)
+  source = setting("a", texts.join(separator))
+  rule = Rule.split(Split { separator, cuts, targets })
+
+  spare = scraps.size - targets.size
+  if spare < 0 or (cuts is :all and spare > 0) {
+    expect successors(source, rule) fails Obstacle.wrong_shape(_, _)
+    return
+  }
+
+  // Each part ends with one of these scraps.
+  skipped = if cuts is :last { spare } else { 0 }
+  ends = List.filled_by(targets.size - 1, at => skipped + at) + [scraps.size - 1]
+  if ends.any(end => scraps[end].is_open) {
+    expect successors(source, rule) fails Obstacle(_)
+    return
+  }
+
+  parts = List.filled_by(ends.size, at => {
+    copy texts[if at == 0 { 0 } else { ends[at - 1] + 1 }..ends[at] + 1].join(separator).trim()
+  })
+
+  expect successors(source, rule).map(successor => successor.value) == parts
+}
