@@ -5,7 +5,6 @@
 - **She has set a replacement, but not the old key.** We can't tell whether her old release already read the new name. Her line is taken as the setting's value and is kept, and the report points it out. Should the command stop instead?
 - **A special value that's written another way,** such as `-1.0` under `except -1`. A program that compares numbers takes it for the special value, and one that compares text doesn't, so the command stops and asks her. Should it keep the value instead?
 - **A first line that has to stay first,** such as `#!/usr/bin/prog`. A new stamp goes above it. Should it go below?
-- **Quotes within a value that's split.** They're ordinary text, so `"x", "y"` gives parts that keep their quotes, written as `'"x"'`, and a separator between quotes is cut at. Should a split respect them?
 - **A lone mark,** as in `separator = ;`. It's read as an empty value and a comment, so it agrees with a replacement that's empty or `#`. Should it be a value?
 
 ## Rules that must always hold
@@ -17,6 +16,7 @@
 6. No release's changes are applied to my file twice.
 7. My file is upgraded completely or not at all, even if the command stops or the power fails.
 8. No unquoted comma ends up in a special value or a split's new key.
+9. No split cuts within a quoted phrase.
 
 ## Other rules
 - A file with a key that's set twice, or with a line of another format, is refused even if no change touches it. Programs differ on what such lines mean.
@@ -31,6 +31,7 @@
 - A quoted phrase within a value runs to the next quote of its kind, and has no letter or digit right outside either quote. So `it's` and `15"` don't hide a comment.
 - A comment continues the one beside a key only if it's deeper than the key whether a tab is 4 or 8 columns wide.
 - A section's name may have a comma even in a split's new name, as in `[a,b] x`, since its brackets show where it ends.
+- A part that has a whole phrase keeps its quotes, so `"x", "y"` gives a part that's written `'"x"'`.
 - A split trims the blanks around each part. Of two separators that overlap, it takes the first, or with `at last` the last. The comments go to the part that keeps the old name, or else to the first.
 - A converted value gets a comment with what it was, since her own comments may speak of the old unit. Only plain decimals convert, and `010` is ten. The result is written the shortest way.
 - A key that changes section goes after the last key there, and takes its indentation. A missing section is added at the end. A section that renames have emptied keeps its header.

@@ -53,6 +53,8 @@ List the releases from oldest to newest, each followed by its changes, as in [ex
 | `default [server] timeout from 5 to 1 because "…"` | Adds the old value with an explanation, if the key isn't set |
 | `remove [server] threads because "…"` | Comments the key out |
 
+A split stops if a separator that it would cut at lies wholly between the two quotes of a quoted phrase, as the first blank does in `"/opt/my prog" -v`. Set the new keys by hand then. Separators within a phrase are counted like any others. Quotes around a whole value aren't part of it, so `"host:80"` splits.
+
 A conversion stops at a number that would turn into a special value, as `-1000` would in the example above. It also stops at one that equals a special value but is written another way, such as `-1.0`.
 
 A new name is in the old one's section unless it gives its own. A key outside all sections is `key`, or `[] key` as a new name. `because` is optional, and `#` starts a comment. Quote anything that's empty, has a blank or starts with `#`. Join special values, and a split's new names, with `and`. One that has a comma is refused unless it's in quotes, as in `except "1,5"`.
@@ -66,12 +68,13 @@ A new name is in the old one's section unless it gives its own. A key outside al
   - A renamed key and the keys of a moved section keep their values.
   - A setting whose default changes has the same effective value as before.
   - A split value is cut into parts that join up to the whole. Extra separators are left only where `at first` or `at last` puts them. The parts go to the keys in order, and lose only the blanks around them.
+  - No separator that's cut at lies wholly between the quotes of a phrase that was found in the value. Finding the phrases is only tested.
   - A converted number is exactly the old one times the factor, from the digits read to the digits written. With `whole` it has no point.
   - A special value stays as it is. No other value that is or would become the same number as a special one is accepted.
   - Old keys are gone, and no other setting is altered. No key appears that the change doesn't name, and a replacement appears only if the old key was set.
 - Of when those values can't be worked out:
   - A replacement that disagrees always stops a rename, a move, a split or a conversion. The two values given are ones that disagree.
-  - Apart from that, a split stops only at too few or too many separators. A conversion stops only at something that isn't a plain number, has no exact answer, has a fraction under `whole`, or clashes with a special value. Nothing else stops.
+  - Apart from that, a split stops only at too few or too many separators, or where it would cut such a phrase. A conversion stops only at something that isn't a plain number, has no exact answer, has a fraction under `whole`, or clashes with a special value. Nothing else stops.
 - A dry run writes no file, and any other run makes at most one update.
 
 The proofs about values stop short of the text: nothing proves that the edits are right. They also say nothing of a run that panics or runs out of memory.
@@ -79,7 +82,7 @@ The proofs about values stop short of the text: nothing proves that the edits ar
 **Checked on every run.** After each release the new text is read back. It has to hold exactly those values, the new stamp and every comment, or nothing is saved. A key's comments have to be with the key that took its place, and no other comment of yours may have joined a key. This check uses the same reader as the edits do.
 
 **Only tested**
-- Reading both formats, including which key a comment belongs to.
+- Reading both formats, including which key a comment belongs to and where a value's quoted phrases are.
 - That the edits pass the check, and that a value is refused for its quotes only if none can hold it.
 - That lines which no change is about keep their text, their endings and their order, and that blank lines come and go only next to an edit.
 - That a converted number is written the shortest way, and which of two overlapping separators is cut at.

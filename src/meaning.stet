@@ -17,16 +17,24 @@ pub Setting is Shown {
 pub type Obstacle =
   | conflict(source: Setting, existing: Setting, wanted: Text)
   | wrong_shape(source: Setting, Split)
+  | cuts_phrase(source: Setting, Split)
   | not_convertible(source: Setting, Conversion, Misfit)
 
 // The settings that take the place of `source`.
 pub fn successors(source: Setting, rule: Rule) -> List<Setting> {
-  // The first part goes to the first key, and so on. A part loses only the blanks around it.
+  // The first part goes to the first key, and so on. A part loses only the blanks around it. No
+  // quoted phrase is cut.
   claim if rule is :split(split) {
     if splitting.cut(source.value, split.separator, split.targets.size, split.cuts) is some(parts) {
-      succeeds and result.size == parts.size and every at, successor in result {
-        successor.name == split.targets[at]
-          and successor.value == parts[at].bytes.trim_chars(ascii_set(" \t"))
+      if any phrase in syntax.phrases_in(source.value) {
+        splitting.is_cut(phrase, parts, split.separator)
+      } {
+        fails :cuts_phrase(was, _) and was == source
+      } else {
+        succeeds and result.size == parts.size and every at, successor in result {
+          successor.name == split.targets[at]
+            and successor.value == parts[at].bytes.trim_chars(ascii_set(" \t"))
+        }
       }
     } else {
       fails :wrong_shape(was, _) and was == source
@@ -51,6 +59,10 @@ pub fn successors(source: Setting, rule: Rule) -> List<Setting> {
     :split(split) => {
       parts = splitting.cut(source.value, split.separator, split.targets.size, split.cuts)
         else fail Obstacle.wrong_shape(source, split)
+      if splitting.cuts_any(syntax.phrases_in(source.value), parts, split.separator) {
+        fail Obstacle.cuts_phrase(source, split)
+      }
+
       List.filled_by(parts.size, i => Setting {
         name: split.targets[i],
         value: syntax.trim(parts[i]),

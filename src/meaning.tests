@@ -130,7 +130,7 @@ test "a split stops exactly if a separator that it would cut at is within a phra
   skipped = if cuts is :last { spare } else { 0 }
   ends = List.filled_by(targets.size - 1, at => skipped + at) + [scraps.size - 1]
   if ends.any(end => scraps[end].is_open) {
-    expect successors(source, rule) fails Obstacle(_)
+    expect successors(source, rule) fails Obstacle.cuts_phrase(_, _)
     return
   }
 
@@ -139,4 +139,15 @@ test "a split stops exactly if a separator that it would cut at is within a phra
   })
 
   expect successors(source, rule).map(successor => successor.value) == parts
+}
+
+test "only a separator that's wholly between a phrase's own quotes stops a split" {
+  colon = "split a at : into b and c"
+  expect after(colon, `a = "host:80"`) == read("b = host\nc = 80")
+  expect after(colon, `a = '"host:80"'`) fails Obstacle.cuts_phrase(_, _)
+  expect after(colon, `a = "x":"y"`) == read(`b = '"x"'` + "\n" + `c = '"y"'`)
+  expect after(colon, `a = "x:y`) == read(`b = "x` + "\nc = y")
+  expect after(colon, `a = "x:y":z`) fails Obstacle.wrong_shape(_, _)
+  separator = each(`"x`, `x"`, `"x"`)
+  expect after("split a at '{separator}' into b and c", `a = 1 "x" 2`) succeeds
 }

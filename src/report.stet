@@ -166,6 +166,12 @@ fn Progress.explain(self, obstacle: Obstacle) -> Text {
         {@trace(source.name, source)}
       It needs {split.targets.size} parts, with "{split.separator}" between them.
       """
+    :cuts_phrase(source, split) => """
+      a value can't be split into {listed(split.targets)} without cutting a quoted phrase
+        {@trace(source.name, source)}
+      Only you know what those quotes mean, so set the new keys by hand, in place of the old one.
+      If it still stops, give the old key a value with no quotes for now, and set them after upgrading.
+      """
     :not_convertible(source, conversion, misfit) => """
       a value can't be converted from {conversion.old_unit} to {conversion.new_unit}
         {@trace(source.name, source)}

@@ -99,3 +99,13 @@ test "a conflict with a default says how to settle it" {
     .ends_with("\nMake them agree. To overrule a default, set its key in your file.")
   expect told(changes, "b = 2\na = 2").starts_with("2: renamed a to b")
 }
+
+test "a phrase that would be cut is traced to her line, and the advice gets her past it" {
+  changes = "rename z to a\nrelease 3\nsplit a at first : into"
+  expect told("{changes} b and c", "\nz = 'x:y':1")
+    .contains("quoted phrase\n  line 2: z = 'x:y':1, which gives a = 'x:y':1\n")
+  expect told("{changes} b and c", "b = x:y\nc = 1").starts_with("3: check b")
+
+  // A key that keeps its name would be split again, so this one takes the second piece of advice.
+  expect told("{changes} a and c", "z = x:1").ends_with("3: split a into a and c")
+}

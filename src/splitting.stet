@@ -2,6 +2,8 @@
 
 part proofs/splitting
 
+import ./syntax { Phrase }
+
 // Which separators to cut at. With `all`, there have to be just enough of them.
 pub type Cuts = all | first | last
 
@@ -70,4 +72,39 @@ pub fn cut(value: Str, separator: Str, count: Int, cuts: Cuts) -> List<Text>? {
   var parts = try cut(rest, separator, count - 1, cuts)
   parts.insert(0, part)
   parts
+}
+
+// Whether the separator that follows these parts lies wholly between the quotes of a phrase.
+spec fn is_within(phrase: Phrase, before: [Text], separator: Str) -> Bool {
+  phrase.opening < joined(before, separator).size <= phrase.closing - separator.size
+}
+
+pub spec fn is_cut(phrase: Phrase, parts: [Text], separator: Str) -> Bool {
+  any count in 1..parts.size { is_within(phrase, parts[..count], separator) }
+}
+
+// Whether cutting a value into these parts cuts one of its phrases.
+pub fn cuts_any(phrases: [Phrase], parts: [Text], separator: Str) -> Bool {
+  claim result == any phrase in phrases { is_cut(phrase, parts, separator) }
+
+  var end = 0  // of the last separator
+  for count in 1..parts.size {
+    invariant end
+      == if count == 1 { 0 } else { joined(parts[..count - 1], separator).size + separator.size }
+    invariant every phrase in phrases {
+      every earlier in 1..count { not is_within(phrase, parts[..earlier], separator) }
+    }
+
+    start = end + parts[count - 1].size
+    end = start + separator.size
+    prove start == joined(parts[..count], separator).size by {
+      if count > 1 {
+        joined_with_one_more(parts[..count - 1], parts[count - 1], separator)
+      }
+    }
+
+    if phrases.any(phrase => phrase.opening < start and end <= phrase.closing) { return true }
+  }
+
+  false
 }

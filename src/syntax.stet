@@ -26,6 +26,9 @@ pub data Assignment {
 // `[name]  # comment`
 pub data Header { opening: Text = "[", name: SectionName, closing: Text = "]", tail: Text = "" }
 
+// Where the two quotes of a quoted phrase are in a value.
+pub data Phrase { opening: Int, closing: Int }
+
 pub type Content = blank | comment | header(Header) | assignment(Assignment)
 
 pub fn Assignment.line(self) -> Text { "{@indent}{@key}{@equals}{@quote}{@value}{@quote}{@tail}" }
@@ -130,6 +133,21 @@ fn comment_start(written: Str) -> Int {
 fn starts_comment(written: [u8], at: Int) -> Bool {
   neighbor = if at == 0 { written.get(1) } else { written.get(at - 1) }
   comment_marks.has(written[at]) and blanks.has(neighbor else ' ')
+}
+
+// A value's quoted phrases. Quotes within one don't start another.
+pub fn phrases_in(value: Str) -> List<Phrase> {
+  var phrases = List<Phrase>(), at = 0
+  while at < value.size {
+    if closing_quote(value, at) is some(closing) {
+      phrases.push(Phrase { opening: at, closing })
+      at = closing
+    }
+
+    at += 1
+  }
+
+  phrases
 }
 
 // Where the quoted phrase that opens here ends, if one does. A phrase has no letter or digit right
