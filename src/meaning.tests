@@ -151,3 +151,7 @@ test "only a separator that's wholly between a phrase's own quotes stops a split
   separator = each(`"x`, `x"`, `"x"`)
   expect after("split a at '{separator}' into b and c", `a = 1 "x" 2`) succeeds
 }
+
+test "a phrase next to a sign that isn't ASCII is still a phrase" {
+  expect after("split a at first × into b and c", `a = "2×4"×3`) fails Obstacle.cuts_phrase(_, _)
+}
