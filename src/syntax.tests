@@ -110,3 +110,13 @@ test "a value of several words and its comment are read as she wrote them" (
   comment = each("", "#{spelled(remark)}", "; {spelled(remark)}")
   expect value_and_comment("a = {value} {comment}") == (value, trim(comment))
 }
+
+test "only a letter or a digit outside a quote keeps it from making a phrase, in any script" {
+  letters: List<Str> = ["x", "7", "é", "e\u{301}", "ж", "字", "की", "٣", "𐐀"]
+  signs: List<Str> = ["_", ":", "×", "«", "—", "，", "€", "\u{a0}", "🙂"]
+  neighbor = (letters + signs)[each(0..letters.size + signs.size)]
+  value = each("1 {neighbor}'a ; b'", "1 'a ; b'{neighbor}")
+  is_phrase = signs.has(neighbor)
+  expect phrases_in(value).size == if is_phrase { 1 } else { 0 }
+  expect (assignment("k = {value}").value == value) == is_phrase
+}
