@@ -28,7 +28,7 @@
 - If an old key and its replacement agree, the old line goes, and its comments go above the replacement.
 - An old default that has been written down is then like any other setting. Later releases convert it, it can conflict with a replacement, and it stays if the default changes back.
 - `#` or `;` right after `=` starts a value, as in `color = #fff`, unless a blank or the end of the line follows it.
-- A quoted phrase within a value runs to the next quote of its kind, and has no letter or digit right outside either quote. So `it's` and `15"` don't hide a comment.
+- A quoted phrase within a value runs to the next quote of its kind, and has no letter or digit, of any script, right outside either quote. So `it's` and `15"` don't hide a comment.
 - A comment continues the one beside a key only if it's deeper than the key whether a tab is 4 or 8 columns wide.
 - A section's name may have a comma even in a split's new name, as in `[a,b] x`, since its brackets show where it ends.
 - A part that has a whole phrase keeps its quotes, so `"x", "y"` gives a part that's written `'"x"'`.

@@ -1,6 +1,8 @@
 // The grammar of one line of a settings file. A line is cut into pieces that join up to exactly
 // what was read, so that one piece can be edited without disturbing the others.
 
+import unicode
+
 const blanks = ascii_set(" \t")
 const comment_marks = ascii_set("#;")
 const quotes = ascii_set("\"'")
@@ -152,14 +154,19 @@ pub fn phrases_in(value: Str) -> List<Phrase> {
 
 // Where the quoted phrase that opens here ends, if one does. A phrase has no letter or digit right
 // outside its quotes, so `it's` and `15"` don't open one.
-fn closing_quote(written: [u8], at: Int) -> Int? {
-  if not quotes.has(written[at]) or is_in_word(written, at - 1) { return none }
-  end = at + 1 + try written[at + 1..].find(written[at])
-  if is_in_word(written, end + 1) { none } else { end }
+fn closing_quote(written: Str, at: Int) -> Int? {
+  if not quotes.has(written[at]) { return none }
+  end = at + 1 + try written.bytes[at + 1..].find(written[at])
+  var before = written[..at], after = written[end + 1..]
+  if is_in_word(before.next_back()) or is_in_word(after.next_char()) { none } else { end }
 }
 
-fn is_in_word(text: [u8], at: Int) -> Bool {
-  text.get(at) is some(byte) and (byte.is_letter() or byte.is_digit() or byte >= 0x80)
+// A mark, such as an accent that's written after its letter, counts as part of that letter.
+fn is_in_word(neighbor: Char?) -> Bool {
+  char = neighbor else return false
+  unicode.is_letter(char)
+    or unicode.is_digit(char)
+    or unicode.category(char) is :nonspacing_mark | :spacing_mark | :enclosing_mark
 }
 
 // The same line with another value, in the same quotes if they can hold it. Returns none if no way
