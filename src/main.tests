@@ -244,3 +244,48 @@ test "a part that has a whole phrase keeps its quotes" with scenarios {
     }
   })
 }
+
+test "a new stamp goes below a coding line" with scenarios {
+  with_tool(() => {
+    expect previewed("rename [a] t to u", "; -*- mode: conf -*-\n[a]\nt = 1\n") == CommandResult {
+      stdout: """
+        @@ -1,3 +1,5 @@
+         ; -*- mode: conf -*-
+        +# settings-release: 2
+        +
+         [a]
+        -t = 1
+        +u = 1
+        2: renamed [a] t to [a] u
+        app.conf would go from release 1 to 2
+
+        """,
+    }
+  })
+}
+
+test "the opening lines stay when the key below them leaves" with scenarios {
+  with_tool(() => {
+    text = "#!/usr/bin/prog\n# -*- coding: utf-8 -*-\n# How many.\nt = 1\nv = 2\nw = 3\n"
+    expect previewed("rename t to [b] u", text) == CommandResult {
+      stdout: """
+        @@ -1,6 +1,10 @@
+         #!/usr/bin/prog
+         # -*- coding: utf-8 -*-
+        -# How many.
+        -t = 1
+        +# settings-release: 2
+        +
+         v = 2
+         w = 3
+        +
+        +[b]
+        +# How many.
+        +u = 1
+        2: renamed t to [b] u
+        app.conf would go from release 1 to 2
+
+        """,
+    }
+  })
+}
