@@ -157,14 +157,28 @@ fn looks_deeper(line: Str, than: Str) -> Bool {
   [4, 8].all(width => shown_margin(line, width).starts_with(shown_margin(than, width) + " "))
 }
 
+// The opening lines of a text, with their endings.
+fn opening_of(text: Str) -> Text {
+  var opening = ""
+  for at, line in text.split_inclusive('\n') {
+    is_coding = line.trim().starts_with("#") and line.contains("-*-")
+    if at == 0 and (line.starts_with("#!") or is_coding) { opening.add(line) }
+    if at == 1 and text.starts_with("#!") and is_coding { opening.add(line) }
+  }
+
+  opening
+}
+
 // Reads a text by README.md's rules on who owns a comment.
 fn read_plainly(text: Str) -> List<Seen> {
   var seen = List<Seen>(), first_waiting = 0
   var group: Group? = none
   var open: Seen? = none  // a key whose comment may go on below it
-  for line in text.lines() {
+  opening_count = opening_of(text).lines().size
+  for at, line in text.lines() {
     body = line.trim()
-    is_comment = body.starts_with("#") and not body.contains("settings-release")
+    is_comment =
+      at >= opening_count and body.starts_with("#") and not body.contains("settings-release")
     if is_comment and open is some(key) and looks_deeper(line, key.text) {
       seen.push(Seen { ..key, text: line })
       first_waiting = seen.size
@@ -387,4 +401,45 @@ test "she's told to delete one of two settings exactly if both are in her file" 
   _ = report.describe(document.parse(written(rows).0), releases) catch report.Stopped(stopped) {
     expect stopped.explanation.contains("delete") == (stopped.explanation.count("\n  line ") == 2)
   }
+}
+
+test "opening lines stay first, and no key's comment becomes one, wherever the stamp is" (
+  rows: Rows,
+  drawn: Steps,
+  stamp_at: u8?,
+) {
+  (plain, start) = written(rows)
+  steps = drawn.filter(step => step.line() is not none)
+  if expected(start, steps) is none { return }
+
+  // Every comment would be an opening line if it came first.
+  var lines = (each("", "#!/bin/prog \r\n") + plain.replace(".", ". -*-")).split_inclusive('\n')
+    .map(line => copy line)
+  if stamp_at is some(at) {
+    lines.insert(Int(at) % (lines.size + 1), "# settings-release: 0\n")
+  }
+
+  text = lines.join("")
+  releases = releases_of(steps)
+  upgraded = upgrade.through(text, releases)
+  expect upgraded.starts_with(opening_of(text))
+  expect stamp_at is not none or upgraded.starts_with("{opening_of(text)}# settings-release: ")
+  expect owners(upgraded) == heirs(text, steps)
+  expect upgrade.through("\u{feff}{text}", releases) == "\u{feff}{upgraded}"
+}
+
+// Drawn files seldom have this shape, so it's tried with every way for the first key to go.
+test "a comment that moves up to the top stays with its key" {
+  first = Slot { group: none, word: :a }
+  second = Slot { group: none, word: :b }
+  away = Slot { group: :red, word: :a }
+  steps: List<Step> = [
+    each(Step.rename(first, away), :rename(first, second), :double(first, away), :remove(first)),
+    :rename(second, Slot { group: :blue, word: :b }),
+  ]
+
+  top = each("", "#!/bin/prog\n")
+  text = "{top}a=1{each("", " # note 0. -*-")}\n# note 1. -*-\nb=1\n# settings-release: 0\n"
+  upgraded = upgrade.through(text, releases_of(steps))
+  expect upgraded.starts_with(top) and owners(upgraded) == heirs(text, steps)
 }
