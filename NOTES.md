@@ -4,7 +4,6 @@
 - **Which format?** SPEC.md names none. Settings files are taken to be INI files, and the list of changes has a small format of its own. README.md gives both.
 - **She has set a replacement, but not the old key.** We can't tell whether her old release already read the new name. Her line is taken as the setting's value and is kept, and the report points it out. Should the command stop instead?
 - **A special value that's written another way,** such as `-1.0` under `except -1`. A program that compares numbers takes it for the special value, and one that compares text doesn't, so the command stops and asks her. Should it keep the value instead?
-- **A first line that has to stay first,** such as `#!/usr/bin/prog`. A new stamp goes above it. Should it go below?
 - **A lone mark,** as in `separator = ;`. It's read as an empty value and a comment, so it agrees with a replacement that's empty or `#`. Should it be a value?
 
 ## Rules that must always hold
@@ -17,11 +16,13 @@
 7. My file is upgraded completely or not at all, even if the command stops or the power fails.
 8. No unquoted comma ends up in a special value or a split's new key.
 9. No split cuts within a quoted phrase.
+10. My opening lines are still the first lines of my file, exactly as I wrote them, after any upgrade.
 
 ## Other rules
 - A file with a key that's set twice, or with a line of another format, is refused even if no change touches it. Programs differ on what such lines mean.
 - A `--from` that contradicts the stamp is refused, and so is going back to an earlier release.
 - A file that's already at the target is left alone, and gets no stamp. It may be read-only.
+- A stamp is never an opening line, even if its release's name has `-*-`, so it's still read and updated.
 - The upgraded file is a new one under the old name, so another hard link keeps the old text.
 - If a comment beside a key or a header starts with `settings-release:`, a change that would put it on a line of its own stops the upgrade.
 - Two values agree only if they're the same text, apart from quotes. So `yes` and `true` disagree, as do `90` and `90.0`.
@@ -36,5 +37,5 @@
 - A converted value gets a comment with what it was, since her own comments may speak of the old unit. Only plain decimals convert, and `010` is ten. The result is written the shortest way.
 - A key that changes section goes after the last key there, and takes its indentation. A missing section is added at the end. A section that renames have emptied keeps its header.
 - Moving `[a]` doesn't move `[a.b]`. The report asks her to check each key that she had set in the new section and not in the old, even if the two are being merged.
-- Blank lines may be added or dropped next to an edit, to keep comments with the right key. A byte-order mark, each line's ending and a missing final newline are kept.
+- Blank lines may be added or dropped next to an edit, to keep comments with the right key. One goes above a key's or a header's comment that would otherwise become an opening line. A byte-order mark, each line's ending and a missing final newline are kept.
 - Within one release, a change can't be about a name that an earlier one took away. Nor can it convert or split a key under its own name once an earlier change has set that name, since she may have written it in its final form.

@@ -38,6 +38,8 @@ It's UTF-8, and each line is `key = value`, `[section]`, a comment that starts w
 
 A key owns the comments directly above it, the one beside it, and any more deeply indented ones that continue the one beside it.
 
+The *opening lines* belong to no key or section, and stay first, exactly as you wrote them. They are line 1, if it starts with `#!` or is a comment that holds `-*-`, and after a `#!` line, line 2, if it's a comment that holds `-*-`. A byte-order mark doesn't count. Only these lines are recognized, so `# coding: utf-8` is an ordinary comment. A new stamp goes right below them, and an existing one stays where it is.
+
 ## The list of changes
 
 List the releases from oldest to newest, each followed by its changes, as in [examples/changes.txt](examples/changes.txt). Changes take effect in order, so each uses the names and units that the ones above it left.
@@ -79,10 +81,10 @@ A new name is in the old one's section unless it gives its own. A key outside al
 
 The proofs about values stop short of the text: nothing proves that the edits are right. They also say nothing of a run that panics or runs out of memory.
 
-**Checked on every run.** After each release the new text is read back. It has to hold exactly those values, the new stamp and every comment, or nothing is saved. A key's comments have to be with the key that took its place, and no other comment of yours may have joined a key. This check uses the same reader as the edits do.
+**Checked on every run.** After each release the new text is read back. It has to hold exactly those values, the new stamp and every comment, or nothing is saved. A key's comments have to be with the key that took its place, and no other comment of yours may have joined a key. Your opening lines have to be first, and unchanged. This check uses the same reader as the edits do.
 
 **Only tested**
-- Reading both formats, including which key a comment belongs to and where a value's quoted phrases are.
+- Reading both formats, including which key a comment belongs to, which lines are opening lines and where a value's quoted phrases are.
 - That the edits pass the check, and that a value is refused for its quotes only if none can hold it.
 - That lines which no change is about keep their text, their endings and their order, and that blank lines come and go only next to an edit.
 - That a converted number is written the shortest way, and which of two overlapping separators is cut at.

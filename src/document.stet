@@ -26,8 +26,9 @@ pub data Heading { above: List<Line> = [], header: Header, ending: Ending }
 
 pub type Item =
   | entry(Entry)
-  | loose(Line)  // a blank line, or a comment that belongs to no key
-  | stamp(Line)  // the comment that says which release the file is for
+  | loose(Line)    // a blank line, or a comment that belongs to no key
+  | opening(Line)  // a `#!` line or a coding line, which has to stay at the top
+  | stamp(Line)    // the comment that says which release the file is for
 
 // Only the first section has no heading. Several may have the same name.
 pub data Section { heading: Heading? = none, items: List<Item> = [] }
@@ -41,7 +42,11 @@ pub data Document {
 }
 
 // Every comment but the stamp, without the blanks around it. A header's belong to no key.
-pub data Comments { owned: Map<Name, List<Text>> = Map(), unowned: List<Text> = [] }
+pub data Comments {
+  owned: Map<Name, List<Text>> = Map(),
+  unowned: List<Text> = [],
+  opening: List<Line> = [],  // the opening lines among those, exactly as they're written
+}
 
 pub data Unreadable { line_number: Int, problem: Text }
 
@@ -84,6 +89,20 @@ fn stamped_release(comment: Str) -> Str? {
   syntax.trim(try syntax.trim(syntax.trim(comment)[1..]).strip_prefix(stamp_label))
 }
 
+// Whether a line is an opening line if it's at this index, in a file that starts with `top`.
+fn is_opening(line: Str, index: Int, top: Str) -> Bool {
+  match index {
+    0 => line.starts_with("#!") or is_coding_line(line)
+    1 => top.starts_with("#!") and is_coding_line(line)
+    else => false
+  }
+}
+
+// A stamp is never one, even if its release's name has `-*-`, or that release could be made twice.
+fn is_coding_line(line: Str) -> Bool {
+  syntax.is_comment(line) and line.contains("-*-") and stamped_release(line) is none
+}
+
 fn Section.add_loose(edit self, take lines: List<Line>) {
   for line in take lines { @items.push(:loose(line)) }
 }
@@ -119,6 +138,7 @@ pub fn parse(text: Str) -> Document {
 
     match take content {
       :blank => section.add_loose(replace(edit comments, []) + [line])
+      :comment if is_opening(line.text, index, body) => section.items.push(:opening(line))
       :comment => if stamped_release(line.text) is some(release) {
         if document.release is not none {
           fail Unreadable { line_number, problem: "the file's release is given twice" }
@@ -183,6 +203,10 @@ pub fn Document.comments(self) -> Comments {
           if not own.is_empty() { found.owned[section.name_of(entry.assignment)] = own }
         }
         :loose(line) => if not item.is_blank() { found.unowned.push(syntax.trim(line.text)) }
+        :opening(line) => {
+          found.unowned.push(syntax.trim(line.text))
+          found.opening.push(line)
+        }
         :stamp(_) => {}
       }
     }
@@ -200,7 +224,7 @@ fn trimmed(above: [Line], tail: Str, below: [Line]) -> List<Text> {
   texts
 }
 
-// Updates the stamp, or adds one at the top.
+// Updates the stamp, or adds one right below any opening lines.
 pub fn Document.set_release(edit self, release: Str) {
   @release = release
   for edit section in @sections {
@@ -212,14 +236,15 @@ pub fn Document.set_release(edit self, release: Str) {
     }
   }
 
-  is_crowded = if @sections[0].items.first() is some(first) {
-    not first.is_blank()
+  at = @sections[0].items.count(item => item is :opening(_))
+  is_crowded = if @sections[0].items.get(at) is some(next) {
+    not next.is_blank()
   } else {
     @sections.size > 1
   }
 
-  if is_crowded { @sections[0].items.insert(0, @blank()) }
-  @sections[0].items.insert(0, :stamp(Line { text: "# {stamp_label} {release}", ending: @ending }))
+  if is_crowded { @sections[0].items.insert(at, @blank()) }
+  @sections[0].items.insert(at, :stamp(Line { text: "# {stamp_label} {release}", ending: @ending }))
 }
 
 fn Heading.lines(self) -> List<Line> { @above + [Line { text: @header.line(), ending: @ending }] }
@@ -229,7 +254,7 @@ fn Item.lines(self) -> List<Line> {
     :entry(entry) => {
       entry.above + [Line { text: entry.assignment.line(), ending: entry.ending }] + entry.below
     }
-    :loose(line) | :stamp(line) => [line]
+    :loose(line) | :opening(line) | :stamp(line) => [line]
   }
 }
 
@@ -242,14 +267,14 @@ fn Document.lines(self) -> List<Line> {
   for section in @sections {
     if section.heading is some(heading) {
       own = heading.lines()
-      if needs_gap(previous, own[0], is_owner: true) { lines.push(gap) }
+      if needs_gap(lines, previous, own[0], is_owner: true) { lines.push(gap) }
       lines.append(own)
       previous = none
     }
 
     for item in section.items {
       own = item.lines()
-      if needs_gap(previous, own[0], is_owner: item is :entry(_)) { lines.push(gap) }
+      if needs_gap(lines, previous, own[0], is_owner: item is :entry(_)) { lines.push(gap) }
       lines.append(own)
       previous = item
     }
@@ -259,11 +284,15 @@ fn Document.lines(self) -> List<Line> {
 }
 
 // `is_owner` says whether `next` starts an entry or a heading, which own the comments above them.
-fn needs_gap(previous: read Item?, next: Line, is_owner: Bool) -> Bool {
+fn needs_gap(above: [Line], previous: read Item?, next: Line, is_owner: Bool) -> Bool {
+  // An owner would lose a comment that became an opening line.
+  top = above.first() else next
+  if is_owner and is_opening(next.text, above.size, top.text) { return true }
+
   match previous {
     some(:entry(entry)) => entry.is_continued_by(next.text) and stamped_release(next.text) is none
     some(:loose(line)) => is_owner and syntax.is_comment(line.text)
-    some(:stamp(_)) | none => false
+    some(:opening(_)) | some(:stamp(_)) | none => false
   }
 }
 

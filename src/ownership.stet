@@ -29,9 +29,11 @@ fn hand_on(edit comments: Comments, from: Name, to: Name) {
   }
 }
 
-// Whether each wanted comment is found with its own key, or with no key if it has none.
+// Whether each wanted comment is found with its own key, or with no key if it has none, and the
+// opening lines are still first.
 pub fn are_kept(wanted: Comments, found: Comments) -> Bool {
-  includes_all(found.unowned, wanted.unowned)
+  found.opening.first_items(wanted.opening.size) == wanted.opening
+    and includes_all(found.unowned, wanted.unowned)
     and wanted.owned.all(
       (name, own) => found.owned.get(name) is some(there) and includes_all(there, own)
     )

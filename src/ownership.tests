@@ -26,3 +26,9 @@ test accepts {
   "remove a", "# x\na = 1\nc = 2", "# x\n# a = 1\nc = 2"                        => false
   "remove a", "# x\na = 1\nc = 2", "c = 2"                                      => false
 }
+
+test "an opening line has to stay first, exactly as it was" {
+  before = "#!/x\na = 1"
+  expect accepts("rename a to b", before, "#!/x\nb = 1")
+  expect not accepts("rename a to b", before, each("\n#!/x\n", "#!/x ", "#!/x\r") + "\nb = 1")
+}

@@ -167,3 +167,31 @@ test "a key that's both given a name and converted comes out right, by either pi
   expect document.parse(upgraded(changes, text)).values().get(Name { section: "t", key: "a" })
     == "300"
 }
+
+fn stamped(text: Str) -> Text { through(text, change_list.parse("release 2")) }
+
+test stamped {
+  "#!/x"                              => "#!/x\n# settings-release: 2"
+  "#!/x\n\na = 1"                     => "#!/x\n# settings-release: 2\n\na = 1"
+  "#!/x\n ; -*-\n# -*-"               => "#!/x\n ; -*-\n# settings-release: 2\n\n# -*-"
+  "#!/x\n#!/y"                        => "#!/x\n# settings-release: 2\n\n#!/y"
+  "# -*-\n# -*- b"                    => "# -*-\n# settings-release: 2\n\n# -*- b"
+  " #!/x"                             => "# settings-release: 2\n\n #!/x"
+  "\n#!/x"                            => "# settings-release: 2\n\n#!/x"
+  "a = 1 # -*-"                       => "# settings-release: 2\n\na = 1 # -*-"
+  "# settings-release: 1\n\n#!/x"     => "# settings-release: 2\n\n#!/x"
+  "#!/x\na = 1\n#settings-release: 1" => "#!/x\na = 1\n#settings-release: 2"
+  "# settings-release: 1-*-"          => "# settings-release: 2"
+}
+
+test "opening lines stay first when the stamp is further down" {
+  stamp = "# settings-release: 2"
+  expect upgraded("rename [s] a to [] a", "#!/x\n[s]\n{stamp}\na = 1")
+    == "#!/x\n\na = 1\n\n[s]\n{stamp}"
+  expect upgraded("move [s] to [t]", "#!/x\n[s]\n[t]\n{stamp}") == "#!/x\n[t]\n{stamp}"
+}
+
+test "a blank line keeps a comment with its owner if it comes to the top" {
+  rest = each("#!/x\nb = 1", "# -*-\n[s]") + "\n# settings-release: 2"
+  expect upgraded("rename a to [t] a", "a = 1\n{rest}") == "\n{rest}\n\n[t]\na = 1"
+}
