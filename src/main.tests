@@ -289,3 +289,16 @@ test "the opening lines stay when the key below them leaves" with scenarios {
     }
   })
 }
+
+fn false_stamp(line_number: Int) -> Text {
+  "line {line_number}: its comment would be put on a line of its own and be read as the stamp, so reword it"
+}
+
+test "a comment that would be read as the stamp is pointed out" with scenarios {
+  with_tool(() => {
+    expect previewed("remove [a] t", "[a]\nt = 7 # settings-release: 9\n") == CommandResult {
+      exit_code: 1,
+      stderr: "app.conf: {false_stamp(2)}\nThe file hasn't been changed.\n",
+    }
+  })
+}
