@@ -302,3 +302,36 @@ test "a comment that would be read as the stamp is pointed out" with scenarios {
     }
   })
 }
+
+test "whichever change makes a false stamp, in any release, her own line is named" with scenarios {
+  // Each change puts the comment of one line on a line of its own.
+  (change, culprit) = each(
+    ("remove [b] t", 6),
+    ("rename [a] t to [b] t", 3),
+    ("split [b] t at : into [] top and u", 6),
+    ("convert [b] n into [a] n from x to y times 1", 7),
+    ("move [a] to [b]", 2),
+    ("move [b] to [a]", 5),
+    ("move [b] to [a]", 7),
+    ("move [b] to [c]\nrelease 5\nmove [c] to [a]", 5),
+    ("split [a] t at : into [b] u and v\nrelease 5\nremove [b] u", 3),
+  )
+
+  // Earlier releases shift her lines, and put them in another order.
+  earlier = each(
+    "",
+    "default d from 1 to 2\nrename top to [z] top\nrelease 3\nrename [z] top to [] top\nrelease 4\n",
+  )
+
+  // The same comment is harmless on these lines, whose keys and headers it stays beside.
+  harmless: List<Int> = if change.contains("move [b] to") { [1, 2, 3, 4] } else { [1, 5] }
+  var lines: List<Text> = ["top = 1", "[a]", "t = 1:2", "n = 2", "[b]", "t = 1:2", "n = 2"]
+  for number in harmless + [culprit] { lines[number - 1].add(" ;settings-release: 9") }
+
+  with_tool(() => {
+    expect previewed(earlier + change, lines.join("\n")).stderr
+      .starts_with("app.conf: {false_stamp(culprit)}\n")
+    lines[culprit - 1] = lines[culprit - 1].replace("settings-release:", "for release")
+    expect previewed(earlier + change, lines.join("\n")).exit_code == 0
+  })
+}
