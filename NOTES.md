@@ -24,7 +24,7 @@
 - A file that's already at the target is left alone, and gets no stamp. It may be read-only.
 - A stamp is never an opening line, even if its release's name has `-*-`, so it's still read and updated.
 - The upgraded file is a new one under the old name, so another hard link keeps the old text.
-- If a comment beside a key or a header starts with `settings-release:`, a change that would put it on a line of its own stops the upgrade.
+- If a comment beside a key or a header starts with `settings-release:`, a change that would put it on a line of its own stops the upgrade. The message gives that comment's line in her file, and tells her to reword it.
 - Two values agree only if they're the same text, apart from quotes. So `yes` and `true` disagree, as do `90` and `90.0`.
 - If an old key and its replacement agree, the old line goes, and its comments go above the replacement.
 - An old default that has been written down is then like any other setting. Later releases convert it, it can conflict with a replacement, and it stays if the default changes back.

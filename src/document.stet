@@ -22,7 +22,12 @@ pub data Entry {
   line_number: Int? = none,  // where it was read, unless an upgrade added it
 }
 
-pub data Heading { above: List<Line> = [], header: Header, ending: Ending }
+pub data Heading {
+  above: List<Line> = [],
+  header: Header,
+  ending: Ending,
+  line_number: Int? = none,
+}
 
 pub type Item =
   | entry(Entry)
@@ -50,6 +55,9 @@ pub data Comments {
 
 pub data Unreadable { line_number: Int, problem: Text }
 
+// The comment beside a key or a header would be read as the stamp if it had a line of its own.
+pub data FalseStamp { line_number: Int }
+
 pub fn Section.name(self) -> Str {
   if @heading is some(heading) { heading.header.name } else { "" }
 }
@@ -68,13 +76,22 @@ pub fn Document.blank(self) -> Item { :loose(Line { text: "", ending: @ending })
 
 // All of an entry's comments, each as a line of its own.
 pub fn Entry.comments(self) -> List<Line> {
-  @above + comment_in(@assignment.tail, @ending) + @below
+  @above + comment_in(@assignment.tail, @ending, @line_number) + @below
 }
 
-pub fn Heading.comments(self) -> List<Line> { @above + comment_in(@header.tail, @ending) }
+pub fn Heading.comments(self) -> List<Line> {
+  @above + comment_in(@header.tail, @ending, @line_number)
+}
 
-fn comment_in(tail: Str, ending: Ending) -> List<Line> {
-  if syntax.is_comment(tail) { [Line { text: syntax.trim(tail), ending }] } else { [] }
+fn comment_in(tail: Str, ending: Ending, line_number: Int?) -> List<Line> {
+  if not syntax.is_comment(tail) { return [] }
+  if stamped_release(tail) is not none {
+    fail FalseStamp {
+      line_number: line_number else panic("an upgrade adds no comment beside a line"),
+    }
+  }
+
+  [Line { text: syntax.trim(tail), ending }]
 }
 
 // Whether a line that comes right after this entry would be read as more of its comment.
@@ -151,7 +168,13 @@ pub fn parse(text: Str) -> Document {
         comments.push(line)
       }
       :header(header) => {
-        heading = Heading { above: replace(edit comments, []), header, ending: line.ending }
+        heading = Heading {
+          above: replace(edit comments, []),
+          header,
+          ending: line.ending,
+          line_number,
+        }
+
         document.sections.push(replace(edit section, Section { heading }))
       }
       :assignment(assignment) => {

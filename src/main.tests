@@ -99,7 +99,7 @@ test "text that can't be carried over stops the upgrade" with scenarios {
   with_tool(() => {
     (text, reason) = each(
       (`a = x:'"#'`, `no quotes can hold the value in c = '"#'`),
-      ("a = 1:2 # settings-release: 9\nb = 1", "the text for release 2 didn't read back correctly"),
+      ("a = 1:2 # settings-release: 9\nb = 1", false_stamp(1)[..]),
     )
 
     write_file("changes", "release 1\nrelease 2\nsplit a at : into b and c")

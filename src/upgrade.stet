@@ -1,7 +1,7 @@
 // Takes the text of a settings file through releases.
 
 import ./changes { Change, Conversion, NewDefault, Release }
-import ./document { Comments, Document }
+import ./document { Comments, Document, FalseStamp }
 import ./editing
 import ./meaning { Setting }
 import ./ownership
@@ -69,6 +69,25 @@ fn to_next(text: Str, release: Release) -> Text {
   }
 
   upgraded
+}
+
+// Her own line for the FalseStamp that `through` failed with. The line in that failure is one of
+// the text that the release before had left, so this repeats the edits on the file as it was read.
+pub fn false_stamp_line(take file: Document, releases: [Release]) -> Int {
+  var settings = file.values()
+  for release in releases {
+    for change in release.changes {
+      {
+        edit_text(edit file, change, settings, release.name)
+        meaning.apply(edit settings, change)
+      } catch e {
+        FalseStamp(found) = e else panic("nothing else stopped these edits before")
+        return found.line_number
+      }
+    }
+  }
+
+  panic("the same edits meet the same comment")
 }
 
 fn edit_text(edit file: Document, change: Change, settings: Values, release: Str) {
