@@ -1,10 +1,7 @@
 # Notes
 
 ## Open questions
-- **Which format?** SPEC.md names none. Settings files are taken to be INI files, and the list of changes has a small format of its own. README.md gives both.
-- **She has set a replacement, but not the old key.** We can't tell whether her old release already read the new name. Her line is taken as the setting's value and is kept, and the report points it out. Should the command stop instead?
-- **A special value that's written another way,** such as `-1.0` under `except -1`. A program that compares numbers takes it for the special value, and one that compares text doesn't, so the command stops and asks her. Should it keep the value instead?
-- **A lone mark,** as in `separator = ;`. It's read as an empty value and a comment, so it agrees with a replacement that's empty or `#`. Should it be a value?
+None.
 
 ## Rules that must always hold
 1. Every setting that survives means after the upgrade what it meant before, whether I wrote it down or relied on its default.
@@ -25,6 +22,7 @@
 - A stamp is never an opening line, even if its release's name has `-*-`, so it's still read and updated.
 - The upgraded file is a new one under the old name, so another hard link keeps the old text.
 - If a comment beside a key or a header starts with `settings-release:`, a change that would put it on a line of its own stops the upgrade. The message gives that comment's line in her file, and tells her to reword it.
+- A replacement that's set without its old key is taken as the setting's value, though her old release may not have read it. It's kept, with a notice.
 - Two values agree only if they're the same text, apart from quotes. So `yes` and `true` disagree, as do `90` and `90.0`.
 - If an old key and its replacement agree, the old line goes, and its comments go above the replacement.
 - An old default that has been written down is then like any other setting. Later releases convert it, it can conflict with a replacement, and it stays if the default changes back.

@@ -34,7 +34,7 @@ If you've set only the replacement, your line is kept, and the report asks you t
 
 ## The settings file
 
-It's UTF-8, and each line is `key = value`, `[section]`, a comment that starts with `#` or `;`, or blank. A value may be in `"` or `'`, with no escapes, and ends with its line. A comment may follow it after a blank, but not within a quoted phrase, so `sh -c "a ; b"` is one value. Names are case-sensitive, and a key can be set only once.
+It's UTF-8, and each line is `key = value`, `[section]`, a comment that starts with `#` or `;`, or blank. A value may be in `"` or `'`, with no escapes, and ends with its line. A comment may follow it after a blank, but not within a quoted phrase, so `sh -c "a ; b"` is one value. `separator = ;` is an empty value and a comment, so quote the mark if it's meant, as in `separator = ";"`. Names are case-sensitive, and a key can be set only once.
 
 A key owns the comments directly above it, the one beside it, and any more deeply indented ones that continue the one beside it.
 
