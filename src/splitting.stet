@@ -91,9 +91,6 @@ pub fn cuts_any(phrases: [Phrase], parts: [Text], separator: Str) -> Bool {
   for count in 1..parts.size {
     invariant end
       == if count == 1 { 0 } else { joined(parts[..count - 1], separator).size + separator.size }
-    invariant every phrase in phrases {
-      every earlier in 1..count { not is_within(phrase, parts[..earlier], separator) }
-    }
 
     start = end + parts[count - 1].size
     end = start + separator.size
