@@ -19,7 +19,7 @@ None.
 - A file with a key that's set twice, or with a line of another format, is refused even if no change touches it. Programs differ on what such lines mean.
 - A `--from` that contradicts the stamp is refused, and so is going back to an earlier release.
 - A file that's already at the target is left alone, and gets no stamp. It may be read-only.
-- A stamp is never an opening line, even if its release's name has `-*-`, so it's still read and updated.
+- A stamp is never an opening line, even if its release's name has `-*-`, so it's still read and updated. A stamp within a section goes along with that section's lines if it's merged into another.
 - The upgraded file is a new one under the old name, so another hard link keeps the old text.
 - If a comment beside a key or a header starts with `settings-release:`, a change that would put it on a line of its own stops the upgrade. The message gives that comment's line in her file, and tells her to reword it.
 - A replacement that's set without its old key is taken as the setting's value, though her old release may not have read it. It's kept, with a notice.
