@@ -14,17 +14,20 @@ None.
 8. No unquoted comma ends up in a special value or a split's new key.
 9. No split cuts within a quoted phrase.
 10. My opening lines are still the first lines of my file, exactly as I wrote them, after any upgrade.
+11. A repeated key that survives keeps all its values, in their order. Two lists are never joined.
+12. No upgrade parts a value from one of its lines, or makes another line part of it.
 
 ## Other rules
-- A file with a key that's set twice, or with a line of another format, is refused even if no change touches it. Programs differ on what such lines mean.
+- A file with a key that's set twice, or with a line of another format, is refused even if no change touches it, unless an `allow` line admits it. Programs differ on what such lines mean.
 - A `--from` that contradicts the stamp is refused, and so is going back to an earlier release.
 - A file that's already at the target is left alone, and gets no stamp. It may be read-only.
 - A stamp is never an opening line, even if its release's name has `-*-`, so it's still read and updated. A stamp within a section goes along with that section's lines if it's merged into another.
 - The upgraded file is a new one under the old name, so another hard link keeps the old text.
 - If a comment beside a key or a header starts with `settings-release:`, a change that would put it on a line of its own stops the upgrade. The message gives that comment's line in her file, and tells her to reword it.
 - A replacement that's set without its old key is taken as the setting's value, though her old release may not have read it. It's kept, with a notice.
-- Two values agree only if they're the same text, apart from quotes. So `yes` and `true` disagree, as do `90` and `90.0`.
-- If an old key and its replacement agree, the old line goes, and its comments go above the replacement.
+- Two values agree only if they're the same text, apart from quotes. So `yes` and `true` disagree, as do `90` and `90.0`. Repeated keys agree only if their lists do, in order. A flag agrees only with a flag. Continued values agree only if their lines do, apart from the blanks around each and the comment lines and blank lines among them.
+- A flag or a continued value is never split or converted.
+- If an old key and its replacement agree, the old line goes, and its comments go above the replacement, or above the matching occurrence of a repeated one.
 - An old default that has been written down is then like any other setting. Later releases convert it, it can conflict with a replacement, and it stays if the default changes back.
 - `#` or `;` right after `=` starts a value, as in `color = #fff`, unless a blank or the end of the line follows it.
 - A quoted phrase within a value runs to the next quote of its kind, and has no letter or digit, of any script, right outside either quote. So `it's` and `15"` don't hide a comment.
