@@ -1,7 +1,8 @@
 // Reads a list of changes. README.md describes its format.
 
 import big { Nat }
-import ./changes { Change, Conversion, Move, NewDefault, Release, Split, are_distinct }
+import ./changes { Change, Conversion, History, Move, NewDefault, Release, Split, are_distinct }
+import ./dialects { Continuation, Dialect }
 import ./document { Unreadable }
 import ./ordering
 import ./scaling { Factor }
@@ -10,13 +11,13 @@ import ./syntax
 import ./values { Name }
 import ./words { Mistake, Words }
 
-// Returns the releases, oldest first. There is at least one.
-pub fn parse(text: Str) -> List<Release> {
-  claim if succeeds { are_distinct(result) }
+// The history has at least one release.
+pub fn parse(text: Str) -> History {
+  claim if succeeds { are_distinct(result.releases) }
 
-  var releases = List<Release>()
+  var dialect = Dialect {}, releases = List<Release>()
   for index, line in text.trim_prefix(document.byte_order_mark).lines() {
-    add_line(edit releases, line) catch mistake {
+    add_line(edit dialect, edit releases, line) catch mistake {
       fail Unreadable { line_number: index + 1, problem: mistake.problem }
     }
   }
@@ -25,10 +26,10 @@ pub fn parse(text: Str) -> List<Release> {
     fail Unreadable { line_number: 1, problem: "no release is listed" }
   }
 
-  releases
+  History { dialect, releases }
 }
 
-fn add_line(edit releases: List<Release>, line: Str) {
+fn add_line(edit dialect: Dialect, edit releases: List<Release>, line: Str) {
   claim if are_distinct(old releases) { are_distinct(releases) }
 
   // Words from this line end up in the settings file, where such a character could break a line.
@@ -49,6 +50,12 @@ fn add_line(edit releases: List<Release>, line: Str) {
     }
 
     releases.push(Release { name })
+  } else if reader.skip("allow") {
+    if not releases.is_empty() {
+      fail Mistake { problem: "`allow` has to come before the first `release`" }
+    }
+
+    read_allowance(edit reader, edit dialect)
   } else {
     edit release = releases.last() else fail reader.expected("`release`")
     change = read_change(edit reader)
@@ -57,6 +64,28 @@ fn add_line(edit releases: List<Release>, line: Str) {
   }
 
   reader.finish()
+}
+
+fn read_allowance(edit reader: Words, edit dialect: Dialect) {
+  if reader.skip("repeats") {
+    dialect.has_repeats = true
+  } else if reader.skip("flags") {
+    dialect.has_flags = true
+  } else if reader.skip("backslash") {
+    allow_continuation(edit dialect, :backslash)
+  } else if reader.skip("indent") {
+    allow_continuation(edit dialect, :indent)
+  } else {
+    fail reader.expected("`repeats`, `flags`, `backslash` or `indent`")
+  }
+}
+
+fn allow_continuation(edit dialect: Dialect, continuation: Continuation) {
+  if dialect.continuation is some(other) and other != continuation {
+    fail Mistake { problem: "`allow backslash` and `allow indent` can't be combined" }
+  }
+
+  dialect.continuation = continuation
 }
 
 fn read_change(edit reader: Words) -> Change {

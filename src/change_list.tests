@@ -1,4 +1,4 @@
-fn change(line: Str) -> Change { parse("release 1\n{line}")[0].changes[0] }
+fn change(line: Str) -> Change { parse("release 1\n{line}").releases[0].changes[0] }
 
 fn problem(lines: Str) -> Text {
   _ = parse("release 1\n{lines}") catch e { return e.problem }
@@ -6,7 +6,8 @@ fn problem(lines: Str) -> Text {
 }
 
 test "releases keep their order, and comments are skipped" {
-  releases = parse("# History\r\nrelease 9\n\nrelease 10  # big\n\trename a to b\nrelease '2 b'")
+  releases =
+    parse("# History\r\nrelease 9\n\nrelease 10  # big\n\trename a to b\nrelease '2 b'").releases
   expect releases.map(release => release.name) == ["9", "10", "2 b"]
   expect releases.map(release => release.changes.size) == [0, 1, 0]
 }
@@ -194,4 +195,27 @@ test "a comma outside those lists is an ordinary character" {
       "default a from 1,5 to 2,5 because x,y",
     )
   ) == "accepted"
+}
+
+fn allowed(lines: Str) -> Dialect { parse("{lines}\nrelease 1").dialect }
+
+test "`allow` lines add up" {
+  expect allowed("") == Dialect {}
+  expect allowed("allow repeats  # extension=") == Dialect { has_repeats: true }
+  expect allowed("allow backslash\nallow flags")
+    == Dialect { has_flags: true, continuation: :backslash }
+  expect allowed("allow indent\n\nallow indent") == Dialect { continuation: :indent }
+}
+
+test "an `allow` line that's late, unknown or at odds with another is refused at its line" {
+  (lines, reason) = each(
+    ("release 0\nallow flags", "`allow` has to come before the first `release`"),
+    ("allow indent\nallow backslash", "`allow backslash` and `allow indent` can't be combined"),
+    ("allow backslash\nallow indent", "`allow backslash` and `allow indent` can't be combined"),
+    ("\nallow tabs", "expected `repeats`, `flags`, `backslash` or `indent`, but found `tabs`"),
+    ("\nallow flags repeats", "expected the end of the line, but found `repeats`"),
+  )
+
+  refusal = Unreadable { line_number: 2, problem: reason }
+  expect allowed(lines) fails refusal
 }

@@ -1,9 +1,13 @@
 // What can change from one release to the next.
 
+import ./dialects { Dialect }
 import ./scaling { Factor }
 import ./splitting { Cuts }
 import ./syntax { SectionName }
 import ./values { Name }
+
+// All that a list of changes says. The releases are oldest first.
+pub data History { dialect: Dialect, releases: List<Release> }
 
 // The changes take effect in order, so each sees the names and units that earlier ones left.
 pub data Release { name: Text, changes: List<Change> = [] }

@@ -135,7 +135,7 @@ fn releases_of(steps: [Step]) -> List<Release> {
     history.add("release {number}\n{line}\n")
   }
 
-  change_list.parse(history)
+  change_list.parse(history).releases
 }
 
 // A line, with its section and the key that it sets or is a comment on. The comments above a

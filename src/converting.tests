@@ -1,7 +1,7 @@
 import ./change_list
 
 fn after(how: Str, value: Str) -> Text {
-  releases = change_list.parse("release 1\nconvert a from old to new {how}")
+  releases = change_list.parse("release 1\nconvert a from old to new {how}").releases
   :replace(_, :convert(conversion)) = releases[0].changes[0] else panic("that's a conversion")
   converted(value, conversion)
 }

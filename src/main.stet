@@ -5,7 +5,7 @@ import diff
 import io
 import printf
 import ./change_list
-import ./changes { Release }
+import ./changes { History }
 import ./document { Unreadable }
 import ./editing
 import ./meaning
@@ -51,7 +51,7 @@ fn stopped(file: cli.File, explanation: Str) -> Failure {
   Failure { trouble: :stopped, message }
 }
 
-fn read_history(file: cli.File) -> List<Release> {
+fn read_history(file: cli.File) -> History {
   change_list.parse(read_text(file)) catch Unreadable(e) { fail unreadable(file, e) }
 }
 
@@ -59,17 +59,17 @@ fn read_text(file: cli.File) -> Text {
   io.read_text(file.path()) catch e { fail bad_input(file, "{e.reason}") }
 }
 
-fn prepare(options: Options, history: [Release], text: Str) -> Outcome {
+fn prepare(options: Options, history: History, text: Str) -> Outcome {
   // The text goes through just the releases that its own stamp, or else --from, calls for.
   claim if succeeds {
     document.parse(text) returns read
-      and route.choose(history, read.release, options.from, options.to) returns chosen
+      and route.choose(history.releases, read.release, options.from, options.to) returns chosen
       and upgrade.through(text, chosen.releases) returns upgraded
       and result.text == upgraded
   }
 
   file = document.parse(text) catch e { fail unreadable(options.file, e) }
-  way = route.choose(history, file.release, options.from, options.to) catch e {
+  way = route.choose(history.releases, file.release, options.from, options.to) catch e {
     fail bad_input(options.file, e.message())
   }
 
@@ -103,7 +103,7 @@ fn print_summary(outcome: Outcome, file: cli.File, verb: Str) {
   for line in outcome.events + [conclusion] { Console.print(printable(line)) }
 }
 
-fn preview(options: Options, history: [Release]) {
+fn preview(options: Options, history: History) {
   text = read_text(options.file)
   outcome = prepare(options, history, text)
   for line in diff.unified(text, outcome.text, 3).utf8_lossy().lines() {
@@ -114,7 +114,7 @@ fn preview(options: Options, history: [Release]) {
 }
 
 // Runs on the same file take turns, so each sees the stamp that the one before it left.
-fn upgrade_in_place(options: Options, history: [Release]) {
+fn upgrade_in_place(options: Options, history: History) {
   var saved: Outcome? = none
   io.update(options.file.path(), contents => {
     found = contents else fail bad_input(options.file, "no such file or folder")

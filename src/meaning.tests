@@ -5,7 +5,7 @@ fn read(text: Str) -> Values { document.parse(text).values() }
 
 fn after(change: Str, text: Str) -> Values {
   var settings = read(text)
-  apply(edit settings, change_list.parse("release 1\n{change}")[0].changes[0])
+  apply(edit settings, change_list.parse("release 1\n{change}").releases[0].changes[0])
   settings
 }
 

@@ -229,7 +229,7 @@ test "every surviving setting keeps its effective value and its comments" (
   steps: Steps,
 ) {
   world = played(drafts, steps)
-  text = upgrade.through(world.file, change_list.parse(world.history))
+  text = upgrade.through(world.file, change_list.parse(world.history).releases)
   var found = read_plainly(text)
   for option in world.options {
     written = found.swap_remove(option.name())
@@ -249,7 +249,7 @@ test "every surviving setting keeps its effective value and its comments" (
 test "stopping at any release on the way makes no difference" (drafts: Drafts, steps: Steps) {
   world = played(drafts, steps)
   file = each(world.file, world.file.replace("\n", "\r\n").trim_end())
-  releases = change_list.parse(world.history)
+  releases = change_list.parse(world.history).releases
   at_once = upgrade.through(file, releases)
   for stop in 0..releases.size {
     expect upgrade.through(upgrade.through(file, releases[..stop]), releases[stop..]) == at_once

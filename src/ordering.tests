@@ -15,7 +15,9 @@ const lines: List<Text> = [
   "move [t] to [s]",
 ]
 
-fn read(line: Str) -> Change { change_list.parse("release 1\n{line}")[0].changes[0] }
+fn read(line: Str) -> Change {
+  change_list.parse("release 1\n{line}").releases[0].changes[0]
+}
 
 // The section, or the section and key, that a line is about.
 fn topic(line: Str) -> Text {

@@ -3,7 +3,7 @@ import ./change_list
 // Whether `after` has the comments of `before` where a change should leave them.
 fn accepts(change: Str, before: Str, after: Str) -> Bool {
   var wanted = document.parse(before).comments()
-  follow(edit wanted, change_list.parse("release 1\n{change}")[0].changes[0])
+  follow(edit wanted, change_list.parse("release 1\n{change}").releases[0].changes[0])
   are_kept(wanted, document.parse(after).comments())
 }
 

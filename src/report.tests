@@ -3,7 +3,7 @@ import ./change_list
 fn told(changes: Str, text: Str) -> Text {
   lines = describe(
     document.parse(text),
-    change_list.parse("release 2\n{changes}"),
+    change_list.parse("release 2\n{changes}").releases,
   ) catch Stopped(stopped) {
     return stopped.explanation
   }
