@@ -249,7 +249,8 @@ test "an upgrade stops exactly when it has to, and otherwise loses nothing" (
 
   expect report.describe(document.parse(text), releases) succeeds
   upgraded = upgrade.through(text, releases)
-  expect document.parse(upgraded).values() == Map.of(pairs, pair => (pair.slot.name(), pair.value))
+  expect document.parse(upgraded).values()
+    == Map.of(pairs, pair => (pair.slot.name(), List.filled(1, pair.value)))
 
   for number in 0..rows.size {
     expect upgraded.count("# note {number}.") == text.count("# note {number}.")

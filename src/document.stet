@@ -1,5 +1,6 @@
 // A settings file as sections of entries, with all that's needed to write it back byte for byte.
 
+import ./dialects { Dialect }
 import ./syntax { Assignment, Header }
 import ./values { Name, Values }
 
@@ -48,7 +49,7 @@ pub data Document {
 
 // Every comment but the stamp, without the blanks around it. A header's belong to no key.
 pub data Comments {
-  owned: Map<Name, List<Text>> = Map(),
+  owned: Map<Name, List<List<Text>>> = Map(),  // for each occurrence of a key
   unowned: List<Text> = [],
   opening: List<Line> = [],  // the opening lines among those, exactly as they're written
 }
@@ -134,7 +135,7 @@ fn Section.continue_entry(edit self, comment: Line) -> Bool {
   false
 }
 
-pub fn parse(text: Str) -> Document {
+pub fn parse(text: Str, dialect: Dialect = Dialect {}) -> Document {
   body = text.trim_prefix(byte_order_mark)
   var document = Document {
     has_byte_order_mark: body.size < text.size,
@@ -179,8 +180,9 @@ pub fn parse(text: Str) -> Document {
       }
       :assignment(assignment) => {
         name = section.name_of(assignment)
-        if first_lines.put(name, line_number) is some(first) {
-          fail Unreadable { line_number, problem: "{name} is already set on line {first}" }
+        if not dialect.has_repeats and first_lines.put(name, line_number) is some(first) {
+          problem = "{name} is already set on line {first}. {admission("repeats")}"
+          fail Unreadable { line_number, problem }
         }
 
         above = replace(edit comments, [])
@@ -194,6 +196,10 @@ pub fn parse(text: Str) -> Document {
   document
 }
 
+fn admission(feature: Str) -> Text {
+  "If your program takes {feature}, put `allow {feature}` at the top of the list of changes"
+}
+
 fn cut_ending(line: Str, usual: Ending) -> Line {
   if line.strip_suffix("\r\n") is some(text) { return Line { text, ending: :crlf } }
   if line.strip_suffix("\n") is some(text) { return Line { text, ending: :lf } }
@@ -205,7 +211,7 @@ pub fn Document.values(self) -> Values {
   for section in @sections {
     for item in section.items {
       :entry(entry) = item else continue
-      found[section.name_of(entry.assignment)] = entry.assignment.value
+      found.get_or_insert(section.name_of(entry.assignment), []).push(entry.assignment.value)
     }
   }
 
@@ -223,7 +229,7 @@ pub fn Document.comments(self) -> Comments {
       match item {
         :entry(entry) => {
           own = trimmed(entry.above, entry.assignment.tail, entry.below)
-          if not own.is_empty() { found.owned[section.name_of(entry.assignment)] = own }
+          found.owned.get_or_insert(section.name_of(entry.assignment), []).push(own)
         }
         :loose(line) => if not item.is_blank() { found.unowned.push(syntax.trim(line.text)) }
         :opening(line) => {

@@ -15,9 +15,9 @@ test "a key owns the comments right above it, and those that go on from beside i
 
 test "values are found by section and key" {
   expect parse("\u{feff}a = 1\r\n[s]\r\na = '2'\r\n[t]\r\n[s]\r\nb = 3").values() == Map.of_pairs([
-    (Name { key: "a" }, "1"),
-    (Name { section: "s", key: "a" }, "2"),
-    (Name { section: "s", key: "b" }, "3"),
+    (Name { key: "a" }, ["1"]),
+    (Name { section: "s", key: "a" }, ["2"]),
+    (Name { section: "s", key: "b" }, ["3"]),
   ])
 }
 
@@ -32,7 +32,7 @@ expect parse("# settings-release: 1\n# settings-release: 1") fails Unreadable { 
 
 expect parse("[s]\na = 1\n[t]\n[s]\na = 1") fails Unreadable {
   line_number: 5,
-  problem: "[s] a is already set on line 2",
+  problem: "[s] a is already set on line 2. If your program takes repeats, put `allow repeats` at the top of the list of changes",
 }
 
 type Shape = blank | spaces | comment | indented_comment | header | plain | commented

@@ -2,26 +2,31 @@
 
 import ./changes { Move }
 import ./document { Document, Entry, Heading, Item, Line, Section }
-import ./meaning { Setting }
+import ./meaning { Occurrence, Setting }
 import ./syntax { Assignment, Header, SectionName }
 import ./values { Name }
 
 // No way of quoting this value would read back as the same value.
-pub data Unwritable { setting: Setting }
+pub data Unwritable { setting: Occurrence }
 
 data Place { section: Int, item: Int }
 
-fn find(file: Document, name: Name) -> Place? {
+// What to put in place of some items, in file order.
+type Edits = List<(Place, List<Item>)>
+
+// Where each occurrence of a key is.
+fn places_of(file: Document, name: Name) -> List<Place> {
+  var places = List<Place>()
   for index, section in file.sections {
     if section.name() != name.section { continue }
-    found = section.items.find_where(item => {
-      item is :entry(entry) and entry.assignment.key == name.key
-    })
-
-    if found is some(item) { return Place { section: index, item } }
+    for at, item in section.items {
+      if item is :entry(entry) and entry.assignment.key == name.key {
+        places.push(Place { section: index, item: at })
+      }
+    }
   }
 
-  none
+  places
 }
 
 fn entry_at(file: Document, place: Place) -> edit Entry {
@@ -29,35 +34,40 @@ fn entry_at(file: Document, place: Place) -> edit Entry {
   panic("a place holds an entry")
 }
 
-// Puts `successors` in place of the entry for `name`. One of them inherits its comments: the one
+// Puts `successors` in place of each entry for `name`. One of them inherits its comments: the one
 // that keeps its name, or else the first. A successor that the file already sets has to agree.
-pub fn replace_entry(edit file: Document, name: Name, successors: [Setting]) {
-  place = find(file, name) else panic("only a key that's set is replaced")
-  original = copy entry_at(file, place)
-  bare = Entry {
-    assignment: Assignment { ..original.assignment, tail: "" },
-    ending: original.ending,
-  }
-
+pub fn replace_entries(edit file: Document, name: Name, successors: [Setting]) {
   heir = successors.find_where(successor => successor.name == name) else 0
-  var staying = List<Item>(), leaving = List<(SectionName, Entry)>()
-  for index, successor in successors {
-    entry = reassigned(if index == heir { original } else { bare }, successor)
-    if successor.name != name and find(file, successor.name) is some(existing) {
-      add_comments(edit entry_at(edit file, existing), entry.comments())
-    } else if successor.name.section == name.section {
-      staying.push(:entry(entry))
-    } else {
-      leaving.push((successor.name.section, entry))
+  existing = successors.map(successor => places_of(file, successor.name))
+  var edits = Edits(), leaving = Map<SectionName, List<Item>>()
+  for index, place in places_of(file, name) {
+    original = copy entry_at(file, place)
+    bare = Entry {
+      assignment: Assignment { ..original.assignment, tail: "" },
+      ending: original.ending,
     }
+
+    var staying = List<Item>()
+    for at, successor in successors {
+      entry = reassigned(if at == heir { original } else { bare }, successor.occurrence(index))
+      if successor.name != name and not existing[at].is_empty() {
+        add_comments(edit entry_at(edit file, existing[at][index]), entry.comments())
+      } else if successor.name.section == name.section {
+        staying.push(:entry(entry))
+      } else {
+        leaving.get_or_insert(successor.name.section, []).push(:entry(entry))
+      }
+    }
+
+    edits.push((place, staying))
   }
 
-  replace_item(edit file.sections[place.section].items, place.item, staying)
-  for (section, entry) in take leaving { add_items(edit file, section, [:entry(entry)]) }
+  replace_items(edit file, edits)
+  for section, entries in take leaving { add_in_turn(edit file, section, entries) }
 }
 
 // Adds a setting that the file doesn't have, below comments that explain it.
-pub fn add_entry(edit file: Document, setting: Setting, notes: [Text]) {
+pub fn add_entry(edit file: Document, setting: Occurrence, notes: [Text]) {
   entry = Entry {
     above: notes.map(note => Line { text: "# {note}", ending: file.ending }),
     assignment: usual_assignment(file, setting.name),
@@ -67,28 +77,27 @@ pub fn add_entry(edit file: Document, setting: Setting, notes: [Text]) {
   add_items(edit file, setting.name.section, [:entry(reassigned(entry, setting))])
 }
 
-// Turns an entry into comments, with notes that say why.
+// Turns each entry for a key into comments, with notes that say why.
 pub fn comment_out(edit file: Document, name: Name, notes: [Text]) {
-  place = find(file, name) else panic("only a key that's set is commented out")
-  entry = copy entry_at(file, place)
-  indent = entry.assignment.indent
+  edits = places_of(file, name).map(place => (place, as_comments(entry_at(file, place), notes)))
+  replace_items(edit file, edits)
+}
+
+fn as_comments(entry: Entry, notes: [Text]) -> List<Item> {
   assignment = Assignment { ..entry.assignment, indent: "", tail: "" }
   added =
     (copy notes + [assignment.line()]).map(text => Line { text: "# {text}", ending: entry.ending })
-  lines = indented(entry.comments() + added, indent)
-  replace_item(
-    edit file.sections[place.section].items,
-    place.item,
-    lines.map(line => Item.loose(line)),
-  )
+  indented(entry.comments() + added, entry.assignment.indent).map(line => Item.loose(line))
 }
 
-// Adds a comment between a key and the ones that it already has.
-pub fn add_note(edit file: Document, name: Name, note: Str) {
-  place = find(file, name) else panic("only a key that's set gets a note")
+// Adds each occurrence's note, if it has one, between the key and the comments that it already has.
+pub fn add_notes(edit file: Document, name: Name, notes: [Text?]) {
   ending = file.ending
-  edit entry = entry_at(edit file, place)
-  entry.above.push(Line { text: "{entry.assignment.indent}# {note}", ending })
+  for index, place in places_of(file, name) {
+    note = notes[index] else continue
+    edit entry = entry_at(edit file, place)
+    entry.above.push(Line { text: "{entry.assignment.indent}# {note}", ending })
+  }
 }
 
 // An assignment whose `=` is spaced like the last one in the section.
@@ -118,10 +127,10 @@ pub fn move_section(edit file: Document, move: Move) {
   }
 
   moving = take_sections(edit file, move.from)
-  existing = places_in(file, move.to)
-  var arriving = List<Item>()
+  var unmatched = places_in(file, move.to), arriving = List<Item>()
   for item in take moving {
-    if item is :entry(entry) and existing.get(entry.assignment.key) is some(place) {
+    if item is :entry(entry) and unmatched.has(entry.assignment.key) {
+      place = unmatched[entry.assignment.key].pop_front() else panic("the two lists agree")
       add_comments(edit entry_at(edit file, place), entry.comments())
     } else if not item.is_blank() or (arriving.last() is some(last) and not last.is_blank()) {
       arriving.push(item)
@@ -155,13 +164,14 @@ fn drop_final_blanks(edit items: List<Item>) {
   while items.last() is some(last) and last.is_blank() { _ = items.pop() }
 }
 
-fn places_in(file: Document, section_name: Str) -> Map<Text, Place> {
-  var places = Map<Text, Place>()
+fn places_in(file: Document, section_name: Str) -> Map<Text, Deque<Place>> {
+  var places = Map<Text, Deque<Place>>()
   for index, section in file.sections {
     if section.name() != section_name { continue }
     for at, item in section.items {
       if item is :entry(entry) {
-        places[entry.assignment.key] = Place { section: index, item: at }
+        places.get_or_insert(entry.assignment.key, Deque())
+          .push_back(Place { section: index, item: at })
       }
     }
   }
@@ -169,7 +179,7 @@ fn places_in(file: Document, section_name: Str) -> Map<Text, Place> {
   places
 }
 
-fn reassigned(entry: Entry, setting: Setting) -> Entry {
+fn reassigned(entry: Entry, setting: Occurrence) -> Entry {
   assignment = entry.assignment.with_key(setting.name.key).with_value(setting.value)
     else fail Unwritable { setting }
   Entry { ..entry, assignment }
@@ -183,18 +193,41 @@ fn indented(comments: [Line], indent: Str) -> List<Line> {
   comments.map(line => Line { ..line, text: indent + syntax.trim(line.text) })
 }
 
-fn replace_item(edit items: List<Item>, at: Int, take replacements: List<Item>) {
-  // An item that stood between blank lines takes one of them with it.
-  is_paragraph = 0 < at < items.size - 1 and items[at - 1].is_blank() and items[at + 1].is_blank()
-  removed = if replacements.is_empty() and is_paragraph { 2 } else { 1 }
-  items.remove_range(at, at + removed)
-  insert_items(edit items, at, replacements)
+// Each section is rebuilt just once, however often it repeats a key.
+fn replace_items(edit file: Document, edits: Edits) {
+  for own in edits.chunks_by(((place, _)) => place.section) {
+    edit items = file.sections[own[0].0.section].items
+    var next = 0, drops_blank = false
+    for at, item in take replace(edit items, []) {
+      if own.get(next) is some((place, replacements)) and place.item == at {
+        // An item that stood between blank lines takes one of them with it.
+        drops_blank = replacements.is_empty() and items.last() is some(last) and last.is_blank()
+        items.extend(replacements)
+        next += 1
+      } else {
+        if not (drops_blank and item.is_blank()) { items.push(item) }
+        drops_blank = false
+      }
+    }
+  }
 }
 
 fn insert_items(edit items: List<Item>, at: Int, take added: List<Item>) {
   rest = items.split_off(at)
   items.append(added)
   items.append(rest)
+}
+
+// Lays entries out as if they had been added one at a time.
+fn add_in_turn(edit file: Document, section_name: SectionName, take entries: List<Item>) {
+  var later = List<Item>()
+  for entry in take entries.split_off(1) {
+    if not later.is_empty() and entry.starts_with_comment() { later.push(file.blank()) }
+    later.push(entry)
+  }
+
+  add_items(edit file, section_name, entries)
+  if not later.is_empty() { add_items(edit file, section_name, later) }
 }
 
 // Adds items after the last entry of a section, indented as that entry is.

@@ -1,6 +1,6 @@
 fn renamed(text: Str, source: Name, target: Name) -> Text {
   var file = document.parse(text)
-  replace_entry(edit file, source, [Setting { name: target, value: file.values()[source] }])
+  replace_entries(edit file, source, [Setting { name: target, values: file.values()[source] }])
   file.render()
 }
 

@@ -62,19 +62,19 @@ fn read_text(file: cli.File) -> Text {
 fn prepare(options: Options, history: History, text: Str) -> Outcome {
   // The text goes through just the releases that its own stamp, or else --from, calls for.
   claim if succeeds {
-    document.parse(text) returns read
+    document.parse(text, history.dialect) returns read
       and route.choose(history.releases, read.release, options.from, options.to) returns chosen
-      and upgrade.through(text, chosen.releases) returns upgraded
+      and upgrade.through(text, chosen.releases, history.dialect) returns upgraded
       and result.text == upgraded
   }
 
-  file = document.parse(text) catch e { fail unreadable(options.file, e) }
+  file = document.parse(text, history.dialect) catch e { fail unreadable(options.file, e) }
   way = route.choose(history.releases, file.release, options.from, options.to) catch e {
     fail bad_input(options.file, e.message())
   }
 
   events = report.describe(file, way.releases) catch e { fail stopped(options.file, e.explanation) }
-  upgraded = upgrade.through(text, way.releases) catch e {
+  upgraded = upgrade.through(text, way.releases, history.dialect) catch e {
     fail stopped(options.file, match e {
       editing.Unwritable(unwritable) => "no quotes can hold the value in {unwritable.setting}"
       document.FalseStamp(_) => "line {upgrade.false_stamp_line(file, way.releases)}: its comment "

@@ -169,7 +169,11 @@ test "without leave to write, a run ends as a dry run does unless it has to save
 
 // A dry run of these changes, which start at line 3 of their list, on a file for release 1.
 fn previewed(changes: Str, text: Str) -> CommandResult {
-  write_file("changes", "release 1\nrelease 2\n{changes}\n")
+  previewed_with("release 1\nrelease 2\n{changes}\n", text)
+}
+
+fn previewed_with(list: Str, text: Str) -> CommandResult {
+  write_file("changes", list)
   write_file("app.conf", text)
   run_command("changes app.conf --from 1 --dry-run")
 }
@@ -333,5 +337,114 @@ test "whichever change makes a false stamp, in any release, her own line is name
       .starts_with("app.conf: {false_stamp(culprit)}\n")
     lines[culprit - 1] = lines[culprit - 1].replace("settings-release:", "for release")
     expect previewed(earlier + change, lines.join("\n")).exit_code == 0
+  })
+}
+
+test "each occurrence of a repeated key moves with its own comments" with scenarios {
+  with_tool(() => {
+    changes = """
+      allow repeats
+      release 1
+      release 2
+      rename [PHP] extension to [modules] load
+
+      """
+    text = """
+      [PHP]
+      ; Thumbnails.
+      extension=gd
+      memory_limit=128M
+      short_open_tag=Off
+      extension=curl ; For the feed.
+
+      """
+    expect previewed_with(changes, text) == CommandResult {
+      stdout: """
+        @@ -1,6 +1,10 @@
+        +# settings-release: 2
+        +
+         [PHP]
+        -; Thumbnails.
+        -extension=gd
+         memory_limit=128M
+         short_open_tag=Off
+        -extension=curl ; For the feed.
+        +
+        +[modules]
+        +; Thumbnails.
+        +load=gd
+        +load=curl ; For the feed.
+        2: renamed [PHP] extension to [modules] load
+        app.conf would go from release 1 to 2
+
+        """,
+    }
+  })
+}
+
+test "each occurrence of a repeated key is split or converted" with scenarios {
+  with_tool(() => {
+    changes = """
+      allow repeats
+      release 1
+      release 2
+      split [net] listen at : into host and port
+      convert [net] retry from minutes to seconds times 60 except -1
+
+      """
+    text = """
+      [net]
+      listen = a:80
+      listen = b:80  # spare
+      retry = 1
+      retry = 5
+      retry = -1
+
+      """
+    expect previewed_with(changes, text) == CommandResult {
+      stdout: """
+        @@ -1,6 +1,12 @@
+        +# settings-release: 2
+        +
+         [net]
+        -listen = a:80
+        -listen = b:80  # spare
+        -retry = 1
+        -retry = 5
+        +host = a
+        +port = 80
+        +host = b  # spare
+        +port = 80
+        +# Release 2 changed the unit to seconds. This was 1 minutes.
+        +retry = 60
+        +# Release 2 changed the unit to seconds. This was 5 minutes.
+        +retry = 300
+         retry = -1
+        2: split [net] listen into [net] host and [net] port
+        2: converted [net] retry from minutes to seconds
+        app.conf would go from release 1 to 2
+
+        """,
+    }
+  })
+}
+
+test "lists in another order disagree, and every occurrence of both is shown" with scenarios {
+  with_tool(() => {
+    changes = "allow repeats\nrelease 1\nrelease 2\nrename [net] dns to server\n"
+    expect previewed_with(changes, "[net]\ndns = a\ndns = b\nserver = b\nserver = a\n")
+      == CommandResult {
+        exit_code: 1,
+        stderr: """
+          app.conf: can't upgrade to release 2: an old key and its replacement disagree
+            line 2: [net] dns = a, which gives [net] server = a
+            line 3: [net] dns = b, which gives [net] server = b
+            line 4: [net] server = b
+            line 5: [net] server = a
+          Make them agree, or delete the one that you don't want.
+          The file hasn't been changed.
+
+          """,
+      }
   })
 }

@@ -7,21 +7,28 @@ import ./splitting
 import ./syntax
 import ./values { Name, Values }
 
-pub data Setting { name: Name, value: Text }
+pub data Setting { name: Name, values: List<Text> }
 
-pub Setting is Shown {
+// One of a setting's values. Only a repeated key has more than one.
+pub data Occurrence { name: Name, index: Int = 0, value: Text }
+
+pub fn Setting.occurrence(self, index: Int) -> Occurrence {
+  Occurrence { name: @name, index, value: @values[index] }
+}
+
+pub Occurrence is Shown {
   fn text(self) -> Text { "{@name} = {syntax.shown_value(@value)}" }
 }
 
 // Why a change can't be made without altering what the file means.
 pub type Obstacle =
-  | conflict(source: Setting, existing: Setting, wanted: Text)
-  | wrong_shape(source: Setting, Split)
-  | cuts_phrase(source: Setting, Split)
-  | not_convertible(source: Setting, Conversion, Misfit)
+  | conflict(source: Setting, existing: Setting, wanted: List<Text>)
+  | wrong_shape(source: Occurrence, Split)
+  | cuts_phrase(source: Occurrence, Split)
+  | not_convertible(source: Occurrence, Conversion, Misfit)
 
-// The settings that take the place of `source`.
-pub fn successors(source: Setting, rule: Rule) -> List<Setting> {
+// What takes the place of one occurrence.
+fn successors(source: Occurrence, rule: Rule) -> List<Occurrence> {
   // The first part goes to the first key, and so on. A part loses only the blanks around it. No
   // quoted phrase is cut.
   claim if rule is :split(split) {
@@ -43,7 +50,7 @@ pub fn successors(source: Setting, rule: Rule) -> List<Setting> {
 
   claim if rule is :convert(conversion)
       and converting.converted(source.value, conversion) returns value {
-    succeeds and result == [Setting { name: conversion.target, value }]
+    succeeds and result == [Occurrence { name: conversion.target, index: source.index, value }]
   }
 
   claim if rule is :convert(conversion)
@@ -52,9 +59,13 @@ pub fn successors(source: Setting, rule: Rule) -> List<Setting> {
   }
 
   match rule {
-    :rename(name) => [Setting { name, value: source.value }]
+    :rename(name) => [Occurrence { ..source, name }]
     :convert(conversion) => [
-      Setting { name: conversion.target, value: converted(source, conversion) },
+      Occurrence {
+        name: conversion.target,
+        index: source.index,
+        value: converted(source, conversion),
+      },
     ]
     :split(split) => {
       parts = splitting.cut(source.value, split.separator, split.targets.size, split.cuts)
@@ -63,18 +74,52 @@ pub fn successors(source: Setting, rule: Rule) -> List<Setting> {
         fail Obstacle.cuts_phrase(source, split)
       }
 
-      List.filled_by(parts.size, i => Setting {
+      List.filled_by(parts.size, i => Occurrence {
         name: split.targets[i],
+        index: source.index,
         value: syntax.trim(parts[i]),
       })
     }
   }
 }
 
-fn converted(source: Setting, conversion: Conversion) -> Text {
+fn converted(source: Occurrence, conversion: Conversion) -> Text {
   converting.converted(source.value, conversion) catch misfit {
     fail Obstacle.not_convertible(source, conversion, misfit)
   }
+}
+
+// The settings that take the place of `source`.
+pub fn replacements_for(source: Setting, rule: Rule) -> List<Setting> {
+  // Each new key has one value for each of the old key's.
+  claim if succeeds {
+    result.size == rule.targets().size and every at, replacement in result {
+      replacement.name == rule.targets()[at] and replacement.values.size == source.values.size
+    }
+  }
+
+  // Each occurrence is treated as it would be alone, and keeps its place in the list.
+  claim if succeeds {
+    every index in 0..source.values.size {
+      successors(source.occurrence(index), rule) returns parts
+        and parts.size == result.size
+        and every at, part in parts { result[at].occurrence(index) == part }
+    }
+  }
+
+  // It stops only at an occurrence that doesn't suit the rule, and for that one's reason.
+  claim if fails Obstacle(reason) {
+    any index in 0..source.values.size {
+      successors(source.occurrence(index), rule) fails obstacle and obstacle == reason
+    }
+  }
+
+  rows = List.filled_by(source.values.size, index => successors(source.occurrence(index), rule))
+  targets = rule.targets()
+  List.filled_by(targets.size, at => Setting {
+    name: targets[at],
+    values: rows.map(row => row[at].value),
+  })
 }
 
 // Whether a change takes this key's value elsewhere, or drops it.
@@ -101,13 +146,13 @@ pub spec fn is_target(change: Change, name: Name) -> Bool {
 // Whether the file already sets a replacement for the key `source`, and to another value.
 pub spec fn disagrees(settings: Values, source: Name, replacement: Setting) -> Bool {
   replacement.name != source
-    and settings.get(replacement.name) is some(value)
-    and value != replacement.value
+    and settings.get(replacement.name) is some(values)
+    and values != replacement.values
 }
 
 // Whether a setting is one that the file has.
 pub spec fn is_set(settings: Values, setting: Setting) -> Bool {
-  settings.get(setting.name) == setting.value
+  settings.get(setting.name) == setting.values
 }
 
 pub fn apply(edit settings: Values, change: Change) {
@@ -132,26 +177,29 @@ pub fn apply(edit settings: Values, change: Change) {
   // With the new default, a setting comes out as it did with the old one.
   claim if change is :new_default(default) {
     succeeds
-      and (settings.get(default.name) else default.after)
-        == ((old settings).get(default.name) else default.before)
+      and (settings.get(default.name) else [default.after])
+        == ((old settings).get(default.name) else [default.before])
   }
 
-  // A renamed key keeps its value, and it stops the upgrade exactly if its replacement disagrees.
+  // A renamed key keeps its values in their order, and it stops the upgrade exactly if its
+  // replacement disagrees.
   claim if change is :replace(source, :rename(target))
-      and (old settings).get(source) is some(value) {
-    if (old settings).get(target) is some(other) and other != value {
+      and (old settings).get(source) is some(values) {
+    if (old settings).get(target) is some(other) and other != values {
       fails :conflict(was, existing, _)
-        and was == Setting { name: source, value }
-        and existing == Setting { name: target, value: other }
+        and was == Setting { name: source, values }
+        and existing == Setting { name: target, values: other }
     } else {
-      succeeds and settings.get(target) == value
+      succeeds and settings.get(target) == values
     }
   }
 
   // Whatever the rule, each key that replaces an old one gets the value that the rule gives it.
-  claim if succeeds and change is :replace(name, rule) and (old settings).get(name) is some(value) {
-    every successor in successors(Setting { name, value }, rule) {
-      settings.get(successor.name) == successor.value
+  claim if succeeds
+      and change is :replace(name, rule)
+      and (old settings).get(name) is some(values) {
+    every replacement in replacements_for(Setting { name, values }, rule) {
+      settings.get(replacement.name) == replacement.values
     }
   }
 
@@ -167,14 +215,14 @@ pub fn apply(edit settings: Values, change: Change) {
   // Whatever the rule, a value that suits it stops the upgrade exactly if a replacement disagrees,
   // and then both are given.
   claim if change is :replace(name, rule)
-      and (old settings).get(name) is some(value)
-      and successors(Setting { name, value }, rule) returns replacements {
+      and (old settings).get(name) is some(values)
+      and replacements_for(Setting { name, values }, rule) returns replacements {
     if any replacement in replacements { disagrees(old settings, name, replacement) } {
       fails :conflict(was, existing, wanted)
-        and was == Setting { name, value }
+        and was == Setting { name, values }
         and is_set(old settings, existing)
-        and replacements.has(Setting { name: existing.name, value: wanted })
-        and disagrees(old settings, name, Setting { name: existing.name, value: wanted })
+        and replacements.has(Setting { name: existing.name, values: wanted })
+        and disagrees(old settings, name, Setting { name: existing.name, values: wanted })
     } else {
       succeeds
     }
@@ -182,18 +230,18 @@ pub fn apply(edit settings: Values, change: Change) {
 
   // A value that doesn't suit its rule stops the upgrade, for that reason.
   claim if change is :replace(name, rule)
-      and (old settings).get(name) is some(value)
-      and successors(Setting { name, value }, rule) fails obstacle {
+      and (old settings).get(name) is some(values)
+      and replacements_for(Setting { name, values }, rule) fails obstacle {
     fails Obstacle(reason) and reason == obstacle
   }
 
   // A move stops exactly if both sections have a key and its values differ, and then both are
   // given.
   claim if change is :move(move) {
-    if any name, value in old settings {
+    if any name, values in old settings {
       name.section == move.from and disagrees(old settings, name, Setting {
         name: Name { section: move.to, key: name.key },
-        value,
+        values,
       })
     } {
       fails :conflict(was, existing, wanted)
@@ -201,8 +249,8 @@ pub fn apply(edit settings: Values, change: Change) {
         and existing.name == Name { section: move.to, key: was.name.key }
         and is_set(old settings, was)
         and is_set(old settings, existing)
-        and wanted == was.value
-        and wanted != existing.value
+        and wanted == was.values
+        and wanted != existing.values
     } else {
       succeeds
     }
@@ -225,14 +273,14 @@ pub fn apply(edit settings: Values, change: Change) {
   claim if change is :remove(_, _) { succeeds }
 
   match change {
-    :replace(name, rule) => if settings.get(name) is some(value) {
-      source = Setting { name, value }
-      substitute(edit settings, source, successors(source, rule))
+    :replace(name, rule) => if settings.get(name) is some(values) {
+      source = Setting { name, values }
+      substitute(edit settings, source, replacements_for(source, rule))
     }
     :move(move) => move_section(edit settings, move)
     :remove(name, _) => settings.swap_remove(name)
     :new_default(default) => if not settings.has(default.name) {
-      settings[default.name] = default.before
+      settings[default.name] = [default.before]
     }
   }
 }
@@ -250,8 +298,8 @@ fn substitute(edit settings: Values, source: Setting, replacements: [Setting]) {
     fails :conflict(was, existing, wanted)
       and was == source
       and is_set(old settings, existing)
-      and replacements.has(Setting { name: existing.name, value: wanted })
-      and disagrees(old settings, source.name, Setting { name: existing.name, value: wanted })
+      and replacements.has(Setting { name: existing.name, values: wanted })
+      and disagrees(old settings, source.name, Setting { name: existing.name, values: wanted })
   }
 
   claim if succeeds {
@@ -283,9 +331,9 @@ fn move_section(edit settings: Values, move: Move) {
   }
 
   claim if succeeds {
-    every name, value in old settings {
+    every name, values in old settings {
       if name.section == move.from {
-        not disagrees(old settings, name, Setting { name: move.destination(name), value })
+        not disagrees(old settings, name, Setting { name: move.destination(name), values })
       }
     }
   } else {
@@ -294,12 +342,12 @@ fn move_section(edit settings: Values, move: Move) {
       and existing.name == move.destination(was.name)
       and is_set(old settings, was)
       and is_set(old settings, existing)
-      and wanted == was.value
-      and wanted != existing.value
+      and wanted == was.values
+      and wanted != existing.values
   }
 
   moving = settings.filter((name, _) => name.section == move.from)
-  for name, value in moving {
+  for name, values in moving {
     invariant every other: Name {
       origin = Name { section: move.from, key: other.key }
       settings.get(other)
@@ -310,20 +358,20 @@ fn move_section(edit settings: Values, move: Move) {
         }
     }
 
-    invariant every done, done_value in moving {
+    invariant every done, done_values in moving {
       _rest.has(done) or not disagrees(old settings, done, Setting {
         name: move.destination(done),
-        value: done_value,
+        values: done_values,
       })
     }
 
     settings.swap_remove(name)
-    moved = Setting { name: move.destination(name), value }
-    hand_on(edit settings, Setting { name, value }, moved)
+    moved = Setting { name: move.destination(name), values }
+    hand_on(edit settings, Setting { name, values }, moved)
   }
 }
 
-spec fn after_move(settings: Values, move: Move, name: Name) -> Text? {
+spec fn after_move(settings: Values, move: Move, name: Name) -> List<Text>? {
   if name.section == move.from { return none }
   if name.section != move.to { return settings.get(name) }
   settings.get(name) else settings.get(Name { section: move.from, key: name.key })
@@ -331,9 +379,9 @@ spec fn after_move(settings: Values, move: Move, name: Name) -> Text? {
 
 // Sets a replacement, unless the file has it with another value.
 fn hand_on(edit settings: Values, source: Setting, replacement: Setting) {
-  if settings.get(replacement.name) is some(value) and value != replacement.value {
-    fail Obstacle.conflict(source, Setting { name: replacement.name, value }, replacement.value)
+  if settings.get(replacement.name) is some(values) and values != replacement.values {
+    fail Obstacle.conflict(source, Setting { name: replacement.name, values }, replacement.values)
   }
 
-  settings[replacement.name] = replacement.value
+  settings[replacement.name] = replacement.values
 }

@@ -17,7 +17,7 @@ pub fn follow(edit comments: Comments, change: Change) {
       for name in moving { hand_on(edit comments, name, move.destination(name)) }
     }
     :remove(name, _) => if comments.owned.swap_remove(name) is some(left) {
-      comments.unowned.extend(left)
+      for own in left { comments.unowned.extend(own) }
     }
     :new_default(_) => {}
   }
@@ -25,18 +25,22 @@ pub fn follow(edit comments: Comments, change: Change) {
 
 fn hand_on(edit comments: Comments, from: Name, to: Name) {
   if comments.owned.swap_remove(from) is some(carried) {
-    comments.owned.get_or_insert(to, []).extend(carried)
+    edit heirs = comments.owned.get_or_insert(to, [])
+    heirs.grow_to(carried.size, [])
+    for index, own in carried { heirs[index].extend(own) }
   }
 }
 
-// Whether each wanted comment is found with its own key, or with no key if it has none, and the
-// opening lines are still first.
+// Whether each wanted comment is found with its own occurrence of its key, or with no key if it has
+// none, and the opening lines are still first.
 pub fn are_kept(wanted: Comments, found: Comments) -> Bool {
   found.opening.first_items(wanted.opening.size) == wanted.opening
     and includes_all(found.unowned, wanted.unowned)
-    and wanted.owned.all(
-      (name, own) => found.owned.get(name) is some(there) and includes_all(there, own)
-    )
+    and wanted.owned.all((name, own) => {
+      found.owned.get(name) is some(there)
+        and there.size == own.size
+        and every index in 0..own.size { includes_all(there[index], own[index]) }
+    })
 }
 
 // A comment that's wanted twice has to be found twice.

@@ -1,10 +1,12 @@
 import ./change_list
+import ./dialects { Dialect }
 
 // Whether `after` has the comments of `before` where a change should leave them.
 fn accepts(change: Str, before: Str, after: Str) -> Bool {
-  var wanted = document.parse(before).comments()
+  dialect = Dialect { has_repeats: true }
+  var wanted = document.parse(before, dialect).comments()
   follow(edit wanted, change_list.parse("release 1\n{change}").releases[0].changes[0])
-  are_kept(wanted, document.parse(after).comments())
+  are_kept(wanted, document.parse(after, dialect).comments())
 }
 
 test accepts {
@@ -31,4 +33,9 @@ test "an opening line has to stay first, exactly as it was" {
   before = "#!/x\na = 1"
   expect accepts("rename a to b", before, "#!/x\nb = 1")
   expect not accepts("rename a to b", before, each("\n#!/x\n", "#!/x ", "#!/x\r") + "\nb = 1")
+}
+
+test "a comment has to stay with its own occurrence" {
+  expect accepts("rename a to b", "a = 1\na = 1 # x", "b = 1\nb = 1 # x")
+  expect not accepts("rename a to b", "a = 1\na = 1 # x", "b = 1 # x\nb = 1")
 }

@@ -4,14 +4,14 @@
 import ./changes { Change, Move, Release, Rule }
 import ./converting { Misfit }
 import ./document { Document }
-import ./meaning { Obstacle, Setting }
+import ./meaning { Obstacle, Occurrence, Setting }
 import ./syntax
 import ./values { Name, Values }
 
 pub data Stopped { explanation: Text }
 
 // Where a value first came from, and what it looked like there.
-data Origin { place: Place, setting: Setting }
+data Origin { place: Place, setting: Occurrence }
 
 type Place = line(Int) | old_default(release: Text)
 
@@ -24,7 +24,8 @@ Place is Shown {
   }
 }
 
-data Progress { settings: Values, origins: Map<Name, Origin> }
+// A setting has an origin for each of its values.
+data Progress { settings: Values, origins: Map<Name, List<Origin>> }
 
 // Returns a line for each change that matters to this file.
 pub fn describe(file: Document, releases: [Release]) -> List<Text> {
@@ -44,22 +45,24 @@ pub fn describe(file: Document, releases: [Release]) -> List<Text> {
 }
 
 fn Progress.new(file: Document) -> Progress {
-  var origins = Map<Name, Origin>()
+  var origins = Map<Name, List<Origin>>()
   for section in file.sections {
     for item in section.items {
       :entry(entry) = item else continue
       line_number = entry.line_number else panic("the file hasn't been edited")
       name = section.name_of(entry.assignment)
-      setting = Setting { name, value: entry.assignment.value }
-      origins[name] = Origin { place: :line(line_number), setting }
+      setting = Occurrence { name, value: entry.assignment.value }
+      origins.get_or_insert(name, []).push(Origin { place: :line(line_number), setting })
     }
   }
 
   Progress { settings: file.values(), origins }
 }
 
-fn Progress.origin(self, name: Name) -> read Origin {
-  @origins.get(name) else panic("every setting has an origin")
+// Lists are never joined, so all of a setting's values come from the same key as its first.
+fn Progress.origin(self, name: Name, index: Int = 0) -> read Origin {
+  origins = @origins.get(name) else panic("every setting has an origin")
+  origins[index]
 }
 
 // Makes a change, and says what it did. If it fails, the origins are as they were.
@@ -75,8 +78,8 @@ fn Progress.advance(edit self, change: Change, release: Str) -> List<Text> {
   }
 
   if change is :new_default(default) and not @origins.has(default.name) {
-    setting = Setting { name: default.name, value: default.before }
-    @origins[default.name] = Origin { place: :old_default(release), setting }
+    setting = Occurrence { name: default.name, value: default.before }
+    @origins[default.name] = [Origin { place: :old_default(release), setting }]
   }
 
   events
@@ -105,7 +108,7 @@ fn Progress.events_of(self, change: Change) -> List<Text> {
     }
     :new_default(default) => {
       if @settings.has(default.name) { return [] }
-      kept = Setting { name: default.name, value: default.before }
+      kept = Occurrence { name: default.name, value: default.before }
       ["added {kept}, since the default is now {syntax.shown_value(default.after)}"]
     }
   }
@@ -157,8 +160,8 @@ fn Progress.explain(self, obstacle: Obstacle) -> Text {
   match obstacle {
     :conflict(source, existing, wanted) => """
       an old key and its replacement disagree
-        {@trace(source.name, Setting { name: existing.name, value: wanted })}
-        {@trace(existing.name, existing)}
+        {@trace_all(source.name, Setting { name: existing.name, values: wanted })}
+        {@trace_all(existing.name, existing)}
       {@way_out(source.name, existing.name)}
       """
     :wrong_shape(source, split) => """
@@ -198,9 +201,14 @@ fn advice(misfit: Misfit) -> Text {
   }
 }
 
-// Shows where a setting came from, and what the upgrade makes of it if that's different.
-fn Progress.trace(self, name: Name, outcome: Setting) -> Text {
-  origin = @origin(name)
+// Shows where a value came from, and what the upgrade makes of it if that's different.
+fn Progress.trace(self, name: Name, outcome: Occurrence) -> Text {
+  origin = @origin(name, outcome.index)
   start = "{origin.place}: {origin.setting}"
-  if origin.setting == outcome { start } else { "{start}, which gives {outcome}" }
+  is_same = origin.setting.name == outcome.name and origin.setting.value == outcome.value
+  if is_same { start } else { "{start}, which gives {outcome}" }
+}
+
+fn Progress.trace_all(self, name: Name, outcome: Setting) -> Text {
+  List.filled_by(outcome.values.size, index => @trace(name, outcome.occurrence(index))).join("\n  ")
 }

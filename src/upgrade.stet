@@ -1,9 +1,10 @@
 // Takes the text of a settings file through releases.
 
 import ./changes { Change, Conversion, NewDefault, Release }
+import ./dialects { Dialect }
 import ./document { Comments, Document, FalseStamp }
 import ./editing
-import ./meaning { Setting }
+import ./meaning { Occurrence, Setting }
 import ./ownership
 import ./syntax
 import ./values { Values }
@@ -11,60 +12,69 @@ import ./values { Values }
 // The edited text didn't read back with the right values, and all its comments in their places.
 pub data FailedCheck { release: Text }
 
-spec fn is_stamped(text: Str, release: Str) -> Bool {
-  document.parse(text) returns file and file.release == release
+spec fn is_stamped(text: Str, release: Str, dialect: Dialect) -> Bool {
+  document.parse(text, dialect) returns file and file.release == release
 }
 
 // Nothing but text passes from one release to the next. That's why one run through two releases
 // can't differ from two runs.
-pub fn through(text: Str, releases: [Release]) -> Text {
+pub fn through(text: Str, releases: [Release], dialect: Dialect = Dialect {}) -> Text {
   // The next run finds the stamp of the last release that was made.
-  claim if succeeds and releases.last() is some(release) { is_stamped(result, release.name) }
+  claim if succeeds and releases.last() is some(release) {
+    is_stamped(result, release.name, dialect)
+  }
 
   last = releases.last() else return text
-  to_next(through(text, releases[..releases.size - 1]), last)
+  to_next(through(text, releases[..releases.size - 1], dialect), last, dialect)
 }
 
 // Wherever she stops on the way, going on from there ends with the same text.
-pub proof fn stopping_makes_no_difference(text: Str, releases: [Release], stop: Int) {
+pub proof fn stopping_makes_no_difference(
+  text: Str,
+  releases: [Release],
+  dialect: Dialect,
+  stop: Int,
+) {
   require 0 <= stop <= releases.size
-  claim if through(text, releases[..stop]) returns halfway
-      and through(halfway, releases[stop..]) returns twice
-      and through(text, releases) returns once {
+  claim if through(text, releases[..stop], dialect) returns halfway
+      and through(halfway, releases[stop..], dialect) returns twice
+      and through(text, releases, dialect) returns once {
     once == twice
   }
 
   // Nor does one way stop where the other gets through.
-  claim if through(text, releases[..stop]) fails _ { not (through(text, releases) succeeds) }
-  claim if through(text, releases[..stop]) returns halfway
-      and through(halfway, releases[stop..]) fails _ {
-    not (through(text, releases) succeeds)
+  claim if through(text, releases[..stop], dialect) fails _ {
+    not (through(text, releases, dialect) succeeds)
   }
 
-  claim if through(text, releases[..stop]) returns halfway
-      and through(halfway, releases[stop..]) succeeds {
-    not (through(text, releases) fails _)
+  claim if through(text, releases[..stop], dialect) returns halfway
+      and through(halfway, releases[stop..], dialect) fails _ {
+    not (through(text, releases, dialect) succeeds)
+  }
+
+  claim if through(text, releases[..stop], dialect) returns halfway
+      and through(halfway, releases[stop..], dialect) succeeds {
+    not (through(text, releases, dialect) fails _)
   }
 
   if stop < releases.size {
     earlier = releases[..releases.size - 1]
-    stopping_makes_no_difference(text, earlier, stop)
+    stopping_makes_no_difference(text, earlier, dialect, stop)
   }
 }
 
-fn to_next(text: Str, release: Release) -> Text {
-  claim if succeeds { is_stamped(result, release.name) }
+fn to_next(text: Str, release: Release, dialect: Dialect) -> Text {
+  claim if succeeds { is_stamped(result, release.name, dialect) }
 
-  var file = document.parse(text), settings = file.values(), comments = file.comments()
+  var file = document.parse(text, dialect), settings = file.values(), comments = file.comments()
   file.set_release(release.name)
   for change in release.changes {
-    edit_text(edit file, change, settings, release.name)
-    meaning.apply(edit settings, change)
+    make_change(edit file, edit settings, change, release.name)
     ownership.follow(edit comments, change)
   }
 
   upgraded = file.render()
-  if not reads_as(upgraded, release.name, settings, comments) {
+  if not reads_as(upgraded, release.name, settings, comments, dialect) {
     fail FailedCheck { release: release.name }
   }
 
@@ -77,10 +87,7 @@ pub fn false_stamp_line(take file: Document, releases: [Release]) -> Int {
   var settings = file.values()
   for release in releases {
     for change in release.changes {
-      {
-        edit_text(edit file, change, settings, release.name)
-        meaning.apply(edit settings, change)
-      } catch e {
+      make_change(edit file, edit settings, change, release.name) catch e {
         FalseStamp(found) = e else panic("nothing else stopped these edits before")
         return found.line_number
       }
@@ -90,29 +97,44 @@ pub fn false_stamp_line(take file: Document, releases: [Release]) -> Int {
   panic("the same edits meet the same comment")
 }
 
-fn edit_text(edit file: Document, change: Change, settings: Values, release: Str) {
+// The values change before the text does, since the edits rely on old keys and their replacements
+// agreeing.
+fn make_change(edit file: Document, edit settings: Values, change: Change, release: Str) {
+  before: List<Text>? = match change {
+    :replace(name, _) | :remove(name, _) => settings.get(name)
+    :new_default(default) => settings.get(default.name)
+    :move(_) => none
+  }
+
+  meaning.apply(edit settings, change)
   match change {
-    :replace(name, rule) => if settings.get(name) is some(value) {
-      editing.replace_entry(edit file, name, meaning.successors(Setting { name, value }, rule))
+    :replace(name, rule) => if before is some(values) {
+      editing.replace_entries(
+        edit file,
+        name,
+        meaning.replacements_for(Setting { name, values }, rule),
+      )
 
       // Her own comments may speak of the old unit.
-      if rule is :convert(conversion) and not conversion.exceptions.has(value) {
-        editing.add_note(edit file, conversion.target, unit_note(conversion, value, release))
+      if rule is :convert(conversion) {
+        notes = values.map(value => unit_note(conversion, value, release))
+        editing.add_notes(edit file, conversion.target, notes)
       }
     }
     :move(move) => editing.move_section(edit file, move)
-    :remove(name, reason) => if settings.has(name) {
+    :remove(name, reason) => if before is not none {
       notes = with_reason("Release {release} no longer has this setting.", reason)
       editing.comment_out(edit file, name, notes)
     }
-    :new_default(default) => if not settings.has(default.name) {
-      kept = Setting { name: default.name, value: default.before }
+    :new_default(default) => if before is none {
+      kept = Occurrence { name: default.name, value: default.before }
       editing.add_entry(edit file, kept, default_notes(default, release))
     }
   }
 }
 
-fn unit_note(conversion: Conversion, value: Str, release: Str) -> Text {
+fn unit_note(conversion: Conversion, value: Str, release: Str) -> Text? {
+  if conversion.exceptions.has(value) { return none }
   "Release {release} changed the unit to {conversion.new_unit}. "
     + "This was {value} {conversion.old_unit}."
 }
@@ -131,8 +153,14 @@ fn with_reason(note: Str, reason: Text?) -> List<Text> {
 
 // Whether a text is stamped with this release, sets exactly these values and has all these
 // comments, each with its own key.
-fn reads_as(text: Str, release: Str, settings: Values, comments: Comments) -> Bool {
-  file = document.parse(text) catch _ { return false }
+fn reads_as(
+  text: Str,
+  release: Str,
+  settings: Values,
+  comments: Comments,
+  dialect: Dialect = Dialect {},
+) -> Bool {
+  file = document.parse(text, dialect) catch _ { return false }
   file.release == release
     and file.values() == settings
     and ownership.are_kept(comments, file.comments())

@@ -11,5 +11,6 @@ pub Name is Shown {
   }
 }
 
-// The settings that a file sets. Any other has its release's default.
-pub type Values = Map<Name, Text>
+// The settings that a file sets, each with all its values in file order. Any other has its
+// release's default.
+pub type Values = Map<Name, List<Text>>
