@@ -8,7 +8,7 @@ import ./document
 import ./meaning
 import ./report
 import ./upgrade
-import ./values { Name }
+import ./values { Name, Value }
 
 type Group = red | blue
 type Word = a | b
@@ -250,7 +250,7 @@ test "an upgrade stops exactly when it has to, and otherwise loses nothing" (
   expect report.describe(document.parse(text), releases) succeeds
   upgraded = upgrade.through(text, releases)
   expect document.parse(upgraded).values()
-    == Map.of(pairs, pair => (pair.slot.name(), List.filled(1, pair.value)))
+    == Map.of(pairs, pair => (pair.slot.name(), List.filled(1, Value.text(pair.value))))
 
   for number in 0..rows.size {
     expect upgraded.count("# note {number}.") == text.count("# note {number}.")

@@ -54,3 +54,37 @@ test "a repeated key is counted once" {
   expect report.describe(document.parse("[s]\na = 1\na = 2", history.dialect), history.releases)
     == ["2: moved 1 key from [s] to [t]"]
 }
+
+const unexpected = "line 1: expected `key = value`, `[section]` or a comment"
+
+test "a refusal names `allow flags` only if that would admit the line" {
+  flag = each("a", " Skip_it-2.0 ", "a\t; x", "a # x = y")
+  expect outcome("flags", "", flag) == flag
+  expect outcome("repeats", "", flag)
+    == "{unexpected}. If your program takes flags, put `allow flags` at the top of the list of changes"
+  expect outcome(each("", "flags"), "", each("a b", "a#x", "é", "!include", "a # x\ry"))
+    == unexpected
+  expect outcome("flags", "", "a\na").contains("`allow repeats`")
+}
+
+test "a flag is moved, merged and removed like any key" {
+  text = "[s]\n# why\na  # how\n[t]\n b\n"
+  expect outcome("flags", "move [s] to [t]", text) == "[t]\n b\n\n # why\n a  # how\n"
+  expect outcome("flags", "rename [s] a to [t] b", text) == "[s]\n[t]\n # why\n # how\n b\n"
+  expect outcome("flags", "remove [s] a", text) == "[s]\n# why\n# how\n{gone}\n# a\n\n[t]\n b\n"
+}
+
+test "an old default that's written next to a flag has its `=`" {
+  expect outcome("flags", "default b from 1 to 2", "a").ends_with("\nb = 1")
+}
+
+test "a flag can't take a name that no flag can have, though a value can" {
+  key = each("b c", "é", "b/c")
+  expect outcome("flags repeats", "rename a to '{key}'", "a = 1\na")
+    .contains("a flag can't be renamed to {key}\n  line 2: a\n")
+}
+
+test "a flag is never split or converted" {
+  change = each("split a at : into b and c", "convert a from m to s times 60 except ''")
+  expect outcome("flags", change, "\na").contains("no value to split or convert\n  line 2: a\n")
+}

@@ -1,8 +1,8 @@
 // A settings file as sections of entries, with all that's needed to write it back byte for byte.
 
 import ./dialects { Dialect }
-import ./syntax { Assignment, Header }
-import ./values { Name, Values }
+import ./syntax { Assignment, Content, Header }
+import ./values { Name, Value, Values }
 
 pub const byte_order_mark = "\u{feff}"
 const stamp_label = "settings-release:"
@@ -74,6 +74,10 @@ pub fn Item.is_blank(self) -> Bool { self is :loose(line) and not syntax.is_comm
 pub fn Item.starts_with_comment(self) -> Bool { syntax.is_comment(@lines()[0].text) }
 
 pub fn Document.blank(self) -> Item { :loose(Line { text: "", ending: @ending }) }
+
+pub fn Entry.value(self) -> Value {
+  if @assignment.is_flag() { :flag } else { :text(@assignment.value) }
+}
 
 // All of an entry's comments, each as a line of its own.
 pub fn Entry.comments(self) -> List<Line> {
@@ -149,12 +153,7 @@ pub fn parse(text: Str, dialect: Dialect = Dialect {}) -> Document {
   for index, whole_line in body.split_inclusive('\n') {
     line_number = index + 1
     line = cut_ending(whole_line, document.ending)
-    content = syntax.read_line(line.text) else fail Unreadable {
-      line_number,
-      problem: "expected `key = value`, `[section]` or a comment",
-    }
-
-    match take content {
+    match read_content(line.text, line_number, dialect) {
       :blank => section.add_loose(replace(edit comments, []) + [line])
       :comment if is_opening(line.text, index, body) => section.items.push(:opening(line))
       :comment => if stamped_release(line.text) is some(release) {
@@ -196,6 +195,17 @@ pub fn parse(text: Str, dialect: Dialect = Dialect {}) -> Document {
   document
 }
 
+fn read_content(line: Str, line_number: Int, dialect: Dialect) -> Content {
+  if syntax.read_line(line) is some(content) { return content }
+  problem = "expected `key = value`, `[section]` or a comment"
+  flag = syntax.read_flag(line) else fail Unreadable { line_number, problem }
+  if not dialect.has_flags {
+    fail Unreadable { line_number, problem: "{problem}. {admission("flags")}" }
+  }
+
+  :assignment(flag)
+}
+
 fn admission(feature: Str) -> Text {
   "If your program takes {feature}, put `allow {feature}` at the top of the list of changes"
 }
@@ -211,7 +221,7 @@ pub fn Document.values(self) -> Values {
   for section in @sections {
     for item in section.items {
       :entry(entry) = item else continue
-      found.get_or_insert(section.name_of(entry.assignment), []).push(entry.assignment.value)
+      found.get_or_insert(section.name_of(entry.assignment), []).push(entry.value())
     }
   }
 

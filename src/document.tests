@@ -15,9 +15,9 @@ test "a key owns the comments right above it, and those that go on from beside i
 
 test "values are found by section and key" {
   expect parse("\u{feff}a = 1\r\n[s]\r\na = '2'\r\n[t]\r\n[s]\r\nb = 3").values() == Map.of_pairs([
-    (Name { key: "a" }, ["1"]),
-    (Name { section: "s", key: "a" }, ["2"]),
-    (Name { section: "s", key: "b" }, ["3"]),
+    (Name { key: "a" }, [:text("1")]),
+    (Name { section: "s", key: "a" }, [:text("2")]),
+    (Name { section: "s", key: "b" }, [:text("3")]),
   ])
 }
 

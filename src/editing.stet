@@ -180,9 +180,11 @@ fn places_in(file: Document, section_name: Str) -> Map<Text, Deque<Place>> {
 }
 
 fn reassigned(entry: Entry, setting: Occurrence) -> Entry {
-  assignment = entry.assignment.with_key(setting.name.key).with_value(setting.value)
-    else fail Unwritable { setting }
-  Entry { ..entry, assignment }
+  renamed = entry.assignment.with_key(setting.name.key)
+
+  // Any other kind of value is only ever renamed.
+  :text(text) = setting.value else return Entry { ..entry, assignment: renamed }
+  Entry { ..entry, assignment: renamed.with_value(text) else fail Unwritable { setting } }
 }
 
 fn add_comments(edit entry: Entry, comments: [Line]) {

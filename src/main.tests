@@ -448,3 +448,56 @@ test "lists in another order disagree, and every occurrence of both is shown" wi
       }
   })
 }
+
+test "a flag is renamed as a flag, and counts as set" with scenarios {
+  with_tool(() => {
+    changes = """
+      allow flags
+      allow repeats
+      release 1
+      release 2
+      rename [mysqld] skip-locking to skip-external-locking
+      default [mysqld] skip-networking from off to on
+
+      """
+    text = """
+      [mysqld]
+      skip-networking
+      skip-locking  # One server only.
+      key_buffer = 16M
+
+      """
+    expect previewed_with(changes, text) == CommandResult {
+      stdout: """
+        @@ -1,4 +1,6 @@
+        +# settings-release: 2
+        +
+         [mysqld]
+         skip-networking
+        -skip-locking  # One server only.
+        +skip-external-locking  # One server only.
+         key_buffer = 16M
+        2: renamed [mysqld] skip-locking to [mysqld] skip-external-locking
+        app.conf would go from release 1 to 2
+
+        """,
+    }
+  })
+}
+
+test "a flag disagrees with an empty value" with scenarios {
+  with_tool(() => {
+    changes = "allow flags\nrelease 1\nrelease 2\nrename [mysqld] log-bin to binlog\n"
+    expect previewed_with(changes, "[mysqld]\nlog-bin\nbinlog =\n") == CommandResult {
+      exit_code: 1,
+      stderr: """
+        app.conf: can't upgrade to release 2: an old key and its replacement disagree
+          line 2: [mysqld] log-bin, which gives [mysqld] binlog
+          line 3: [mysqld] binlog = ""
+        Make them agree, or delete the one that you don't want.
+        The file hasn't been changed.
+
+        """,
+    }
+  })
+}

@@ -5,42 +5,59 @@ import ./changes { Change, Conversion, Move, Rule, Split }
 import ./converting { Misfit }
 import ./splitting
 import ./syntax
-import ./values { Name, Values }
+import ./values { Name, Value, Values }
 
-pub data Setting { name: Name, values: List<Text> }
+pub data Setting { name: Name, values: List<Value> }
 
 // One of a setting's values. Only a repeated key has more than one.
-pub data Occurrence { name: Name, index: Int = 0, value: Text }
+pub data Occurrence { name: Name, index: Int = 0, value: Value }
 
 pub fn Setting.occurrence(self, index: Int) -> Occurrence {
   Occurrence { name: @name, index, value: @values[index] }
 }
 
 pub Occurrence is Shown {
-  fn text(self) -> Text { "{@name} = {syntax.shown_value(@value)}" }
+  fn text(self) -> Text {
+    match @value {
+      :text(text) => "{@name} = {syntax.shown_value(text)}"
+      :flag => "{@name}"
+    }
+  }
 }
 
 // Why a change can't be made without altering what the file means.
 pub type Obstacle =
-  | conflict(source: Setting, existing: Setting, wanted: List<Text>)
+  | conflict(source: Setting, existing: Setting, wanted: List<Value>)
   | wrong_shape(source: Occurrence, Split)
   | cuts_phrase(source: Occurrence, Split)
   | not_convertible(source: Occurrence, Conversion, Misfit)
+  | no_value(source: Occurrence)
+  | bad_flag_name(source: Occurrence, Name)
 
 // What takes the place of one occurrence.
 fn successors(source: Occurrence, rule: Rule) -> List<Occurrence> {
+  // A rename keeps any kind of value, and stops only at a name that a flag can't have.
+  claim if rule is :rename(name) {
+    if can_hold(name, source.value) {
+      succeeds and result == [Occurrence { ..source, name }]
+    } else {
+      fails :bad_flag_name(was, _) and was == source
+    }
+  }
+
   // The first part goes to the first key, and so on. A part loses only the blanks around it. No
   // quoted phrase is cut.
-  claim if rule is :split(split) {
-    if splitting.cut(source.value, split.separator, split.targets.size, split.cuts) is some(parts) {
-      if any phrase in syntax.phrases_in(source.value) {
+  claim if rule is :split(split) and source.value is :text(text) {
+    if splitting.cut(text, split.separator, split.targets.size, split.cuts) is some(parts) {
+      if any phrase in syntax.phrases_in(text) {
         splitting.is_cut(phrase, parts, split.separator)
       } {
         fails :cuts_phrase(was, _) and was == source
       } else {
         succeeds and result.size == parts.size and every at, successor in result {
           successor.name == split.targets[at]
-            and successor.value == parts[at].bytes.trim_chars(ascii_set(" \t"))
+            and successor.value is :text(part)
+            and part == parts[at].bytes.trim_chars(ascii_set(" \t"))
         }
       }
     } else {
@@ -49,42 +66,66 @@ fn successors(source: Occurrence, rule: Rule) -> List<Occurrence> {
   }
 
   claim if rule is :convert(conversion)
-      and converting.converted(source.value, conversion) returns value {
-    succeeds and result == [Occurrence { name: conversion.target, index: source.index, value }]
+      and source.value is :text(text)
+      and converting.converted(text, conversion) returns answer {
+    succeeds and result == [Occurrence { ..source, name: conversion.target, value: :text(answer) }]
   }
 
   claim if rule is :convert(conversion)
-      and converting.converted(source.value, conversion) fails misfit {
+      and source.value is :text(text)
+      and converting.converted(text, conversion) fails misfit {
     fails :not_convertible(was, _, reason) and was == source and reason == misfit
   }
 
+  // Nothing else is ever split or converted.
+  claim if rule is not :rename(_) and source.value is :flag {
+    fails :no_value(was) and was == source
+  }
+
   match rule {
-    :rename(name) => [Occurrence { ..source, name }]
+    :rename(name) => {
+      if source.value is :flag and not syntax.is_flag_name(name.key) {
+        fail Obstacle.bad_flag_name(source, name)
+      }
+
+      [Occurrence { ..source, name }]
+    }
     :convert(conversion) => [
-      Occurrence {
-        name: conversion.target,
-        index: source.index,
-        value: converted(source, conversion),
-      },
+      Occurrence { ..source, name: conversion.target, value: :text(converted(source, conversion)) },
     ]
     :split(split) => {
-      parts = splitting.cut(source.value, split.separator, split.targets.size, split.cuts)
+      text = text_of(source)
+      parts = splitting.cut(text, split.separator, split.targets.size, split.cuts)
         else fail Obstacle.wrong_shape(source, split)
-      if splitting.cuts_any(syntax.phrases_in(source.value), parts, split.separator) {
+      if splitting.cuts_any(syntax.phrases_in(text), parts, split.separator) {
         fail Obstacle.cuts_phrase(source, split)
       }
 
       List.filled_by(parts.size, i => Occurrence {
+        ..source,
         name: split.targets[i],
-        index: source.index,
-        value: syntax.trim(parts[i]),
+        value: :text(syntax.trim(parts[i])),
       })
     }
   }
 }
 
+spec fn can_hold(name: Name, value: Value) -> Bool {
+  value is not :flag
+    or every byte in name.key.bytes { byte is 'a'..='z' | 'A'..='Z' | '0'..='9' | '_' | '-' | '.' }
+}
+
+// The text that a split or a conversion works on.
+fn text_of(source: Occurrence) -> Str {
+  match source.value {
+    :text(text) => text
+    :flag => fail Obstacle.no_value(source)
+  }
+}
+
 fn converted(source: Occurrence, conversion: Conversion) -> Text {
-  converting.converted(source.value, conversion) catch misfit {
+  text = text_of(source)
+  converting.converted(text, conversion) catch misfit {
     fail Obstacle.not_convertible(source, conversion, misfit)
   }
 }
@@ -177,14 +218,15 @@ pub fn apply(edit settings: Values, change: Change) {
   // With the new default, a setting comes out as it did with the old one.
   claim if change is :new_default(default) {
     succeeds
-      and (settings.get(default.name) else [default.after])
-        == ((old settings).get(default.name) else [default.before])
+      and (settings.get(default.name) else [:text(default.after)])
+        == ((old settings).get(default.name) else [:text(default.before)])
   }
 
   // A renamed key keeps its values in their order, and it stops the upgrade exactly if its
-  // replacement disagrees.
+  // replacement disagrees, unless it's a flag that can't have the name.
   claim if change is :replace(source, :rename(target))
-      and (old settings).get(source) is some(values) {
+      and (old settings).get(source) is some(values)
+      and values.all(value => can_hold(target, value)) {
     if (old settings).get(target) is some(other) and other != values {
       fails :conflict(was, existing, _)
         and was == Setting { name: source, values }
@@ -280,7 +322,7 @@ pub fn apply(edit settings: Values, change: Change) {
     :move(move) => move_section(edit settings, move)
     :remove(name, _) => settings.swap_remove(name)
     :new_default(default) => if not settings.has(default.name) {
-      settings[default.name] = [default.before]
+      settings[default.name] = [:text(default.before)]
     }
   }
 }
@@ -371,7 +413,7 @@ fn move_section(edit settings: Values, move: Move) {
   }
 }
 
-spec fn after_move(settings: Values, move: Move, name: Name) -> List<Text>? {
+spec fn after_move(settings: Values, move: Move, name: Name) -> List<Value>? {
   if name.section == move.from { return none }
   if name.section != move.to { return settings.get(name) }
   settings.get(name) else settings.get(Name { section: move.from, key: name.key })

@@ -9,7 +9,9 @@ fn after(change: Str, text: Str) -> Values {
   settings
 }
 
-fn setting(key: Str, value: Str) -> Setting { Setting { name: Name { key }, values: [value] } }
+fn setting(key: Str, value: Str) -> Setting {
+  Setting { name: Name { key }, values: [:text(value)] }
+}
 
 test "a renamed key keeps its value" {
   expect after("rename a to [s] b", "a = 1\nb = 2") == read("b = 2\n[s]\nb = 1")
@@ -22,7 +24,7 @@ test "a key and its replacement merge only if they agree" {
   expect after("rename a to b", "a = 1\nb = 2") fails Obstacle.conflict(
     setting("a", "1"),
     setting("b", "2"),
-    ["1"],
+    [:text("1")],
   )
 }
 
@@ -35,7 +37,9 @@ test "an old default is written down only where she relied on it" {
 test "a moved section joins one that's there, if their keys agree" {
   expect after("move [s] to [t]", "a = 0\n[s]\na = 1\nb = 2\n[t]\nb = 2\nc = 3\n[s.u]\nd = 4")
     == read("a = 0\n[t]\na = 1\nb = 2\nc = 3\n[s.u]\nd = 4")
-  expect after("move [s] to [t]", "[s]\na = 1\n[t]\na = 2") fails Obstacle.conflict(_, _, ["1"])
+  expect after("move [s] to [t]", "[s]\na = 1\n[t]\na = 2") fails Obstacle.conflict(_, _, [
+    :text("1"),
+  ])
 }
 
 test "each part of a split value has to agree with a key that's already set" {
@@ -45,7 +49,7 @@ test "each part of a split value has to agree with a key that's already set" {
   expect after(split, "a = 1,2\nc = 3") fails Obstacle.conflict(
     setting("a", "1,2"),
     setting("c", "3"),
-    ["2"],
+    [:text("2")],
   )
   expect after(split, "a = 1") fails Obstacle.wrong_shape(_, _)
   expect after("split a at first , into b and c", "a = 1,2,3") == read("b = 1\nc = 2,3")
@@ -70,7 +74,7 @@ test "a replacement in the new unit is compared in that unit, and isn't converte
   expect after(convert, "a = 2\nb = 2") fails Obstacle.conflict(
     setting("a", "2"),
     setting("b", "2"),
-    ["2000"],
+    [:text("2000")],
   )
 }
 
@@ -138,7 +142,8 @@ test "a split stops exactly if a separator that it would cut at is within a phra
     copy texts[if at == 0 { 0 } else { ends[at - 1] + 1 }..ends[at] + 1].join(separator).trim()
   })
 
-  expect successors(source, rule).map(successor => successor.value) == parts
+  expect successors(source, rule).map(successor => successor.value)
+    == parts.map(part => Value.text(part))
 }
 
 test "only a separator that's wholly between a phrase's own quotes stops a split" {

@@ -51,7 +51,7 @@ fn Progress.new(file: Document) -> Progress {
       :entry(entry) = item else continue
       line_number = entry.line_number else panic("the file hasn't been edited")
       name = section.name_of(entry.assignment)
-      setting = Occurrence { name, value: entry.assignment.value }
+      setting = Occurrence { name, value: entry.value() }
       origins.get_or_insert(name, []).push(Origin { place: :line(line_number), setting })
     }
   }
@@ -78,7 +78,7 @@ fn Progress.advance(edit self, change: Change, release: Str) -> List<Text> {
   }
 
   if change is :new_default(default) and not @origins.has(default.name) {
-    setting = Occurrence { name: default.name, value: default.before }
+    setting = Occurrence { name: default.name, value: :text(default.before) }
     @origins[default.name] = [Origin { place: :old_default(release), setting }]
   }
 
@@ -108,7 +108,7 @@ fn Progress.events_of(self, change: Change) -> List<Text> {
     }
     :new_default(default) => {
       if @settings.has(default.name) { return [] }
-      kept = Occurrence { name: default.name, value: default.before }
+      kept = Occurrence { name: default.name, value: :text(default.before) }
       ["added {kept}, since the default is now {syntax.shown_value(default.after)}"]
     }
   }
@@ -179,6 +179,16 @@ fn Progress.explain(self, obstacle: Obstacle) -> Text {
       a value can't be converted from {conversion.old_unit} to {conversion.new_unit}
         {@trace(source.name, source)}
       {advice(misfit)}
+      """
+    :no_value(source) => """
+      a flag has no value to split or convert
+        {@trace(source.name, source)}
+      Give it a value, or take it out for now and set what replaces it after upgrading.
+      """
+    :bad_flag_name(source, name) => """
+      a flag can't be renamed to {name}
+        {@trace(source.name, source)}
+      A flag's name has only ASCII letters, digits, `_`, `-` and `.`, so give this key a value.
       """
   }
 }

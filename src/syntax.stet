@@ -10,12 +10,13 @@ const quotes = ascii_set("\"'")
 // A line with a colon before its `=` is probably `key: value`, which would be misread.
 const banned_in_key = ascii_set("=:#;\"\r\n")
 const banned_in_section = ascii_set("]\r\n")
+const flag_characters = ascii_set_where(c => c.is_letter() or c.is_digit() or c is '_' | '-' | '.')
 
 // Only names that a file can hold. Any other would be written one way and read back another.
 pub type KeyName = Text where is_key(it)
 pub type SectionName = Text where is_section_name(it)
 
-// `key = value  # comment`
+// `key = value  # comment`, or a flag, which has neither the `=` nor a value.
 pub data Assignment {
   indent: Text = "",
   key: KeyName,
@@ -34,6 +35,8 @@ pub data Phrase { opening: Int, closing: Int }
 pub type Content = blank | comment | header(Header) | assignment(Assignment)
 
 pub fn Assignment.line(self) -> Text { "{@indent}{@key}{@equals}{@quote}{@value}{@quote}{@tail}" }
+
+pub fn Assignment.is_flag(self) -> Bool { @equals.is_empty() }
 
 pub fn Header.line(self) -> Text { "{@opening}{@name}{@closing}{@tail}" }
 
@@ -68,6 +71,8 @@ pub fn is_key(text: Str) -> Bool {
     and not text.starts_with("[")
     and text.bytes.find_in(banned_in_key) is none
 }
+
+pub fn is_flag_name(key: KeyName) -> Bool { key.bytes.all(byte => flag_characters.has(byte)) }
 
 // The empty name stands for the part of the file before the first header.
 pub fn is_section_name(text: Str) -> Bool {
@@ -117,6 +122,15 @@ fn read_assignment(line: Str) -> Assignment? {
 
   value = written[..comment_start(written)].trim_end_chars(blanks)
   Assignment { ..start, value, tail: written[value.size..] }
+}
+
+// Reads a line that has only a name, and perhaps a blank and a comment.
+pub fn read_flag(line: Str) -> Assignment? {
+  indent = indent_of(line)
+  key = try KeyName.of(trim(line).cut_in(blanks).0)
+  tail = line[indent.size + key.size..]
+  if not is_flag_name(key) or not is_tail(tail) or tail.has('\r') { return none }
+  Assignment { indent, key, equals: "", value: "", tail }
 }
 
 // Where the comment after an unquoted value starts, or else the end. Nothing in a quoted phrase

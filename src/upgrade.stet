@@ -7,7 +7,7 @@ import ./editing
 import ./meaning { Occurrence, Setting }
 import ./ownership
 import ./syntax
-import ./values { Values }
+import ./values { Value, Values }
 
 // The edited text didn't read back with the right values, and all its comments in their places.
 pub data FailedCheck { release: Text }
@@ -100,7 +100,7 @@ pub fn false_stamp_line(take file: Document, releases: [Release]) -> Int {
 // The values change before the text does, since the edits rely on old keys and their replacements
 // agreeing.
 fn make_change(edit file: Document, edit settings: Values, change: Change, release: Str) {
-  before: List<Text>? = match change {
+  before: List<Value>? = match change {
     :replace(name, _) | :remove(name, _) => settings.get(name)
     :new_default(default) => settings.get(default.name)
     :move(_) => none
@@ -127,16 +127,17 @@ fn make_change(edit file: Document, edit settings: Values, change: Change, relea
       editing.comment_out(edit file, name, notes)
     }
     :new_default(default) => if before is none {
-      kept = Occurrence { name: default.name, value: default.before }
+      kept = Occurrence { name: default.name, value: :text(default.before) }
       editing.add_entry(edit file, kept, default_notes(default, release))
     }
   }
 }
 
-fn unit_note(conversion: Conversion, value: Str, release: Str) -> Text? {
-  if conversion.exceptions.has(value) { return none }
+fn unit_note(conversion: Conversion, value: Value, release: Str) -> Text? {
+  :text(text) = value else panic("only text is converted")
+  if conversion.exceptions.has(text) { return none }
   "Release {release} changed the unit to {conversion.new_unit}. "
-    + "This was {value} {conversion.old_unit}."
+    + "This was {text} {conversion.old_unit}."
 }
 
 fn default_notes(default: NewDefault, release: Str) -> List<Text> {

@@ -168,7 +168,7 @@ test "a key that's both given a name and converted comes out right, by either pi
 
   text = each("[s]\na = {value}", "[t]\na = 300")
   expect document.parse(upgraded(changes, text)).values().get(Name { section: "t", key: "a" })
-    is some(["300"])
+    is some([:text("300")])
 }
 
 fn stamped(text: Str) -> Text { through(text, change_list.parse("release 2").releases) }

@@ -11,6 +11,10 @@ pub Name is Shown {
   }
 }
 
+pub type Value =
+  | text(Text)
+  | flag  // the key is set, but has no value
+
 // The settings that a file sets, each with all its values in file order. Any other has its
 // release's default.
-pub type Values = Map<Name, List<Text>>
+pub type Values = Map<Name, List<Value>>
