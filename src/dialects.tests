@@ -88,3 +88,70 @@ test "a flag is never split or converted" {
   change = each("split a at : into b and c", "convert a from m to s times 60 except ''")
   expect outcome("flags", change, "\na").contains("no value to split or convert\n  line 2: a\n")
 }
+
+test "a backslash continues a value with the next line that isn't a comment, whatever it is" {
+  rest = " = 'x' # y \\\r\n; c \\\n{each("[u]", "b = 1", "  --port 80", "z \\\\\nw \\ ")}\n"
+  expect outcome("backslash", "rename [s] a to [t] b", "[s]\na{rest}c = 1\n[t]\n  d = 1\n")
+    == "[s]\nc = 1\n[t]\n  d = 1\n  b{rest}"
+}
+
+test "a backslash continues nothing without its `allow` line, or after a flag or a header" {
+  expect outcome("", "rename a to [t] a", "a = x \\\nb = 1") == "b = 1\n\n[t]\na = x \\"
+  text = "[s] # \\\na # \\\n"
+  expect outcome("backslash flags", "rename [s] b to c", "{text}b = 1") == "{text}c = 1"
+}
+
+test "a backslash with no line to continue it is refused" {
+  expect outcome("backslash", "", "a = \\\n x \\\n# c\n \nb = 1")
+    == "line 2: it ends with a backslash, but line 4 is blank"
+  expect outcome("backslash", "", "a = \\{each("", "\n", "\n# c\n")}")
+    == "line 1: it ends with a backslash, but the file has no line to continue it"
+}
+
+expect outcome("backslash", "", "a = \\\nx\ry")
+  == "line 2: it has a carriage return that doesn't end it"
+
+test "a new value that ends with a backslash is quoted, so that it takes no other line" {
+  split = "split a at , into b and c"
+  expect outcome("backslash", split, "a = x\\,y\n") == "b = \"x\\\"\nc = y\n"
+  expect outcome("", split, "a = x\\,y\n") == "b = x\\\nc = y\n"
+  expect outcome("backslash", "default a from x\\ to y", "[s]").ends_with("\na = \"x\\\"\n\n[s]")
+}
+
+test "continued values agree by their lines, and no comment is lost" {
+  first = "# above\na = x \\\n# among\n  y # z\n  # below\n"
+  expect outcome("backslash", "rename a to b", "{first}b=x \\\n; own\n\ty # z \n")
+    == "# above\n# among\n# below\nb=x \\\n; own\n\ty # z \n"
+  other = each("x \\\ny", "x\\\ny # z", "'x' \\\ny # z", "x y # z", "x \\\n\\\ny # z")
+  expect outcome("backslash", "rename a to b", "{first}b = {other}").contains("disagree")
+}
+
+test "every line of a removed value is commented out, and its comments stay where they are" {
+  expect outcome("backslash", "remove a", " a = x # y \\\n; among\n   z\n  # below\nb = 1\n")
+    == " {gone}\n # a = x # y \\\n; among\n #   z\n  # below\n\nb = 1\n"
+}
+
+test "nothing is added among a value's lines" {
+  text = "a = x \\\n# among\nb = y\n  # below\n"
+  expect outcome("backslash", "default b from 1 to 2", text).starts_with("{text}\n# Release 2")
+}
+
+test "under backslashes, a comment below a value shifts only if its key would lose it" {
+  moved = "a = x \\\n  y\n  # below\n[t]\n"
+  expect outcome("backslash", "rename a to [t] a", "{moved} b = 1\n")
+    == "[t]\n b = 1\n a = x \\\n  y\n  # below\n"
+  expect outcome("backslash", "rename a to [t] a", "{moved}  b = 1\n")
+    == "[t]\n  b = 1\n  a = x \\\n  y\n    # below\n"
+}
+
+test "a stamp among a value's lines is updated there, and outlives them" {
+  text = "[s]\na = x \\\n# settings-release: 1\n y\n[t]\na = x \\\n y\n"
+  stamp = "# settings-release: 2\n"
+  expect outcome("backslash", "", text) == text.replace(": 1", ": 2")
+  expect outcome("backslash", "remove [s] a", text)
+    .starts_with("[s]\n{gone}\n# a = x \\\n{stamp}#  y\n")
+  expect outcome("backslash", "rename [s] a to [t] a", text) == "[s]\n{stamp}[t]\na = x \\\n y\n"
+  expect outcome("backslash", "move [s] to [t]", text) == "[t]\na = x \\\n y\n\n{stamp}"
+}
+
+expect outcome("backslash", "convert a from m to s times 60", "a = \\\n1").contains("several lines")

@@ -1,5 +1,6 @@
 // A settings file as sections of entries, with all that's needed to write it back byte for byte.
 
+import ./continuing
 import ./dialects { Dialect }
 import ./syntax { Assignment, Content, Header }
 import ./values { Name, Value, Values }
@@ -14,12 +15,17 @@ pub table Ending | spelling: Str {
 
 pub data Line { text: Text, ending: Ending }
 
+// A line after the first of a continued value, or a line of another kind among those.
+pub data Further { line: Line, role: Role }
+pub type Role = value | comment | blank | stamp
+
 // A setting, and the comments that travel with it.
 pub data Entry {
   above: List<Line> = [],
   assignment: Assignment,
   ending: Ending,
-  below: List<Line> = [],    // the rest of a comment that starts beside the value
+  further: List<Further> = [],
+  below: List<Line> = [],  // deeper comments, after one beside the value or after a continued value
   line_number: Int? = none,  // where it was read, unless an upgrade added it
 }
 
@@ -40,6 +46,7 @@ pub type Item =
 pub data Section { heading: Heading? = none, items: List<Item> = [] }
 
 pub data Document {
+  dialect: Dialect,
   has_byte_order_mark: Bool,
   sections: List<Section>,
   ending: Ending,  // for new lines
@@ -76,12 +83,22 @@ pub fn Item.starts_with_comment(self) -> Bool { syntax.is_comment(@lines()[0].te
 pub fn Document.blank(self) -> Item { :loose(Line { text: "", ending: @ending }) }
 
 pub fn Entry.value(self) -> Value {
-  if @assignment.is_flag() { :flag } else { :text(@assignment.value) }
+  if @assignment.is_flag() { return :flag }
+  if @further.is_empty() { return :text(@assignment.value) }
+  first: List<Text> = [syntax.trim(@assignment.value)]
+  :lines(first + @further_lines(:value).map(line => copy syntax.trim(line.text)))
 }
+
+fn Entry.further_lines(self, role: Role) -> List<Line> {
+  @further.filter_map(further => if further.role == role { further.line } else { none })
+}
+
+// The stamp, if it's among this entry's lines. It has to stay in the file when they go.
+pub fn Entry.stamps(self) -> List<Item> { @further_lines(:stamp).map(line => Item.stamp(line)) }
 
 // All of an entry's comments, each as a line of its own.
 pub fn Entry.comments(self) -> List<Line> {
-  @above + comment_in(@assignment.tail, @ending, @line_number) + @below
+  @above + comment_in(@assignment.tail, @ending, @line_number) + @further_lines(:comment) + @below
 }
 
 pub fn Heading.comments(self) -> List<Line> {
@@ -99,15 +116,15 @@ fn comment_in(tail: Str, ending: Ending, line_number: Int?) -> List<Line> {
   [Line { text: syntax.trim(tail), ending }]
 }
 
-// Whether a line that comes right after this entry would be read as more of its comment.
+// Whether a line that comes right after this entry would be read as one of its comments.
 fn Entry.is_continued_by(self, line: Str) -> Bool {
-  syntax.is_comment(@assignment.tail)
+  (syntax.is_comment(@assignment.tail) or not @further.is_empty())
     and syntax.is_comment(line)
     and syntax.is_deeper(line, @assignment.indent)
 }
 
 // The release that a comment such as `# settings-release: 2.0` names.
-fn stamped_release(comment: Str) -> Str? {
+pub fn stamped_release(comment: Str) -> Str? {
   syntax.trim(try syntax.trim(syntax.trim(comment)[1..]).strip_prefix(stamp_label))
 }
 
@@ -142,6 +159,7 @@ fn Section.continue_entry(edit self, comment: Line) -> Bool {
 pub fn parse(text: Str, dialect: Dialect = Dialect {}) -> Document {
   body = text.trim_prefix(byte_order_mark)
   var document = Document {
+    dialect,
     has_byte_order_mark: body.size < text.size,
     sections: [],
     ending: if body.cut('\n').0.ends_with("\r") { :crlf } else { :lf },
@@ -150,18 +168,17 @@ pub fn parse(text: Str, dialect: Dialect = Dialect {}) -> Document {
 
   // Comments wait until the next line shows whom they belong to.
   var section = Section {}, comments = List<Line>(), first_lines = Map<Name, Int>()
-  for index, whole_line in body.split_inclusive('\n') {
+  whole_lines = body.split_inclusive('\n')
+  texts = body.lines()
+  var next = 0  // the first line that isn't part of an earlier value
+  for index, whole_line in whole_lines {
+    if index < next { continue }
     line_number = index + 1
     line = cut_ending(whole_line, document.ending)
     match read_content(line.text, line_number, dialect) {
       :blank => section.add_loose(replace(edit comments, []) + [line])
       :comment if is_opening(line.text, index, body) => section.items.push(:opening(line))
-      :comment => if stamped_release(line.text) is some(release) {
-        if document.release is not none {
-          fail Unreadable { line_number, problem: "the file's release is given twice" }
-        }
-
-        document.release = release
+      :comment => if document.read_stamp(line.text, line_number) {
         section.add_loose(replace(edit comments, []))
         section.items.push(:stamp(line))
       } else if not (comments.is_empty() and section.continue_entry(line)) {
@@ -184,8 +201,16 @@ pub fn parse(text: Str, dialect: Dialect = Dialect {}) -> Document {
           fail Unreadable { line_number, problem }
         }
 
-        above = replace(edit comments, [])
-        section.items.push(:entry(Entry { above, assignment, ending: line.ending, line_number }))
+        next = continuing.last_line(texts, index, dialect.continuation) + 1
+        var further = List<Further>()
+        for at in index + 1..next { further.push(document.read_further(whole_lines[at], at + 1)) }
+        section.items.push(:entry(Entry {
+          above: replace(edit comments, []),
+          assignment: if further.is_empty() { assignment } else { assignment.as_continued() },
+          ending: line.ending,
+          further,
+          line_number,
+        }))
       }
     }
   }
@@ -193,6 +218,28 @@ pub fn parse(text: Str, dialect: Dialect = Dialect {}) -> Document {
   section.add_loose(comments)
   document.sections.push(section)
   document
+}
+
+// Takes the release from a comment if it's the stamp, and says whether it is.
+fn Document.read_stamp(edit self, comment: Str, line_number: Int) -> Bool {
+  release = stamped_release(comment) else return false
+  if @release is not none {
+    fail Unreadable { line_number, problem: "the file's release is given twice" }
+  }
+
+  @release = release
+  true
+}
+
+fn Document.read_further(edit self, whole_line: Str, line_number: Int) -> Further {
+  line = cut_ending(whole_line, @ending)
+  if line.text.has('\r') {
+    fail Unreadable { line_number, problem: "it has a carriage return that doesn't end it" }
+  }
+
+  if syntax.trim(line.text).is_empty() { return Further { line, role: :blank } }
+  if not syntax.is_comment(line.text) { return Further { line, role: :value } }
+  Further { line, role: if @read_stamp(line.text, line_number) { :stamp } else { :comment } }
 }
 
 fn read_content(line: Str, line_number: Int, dialect: Dialect) -> Content {
@@ -238,7 +285,11 @@ pub fn Document.comments(self) -> Comments {
     for item in section.items {
       match item {
         :entry(entry) => {
-          own = trimmed(entry.above, entry.assignment.tail, entry.below)
+          own = trimmed(
+            entry.above,
+            entry.assignment.tail,
+            entry.further_lines(:comment) + entry.below,
+          )
           found.owned.get_or_insert(section.name_of(entry.assignment), []).push(own)
         }
         :loose(line) => if not item.is_blank() { found.unowned.push(syntax.trim(line.text)) }
@@ -268,9 +319,11 @@ pub fn Document.set_release(edit self, release: Str) {
   @release = release
   for edit section in @sections {
     for edit item in section.items {
-      if edit item is :stamp(line) {
-        line.text = "{line.text.cut_text(stamp_label).0}{stamp_label} {release}"
-        return
+      if edit item is :stamp(line) { return restamp(edit line, release) }
+      if edit item is :entry(entry) {
+        for edit further in entry.further {
+          if further.role is :stamp { return restamp(edit further.line, release) }
+        }
       }
     }
   }
@@ -286,12 +339,19 @@ pub fn Document.set_release(edit self, release: Str) {
   @sections[0].items.insert(at, :stamp(Line { text: "# {stamp_label} {release}", ending: @ending }))
 }
 
+fn restamp(edit stamp: Line, release: Str) {
+  stamp.text = "{stamp.text.cut_text(stamp_label).0}{stamp_label} {release}"
+}
+
 fn Heading.lines(self) -> List<Line> { @above + [Line { text: @header.line(), ending: @ending }] }
 
 fn Item.lines(self) -> List<Line> {
   match self {
     :entry(entry) => {
-      entry.above + [Line { text: entry.assignment.line(), ending: entry.ending }] + entry.below
+      entry.above
+        + [Line { text: entry.assignment.line(), ending: entry.ending }]
+        + entry.further.map(further => further.line)
+        + entry.below
     }
     :loose(line) | :opening(line) | :stamp(line) => [line]
   }

@@ -1,6 +1,7 @@
 // Edits to a settings file that keep its comments and its layout.
 
 import ./changes { Move }
+import ./dialects { Dialect }
 import ./document { Document, Entry, Heading, Item, Line, Section }
 import ./meaning { Occurrence, Setting }
 import ./syntax { Assignment, Header, SectionName }
@@ -8,6 +9,9 @@ import ./values { Name }
 
 // No way of quoting this value would read back as the same value.
 pub data Unwritable { setting: Occurrence }
+
+// A line of a continued value would be read as the stamp if it were commented out.
+pub data StampInValue { line_number: Int }
 
 data Place { section: Int, item: Int }
 
@@ -49,9 +53,14 @@ pub fn replace_entries(edit file: Document, name: Name, successors: [Setting]) {
 
     var staying = List<Item>()
     for at, successor in successors {
-      entry = reassigned(if at == heir { original } else { bare }, successor.occurrence(index))
+      entry = reassigned(
+        if at == heir { original } else { bare },
+        successor.occurrence(index),
+        file.dialect,
+      )
       if successor.name != name and not existing[at].is_empty() {
         add_comments(edit entry_at(edit file, existing[at][index]), entry.comments())
+        staying.append(entry.stamps())
       } else if successor.name.section == name.section {
         staying.push(:entry(entry))
       } else {
@@ -74,7 +83,7 @@ pub fn add_entry(edit file: Document, setting: Occurrence, notes: [Text]) {
     ending: file.ending,
   }
 
-  add_items(edit file, setting.name.section, [:entry(reassigned(entry, setting))])
+  add_items(edit file, setting.name.section, [:entry(reassigned(entry, setting, file.dialect))])
 }
 
 // Turns each entry for a key into comments, with notes that say why.
@@ -87,7 +96,34 @@ fn as_comments(entry: Entry, notes: [Text]) -> List<Item> {
   assignment = Assignment { ..entry.assignment, indent: "", tail: "" }
   added =
     (copy notes + [assignment.line()]).map(text => Line { text: "# {text}", ending: entry.ending })
-  indented(entry.comments() + added, entry.assignment.indent).map(line => Item.loose(line))
+
+  // The comments among and below a continued value's lines stay where they are.
+  comments = if entry.further.is_empty() { entry.comments() } else { copy entry.above }
+  start = indented(comments + added, entry.assignment.indent).map(line => Item.loose(line))
+  if entry.further.is_empty() { start } else { start + rest_as_comments(entry) }
+}
+
+// All that follows the first line of a continued value, commented out.
+fn rest_as_comments(entry: Entry) -> List<Item> {
+  indent = entry.assignment.indent
+  var items = List<Item>()
+  for at, further in entry.further {
+    match further.role {
+      :value => {
+        text = "{indent}# {further.line.text.trim_prefix(indent)}"
+        if document.stamped_release(text) is not none {
+          first = entry.line_number else panic("an upgrade adds no continued value")
+          fail StampInValue { line_number: first + 1 + at }
+        }
+
+        items.push(:loose(Line { ..further.line, text }))
+      }
+      :comment | :blank => items.push(:loose(further.line))
+      :stamp => items.push(:stamp(further.line))
+    }
+  }
+
+  items + entry.below.map(line => Item.loose(line))
 }
 
 // Adds each occurrence's note, if it has one, between the key and the comments that it already has.
@@ -132,6 +168,7 @@ pub fn move_section(edit file: Document, move: Move) {
     if item is :entry(entry) and unmatched.has(entry.assignment.key) {
       place = unmatched[entry.assignment.key].pop_front() else panic("the two lists agree")
       add_comments(edit entry_at(edit file, place), entry.comments())
+      arriving.append(entry.stamps())
     } else if not item.is_blank() or (arriving.last() is some(last) and not last.is_blank()) {
       arriving.push(item)
     }
@@ -179,12 +216,12 @@ fn places_in(file: Document, section_name: Str) -> Map<Text, Deque<Place>> {
   places
 }
 
-fn reassigned(entry: Entry, setting: Occurrence) -> Entry {
+fn reassigned(entry: Entry, setting: Occurrence, dialect: Dialect) -> Entry {
   renamed = entry.assignment.with_key(setting.name.key)
 
   // Any other kind of value is only ever renamed.
   :text(text) = setting.value else return Entry { ..entry, assignment: renamed }
-  Entry { ..entry, assignment: renamed.with_value(text) else fail Unwritable { setting } }
+  Entry { ..entry, assignment: renamed.with_value(text, dialect) else fail Unwritable { setting } }
 }
 
 fn add_comments(edit entry: Entry, comments: [Line]) {
@@ -276,5 +313,10 @@ fn find_or_add_section(edit file: Document, name: SectionName) -> Int {
 fn reindent(edit entry: Entry, indent: Str) {
   previous = replace(edit entry.assignment.indent, indent)
   for edit line in entry.above { line.text = indent + line.text.trim_prefix(previous) }
-  for edit line in entry.below { line.text = indent + line.text.trim_prefix(previous) }
+  for edit line in entry.below {
+    // A comment below a continued value stays as it's written, unless the key would then lose it.
+    if entry.further.is_empty() or not syntax.is_deeper(line.text, indent) {
+      line.text = indent + line.text.trim_prefix(previous)
+    }
+  }
 }

@@ -79,6 +79,8 @@ fn prepare(options: Options, history: History, text: Str) -> Outcome {
       editing.Unwritable(unwritable) => "no quotes can hold the value in {unwritable.setting}"
       document.FalseStamp(_) => "line {upgrade.false_stamp_line(file, way.releases)}: its comment "
         + "would be put on a line of its own and be read as the stamp, so reword it"
+      editing.StampInValue(_) => "line {upgrade.false_stamp_line(file, way.releases)}: it would be "
+        + "commented out and be read as the stamp, so reword it"
       upgrade.FailedCheck(check) =>
         "the text for release {check.release} didn't read back correctly"
       Unreadable(_) | meaning.Obstacle(_) => panic("the report has been through the same changes")

@@ -501,3 +501,80 @@ test "a flag disagrees with an empty value" with scenarios {
     }
   })
 }
+
+test "a value that's continued by backslashes moves with all its lines" with scenarios {
+  with_tool(() => {
+    changes = """
+      allow repeats
+      allow backslash
+      release 1
+      release 2
+      rename [Service] ExecStart to [Run] Start
+
+      """
+    text = """
+      [Service]
+      ExecStart=
+      ExecStart=/usr/bin/app \\
+      # Not 443 yet.
+        --port=80
+      User=app
+      Group=app
+      Type=simple
+
+      """
+    expect previewed_with(changes, text) == CommandResult {
+      stdout: """
+        @@ -1,8 +1,12 @@
+        +# settings-release: 2
+        +
+         [Service]
+        -ExecStart=
+        -ExecStart=/usr/bin/app \\
+        -# Not 443 yet.
+        -  --port=80
+         User=app
+         Group=app
+         Type=simple
+        +
+        +[Run]
+        +Start=
+        +Start=/usr/bin/app \\
+        +# Not 443 yet.
+        +  --port=80
+        2: renamed [Service] ExecStart to [Run] Start
+        app.conf would go from release 1 to 2
+
+        """,
+    }
+  })
+}
+
+test "a continued value isn't split" with scenarios {
+  with_tool(() => {
+    changes = "allow backslash\nrelease 1\nrelease 2\n"
+      + "split [Service] ExecStart at first \" \" into Program and Arguments\n"
+    expect previewed_with(changes, "[Service]\nExecStart=/usr/bin/app \\\n  --port=80\n")
+      == CommandResult {
+        exit_code: 1,
+        stderr: """
+          app.conf: can't upgrade to release 2: a value of several lines can't be split or converted
+            line 2: [Service] ExecStart = /usr/bin/app \\ ⏎ --port=80
+          Put it on one line, or take it out for now and set what replaces it after upgrading.
+          The file hasn't been changed.
+
+          """,
+      }
+  })
+}
+
+test "a value's line that would be commented out into a stamp is pointed out" with scenarios {
+  with_tool(() => {
+    changes = "allow backslash\nrelease 1\nrelease 2\nrename a to [s] b\nrelease 3\nremove [s] b"
+    expect previewed_with(changes, "a = \\\n# c\n settings-release: 9\n") == CommandResult {
+      exit_code: 1,
+      stderr: "app.conf: line 3: it would be commented out and be read as the stamp, so reword it\n"
+        + "The file hasn't been changed.\n",
+    }
+  })
+}

@@ -21,6 +21,7 @@ pub Occurrence is Shown {
     match @value {
       :text(text) => "{@name} = {syntax.shown_value(text)}"
       :flag => "{@name}"
+      :lines(lines) => "{@name} = {syntax.trim(lines.join(" ⏎ "))}"
     }
   }
 }
@@ -32,6 +33,7 @@ pub type Obstacle =
   | cuts_phrase(source: Occurrence, Split)
   | not_convertible(source: Occurrence, Conversion, Misfit)
   | no_value(source: Occurrence)
+  | several_lines(source: Occurrence)
   | bad_flag_name(source: Occurrence, Name)
 
 // What takes the place of one occurrence.
@@ -82,6 +84,10 @@ fn successors(source: Occurrence, rule: Rule) -> List<Occurrence> {
     fails :no_value(was) and was == source
   }
 
+  claim if rule is not :rename(_) and source.value is :lines(_) {
+    fails :several_lines(was) and was == source
+  }
+
   match rule {
     :rename(name) => {
       if source.value is :flag and not syntax.is_flag_name(name.key) {
@@ -120,6 +126,7 @@ fn text_of(source: Occurrence) -> Str {
   match source.value {
     :text(text) => text
     :flag => fail Obstacle.no_value(source)
+    :lines(_) => fail Obstacle.several_lines(source)
   }
 }
 

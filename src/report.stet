@@ -185,6 +185,11 @@ fn Progress.explain(self, obstacle: Obstacle) -> Text {
         {@trace(source.name, source)}
       Give it a value, or take it out for now and set what replaces it after upgrading.
       """
+    :several_lines(source) => """
+      a value of several lines can't be split or converted
+        {@trace(source.name, source)}
+      Put it on one line, or take it out for now and set what replaces it after upgrading.
+      """
     :bad_flag_name(source, name) => """
       a flag can't be renamed to {name}
         {@trace(source.name, source)}

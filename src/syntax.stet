@@ -2,6 +2,7 @@
 // what was read, so that one piece can be edited without disturbing the others.
 
 import unicode
+import ./dialects { Dialect }
 
 const blanks = ascii_set(" \t")
 const comment_marks = ascii_set("#;")
@@ -185,9 +186,10 @@ fn is_in_word(neighbor: Char?) -> Bool {
 
 // The same line with another value, in the same quotes if they can hold it. Returns none if no way
 // of quoting the value would read back as that value.
-pub fn Assignment.with_value(self, value: Str) -> Assignment? {
+pub fn Assignment.with_value(self, value: Str, dialect: Dialect = Dialect {}) -> Assignment? {
   for quote in [@quote[..], "", "\"", "'"] {
     line = Assignment { ..self, quote, value }.line()
+    if dialect.continuation is some(:backslash) and line.ends_with("\\") { continue }
     if read_line(line) is some(:assignment(read))
         and read.value == value
         and trim(read.tail) == trim(@tail) {
@@ -196,6 +198,11 @@ pub fn Assignment.with_value(self, value: Str) -> Assignment? {
   }
 
   none
+}
+
+// The same line as the first of a continued value, where quotes and comment marks are value too.
+pub fn Assignment.as_continued(self) -> Assignment {
+  Assignment { ..self, quote: "", value: "{@quote}{@value}{@quote}{@tail}", tail: "" }
 }
 
 // The same line with another key. If the `=` was lined up by spaces, it keeps its column if it can.

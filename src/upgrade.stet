@@ -81,15 +81,18 @@ fn to_next(text: Str, release: Release, dialect: Dialect) -> Text {
   upgraded
 }
 
-// Her own line for the FalseStamp that `through` failed with. The line in that failure is one of
+// Her own line for the false stamp that `through` failed with. The line in that failure is one of
 // the text that the release before had left, so this repeats the edits on the file as it was read.
 pub fn false_stamp_line(take file: Document, releases: [Release]) -> Int {
   var settings = file.values()
   for release in releases {
     for change in release.changes {
       make_change(edit file, edit settings, change, release.name) catch e {
-        FalseStamp(found) = e else panic("nothing else stopped these edits before")
-        return found.line_number
+        return match e {
+          FalseStamp(found) => found.line_number
+          editing.StampInValue(found) => found.line_number
+          else => panic("nothing else stopped these edits before")
+        }
       }
     }
   }

@@ -13,7 +13,8 @@ pub Name is Shown {
 
 pub type Value =
   | text(Text)
-  | flag  // the key is set, but has no value
+  | flag               // the key is set, but has no value
+  | lines(List<Text>)  // a continued value's lines, without the blanks around each
 
 // The settings that a file sets, each with all its values in file order. Any other has its
 // release's default.

@@ -1,0 +1,33 @@
+// Finds where a value that goes on over several lines ends.
+
+import ./dialects { Continuation }
+import ./document { Unreadable }
+import ./syntax
+
+// The index of the last line of the value whose key is on `lines[first]`.
+pub fn last_line(lines: [Str], first: Int, continuation: Continuation?) -> Int {
+  match continuation {
+    some(:backslash) => last_by_backslash(lines, first)
+    some(:indent) | none => first
+  }
+}
+
+fn last_by_backslash(lines: [Str], first: Int) -> Int {
+  // A flag has no value, so a backslash there is just the end of its comment.
+  if syntax.read_flag(lines[first]) is not none { return first }
+
+  var last = first
+  while lines[last].ends_with("\\") {
+    skipped = lines[last + 1..].find_where(line => not syntax.is_comment(line))
+      else fail unfinished(last, "the file has no line to continue it")
+    next = last + 1 + skipped
+    if syntax.trim(lines[next]).is_empty() { fail unfinished(last, "line {next + 1} is blank") }
+    last = next
+  }
+
+  last
+}
+
+fn unfinished(index: Int, reason: Str) -> Unreadable {
+  Unreadable { line_number: index + 1, problem: "it ends with a backslash, but {reason}" }
+}
