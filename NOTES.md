@@ -1,7 +1,7 @@
 # Notes
 
 ## Open questions
-None.
+- Should a blank line part a removed continued value from the key below it? One does for a removed value of one line, but the ticket's tox.ini case has none between `#   ruff` and `x = 1`. The program follows that case, so those lines then count as that key's comments, and go along if a later release moves it. The blank line is still added if a comment of hers is in or right above those lines (rule 3), or if a header or the next key's comments follow. To have it always, drop `Item.removed`.
 
 ## Rules that must always hold
 1. Every setting that survives means after the upgrade what it meant before, whether I wrote it down or relied on its default.

@@ -8,7 +8,8 @@ import ./syntax
 pub fn last_line(lines: [Str], first: Int, continuation: Continuation?) -> Int {
   match continuation {
     some(:backslash) => last_by_backslash(lines, first)
-    some(:indent) | none => first
+    some(:indent) => last_by_indent(lines, first)
+    none => first
   }
 }
 
@@ -30,4 +31,20 @@ fn last_by_backslash(lines: [Str], first: Int) -> Int {
 
 fn unfinished(index: Int, reason: Str) -> Unreadable {
   Unreadable { line_number: index + 1, problem: "it ends with a backslash, but {reason}" }
+}
+
+fn last_by_indent(lines: [Str], first: Int) -> Int {
+  var last = first
+  for at in first + 1..lines.size {
+    if syntax.trim(lines[at]).is_empty() or syntax.is_comment(lines[at]) { continue }
+    if not syntax.is_deeper(lines[at], lines[first]) { break }
+    if syntax.read_flag(lines[first]) is not none {
+      problem = "it would continue the flag on line {first + 1}, which has no value"
+      fail Unreadable { line_number: at + 1, problem }
+    }
+
+    last = at
+  }
+
+  last
 }

@@ -155,3 +155,45 @@ test "a stamp among a value's lines is updated there, and outlives them" {
 }
 
 expect outcome("backslash", "convert a from m to s times 60", "a = \\\n1").contains("several lines")
+
+test "deeper lines continue a value, whatever they are, past blank lines and comments" {
+  rest = " = 'x' # y\n  [u]\n\n; among\n b = 1\r\n\t!\n # below\n"
+  expect outcome("indent", "rename a to [t] b", "a{rest}\n # loose\n\nc = 1\n")
+    == " # loose\n\nc = 1\n\n[t]\nb{rest}"
+}
+
+test "a line continues a value only if it's deeper with tabs of both widths" {
+  expect outcome("indent", "remove a", "      a = 1\n\tb = 1").ends_with("\n\tb = 1")
+  expect outcome("indent", "remove a", "   a = 1\n\tb = 1").ends_with("# \tb = 1")
+}
+
+test "a line that would continue a flag is refused" {
+  expect outcome("indent flags", "", "a\n\n  # c\n {each("b", "b = 1", "[s]", "!")}")
+    == "line 4: it would continue the flag on line 1, which has no value"
+}
+
+test "indented lines and their comments shift with the key, as far as the margin" {
+  value = "  a =\n    x\n\n # among\n  \ty\n   # below\n[t]\n"
+  expect outcome("indent", "rename a to [t] a", "{value}b = 1\n")
+    == "[t]\nb = 1\na =\n  x\n\n# among\n\ty\n # below\n"
+  expect outcome("indent", "rename a to [t] a", "{value}   b = 1\n")
+    == "[t]\n   b = 1\n   a =\n     x\n\n  # among\n   \ty\n    # below\n"
+  expect outcome("indent", "rename a to [t] a", " a =\n\tx\n[t]\n b = 1")
+    == "[t]\n b = 1\n a =\n\tx"
+}
+
+test "indented values agree whatever is among their lines, but not if the lines differ" {
+  first = "a =\n  x\n\n  # among\n  y\n"
+  expect outcome("indent", "rename a to b", "{first}b =\n\tx\n y ") == "# among\nb =\n\tx\n y "
+  other = each(" x\n y", "\n y\n x", "\n x\n y # z", "\n x", "")
+  expect outcome("indent", "rename a to b", "{first}b ={other}").contains("disagree")
+}
+
+test "no comment of hers joins the key below a removed value" {
+  removed = "{gone}\n# a =\n#  x\n"
+  expect outcome("indent", "remove a", "# why\na =\n x\nb = 1") == "# why\n{removed}\nb = 1"
+  expect outcome("indent", "remove a\nremove z", "z = 1 # why\na =\n x\nb = 1")
+    == "# why\n{gone}\n# z = 1\n{removed}\nb = 1"
+  next = each("# why\nb = 1", "[s]")
+  expect outcome("indent", "remove a", "a =\n x\n{next}") == "{removed}\n{next}"
+}

@@ -100,7 +100,10 @@ fn as_comments(entry: Entry, notes: [Text]) -> List<Item> {
   // The comments among and below a continued value's lines stay where they are.
   comments = if entry.further.is_empty() { entry.comments() } else { copy entry.above }
   start = indented(comments + added, entry.assignment.indent).map(line => Item.loose(line))
-  if entry.further.is_empty() { start } else { start + rest_as_comments(entry) }
+  if entry.further.is_empty() { return start }
+  items = start + rest_as_comments(entry)
+  is_bare = entry.comments().is_empty() and entry.stamps().is_empty()
+  if is_bare { [:removed(items.flat_map(item => item.lines()))] } else { items }
 }
 
 // All that follows the first line of a continued value, commented out.
@@ -278,7 +281,9 @@ fn add_items(edit file: Document, section_name: SectionName, take added: List<It
   if items.find_last_where(item => item is :entry(_)) is some(last) {
     :entry(neighbor) = items[last] else panic("that item is an entry")
     for edit item in added {
-      if edit item is :entry(entry) { reindent(edit entry, neighbor.assignment.indent) }
+      if edit item is :entry(entry) {
+        reindent(edit entry, neighbor.assignment.indent, file.dialect)
+      }
     }
 
     if added.first() is some(first) and first.starts_with_comment() { added.insert(0, blank) }
@@ -310,13 +315,29 @@ fn find_or_add_section(edit file: Document, name: SectionName) -> Int {
   file.sections.size - 1
 }
 
-fn reindent(edit entry: Entry, indent: Str) {
+fn reindent(edit entry: Entry, indent: Str, dialect: Dialect) {
   previous = replace(edit entry.assignment.indent, indent)
   for edit line in entry.above { line.text = indent + line.text.trim_prefix(previous) }
-  for edit line in entry.below {
-    // A comment below a continued value stays as it's written, unless the key would then lose it.
-    if entry.further.is_empty() or not syntax.is_deeper(line.text, indent) {
-      line.text = indent + line.text.trim_prefix(previous)
+  if entry.further.is_empty() {
+    for edit line in entry.below { line.text = indent + line.text.trim_prefix(previous) }
+  } else if dialect.continuation is some(:indent) {
+    for edit further in entry.further { shift(edit further.line, previous, indent) }
+    for edit line in entry.below { shift(edit line, previous, indent) }
+  } else {
+    // These stay as they're written, unless the key would then lose them.
+    for edit line in entry.below {
+      if not syntax.is_deeper(line.text, indent) { shift(edit line, previous, indent) }
     }
+  }
+}
+
+// Moves a line along with a key whose indentation changes. If it was deeper, it stays deeper.
+fn shift(edit line: Line, from: Str, to: Str) {
+  own = syntax.indent_of(line.text)
+  if from == to or own == line.text { return }
+  line.text = if from.strip_prefix(own) is some(lead) {
+    to[..max(to.size - lead.size, 0)] + line.text[own.size..]  // It can't pass the margin.
+  } else {
+    to + line.text.trim_prefix(from)
   }
 }

@@ -578,3 +578,62 @@ test "a value's line that would be commented out into a stamp is pointed out" wi
     }
   })
 }
+
+test "an indented value shifts with its key, or is commented out whole" with scenarios {
+  with_tool(() => {
+    changes = """
+      allow indent
+      release 1
+      release 2
+      rename [testenv] deps to [env] needs
+      remove [testenv] commands
+
+      """
+    text = """
+      [testenv]
+      deps =
+        pytest>=7
+        mock
+        # flake8
+      commands =
+        pytest
+        ruff
+      x = 1
+
+      [env]
+          y = 2
+
+      """
+    expect previewed_with(changes, text) == CommandResult {
+      stdout: """
+        @@ -1,12 +1,15 @@
+        +# settings-release: 2
+        +
+         [testenv]
+        -deps =
+        -  pytest>=7
+        -  mock
+        -  # flake8
+        -commands =
+        -  pytest
+        -  ruff
+        +# Release 2 no longer has this setting.
+        +# commands =
+        +#   pytest
+        +#   ruff
+         x = 1
+        {" "}
+         [env]
+             y = 2
+        +    needs =
+        +      pytest>=7
+        +      mock
+        +      # flake8
+        2: renamed [testenv] deps to [env] needs
+        2: commented out [testenv] commands, which is gone
+        app.conf would go from release 1 to 2
+
+        """,
+    }
+  })
+}
