@@ -1,8 +1,11 @@
-// Finds where a value that goes on over several lines ends.
+// Which lines belong to a value that goes on over several.
 
 import ./dialects { Continuation }
-import ./document { Unreadable }
+import ./document { Document, Entry, Unreadable }
 import ./syntax
+
+// Edits have left a key or a header below a shallower key, whose value it would continue.
+pub data Swallowed { line_number: Int }
 
 // The index of the last line of the value whose key is on `lines[first]`.
 pub fn last_line(lines: [Str], first: Int, continuation: Continuation?) -> Int {
@@ -47,4 +50,33 @@ fn last_by_indent(lines: [Str], first: Int) -> Int {
   }
 
   last
+}
+
+// Fails if a key or a header would be read as more of the value above it. A blank line wouldn't
+// prevent that, and lines that no change is about can't be shifted.
+pub fn check_apart(file: Document) {
+  if file.dialect.continuation is not some(:indent) { return }
+  var above: read Entry? = none
+  for section in file.sections {
+    if section.heading is some(heading) {
+      check_below(above, heading.header.opening, heading.line_number)
+      above = none
+    }
+
+    for item in section.items {
+      :entry(entry) = item else continue
+      check_below(above, entry.assignment.indent, entry.line_number)
+      above = entry
+    }
+  }
+}
+
+fn check_below(above: read Entry?, start: Str, line_number: Int?) {
+  if above is some(key) and syntax.is_deeper(start, key.assignment.indent) {
+    fail Swallowed {
+      line_number: line_number
+        else key.line_number
+        else panic("added lines line up with each other"),
+    }
+  }
 }

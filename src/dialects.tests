@@ -197,3 +197,11 @@ test "no comment of hers joins the key below a removed value" {
   next = each("# why\nb = 1", "[s]")
   expect outcome("indent", "remove a", "a =\n x\n{next}") == "{removed}\n{next}"
 }
+
+test "keys that arrive in an empty section are lined up, if a value would take in another line" {
+  expect outcome("indent", "rename a to [s] a", "a =\n x\n[s]\n  [t]\n")
+    == "[s]\n  a =\n   x\n\n  [t]\n"
+  expect outcome("indent", "default a from 1 to 2", " [s]").ends_with("\n a = 1\n\n [s]")
+  expect outcome("indent", "move [s] to [t]", "[t]\n[s]\na = 1\n[s]\n b = 1") == "[t]\na = 1\nb = 1"
+  expect outcome("indent", "move [s] to [t]", "[t]\n[s]\n a = 1\nb = 1") == "[t]\n a = 1\nb = 1"
+}

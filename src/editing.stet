@@ -49,6 +49,7 @@ pub fn replace_entries(edit file: Document, name: Name, successors: [Setting]) {
     bare = Entry {
       assignment: Assignment { ..original.assignment, tail: "" },
       ending: original.ending,
+      line_number: original.line_number,
     }
 
     var staying = List<Item>()
@@ -277,6 +278,7 @@ fn add_items(edit file: Document, section_name: SectionName, take added: List<It
   index = find_or_add_section(edit file, section_name)
   is_last_section = index == file.sections.size - 1
   blank = file.blank()
+  next_header: Text = file.sections.get(index + 1)?.heading?.header.opening else ""
   edit items = file.sections[index].items
   if items.find_last_where(item => item is :entry(_)) is some(last) {
     :entry(neighbor) = items[last] else panic("that item is an entry")
@@ -290,6 +292,10 @@ fn add_items(edit file: Document, section_name: SectionName, take added: List<It
     return insert_items(edit items, last + 1, added)
   }
 
+  if file.dialect.continuation is some(:indent) {
+    line_up(edit added, syntax.indent_of(next_header), file.dialect)
+  }
+
   // Outside all sections, the comments that introduce the file stay first.
   var at = 0
   if index == 0 and items.find_last_where(item => not item.is_blank()) is some(last) {
@@ -300,6 +306,23 @@ fn add_items(edit file: Document, section_name: SectionName, take added: List<It
   is_crowded = if items.get(at) is some(next) { not next.is_blank() } else { not is_last_section }
   if is_crowded { added.push(blank) }
   insert_items(edit items, at, added)
+}
+
+// Gives a section's first entries one indentation, if a value would otherwise be continued by the
+// next of them, or by the header that follows them.
+fn line_up(edit items: List<Item>, header_indent: Str, dialect: Dialect) {
+  var indents = items.filter_map(item => if item is :entry(entry) {
+    copy entry.assignment.indent
+  } else {
+    none
+  })
+
+  indents.push(header_indent)
+  if every at in 1..indents.size { not syntax.is_deeper(indents[at], indents[at - 1]) } { return }
+  indent = if syntax.is_deeper(header_indent, indents[0]) { header_indent } else { indents[0][..] }
+  for edit item in items {
+    if edit item is :entry(entry) { reindent(edit entry, indent, dialect) }
+  }
 }
 
 fn find_or_add_section(edit file: Document, name: SectionName) -> Int {

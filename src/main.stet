@@ -6,6 +6,7 @@ import io
 import printf
 import ./change_list
 import ./changes { History }
+import ./continuing
 import ./document { Unreadable }
 import ./editing
 import ./meaning
@@ -77,10 +78,13 @@ fn prepare(options: Options, history: History, text: Str) -> Outcome {
   upgraded = upgrade.through(text, way.releases, history.dialect) catch e {
     fail stopped(options.file, match e {
       editing.Unwritable(unwritable) => "no quotes can hold the value in {unwritable.setting}"
-      document.FalseStamp(_) => "line {upgrade.false_stamp_line(file, way.releases)}: its comment "
+      document.FalseStamp(_) => "line {upgrade.her_line(file, way.releases)}: its comment "
         + "would be put on a line of its own and be read as the stamp, so reword it"
-      editing.StampInValue(_) => "line {upgrade.false_stamp_line(file, way.releases)}: it would be "
+      editing.StampInValue(_) => "line {upgrade.her_line(file, way.releases)}: it would be "
         + "commented out and be read as the stamp, so reword it"
+      continuing.Swallowed(_) =>
+        "line {upgrade.her_line(file, way.releases)}: once the lines around it "
+          + "have moved, a value would take in the deeper line below it, so indent the keys and headers there alike"
       upgrade.FailedCheck(check) =>
         "the text for release {check.release} didn't read back correctly"
       Unreadable(_) | meaning.Obstacle(_) => panic("the report has been through the same changes")

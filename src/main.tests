@@ -637,3 +637,21 @@ test "an indented value shifts with its key, or is commented out whole" with sce
     }
   })
 }
+
+test "an upgrade stops at a line of hers that would come to continue a value" with scenarios {
+  with_tool(() => {
+    (change, text) = each(
+      ("move [s] to [t]", "a = 1\n[s]\n  b = 1\n  [t]\n"),
+      ("move [s] to [t]", "a\n[s]\n\n  [t]\n"),
+      ("remove b", "\ta = 1\n      b = 1\n\n\t c = 1\n"),
+      ("rename b to [t] b", "\ta = 1\n      b = 1\n\n\t c = 1\n"),
+    )
+
+    changes = "allow indent\nallow flags\nrelease 1\nrelease 2\nrelease 3\n{change}"
+    expect previewed_with(changes, text) == CommandResult {
+      exit_code: 1,
+      stderr: "app.conf: line 4: once the lines around it have moved, a value would take in the deeper "
+        + "line below it, so indent the keys and headers there alike\nThe file hasn't been changed.\n",
+    }
+  })
+}

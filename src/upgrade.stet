@@ -1,6 +1,7 @@
 // Takes the text of a settings file through releases.
 
 import ./changes { Change, Conversion, NewDefault, Release }
+import ./continuing
 import ./dialects { Dialect }
 import ./document { Comments, Document, FalseStamp }
 import ./editing
@@ -73,6 +74,7 @@ fn to_next(text: Str, release: Release, dialect: Dialect) -> Text {
     ownership.follow(edit comments, change)
   }
 
+  continuing.check_apart(file)
   upgraded = file.render()
   if not reads_as(upgraded, release.name, settings, comments, dialect) {
     fail FailedCheck { release: release.name }
@@ -81,23 +83,25 @@ fn to_next(text: Str, release: Release, dialect: Dialect) -> Text {
   upgraded
 }
 
-// Her own line for the false stamp that `through` failed with. The line in that failure is one of
-// the text that the release before had left, so this repeats the edits on the file as it was read.
-pub fn false_stamp_line(take file: Document, releases: [Release]) -> Int {
+// Her own line for the edit that `through` stopped at. The line in that failure is one of the text
+// that the release before had left, so this repeats the edits on the file as it was read.
+pub fn her_line(take file: Document, releases: [Release]) -> Int {
   var settings = file.values()
   for release in releases {
-    for change in release.changes {
-      make_change(edit file, edit settings, change, release.name) catch e {
-        return match e {
-          FalseStamp(found) => found.line_number
-          editing.StampInValue(found) => found.line_number
-          else => panic("nothing else stopped these edits before")
-        }
+    {
+      for change in release.changes { make_change(edit file, edit settings, change, release.name) }
+      continuing.check_apart(file)
+    } catch e {
+      return match e {
+        FalseStamp(found) => found.line_number
+        editing.StampInValue(found) => found.line_number
+        continuing.Swallowed(found) => found.line_number
+        else => panic("nothing else stopped these edits before")
       }
     }
   }
 
-  panic("the same edits meet the same comment")
+  panic("the same edits stop at the same line")
 }
 
 // The values change before the text does, since the edits rely on old keys and their replacements
