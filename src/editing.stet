@@ -8,7 +8,7 @@ import ./syntax { Assignment, Header, SectionName }
 import ./values { Name }
 
 // No way of quoting this value would read back as the same value.
-pub data Unwritable { setting: Occurrence }
+pub data Unwritable { setting: Occurrence, line_number: Int? }
 
 // A line of a continued value would be read as the stamp if it were commented out.
 pub data StampInValue { line_number: Int }
@@ -225,7 +225,11 @@ fn reassigned(entry: Entry, setting: Occurrence, dialect: Dialect) -> Entry {
 
   // Any other kind of value is only ever renamed.
   :text(text) = setting.value else return Entry { ..entry, assignment: renamed }
-  Entry { ..entry, assignment: renamed.with_value(text, dialect) else fail Unwritable { setting } }
+  Entry {
+    ..entry,
+    assignment: renamed.with_value(text, dialect)
+      else fail Unwritable { setting, line_number: entry.line_number },
+  }
 }
 
 fn add_comments(edit entry: Entry, comments: [Line]) {

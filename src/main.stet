@@ -7,11 +7,12 @@ import printf
 import ./change_list
 import ./changes { History }
 import ./continuing
-import ./document { Unreadable }
+import ./dialects { Dialect }
+import ./document { Document, Unreadable }
 import ./editing
 import ./meaning
 import ./report
-import ./route
+import ./route { Route }
 import ./upgrade
 
 // Brings the settings in FILE up to a newer release, by the list of changes in CHANGES.
@@ -77,14 +78,18 @@ fn prepare(options: Options, history: History, text: Str) -> Outcome {
   events = report.describe(file, way.releases) catch e { fail stopped(options.file, e.explanation) }
   upgraded = upgrade.through(text, way.releases, history.dialect) catch e {
     fail stopped(options.file, match e {
-      editing.Unwritable(unwritable) => "no quotes can hold the value in {unwritable.setting}"
-      document.FalseStamp(_) => "line {upgrade.her_line(file, way.releases)}: its comment "
-        + "would be put on a line of its own and be read as the stamp, so reword it"
-      editing.StampInValue(_) => "line {upgrade.her_line(file, way.releases)}: it would be "
-        + "commented out and be read as the stamp, so reword it"
-      continuing.Swallowed(_) =>
-        "line {upgrade.her_line(file, way.releases)}: once the lines around it "
-          + "have moved, a value would take in the deeper line below it, so indent the keys and headers there alike"
+      editing.Unwritable(unwritable) => {
+        // A list with no `allow` line keeps the message that it has always had.
+        place = if history.dialect == Dialect {} { "" } else { culprit(file, way) }
+        "{place}no quotes can hold the value in {unwritable.setting}"
+      }
+      document.FalseStamp(_) => culprit(file, way)
+        + "its comment would be put on a line of its own and be read as the stamp, so reword it"
+      editing.StampInValue(_) =>
+        culprit(file, way) + "it would be commented out and be read as the stamp, so reword it"
+      continuing.Swallowed(_) => culprit(file, way)
+        + "once the lines around it have moved, a value would take in the deeper line below it, "
+        + "so indent the keys and headers there alike"
       upgrade.FailedCheck(check) =>
         "the text for release {check.release} didn't read back correctly"
       Unreadable(_) | meaning.Obstacle(_) => panic("the report has been through the same changes")
@@ -92,6 +97,11 @@ fn prepare(options: Options, history: History, text: Str) -> Outcome {
   }
 
   Outcome { text: upgraded, events, start: way.start, end: way.end() }
+}
+
+// The start of a message on an edit that can't be made.
+fn culprit(file: Document, way: Route) -> Text {
+  if upgrade.her_line(file, way.releases) is some(number) { "line {number}: " } else { "" }
 }
 
 // A line as it's safe to show in a terminal, with its tabs.

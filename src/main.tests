@@ -655,3 +655,14 @@ test "an upgrade stops at a line of hers that would come to continue a value" wi
     }
   })
 }
+
+test "an occurrence with a part that no quotes can hold is named by its line" with scenarios {
+  with_tool(() => {
+    changes = "allow repeats\nrelease 1\nrelease 2\nrelease 3\nsplit a at : into b and c"
+    expect previewed_with(changes, "a = 1:2\n" + `a = x:'"#'`) == CommandResult {
+      exit_code: 1,
+      stderr: `app.conf: line 2: no quotes can hold the value in c = '"#'`
+        + "\nThe file hasn't been changed.\n",
+    }
+  })
+}

@@ -84,8 +84,9 @@ fn to_next(text: Str, release: Release, dialect: Dialect) -> Text {
 }
 
 // Her own line for the edit that `through` stopped at. The line in that failure is one of the text
-// that the release before had left, so this repeats the edits on the file as it was read.
-pub fn her_line(take file: Document, releases: [Release]) -> Int {
+// that the release before had left, so this repeats the edits on the file as it was read. An old
+// default has no line of hers.
+pub fn her_line(take file: Document, releases: [Release]) -> Int? {
   var settings = file.values()
   for release in releases {
     {
@@ -93,6 +94,7 @@ pub fn her_line(take file: Document, releases: [Release]) -> Int {
       continuing.check_apart(file)
     } catch e {
       return match e {
+        editing.Unwritable(found) => found.line_number
         FalseStamp(found) => found.line_number
         editing.StampInValue(found) => found.line_number
         continuing.Swallowed(found) => found.line_number
