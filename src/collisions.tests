@@ -4,6 +4,8 @@
 
 import ./change_list
 import ./changes { Release }
+import ./continuing
+import ./dialects { Continuation, Dialect }
 import ./document
 import ./meaning
 import ./report
@@ -26,6 +28,8 @@ table Margin    | spelling: Str {
 }
 
 data Slot { group: Group?, word: Word }
+
+// A flag's value is "flag", and a continued value has line breaks.
 data Pair { slot: Slot, value: Text }
 
 type Row =
@@ -98,6 +102,7 @@ fn Step.images(self, pair: Pair) -> List<Pair>? {
       [Pair { ..pair, slot: Slot { ..pair.slot, group: other(from) } }]
     }
     :split(from, first, second) if pair.slot == from => {
+      if pair.value.has('\n') { return none }
       (left, right) = pair.value.cut(':')
       [Pair { slot: first, value: left }, Pair { slot: second, value: try right }]
     }
@@ -113,12 +118,21 @@ fn Step.images(self, pair: Pair) -> List<Pair>? {
 fn expected(start: [Pair], steps: [Step]) -> List<Pair>? {
   var pairs = copy start
   for step in steps {
-    var next = List<Pair>()
+    // The values that each key gets from each old one.
+    var lists = Map<Slot, Map<Slot, List<Pair>>>()
     for pair in pairs {
-      for image in try step.images(pair) { next.push_unique(image) }
+      for image in try step.images(pair) {
+        lists.get_or_insert(image.slot, Map()).get_or_insert(pair.slot, []).push(image)
+      }
     }
 
-    if next.any(one => next.count(two => two.slot == one.slot) > 1) { return none }
+    var next = List<Pair>()
+    for _, by_source in lists {
+      offers = by_source.values()
+      if offers.any(offer => offer != offers[0]) { return none }
+      next.extend(offers[0])
+    }
+
     if step is :new_default(slot, digit) and not next.any(pair => pair.slot == slot) {
       next.push(Pair { slot, value: "{digit}" })
     }
@@ -138,9 +152,15 @@ fn releases_of(steps: [Step]) -> List<Release> {
   change_list.parse(history).releases
 }
 
-// A line, with its section and the key that it sets or is a comment on. The comments above a
-// header count as part of its section.
-data Seen { text: Text, group: Group?, owner: Slot? = none }
+// A line, with its section, the key that it sets or is a comment on, and its share of that key's
+// value. The comments above a header count as part of its section.
+data Seen {
+  text: Text,
+  group: Group?,
+  owner: Slot? = none,
+  occurrence: Int = 0,
+  value: Text? = none,
+}
 
 // The blanks that an editor shows before a line.
 fn shown_margin(line: Str, tab_width: Int) -> Text {
@@ -169,18 +189,41 @@ fn opening_of(text: Str) -> Text {
   opening
 }
 
-// Reads a text by README.md's rules on who owns a comment.
-fn read_plainly(text: Str) -> List<Seen> {
-  var seen = List<Seen>(), first_waiting = 0
+// Whether `line`, which is no comment, goes on with the value that runs from `key` to `last`.
+fn goes_on(dialect: Dialect, key: Str, last: Str, line: Str) -> Bool {
+  match dialect.continuation {
+    some(:backslash) => last.ends_with("\\")
+    some(:indent) => not line.is_blank() and looks_deeper(line, key)
+    none => false
+  }
+}
+
+// Reads a text by README.md's rules on who owns a line.
+fn read_plainly(text: Str, dialect: Dialect = Dialect {}) -> List<Seen> {
+  var seen = List<Seen>(), first_waiting = 0, counts = Map<Slot, Int>()
   var group: Group? = none
-  var open: Seen? = none  // a key whose comment may go on below it
+  var open: Seen? = none        // a key whose comment may go on below it
+  var span: (Int, Int)? = none  // the first and last lines of the latest value
   opening_count = opening_of(text).lines().size
   for at, line in text.lines() {
     body = line.trim()
+    if not body.starts_with("#")
+        and span is some((first, last))
+        and goes_on(dialect, seen[first].text, seen[last].text, line) {
+      key = copy seen[first]
+      seen[first].value = key.text.cut('=').1?.trim()
+      for edit among in seen[last + 1..] { among = Seen { ..key, text: among.text, value: none } }
+      seen.push(Seen { ..key, text: line, value: body })
+      open = key
+      span = (first, at)
+      first_waiting = seen.size
+      continue
+    }
+
     is_comment =
       at >= opening_count and body.starts_with("#") and not body.contains("settings-release")
     if is_comment and open is some(key) and looks_deeper(line, key.text) {
-      seen.push(Seen { ..key, text: line })
+      seen.push(Seen { ..key, text: line, value: none })
       first_waiting = seen.size
       continue
     }
@@ -188,12 +231,22 @@ fn read_plainly(text: Str) -> List<Seen> {
     open = none
     seen.push(Seen { text: line, group })
     if is_comment { continue }
+    (name, value) = body.cut('#').0.cut('=')
     if body.strip_prefix("[") is some(rest) {
       group = Group.from_name(rest.cut(']').0)
+      span = none
       for edit own in seen[first_waiting..] { own.group = group }
-    } else if Word.from_name(body.cut('=').0.trim()) is some(word) {
-      for edit own in seen[first_waiting..] { own.owner = Slot { group, word } }
-      if body.has('#') { open = seen[seen.size - 1] }
+    } else if Word.from_name(name.trim()) is some(word) {
+      slot = Slot { group, word }
+      for edit own in seen[first_waiting..] {
+        own.owner = slot
+        own.occurrence = counts.get(slot) else 0
+      }
+
+      counts.increment(slot)
+      seen[at].value = value?.trim() else "flag"
+      span = (at, at)
+      if body.has('#') { open = seen[at] }
     }
 
     first_waiting = seen.size
@@ -443,4 +496,137 @@ test "a comment that moves up to the top stays with its key" {
   text = "{top}a=1{each("", " # note 0. -*-")}\n# note 1. -*-\nb=1\n# settings-release: 0\n"
   upgraded = upgrade.through(text, releases_of(steps))
   expect upgraded.starts_with(top) and owners(upgraded) == heirs(text, steps)
+}
+
+// What a drawn setting is made into, if the dialect has that.
+type Form = plain | flag | continued(List<Among>, Margin, Looks)
+type Among = blank | comment(Margin)
+
+table Looks | spelling: Str {
+  word      | "x # y"
+  key       | "a=1"
+  header    | "[red]"
+}
+
+type Drafts = List<(Row, Form)> where it.size <= 12
+
+// Under `allow indent`, a row that happens to be deeper than a key continues that one's value too.
+fn written_in(dialect: Dialect, drafts: Drafts) -> Text {
+  var text = ""
+  for number, (row, form) in drafts {
+    line = written([row]).0.replace("note 0.", "note {number}.")
+    (name, some(rest)) = line.cut('=') else {
+      text.add(line)
+      continue
+    }
+
+    value = rest.cut(' ').0.trim()
+    match form {
+      :flag => text.add(name + rest[value.size..])
+      :continued(lines, margin, looks) if dialect.continuation is some(continuation) => {
+        text.add("{name}={value}{if continuation is :backslash { "\\" } else { "" }}\n")
+        for at, among in lines {
+          match among {
+            :blank => if continuation is :indent { text.add("\n") }
+            :comment(own) => text.add("{own.spelling}# note {number}-{at}.\n")
+          }
+        }
+
+        lead = if continuation is :indent { "{name[..name.size - 1]} " } else { "" }
+        text.add("{lead}{margin.spelling}{looks.spelling}\n")
+      }
+      else => text.add(line)
+    }
+  }
+
+  text
+}
+
+fn pairs_in(seen: [Seen]) -> List<Pair> {
+  var lines = Map<(Slot, Int), List<Text>>()
+  for line in seen {
+    if line.owner is some(slot) and line.value is some(value) {
+      lines.get_or_insert((slot, line.occurrence), []).push(value)
+    }
+  }
+
+  lines.map((key, own) => Pair { slot: key.0, value: own.join("\n") })
+}
+
+// The numbers of her comments. On a continued value's lines, what looks like one is value.
+fn notes_in(seen: [Seen]) -> List<Text> {
+  seen.filter_map(line => {
+    if line.value is some(value) and value.has('#') { return none }
+    copy try line.text.cut_text("# note ").1
+  })
+}
+
+// The occurrence that should have each of these comments after these steps.
+fn occurrence_heirs(seen: [Seen], notes: [Text], steps: [Step]) -> List<Text> {
+  seen
+    .filter_map(line => {
+      note = try line.text.cut_text("# note ").1
+      if not notes.has(note) { return none }
+      var owner = line.owner
+      for step in steps {
+        if owner is some(slot) { owner = step.heir(slot) }
+      }
+
+      if owner is some(slot) { "{note} {slot.spelled()} {line.occurrence}" } else { copy note }
+    })
+    .sorted()
+}
+
+fn continues_flag(seen: [Seen]) -> Bool {
+  seen
+    .filter(line => line.owner is not none and not line.text.trim().starts_with("#"))
+    .group_by(line => (line.owner, line.occurrence))
+    .any((_, own) => own.size > 1 and not own[0].text.has('='))
+}
+
+test "repeated keys, flags and continued values keep their values, their order and their comments" (
+  drafts: Drafts,
+  drawn: Steps,
+) {
+  continuations: List<Continuation?> = [none, :backslash, :indent]
+  dialect = Dialect { has_repeats: true, has_flags: true, continuation: continuations[each(0..3)] }
+  text = written_in(dialect, drafts)
+  before = read_plainly(text, dialect)
+  if continues_flag(before) {
+    expect document.parse(text, dialect) fails document.Unreadable { .. }
+    return
+  }
+
+  file = document.parse(text, dialect)
+  expect file.render() == text
+
+  // Every step is checked, since most long histories end in a stop.
+  all_steps = drawn.filter(step => step.line() is not none)
+  var stepwise = upgrade.through(text, releases_of([]), dialect)
+  for count in 1..=all_steps.size {
+    steps = all_steps[..count]
+    releases = releases_of(steps)
+    pairs = expected(pairs_in(before), steps) else {
+      expect report.describe(file, releases) fails report.Stopped { .. }
+      expect upgrade.through(text, releases, dialect) fails meaning.Obstacle(_)
+      return
+    }
+
+    expect report.describe(file, releases) succeeds
+    upgraded = upgrade.through(text, releases, dialect) catch continuing.Swallowed(_) {
+      // That takes an indented header, or a key whose depth depends on the width of a tab.
+      number = upgrade.her_line(file, releases) else panic("the stop has a line")
+      culprit = before[number - 1].text
+      expect dialect.continuation is some(:indent)
+      expect text.has('\t') or (culprit.starts_with(" ") and culprit.trim().starts_with("["))
+      return
+    }
+
+    after = read_plainly(upgraded, dialect)
+    expect pairs_in(after).group_by(pair => pair.slot) == pairs.group_by(pair => pair.slot)
+    notes = notes_in(before)
+    expect occurrence_heirs(after, notes, []) == occurrence_heirs(before, notes, steps)
+    stepwise = upgrade.through(stepwise, releases.last_items(1), dialect)
+    expect stepwise == upgraded
+  }
 }
