@@ -584,13 +584,7 @@ fn continues_flag(seen: [Seen]) -> Bool {
     .any((_, own) => own.size > 1 and not own[0].text.has('='))
 }
 
-test "repeated keys, flags and continued values keep their values, their order and their comments" (
-  drafts: Drafts,
-  drawn: Steps,
-) {
-  continuations: List<Continuation?> = [none, :backslash, :indent]
-  dialect = Dialect { has_repeats: true, has_flags: true, continuation: continuations[each(0..3)] }
-  text = written_in(dialect, drafts)
+fn expect_as_modeled(dialect: Dialect, text: Str, drawn: [Step]) {
   before = read_plainly(text, dialect)
   if continues_flag(before) {
     expect document.parse(text, dialect) fails document.Unreadable { .. }
@@ -629,4 +623,28 @@ test "repeated keys, flags and continued values keep their values, their order a
     stepwise = upgrade.through(stepwise, releases.last_items(1), dialect)
     expect stepwise == upgraded
   }
+}
+
+test "repeated keys, flags and continued values keep their values, their order and their comments" (
+  drafts: Drafts,
+  drawn: Steps,
+) {
+  continuations: List<Continuation?> = [none, :backslash, :indent]
+  dialect = Dialect { has_repeats: true, has_flags: true, continuation: continuations[each(0..3)] }
+  expect_as_modeled(dialect, written_in(dialect, drafts), drawn)
+}
+
+// Drawn files seldom have these shapes, so they're tried with margins of every relative depth.
+test "no key or header joins an indented value when the lines between them go" {
+  margins: List<Str> = ["", "      ", "\t", "\t "]
+  (top, middle, low) = (margins[each(0..4)], margins[each(0..4)], margins[each(0..4)])
+  b = Slot { group: none, word: :b }
+  (text, step) = each(
+    ("{top}a=1\n{middle}b=1\n{low}a=2\n", Step.remove(b)),
+    ("{top}a=1\n[red]\n{middle}b=1\n{low}[blue]\n", Step.move(:red)),
+    ("[blue]\n{top}[red]\n{middle}a=1\n[red]\n{low}a=2\n", Step.move(:red)),
+    ("{top}b=1\n{middle}b=2\n[red]\n{low}[blue]\n", Step.rename(b, Slot { ..b, group: :red })),
+  )
+
+  expect_as_modeled(Dialect { has_repeats: true, continuation: :indent }, text, [step])
 }
