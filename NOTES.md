@@ -27,6 +27,15 @@
 - A replacement that's set without its old key is taken as the setting's value, though her old release may not have read it. It's kept, with a notice.
 - Two values agree only if they're the same text, apart from quotes. So `yes` and `true` disagree, as do `90` and `90.0`. Repeated keys agree only if their lists do, in order. A flag agrees only with a flag. Continued values agree only if their lines do, apart from the blanks around each and the comment lines and blank lines among them.
 - A flag or a continued value is never split or converted.
+- An `allow` line may be given twice.
+- Only a line's very last character counts as a continuing backslash, so `\\` continues a value and `\` before a blank doesn't. One at the end of a comment line, or of a flag's or a header's comment, continues nothing.
+- Under `allow backslash`, a part or an old default that would end its line with `\` is put in quotes.
+- Under `allow backslash`, a comment below a continued value shifts with a moved key only if it would otherwise no longer be deeper, and so be lost to that key.
+- Under `allow indent`, a blank line among a value's lines isn't shifted, and a comment there shifts no further than the margin.
+- Under `allow indent`, keys that arrive in a section with none keep their indentation, unless one would be continued by the next key or header. Then they all take the first one's, or that header's if it's deeper.
+- A carriage return that doesn't end its line is refused within a continued value too.
+- A stamp among a value's lines is still the stamp. It goes where they go, and stays in the file if they're merged or removed. `remove` stops at a value's line that would be read as the stamp once it's commented out.
+- The stop for a value that no quotes can hold gives her line only if the list has an `allow` line.
 - If an old key and its replacement agree, the old line goes, and its comments go above the replacement, or above the matching occurrence of a repeated one.
 - An old default that has been written down is then like any other setting. Later releases convert it, it can conflict with a replacement, and it stays if the default changes back.
 - `#` or `;` right after `=` starts a value, as in `color = #fff`, unless a blank or the end of the line follows it.

@@ -34,7 +34,7 @@ If you've set only the replacement, your line is kept, and the report asks you t
 
 ## The settings file
 
-It's UTF-8, and each line is `key = value`, `[section]`, a comment that starts with `#` or `;`, or blank. A value may be in `"` or `'`, with no escapes, and ends with its line. A comment may follow it after a blank, but not within a quoted phrase, so `sh -c "a ; b"` is one value. `separator = ;` is an empty value and a comment, so quote the mark if it's meant, as in `separator = ";"`. Names are case-sensitive, and a key can be set only once.
+It's UTF-8, and each line is `key = value`, `[section]`, a comment that starts with `#` or `;`, or blank. A value may be in `"` or `'`, with no escapes. Without an `allow` line (see below), a value ends with its line, and a key can be set only once. A comment may follow a value after a blank, but not within a quoted phrase, so `sh -c "a ; b"` is one value. `separator = ;` is an empty value and a comment, so quote the mark if it's meant, as in `separator = ";"`. Names are case-sensitive.
 
 A key owns the comments directly above it, the one beside it, and any more deeply indented ones that continue the one beside it.
 
@@ -61,13 +61,35 @@ A conversion stops at a number that would turn into a special value, as `-1000` 
 
 A new name is in the old one's section unless it gives its own. A key outside all sections is `key`, or `[] key` as a new name. `because` is optional, and `#` starts a comment. Quote anything that's empty, has a blank or starts with `#`. Join special values, and a split's new names, with `and`. One that has a comma is refused unless it's in quotes, as in `except "1,5"`.
 
+## Repeated keys, flags and continued values
+
+Programs differ, so the list of changes says what its files may hold, by `allow` lines before the first `release`. They combine freely, except `allow backslash` with `allow indent`. Without one of those two, a value ends with its line, even if that ends with `\` or the next is indented.
+
+| For | Write |
+|-|-|
+| php.ini | `allow repeats` |
+| my.cnf | `allow flags` and `allow repeats`. An `!include` line is still refused |
+| systemd units | `allow repeats` and `allow backslash` |
+| tox.ini | `allow indent` |
+
+**`allow repeats`.** A key may be set several times in a section, even under separate headers. Its value is the whole list, in file order. A change treats each occurrence like a key of its own, with its own comments, and keeps their order. An old key and its replacement agree only if their lists are the same. Two lists are never joined.
+
+**`allow flags`.** A line may be only a name of ASCII letters, digits, `_`, `-` and `.`, perhaps followed by a blank and a comment. That key is set, but has no value, so it agrees only with another flag. Splitting or converting it stops, and so does renaming it to a name that no flag can have.
+
+**`allow backslash`.** A value's line that ends with `\` is continued by the next line that isn't a comment, whatever that looks like. If that line is blank or missing, the file is refused.
+
+**`allow indent`.** A value is continued by each following line that's deeper than its key, up to the first that isn't. Blank lines and comments neither continue nor end it. A line that would continue a flag is refused. The upgrade stops if it would leave one of your keys or headers where it would continue another key's value.
+
+All that follows the `=` on a continued value's lines is value, quotes and `#` included. Comment lines and blank lines among them belong to the key, and so do comments right below that are deeper than the key. They all go where the key goes, and under `allow indent` they shift with its indentation. `remove` comments out every line, and a split or a conversion stops. Two such values agree only if their lines are the same, apart from the blanks around each.
+
 ## How far you can trust it
 
 **Proved**
 - Stopping at any release and going on from there gives the same text as going straight through, and neither way stops where the other succeeds. That's about the text and the releases passed in.
 - The text goes through just the releases that follow its stamp, or else `--from`, up to the one asked for. None that it has been through is made again. The step that chooses the releases never refuses to go forward from a listed one, unless `--from` contradicts the stamp. That the command then goes ahead is only tested.
 - Of the values that a file should hold after a change:
-  - A renamed key and the keys of a moved section keep their values.
+  - A renamed key and the keys of a moved section keep all their values, in their order. A flag stays a flag, and a continued value keeps the lines that were found for it. Finding them is only tested.
+  - A split or a conversion gives each new key one value for each occurrence of the old one, in the same order, and each is what that occurrence would give alone. A flag or a continued value is never split or converted.
   - A setting whose default changes has the same effective value as before.
   - A split value is cut into parts that join up to the whole. Extra separators are left only where `at first` or `at last` puts them. The parts go to the keys in order, and lose only the blanks around them.
   - No separator that's cut at lies wholly between the quotes of a phrase that was found in the value. Finding the phrases is only tested.
@@ -75,18 +97,19 @@ A new name is in the old one's section unless it gives its own. A key outside al
   - A special value stays as it is. No other value that is or would become the same number as a special one is accepted.
   - Old keys are gone, and no other setting is altered. No key appears that the change doesn't name, and a replacement appears only if the old key was set.
 - Of when those values can't be worked out:
-  - A replacement that disagrees always stops a rename, a move, a split or a conversion. The two values given are ones that disagree.
-  - Apart from that, a split stops only at too few or too many separators, or where it would cut such a phrase. A conversion stops only at something that isn't a plain number, has no exact answer, has a fraction under `whole`, or clashes with a special value. Nothing else stops.
+  - A replacement that disagrees always stops a rename, a move, a split or a conversion. The two values given are ones that disagree. For a repeated key, the value is the whole list.
+  - Apart from that, a split stops only at too few or too many separators, or where it would cut such a phrase. A conversion stops only at something that isn't a plain number, has no exact answer, has a fraction under `whole`, or clashes with a special value. Both stop at a flag or a continued value, and a rename stops at a flag that can't have its new name. The occurrence given is one that has that fault. Nothing else stops.
 - A dry run writes no file, and any other run makes at most one update.
 
 The proofs about values stop short of the text: nothing proves that the edits are right. They also say nothing of a run that panics or runs out of memory.
 
-**Checked on every run.** After each release the new text is read back. It has to hold exactly those values, the new stamp and every comment, or nothing is saved. A key's comments have to be with the key that took its place, and no other comment of yours may have joined a key. Your opening lines have to be first, and unchanged. This check uses the same reader as the edits do.
+**Checked on every run.** After each release the new text is read back. It has to hold exactly those values, with every occurrence in its order and every line of a continued value, the new stamp and every comment, or nothing is saved. A key's comments have to be with the key that took its place, at the same occurrence, and no other comment of yours may have joined a key. Your opening lines have to be first, and unchanged. This check uses the same reader as the edits do.
 
 **Only tested**
-- Reading both formats, including which key a comment belongs to, which lines are opening lines and where a value's quoted phrases are.
+- Reading both formats, including which key a comment belongs to, which lines continue a value, which lines are opening lines and where a value's quoted phrases are.
 - That the edits pass the check, and that a value is refused for its quotes only if none can hold it.
 - That lines which no change is about keep their text, their endings and their order, and that blank lines come and go only next to an edit.
+- That a continued value's lines are written as they were or shift with their key, and that `remove` comments out each of them.
 - That a converted number is written the shortest way, and which of two overlapping separators is cut at.
 - That a change in the wrong order within its release is refused.
 - The wording and line numbers of messages, which replacements you're asked to check, and the exit codes.
