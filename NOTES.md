@@ -1,7 +1,8 @@
 # Notes
 
 ## Open questions
-- Should a blank line part a removed continued value from the key below it? One does for a removed value of one line, but the ticket's tox.ini case has none between `#   ruff` and `x = 1`. The program follows that case, so those lines then count as that key's comments, and go along if a later release moves it. The blank line is still added if a comment of hers is in or right above those lines (rule 3), or if a header or the next key's comments follow. To have it always, drop `Item.removed`.
+- May a key pass an include line? The ticket doesn't say. An included file may set the same key, and then their order decides its value, so rule 1 says no. The program keeps each key on its side (rule 15), even if that takes a second header of the same name, and stops where it can't.
+- Should an old default be written at all if an included file may set that key? It's written above every include line, so an included value still overrules it. But if the server collects that key's values into a list, the old default joins them. The command can't tell without opening the file, and stopping would stop nearly every `default` for a my.cnf.
 
 ## Rules that must always hold
 1. Every setting that survives means after the upgrade what it meant before, whether I wrote it down or relied on its default.
@@ -16,6 +17,9 @@
 10. My opening lines are still the first lines of my file, exactly as I wrote them, after any upgrade.
 11. A repeated key that survives keeps all its values, in their order. Two lists are never joined.
 12. No upgrade parts a value from one of its lines, or makes another line part of it.
+13. No upgrade loses, adds or rewrites an include line.
+14. The command reads no settings file but the one that I name.
+15. For rule 1's sake, no key or include line passes an include line, and an old default goes above them all.
 
 ## Other rules
 - A file with a key that's set twice, or with a line of another format, is refused even if no change touches it, unless an `allow` line admits it. Programs differ on what such lines mean.
@@ -35,7 +39,11 @@
 - Under `allow indent`, keys that arrive in a section with none keep their indentation, unless one would be continued by the next key or header. Then they all take the first one's, or that header's if it's deeper.
 - A carriage return that doesn't end its line is refused within a continued value too.
 - A stamp among a value's lines is still the stamp. It goes where they go, and stays in the file if they're merged or removed. `remove` stops at a value's line that would be read as the stamp once it's commented out.
-- The stop for a value that no quotes can hold gives her line only if the list has an `allow` line.
+- A blank line parts a removed value, of one line or several, from the key, header or include line below it.
+- The stop for a value that no quotes can hold gives her line. An old default has none.
+- `!include=x` is a key, since no blank follows the word. Without `allow includes`, so is `!include a=b`. With it, a change that would write a key so that it reads as an include line stops the upgrade.
+- A backslash at the end of an include line is part of its path, and continues nothing.
+- A comment that continues a key's, or is an opening line or the stamp, doesn't belong to an include line right below it.
 - If an old key and its replacement agree, the old line goes, and its comments go above the replacement, or above the matching occurrence of a repeated one.
 - An old default that has been written down is then like any other setting. Later releases convert it, it can conflict with a replacement, and it stays if the default changes back.
 - `#` or `;` right after `=` starts a value, as in `color = #fff`, unless a blank or the end of the line follows it.
@@ -45,7 +53,7 @@
 - A part that has a whole phrase keeps its quotes, so `"x", "y"` gives a part that's written `'"x"'`.
 - A split trims the blanks around each part. Of two separators that overlap, it takes the first, or with `at last` the last. The comments go to the part that keeps the old name, or else to the first.
 - A converted value gets a comment with what it was, since her own comments may speak of the old unit. Only plain decimals convert, and `010` is ten. The result is written the shortest way.
-- A key that changes section goes after the last key there, and takes its indentation. A missing section is added at the end. A section that renames have emptied keeps its header.
+- A key that changes section goes after the last key there, and takes its indentation. A missing section is added at the end. Include lines can change both places, as README.md says. A section that renames have emptied keeps its header.
 - Moving `[a]` doesn't move `[a.b]`. The report asks her to check each key that she had set in the new section and not in the old, even if the two are being merged.
 - Blank lines may be added or dropped next to an edit, to keep comments with the right key. One goes above a key's or a header's comment that would otherwise become an opening line. A byte-order mark, each line's ending and a missing final newline are kept.
 - Within one release, a change can't be about a name that an earlier one took away. Nor can it convert or split a key under its own name once an earlier change has set that name, since she may have written it in its final form.
