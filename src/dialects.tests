@@ -194,7 +194,7 @@ test "no comment of hers joins the key below a removed value" {
   expect outcome("indent", "remove a", "# why\na =\n x\nb = 1") == "# why\n{removed}\nb = 1"
   expect outcome("indent", "remove a\nremove z", "z = 1 # why\na =\n x\nb = 1")
     == "# why\n{gone}\n# z = 1\n{removed}\nb = 1"
-  next = each("# why\nb = 1", "[s]")
+  next = each("b = 1", "# why\nb = 1", "[s]")
   expect outcome("indent", "remove a", "a =\n x\n{next}") == "{removed}\n{next}"
 }
 

@@ -38,10 +38,9 @@ pub data Heading {
 
 pub type Item =
   | entry(Entry)
-  | loose(Line)          // a blank line, or a comment that belongs to no key
-  | removed(List<Line>)  // a continued value that had no comments, and was just commented out
-  | opening(Line)        // a `#!` line or a coding line, which has to stay at the top
-  | stamp(Line)          // the comment that says which release the file is for
+  | loose(Line)    // a blank line, or a comment that belongs to no key
+  | opening(Line)  // a `#!` line or a coding line, which has to stay at the top
+  | stamp(Line)    // the comment that says which release the file is for
 
 // Only the first section has no heading. Several may have the same name.
 pub data Section { heading: Heading? = none, items: List<Item> = [] }
@@ -298,7 +297,7 @@ pub fn Document.comments(self) -> Comments {
           found.unowned.push(syntax.trim(line.text))
           found.opening.push(line)
         }
-        :removed(_) | :stamp(_) => {}
+        :stamp(_) => {}
       }
     }
   }
@@ -355,7 +354,6 @@ pub fn Item.lines(self) -> List<Line> {
         + entry.below
     }
     :loose(line) | :opening(line) | :stamp(line) => [line]
-    :removed(lines) => lines
   }
 }
 
@@ -377,10 +375,7 @@ fn Document.lines(self) -> List<Line> {
       own = item.lines()
       if needs_gap(lines, previous, own[0], is_owner: item is :entry(_)) { lines.push(gap) }
       lines.append(own)
-
-      // A comment right above a removed value still has to be kept from the next key.
-      follows_comment = previous is some(:loose(line)) and syntax.is_comment(line.text)
-      if not (item is :removed(_) and follows_comment) { previous = item }
+      previous = item
     }
   }
 
@@ -396,8 +391,6 @@ fn needs_gap(above: [Line], previous: read Item?, next: Line, is_owner: Bool) ->
   match previous {
     some(:entry(entry)) => entry.is_continued_by(next.text) and stamped_release(next.text) is none
     some(:loose(line)) => is_owner and syntax.is_comment(line.text)
-    // None of these lines is a comment of hers, so a key's own line may follow directly.
-    some(:removed(_)) => is_owner and syntax.read_line(next.text) is some(:comment | :header(_))
     some(:opening(_)) | some(:stamp(_)) | none => false
   }
 }

@@ -102,9 +102,7 @@ fn as_comments(entry: Entry, notes: [Text]) -> List<Item> {
   comments = if entry.further.is_empty() { entry.comments() } else { copy entry.above }
   start = indented(comments + added, entry.assignment.indent).map(line => Item.loose(line))
   if entry.further.is_empty() { return start }
-  items = start + rest_as_comments(entry)
-  is_bare = entry.comments().is_empty() and entry.stamps().is_empty()
-  if is_bare { [:removed(items.flat_map(item => item.lines()))] } else { items }
+  start + rest_as_comments(entry)
 }
 
 // All that follows the first line of a continued value, commented out.

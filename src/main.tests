@@ -606,7 +606,7 @@ test "an indented value shifts with its key, or is commented out whole" with sce
       """
     expect previewed_with(changes, text) == CommandResult {
       stdout: """
-        @@ -1,12 +1,15 @@
+        @@ -1,12 +1,16 @@
         +# settings-release: 2
         +
          [testenv]
@@ -621,6 +621,7 @@ test "an indented value shifts with its key, or is commented out whole" with sce
         +# commands =
         +#   pytest
         +#   ruff
+        +
          x = 1
         {" "}
          [env]
@@ -663,6 +664,58 @@ test "an occurrence with a part that no quotes can hold is named by its line" wi
       exit_code: 1,
       stderr: `app.conf: line 2: no quotes can hold the value in c = '"#'`
         + "\nThe file hasn't been changed.\n",
+    }
+  })
+}
+
+test "a removed continued value stays behind when the key below it moves" with scenarios {
+  with_tool(() => {
+    changes = """
+      allow indent
+      release 1
+      release 2
+      remove [testenv] usedevelop
+      release 3
+      rename [testenv] setenv to [env] set_env
+
+      """
+    text = """
+      [testenv]
+      usedevelop =
+          true
+      setenv =
+          A=1
+      commands = pytest
+
+      [env]
+      x = 1
+
+      """
+    expect previewed_with(changes, text) == CommandResult {
+      stdout: """
+        @@ -1,9 +1,13 @@
+        +# settings-release: 3
+        +
+         [testenv]
+        -usedevelop =
+        -    true
+        -setenv =
+        -    A=1
+        +# Release 2 no longer has this setting.
+        +# usedevelop =
+        +#     true
+        +
+         commands = pytest
+        {" "}
+         [env]
+         x = 1
+        +set_env =
+        +    A=1
+        2: commented out [testenv] usedevelop, which is gone
+        3: renamed [testenv] setenv to [env] set_env
+        app.conf would go from release 1 to 3
+
+        """,
     }
   })
 }
