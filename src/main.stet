@@ -7,7 +7,6 @@ import printf
 import ./change_list
 import ./changes { History }
 import ./continuing
-import ./dialects { Dialect }
 import ./document { Document, Unreadable }
 import ./editing
 import ./meaning
@@ -78,11 +77,8 @@ fn prepare(options: Options, history: History, text: Str) -> Outcome {
   events = report.describe(file, way.releases) catch e { fail stopped(options.file, e.explanation) }
   upgraded = upgrade.through(text, way.releases, history.dialect) catch e {
     fail stopped(options.file, match e {
-      editing.Unwritable(unwritable) => {
-        // A list with no `allow` line keeps the message that it has always had.
-        place = if history.dialect == Dialect {} { "" } else { culprit(file, way) }
-        "{place}no quotes can hold the value in {unwritable.setting}"
-      }
+      editing.Unwritable(unwritable) =>
+        culprit(file, way) + "no quotes can hold the value in {unwritable.setting}"
       document.FalseStamp(_) => culprit(file, way)
         + "its comment would be put on a line of its own and be read as the stamp, so reword it"
       editing.StampInValue(_) =>

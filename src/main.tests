@@ -98,7 +98,7 @@ test "bad input is refused with its reason" with scenarios {
 test "text that can't be carried over stops the upgrade" with scenarios {
   with_tool(() => {
     (text, reason) = each(
-      (`a = x:'"#'`, `no quotes can hold the value in c = '"#'`),
+      (`a = x:'"#'`, `line 1: no quotes can hold the value in c = '"#'`),
       ("a = 1:2 # settings-release: 9\nb = 1", false_stamp(1)[..]),
     )
 
@@ -716,6 +716,16 @@ test "a removed continued value stays behind when the key below it moves" with s
         app.conf would go from release 1 to 3
 
         """,
+    }
+  })
+}
+
+test "a value that no quotes can hold is named by its line with no `allow` line" with scenarios {
+  with_tool(() => {
+    expect previewed("split [a] c at : into p and q", "[a]\nc = x:\"it's\"\n") == CommandResult {
+      exit_code: 1,
+      stderr: "app.conf: line 2: no quotes can hold the value in [a] q = \"it's\"\n"
+        + "The file hasn't been changed.\n",
     }
   })
 }
