@@ -71,12 +71,14 @@ fn read_allowance(edit reader: Words, edit dialect: Dialect) {
     dialect.has_repeats = true
   } else if reader.skip("flags") {
     dialect.has_flags = true
+  } else if reader.skip("includes") {
+    dialect.has_includes = true
   } else if reader.skip("backslash") {
     allow_continuation(edit dialect, :backslash)
   } else if reader.skip("indent") {
     allow_continuation(edit dialect, :indent)
   } else {
-    fail reader.expected("`repeats`, `flags`, `backslash` or `indent`")
+    fail reader.expected("`repeats`, `flags`, `includes`, `backslash` or `indent`")
   }
 }
 

@@ -204,6 +204,8 @@ test "`allow` lines add up" {
   expect allowed("allow repeats  # extension=") == Dialect { has_repeats: true }
   expect allowed("allow backslash\nallow flags")
     == Dialect { has_flags: true, continuation: :backslash }
+  expect allowed("allow includes\nallow indent")
+    == Dialect { has_includes: true, continuation: :indent }
   expect allowed("allow indent\n\nallow indent") == Dialect { continuation: :indent }
 }
 
@@ -212,7 +214,10 @@ test "an `allow` line that's late, unknown or at odds with another is refused at
     ("release 0\nallow flags", "`allow` has to come before the first `release`"),
     ("allow indent\nallow backslash", "`allow backslash` and `allow indent` can't be combined"),
     ("allow backslash\nallow indent", "`allow backslash` and `allow indent` can't be combined"),
-    ("\nallow tabs", "expected `repeats`, `flags`, `backslash` or `indent`, but found `tabs`"),
+    (
+      "\nallow tabs",
+      "expected `repeats`, `flags`, `includes`, `backslash` or `indent`, but found `tabs`",
+    ),
     ("\nallow flags repeats", "expected the end of the line, but found `repeats`"),
   )
 

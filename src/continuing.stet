@@ -4,7 +4,7 @@ import ./dialects { Continuation }
 import ./document { Document, Entry, Unreadable }
 import ./syntax
 
-// Edits have left a key or a header below a shallower key, whose value it would continue.
+// Edits have left a line below a shallower key, whose value it would continue.
 pub data Swallowed { line_number: Int }
 
 // The index of the last line of the value whose key is on `lines[first]`.
@@ -52,8 +52,8 @@ fn last_by_indent(lines: [Str], first: Int) -> Int {
   last
 }
 
-// Fails if a key or a header would be read as more of the value above it. A blank line wouldn't
-// prevent that, and lines that no change is about can't be shifted.
+// Fails if a key, a header or an include line would be read as more of the value above it. A blank
+// line wouldn't prevent that, and lines that no change is about can't be shifted.
 pub fn check_apart(file: Document) {
   if file.dialect.continuation is not some(:indent) { return }
   var above: read Entry? = none
@@ -64,6 +64,11 @@ pub fn check_apart(file: Document) {
     }
 
     for item in section.items {
+      if item is :include(include) {
+        check_below(above, include.line.text, include.line_number)
+        above = none
+      }
+
       :entry(entry) = item else continue
       check_below(above, entry.assignment.indent, entry.line_number)
       above = entry

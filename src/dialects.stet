@@ -3,6 +3,7 @@
 pub data Dialect {
   has_repeats: Bool = false,
   has_flags: Bool = false,
+  has_includes: Bool = false,
   continuation: Continuation? = none,
 }
 

@@ -205,3 +205,43 @@ test "keys that arrive in an empty section are lined up, if a value would take i
   expect outcome("indent", "move [s] to [t]", "[t]\n[s]\na = 1\n[s]\n b = 1") == "[t]\na = 1\nb = 1"
   expect outcome("indent", "move [s] to [t]", "[t]\n[s]\n a = 1\nb = 1") == "[t]\n a = 1\nb = 1"
 }
+
+test "a refusal names `allow includes` only if that would admit the line" {
+  advice =
+    ". If your program takes includes, put `allow includes` at the top of the list of changes"
+  line = each("!include a", " \t!includedir\t a b ", "!include # a", "!include ;", "!include c:=")
+  expect outcome("includes", "", line) == line
+  expect outcome("flags", "", line) == unexpected + advice
+  expect outcome("", "", "!include a=b\n!include a=c").ends_with(advice)
+  expect outcome("backslash", "", "!includedir a=b\\").ends_with(advice)
+  expect not outcome("backslash", "", "a = \\\n!includedir b\\").ends_with(advice)
+  other = each("!includes a", "!Include a", "! include a", "!include/a", "!include a\rb")
+  expect outcome(each("", "includes"), "", other) == unexpected
+}
+
+test "an include line needs a path" {
+  expect outcome("includes", "", each("!include", " !includedir \t", "!include\r\n"))
+    == "line 1: an include line needs a path"
+}
+
+test "a path with `=` makes a key only without `allow includes`" {
+  expect outcome("", "rename '!include a' to c", "!include a=b") == "c=b"
+  expect outcome("includes", "rename '!include a' to c", "!include a=b") == "!include a=b"
+  expect outcome("includes", "rename !include to c", "!include=b") == "c=b"
+}
+
+test "an include line ends a value unless it continues it, and is never continued itself" {
+  expect outcome("includes indent", "remove a", "a =\n !include x\n !include")
+    == "{gone}\n# a =\n#  !include x\n#  !include"
+  text = "a = 1\n!include x\\\n"
+  expect outcome("includes {each("indent", "backslash")}", "rename b to c", "{text} b = 1")
+    == "{text} c = 1"
+}
+
+test "an include line keeps its own comments, and gets no others" {
+  include = each("", "; own\r\n") + "!include x # settings-release: 9\r\n"
+  expect outcome("includes", "remove a", "a = 1 # why\n{include}")
+    == "# why\n{gone}\n# a = 1\n\n{include}"
+  expect outcome("includes", "move [s] to [t]", "[t]\na = 1\n[s] # why\n{include}")
+    == "[t]\na = 1\n\n# why\n\n{include}"
+}

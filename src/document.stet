@@ -36,8 +36,12 @@ pub data Heading {
   line_number: Int? = none,
 }
 
+// An `!include` or `!includedir` line, and its comments.
+pub data Include { above: List<Line>, line: Line, line_number: Int }
+
 pub type Item =
   | entry(Entry)
+  | include(Include)
   | loose(Line)    // a blank line, or a comment that belongs to no key
   | opening(Line)  // a `#!` line or a coding line, which has to stay at the top
   | stamp(Line)    // the comment that says which release the file is for
@@ -58,7 +62,8 @@ pub data Document {
 pub data Comments {
   owned: Map<Name, List<List<Text>>> = Map(),  // for each occurrence of a key
   unowned: List<Text> = [],
-  opening: List<Line> = [],  // the opening lines among those, exactly as they're written
+  opening: List<Line> = [],         // the opening lines among those, exactly as they're written
+  includes: List<List<Text>> = [],  // each include line below its comments, all as they're written
 }
 
 pub data Unreadable { line_number: Int, problem: Text }
@@ -175,6 +180,15 @@ pub fn parse(text: Str, dialect: Dialect = Dialect {}) -> Document {
     if index < next { continue }
     line_number = index + 1
     line = cut_ending(whole_line, document.ending)
+    if dialect.has_includes and syntax.included_path(line.text) is some(path) {
+      if path.is_empty() {
+        fail Unreadable { line_number, problem: "an include line needs a path" }
+      }
+
+      section.items.push(:include(Include { above: replace(edit comments, []), line, line_number }))
+      continue
+    }
+
     match read_content(line.text, line_number, dialect) {
       :blank => section.add_loose(replace(edit comments, []) + [line])
       :comment if is_opening(line.text, index, body) => section.items.push(:opening(line))
@@ -198,10 +212,18 @@ pub fn parse(text: Str, dialect: Dialect = Dialect {}) -> Document {
         name = section.name_of(assignment)
         if not dialect.has_repeats and first_lines.put(name, line_number) is some(first) {
           problem = "{name} is already set on line {first}. {admission("repeats")}"
-          fail Unreadable { line_number, problem }
+          fail refusal(line.text, line_number, problem)
         }
 
-        next = continuing.last_line(texts, index, dialect.continuation) + 1
+        last = continuing.last_line(texts, index, dialect.continuation) catch e {
+          fail if e.line_number == line_number {
+            refusal(line.text, line_number, e.problem)
+          } else {
+            e
+          }
+        }
+
+        next = last + 1
         var further = List<Further>()
         for at in index + 1..next { further.push(document.read_further(whole_lines[at], at + 1)) }
         section.items.push(:entry(Entry {
@@ -245,12 +267,21 @@ fn Document.read_further(edit self, whole_line: Str, line_number: Int) -> Furthe
 fn read_content(line: Str, line_number: Int, dialect: Dialect) -> Content {
   if syntax.read_line(line) is some(content) { return content }
   problem = "expected `key = value`, `[section]` or a comment"
-  flag = syntax.read_flag(line) else fail Unreadable { line_number, problem }
+  flag = syntax.read_flag(line) else fail refusal(line, line_number, problem)
   if not dialect.has_flags {
     fail Unreadable { line_number, problem: "{problem}. {admission("flags")}" }
   }
 
   :assignment(flag)
+}
+
+// Names `allow includes` if that would admit the line, even one that was read as a key for its `=`.
+fn refusal(line: Str, line_number: Int, problem: Str) -> Unreadable {
+  if syntax.included_path(line) is some(path) and not path.is_empty() {
+    return Unreadable { line_number, problem: "{problem}. {admission("includes")}" }
+  }
+
+  Unreadable { line_number, problem }
 }
 
 fn admission(feature: Str) -> Text {
@@ -292,6 +323,7 @@ pub fn Document.comments(self) -> Comments {
           )
           found.owned.get_or_insert(section.name_of(entry.assignment), []).push(own)
         }
+        :include(_) => found.includes.push(item.lines().map(line => line.text))
         :loose(line) => if not item.is_blank() { found.unowned.push(syntax.trim(line.text)) }
         :opening(line) => {
           found.unowned.push(syntax.trim(line.text))
@@ -353,6 +385,7 @@ pub fn Item.lines(self) -> List<Line> {
         + entry.further.map(further => further.line)
         + entry.below
     }
+    :include(include) => include.above + [include.line]
     :loose(line) | :opening(line) | :stamp(line) => [line]
   }
 }
@@ -373,7 +406,10 @@ fn Document.lines(self) -> List<Line> {
 
     for item in section.items {
       own = item.lines()
-      if needs_gap(lines, previous, own[0], is_owner: item is :entry(_)) { lines.push(gap) }
+      if needs_gap(lines, previous, own[0], is_owner: item is :entry(_) | :include(_)) {
+        lines.push(gap)
+      }
+
       lines.append(own)
       previous = item
     }
@@ -382,7 +418,8 @@ fn Document.lines(self) -> List<Line> {
   lines
 }
 
-// `is_owner` says whether `next` starts an entry or a heading, which own the comments above them.
+// `is_owner` says whether `next` starts an entry, a heading or an include line, which own the
+// comments above them.
 fn needs_gap(above: [Line], previous: read Item?, next: Line, is_owner: Bool) -> Bool {
   // An owner would lose a comment that became an opening line.
   top = above.first() else next
@@ -391,7 +428,7 @@ fn needs_gap(above: [Line], previous: read Item?, next: Line, is_owner: Bool) ->
   match previous {
     some(:entry(entry)) => entry.is_continued_by(next.text) and stamped_release(next.text) is none
     some(:loose(line)) => is_owner and syntax.is_comment(line.text)
-    some(:opening(_)) | some(:stamp(_)) | none => false
+    some(:include(_)) | some(:opening(_)) | some(:stamp(_)) | none => false
   }
 }
 

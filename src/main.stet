@@ -83,9 +83,17 @@ fn prepare(options: Options, history: History, text: Str) -> Outcome {
         + "its comment would be put on a line of its own and be read as the stamp, so reword it"
       editing.StampInValue(_) =>
         culprit(file, way) + "it would be commented out and be read as the stamp, so reword it"
-      continuing.Swallowed(_) => culprit(file, way)
-        + "once the lines around it have moved, a value would take in the deeper line below it, "
-        + "so indent the keys and headers there alike"
+      continuing.Swallowed(_) => {
+        lines = if file.dialect.has_includes {
+          "keys, headers and include lines"
+        } else {
+          "keys and headers"
+        }
+
+        culprit(file, way)
+          + "once the lines around it have moved, a value would take in the deeper line below it, "
+          + "so indent the {lines} there alike"
+      }
       upgrade.FailedCheck(check) =>
         "the text for release {check.release} didn't read back correctly"
       Unreadable(_) | meaning.Obstacle(_) => panic("the report has been through the same changes")

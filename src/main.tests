@@ -729,3 +729,187 @@ test "a value that no quotes can hold is named by its line with no `allow` line"
     }
   })
 }
+
+test "a my.cnf may end with an include line" with scenarios {
+  with_tool(() => {
+    changes = """
+      allow flags
+      allow repeats
+      allow includes
+      release 1
+      release 2
+      rename [mysqld] key_buffer to key_buffer_size
+
+      """
+    text = """
+      [mysqld]
+      skip-networking
+      key_buffer = 16M
+
+      # Local additions.
+      !includedir /etc/mysql/conf.d/
+
+      """
+    expect previewed_with(changes, text) == CommandResult {
+      stdout: """
+        @@ -1,6 +1,8 @@
+        +# settings-release: 2
+        +
+         [mysqld]
+         skip-networking
+        -key_buffer = 16M
+        +key_buffer_size = 16M
+        {" "}
+         # Local additions.
+         !includedir /etc/mysql/conf.d/
+        2: renamed [mysqld] key_buffer to [mysqld] key_buffer_size
+        app.conf would go from release 1 to 2
+
+        """,
+    }
+  })
+}
+
+test "an include line keeps its indentation and its comment" with scenarios {
+  with_tool(() => {
+    changes = """
+      allow includes
+      release 1
+      release 2
+      remove [mysqld] query_cache_size
+
+      """
+    text = """
+      [mysqld]
+      # Shared with the replicas.
+        !include site.cnf
+
+      query_cache_size = 16M
+
+      """
+    expect previewed_with(changes, text) == CommandResult {
+      stdout: """
+        @@ -1,5 +1,8 @@
+        +# settings-release: 2
+        +
+         [mysqld]
+         # Shared with the replicas.
+           !include site.cnf
+        {" "}
+        -query_cache_size = 16M
+        +# Release 2 no longer has this setting.
+        +# query_cache_size = 16M
+        2: commented out [mysqld] query_cache_size, which is gone
+        app.conf would go from release 1 to 2
+
+        """,
+    }
+  })
+}
+
+test "an include line isn't a key, whatever its path holds" with scenarios {
+  with_tool(() => {
+    changes = """
+      allow includes
+      release 1
+      release 2
+
+      """
+    text = """
+      !include role=db #1.cnf
+      !include role=db #1.cnf
+      [mysqld]
+
+      """
+    expect previewed_with(changes, text) == CommandResult {
+      stdout: """
+        @@ -1,3 +1,5 @@
+        +# settings-release: 2
+        +
+         !include role=db #1.cnf
+         !include role=db #1.cnf
+         [mysqld]
+        app.conf would go from release 1 to 2
+
+        """,
+    }
+  })
+}
+
+test "a line that continues a value isn't an include line" with scenarios {
+  with_tool(() => {
+    changes = """
+      allow includes
+      allow backslash
+      release 1
+      release 2
+      remove [a] banner
+
+      """
+    text = """
+      [a]
+      banner = Never write \\
+      !include this.cnf
+
+      """
+    expect previewed_with(changes, text) == CommandResult {
+      stdout: """
+        @@ -1,3 +1,6 @@
+        +# settings-release: 2
+        +
+         [a]
+        -banner = Never write \\
+        -!include this.cnf
+        +# Release 2 no longer has this setting.
+        +# banner = Never write \\
+        +# !include this.cnf
+        2: commented out [a] banner, which is gone
+        app.conf would go from release 1 to 2
+
+        """,
+    }
+  })
+}
+
+test "an include line is refused without its `allow` line, or without a path" with scenarios {
+  with_tool(() => {
+    releases = "release 1\nrelease 2\n"
+    text = "[mysqld]\nport = 3306\n"
+    expect previewed_with("allow flags\nallow repeats\n{releases}", "{text}!includedir conf.d\n")
+      == refusal(
+        "app.conf: line 3: expected `key = value`, `[section]` or a comment. If your program takes "
+          + "includes, put `allow includes` at the top of the list of changes"
+      )
+    expect previewed_with("allow includes\n{releases}", "{text}\n!include \n")
+      == refusal("app.conf: line 4: an include line needs a path")
+  })
+}
+
+test "an included file has no say in the upgrade, and is left alone" with scenarios {
+  with_tool(() => {
+    includes = "!include conf.d/site.cnf\n!includedir conf.d\n"
+    write_file("changes", "allow includes\n{history}")
+    write_file("plain", "a = 1\n{includes}")
+    write_file("conf.d/site.cnf", "a = 2\nb = 3\n?")
+    expect run_command("changes plain --from 1 --to 2").exit_code == 0
+    expect read_file("plain") == "# settings-release: 2\n\nb = 1\n{includes}"
+    expect read_file("conf.d/site.cnf") == "a = 2\nb = 3\n?"
+  })
+}
+
+fn stop(message: Str) -> CommandResult {
+  CommandResult { exit_code: 1, stderr: "app.conf: {message}\nThe file hasn't been changed.\n" }
+}
+
+// Her lines have shifted by the time that changes added to this list are made.
+const with_includes = "allow includes\nrelease 1\nrelease 2\nrelease 3\n"
+
+test "an upgrade stops at an include line that would come to continue a value" with scenarios {
+  with_tool(() => {
+    text = "\ta = 1\n      b = 1\n\t !include x\n"
+    expect previewed_with("allow indent\n{with_includes}remove b", text) == stop(
+      "line 3: once the lines around it have moved, a value would take in the deeper line below "
+        + "it, so indent the keys, headers and include lines there alike"
+    )
+  })
+}

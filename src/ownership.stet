@@ -32,9 +32,10 @@ fn hand_on(edit comments: Comments, from: Name, to: Name) {
 }
 
 // Whether each wanted comment is found with its own occurrence of its key, or with no key if it has
-// none, and the opening lines are still first.
+// none, the opening lines are still first, and the include lines are as they were.
 pub fn are_kept(wanted: Comments, found: Comments) -> Bool {
   found.opening.first_items(wanted.opening.size) == wanted.opening
+    and found.includes == wanted.includes
     and includes_all(found.unowned, wanted.unowned)
     and wanted.owned.all((name, own) => {
       found.owned.get(name) is some(there)

@@ -3,7 +3,7 @@ import ./dialects { Dialect }
 
 // Whether `after` has the comments of `before` where a change should leave them.
 fn accepts(change: Str, before: Str, after: Str) -> Bool {
-  dialect = Dialect { has_repeats: true }
+  dialect = Dialect { has_repeats: true, has_includes: true }
   var wanted = document.parse(before, dialect).comments()
   follow(edit wanted, change_list.parse("release 1\n{change}").releases[0].changes[0])
   are_kept(wanted, document.parse(after, dialect).comments())
@@ -38,4 +38,20 @@ test "an opening line has to stay first, exactly as it was" {
 test "a comment has to stay with its own occurrence" {
   expect accepts("rename a to b", "a = 1\na = 1 # x", "b = 1\nb = 1 # x")
   expect not accepts("rename a to b", "a = 1\na = 1 # x", "b = 1 # x\nb = 1")
+}
+
+test "include lines have to stay exactly as they were, in order, each below its comments" {
+  before = "# x\n!include a\n!include b"
+  expect accepts("remove a", before, before)
+  after = each(
+    "# x\n!include a",
+    "# x\n!include a\n!include b\n!include b",
+    "# x\n!include a \n!include b",
+    "!include b\n# x\n!include a",
+    "!include a\n# x\n!include b",
+    "# x\n\n!include a\n!include b",
+    "# y\n# x\n!include a\n!include b",
+  )
+
+  expect not accepts("remove a", before, after)
 }

@@ -134,6 +134,14 @@ pub fn read_flag(line: Str) -> Assignment? {
   Assignment { indent, key, equals: "", value: "", tail }
 }
 
+// The path of an `!include` or `!includedir` line, which is empty if it's missing. Returns none for
+// any other line.
+pub fn included_path(line: Str) -> Str? {
+  (word, rest) = trim(line).cut_in(blanks)
+  if word is not "!include" | "!includedir" or line.has('\r') { return none }
+  trim(rest else "")
+}
+
 // Where the comment after an unquoted value starts, or else the end. Nothing in a quoted phrase
 // starts one, so `sh -c "a ; b"` is all value.
 fn comment_start(written: Str) -> Int {
