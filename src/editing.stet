@@ -13,6 +13,9 @@ pub data Unwritable { setting: Occurrence, line_number: Int? }
 // A line of a continued value would be read as the stamp if it were commented out.
 pub data StampInValue { line_number: Int }
 
+// This key's line would be read as an include line.
+pub data FalseInclude { name: Name, line_number: Int? }
+
 data Place { section: Int, item: Int }
 
 // What to put in place of some items, in file order.
@@ -219,15 +222,19 @@ fn places_in(file: Document, section_name: Str) -> Map<Text, Deque<Place>> {
 }
 
 fn reassigned(entry: Entry, setting: Occurrence, dialect: Dialect) -> Entry {
-  renamed = entry.assignment.with_key(setting.name.key)
+  var assignment = entry.assignment.with_key(setting.name.key)
 
   // Any other kind of value is only ever renamed.
-  :text(text) = setting.value else return Entry { ..entry, assignment: renamed }
-  Entry {
-    ..entry,
-    assignment: renamed.with_value(text, dialect)
-      else fail Unwritable { setting, line_number: entry.line_number },
+  if setting.value is :text(text) {
+    assignment = assignment.with_value(text, dialect)
+      else fail Unwritable { setting, line_number: entry.line_number }
   }
+
+  if dialect.has_includes and syntax.included_path(assignment.line()) is not none {
+    fail FalseInclude { name: setting.name, line_number: entry.line_number }
+  }
+
+  Entry { ..entry, assignment }
 }
 
 fn add_comments(edit entry: Entry, comments: [Line]) {

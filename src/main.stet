@@ -83,6 +83,8 @@ fn prepare(options: Options, history: History, text: Str) -> Outcome {
         + "its comment would be put on a line of its own and be read as the stamp, so reword it"
       editing.StampInValue(_) =>
         culprit(file, way) + "it would be commented out and be read as the stamp, so reword it"
+      editing.FalseInclude(found) =>
+        culprit(file, way) + "the key {found.name} would be read as an include line"
       continuing.Swallowed(_) => {
         lines = if file.dialect.has_includes {
           "keys, headers and include lines"

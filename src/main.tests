@@ -913,3 +913,17 @@ test "an upgrade stops at an include line that would come to continue a value" w
     )
   })
 }
+
+test "no key is written so that it reads as an include line" with scenarios {
+  with_tool(() => {
+    key = each("!include", "!includedir x")
+    (change, place) = each(
+      ("rename a to '{key}'", "line 1: "),
+      ("split a at : into b and '{key}'", "line 1: "),
+      ("default '{key}' from 1 to 2", ""),
+    )
+
+    expect previewed_with(with_includes + change, "a = 1:2")
+      == stop("{place}the key {key} would be read as an include line")
+  })
+}

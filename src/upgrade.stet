@@ -97,6 +97,7 @@ pub fn her_line(take file: Document, releases: [Release]) -> Int? {
         editing.Unwritable(found) => found.line_number
         FalseStamp(found) => found.line_number
         editing.StampInValue(found) => found.line_number
+        editing.FalseInclude(found) => found.line_number
         continuing.Swallowed(found) => found.line_number
         else => panic("nothing else stopped these edits before")
       }
