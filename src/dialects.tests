@@ -245,3 +245,29 @@ test "an include line keeps its own comments, and gets no others" {
   expect outcome("includes", "move [s] to [t]", "[t]\na = 1\n[s] # why\n{include}")
     == "[t]\na = 1\n\n# why\n\n{include}"
 }
+
+fn moved_among_includes(text: Str) -> Text {
+  outcome("includes repeats", "rename [s] a to [t] a", text)
+}
+
+test moved_among_includes {
+  "[s]\na=1\n[t]\nb=1\n!include x\nc=1" => "[s]\n[t]\nb=1\na=1\n!include x\nc=1"
+  "[t]\nb=1\n!include x\n[s]\na=1"      => "[t]\nb=1\n!include x\na=1\n\n[s]"
+  "[s]\n!include x\na=1"                => "[s]\n!include x\n\n[t]\na=1"
+  "[s]\na=1\n!include x"                => "[t]\na=1\n\n[s]\n!include x"
+  "[s]\na=1\n!include x\na=2\n[t]"      => "[t]\na=1\n\n[s]\n!include x\n[t]\na=2"
+}
+
+test "an old default goes above every include line, and their comments" {
+  rest = each("", "b = 1\n", "[s]\nb = 1\n")
+  header = each("[s]", "[t]")
+  text = outcome("includes", "default [s] a from 1 to 2", "{header}\n# own\n!include x\n{rest}")
+  between = if header == "[s]" { "" } else { "[t]\n" }
+  expect text.starts_with("[s]\n# Release 2")
+  expect text.ends_with("\na = 1\n\n{between}# own\n!include x\n{rest}")
+}
+
+test "a key that arrives above an indented include line is lined up with it" {
+  expect outcome("includes indent", "default [s] a from 1 to 2", "[s]\n  !include x")
+    .ends_with("\n  a = 1\n\n  !include x")
+}

@@ -27,6 +27,7 @@ pub data Entry {
   further: List<Further> = [],
   below: List<Line> = [],  // deeper comments, after one beside the value or after a continued value
   line_number: Int? = none,  // where it was read, unless an upgrade added it
+  stretch: Int = 0,  // how many include lines it has to stay below
 }
 
 pub data Heading {
@@ -176,6 +177,7 @@ pub fn parse(text: Str, dialect: Dialect = Dialect {}) -> Document {
   whole_lines = body.split_inclusive('\n')
   texts = body.lines()
   var next = 0  // the first line that isn't part of an earlier value
+  var stretch = 0
   for index, whole_line in whole_lines {
     if index < next { continue }
     line_number = index + 1
@@ -186,6 +188,7 @@ pub fn parse(text: Str, dialect: Dialect = Dialect {}) -> Document {
       }
 
       section.items.push(:include(Include { above: replace(edit comments, []), line, line_number }))
+      stretch += 1
       continue
     }
 
@@ -232,6 +235,7 @@ pub fn parse(text: Str, dialect: Dialect = Dialect {}) -> Document {
           ending: line.ending,
           further,
           line_number,
+          stretch,
         }))
       }
     }

@@ -4,6 +4,7 @@ import ./changes { Move }
 import ./dialects { Dialect }
 import ./document { Document, Entry, Heading, Item, Line, Section }
 import ./meaning { Occurrence, Setting }
+import ./stretches { Span }
 import ./syntax { Assignment, Header, SectionName }
 import ./values { Name }
 
@@ -15,6 +16,9 @@ pub data StampInValue { line_number: Int }
 
 // This key's line would be read as an include line.
 pub data FalseInclude { name: Name, line_number: Int? }
+
+// A key can't reach its section without passing the include line that has this number.
+pub data Blocked { name: Name, line_number: Int }
 
 data Place { section: Int, item: Int }
 
@@ -46,13 +50,14 @@ fn entry_at(file: Document, place: Place) -> edit Entry {
 pub fn replace_entries(edit file: Document, name: Name, successors: [Setting]) {
   heir = successors.find_where(successor => successor.name == name) else 0
   existing = successors.map(successor => places_of(file, successor.name))
-  var edits = Edits(), leaving = Map<SectionName, List<Item>>()
+  var edits = Edits(), leaving = Map<SectionName, List<Entry>>()
   for index, place in places_of(file, name) {
     original = copy entry_at(file, place)
     bare = Entry {
       assignment: Assignment { ..original.assignment, tail: "" },
       ending: original.ending,
       line_number: original.line_number,
+      stretch: original.stretch,
     }
 
     var staying = List<Item>()
@@ -68,7 +73,7 @@ pub fn replace_entries(edit file: Document, name: Name, successors: [Setting]) {
       } else if successor.name.section == name.section {
         staying.push(:entry(entry))
       } else {
-        leaving.get_or_insert(successor.name.section, []).push(:entry(entry))
+        leaving.get_or_insert(successor.name.section, []).push(entry)
       }
     }
 
@@ -76,10 +81,11 @@ pub fn replace_entries(edit file: Document, name: Name, successors: [Setting]) {
   }
 
   replace_items(edit file, edits)
-  for section, entries in take leaving { add_in_turn(edit file, section, entries) }
+  for section, entries in take leaving { add_entries(edit file, section, entries) }
 }
 
-// Adds a setting that the file doesn't have, below comments that explain it.
+// Adds a setting that the file doesn't have, below comments that explain it. It goes in the first
+// stretch, so that any included file can overrule it.
 pub fn add_entry(edit file: Document, setting: Occurrence, notes: [Text]) {
   entry = Entry {
     above: notes.map(note => Line { text: "# {note}", ending: file.ending }),
@@ -87,7 +93,7 @@ pub fn add_entry(edit file: Document, setting: Occurrence, notes: [Text]) {
     ending: file.ending,
   }
 
-  add_items(edit file, setting.name.section, [:entry(reassigned(entry, setting, file.dialect))])
+  add_entries(edit file, setting.name.section, [reassigned(entry, setting, file.dialect)])
 }
 
 // Turns each entry for a key into comments, with notes that say why.
@@ -180,7 +186,11 @@ pub fn move_section(edit file: Document, move: Move) {
   }
 
   drop_final_blanks(edit arriving)
-  if not arriving.is_empty() { add_items(edit file, move.to, arriving) }
+  if arriving.is_empty() { return }
+  rooms = stretches.rooms_for(file, move.to)
+  some(:within(span)) =
+    rooms.last_where(room => room is :within(_)) else panic("the section is there")
+  _ = add_items(edit file, span, arriving)
 }
 
 // Removes the sections with this name, and returns all that they held but their headers.
@@ -270,27 +280,58 @@ fn insert_items(edit items: List<Item>, at: Int, take added: List<Item>) {
   items.append(rest)
 }
 
+// Adds entries, which are in file order, to a section. Each stays in its own stretch.
+fn add_entries(edit file: Document, section_name: SectionName, entries: [Entry]) {
+  var rooms = stretches.rooms_for(file, section_name)
+  gaps = Set.of(entries.filter_map(entry => {
+    if rooms[entry.stretch] is :new_section(after) { after } else { none }
+  }))
+
+  if not gaps.is_empty() {
+    for index, section in take replace(edit file.sections, []) {
+      file.sections.push(section)
+      if gaps.has(index) { append_section(edit file, section_name) }
+    }
+
+    rooms = stretches.rooms_for(file, section_name)
+  }
+
+  // Going backward leaves the spans that are still to be filled where they were.
+  for own in reverse entries.chunks_by(entry => entry.stretch) {
+    match rooms[own[0].stretch] {
+      :within(span) => add_in_turn(edit file, span, own.map(entry => Item.entry(entry)))
+      :blocked(line_number) => {
+        fail Blocked {
+          name: Name { section: section_name, key: own[0].assignment.key },
+          line_number,
+        }
+      }
+      :new_section(_) => panic("the missing sections have been added")
+    }
+  }
+}
+
 // Lays entries out as if they had been added one at a time.
-fn add_in_turn(edit file: Document, section_name: SectionName, take entries: List<Item>) {
+fn add_in_turn(edit file: Document, span: Span, take entries: List<Item>) {
   var later = List<Item>()
   for entry in take entries.split_off(1) {
     if not later.is_empty() and entry.starts_with_comment() { later.push(file.blank()) }
     later.push(entry)
   }
 
-  add_items(edit file, section_name, entries)
-  if not later.is_empty() { add_items(edit file, section_name, later) }
+  grown = add_items(edit file, span, entries)
+  if not later.is_empty() { _ = add_items(edit file, grown, later) }
 }
 
-// Adds items after the last entry of a section, indented as that entry is.
-fn add_items(edit file: Document, section_name: SectionName, take added: List<Item>) {
-  index = find_or_add_section(edit file, section_name)
-  is_last_section = index == file.sections.size - 1
+// Adds items after the last entry of a span, indented as that entry is. Returns the grown span.
+fn add_items(edit file: Document, span: Span, take added: List<Item>) -> Span {
+  is_last_section = span.section == file.sections.size - 1
   blank = file.blank()
-  next_header: Text = file.sections.get(index + 1)?.heading?.header.opening else ""
-  edit items = file.sections[index].items
-  if items.find_last_where(item => item is :entry(_)) is some(last) {
-    :entry(neighbor) = items[last] else panic("that item is an entry")
+  next_indent: Text = indent_after(file, span)
+  edit items = file.sections[span.section].items
+  var at = span.start
+  if items[at..span.end].find_last_where(item => item is :entry(_)) is some(last) {
+    :entry(neighbor) = items[at + last] else panic("that item is an entry")
     for edit item in added {
       if edit item is :entry(entry) {
         reindent(edit entry, neighbor.assignment.indent, file.dialect)
@@ -298,53 +339,58 @@ fn add_items(edit file: Document, section_name: SectionName, take added: List<It
     }
 
     if added.first() is some(first) and first.starts_with_comment() { added.insert(0, blank) }
-    return insert_items(edit items, last + 1, added)
+    at += last + 1
+  } else {
+    if file.dialect.continuation is some(:indent) { line_up(edit added, next_indent, file.dialect) }
+
+    // Outside all sections, the comments that introduce the file stay first.
+    if span.section == 0
+        and items[at..span.end].find_last_where(item => not item.is_blank()) is some(last) {
+      at += last + 1
+      added.insert(0, blank)
+    }
+
+    is_crowded = if items.get(at) is some(next) { not next.is_blank() } else { not is_last_section }
+    if is_crowded { added.push(blank) }
   }
 
-  if file.dialect.continuation is some(:indent) {
-    line_up(edit added, syntax.indent_of(next_header), file.dialect)
-  }
-
-  // Outside all sections, the comments that introduce the file stay first.
-  var at = 0
-  if index == 0 and items.find_last_where(item => not item.is_blank()) is some(last) {
-    at = last + 1
-    added.insert(0, blank)
-  }
-
-  is_crowded = if items.get(at) is some(next) { not next.is_blank() } else { not is_last_section }
-  if is_crowded { added.push(blank) }
+  grown = Span { ..span, end: span.end + added.size }
   insert_items(edit items, at, added)
+  grown
 }
 
-// Gives a section's first entries one indentation, if a value would otherwise be continued by the
-// next of them, or by the header that follows them.
-fn line_up(edit items: List<Item>, header_indent: Str, dialect: Dialect) {
+// The indentation of the include line or the header that ends a span.
+fn indent_after(file: Document, span: Span) -> Str {
+  if file.sections[span.section].items.get(span.end) is some(:include(include)) {
+    return syntax.indent_of(include.line.text)
+  }
+
+  syntax.indent_of(file.sections.get(span.section + 1)?.heading?.header.opening else "")
+}
+
+// Gives a span's first entries one indentation, if a value would otherwise be continued by the
+// next of them, or by the line that follows them.
+fn line_up(edit items: List<Item>, next_indent: Str, dialect: Dialect) {
   var indents = items.filter_map(item => if item is :entry(entry) {
     copy entry.assignment.indent
   } else {
     none
   })
 
-  indents.push(header_indent)
+  indents.push(next_indent)
   if every at in 1..indents.size { not syntax.is_deeper(indents[at], indents[at - 1]) } { return }
-  indent = if syntax.is_deeper(header_indent, indents[0]) { header_indent } else { indents[0][..] }
+  indent = if syntax.is_deeper(next_indent, indents[0]) { next_indent } else { indents[0][..] }
   for edit item in items {
     if edit item is :entry(entry) { reindent(edit entry, indent, dialect) }
   }
 }
 
-fn find_or_add_section(edit file: Document, name: SectionName) -> Int {
-  if file.sections.find_last_where(section => section.name() == name) is some(index) {
-    return index
-  }
-
+fn append_section(edit file: Document, name: SectionName) {
   blank = file.blank()
   edit last = file.sections.last() else panic("there's always a first section")
   is_crowded = if last.items.last() is some(item) { not item.is_blank() } else { last.name() != "" }
   if is_crowded { last.items.push(blank) }
   file.sections.push(Section { heading: Heading { header: Header { name }, ending: file.ending } })
-  file.sections.size - 1
 }
 
 fn reindent(edit entry: Entry, indent: Str, dialect: Dialect) {

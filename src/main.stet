@@ -13,6 +13,7 @@ import ./meaning
 import ./report
 import ./route { Route }
 import ./upgrade
+import ./values { Name }
 
 // Brings the settings in FILE up to a newer release, by the list of changes in CHANGES.
 data Options {
@@ -85,6 +86,7 @@ fn prepare(options: Options, history: History, text: Str) -> Outcome {
         culprit(file, way) + "it would be commented out and be read as the stamp, so reword it"
       editing.FalseInclude(found) =>
         culprit(file, way) + "the key {found.name} would be read as an include line"
+      editing.Blocked(found) => culprit(file, way) + blockage(found.name)
       continuing.Swallowed(_) => {
         lines = if file.dialect.has_includes {
           "keys, headers and include lines"
@@ -108,6 +110,15 @@ fn prepare(options: Options, history: History, text: Str) -> Outcome {
 // The start of a message on an edit that can't be made.
 fn culprit(file: Document, way: Route) -> Text {
   if upgrade.her_line(file, way.releases) is some(number) { "line {number}: " } else { "" }
+}
+
+fn blockage(name: Name) -> Text {
+  include = "this include line, whose files may set it too"
+  if name.section.is_empty() {
+    "{name} can't leave its section without passing {include}, so move it by hand"
+  } else {
+    "{name} has to be above {include}, so put a section's header right above that line"
+  }
 }
 
 // A line as it's safe to show in a terminal, with its tabs.

@@ -927,3 +927,28 @@ test "no key is written so that it reads as an include line" with scenarios {
       == stop("{place}the key {key} would be read as an include line")
   })
 }
+
+test "an upgrade stops at an include line that a key would have to pass" with scenarios {
+  with_tool(() => {
+    (change, above) = each(
+      ("rename a to [t] a", "a = 1\n\n\n"),
+      ("rename [s] a to [t] a", "[s]\n!include w\na = 1\n"),
+      ("default [t] a from 1 to 2", "\n\n\n"),
+    )
+
+    expect previewed_with(with_includes + change, "{above}!include x\n[t]\n") == stop(
+      "line 4: [t] a has to be above this include line, whose files may set it too, so put a "
+        + "section's header right above that line"
+    )
+    expect previewed_with(with_includes + change, "{above}[s]\n!include x\n[t]\n").exit_code == 0
+  })
+}
+
+test "a key below an include line of its section can't go outside all sections" with scenarios {
+  with_tool(() => {
+    expect previewed_with("{with_includes}rename [s] a to [] a", "[s]\n!include x\na = 1") == stop(
+      "line 2: a can't leave its section without passing this include line, whose files may set it "
+        + "too, so move it by hand"
+    )
+  })
+}

@@ -98,6 +98,7 @@ pub fn her_line(take file: Document, releases: [Release]) -> Int? {
         FalseStamp(found) => found.line_number
         editing.StampInValue(found) => found.line_number
         editing.FalseInclude(found) => found.line_number
+        editing.Blocked(found) => found.line_number
         continuing.Swallowed(found) => found.line_number
         else => panic("nothing else stopped these edits before")
       }
