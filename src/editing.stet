@@ -20,6 +20,9 @@ pub data FalseInclude { name: Name, line_number: Int? }
 // A key can't reach its section without passing the include line that has this number.
 pub data Blocked { name: Name, line_number: Int }
 
+// An include line stands between an old key and this replacement, so neither can stand for both.
+pub data Parted { replacement: Name, line_number: Int? }
+
 data Place { section: Int, item: Int }
 
 // What to put in place of some items, in file order.
@@ -68,7 +71,7 @@ pub fn replace_entries(edit file: Document, name: Name, successors: [Setting]) {
         file.dialect,
       )
       if successor.name != name and not existing[at].is_empty() {
-        add_comments(edit entry_at(edit file, existing[at][index]), entry.comments())
+        absorb(edit file, existing[at][index], entry)
         staying.append(entry.stamps())
       } else if successor.name.section == name.section {
         staying.push(:entry(entry))
@@ -178,7 +181,7 @@ pub fn move_section(edit file: Document, move: Move) {
   for item in take moving {
     if item is :entry(entry) and unmatched.has(entry.assignment.key) {
       place = unmatched[entry.assignment.key].pop_front() else panic("the two lists agree")
-      add_comments(edit entry_at(edit file, place), entry.comments())
+      absorb(edit file, place, entry)
       arriving.append(entry.stamps())
     } else if not item.is_blank() or (arriving.last() is some(last) and not last.is_blank()) {
       arriving.push(item)
@@ -247,8 +250,16 @@ fn reassigned(entry: Entry, setting: Occurrence, dialect: Dialect) -> Entry {
   Entry { ..entry, assignment }
 }
 
-fn add_comments(edit entry: Entry, comments: [Line]) {
-  entry.above = indented(comments, entry.assignment.indent) + entry.above
+// Gives an old key's comments to the replacement that's already at this place.
+fn absorb(edit file: Document, place: Place, leaving: Entry) {
+  found = entry_at(file, place)
+  if found.stretch != leaving.stretch {
+    replacement = file.sections[place.section].name_of(found.assignment)
+    fail Parted { replacement, line_number: found.line_number else leaving.line_number }
+  }
+
+  edit entry = entry_at(edit file, place)
+  entry.above = indented(leaving.comments(), entry.assignment.indent) + entry.above
 }
 
 fn indented(comments: [Line], indent: Str) -> List<Line> {

@@ -87,6 +87,9 @@ fn prepare(options: Options, history: History, text: Str) -> Outcome {
       editing.FalseInclude(found) =>
         culprit(file, way) + "the key {found.name} would be read as an include line"
       editing.Blocked(found) => culprit(file, way) + blockage(found.name)
+      editing.Parted(found) => culprit(file, way)
+        + "{found.replacement} and the key that it replaces have an include line between them, "
+        + "whose files may set them too, so set both on the same side of it"
       continuing.Swallowed(_) => {
         lines = if file.dialect.has_includes {
           "keys, headers and include lines"

@@ -952,3 +952,14 @@ test "a key below an include line of its section can't go outside all sections" 
     )
   })
 }
+
+test "an old key isn't merged with a replacement beyond an include line" with scenarios {
+  with_tool(() => {
+    changes = with_includes + each("rename [s] a to [t] a", "move [s] to [t]")
+    expect previewed_with(changes, "[t]\na = 1\n!include x\n[s]\na = 1") == stop(
+      "line 2: [t] a and the key that it replaces have an include line between them, whose files "
+        + "may set them too, so set both on the same side of it"
+    )
+    expect previewed_with(changes, "[t]\n!include x\na = 1\n[s]\na = 1").exit_code == 0
+  })
+}

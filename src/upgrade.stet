@@ -99,6 +99,7 @@ pub fn her_line(take file: Document, releases: [Release]) -> Int? {
         editing.StampInValue(found) => found.line_number
         editing.FalseInclude(found) => found.line_number
         editing.Blocked(found) => found.line_number
+        editing.Parted(found) => found.line_number
         continuing.Swallowed(found) => found.line_number
         else => panic("nothing else stopped these edits before")
       }
