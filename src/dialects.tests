@@ -271,3 +271,14 @@ test "a key that arrives above an indented include line is lined up with it" {
   expect outcome("includes indent", "default [s] a from 1 to 2", "[s]\n  !include x")
     .ends_with("\n  a = 1\n\n  !include x")
 }
+
+fn merged_among_includes(text: Str) -> Text { outcome("includes", "move [s] to [t]", text) }
+
+test merged_among_includes {
+  "[t]\nb=1\n[s]\na=1\n# own\n !include x"       => "[t]\nb=1\na=1\n# own\n !include x"
+  "[s]\na=1\n[t]\nb=1\n!include x\nc=1"          => "[t]\nb=1\na=1\n!include x\nc=1"
+  "[s]\n!include x\n[t]\nb=1"                    => "[t]\n!include x\n[t]\nb=1"
+  "[t]\n[u]\n!include x\n[s]\na=1"               => "[t]\n[u]\n!include x\n[t]\na=1"
+  "[t]\n[u]\n!include x\n[s]\n!include y"        => "[t]\n[u]\n!include x\n[t]\n!include y"
+  "[t]\na=1\n[u]\nb=1\n[s]\na=1 # c\n!include x" => "[t]\n# c\na=1\n[u]\nb=1\n[t]\n!include x"
+}

@@ -37,8 +37,8 @@ pub data Heading {
   line_number: Int? = none,
 }
 
-// An `!include` or `!includedir` line, and its comments.
-pub data Include { above: List<Line>, line: Line, line_number: Int }
+// An `!include` or `!includedir` line, its comments, and how many others it has to stay below.
+pub data Include { above: List<Line>, line: Line, line_number: Int, stretch: Int }
 
 pub type Item =
   | entry(Entry)
@@ -85,6 +85,14 @@ pub fn Section.name_of(self, assignment: Assignment) -> Name {
 pub fn Item.is_blank(self) -> Bool { self is :loose(line) and not syntax.is_comment(line.text) }
 
 pub fn Item.starts_with_comment(self) -> Bool { syntax.is_comment(@lines()[0].text) }
+
+pub fn Item.stretch(self) -> Int? {
+  match self {
+    :entry(entry) => entry.stretch
+    :include(include) => include.stretch
+    :loose(_) | :opening(_) | :stamp(_) => none
+  }
+}
 
 pub fn Document.blank(self) -> Item { :loose(Line { text: "", ending: @ending }) }
 
@@ -187,7 +195,8 @@ pub fn parse(text: Str, dialect: Dialect = Dialect {}) -> Document {
         fail Unreadable { line_number, problem: "an include line needs a path" }
       }
 
-      section.items.push(:include(Include { above: replace(edit comments, []), line, line_number }))
+      above = replace(edit comments, [])
+      section.items.push(:include(Include { above, line, line_number, stretch }))
       stretch += 1
       continue
     }

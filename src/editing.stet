@@ -163,19 +163,41 @@ fn usual_assignment(file: Document, name: Name) -> Assignment {
   Assignment { key: name.key, value: "" }
 }
 
-// Renames a section where it is, or else merges it into the one that has its new name. A key that
-// both have has to agree.
+// Merges a section into the one that has its new name. If there's none, or something would pass an
+// include line, it's renamed where it is. A key that both have has to agree.
 pub fn move_section(edit file: Document, move: Move) {
-  if not file.sections.any(section => section.name() == move.to) {
-    for edit section in file.sections {
-      if edit section.heading is some(heading) and heading.header.name == move.from {
-        heading.header.name = move.to
-      }
-    }
-
-    return
+  if file.sections.any(section => section.name() == move.to) {
+    if merge_section(edit file, move) { return }
+    absorb_shared_keys(edit file, move)
   }
 
+  for edit section in file.sections {
+    if edit section.heading is some(heading) and heading.header.name == move.from {
+      heading.header.name = move.to
+    }
+  }
+}
+
+// Takes out of a moving section each key that its destination already has.
+fn absorb_shared_keys(edit file: Document, move: Move) {
+  existing = places_in(file, move.to)
+  var edits = Edits()
+  for key, places in places_in(file, move.from) {
+    matching = existing.get(key) else continue
+    for index, place in places {
+      leaving = copy entry_at(file, place)
+      absorb(edit file, matching[index], leaving)
+      edits.push((place, leaving.stamps()))
+    }
+  }
+
+  edits.sort_by(((place, _)) => (place.section, place.item))
+  replace_items(edit file, edits)
+}
+
+// Returns false, and leaves the file as it was, if something would pass an include line.
+fn merge_section(edit file: Document, move: Move) -> Bool {
+  original: Document? = if file.dialect.has_includes { file } else { none }
   moving = take_sections(edit file, move.from)
   var unmatched = places_in(file, move.to), arriving = List<Item>()
   for item in take moving {
@@ -189,11 +211,28 @@ pub fn move_section(edit file: Document, move: Move) {
   }
 
   drop_final_blanks(edit arriving)
-  if arriving.is_empty() { return }
-  rooms = stretches.rooms_for(file, move.to)
-  some(:within(span)) =
-    rooms.last_where(room => room is :within(_)) else panic("the section is there")
+  if arriving.is_empty() { return true }
+  span = merging_span(file, move.to, arriving)
   _ = add_items(edit file, span, arriving)
+  if take original is some(unmerged) and not stretches.are_kept(file) {
+    file = unmerged
+    return false
+  }
+
+  true
+}
+
+// A section's first span that isn't above the stretch that these items start in, or else its last.
+fn merging_span(file: Document, name: Str, arriving: [Item]) -> Span {
+  start = arriving.filter_map(item => item.stretch()).first() else 0
+  var found: Span? = none
+  for stretch, room in stretches.rooms_for(file, name) {
+    :within(span) = room else continue
+    found = span
+    if stretch >= start { break }
+  }
+
+  found else panic("the section is there")
 }
 
 // Removes the sections with this name, and returns all that they held but their headers.

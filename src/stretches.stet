@@ -41,3 +41,16 @@ pub fn rooms_for(file: Document, name: Str) -> List<Room> {
   rooms.push(room else :new_section(file.sections.size - 1))
   rooms
 }
+
+// Whether no key or include line has passed an include line.
+pub fn are_kept(file: Document) -> Bool {
+  var count = 0
+  for section in file.sections {
+    for item in section.items {
+      if item.stretch() is some(stretch) and stretch != count { return false }
+      if item is :include(_) { count += 1 }
+    }
+  }
+
+  true
+}

@@ -7,6 +7,7 @@ import ./document { Comments, Document, FalseStamp }
 import ./editing
 import ./meaning { Occurrence, Setting }
 import ./ownership
+import ./stretches
 import ./syntax
 import ./values { Value, Values }
 
@@ -76,7 +77,8 @@ fn to_next(text: Str, release: Release, dialect: Dialect) -> Text {
 
   continuing.check_apart(file)
   upgraded = file.render()
-  if not reads_as(upgraded, release.name, settings, comments, dialect) {
+  if not reads_as(upgraded, release.name, settings, comments, dialect)
+      or not stretches.are_kept(file) {
     fail FailedCheck { release: release.name }
   }
 
