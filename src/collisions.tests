@@ -7,6 +7,7 @@ import ./changes { Release }
 import ./continuing
 import ./dialects { Continuation, Dialect }
 import ./document
+import ./editing
 import ./meaning
 import ./report
 import ./upgrade
@@ -30,7 +31,7 @@ table Margin    | spelling: Str {
 data Slot { group: Group?, word: Word }
 
 // A flag's value is "flag", and a continued value has line breaks.
-data Pair { slot: Slot, value: Text }
+data Pair { slot: Slot, value: Text, includes_above: Int = 0 }
 
 type Row =
   | blank
@@ -104,10 +105,10 @@ fn Step.images(self, pair: Pair) -> List<Pair>? {
     :split(from, first, second) if pair.slot == from => {
       if pair.value.has('\n') { return none }
       (left, right) = pair.value.cut(':')
-      [Pair { slot: first, value: left }, Pair { slot: second, value: try right }]
+      [Pair { ..pair, slot: first, value: left }, Pair { ..pair, slot: second, value: try right }]
     }
     :double(from, slot) if pair.slot == from => [
-      Pair { slot, value: "{2 * try pair.value.to_int()}" },
+      Pair { ..pair, slot, value: "{2 * try pair.value.to_int()}" },
     ]
     :remove(slot) if pair.slot == slot => []
     else => [pair]
@@ -160,6 +161,9 @@ data Seen {
   owner: Slot? = none,
   occurrence: Int = 0,
   value: Text? = none,
+  is_header: Bool = false,
+  is_include: Bool = false,
+  comments: List<Text> = [],  // an include line's own
 }
 
 // The blanks that an editor shows before a line.
@@ -232,7 +236,12 @@ fn read_plainly(text: Str, dialect: Dialect = Dialect {}) -> List<Seen> {
     seen.push(Seen { text: line, group })
     if is_comment { continue }
     (name, value) = body.cut('#').0.cut('=')
-    if body.strip_prefix("[") is some(rest) {
+    if body.starts_with("!include") {
+      seen[at].is_include = true
+      seen[at].comments = seen[first_waiting..at].map(own => own.text)
+      span = none
+    } else if body.strip_prefix("[") is some(rest) {
+      seen[at].is_header = true
       group = Group.from_name(rest.cut(']').0)
       span = none
       for edit own in seen[first_waiting..] { own.group = group }
@@ -510,10 +519,17 @@ table Looks | spelling: Str {
 
 type Drafts = List<(Row, Form)> where it.size <= 12
 
+// Which draft each include line goes above, and its margin.
+type Includes = List<(u8, Margin)> where it.size <= 4
+
 // Under `allow indent`, a row that happens to be deeper than a key continues that one's value too.
-fn written_in(dialect: Dialect, drafts: Drafts) -> Text {
+fn written_in(dialect: Dialect, drafts: Drafts, includes: [(u8, Margin)] = []) -> Text {
   var text = ""
   for number, (row, form) in drafts {
+    for serial, (at, margin) in includes {
+      if Int(at) % drafts.size == number { text.add("{margin.spelling}!include a={serial} ;x\n") }
+    }
+
     line = written([row]).0.replace("note 0.", "note {number}.")
     (name, some(rest)) = line.cut('=') else {
       text.add(line)
@@ -543,14 +559,37 @@ fn written_in(dialect: Dialect, drafts: Drafts) -> Text {
 }
 
 fn pairs_in(seen: [Seen]) -> List<Pair> {
-  var lines = Map<(Slot, Int), List<Text>>()
+  var lines = Map<(Slot, Int, Int), List<Text>>(), includes_above = 0
   for line in seen {
+    if line.is_include { includes_above += 1 }
     if line.owner is some(slot) and line.value is some(value) {
-      lines.get_or_insert((slot, line.occurrence), []).push(value)
+      lines.get_or_insert((slot, line.occurrence, includes_above), []).push(value)
     }
   }
 
-  lines.map((key, own) => Pair { slot: key.0, value: own.join("\n") })
+  lines.map((key, own) => Pair { slot: key.0, value: own.join("\n"), includes_above: key.2 })
+}
+
+// The include lines, each with its comments, and in the section that these steps leave it in.
+fn includes_after(seen: [Seen], steps: [Step]) -> List<Seen> {
+  var includes = seen.filter(line => line.is_include)
+  for step in steps {
+    for edit line in includes {
+      if step is :move(from) and line.group == from { line.group = other(from) }
+    }
+  }
+
+  includes
+}
+
+// Whether a step can write a setting between the right include lines, with each in its section.
+fn has_room(seen: [Seen], step: Step, pair: Pair) -> Bool {
+  parts = seen.split_where(line => line.is_include)
+  includes = includes_after(seen, [step])
+  start = includes.get(pair.includes_above - 1)?.group
+  can_add_header =
+    pair.includes_above == includes.size or parts[pair.includes_above].any(line => line.is_header)
+  pair.slot.group == start or (pair.slot.group is not none and can_add_header)
 }
 
 // The numbers of her comments. On a continued value's lines, what looks like one is value.
@@ -600,24 +639,41 @@ fn expect_as_modeled(dialect: Dialect, text: Str, drawn: [Step]) {
   for count in 1..=all_steps.size {
     steps = all_steps[..count]
     releases = releases_of(steps)
-    pairs = expected(pairs_in(before), steps) else {
+    if expected(pairs_in(before.filter(line => not line.is_include)), steps) is none {
       expect report.describe(file, releases) fails report.Stopped { .. }
       expect upgrade.through(text, releases, dialect) fails meaning.Obstacle(_)
       return
     }
 
     expect report.describe(file, releases) succeeds
+    pairs = expected(pairs_in(before), steps) else {
+      expect upgrade.through(text, releases, dialect) fails editing.Parted { .. }
+      expect upgrade.her_line(file, releases) is some(number)
+        and before[number - 1].value is not none
+      return
+    }
+
+    so_far = read_plainly(stepwise, dialect)
+    if not pairs.all(pair => has_room(so_far, steps[count - 1], pair)) {
+      expect upgrade.through(text, releases, dialect) fails editing.Blocked { .. }
+      expect upgrade.her_line(file, releases) is some(number) and before[number - 1].is_include
+      return
+    }
+
     upgraded = upgrade.through(text, releases, dialect) catch continuing.Swallowed(_) {
-      // That takes an indented header, or a key whose depth depends on the width of a tab.
+      // That takes an indented header or include line, or a key whose depth depends on a tab's
+      // width.
       number = upgrade.her_line(file, releases) else panic("the stop has a line")
-      culprit = before[number - 1].text
+      culprit = before[number - 1]
       expect dialect.continuation is some(:indent)
-      expect text.has('\t') or (culprit.starts_with(" ") and culprit.trim().starts_with("["))
+      expect text.has('\t')
+        or (culprit.text.starts_with(" ") and (culprit.is_header or culprit.is_include))
       return
     }
 
     after = read_plainly(upgraded, dialect)
     expect pairs_in(after).group_by(pair => pair.slot) == pairs.group_by(pair => pair.slot)
+    expect includes_after(after, []) == includes_after(before, steps)
     notes = notes_in(before)
     expect occurrence_heirs(after, notes, []) == occurrence_heirs(before, notes, steps)
     stepwise = upgrade.through(stepwise, releases.last_items(1), dialect)
@@ -647,4 +703,35 @@ test "no key or header joins an indented value when the lines between them go" {
   )
 
   expect_as_modeled(Dialect { has_repeats: true, continuation: :indent }, text, [step])
+}
+
+test "include lines keep their text, their comments, their section and the keys on each side" (
+  drafts: Drafts,
+  includes: Includes,
+  drawn: Steps,
+) {
+  continuations: List<Continuation?> = [none, :backslash, :indent]
+  continuation = continuations[each(0..3)]
+  dialect = Dialect { has_repeats: true, has_flags: true, has_includes: true, continuation }
+  expect_as_modeled(dialect, written_in(dialect, drafts, includes), drawn)
+}
+
+// Drawn files seldom have an include line just where a change would pass it.
+test "no change takes a key past an include line, in any file of four lines" {
+  lines: List<Str> = ["[red]\n", "[blue]\n", "a=1\n", "!include x\n"]
+  var text = ""
+  for _ in 0..4 { text.add(lines[each(0..4)]) }
+  red = Slot { group: :red, word: :a }
+  top = Slot { ..red, group: none }
+  steps: List<Step> = [
+    :move(:red),
+    :rename(red, Slot { ..red, group: :blue }),
+    :rename(red, top),
+    :rename(top, red),
+    :new_default(red, 1),
+  ]
+
+  for step in steps {
+    expect_as_modeled(Dialect { has_repeats: true, has_includes: true }, text, [step])
+  }
 }
