@@ -61,14 +61,14 @@ A conversion stops at a number that would turn into a special value, as `-1000` 
 
 A new name is in the old one's section unless it gives its own. A key outside all sections is `key`, or `[] key` as a new name. `because` is optional, and `#` starts a comment. Quote anything that's empty, has a blank or starts with `#`. Join special values, and a split's new names, with `and`. One that has a comma is refused unless it's in quotes, as in `except "1,5"`.
 
-## Repeated keys, flags and continued values
+## Repeated keys, flags, continued values and include lines
 
 Programs differ, so the list of changes says what its files may hold, by `allow` lines before the first `release`. They combine freely, except `allow backslash` with `allow indent`. Without one of those two, a value ends with its line, even if that ends with `\` or the next is indented.
 
 | For | Write |
 |-|-|
 | php.ini | `allow repeats` |
-| my.cnf | `allow flags` and `allow repeats`. An `!include` line is still refused |
+| my.cnf | `allow flags`, `allow repeats` and `allow includes` |
 | systemd units | `allow repeats` and `allow backslash` |
 | tox.ini | `allow indent` |
 
@@ -78,9 +78,18 @@ Programs differ, so the list of changes says what its files may hold, by `allow`
 
 **`allow backslash`.** A value's line that ends with `\` is continued by the next line that isn't a comment, whatever that looks like. If that line is blank or missing, the file is refused.
 
-**`allow indent`.** A value is continued by each following line that's deeper than its key, up to the first that isn't. Blank lines and comments neither continue nor end it. A line that would continue a flag is refused. The upgrade stops if it would leave one of your keys or headers where it would continue another key's value.
+**`allow indent`.** A value is continued by each following line that's deeper than its key, up to the first that isn't. Blank lines and comments neither continue nor end it. A line that would continue a flag is refused. The upgrade stops if it would leave one of your keys, headers or include lines where it would continue another key's value.
 
 All that follows the `=` on a continued value's lines is value, quotes and `#` included. Comment lines and blank lines among them belong to the key, and so do comments right below that are deeper than the key. They all go where the key goes, and under `allow indent` they shift with its indentation. `remove` comments out every line, and a split or a conversion stops. Two such values agree only if their lines are the same, apart from the blanks around each.
+
+**`allow includes`.** A line may be `!include` or `!includedir`, perhaps indented, then blanks and a path. The rest of the line is the path, even if it has `=`, `#` or `;`, and without one the file is refused. Such a line isn't a key. It may stand anywhere, any number of times, and is kept exactly as written, with the comments directly above it. But a line that continues a value is still part of that value.
+
+The command never opens what the path names. Those files may set any key, and then the order decides its value, so nothing is moved past an include line:
+- A key that changes section stays between the same include lines, and an old default goes above them all. If its section isn't there, it gets a header above the one that the next include line is under, or else at the end of the file.
+- A section that can't be merged into another without passing one is renamed where it stands.
+- The upgrade stops if a new header would put an include line in another section, if a key would have to pass one to get outside all sections, or if one stands between an old key and its replacement.
+
+Old keys in the included files aren't upgraded, or compared with yours. If you run the command on one of those files, delete any old default that it adds there, which would overrule your main file. And if your server collects a key's values into a list, check that an old default doesn't join one that an included file sets.
 
 ## How far you can trust it
 
@@ -103,13 +112,16 @@ All that follows the `=` on a continued value's lines is value, quotes and `#` i
 
 The proofs about values stop short of the text: nothing proves that the edits are right. They also say nothing of a run that panics or runs out of memory.
 
-**Checked on every run.** After each release the new text is read back. It has to hold exactly those values, with every occurrence in its order and every line of a continued value, the new stamp and every comment, or nothing is saved. A key's comments have to be with the key that took its place, at the same occurrence, and no other comment of yours may have joined a key. Your opening lines have to be first, and unchanged. This check uses the same reader as the edits do.
+**Checked on every run.** After each release the new text is read back. It has to hold exactly those values, with every occurrence in its order and every line of a continued value, the new stamp and every comment, or nothing is saved. A key's comments have to be with the key that took its place, at the same occurrence, and no other comment of yours may have joined a key. Your opening lines have to be first, and unchanged. The include lines have to be the same ones, in order and as written, each below its own comments. This check uses the same reader as the edits do. The edits are also checked to have taken no key past an include line.
+
+**Enforced by the runtime.** The limits in package.stet let the command read only the two files that you name.
 
 **Only tested**
-- Reading both formats, including which key a comment belongs to, which lines continue a value, which lines are opening lines and where a value's quoted phrases are.
+- Reading both formats, including which key a comment belongs to, which lines continue a value, which are opening lines or include lines, and where a value's quoted phrases are.
 - That the edits pass the check, and that a value is refused for its quotes only if none can hold it.
 - That lines which no change is about keep their text, their endings and their order, and that blank lines come and go only next to an edit.
 - That a continued value's lines are written as they were or shift with their key, and that `remove` comments out each of them.
+- That an include line stays in its section, or moves with it, and that it stops an upgrade only in the cases above or where a key would read as one.
 - That a converted number is written the shortest way, and which of two overlapping separators is cut at.
 - That a change in the wrong order within its release is refused.
 - The wording and line numbers of messages, which replacements you're asked to check, and the exit codes.
