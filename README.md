@@ -93,24 +93,33 @@ Old keys in the included files aren't upgraded, or compared with yours. If you r
 
 ## How far you can trust it
 
-**Proved**
-- Stopping at any release and going on from there gives the same text as going straight through, and neither way stops where the other succeeds. That's about the text and the releases passed in.
-- The text goes through just the releases that follow its stamp, or else `--from`, up to the one asked for. None that it has been through is made again. The step that chooses the releases never refuses to go forward from a listed one, unless `--from` contradicts the stamp. That the command then goes ahead is only tested.
-- Of the values that a file should hold after a change:
-  - A renamed key and the keys of a moved section keep all their values, in their order. A flag stays a flag, and a continued value keeps the lines that were found for it. Finding them is only tested.
-  - A split or a conversion gives each new key one value for each occurrence of the old one, in the same order, and each is what that occurrence would give alone. A flag or a continued value is never split or converted.
-  - A setting whose default changes has the same effective value as before.
-  - A split value is cut into parts that join up to the whole. Extra separators are left only where `at first` or `at last` puts them. The parts go to the keys in order, and lose only the blanks around them.
-  - No separator that's cut at lies wholly between the quotes of a phrase that was found in the value. Finding the phrases is only tested.
-  - A converted number is exactly the old one times the factor, from the digits read to the digits written. With `whole` it has no point.
-  - A special value stays as it is. No other value that is or would become the same number as a special one is accepted.
-  - Old keys are gone, and no other setting is altered. No key appears that the change doesn't name, and a replacement appears only if the old key was set.
-- Of when those values can't be worked out:
-  - A replacement that disagrees always stops a rename, a move, a split or a conversion. The two values given are ones that disagree. For a repeated key, the value is the whole list.
-  - Apart from that, a split stops only at too few or too many separators, or where it would cut such a phrase. A conversion stops only at something that isn't a plain number, has no exact answer, has a fraction under `whole`, or clashes with a special value. Both stop at a flag or a continued value, and a rename stops at a flag that can't have its new name. The occurrence given is one that has that fault. Nothing else stops.
+**Proved, of releases and runs**
+- Upgrading in two steps gives the same text as upgrading in one, with the same list of changes. Neither way stops where the other succeeds.
+- The text goes through just the releases that follow its stamp, or else `--from`, up to the one asked for. So no release up to that starting point is made again.
+- Any listed release can be chosen as the target from an earlier one, unless `--from` contradicts the stamp. That the command then goes ahead is only tested.
 - A dry run writes no file, and any other run makes at most one update.
 
-The proofs about values stop short of the text: nothing proves that the edits are right. They also say nothing of a run that panics or runs out of memory.
+**Proved, of values.** The command first works out the values that your file should hold after a change, and then edits the text to match. These rules are about the first step.
+- A renamed key and the keys of a moved section keep all their values, in their order. A flag stays a flag, and a continued value keeps its lines.
+- If a default changes, a key that the file sets keeps its value, and one that it doesn't set gets the old default.
+- A split or a conversion treats each occurrence of a repeated key as it would one alone, and keeps their order.
+- A split value is cut into parts that join up to the whole. Extra separators are left only where `at first` or `at last` puts them. The parts go to the keys in order, and lose only the blanks around them.
+- No separator that's cut at lies wholly between the quotes of a phrase.
+- A converted number is exactly the old one times the factor. With `whole` it has no decimal point.
+- A special value stays as it is, and no other value turns into one. One that's written another way, as `-1.0` for `-1`, is never converted.
+- Old keys are gone, and no other setting is altered. No key appears that the change doesn't name, and a replacement appears only if the old key was set.
+- A replacement that disagrees always stops a rename, a move, a split or a conversion, and the stop is for two values that do disagree. For a repeated key, the value is the whole list.
+- Otherwise this step stops only at a value that has one of these faults:
+  - For a split: too few or too many separators, or a quoted phrase that would be cut.
+  - For a conversion: it isn't a plain number, has no exact answer, has a fraction under `whole`, or clashes with a special value.
+  - For either: it's a flag or a continued value, which is never split or converted.
+  - For a rename: it's a flag that can't have the new name.
+
+**What the proofs leave out**
+- Reading the text. Finding the stamp, the values, their lines and their quoted phrases is only tested.
+- Editing the text, which is checked on every run instead. An edit can stop the upgrade too, as at an include line, at indentation, or at a value that no quotes can hold.
+- What your program makes of the file. A key counts as set only if this file has that exact name in that section. The proofs know nothing of included files, of another spelling such as `max-connections` for `max_connections`, or of a value inherited from `[DEFAULT]`. So an old default can overrule such a value, and no disagreement with one is noticed.
+- A run that panics or runs out of memory.
 
 **Checked on every run.** After each release the new text is read back. It has to hold exactly those values, with every occurrence in its order and every line of a continued value, the new stamp and every comment, or nothing is saved. A key's comments have to be with the key that took its place, at the same occurrence, and no other comment of yours may have joined a key. Your opening lines have to be first, and unchanged. The include lines have to be the same ones, in order and as written, each below its own comments. This check uses the same reader as the edits do. The edits are also checked to have taken no key past an include line.
 
@@ -123,7 +132,7 @@ The proofs about values stop short of the text: nothing proves that the edits ar
 - That a continued value's lines are written as they were or shift with their key, and that `remove` comments out each of them.
 - That an include line stays in its section, or moves with it, and that it stops an upgrade only in the cases above or where a key would read as one.
 - That a converted number is written the shortest way, and which of two overlapping separators is cut at.
-- That a change in the wrong order within its release is refused.
+- That a change is refused if it's about a name that its release has already taken away, or converts or splits a key under a name that its release has already set. Other mistakes of order aren't caught.
 - The wording and line numbers of messages, which replacements you're asked to check, and the exit codes.
 - That the upgraded text is what's saved, and that a crash, a full disk or a second run at the same time leaves the old file or the new one.
 
