@@ -963,3 +963,53 @@ test "an old key isn't merged with a replacement beyond an include line" with sc
     expect previewed_with(changes, "[t]\n!include x\na = 1\n[s]\na = 1").exit_code == 0
   })
 }
+
+const spelling_advice = "If not, take it out for now and set it again after upgrading."
+
+test "an old default doesn't overrule a key that's spelled another way" with scenarios {
+  with_tool(() => {
+    changes = "allow flags\nallow repeats\nallow includes\nrelease 1\nrelease 2\n"
+      + "default [mysqld] max_connections from 100 to 151\n"
+    expect previewed_with(changes, "[mysqld]\nport = 3306\nmax-connections = 500\n") == stop("""
+      can't upgrade to release 2: your program may take [mysqld] max-connections for [mysqld] max_connections
+        line 3: [mysqld] max-connections = 500
+      If they're the same key, set it only as max_connections. {spelling_advice}
+      """)
+  })
+}
+
+test "a rename doesn't miss a key that's spelled another way" with scenarios {
+  with_tool(() => {
+    expect previewed("rename key_buffer to key_buffer_size", "key-buffer = 16M\n") == stop("""
+      can't upgrade to release 2: your program may take key-buffer for key_buffer
+        line 1: key-buffer = 16M
+      If they're the same key, set it only as key_buffer. {spelling_advice}
+      """)
+  })
+}
+
+test "a key isn't brought beside another spelling, and both are traced to her lines"
+    with scenarios {
+  with_tool(() => {
+    changes = "rename [s] old to a\nrelease 3\n{each("rename [s] a to [t] a", "move [s] to [t]")}"
+    expect previewed(changes, "[s]\nold = 1\n[t]\nA = 1\n") == stop("""
+      can't upgrade to release 3: your program may take [t] A for [t] a
+        line 4: [t] A = 1
+        line 2: [s] old = 1, which gives [s] a = 1
+      If they're the same key, set it only as a. {spelling_advice}
+      """)
+  })
+}
+
+test "an old default doesn't overrule a key in [DEFAULT]" with scenarios {
+  with_tool(() => {
+    changes = "allow indent\nrelease 1\nrelease 2\ndefault [s] t from 5 to 1\n"
+    key = each("t", "T")
+    expect previewed_with(changes, "[DEFAULT]\n{key} = 9\n\n[s]\nx = 1\n") == stop("""
+      can't upgrade to release 2: the old default of [s] t would overrule a key in [DEFAULT]
+        line 2: [DEFAULT] {key} = 9
+      Set t in its own section, to the value that you want.
+      """)
+    expect previewed_with(changes, "[DEFAULT]\n{key} = 9\n\n[s]\nt = 9\n").exit_code == 0
+  })
+}
