@@ -3,6 +3,7 @@
 
 import ./changes { Change, Conversion, Move, Rule, Split }
 import ./converting { Misfit }
+import ./spellings { are_alike, is_mistakable }
 import ./splitting
 import ./syntax
 import ./values { Name, Value, Values }
@@ -320,6 +321,22 @@ pub fn apply(edit settings: Values, change: Change) {
   }
 
   claim if change is :remove(_, _) { succeeds }
+
+  // No old default overrules a key of hers, under any spelling, in its section or in [DEFAULT].
+  claim if succeeds and change is :new_default(default) and not (old settings).has(default.name) {
+    every hers, _ in old settings {
+      if are_alike(hers.key, default.name.key) {
+        hers.section != default.name.section and hers.section != "DEFAULT"
+      }
+    }
+  }
+
+  // No change misses a key for its spelling, or brings a key beside another spelling of it.
+  claim if succeeds {
+    every hers, _ in old settings {
+      every name: Name { not is_mistakable(old settings, change, hers, name) }
+    }
+  }
 
   match change {
     :replace(name, rule) => if settings.get(name) is some(values) {
