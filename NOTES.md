@@ -1,8 +1,7 @@
 # Notes
 
 ## Open questions
-- May a key pass an include line? The ticket doesn't say. An included file may set the same key, and then their order decides its value, so rule 1 says no. The program keeps each key on its side (rule 15), even if that takes a second header of the same name, and stops where it can't.
-- Should an old default be written at all if an included file may set that key? It's written above every include line, so an included value still overrules it. But if the server collects that key's values into a list, the old default joins them. The command can't tell without opening the file, and stopping would stop nearly every `default` for a my.cnf.
+- Should a key in `[DEFAULT]` stop more than an old default? After `rename [s] t to u`, a `t` there is no longer inherited, and a `u` there is hidden by the renamed key, even if that began as an old default. The ticket names only an old default that's being written, and by rule 5 one that has been is like any other setting, so nothing else stops.
 
 ## Rules that must always hold
 1. Every setting that survives means after the upgrade what it meant before, whether I wrote it down or relied on its default.
@@ -20,6 +19,7 @@
 13. No upgrade loses, adds or rewrites an include line.
 14. The command reads no settings file but the one that I name.
 15. For rule 1's sake, no key or include line passes an include line, and an old default goes above them all.
+16. An old default never overrules a key that I set under an alike name, or in `[DEFAULT]`.
 
 ## Other rules
 - A file with a key that's set twice, or with a line of another format, is refused even if no change touches it, unless an `allow` line admits it. Programs differ on what such lines mean.
@@ -30,6 +30,8 @@
 - If a comment beside a key or a header starts with `settings-release:`, a change that would put it on a line of its own stops the upgrade. The message gives that comment's line in her file, and tells her to reword it.
 - A replacement that's set without its old key is taken as the setting's value, though her old release may not have read it. It's kept, with a notice.
 - Two values agree only if they're the same text, apart from quotes. So `yes` and `true` disagree, as do `90` and `90.0`. Repeated keys agree only if their lists do, in order. A flag agrees only with a flag. Continued values agree only if their lines do, apart from the blanks around each and the comment lines and blank lines among them.
+- An alike key stops a change that's about its other spelling even if she has set both. A replacement's other spelling stops it only if the old key is set. A move names no keys, and takes alike keys of its own section along together.
+- If a change has a conflict or an unsuitable value as well as another reason to stop, the message is about the conflict or the value.
 - A flag or a continued value is never split or converted.
 - An `allow` line may be given twice.
 - Only a line's very last character counts as a continuing backslash, so `\\` continues a value and `\` before a blank doesn't. One at the end of a comment line, or of a flag's or a header's comment, continues nothing.

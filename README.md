@@ -61,6 +61,14 @@ A conversion stops at a number that would turn into a special value, as `-1000` 
 
 A new name is in the old one's section unless it gives its own. A key outside all sections is `key`, or `[] key` as a new name. `because` is optional, and `#` starts a comment. Quote anything that's empty, has a blank or starts with `#`. Join special values, and a split's new names, with `and`. One that has a comma is refused unless it's in quotes, as in `except "1,5"`.
 
+## Other spellings
+
+Two keys of a section are *alike* if their names differ only in ASCII case, or in `-` for `_`, as `max-connections` and `max_connections` do. Your program may take them for one key. So a change stops if you've set a key that's alike to the one it's about, or if it would bring a key to a section that already has an alike one. Keys that the change itself names don't count, so `rename max-conn to max_conn` works.
+
+An old default also stops if `[DEFAULT]` has its key, or an alike one, since you may be inheriting that value. Set the key in its own section then.
+
+Only these spellings are recognized. So `loose-max_connections` is just another key, and `[default]` is just another section.
+
 ## Repeated keys, flags, continued values and include lines
 
 Programs differ, so the list of changes says what its files may hold, by `allow` lines before the first `release`. They combine freely, except `allow backslash` with `allow indent`. Without one of those two, a value ends with its line, even if that ends with `\` or the next is indented.
@@ -109,6 +117,8 @@ Old keys in the included files aren't upgraded, or compared with yours. If you r
 - A special value stays as it is, and no other value turns into one. One that's written another way, as `-1.0` for `-1`, is never converted.
 - Old keys are gone, and no other setting is altered. No key appears that the change doesn't name, and a replacement appears only if the old key was set.
 - A replacement that disagrees always stops a rename, a move, a split or a conversion, and the stop is for two values that do disagree. For a repeated key, the value is the whole list.
+- No old default is written if its section or `[DEFAULT]` has that key, or an alike one.
+- No change is made if the file has a key, other than those it names, that's alike to the one it's about or to one that it brings. A stop for an alike key or for `[DEFAULT]` is always for such a key.
 - Otherwise this step stops only at a value that has one of these faults:
   - For a split: too few or too many separators, or a quoted phrase that would be cut.
   - For a conversion: it isn't a plain number, has no exact answer, has a fraction under `whole`, or clashes with a special value.
@@ -118,7 +128,7 @@ Old keys in the included files aren't upgraded, or compared with yours. If you r
 **What the proofs leave out**
 - Reading the text. Finding the stamp, the values, their lines and their quoted phrases is only tested.
 - Editing the text, which is checked on every run instead. An edit can stop the upgrade too, as at an include line, at indentation, or at a value that no quotes can hold.
-- What your program makes of the file. A key counts as set only if this file has that exact name in that section. The proofs know nothing of included files, of another spelling such as `max-connections` for `max_connections`, or of a value inherited from `[DEFAULT]`. So an old default can overrule such a value, and no disagreement with one is noticed.
+- What your program makes of the file. The proofs know nothing of included files, or of spellings other than alike ones. They look at `[DEFAULT]` only when an old default is written, so no other change notices a value that's inherited.
 - A run that panics or runs out of memory.
 
 **Checked on every run.** After each release the new text is read back. It has to hold exactly those values, with every occurrence in its order and every line of a continued value, the new stamp and every comment, or nothing is saved. A key's comments have to be with the key that took its place, at the same occurrence, and no other comment of yours may have joined a key. Your opening lines have to be first, and unchanged. The include lines have to be the same ones, in order and as written, each below its own comments. This check uses the same reader as the edits do. The edits are also checked to have taken no key past an include line.

@@ -36,6 +36,12 @@ pub type Obstacle =
   | no_value(source: Occurrence)
   | several_lines(source: Occurrence)
   | bad_flag_name(source: Occurrence, Name)
+  | hazard(Hazard)
+
+// How a change that suits its own keys could still alter what her program makes of the file.
+pub type Hazard =
+  | other_spelling(hers: Setting, Name, source: Setting?)
+  | overruled(hers: Setting, Name)  // an old default would hide her key in [DEFAULT]
 
 // What takes the place of one occurrence.
 fn successors(source: Occurrence, rule: Rule) -> List<Occurrence> {
@@ -225,7 +231,7 @@ pub fn apply(edit settings: Values, change: Change) {
 
   // With the new default, a setting comes out as it did with the old one.
   claim if change is :new_default(default) {
-    succeeds
+    (succeeds or fails :hazard(_))
       and (settings.get(default.name) else [:text(default.after)])
         == ((old settings).get(default.name) else [:text(default.before)])
   }
@@ -240,7 +246,7 @@ pub fn apply(edit settings: Values, change: Change) {
         and was == Setting { name: source, values }
         and existing == Setting { name: target, values: other }
     } else {
-      succeeds and settings.get(target) == values
+      (succeeds or fails :hazard(_)) and settings.get(target) == values
     }
   }
 
@@ -274,7 +280,7 @@ pub fn apply(edit settings: Values, change: Change) {
         and replacements.has(Setting { name: existing.name, values: wanted })
         and disagrees(old settings, name, Setting { name: existing.name, values: wanted })
     } else {
-      succeeds
+      succeeds or fails :hazard(_)
     }
   }
 
@@ -302,14 +308,14 @@ pub fn apply(edit settings: Values, change: Change) {
         and wanted == was.values
         and wanted != existing.values
     } else {
-      succeeds
+      succeeds or fails :hazard(_)
     }
   }
 
   // A key that she hasn't set gets no replacement, so that keeps its default. Nor does a move make
   // one up.
   claim if change is :replace(name, _) and not (old settings).has(name) {
-    succeeds and identical(settings, old settings)
+    (succeeds or fails :hazard(_)) and identical(settings, old settings)
   }
 
   claim if succeeds and change is :move(move) {
@@ -320,7 +326,7 @@ pub fn apply(edit settings: Values, change: Change) {
     }
   }
 
-  claim if change is :remove(_, _) { succeeds }
+  claim if change is :remove(_, _) { succeeds or fails :hazard(_) }
 
   // No old default overrules a key of hers, under any spelling, in its section or in [DEFAULT].
   claim if succeeds and change is :new_default(default) and not (old settings).has(default.name) {
@@ -338,6 +344,21 @@ pub fn apply(edit settings: Values, change: Change) {
     }
   }
 
+  // Each stop for one of those reasons is true.
+  claim if fails :hazard(:other_spelling(hers, name, _)) {
+    is_set(old settings, hers) and is_mistakable(old settings, change, hers.name, name)
+  }
+
+  claim if fails :hazard(:overruled(hers, name)) {
+    change is :new_default(default)
+      and name == default.name
+      and not (old settings).has(name)
+      and is_set(old settings, hers)
+      and hers.name.section == "DEFAULT"
+      and are_alike(hers.name.key, name.key)
+  }
+
+  hazard = hazard_of(settings, change)
   match change {
     :replace(name, rule) => if settings.get(name) is some(values) {
       source = Setting { name, values }
@@ -349,7 +370,26 @@ pub fn apply(edit settings: Values, change: Change) {
       settings[default.name] = [:text(default.before)]
     }
   }
+
+  // This comes last, so that she's always shown a replacement that disagrees.
+  if hazard is some(found) { fail Obstacle.hazard(found) }
 }
+
+fn hazard_of(settings: Values, change: Change) -> Hazard? {
+  if spellings.clash(settings, change) is some(clash) {
+    source = settings.get(clash.source).map(values => Setting { name: clash.source, values })
+    return :other_spelling(setting_of(settings, clash.hers), clash.name, source)
+  }
+
+  :new_default(default) = change else return none
+  if settings.has(default.name) { return none }
+  :overruled(
+    setting_of(settings, try spellings.inherited(settings, default.name.key)),
+    default.name,
+  )
+}
+
+fn setting_of(settings: Values, name: Name) -> Setting { Setting { name, values: settings[name] } }
 
 fn substitute(edit settings: Values, source: Setting, replacements: [Setting]) {
   proved require every later in 0..replacements.size {

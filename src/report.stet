@@ -4,7 +4,7 @@
 import ./changes { Change, Move, Release, Rule }
 import ./converting { Misfit }
 import ./document { Document }
-import ./meaning { Obstacle, Occurrence, Setting }
+import ./meaning { Hazard, Obstacle, Occurrence, Setting }
 import ./syntax
 import ./values { Name, Values }
 
@@ -194,6 +194,25 @@ fn Progress.explain(self, obstacle: Obstacle) -> Text {
       a flag can't be renamed to {name}
         {@trace(source.name, source)}
       A flag's name has only ASCII letters, digits, `_`, `-` and `.`, so give this key a value.
+      """
+    :hazard(hazard) => @explain_hazard(hazard)
+  }
+}
+
+fn Progress.explain_hazard(self, hazard: Hazard) -> Text {
+  match hazard {
+    :other_spelling(hers, name, source) => {
+      others = if source is some(set) { "\n  {@trace_all(set.name, set)}" } else { "" }
+      """
+        your program may take {hers.name} for {name}
+          {@trace_all(hers.name, hers)}{others}
+        If they're the same key, set it only as {name.key}. If not, take it out for now and set it again after upgrading.
+        """
+    }
+    :overruled(hers, name) => """
+      the old default of {name} would overrule a key in [DEFAULT]
+        {@trace_all(hers.name, hers)}
+      Set {name.key} in its own section, to the value that you want.
       """
   }
 }
