@@ -1013,3 +1013,25 @@ test "an old default doesn't overrule a key in [DEFAULT]" with scenarios {
     expect previewed_with(changes, "[DEFAULT]\n{key} = 9\n\n[s]\nt = 9\n").exit_code == 0
   })
 }
+
+test "a doubled backslash doesn't take in the key below it" with scenarios {
+  with_tool(() => {
+    changes = "allow repeats\nallow backslash\nrelease 1\nrelease 2\nremove [Service] Environment\n"
+    expect previewed_with(changes, "[Service]\nEnvironment=SEP=\\\\\nUser=www\n") == CommandResult {
+      stdout: """
+        @@ -1,3 +1,7 @@
+        +# settings-release: 2
+        +
+         [Service]
+        -Environment=SEP=\\\\
+        +# Release 2 no longer has this setting.
+        +# Environment=SEP=\\\\
+        +
+         User=www
+        2: commented out [Service] Environment, which is gone
+        app.conf would go from release 1 to 2
+
+        """,
+    }
+  })
+}
