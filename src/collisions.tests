@@ -196,7 +196,7 @@ fn opening_of(text: Str) -> Text {
 // Whether `line`, which is no comment, goes on with the value that runs from `key` to `last`.
 fn goes_on(dialect: Dialect, key: Str, last: Str, line: Str) -> Bool {
   match dialect.continuation {
-    some(:backslash) => last.ends_with("\\")
+    some(:backslash) => last.replace(`\\`, "").ends_with(`\`)  // A pair is one escaped backslash.
     some(:indent) => not line.is_blank() and looks_deeper(line, key)
     none => false
   }
@@ -688,6 +688,16 @@ test "repeated keys, flags and continued values keep their values, their order a
   continuations: List<Continuation?> = [none, :backslash, :indent]
   dialect = Dialect { has_repeats: true, has_flags: true, continuation: continuations[each(0..3)] }
   expect_as_modeled(dialect, written_in(dialect, drafts), drawn)
+}
+
+test "each line is a key or more of a value, by however many backslashes end the one above" {
+  dialect = Dialect { has_repeats: true, continuation: :backslash }
+  (first, second) = (`\`.repeat(each(0..=4)), `\`.repeat(each(0..=4)))
+  text = "a={each("", `\x`)}{first}\n{each("", "# note 0.\\\n")}b=1{second}\na=2\n"
+  a = Slot { group: none, word: :a }
+  b = Slot { ..a, word: :b }
+  step = each(Step.remove(a), :rename(b, Slot { ..b, group: :red }), :new_default(b, 2))
+  expect_as_modeled(dialect, text, [step])
 }
 
 // Drawn files seldom have these shapes, so they're tried with margins of every relative depth.
