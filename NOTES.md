@@ -34,8 +34,8 @@
 - If a change has a conflict or an unsuitable value as well as another reason to stop, the message is about the conflict or the value.
 - A flag or a continued value is never split or converted.
 - An `allow` line may be given twice.
-- Only a line's very last character counts as a continuing backslash, so `\\` continues a value and `\` before a blank doesn't. One at the end of a comment line, or of a flag's or a header's comment, continues nothing.
-- Under `allow backslash`, a part or an old default that would end its line with `\` is put in quotes.
+- Only backslashes at the very end of a line count, so `\` before a blank doesn't continue a value. One at the end of a comment line, or of a flag's or a header's comment, continues nothing.
+- Under `allow backslash`, a part or an old default that would end its line with an odd number of backslashes is put in quotes.
 - Under `allow backslash`, a comment below a continued value shifts with a moved key only if it would otherwise no longer be deeper, and so be lost to that key.
 - Under `allow indent`, a blank line among a value's lines isn't shifted, and a comment there shifts no further than the margin.
 - Under `allow indent`, keys that arrive in a section with none keep their indentation, unless one would be continued by the next key or header. Then they all take the first one's, or that header's if it's deeper.

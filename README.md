@@ -84,7 +84,7 @@ Programs differ, so the list of changes says what its files may hold, by `allow`
 
 **`allow flags`.** A line may be only a name of ASCII letters, digits, `_`, `-` and `.`, perhaps followed by a blank and a comment. That key is set, but has no value, so it agrees only with another flag. Splitting or converting it stops, and so does renaming it to a name that no flag can have.
 
-**`allow backslash`.** A value's line that ends with `\` is continued by the next line that isn't a comment, whatever that looks like. If that line is blank or missing, the file is refused.
+**`allow backslash`.** A value's line that ends with an odd number of backslashes is continued by the next line that isn't a comment, whatever that looks like. If that line is blank or missing, the file is refused. An even number stays in the value as written.
 
 **`allow indent`.** A value is continued by each following line that's deeper than its key, up to the first that isn't. Blank lines and comments neither continue nor end it. A line that would continue a flag is refused. The upgrade stops if it would leave one of your keys, headers or include lines where it would continue another key's value.
 

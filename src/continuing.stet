@@ -21,7 +21,7 @@ fn last_by_backslash(lines: [Str], first: Int) -> Int {
   if syntax.read_flag(lines[first]) is not none { return first }
 
   var last = first
-  while lines[last].ends_with("\\") {
+  while syntax.ends_with_lone_backslash(lines[last]) {
     skipped = lines[last + 1..].find_where(line => not syntax.is_comment(line))
       else fail unfinished(last, "the file has no line to continue it")
     next = last + 1 + skipped

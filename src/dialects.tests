@@ -90,7 +90,7 @@ test "a flag is never split or converted" {
 }
 
 test "a backslash continues a value with the next line that isn't a comment, whatever it is" {
-  rest = " = 'x' # y \\\r\n; c \\\n{each("[u]", "b = 1", "  --port 80", "z \\\\\nw \\ ")}\n"
+  rest = " = 'x' # y \\\r\n; c \\\n{each("[u]", "b = 1", "  --port 80", "z \\\\\\\nw \\ ")}\n"
   expect outcome("backslash", "rename [s] a to [t] b", "[s]\na{rest}c = 1\n[t]\n  d = 1\n")
     == "[s]\nc = 1\n[t]\n  d = 1\n  b{rest}"
 }
@@ -116,6 +116,13 @@ test "a new value that ends with a backslash is quoted, so that it takes no othe
   expect outcome("backslash", split, "a = x\\,y\n") == "b = \"x\\\"\nc = y\n"
   expect outcome("", split, "a = x\\,y\n") == "b = x\\\nc = y\n"
   expect outcome("backslash", "default a from x\\ to y", "[s]").ends_with("\na = \"x\\\"\n\n[s]")
+}
+
+test "an even number of backslashes stays in the value as written, and needs no quotes" {
+  pairs = `\\`.repeat(each(1, 2))
+  expect outcome("backslash", "rename a to b", "a = x{pairs}") == "b = x{pairs}"
+  expect outcome("backslash", "split a at , into b and c", "a = x{pairs},y")
+    == "b = x{pairs}\nc = y"
 }
 
 test "continued values agree by their lines, and no comment is lost" {

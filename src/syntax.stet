@@ -63,6 +63,11 @@ fn trailing_blanks(text: Str) -> Str { text[text.trim_end_chars(blanks).size..] 
 
 pub fn is_comment(text: Str) -> Bool { trim(text).get(0) is some(mark) and comment_marks.has(mark) }
 
+// Backslashes pair off, so only an odd number of them continues a value.
+pub fn ends_with_lone_backslash(line: Str) -> Bool {
+  (line.size - line.trim_end_chars("\\").size) % 2 == 1
+}
+
 // Whether this may follow a header or a quoted value.
 fn is_tail(text: Str) -> Bool { trim(text).is_empty() or is_comment(text) }
 
@@ -197,7 +202,7 @@ fn is_in_word(neighbor: Char?) -> Bool {
 pub fn Assignment.with_value(self, value: Str, dialect: Dialect = Dialect {}) -> Assignment? {
   for quote in [@quote[..], "", "\"", "'"] {
     line = Assignment { ..self, quote, value }.line()
-    if dialect.continuation is some(:backslash) and line.ends_with("\\") { continue }
+    if dialect.continuation is some(:backslash) and ends_with_lone_backslash(line) { continue }
     if read_line(line) is some(:assignment(read))
         and read.value == value
         and trim(read.tail) == trim(@tail) {
