@@ -1035,3 +1035,56 @@ test "a doubled backslash doesn't take in the key below it" with scenarios {
     }
   })
 }
+
+test "literal values that differ after a `;` disagree" with scenarios {
+  with_tool(() => {
+    changes = "allow indent\nallow literal\nrelease 1\nrelease 2\nrename [testenv] deps to needs\n"
+    text = """
+      [testenv]
+      deps = mock ; python_version<"3.8"
+      needs = mock ; python_version>="3.8"
+
+      """
+    expect previewed_with(changes, text) == stop("""
+      can't upgrade to release 2: an old key and its replacement disagree
+        line 2: [testenv] deps = mock ; python_version<"3.8", which gives [testenv] needs = mock ; python_version<"3.8"
+        line 3: [testenv] needs = mock ; python_version>="3.8"
+      Make them agree, or delete the one that you don't want.
+      """)
+  })
+}
+
+test "a literal value is split whole, and no part or old default gets quotes" with scenarios {
+  with_tool(() => {
+    changes = """
+      allow repeats
+      allow backslash
+      allow literal
+      release 1
+      release 2
+      split [Service] Old at first " " into User and ExecStart
+      default [Service] ExecStop from "x ; y" to z
+
+      """
+    expect previewed_with(changes, "[Service]\nOld=www /bin/echo a ; /bin/echo b\n")
+      == CommandResult {
+        stdout: """
+          @@ -1,2 +1,9 @@
+          +# settings-release: 2
+          +
+           [Service]
+          -Old=www /bin/echo a ; /bin/echo b
+          +User=www
+          +ExecStart=/bin/echo a ; /bin/echo b
+          +
+          +# Release 2 changed the default of ExecStop from x ; y to z.
+          +# This line keeps the old value. Delete it to take the new default.
+          +ExecStop=x ; y
+          2: split [Service] Old into [Service] User and [Service] ExecStart
+          2: added [Service] ExecStop = x ; y, since the default is now z
+          app.conf would go from release 1 to 2
+
+          """,
+      }
+  })
+}
