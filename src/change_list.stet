@@ -73,12 +73,14 @@ fn read_allowance(edit reader: Words, edit dialect: Dialect) {
     dialect.has_flags = true
   } else if reader.skip("includes") {
     dialect.has_includes = true
+  } else if reader.skip("literal") {
+    dialect.is_literal = true
   } else if reader.skip("backslash") {
     allow_continuation(edit dialect, :backslash)
   } else if reader.skip("indent") {
     allow_continuation(edit dialect, :indent)
   } else {
-    fail reader.expected("`repeats`, `flags`, `includes`, `backslash` or `indent`")
+    fail reader.expected("`repeats`, `flags`, `includes`, `literal`, `backslash` or `indent`")
   }
 }
 

@@ -206,6 +206,8 @@ test "`allow` lines add up" {
     == Dialect { has_flags: true, continuation: :backslash }
   expect allowed("allow includes\nallow indent")
     == Dialect { has_includes: true, continuation: :indent }
+  expect allowed("allow literal\nallow indent")
+    == Dialect { is_literal: true, continuation: :indent }
   expect allowed("allow indent\n\nallow indent") == Dialect { continuation: :indent }
 }
 
@@ -216,7 +218,7 @@ test "an `allow` line that's late, unknown or at odds with another is refused at
     ("allow backslash\nallow indent", "`allow backslash` and `allow indent` can't be combined"),
     (
       "\nallow tabs",
-      "expected `repeats`, `flags`, `includes`, `backslash` or `indent`, but found `tabs`",
+      "expected `repeats`, `flags`, `includes`, `literal`, `backslash` or `indent`, but found `tabs`",
     ),
     ("\nallow flags repeats", "expected the end of the line, but found `repeats`"),
   )

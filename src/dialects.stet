@@ -4,6 +4,7 @@ pub data Dialect {
   has_repeats: Bool = false,
   has_flags: Bool = false,
   has_includes: Bool = false,
+  is_literal: Bool = false,  // whether a value has no quotes around it, and no comment beside it
   continuation: Continuation? = none,
 }
 

@@ -278,7 +278,7 @@ fn Document.read_further(edit self, whole_line: Str, line_number: Int) -> Furthe
 }
 
 fn read_content(line: Str, line_number: Int, dialect: Dialect) -> Content {
-  if syntax.read_line(line) is some(content) { return content }
+  if syntax.read_line(line, dialect) is some(content) { return content }
   problem = "expected `key = value`, `[section]` or a comment"
   flag = syntax.read_flag(line) else fail refusal(line, line_number, problem)
   if not dialect.has_flags {

@@ -86,7 +86,16 @@ pub fn is_section_name(text: Str) -> Bool {
 }
 
 // Reads a line that has no line ending. Returns none if a settings file can't hold it.
-pub fn read_line(line: Str) -> Content? {
+pub fn read_line(line: Str, dialect: Dialect = Dialect {}) -> Content? {
+  // A literal value is all that follows the `=`, less the blanks around it. None of it is a
+  // comment.
+  claim if dialect.is_literal and result is some(:assignment(read)) {
+    line.cut('=').1 is some(right)
+      and read.value == right.bytes.trim_chars(ascii_set(" \t"))
+      and read.quote.is_empty()
+      and every byte in read.tail.bytes { byte is ' ' | '\t' }
+  }
+
   if line.has('\r') { return none }
   if trim(line).is_empty() { return :blank }
   if is_comment(line) { return :comment }
@@ -203,7 +212,7 @@ pub fn Assignment.with_value(self, value: Str, dialect: Dialect = Dialect {}) ->
   for quote in [@quote[..], "", "\"", "'"] {
     line = Assignment { ..self, quote, value }.line()
     if dialect.continuation is some(:backslash) and ends_with_lone_backslash(line) { continue }
-    if read_line(line) is some(:assignment(read))
+    if read_line(line, dialect) is some(:assignment(read))
         and read.value == value
         and trim(read.tail) == trim(@tail) {
       return read
