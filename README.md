@@ -69,7 +69,7 @@ An old default also stops if `[DEFAULT]` has its key, or an alike one, since you
 
 Only these spellings are recognized. So `loose-max_connections` is just another key, and `[default]` is just another section.
 
-## Repeated keys, flags, continued values and include lines
+## Repeated keys, flags, continued or literal values, and include lines
 
 Programs differ, so the list of changes says what its files may hold, by `allow` lines before the first `release`. They combine freely, except `allow backslash` with `allow indent`. Without one of those two, a value ends with its line, even if that ends with `\` or the next is indented.
 
@@ -77,8 +77,8 @@ Programs differ, so the list of changes says what its files may hold, by `allow`
 |-|-|
 | php.ini | `allow repeats` |
 | my.cnf | `allow flags`, `allow repeats` and `allow includes` |
-| systemd units | `allow repeats` and `allow backslash` |
-| tox.ini | `allow indent` |
+| systemd units | `allow repeats`, `allow backslash` and `allow literal` |
+| tox.ini | `allow indent` and `allow literal` |
 
 **`allow repeats`.** A key may be set several times in a section, even under separate headers. Its value is the whole list, in file order. A change treats each occurrence like a key of its own, with its own comments, and keeps their order. An old key and its replacement agree only if their lists are the same. Two lists are never joined.
 
@@ -89,6 +89,8 @@ Programs differ, so the list of changes says what its files may hold, by `allow`
 **`allow indent`.** A value is continued by each following line that's deeper than its key, up to the first that isn't. Blank lines and comments neither continue nor end it. A line that would continue a flag is refused. The upgrade stops if it would leave one of your keys, headers or include lines where it would continue another key's value.
 
 All that follows the `=` on a continued value's lines is value, quotes and `#` included. Comment lines and blank lines among them belong to the key, and so do comments right below that are deeper than the key. They all go where the key goes, and under `allow indent` they shift with its indentation. `remove` comments out every line, and a split or a conversion stops. Two such values agree only if their lines are the same, apart from the blanks around each.
+
+**`allow literal`.** All that follows a key's `=`, less the blanks around it, is value, quotes, `#` and `;` included. So `"x"` disagrees with `x`. Parts and old defaults get no added quotes, and one that couldn't be read back without them stops the upgrade. A split still never cuts a quoted phrase, even one that's the whole value. Comment lines, and comments beside a header or a flag, are still comments.
 
 **`allow includes`.** A line may be `!include` or `!includedir`, perhaps indented, then blanks and a path. The rest of the line is the path, even if it has `=`, `#` or `;`, and without one the file is refused. Such a line isn't a key. It may stand anywhere, any number of times, and is kept exactly as written, with the comments directly above it. But a line that continues a value is still part of that value.
 
@@ -125,8 +127,11 @@ Old keys in the included files aren't upgraded, or compared with yours. If you r
   - For either: it's a flag or a continued value, which is never split or converted.
   - For a rename: it's a flag that can't have the new name.
 
+**Proved, of one line**
+- Under `allow literal`, a line that's read as `key = value` has all that follows its `=` as its value, less the blanks around it, and has no comment.
+
 **What the proofs leave out**
-- Reading the text. Finding the stamp, the values, their lines and their quoted phrases is only tested.
+- The rest of reading the text. Finding the stamp, the values, their lines and their quoted phrases is only tested.
 - Editing the text, which is checked on every run instead. An edit can stop the upgrade too, as at an include line, at indentation, or at a value that no quotes can hold.
 - What your program makes of the file. The proofs know nothing of included files, or of spellings other than alike ones. They look at `[DEFAULT]` only when an old default is written, so no other change notices a value that's inherited.
 - A run that panics or runs out of memory.
@@ -137,7 +142,7 @@ Old keys in the included files aren't upgraded, or compared with yours. If you r
 
 **Only tested**
 - Reading both formats, including which key a comment belongs to, which lines continue a value, which are opening lines or include lines, and where a value's quoted phrases are.
-- That the edits pass the check, and that a value is refused for its quotes only if none can hold it.
+- That the edits pass the check, and that a value is refused for its quotes only if none can hold it, or if it needs them under `allow literal`.
 - That lines which no change is about keep their text, their endings and their order, and that blank lines come and go only next to an edit.
 - That a continued value's lines are written as they were or shift with their key, and that `remove` comments out each of them.
 - That an include line stays in its section, or moves with it, and that it stops an upgrade only in the cases above or where a key would read as one.

@@ -235,7 +235,8 @@ fn read_plainly(text: Str, dialect: Dialect = Dialect {}) -> List<Seen> {
     open = none
     seen.push(Seen { text: line, group })
     if is_comment { continue }
-    (name, value) = body.cut('#').0.cut('=')
+    is_literal = dialect.is_literal and body.cut('#').0.has('=')
+    (name, value) = (if is_literal { body } else { body.cut('#').0 }).cut('=')
     if body.starts_with("!include") {
       seen[at].is_include = true
       seen[at].comments = seen[first_waiting..at].map(own => own.text)
@@ -255,7 +256,7 @@ fn read_plainly(text: Str, dialect: Dialect = Dialect {}) -> List<Seen> {
       counts.increment(slot)
       seen[at].value = value?.trim() else "flag"
       span = (at, at)
-      if body.has('#') { open = seen[at] }
+      if body.has('#') and not is_literal { open = seen[at] }
     }
 
     first_waiting = seen.size
@@ -688,6 +689,23 @@ test "repeated keys, flags and continued values keep their values, their order a
   continuations: List<Continuation?> = [none, :backslash, :indent]
   dialect = Dialect { has_repeats: true, has_flags: true, continuation: continuations[each(0..3)] }
   expect_as_modeled(dialect, written_in(dialect, drafts), drawn)
+}
+
+test "a literal value keeps what looks like its comment, whatever else is allowed" (
+  drafts: Drafts,
+  includes: Includes,
+  drawn: Steps,
+) {
+  continuations: List<Continuation?> = [none, :backslash, :indent]
+  dialect = Dialect {
+    has_repeats: true,
+    has_flags: true,
+    has_includes: true,
+    is_literal: true,
+    continuation: continuations[each(0..3)],
+  }
+
+  expect_as_modeled(dialect, written_in(dialect, drafts, includes), drawn)
 }
 
 test "each line is a key or more of a value, by however many backslashes end the one above" {

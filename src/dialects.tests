@@ -289,3 +289,18 @@ test merged_among_includes {
   "[t]\n[u]\n!include x\n[s]\n!include y"        => "[t]\n[u]\n!include x\n[t]\n!include y"
   "[t]\na=1\n[u]\nb=1\n[s]\na=1 # c\n!include x" => "[t]\n# c\na=1\n[u]\nb=1\n[t]\n!include x"
 }
+
+test "a literal value's quotes and marks are compared, split and removed with it" {
+  expect outcome("literal", "rename a to b", "a = 'x'\nb = x").contains("disagree")
+  expect outcome("literal", "rename a to b", "a = ; x \nb =; x") == "b =; x"
+  expect outcome("literal", "split a at , into b and c", "a = 'x', # y") == "b = 'x'\nc = # y"
+  expect outcome("literal", "split a at : into b and c", "a = 'x:80'").contains("quoted phrase")
+  expect outcome("literal", "convert a from m to s times 60", "a = 1 # x").contains("plain number")
+  expect outcome("literal", "remove a", "a = 1 # settings-release: 9")
+    == "{gone}\n# a = 1 # settings-release: 9"
+}
+
+test "a flag and a header keep their comments among literal values" {
+  expect outcome("literal flags", "move [s] to [t]", "[t]\na\n[s] # why\na # x = y")
+    == "[t]\n# x = y\na\n\n# why"
+}

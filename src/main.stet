@@ -78,6 +78,9 @@ fn prepare(options: Options, history: History, text: Str) -> Outcome {
   events = report.describe(file, way.releases) catch e { fail stopped(options.file, e.explanation) }
   upgraded = upgrade.through(text, way.releases, history.dialect) catch e {
     fail stopped(options.file, match e {
+      editing.Unwritable(found) if file.dialect.is_literal => culprit(file, way)
+        + "the value in {found.setting} can't be read back without quotes, and `allow literal` "
+        + "adds none"
       editing.Unwritable(unwritable) =>
         culprit(file, way) + "no quotes can hold the value in {unwritable.setting}"
       document.FalseStamp(_) => culprit(file, way)

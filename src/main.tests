@@ -1088,3 +1088,17 @@ test "a literal value is split whole, and no part or old default gets quotes" wi
       }
   })
 }
+
+test "a literal part or old default that would need quotes stops the upgrade" with scenarios {
+  with_tool(() => {
+    (change, start) = each(
+      ("split a at , into b and c", `line 2: the value in b = x\`),
+      (`default b from x\ to y`, `the value in b = x\`),
+      ("default b from ' x' to y", `the value in b = " x"`),
+    )
+
+    changes = "allow literal\nallow backslash\nrelease 1\nrelease 2\nrelease 3\n{change}"
+    expect previewed_with(changes, "\na = x\\,y")
+      == stop("{start} can't be read back without quotes, and `allow literal` adds none")
+  })
+}

@@ -59,7 +59,11 @@ fn depth(line: Str, tab_width: Int) -> Int {
   column
 }
 
-fn trailing_blanks(text: Str) -> Str { text[text.trim_end_chars(blanks).size..] }
+fn trailing_blanks(text: Str) -> Str {
+  claim every byte in result.bytes { byte is ' ' | '\t' }
+
+  text[text.trim_end_chars(blanks).size..]
+}
 
 pub fn is_comment(text: Str) -> Bool { trim(text).get(0) is some(mark) and comment_marks.has(mark) }
 
@@ -85,22 +89,25 @@ pub fn is_section_name(text: Str) -> Bool {
   text == trim(text) and text.bytes.find_in(banned_in_section) is none
 }
 
+// Whether the value is all that follows the `=`, less the blanks around it, with no comment.
+pub spec fn is_literal(read: Assignment, line: Str) -> Bool {
+  line.cut('=').1 is some(right)
+    and read.value == right.bytes.trim_chars(ascii_set(" \t"))
+    and read.quote.is_empty()
+    and every byte in read.tail.bytes { byte is ' ' | '\t' }
+}
+
 // Reads a line that has no line ending. Returns none if a settings file can't hold it.
 pub fn read_line(line: Str, dialect: Dialect = Dialect {}) -> Content? {
   // A literal value is all that follows the `=`, less the blanks around it. None of it is a
   // comment.
-  claim if dialect.is_literal and result is some(:assignment(read)) {
-    line.cut('=').1 is some(right)
-      and read.value == right.bytes.trim_chars(ascii_set(" \t"))
-      and read.quote.is_empty()
-      and every byte in read.tail.bytes { byte is ' ' | '\t' }
-  }
+  claim if dialect.is_literal and result is some(:assignment(read)) { is_literal(read, line) }
 
   if line.has('\r') { return none }
   if trim(line).is_empty() { return :blank }
   if is_comment(line) { return :comment }
   if trim(line).starts_with("[") { return :header(try read_header(line)) }
-  :assignment(try read_assignment(line))
+  :assignment(try read_assignment(line, dialect))
 }
 
 fn read_header(line: Str) -> Header? {
@@ -116,7 +123,9 @@ fn read_header(line: Str) -> Header? {
   }
 }
 
-fn read_assignment(line: Str) -> Assignment? {
+fn read_assignment(line: Str, dialect: Dialect) -> Assignment? {
+  claim if dialect.is_literal and result is some(read) { is_literal(read, line) }
+
   (left, some(right)) = line.cut('=') else return none
   key = try KeyName.of(trim(left))
   written = right[indent_of(right).size..]
@@ -125,6 +134,10 @@ fn read_assignment(line: Str) -> Assignment? {
     key,
     equals: "{trailing_blanks(left)}={indent_of(right)}",
     value: "",
+  }
+
+  if dialect.is_literal {
+    return Assignment { ..start, value: trim(right), tail: trailing_blanks(written) }
   }
 
   for quote in ["\"", "'"] {
@@ -207,7 +220,7 @@ fn is_in_word(neighbor: Char?) -> Bool {
 }
 
 // The same line with another value, in the same quotes if they can hold it. Returns none if no way
-// of quoting the value would read back as that value.
+// of quoting the value would read back as that value. For a literal one, only no quotes can.
 pub fn Assignment.with_value(self, value: Str, dialect: Dialect = Dialect {}) -> Assignment? {
   for quote in [@quote[..], "", "\"", "'"] {
     line = Assignment { ..self, quote, value }.line()

@@ -69,11 +69,19 @@ table Piece    | spelling: Str {
 
 test "a line's pieces join up to what was read" (pieces: List<Piece>) {
   line = each("", "a =", "[a") + spelled(pieces)
-  match read_line(line) {
+  match read_line(line, Dialect { is_literal: each(false, true) }) {
     some(:assignment(read)) => expect read.line() == line
     some(:header(read)) => expect read.line() == line
     else => {}
   }
+}
+
+test "a literal value is written with no added quotes, if it has no blanks around it" (
+  pieces: List<Piece>,
+) {
+  value = spelled(pieces)
+  line = Assignment { key: "a", value: "" }.with_value(value, Dialect { is_literal: true })?.line()
+  expect line == if value == value.trim() { "a = {value}" } else { none }
 }
 
 // The words of a value. One that's in quotes may hold anything but its own quote.
