@@ -1,0 +1,160 @@
+// Tries every change on small files whose values refer to each other. A plain model expands each
+// reference, as her program would, before the change and after it.
+
+import ./change_list
+import ./document
+import ./report
+import ./upgrade
+
+type Group = red | blue
+type Word = a | b | c
+data Slot { group: Group, word: Word }
+
+// A value is one of these, or two with a comma between them.
+type Piece = one | two | percent(Word) | dollar(Word) | tox(Slot) | colon(Slot)
+type Pieces = List<Piece> where 1 <= it.size <= 2
+type World = Map<Slot, Pieces>
+
+type Step = rename(Slot, Slot) | move(Group, Group) | split(Slot, Slot, Slot) | remove(Slot)
+
+fn Slot.spelled(self) -> Text { "[{@group.name}] {@word.name}" }
+
+fn Piece.spelled(self) -> Text {
+  match self {
+    :one => "1"
+    :two => "2"
+    :percent(word) => "%({word.name})s"
+    :dollar(word) => "$\{{word.name}}"
+    :tox(slot) => "\{[{slot.group.name}]{slot.word.name}}"
+    :colon(slot) => "$\{{slot.group.name}:{slot.word.name}}"
+  }
+}
+
+// The other key of hers that a piece of this one's value names.
+fn Piece.target(self, world: World, holder: Slot) -> Slot? {
+  slot = match self {
+    :one | :two => return none
+    :percent(word) | :dollar(word) => Slot { ..holder, word }
+    :tox(named) | :colon(named) => named
+  }
+
+  if slot != holder and world.has(slot) { slot } else { none }
+}
+
+// A piece with all that it leads to, cut off in a cycle. A `?` marks a dead end.
+fn Piece.expanded(self, world: World, holder: Slot, depth: Int = 7) -> Text {
+  if self is :one | :two or depth == 0 { return @spelled() }
+  target = @target(world, holder) else return "{@spelled()}?"
+  "{@spelled()}<{world[target].map(piece => piece.expanded(world, target, depth - 1)).join(",")}>"
+}
+
+fn Step.line(self) -> Text {
+  match self {
+    :rename(from, to) => "rename {from.spelled()} to {to.spelled()}"
+    :move(from, to) => "move [{from.name}] to [{to.name}]"
+    :split(from, first, second) =>
+      "split {from.spelled()} at , into {first.spelled()} and {second.spelled()}"
+    :remove(slot) => "remove {slot.spelled()}"
+  }
+}
+
+// What a step makes of one setting, or none if its value doesn't suit the step.
+fn Step.images(self, slot: Slot, pieces: Pieces) -> List<(Slot, Pieces)>? {
+  match self {
+    :rename(from, to) if slot == from => [(to, pieces)]
+    :move(from, group) if slot.group == from => [(Slot { ..slot, group }, pieces)]
+    :split(from, first, second) if slot == from => [
+      (first, [pieces[0]]),
+      (second, [try pieces.get(1)]),
+    ]
+    :remove(gone) if slot == gone => []
+    else => [(slot, pieces)]
+  }
+}
+
+// The settings after a step, or none if it has to stop whatever they refer to.
+fn Step.taken_in(self, world: World) -> World? {
+  var after = World()
+  for slot, pieces in world {
+    for (heir, share) in try @images(slot, pieces) {
+      if after.put(heir, share) is some(other) and other != share { return none }
+    }
+  }
+
+  after
+}
+
+fn all_slots() -> List<Slot> {
+  Group.all.flat_map(group => Word.all.map(word => Slot { group, word }))
+}
+
+fn all_steps() -> List<Step> {
+  var steps: List<Step> = [:move(:red, :blue)]
+  for word in Word.all {
+    from = Slot { group: :red, word }
+    steps.push(:remove(from))
+    for to in all_slots().filter(slot => slot != from) {
+      steps.extend([:rename(from, to), :split(from, from, to), :split(from, to, from)])
+    }
+  }
+
+  steps
+}
+
+fn written(world: World) -> Text {
+  world
+    .map((slot, pieces) => {
+      "[{slot.group.name}]\n{slot.word.name} = {pieces.map(piece => piece.spelled()).join(",")}\n"
+    })
+    .join("")
+}
+
+fn expect_references_kept(world: World, step: Step) {
+  after = step.taken_in(world) else return
+
+  // What each surviving reference to one of her keys finds, before and after.
+  var finds = List<(Text, Text)>()
+  for slot, pieces in world {
+    for (heir, share) in step.images(slot, pieces) else panic("the step suits every value") {
+      for piece in share.filter(piece => piece.target(world, slot) is not none) {
+        finds.push((piece.expanded(world, slot), piece.expanded(after, heir)))
+      }
+    }
+  }
+
+  text = written(world)
+  releases = change_list.parse("release 2\n{step.line()}").releases
+  _ = report.describe(document.parse(text), releases) catch report.Stopped(stopped) {
+    expect stopped.explanation.contains("refers") and finds.any(((was, now)) => was != now)
+    expect upgrade.through(text, releases) fails _
+    return
+  }
+
+  // A dead end stops nothing, even if the step puts a key there.
+  expect finds.all(((was, now)) => was == now or was.has('?'))
+  expect document.parse(upgrade.through(text, releases)).values()
+    == document.parse(written(after)).values()
+}
+
+test "a change stops exactly if a surviving reference would find something else" (
+  settings: List<(Slot, Pieces)>,
+) {
+  world = Map.of_pairs(copy settings)
+  for step in all_steps() { expect_references_kept(world, step) }
+}
+
+// Drawn files seldom have this shape.
+test "a key that moves beside the same text is checked against all that this text refers to" {
+  (a, b, c) = (Word.a, Word.b, Word.c)
+  var world = World()
+  for group in Group.all { world[Slot { group, word: b }] = [:percent(c)] }
+  world[Slot { group: :red, word: a }] = [:dollar(b)]
+  for group in Group.all {
+    world[Slot { group, word: c }] = [each(Piece.one, :two, :percent(a), :percent(b))]
+  }
+
+  expect_references_kept(
+    world,
+    :rename(Slot { group: :red, word: a }, Slot { group: :blue, word: a }),
+  )
+}
