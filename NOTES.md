@@ -2,6 +2,8 @@
 
 ## Open questions
 - Should a key in `[DEFAULT]` stop more than an old default? After `rename [s] t to u`, a `t` there is no longer inherited, and a `u` there is hidden by the renamed key, even if that began as an old default. The ticket names only an old default that's being written, and by rule 5 one that has been is like any other setting, so nothing else stops.
+- Should `%(base)s` in `[s]` count as a reference to `base` in `[DEFAULT]`, where configparser would find it? The ticket says the value's own section, so it doesn't, and renaming that `base` breaks it without a stop. README.md warns of this.
+- Should a split cut a reference in two, as `:` would `${db:host}`? The ticket stops only for one that survives. But both parts would be nonsense (rule 1), so the program stops, if she has set that key.
 
 ## Rules that must always hold
 1. Every setting that survives means after the upgrade what it meant before, whether I wrote it down or relied on its default.
@@ -21,6 +23,7 @@
 15. For rule 1's sake, no key or include line passes an include line, and an old default goes above them all.
 16. An old default never overrules a key that I set under an alike name, or in `[DEFAULT]`.
 17. Under `allow literal`, no part of a value is taken for a comment.
+18. No upgrade changes what a surviving reference to one of my keys finds.
 
 ## Other rules
 - A file with a key that's set twice, or with a line of another format, is refused even if no change touches it, unless an `allow` line admits it. Programs differ on what such lines mean.
@@ -32,6 +35,9 @@
 - A replacement that's set without its old key is taken as the setting's value, though her old release may not have read it. It's kept, with a notice.
 - Two values agree only if they're the same text, apart from quotes unless they're literal. So `yes` and `true` disagree, as do `90` and `90.0`. Repeated keys agree only if their lists do, in order. A flag agrees only with a flag. Continued values agree only if their lines do, apart from the blanks around each and the comment lines and blank lines among them.
 - An alike key stops a change that's about its other spelling even if she has set both. A replacement's other spelling stops it only if the old key is set. A move names no keys, and takes alike keys of its own section along together.
+- A reference finds its key's whole list of values, and whatever their own references to her keys find. So a key can't move beside the same text if that would mean something else there.
+- A value's mention of its own key, as in `PATH = ${PATH}:/x`, isn't a reference. Nor is one in a comment, or one that spans two lines. `%%` and `$$` escape nothing. A reference ends at its first `}` or `)s`, and of nested ones only the innermost count. An empty section, as in `${:key}`, means outside all sections.
+- A stop for a reference gives the lines of the key that holds it, and of the key that it names.
 - If a change has a conflict or an unsuitable value as well as another reason to stop, the message is about the conflict or the value.
 - A flag or a continued value is never split or converted.
 - An `allow` line may be given twice.

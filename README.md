@@ -61,13 +61,15 @@ A conversion stops at a number that would turn into a special value, as `-1000` 
 
 A new name is in the old one's section unless it gives its own. A key outside all sections is `key`, or `[] key` as a new name. `because` is optional, and `#` starts a comment. Quote anything that's empty, has a blank or starts with `#`. Join special values, and a split's new names, with `and`. One that has a comma is refused unless it's in quotes, as in `except "1,5"`.
 
-## Other spellings
+## Other spellings, and references
 
 Two keys of a section are *alike* if their names differ only in ASCII case, or in `-` for `_`, as `max-connections` and `max_connections` do. Your program may take them for one key. So a change stops if you've set a key that's alike to the one it's about, or if it would bring a key to a section that already has an alike one. Keys that the change itself names don't count, so `rename max-conn to max_conn` works.
 
 An old default also stops if `[DEFAULT]` has its key, or an alike one, since you may be inheriting that value. Set the key in its own section then.
 
-Only these spellings are recognized. So `loose-max_connections` is just another key, and `[default]` is just another section.
+A *reference* is text in a value that names another key, exactly: `%(key)s` or `${key}` in the value's own section, or `{[section]key}` or `${section:key}` in any. References are never rewritten. If your file sets that key, the upgrade stops at a change after which the reference survives but would find another value or none, and at a split that would cut the reference in two. Write the value out in its place then. One to a key that your file doesn't set, like `${HOME}`, stops nothing.
+
+Only these spellings and references are recognized. So `loose-max_connections` is just another key, `[default]` is just another section, and `$key` is just text. `%(key)s` isn't looked up under an alike name or in `[DEFAULT]`, so check by hand any that your program finds there.
 
 ## Repeated keys, flags, continued or literal values, and include lines
 
@@ -121,6 +123,7 @@ Old keys in the included files aren't upgraded, or compared with yours. If you r
 - A replacement that disagrees always stops a rename, a move, a split or a conversion, and the stop is for two values that do disagree. For a repeated key, the value is the whole list.
 - No old default is written if its section or `[DEFAULT]` has that key, or an alike one.
 - No change is made if the file has a key, other than those it names, that's alike to the one it's about or to one that it brings. A stop for an alike key or for `[DEFAULT]` is always for such a key.
+- After each change, a reference to one of your keys finds the same values, as they're written, wherever it survives whole. This rule is checked on every change that takes away or rewrites a key that has such a reference or is referred to, and no other change stops for a reference.
 - Otherwise this step stops only at a value that has one of these faults:
   - For a split: too few or too many separators, or a quoted phrase that would be cut.
   - For a conversion: it isn't a plain number, has no exact answer, has a fraction under `whole`, or clashes with a special value.
@@ -131,7 +134,7 @@ Old keys in the included files aren't upgraded, or compared with yours. If you r
 - Under `allow literal`, a line that's read as `key = value` has all that follows its `=` as its value, less the blanks around it, and has no comment.
 
 **What the proofs leave out**
-- The rest of reading the text. Finding the stamp, the values, their lines and their quoted phrases is only tested.
+- The rest of reading the text. Finding the stamp, the values, their lines, their quoted phrases and their references is only tested.
 - Editing the text, which is checked on every run instead. An edit can stop the upgrade too, as at an include line, at indentation, or at a value that no quotes can hold.
 - What your program makes of the file. The proofs know nothing of included files, or of spellings other than alike ones. They look at `[DEFAULT]` only when an old default is written, so no other change notices a value that's inherited.
 - A run that panics or runs out of memory.
@@ -146,6 +149,7 @@ Old keys in the included files aren't upgraded, or compared with yours. If you r
 - That lines which no change is about keep their text, their endings and their order, and that blank lines come and go only next to an edit.
 - That a continued value's lines are written as they were or shift with their key, and that `remove` comments out each of them.
 - That an include line stays in its section, or moves with it, and that it stops an upgrade only in the cases above or where a key would read as one.
+- That a reference is followed through the references in what it finds, that a split doesn't cut one, and that the stop is only for one that would break.
 - That a converted number is written the shortest way, and which of two overlapping separators is cut at.
 - That a change is refused if it's about a name that its release has already taken away, or converts or splits a key under a name that its release has already set. Other mistakes of order aren't caught.
 - The wording and line numbers of messages, which replacements you're asked to check, and the exit codes.

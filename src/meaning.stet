@@ -3,6 +3,7 @@
 
 import ./changes { Change, Conversion, Move, Rule, Split }
 import ./converting { Misfit }
+import ./references { Reference }
 import ./spellings { are_alike, is_mistakable }
 import ./splitting
 import ./syntax
@@ -42,6 +43,7 @@ pub type Obstacle =
 pub type Hazard =
   | other_spelling(hers: Setting, Name, source: Setting?)
   | overruled(hers: Setting, Name)  // an old default would hide her key in [DEFAULT]
+  | broken_reference(holder: Setting, Reference, target: Setting)
 
 // What takes the place of one occurrence.
 fn successors(source: Occurrence, rule: Rule) -> List<Occurrence> {
@@ -344,7 +346,16 @@ pub fn apply(edit settings: Values, change: Change) {
     }
   }
 
-  // Each stop for one of those reasons is true.
+  // A reference to one of her keys finds the same values wherever it survives.
+  claim if succeeds {
+    every holder, _ in old settings { references.are_kept(old settings, settings, change, holder) }
+  }
+
+  // A stop is for a key that she does have, and that the change does put at risk.
+  claim if fails :hazard(:broken_reference(_, _, _)) {
+    references.are_touched(old settings, change)
+  }
+
   claim if fails :hazard(:other_spelling(hers, name, _)) {
     is_set(old settings, hers) and is_mistakable(old settings, change, hers.name, name)
   }
@@ -359,6 +370,7 @@ pub fn apply(edit settings: Values, change: Change) {
   }
 
   hazard = hazard_of(settings, change)
+  before: Values? = if references.are_touched(settings, change) { settings } else { none }
   match change {
     :replace(name, rule) => if settings.get(name) is some(values) {
       source = Setting { name, values }
@@ -371,8 +383,14 @@ pub fn apply(edit settings: Values, change: Change) {
     }
   }
 
-  // This comes last, so that she's always shown a replacement that disagrees.
+  // These come last, so that she's always shown a replacement that disagrees.
   if hazard is some(found) { fail Obstacle.hazard(found) }
+  if before is some(was) and references.broken(was, settings, change) is some(broken) {
+    target = setting_of(was, broken.reference.target(broken.holder))
+    fail Obstacle.hazard(
+      :broken_reference(setting_of(was, broken.holder), broken.reference, target)
+    )
+  }
 }
 
 fn hazard_of(settings: Values, change: Change) -> Hazard? {

@@ -14,7 +14,7 @@ pub fn problem(earlier: [Change], change: Change) -> Text? {
 }
 
 fn key_problem(earlier: [Change], change: Change, name: Name) -> Text? {
-  latest = try earlier.last_where(other => gives(other, name) or takes(other, name))
+  latest = try earlier.last_where(other => gives(other, name) or other.takes(name))
 
   // The change would miss the key, or add one that the new release doesn't read.
   if not gives(latest, name) { return "an earlier change in this release took {name} away" }
@@ -48,13 +48,5 @@ fn gives(change: Change, name: Name) -> Bool {
     :replace(_, rule) => rule.targets().has(name)
     :move(move) => name.section == move.to
     :new_default(_) | :remove(_, _) => false
-  }
-}
-
-fn takes(change: Change, name: Name) -> Bool {
-  match change {
-    :replace(source, _) | :remove(source, _) => name == source
-    :move(move) => name.section == move.from
-    :new_default(_) => false
   }
 }

@@ -158,3 +158,45 @@ test "a key that moves beside the same text is checked against all that this tex
     :rename(Slot { group: :red, word: a }, Slot { group: :blue, word: a }),
   )
 }
+
+// The reference that stops these changes, if one does.
+fn culprit(changes: Str, text: Str) -> Text? {
+  history = change_list.parse("allow repeats\nallow flags\nrelease 2\n{changes}")
+  _ = upgrade.through(text, history.releases, history.dialect) catch :hazard(
+    :broken_reference(_, reference, _)
+  ) {
+    return reference.text
+  }
+
+  none
+}
+
+test "only text that names a key exactly is a reference, wherever it stands in the value" {
+  rename = "rename [s:t] 'a (b)' to c"
+  reference = each(`%(a (b))s`, `${a (b)}`, `{[s:t]a (b)}`, `${s:t:a (b)}`)
+  value = each("", "é%(", `${x:-`, `}{[`) + reference + each("", "}", ")s")
+  expect culprit(rename, "[s:t]\na (b) = 1\nz = {value}") == reference
+  other = each(`%(A (b))s`, `%(a (b))`, `${ a (b)}`, `{a (b)}`, `${a (b)`, `1 # ${a (b)}`)
+  expect culprit(rename, "[s:t]\na (b) = 1\nz = {other}") is none
+}
+
+test culprit {
+  "convert a from m to s times 60", "a = 1\nb = %(a)s"           => "%(a)s"
+  "convert a from m to s times 60 except 1", "a = 1\nb = %(a)s"  => none
+  "remove a", "a\nb = 1\nb = %(a)s"                              => "%(a)s"
+  "remove b\nremove a", "a = 1\nb = %(a)s"                       => none
+  "rename a to b", "a = %(a)s:x"                                 => none
+  "rename a to b", "a = 1\n[s]\nb = %(a)s"                       => none
+  "rename a to c\nrename c to a", "a = 1\nb = %(a)s"             => "%(a)s"
+  "rename b to [s] b", "a = 1\na = 2\nb = %(a)s\n[s]\na = 1"     => "%(a)s"
+  "default a from 1 to 2", "b = %(a)s"                           => none
+  "default b from %(a)s to 2\nrelease 3\nrename a to c", "a = 1" => "%(a)s"
+}
+
+test "a split doesn't cut a reference to one of her keys" {
+  split = "split a at {each("first", "last")} : into b and c"
+  value = each(`${s:k}`, `${s:k} ${s:k}`)
+  expect culprit(split, "a = {value}\n[s]\nk = x:80") == `${s:k}`
+  expect culprit(split, "a = {value}") is none
+  expect culprit("split a at last : into b and c", "a = {value}:80\n[s]\nk = x") is none
+}

@@ -214,6 +214,12 @@ fn Progress.explain_hazard(self, hazard: Hazard) -> Text {
         {@trace_all(hers.name, hers)}
       Set {name.key} in its own section, to the value that you want.
       """
+    :broken_reference(holder, reference, target) => """
+      a value refers to {target.name}, and would then find another value or none
+        {@trace_all(holder.name, holder)}
+        {@trace_all(target.name, target)}
+      References are never rewritten, so write the value out in place of {reference.text}.
+      """
   }
 }
 

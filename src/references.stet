@@ -1,0 +1,218 @@
+// Values that refer to other keys, and whether a change alters what they find.
+
+import ./changes { Change }
+import ./meaning { is_source, is_target }
+import ./syntax { KeyName, SectionName }
+import ./values { Name, Value, Values }
+
+const marks = ascii_set(`%{`)  // Every reference has one of these.
+
+// One that gives no section looks in the section of the value that holds it.
+pub data Reference { text: Text, section: SectionName? = none, key: KeyName }
+
+// A reference in the value of `holder` that would no longer find what it does.
+pub data Broken { holder: Name, reference: Reference }
+
+pub fn Reference.target(self, holder: Name) -> Name {
+  Name { section: @section else holder.section, key: @key }
+}
+
+// Whether this names another key that the file sets.
+pub fn Reference.is_live(self, settings: Values, holder: Name) -> Bool {
+  @target(holder) != holder and settings.has(@target(holder))
+}
+
+pub fn references_in(values: [Value]) -> List<Reference> {
+  var found = List<Reference>()
+  for value in values {
+    match value {
+      :text(text) => add_references(edit found, text)
+      :lines(lines) => for line in lines { add_references(edit found, line) }
+      :flag => {}
+    }
+  }
+
+  found
+}
+
+fn add_references(edit found: List<Reference>, text: Str) {
+  if text.bytes.find_in(marks) is none { return }
+  for key in enclosed(text, "%(", ")s") { add_reference(edit found, "%({key})s", none, key) }
+  for inside in enclosed(text, `${`, "}") {
+    match inside.cut_last(':') {
+      (section, some(key)) => add_reference(edit found, "$\{{inside}}", section, key)
+      (key, none) => add_reference(edit found, "$\{{inside}}", none, key)
+    }
+  }
+
+  for inside in enclosed(text, `{[`, "}") {
+    (section, some(key)) = inside.cut(']') else continue
+    add_reference(edit found, "\{[{inside}}", section, key)
+  }
+}
+
+fn add_reference(edit found: List<Reference>, text: Str, section: Str?, key: Str) {
+  if not syntax.is_key(key) or not syntax.is_section_name(section else "") { return }
+  found.push(Reference { text, section: section.map(name => SectionName(name)), key })
+}
+
+// What's between each closing mark and the nearest opening one, so the innermost if they nest.
+fn enclosed(text: Str, opening: Str, closing: Str) -> List<Str> {
+  pieces = text.split_text(closing)
+  pieces[..pieces.size - 1].filter_map(piece => piece.cut_last_text(opening).1)
+}
+
+// Whether a change leaves the value of `holder`, or a part of it, with this key.
+spec fn is_heir(change: Change, holder: Name, heir: Name) -> Bool {
+  if not is_source(change, holder) { return heir == holder }
+  change is not :remove(_, _)
+    and is_target(change, heir)
+    and (change is not :move(_) or heir.key == holder.key)
+}
+
+// Whether each live reference of this key finds the same values from every heir that still has it.
+pub spec fn are_kept(before: Values, after: Values, change: Change, holder: Name) -> Bool {
+  every heir, values in after {
+    if is_heir(change, holder, heir) {
+      every reference in references_in(values) {
+        if references_in(before.get(holder) else []).has(reference)
+            and reference.is_live(before, holder) {
+          after.get(reference.target(heir)) == before.get(reference.target(holder))
+        }
+      }
+    }
+  }
+}
+
+// Whether a change takes a key that holds a live reference, or that one refers to.
+pub fn are_touched(settings: Values, change: Change) -> Bool {
+  may_take = match change {
+    :replace(source, _) | :remove(source, _) => settings.has(source)
+    :move(_) => true
+    :new_default(_) => false
+  }
+
+  may_take and settings.any((holder, values) => references_in(values).any(reference => {
+    (change.takes(holder) or change.takes(reference.target(holder)))
+      and reference.is_live(settings, holder)
+  }))
+}
+
+// Keys from before a change, each with one from after it that has the same values.
+type Compared = Set<(Name, Name)>
+
+spec fn are_same(before: Values, after: Values, compared: Compared) -> Bool {
+  every pair in compared { after.get(pair.1) == before.get(pair.0) }
+}
+
+// `after` is what the change made of `before`.
+pub fn broken(before: Values, after: Values, change: Change) -> Broken? {
+  claim if result is none {
+    every holder, _ in before { are_kept(before, after, change, holder) }
+  }
+
+  var compared = Compared()
+  for holder, values in before {
+    invariant are_same(before, after, compared)
+    invariant every done, _ in before { _rest.has(done) or are_kept(before, after, change, done) }
+
+    if references_in(values).is_empty() { continue }
+    if misdirected(before, after, change, holder, edit compared) is some(reference) {
+      return Broken { holder, reference }
+    }
+  }
+
+  cut_reference(before, after, change)
+}
+
+// A live reference of this key that would find something else from one of its heirs.
+fn misdirected(
+  before: Values,
+  after: Values,
+  change: Change,
+  holder: Name,
+  edit compared: Compared,
+) -> Reference? {
+  proved require are_same(before, after, compared)
+  claim are_same(before, after, compared)
+  claim if result is none { are_kept(before, after, change, holder) }
+
+  heirs = change.heirs(holder)
+  prove every heir, _ in after {
+    if is_heir(change, holder, heir) { heirs.has(heir) }
+  }
+
+  for at, heir in heirs {
+    invariant are_same(before, after, compared)
+    invariant every done in heirs[..at] {
+      after.has(done) and every reference in references_in(after[done]) {
+        if reference.is_live(before, holder) {
+          after.get(reference.target(done)) == before.get(reference.target(holder))
+        }
+      }
+    }
+
+    held = references_in(after[heir])
+    for index, reference in held {
+      invariant are_same(before, after, compared)
+      invariant every done in held[..index] {
+        if done.is_live(before, holder) {
+          after.get(done.target(heir)) == before.get(done.target(holder))
+        }
+      }
+
+      if not reference.is_live(before, holder) { continue }
+      (was, now) = (reference.target(holder), reference.target(heir))
+      if not finds_the_same(before, after, was, now, edit compared) { return reference }
+    }
+  }
+
+  none
+}
+
+// The same text in another section may mean something else, so its own references are followed.
+fn finds_the_same(
+  before: Values,
+  after: Values,
+  was: Name,
+  now: Name,
+  edit compared: Compared,
+) -> Bool {
+  proved require are_same(before, after, compared)
+  claim are_same(before, after, compared)
+  claim if result { after.get(now) == before.get(was) }
+
+  var pending: List<(Name, Name)> = [(was, now)]
+  while pending.pop() is some(pair) {
+    invariant compared.has((was, now)) or pending.has((was, now))
+
+    if compared.has(pair) { continue }
+    (source, found) = pair
+    if after.get(found) != before.get(source) { return false }
+    compared.add(pair)
+    if source.section == found.section { continue }
+    for inner in references_in(before[source]) {
+      if inner.section is none and inner.is_live(before, source) {
+        pending.push((inner.target(source), inner.target(found)))
+      }
+    }
+  }
+
+  true
+}
+
+// A live reference that a split has cut in two, as `:` cuts `${section:key}`.
+fn cut_reference(before: Values, after: Values, change: Change) -> Broken? {
+  :replace(holder, :split(split)) = change else return none
+  var missing = Map<Reference, Int>()
+  for reference in references_in(try before.get(holder)) { missing.increment(reference) }
+  for heir in split.targets {
+    for reference in references_in(after[heir]) { missing.get_or_insert(reference, 0) -= 1 }
+  }
+
+  for reference, count in missing {
+    if count > 0 and reference.is_live(before, holder) { return Broken { holder, reference } }
+  }
+
+  none
+}
