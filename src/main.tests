@@ -1161,3 +1161,24 @@ test "a key is respelled, and references move along with what they refer to" wit
       }
   })
 }
+
+test "extra blanks don't shift the parts of a split" with scenarios {
+  with_tool(() => {
+    change = `split [s] run at first " " into user and program and args`
+    expect previewed(change, "[s]\nrun = www  /bin/prog\t-v  -x\n") == CommandResult {
+      stdout: """
+        @@ -1,2 +1,6 @@
+        +# settings-release: 2
+        +
+         [s]
+        -run = www  /bin/prog\t-v  -x
+        +user = www
+        +program = /bin/prog
+        +args = -v  -x
+        2: split [s] run into [s] user and [s] program and [s] args
+        app.conf would go from release 1 to 2
+
+        """,
+    }
+  })
+}
