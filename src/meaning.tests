@@ -196,3 +196,35 @@ test is_hazardous {
 }
 
 expect after("rename a to b", "a = 1\nA = 1\nb = 2") fails Obstacle.conflict(_, _, _)
+
+type Blank = space | tab
+type Run = List<Blank> where 1 <= it.size <= 3
+type Runs = List<Run> where it.size <= 5
+
+test "a split at a space gives each key its words, however they're spaced" (runs: Runs) {
+  cuts = each(splitting.Cuts.all, :first, :last)
+  targets = ["b", "c", "d"][..each(2, 3)].map(key => Name { key })
+
+  // Words are at the even places, with a run of blanks between each two.
+  var pieces: List<Text> = ["é"]
+  for at, run in runs {
+    pieces.push(run.map(blank => if blank is :space { " " } else { "\t" }).join(""))
+    pieces.push("w{at}")
+  }
+
+  source = setting("a", pieces.join("")).occurrence(0)
+  rule = Rule.split(Split { separator: " ", cuts, targets })
+  spare = runs.size + 1 - targets.size
+  if spare < 0 or (cuts is :all and spare > 0) {
+    expect successors(source, rule) fails Obstacle.wrong_shape(_, _)
+    return
+  }
+
+  widest = if cuts is :last { 0 } else { targets.size - 1 }
+  var start = 0
+  for at, successor in successors(source, rule) {
+    end = start + 1 + if at == widest { 2 * spare } else { 0 }
+    expect successor.value == :text(pieces[start..end].join(""))
+    start = end + 1
+  }
+}
