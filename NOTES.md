@@ -60,7 +60,7 @@
 - A comment continues the one beside a key only if it's deeper than the key whether a tab is 4 or 8 columns wide.
 - A section's name may have a comma even in a split's new name, as in `[a,b] x`, since its brackets show where it ends.
 - A part that has a whole phrase keeps its quotes, so `"x", "y"` gives a part that's written `'"x"'`, or `"x"` under `allow literal`.
-- A split trims the blanks around each part. Of two separators that overlap, it takes the first, or with `at last` the last. The comments go to the part that keeps the old name, or else to the first.
+- A split trims the blanks around each part. Blanks at either end of a quoted value are a separator too, if that's one space, and give an empty part. Of two separators that overlap, it takes the first, or with `at last` the last. The comments go to the part that keeps the old name, or else to the first.
 - A converted value gets a comment with what it was, since her own comments may speak of the old unit. Only plain decimals convert, and `010` is ten. The result is written the shortest way.
 - A key that changes section goes after the last key there, and takes its indentation. A missing section is added at the end. Include lines can change both places, as README.md says. A section that renames have emptied keeps its header.
 - Moving `[a]` doesn't move `[a.b]`. The report asks her to check each key that she had set in the new section and not in the old, even if the two are being merged.

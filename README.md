@@ -55,6 +55,8 @@ List the releases from oldest to newest, each followed by its changes, as in [ex
 | `default [server] timeout from 5 to 1 because "…"` | Adds the old value with an explanation, if the key isn't set |
 | `remove [server] threads because "…"` | Comments the key out |
 
+When a split's separator is one space, any run of spaces and tabs counts as one separator, and a run that isn't cut at stays as written. Any other separator counts each time, so `:80` gives an empty host.
+
 A split stops if a separator that it would cut at lies wholly between the two quotes of a quoted phrase, as the first blank does in `"/opt/my prog" -v`. Set the new keys by hand then. Separators within a phrase are counted like any others. Quotes around a whole value aren't part of it, so `"host:80"` splits.
 
 A conversion stops at a number that would turn into a special value, as `-1000` would in the example above. It also stops at one that equals a special value but is written another way, such as `-1.0`.
@@ -115,7 +117,7 @@ Old keys in the included files aren't upgraded, or compared with yours. If you r
 - A renamed key and the keys of a moved section keep all their values, in their order. A flag stays a flag, and a continued value keeps its lines.
 - If a default changes, a key that the file sets keeps its value, and one that it doesn't set gets the old default.
 - A split or a conversion treats each occurrence of a repeated key as it would one alone, and keeps their order.
-- A split value is cut into parts that join up to the whole. Extra separators are left only where `at first` or `at last` puts them. The parts go to the keys in order, and lose only the blanks around them.
+- A split value is cut into parts that join up to the whole. If the separator is one space, each run of blanks counts as one. Extra separators are left only where `at first` or `at last` puts them. The parts go to the keys in order, and lose only the blanks around them.
 - No separator that's cut at lies wholly between the quotes of a phrase.
 - A converted number is exactly the old one times the factor. With `whole` it has no decimal point.
 - A special value stays as it is, and no other value turns into one. One that's written another way, as `-1.0` for `-1`, is never converted.

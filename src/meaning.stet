@@ -61,7 +61,7 @@ fn successors(source: Occurrence, rule: Rule) -> List<Occurrence> {
   claim if rule is :split(split) and source.value is :text(text) {
     if splitting.cut(text, split.separator, split.targets.size, split.cuts) is some(parts) {
       if any phrase in syntax.phrases_in(text) {
-        splitting.is_cut(phrase, parts, split.separator)
+        splitting.is_cut(phrase, parts, splitting.between_parts(split.separator))
       } {
         fails :cuts_phrase(was, _) and was == source
       } else {
@@ -112,7 +112,11 @@ fn successors(source: Occurrence, rule: Rule) -> List<Occurrence> {
       text = text_of(source)
       parts = splitting.cut(text, split.separator, split.targets.size, split.cuts)
         else fail Obstacle.wrong_shape(source, split)
-      if splitting.cuts_any(syntax.phrases_in(text), parts, split.separator) {
+      if splitting.cuts_any(
+        syntax.phrases_in(text),
+        parts,
+        splitting.between_parts(split.separator),
+      ) {
         fail Obstacle.cuts_phrase(source, split)
       }
 

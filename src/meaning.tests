@@ -119,7 +119,17 @@ test "a split stops exactly if a separator that it would cut at is within a phra
   separator = each(":", " ", "->")
   cuts = each(splitting.Cuts.all, :first, :last)
   targets = ["b", "c", "d"][..each(2, 3)].map(key => Name { key })
-  scraps = ([first] + others).flat_map(field => field.scraps())
+  drawn = ([first] + others).flat_map(field => field.scraps())
+  var scraps = List<Scrap>()
+  for at, scrap in drawn {
+    // Spaces in a row are one separator, so nothing lies between them.
+    if separator == " " and scrap.text.is_empty() and 0 < at < drawn.size - 1 {
+      scraps[scraps.size - 1].text.add(" ")
+    } else {
+      scraps.push(scrap)
+    }
+  }
+
   texts = scraps.map(scrap => scrap.text)
   source = setting("a", texts.join(separator)).occurrence(0)
   rule = Rule.split(Split { separator, cuts, targets })

@@ -15,5 +15,10 @@ test shown {
   "a:::b", "::", 2, :last   => "a:|b"
   "a:::b", "::", 2, :first  => "a|:b"
   "a:::b", "::", 2, :all    => "a|:b"
+  "a \tb", " ", 2, :all     => "a| \tb"
+  " a  ", " ", 3, :all      => "| a|  "
+  "a  b", " ", 3, :last     => none
+  "a    b", "  ", 3, :all   => "a||b"
+  "a\t\tb", "\t", 3, :all   => "a||b"
   "80×24", "×", 2, :all     => "80|24"
 }
