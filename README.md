@@ -125,7 +125,7 @@ Old keys in the included files aren't upgraded, or compared with yours. If you r
 - A replacement that disagrees always stops a rename, a move, a split or a conversion, and the stop is for two values that do disagree. For a repeated key, the value is the whole list.
 - No old default is written if its section or `[DEFAULT]` has that key, or an alike one.
 - No change is made if the file has a key, other than those it names, that's alike to the one it's about or to one that it brings. A stop for an alike key or for `[DEFAULT]` is always for such a key.
-- After each change, a reference to one of your keys finds the same values, as they're written, wherever it survives whole. This rule is checked on every change that takes away or rewrites a key that has such a reference or is referred to, and no other change stops for a reference.
+- After each change, a reference to one of your keys finds the same values, as they're written, wherever it survives whole. This rule is checked on every change. What's proved is that the check leaves out no reference that the change could affect.
 - Otherwise this step stops only at a value that has one of these faults:
   - For a split: too few or too many separators, or a quoted phrase that would be cut.
   - For a conversion: it isn't a plain number, has no exact answer, has a fraction under `whole`, or clashes with a special value.

@@ -3,6 +3,7 @@
 
 import ./changes { Change, Conversion, Move, Rule, Split }
 import ./converting { Misfit }
+import ./indexing { Index }
 import ./references { Reference }
 import ./spellings { are_alike, is_mistakable }
 import ./splitting
@@ -216,7 +217,10 @@ pub spec fn is_set(settings: Values, setting: Setting) -> Bool {
   settings.get(setting.name) == setting.values
 }
 
-pub fn apply(edit settings: Values, change: Change) {
+pub fn apply(edit settings: Values, edit index: Index, change: Change) {
+  proved require index.covers(settings)
+  claim if succeeds { index.covers(settings) }
+
   // No change overwrites or drops another setting, not even the replacement that it's aiming for.
   claim if succeeds {
     every name: Name {
@@ -355,9 +359,11 @@ pub fn apply(edit settings: Values, change: Change) {
     every holder, _ in old settings { references.are_kept(old settings, settings, change, holder) }
   }
 
-  // A stop is for a key that she does have, and that the change does put at risk.
-  claim if fails :hazard(:broken_reference(_, _, _)) {
-    references.are_touched(old settings, change)
+  // A stop is for keys that she does have.
+  claim if fails :hazard(:broken_reference(holder, reference, target)) {
+    is_set(old settings, holder)
+      and is_set(old settings, target)
+      and target.name == reference.target(holder.name)
   }
 
   claim if fails :hazard(:other_spelling(hers, name, _)) {
@@ -373,8 +379,9 @@ pub fn apply(edit settings: Values, change: Change) {
       and are_alike(hers.name.key, name.key)
   }
 
-  hazard = hazard_of(settings, change)
-  before: Values? = if references.are_touched(settings, change) { settings } else { none }
+  hazard = hazard_of(settings, index, change)
+  taken = taken_by(change, settings)
+  linked = references.linked_to(settings, index, taken)
   match change {
     :replace(name, rule) => if settings.get(name) is some(values) {
       source = Setting { name, values }
@@ -389,26 +396,68 @@ pub fn apply(edit settings: Values, change: Change) {
 
   // These come last, so that she's always shown a replacement that disagrees.
   if hazard is some(found) { fail Obstacle.hazard(found) }
-  if before is some(was) and references.broken(was, settings, change) is some(broken) {
-    target = setting_of(was, broken.reference.target(broken.holder))
-    fail Obstacle.hazard(
-      :broken_reference(setting_of(was, broken.holder), broken.reference, target)
-    )
+  if references.broken(linked, settings, change) is some(broken) {
+    holder = setting_of(linked, broken.holder)
+    target = setting_of(linked, broken.reference.target(broken.holder))
+    fail Obstacle.hazard(:broken_reference(holder, broken.reference, target))
+  }
+
+  prove every name, values in old settings {
+    if not is_source(change, name) { settings.get(name) == values }
+  }
+
+  prove every holder, _ in old settings {
+    references.are_kept(old settings, settings, change, holder)
+  } by {
+    references.linked_is_enough(old settings, linked, settings, index, change, taken, holder)
+  }
+
+  given = given_by(change, taken)
+  prove every name, values in settings { given.has(name) or (old settings).get(name) == values }
+  index.add(settings, given)
+}
+
+// The keys that a change may have given new values, if it took these.
+fn given_by(change: Change, taken: [Name]) -> List<Name> {
+  claim every name in taken {
+    every heir: Name {
+      if references.is_heir(change, name, heir) { result.has(heir) }
+    }
+  }
+
+  claim if change is :new_default(default) { result.has(default.name) }
+
+  var given = taken.flat_map(name => change.heirs(name))
+  if change is :new_default(default) { given.push(default.name) }
+  given
+}
+
+// The keys that are set, of those whose values a change takes elsewhere or drops.
+fn taken_by(change: Change, settings: Values) -> List<Name> {
+  claim every name: Name {
+    result.has(name) == (settings.has(name) and is_source(change, name))
+  }
+
+  match change {
+    :replace(name, _) | :remove(name, _) => if settings.has(name) { [name] } else { [] }
+    :move(move) =>
+      settings.filter_map((name, _) => if name.section == move.from { name } else { none })
+    :new_default(_) => []
   }
 }
 
-fn hazard_of(settings: Values, change: Change) -> Hazard? {
-  if spellings.clash(settings, change) is some(clash) {
+fn hazard_of(settings: Values, index: Index, change: Change) -> Hazard? {
+  proved require index.covers(settings)
+
+  if spellings.clash(settings, index, change) is some(clash) {
     source = settings.get(clash.source).map(values => Setting { name: clash.source, values })
     return :other_spelling(setting_of(settings, clash.hers), clash.name, source)
   }
 
   :new_default(default) = change else return none
   if settings.has(default.name) { return none }
-  :overruled(
-    setting_of(settings, try spellings.inherited(settings, default.name.key)),
-    default.name,
-  )
+  inherited = index.spellings_of(settings, Name { section: "DEFAULT", key: default.name.key })
+  :overruled(setting_of(settings, try inherited.first()), default.name)
 }
 
 fn setting_of(settings: Values, name: Name) -> Setting { Setting { name, values: settings[name] } }

@@ -1,6 +1,7 @@
 // Values that refer to other keys, and whether a change alters what they find.
 
 import ./changes { Change }
+import ./indexing { Index }
 import ./meaning { is_source, is_target }
 import ./syntax { KeyName, SectionName }
 import ./values { Name, Value, Values }
@@ -63,7 +64,7 @@ fn enclosed(text: Str, opening: Str, closing: Str) -> List<Str> {
 }
 
 // Whether a change leaves the value of `holder`, or a part of it, with this key.
-spec fn is_heir(change: Change, holder: Name, heir: Name) -> Bool {
+pub spec fn is_heir(change: Change, holder: Name, heir: Name) -> Bool {
   if not is_source(change, holder) { return heir == holder }
   change is not :remove(_, _)
     and is_target(change, heir)
@@ -84,18 +85,69 @@ pub spec fn are_kept(before: Values, after: Values, change: Change, holder: Name
   }
 }
 
-// Whether a change takes a key that holds a live reference, or that one refers to.
-pub fn are_touched(settings: Values, change: Change) -> Bool {
-  may_take = match change {
-    :replace(source, _) | :remove(source, _) => settings.has(source)
-    :move(_) => true
-    :new_default(_) => false
+// Whether `linked` has this key if the file does.
+pub spec fn is_copied(linked: Values, settings: Values, name: Name) -> Bool {
+  linked.has(name) == settings.has(name)
+}
+
+// Whether `linked` is a part of the settings that has these keys, those that refer to them, and all
+// that its own references lead to.
+pub spec fn is_linked(linked: Values, settings: Values, index: Index, names: [Name]) -> Bool {
+  names.all(name => {
+    is_copied(linked, settings, name)
+      and index.holders_of(name).all(holder => is_copied(linked, settings, holder))
+  })
+    and every holder, values in linked {
+      settings.get(holder) == values and every reference in references_in(values) {
+        is_copied(linked, settings, reference.target(holder))
+      }
+    }
+}
+
+// The only settings whose references a change that takes these keys could break.
+pub fn linked_to(settings: Values, index: Index, names: [Name]) -> Values {
+  claim is_linked(result, settings, index, names)
+
+  var pending = copy names + names.flat_map(name => index.holders_of(name)), linked = Values()
+  pending.reverse()  // So the first of several broken references is the one that's reported.
+  spec first = pending
+  while pending.pop() is some(name) {
+    invariant every done, values in linked { settings.get(done) == values }
+    invariant every wanted in first { pending.has(wanted) or is_copied(linked, settings, wanted) }
+    invariant every holder, values in linked {
+      every reference in references_in(values) {
+        pending.has(reference.target(holder))
+          or is_copied(linked, settings, reference.target(holder))
+      }
+    }
+
+    if linked.has(name) { continue }
+    values = settings.get(name) else continue
+    linked[name] = values
+    pending.append(references_in(values).map(reference => reference.target(name)))
   }
 
-  may_take and settings.any((holder, values) => references_in(values).any(reference => {
-    (change.takes(holder) or change.takes(reference.target(holder)))
-      and reference.is_live(settings, holder)
-  }))
+  linked
+}
+
+// A key's references are kept if they are among the linked settings, or if it isn't one of those.
+pub proof fn linked_is_enough(
+  before: Values,
+  linked: Values,
+  after: Values,
+  index: Index,
+  change: Change,
+  taken: [Name],
+  holder: Name,
+) {
+  require index.covers(before), before.has(holder), is_linked(linked, before, index, taken)
+  require every name: Name {
+    taken.has(name) == (before.has(name) and is_source(change, name))
+  }
+
+  require every name, values in before { is_source(change, name) or after.get(name) == values }
+  require if linked.has(holder) { are_kept(linked, after, change, holder) }
+  claim are_kept(before, after, change, holder)
 }
 
 // Keys from before a change, each with one from after it that has the same values.
@@ -105,7 +157,7 @@ spec fn are_same(before: Values, after: Values, compared: Compared) -> Bool {
   every pair in compared { after.get(pair.1) == before.get(pair.0) }
 }
 
-// `after` is what the change made of `before`.
+// `before` has the settings that were linked to the keys which the change took.
 pub fn broken(before: Values, after: Values, change: Change) -> Broken? {
   claim if result is none {
     every holder, _ in before { are_kept(before, after, change, holder) }

@@ -184,6 +184,8 @@ test culprit {
   "convert a from m to s times 60", "a = 1\nb = %(a)s"           => "%(a)s"
   "convert a from m to s times 60 except 1", "a = 1\nb = %(a)s"  => none
   "remove a", "a\nb = 1\nb = %(a)s"                              => "%(a)s"
+  "remove a", "a = 1\nb = %(a)s\nc = $\{a}"                      => "%(a)s"
+  "rename b to c\nremove a", "a = 1\nb = %(a)s"                  => "%(a)s"
   "remove b\nremove a", "a = 1\nb = %(a)s"                       => none
   "rename a to b", "a = %(a)s:x"                                 => none
   "rename a to b", "a = 1\n[s]\nb = %(a)s"                       => none

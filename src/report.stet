@@ -4,6 +4,7 @@
 import ./changes { Change, Move, Release, Rule }
 import ./converting { Misfit }
 import ./document { Document }
+import ./indexing { Index }
 import ./meaning { Hazard, Obstacle, Occurrence, Setting }
 import ./syntax
 import ./values { Name, Values }
@@ -25,7 +26,7 @@ Place is Shown {
 }
 
 // A setting has an origin for each of its values.
-data Progress { settings: Values, origins: Map<Name, List<Origin>> }
+data Progress { settings: Values, index: Index, origins: Map<Name, List<Origin>> }
 
 // Returns a line for each change that matters to this file.
 pub fn describe(file: Document, releases: [Release]) -> List<Text> {
@@ -45,6 +46,8 @@ pub fn describe(file: Document, releases: [Release]) -> List<Text> {
 }
 
 fn Progress.new(file: Document) -> Progress {
+  claim result.index.covers(result.settings)
+
   var origins = Map<Name, List<Origin>>()
   for section in file.sections {
     for item in section.items {
@@ -56,7 +59,8 @@ fn Progress.new(file: Document) -> Progress {
     }
   }
 
-  Progress { settings: file.values(), origins }
+  settings = file.values()
+  Progress { index: Index(settings), settings, origins }
 }
 
 // Lists are never joined, so all of a setting's values come from the same key as its first.
@@ -67,9 +71,12 @@ fn Progress.origin(self, name: Name, index: Int = 0) -> read Origin {
 
 // Makes a change, and says what it did. If it fails, the origins are as they were.
 fn Progress.advance(edit self, change: Change, release: Str) -> List<Text> {
+  proved require @index.covers(@settings)
+  claim if succeeds { @index.covers(@settings) }
+
   events = @events_of(change)
   heirs = inheritances(change, @settings)
-  meaning.apply(edit @settings, change)
+  meaning.apply(edit @settings, edit @index, change)
   for (source, targets) in heirs {
     origin = @origins.swap_remove(source) else panic("every setting has an origin")
     for target in targets {

@@ -5,6 +5,7 @@ import ./continuing
 import ./dialects { Dialect }
 import ./document { Comments, Document, FalseStamp }
 import ./editing
+import ./indexing { Index }
 import ./meaning { Occurrence, Setting }
 import ./ownership
 import ./stretches
@@ -69,9 +70,10 @@ fn to_next(text: Str, release: Release, dialect: Dialect) -> Text {
   claim if succeeds { is_stamped(result, release.name, dialect) }
 
   var file = document.parse(text, dialect), settings = file.values(), comments = file.comments()
+  var index = Index(settings)
   file.set_release(release.name)
   for change in release.changes {
-    make_change(edit file, edit settings, change, release.name)
+    make_change(edit file, edit settings, edit index, change, release.name)
     ownership.follow(edit comments, change)
   }
 
@@ -89,10 +91,13 @@ fn to_next(text: Str, release: Release, dialect: Dialect) -> Text {
 // that the release before had left, so this repeats the edits on the file as it was read. An old
 // default has no line of hers.
 pub fn her_line(take file: Document, releases: [Release]) -> Int? {
-  var settings = file.values()
+  var settings = file.values(), index = Index(settings)
   for release in releases {
     {
-      for change in release.changes { make_change(edit file, edit settings, change, release.name) }
+      for change in release.changes {
+        make_change(edit file, edit settings, edit index, change, release.name)
+      }
+
       continuing.check_apart(file)
     } catch e {
       return match e {
@@ -113,14 +118,23 @@ pub fn her_line(take file: Document, releases: [Release]) -> Int? {
 
 // The values change before the text does, since the edits rely on old keys and their replacements
 // agreeing.
-fn make_change(edit file: Document, edit settings: Values, change: Change, release: Str) {
+fn make_change(
+  edit file: Document,
+  edit settings: Values,
+  edit index: Index,
+  change: Change,
+  release: Str,
+) {
+  proved require index.covers(settings)
+  claim if succeeds { index.covers(settings) }
+
   before: List<Value>? = match change {
     :replace(name, _) | :remove(name, _) => settings.get(name)
     :new_default(default) => settings.get(default.name)
     :move(_) => none
   }
 
-  meaning.apply(edit settings, change)
+  meaning.apply(edit settings, edit index, change)
   match change {
     :replace(name, rule) => if before is some(values) {
       editing.replace_entries(

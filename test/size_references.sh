@@ -34,4 +34,15 @@ code=0
 "$PROGRAM" changes differing.conf --from 0 2> err || code=$?
 test "$code" = 1
 grep -qF 'a value refers to [s0] k0,' err
-echo "two files of references took $(( $(date +%s) - start )) s"
+
+# Each of 5,000 changes is about a key with a reference, in a file that has 50,000 of them.
+awk 'BEGIN {
+  for (n = 0; n < 50000; n++) print (n % 50 ? "" : "[s" n / 50 "]\nbase = 1\n") "k" n " = %(base)s"
+}' > many.conf
+awk 'BEGIN {
+  print "release 0\nrelease 1"
+  for (n = 0; n < 50000; n += 10) print "rename [s" int(n / 50) "] k" n " to new" n
+}' > changes
+"$PROGRAM" changes many.conf --from 0 > out
+test "$(grep -c '^new' many.conf)" = 5000
+echo "three files of references took $(( $(date +%s) - start )) s"
