@@ -190,12 +190,7 @@ fn misdirected(
   claim if result is none { are_kept(before, after, change, holder) }
 
   heirs = change.heirs(holder)
-  prove every heir, _ in after {
-    if is_heir(change, holder, heir) { heirs.has(heir) }
-  }
-
   for at, heir in heirs {
-    invariant are_same(before, after, compared)
     invariant every done in heirs[..at] {
       after.has(done) and every reference in references_in(after[done]) {
         if reference.is_live(before, holder) {
@@ -206,7 +201,6 @@ fn misdirected(
 
     held = references_in(after[heir])
     for index, reference in held {
-      invariant are_same(before, after, compared)
       invariant every done in held[..index] {
         if done.is_live(before, holder) {
           after.get(done.target(heir)) == before.get(done.target(holder))

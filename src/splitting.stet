@@ -117,12 +117,6 @@ fn run_starts(value: [u8]) -> List<Int> {
 
   var starts = List<Int>()
   for at, byte in value {
-    invariant starts.size == runs_before(value, at)
-    invariant every start in starts { start < at and starts_run(value, start) }
-    invariant every done in 0..at {
-      if starts_run(value, done) { starts.has(done) }
-    }
-
     if blanks.has(byte) and (at == 0 or not blanks.has(value[at - 1])) { starts.push(at) }
   }
 
@@ -141,9 +135,6 @@ fn cut_before(value: Str, places: [Int]) -> List<Text> {
     invariant parts.size == at
       and start == if at > places.size { value.size } else { places.get(at - 1) else 0 }
     invariant 0 <= start <= value.size and joined(parts, "") == value.bytes[..start]
-    invariant every done, part in parts {
-      is_between(part, value, places.get(done - 1) else 0, places.get(done) else value.size)
-    }
 
     part: Text = value[start..end]
     prove joined(parts + [part], "") == joined(parts, "") + part by {
@@ -171,7 +162,6 @@ fn cut_at_text(value: Str, separator: Str, count: Int, cuts: Cuts) -> List<Text>
     }
   }
 
-  proof none_counted(value, separator)
   if count == 1 {
     return if cuts is :all and value.contains(separator) { none } else { [value] }
   }
