@@ -34,7 +34,7 @@ If you've set only the replacement, your line is kept, and the report asks you t
 
 ## The settings file
 
-It's UTF-8, and each line is `key = value`, `[section]`, a comment that starts with `#` or `;`, or blank. A value may be in `"` or `'`, with no escapes. Without an `allow` line (see below), a value ends with its line, and a key can be set only once. A comment may follow a value after a blank, but not within a quoted phrase, so `sh -c "a ; b"` is one value. `separator = ;` is an empty value and a comment, so quote the mark if it's meant, as in `separator = ";"`. Names are case-sensitive.
+It's UTF-8, and each line is `key = value`, `[section]`, a comment that starts with `#` or `;`, or blank. A value may be in `"` or `'`, with no escapes. Without an `allow` line (see below), a value ends with its line, and a key can be set only once. Without `allow literal`, a comment may follow a value after a blank, but not within a quoted phrase, so `sh -c "a ; b"` is one value. `separator = ;` is an empty value and a comment, so quote the mark if it's meant, as in `separator = ";"`. Names are case-sensitive.
 
 A key owns the comments directly above it, the one beside it, and any more deeply indented ones that continue the one beside it.
 
@@ -125,7 +125,7 @@ Old keys in the included files aren't upgraded, or compared with yours. If you r
 - A replacement that disagrees always stops a rename, a move, a split or a conversion, and the stop is for two values that do disagree. For a repeated key, the value is the whole list.
 - No old default is written if its section or `[DEFAULT]` has that key, or an alike one.
 - No change is made if the file has a key, other than those it names, that's alike to the one it's about or to one that it brings. A stop for an alike key or for `[DEFAULT]` is always for such a key.
-- After each change, a reference to one of your keys finds the same values, as they're written, wherever it survives whole. This rule is checked on every change. What's proved is that the check leaves out no reference that the change could affect.
+- After each change, a reference to one of your keys finds the same values, as they're written, wherever it survives whole. This rule is checked on every change. What's proved is that the check leaves out no reference that the change could affect, and that it stops only at a value with a reference in it.
 - Otherwise this step stops only at a value that has one of these faults:
   - For a split: too few or too many separators, or a quoted phrase that would be cut.
   - For a conversion: it isn't a plain number, has no exact answer, has a fraction under `whole`, or clashes with a special value.

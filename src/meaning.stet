@@ -362,6 +362,7 @@ pub fn apply(edit settings: Values, edit index: Index, change: Change) {
   // A stop is for keys that she does have.
   claim if fails :hazard(:broken_reference(holder, reference, target)) {
     is_set(old settings, holder)
+      and references.references_in(holder.values).size > 0
       and is_set(old settings, target)
       and target.name == reference.target(holder.name)
   }

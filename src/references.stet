@@ -163,6 +163,10 @@ pub fn broken(before: Values, after: Values, change: Change) -> Broken? {
     every holder, _ in before { are_kept(before, after, change, holder) }
   }
 
+  claim if result is some(found) {
+    before.get(found.holder) is some(values) and references_in(values).size > 0
+  }
+
   var compared = Compared()
   for holder, values in before {
     invariant are_same(before, after, compared)
@@ -172,9 +176,15 @@ pub fn broken(before: Values, after: Values, change: Change) -> Broken? {
     if misdirected(before, after, change, holder, edit compared) is some(reference) {
       return Broken { holder, reference }
     }
+
+    if change is :replace(source, :split(split))
+        and source == holder
+        and cut_reference(before, after, holder, split.targets) is some(reference) {
+      return Broken { holder, reference }
+    }
   }
 
-  cut_reference(before, after, change)
+  none
 }
 
 // A live reference of this key that would find something else from one of its heirs.
@@ -248,16 +258,15 @@ fn finds_the_same(
 }
 
 // A live reference that a split has cut in two, as `:` cuts `${section:key}`.
-fn cut_reference(before: Values, after: Values, change: Change) -> Broken? {
-  :replace(holder, :split(split)) = change else return none
+fn cut_reference(before: Values, after: Values, holder: Name, heirs: [Name]) -> Reference? {
   var missing = Map<Reference, Int>()
-  for reference in references_in(try before.get(holder)) { missing.increment(reference) }
-  for heir in split.targets {
+  for reference in references_in(before[holder]) { missing.increment(reference) }
+  for heir in heirs {
     for reference in references_in(after[heir]) { missing.get_or_insert(reference, 0) -= 1 }
   }
 
   for reference, count in missing {
-    if count > 0 and reference.is_live(before, holder) { return Broken { holder, reference } }
+    if count > 0 and reference.is_live(before, holder) { return reference }
   }
 
   none

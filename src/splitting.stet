@@ -43,8 +43,14 @@ spec fn is_enough(found: Int, count: Int, cuts: Cuts) -> Bool {
   if cuts is :all { found == count - 1 } else { found >= count - 1 }
 }
 
+// The run of blanks that a later part starts with is the one that was cut at, so it's no extra.
+pub spec fn has_extra(part: Str, at: Int, separator: Str) -> Bool {
+  if separator != " " { return part.contains(separator) }
+  any inner in min(at, 1)..part.size { starts_run(part, inner) }
+}
+
 // Extra separators stay in the last part with `first`, and in the first part with `last`.
-spec fn takes_extras(at: Int, count: Int, cuts: Cuts) -> Bool {
+pub spec fn takes_extras(at: Int, count: Int, cuts: Cuts) -> Bool {
   (cuts is :first and at == count - 1) or (cuts is :last and at == 0)
 }
 
@@ -55,6 +61,12 @@ pub fn cut(value: Str, separator: Str, count: Int, cuts: Cuts) -> List<Text>? {
   claim (result is not none) == has_shape(value, separator, count, cuts)
   claim if result is some(parts) {
     parts.size == count and joined(parts, between_parts(separator)) == value
+  }
+
+  claim if result is some(parts) {
+    every at, part in parts {
+      if has_extra(part, at, separator) { takes_extras(at, count, cuts) }
+    }
   }
 
   if separator == " " { return cut_at_blanks(value, count, cuts) }
@@ -89,12 +101,9 @@ fn cut_at_blanks(value: Str, count: Int, cuts: Cuts) -> List<Text>? {
     }
   }
 
-  // The run that a later part starts with is the one that was cut at, so it's no extra.
   claim if result is some(parts) {
     every at, part in parts {
-      every inner in min(at, 1)..part.size {
-        if starts_run(part, inner) { takes_extras(at, count, cuts) }
-      }
+      if has_extra(part, at, " ") { takes_extras(at, count, cuts) }
     }
   }
 
