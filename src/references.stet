@@ -148,6 +148,19 @@ pub proof fn linked_is_enough(
   require every name, values in before { is_source(change, name) or after.get(name) == values }
   require if linked.has(holder) { are_kept(linked, after, change, holder) }
   claim are_kept(before, after, change, holder)
+
+  // A key that isn't linked isn't taken, and neither is any that it refers to.
+  written = references_in(before[holder])
+  if linked.has(holder) {
+    prove linked.get(holder) == before.get(holder)
+    prove every reference in written {
+      linked.get(reference.target(holder)) == before.get(reference.target(holder))
+    }
+  } else {
+    prove not is_source(change, holder)
+    prove every reference in written { index.holders_of(reference.target(holder)).has(holder) }
+    prove every reference in written { not taken.has(reference.target(holder)) }
+  }
 }
 
 // Keys from before a change, each with one from after it that has the same values.

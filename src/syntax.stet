@@ -41,7 +41,11 @@ pub fn Assignment.is_flag(self) -> Bool { @equals.is_empty() }
 
 pub fn Header.line(self) -> Text { "{@opening}{@name}{@closing}{@tail}" }
 
-pub fn trim(text: Str) -> Str { text.trim_chars(blanks) }
+pub fn trim(text: Str) -> Str {
+  claim result == text.bytes.trim_chars(ascii_set(" \t"))
+
+  text.trim_chars(blanks)
+}
 
 pub fn indent_of(text: Str) -> Str { text[..text.size - text.trim_start_chars(blanks).size] }
 
