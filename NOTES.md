@@ -1,10 +1,5 @@
 # Notes
 
-## Open questions
-- Should a key in `[DEFAULT]` stop more than an old default? After `rename [s] t to u`, a `t` there is no longer inherited, and a `u` there is hidden by the renamed key, even if that began as an old default. The ticket names only an old default that's being written, and by rule 5 one that has been is like any other setting, so nothing else stops.
-- Should `%(base)s` in `[s]` count as a reference to `base` in `[DEFAULT]`, where configparser would find it? The ticket says the value's own section, so it doesn't, and renaming that `base` breaks it without a stop. README.md warns of this.
-- Should a split cut a reference in two, as `:` would `${db:host}`? The ticket stops only for one that survives. But both parts would be nonsense (rule 1), so the program stops, if she has set that key.
-
 ## Rules that must always hold
 1. Every setting that survives means after the upgrade what it meant before, whether I wrote it down or relied on its default.
 2. If an old key and its replacement disagree, the command stops and shows me both. It never picks one.
@@ -23,7 +18,7 @@
 15. For rule 1's sake, no key or include line passes an include line, and an old default goes above them all.
 16. An old default never overrules a key that I set under an alike name, or in `[DEFAULT]`.
 17. Under `allow literal`, no part of a value is taken for a comment.
-18. No upgrade changes what a surviving reference to one of my keys finds.
+18. No upgrade changes what a surviving reference to one of my keys finds, and no split cuts one in two.
 
 ## Other rules
 - A file with a key that's set twice, or with a line of another format, is refused even if no change touches it, unless an `allow` line admits it. Programs differ on what such lines mean.

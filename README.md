@@ -67,7 +67,7 @@ A new name is in the old one's section unless it gives its own. A key outside al
 
 Two keys of a section are *alike* if their names differ only in ASCII case, or in `-` for `_`, as `max-connections` and `max_connections` do. Your program may take them for one key. So a change stops if you've set a key that's alike to the one it's about, or if it would bring a key to a section that already has an alike one. Keys that the change itself names don't count, so `rename max-conn to max_conn` works.
 
-An old default also stops if `[DEFAULT]` has its key, or an alike one, since you may be inheriting that value. Set the key in its own section then.
+An old default also stops if `[DEFAULT]` has its key, or an alike one, since you may be inheriting that value. Set the key in its own section then. No other change looks at `[DEFAULT]`, so a rename can lose or hide a value that you inherit from there, with no warning.
 
 A *reference* is text in a value that names another key, exactly: `%(key)s` or `${key}` in the value's own section, or `{[section]key}` or `${section:key}` in any. References are never rewritten. If your file sets that key, the upgrade stops at a change after which the reference survives but would find another value or none, and at a split that would cut the reference in two. Write the value out in its place then. One to a key that your file doesn't set, like `${HOME}`, stops nothing.
 
