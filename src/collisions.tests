@@ -4,12 +4,11 @@
 
 import ./change_list
 import ./changes { Release }
-import ./continuing
 import ./dialects { Continuation, Dialect }
 import ./document
-import ./editing
 import ./meaning
 import ./report
+import ./stops { Stop }
 import ./upgrade
 import ./values { Name, Value }
 
@@ -648,7 +647,7 @@ fn expect_as_modeled(dialect: Dialect, text: Str, drawn: [Step]) {
 
     expect report.describe(file, releases) succeeds
     pairs = expected(pairs_in(before), steps) else {
-      expect upgrade.through(text, releases, dialect) fails editing.Parted { .. }
+      expect upgrade.through(text, releases, dialect) fails Stop { reason: :parted(_), .. }
       expect upgrade.her_line(file, releases) is some(number)
         and before[number - 1].value is not none
       return
@@ -656,12 +655,12 @@ fn expect_as_modeled(dialect: Dialect, text: Str, drawn: [Step]) {
 
     so_far = read_plainly(stepwise, dialect)
     if not pairs.all(pair => has_room(so_far, steps[count - 1], pair)) {
-      expect upgrade.through(text, releases, dialect) fails editing.Blocked { .. }
+      expect upgrade.through(text, releases, dialect) fails Stop { reason: :blocked(_), .. }
       expect upgrade.her_line(file, releases) is some(number) and before[number - 1].is_include
       return
     }
 
-    upgraded = upgrade.through(text, releases, dialect) catch continuing.Swallowed(_) {
+    upgraded = upgrade.through(text, releases, dialect) catch Stop { reason: :swallowed, .. } {
       // That takes an indented header or include line, or a key whose depth depends on a tab's
       // width.
       number = upgrade.her_line(file, releases) else panic("the stop has a line")

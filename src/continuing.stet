@@ -2,10 +2,8 @@
 
 import ./dialects { Continuation }
 import ./document { Document, Entry, Unreadable }
+import ./stops { Stop }
 import ./syntax
-
-// Edits have left a line below a shallower key, whose value it would continue.
-pub data Swallowed { line_number: Int }
 
 // The index of the last line of the value whose key is on `lines[first]`.
 pub fn last_line(lines: [Str], first: Int, continuation: Continuation?) -> Int {
@@ -78,10 +76,6 @@ pub fn check_apart(file: Document) {
 
 fn check_below(above: read Entry?, start: Str, line_number: Int?) {
   if above is some(key) and syntax.is_deeper(start, key.assignment.indent) {
-    fail Swallowed {
-      line_number: line_number
-        else key.line_number
-        else panic("added lines line up with each other"),
-    }
+    fail Stop { reason: :swallowed, line_number: line_number else key.line_number }
   }
 }

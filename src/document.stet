@@ -2,6 +2,7 @@
 
 import ./continuing
 import ./dialects { Dialect }
+import ./stops { Stop }
 import ./syntax { Assignment, Content, Header }
 import ./values { Name, Value, Values }
 
@@ -69,9 +70,6 @@ pub data Comments {
 
 pub data Unreadable { line_number: Int, problem: Text }
 
-// The comment beside a key or a header would be read as the stamp if it had a line of its own.
-pub data FalseStamp { line_number: Int }
-
 pub fn Section.name(self) -> Str {
   if @heading is some(heading) { heading.header.name } else { "" }
 }
@@ -121,12 +119,7 @@ pub fn Heading.comments(self) -> List<Line> {
 
 fn comment_in(tail: Str, ending: Ending, line_number: Int?) -> List<Line> {
   if not syntax.is_comment(tail) { return [] }
-  if stamped_release(tail) is not none {
-    fail FalseStamp {
-      line_number: line_number else panic("an upgrade adds no comment beside a line"),
-    }
-  }
-
+  if stamped_release(tail) is not none { fail Stop { reason: :false_stamp, line_number } }
   [Line { text: syntax.trim(tail), ending }]
 }
 

@@ -3,25 +3,10 @@
 import ./changes { Move }
 import ./dialects { Dialect }
 import ./document { Document, Entry, Heading, Item, Line, Section }
-import ./meaning { Occurrence, Setting }
+import ./stops { Stop }
 import ./stretches { Span }
 import ./syntax { Assignment, Header, SectionName }
-import ./values { Name }
-
-// No way of quoting this value would read back as the same value.
-pub data Unwritable { setting: Occurrence, line_number: Int? }
-
-// A line of a continued value would be read as the stamp if it were commented out.
-pub data StampInValue { line_number: Int }
-
-// This key's line would be read as an include line.
-pub data FalseInclude { name: Name, line_number: Int? }
-
-// A key can't reach its section without passing the include line that has this number.
-pub data Blocked { name: Name, line_number: Int }
-
-// An include line stands between an old key and this replacement, so neither can stand for both.
-pub data Parted { replacement: Name, line_number: Int? }
+import ./values { Name, Occurrence, Setting }
 
 data Place { section: Int, item: Int }
 
@@ -127,7 +112,7 @@ fn rest_as_comments(entry: Entry) -> List<Item> {
         text = "{indent}# {further.line.text.trim_prefix(indent)}"
         if document.stamped_release(text) is not none {
           first = entry.line_number else panic("an upgrade adds no continued value")
-          fail StampInValue { line_number: first + 1 + at }
+          fail Stop { reason: :stamp_in_value, line_number: first + 1 + at }
         }
 
         items.push(:loose(Line { ..further.line, text }))
@@ -279,11 +264,11 @@ fn reassigned(entry: Entry, setting: Occurrence, dialect: Dialect) -> Entry {
   // Any other kind of value is only ever renamed.
   if setting.value is :text(text) {
     assignment = assignment.with_value(text, dialect)
-      else fail Unwritable { setting, line_number: entry.line_number }
+      else fail Stop { reason: :unwritable(setting), line_number: entry.line_number }
   }
 
   if dialect.has_includes and syntax.included_path(assignment.line()) is not none {
-    fail FalseInclude { name: setting.name, line_number: entry.line_number }
+    fail Stop { reason: :false_include(setting.name), line_number: entry.line_number }
   }
 
   Entry { ..entry, assignment }
@@ -294,7 +279,10 @@ fn absorb(edit file: Document, place: Place, leaving: Entry) {
   found = entry_at(file, place)
   if found.stretch != leaving.stretch {
     replacement = file.sections[place.section].name_of(found.assignment)
-    fail Parted { replacement, line_number: found.line_number else leaving.line_number }
+    fail Stop {
+      reason: :parted(replacement),
+      line_number: found.line_number else leaving.line_number,
+    }
   }
 
   edit entry = entry_at(edit file, place)
@@ -351,10 +339,8 @@ fn add_entries(edit file: Document, section_name: SectionName, entries: [Entry])
     match rooms[own[0].stretch] {
       :within(span) => add_in_turn(edit file, span, own.map(entry => Item.entry(entry)))
       :blocked(line_number) => {
-        fail Blocked {
-          name: Name { section: section_name, key: own[0].assignment.key },
-          line_number,
-        }
+        name = Name { section: section_name, key: own[0].assignment.key }
+        fail Stop { reason: :blocked(name), line_number }
       }
       :new_section(_) => panic("the missing sections have been added")
     }

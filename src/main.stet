@@ -5,15 +5,13 @@ import diff
 import io
 import printf
 import ./change_list
-import ./changes { History }
-import ./continuing
+import ./changes { History, Release }
+import ./dialects { Dialect }
 import ./document { Document, Unreadable }
-import ./editing
-import ./meaning
 import ./report
-import ./route { Route }
-import ./upgrade
-import ./values { Name }
+import ./route
+import ./stops { Stop }
+import ./upgrade { FailedCheck }
 
 // Brings the settings in FILE up to a newer release, by the list of changes in CHANGES.
 data Options {
@@ -76,54 +74,22 @@ fn prepare(options: Options, history: History, text: Str) -> Outcome {
   }
 
   events = report.describe(file, way.releases) catch e { fail stopped(options.file, e.explanation) }
-  upgraded = upgrade.through(text, way.releases, history.dialect) catch e {
-    fail stopped(options.file, match e {
-      editing.Unwritable(found) if file.dialect.is_literal => culprit(file, way)
-        + "the value in {found.setting} can't be read back without quotes, and `allow literal` "
-        + "adds none"
-      editing.Unwritable(unwritable) =>
-        culprit(file, way) + "no quotes can hold the value in {unwritable.setting}"
-      document.FalseStamp(_) => culprit(file, way)
-        + "its comment would be put on a line of its own and be read as the stamp, so reword it"
-      editing.StampInValue(_) =>
-        culprit(file, way) + "it would be commented out and be read as the stamp, so reword it"
-      editing.FalseInclude(found) =>
-        culprit(file, way) + "the key {found.name} would be read as an include line"
-      editing.Blocked(found) => culprit(file, way) + blockage(found.name)
-      editing.Parted(found) => culprit(file, way)
-        + "{found.replacement} and the key that it replaces have an include line between them, "
-        + "whose files may set them too, so set both on the same side of it"
-      continuing.Swallowed(_) => {
-        lines = if file.dialect.has_includes {
-          "keys, headers and include lines"
-        } else {
-          "keys and headers"
-        }
-
-        culprit(file, way)
-          + "once the lines around it have moved, a value would take in the deeper line below it, "
-          + "so indent the {lines} there alike"
-      }
-      upgrade.FailedCheck(check) =>
-        "the text for release {check.release} didn't read back correctly"
-      Unreadable(_) | meaning.Obstacle(_) => panic("the report has been through the same changes")
-    })
+  upgraded = edited(text, file, way.releases, history.dialect) catch e {
+    fail stopped(options.file, e.explanation)
   }
 
   Outcome { text: upgraded, events, start: way.start, end: way.end() }
 }
 
-// The start of a message on an edit that can't be made.
-fn culprit(file: Document, way: Route) -> Text {
-  if upgrade.her_line(file, way.releases) is some(number) { "line {number}: " } else { "" }
-}
-
-fn blockage(name: Name) -> Text {
-  include = "this include line, whose files may set it too"
-  if name.section.is_empty() {
-    "{name} can't leave its section without passing {include}, so move it by hand"
-  } else {
-    "{name} has to be above {include}, so put a section's header right above that line"
+// The upgraded text. The report has already taken the values of `file` through these releases, so
+// only an edit or its check can still stop them.
+fn edited(text: Str, file: Document, releases: [Release], dialect: Dialect) -> Text {
+  upgrade.through(text, releases, dialect) catch e {
+    fail match e {
+      Stop(stop) => report.stopped_at_edit(stop.reason, upgrade.her_line(file, releases), dialect)
+      FailedCheck(check) => report.stopped_at_check(check.release)
+      else => panic("the report has been through the same changes")
+    }
   }
 }
 

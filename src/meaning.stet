@@ -8,26 +8,7 @@ import ./references { Reference }
 import ./spellings { are_alike, is_mistakable }
 import ./splitting
 import ./syntax
-import ./values { Name, Value, Values }
-
-pub data Setting { name: Name, values: List<Value> }
-
-// One of a setting's values. Only a repeated key has more than one.
-pub data Occurrence { name: Name, index: Int = 0, value: Value }
-
-pub fn Setting.occurrence(self, index: Int) -> Occurrence {
-  Occurrence { name: @name, index, value: @values[index] }
-}
-
-pub Occurrence is Shown {
-  fn text(self) -> Text {
-    match @value {
-      :text(text) => "{@name} = {syntax.shown_value(text)}"
-      :flag => "{@name}"
-      :lines(lines) => "{@name} = {syntax.trim(lines.join(" ⏎ "))}"
-    }
-  }
-}
+import ./values { Name, Occurrence, Setting, Value, Values }
 
 // Why a change can't be made without altering what the file means.
 pub type Obstacle =

@@ -3,11 +3,13 @@
 
 import ./changes { Change, Move, Release, Rule }
 import ./converting { Misfit }
+import ./dialects { Dialect }
 import ./document { Document }
 import ./indexing { Index }
-import ./meaning { Hazard, Obstacle, Occurrence, Setting }
+import ./meaning { Hazard, Obstacle }
+import ./stops { Reason }
 import ./syntax
-import ./values { Name, Values }
+import ./values { Name, Occurrence, Setting, Values }
 
 pub data Stopped { explanation: Text }
 
@@ -258,4 +260,43 @@ fn Progress.trace(self, name: Name, outcome: Occurrence) -> Text {
 
 fn Progress.trace_all(self, name: Name, outcome: Setting) -> Text {
   List.filled_by(outcome.values.size, index => @trace(name, outcome.occurrence(index))).join("\n  ")
+}
+
+pub fn stopped_at_edit(reason: Reason, her_line: Int?, dialect: Dialect) -> Stopped {
+  place = if her_line is some(number) { "line {number}: " } else { "" }
+  Stopped { explanation: place + explain_edit(reason, dialect) }
+}
+
+fn explain_edit(reason: Reason, dialect: Dialect) -> Text {
+  match reason {
+    :unwritable(setting) if dialect.is_literal =>
+      "the value in {setting} can't be read back without quotes, and `allow literal` adds none"
+    :unwritable(setting) => "no quotes can hold the value in {setting}"
+    :false_stamp =>
+      "its comment would be put on a line of its own and be read as the stamp, so reword it"
+    :stamp_in_value => "it would be commented out and be read as the stamp, so reword it"
+    :false_include(name) => "the key {name} would be read as an include line"
+    :blocked(name) if name.section.is_empty() =>
+      "{name} can't leave its section without passing this include line, "
+        + "whose files may set it too, so move it by hand"
+    :blocked(name) => "{name} has to be above this include line, "
+      + "whose files may set it too, so put a section's header right above that line"
+    :parted(replacement) =>
+      "{replacement} and the key that it replaces have an include line between them, "
+        + "whose files may set them too, so set both on the same side of it"
+    :swallowed => {
+      lines = if dialect.has_includes {
+        "keys, headers and include lines"
+      } else {
+        "keys and headers"
+      }
+
+      "once the lines around it have moved, a value would take in the deeper line below it, "
+        + "so indent the {lines} there alike"
+    }
+  }
+}
+
+pub fn stopped_at_check(release: Str) -> Stopped {
+  Stopped { explanation: "the text for release {release} didn't read back correctly" }
 }

@@ -3,14 +3,15 @@
 import ./changes { Change, Conversion, NewDefault, Release }
 import ./continuing
 import ./dialects { Dialect }
-import ./document { Comments, Document, FalseStamp }
+import ./document { Comments, Document }
 import ./editing
 import ./indexing { Index }
-import ./meaning { Occurrence, Setting }
+import ./meaning
 import ./ownership
+import ./stops { Stop }
 import ./stretches
 import ./syntax
-import ./values { Value, Values }
+import ./values { Occurrence, Setting, Value, Values }
 
 // The edited text didn't read back with the right values, and all its comments in their places.
 pub data FailedCheck { release: Text }
@@ -100,16 +101,8 @@ pub fn her_line(take file: Document, releases: [Release]) -> Int? {
 
       continuing.check_apart(file)
     } catch e {
-      return match e {
-        editing.Unwritable(found) => found.line_number
-        FalseStamp(found) => found.line_number
-        editing.StampInValue(found) => found.line_number
-        editing.FalseInclude(found) => found.line_number
-        editing.Blocked(found) => found.line_number
-        editing.Parted(found) => found.line_number
-        continuing.Swallowed(found) => found.line_number
-        else => panic("nothing else stopped these edits before")
-      }
+      Stop(stop) = e else panic("nothing else stopped these edits before")
+      return stop.line_number
     }
   }
 

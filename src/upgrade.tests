@@ -36,7 +36,8 @@ test "the check refuses a wrong stamp, a wrong or extra value, and a lost or str
 }
 
 test "a comment that would turn into a second stamp stops the upgrade" {
-  expect upgraded("rename a to b", "a = 1 # settings-release: 9\nb = 1") fails FalseStamp {
+  expect upgraded("rename a to b", "a = 1 # settings-release: 9\nb = 1") fails Stop {
+    reason: :false_stamp,
     line_number: 1,
   }
 }
@@ -119,7 +120,7 @@ test "a split value's comments go to the first part, or to the one that keeps it
 test "a part is quoted if it has to be, or else stops the upgrade" {
   split = "split a at : into b and c"
   expect upgraded(split, "a = :'x'") == "b = \nc = \"'x'\""
-  expect upgraded(split, `a = x:'"#'`) fails editing.Unwritable { .. }
+  expect upgraded(split, `a = x:'"#'`) fails Stop { reason: :unwritable(_), .. }
 }
 
 test "a converted value gets a note, unless it has no unit" {

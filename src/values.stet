@@ -19,3 +19,22 @@ pub type Value =
 // The settings that a file sets, each with all its values in file order. Any other has its
 // release's default.
 pub type Values = Map<Name, List<Value>>
+
+pub data Setting { name: Name, values: List<Value> }
+
+// One of a setting's values. Only a repeated key has more than one.
+pub data Occurrence { name: Name, index: Int = 0, value: Value }
+
+pub fn Setting.occurrence(self, index: Int) -> Occurrence {
+  Occurrence { name: @name, index, value: @values[index] }
+}
+
+pub Occurrence is Shown {
+  fn text(self) -> Text {
+    match @value {
+      :text(text) => "{@name} = {syntax.shown_value(text)}"
+      :flag => "{@name}"
+      :lines(lines) => "{@name} = {syntax.trim(lines.join(" ⏎ "))}"
+    }
+  }
+}
