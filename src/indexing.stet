@@ -2,8 +2,7 @@
 // doesn't read a large file once for each.
 
 import ./references { references_in }
-import ./spellings { are_alike }
-import ./values { Name, Value, Values }
+import ./values { Name, Value, Values, are_alike }
 
 // Keys are never taken out, so it may list some that have gone.
 pub data Index {

@@ -4,11 +4,13 @@
 import ./changes { Change, Conversion, Move, Rule, Split }
 import ./converting { Misfit }
 import ./indexing { Index }
+import ./linking
 import ./references { Reference }
-import ./spellings { are_alike, is_mistakable }
+import ./roles { is_heir, is_source, is_target }
+import ./spellings { is_mistakable }
 import ./splitting
 import ./syntax
-import ./values { Name, Occurrence, Setting, Value, Values }
+import ./values { Name, Occurrence, Setting, Value, Values, are_alike }
 
 // Why a change can't be made without altering what the file means.
 pub type Obstacle =
@@ -165,27 +167,6 @@ pub fn replacements_for(source: Setting, rule: Rule) -> List<Setting> {
   })
 }
 
-// Whether a change takes this key's value elsewhere, or drops it.
-pub spec fn is_source(change: Change, name: Name) -> Bool {
-  match change {
-    :replace(source, _) | :remove(source, _) => name == source
-    :move(move) => name.section == move.from
-    :new_default(_) => false
-  }
-}
-
-// Whether a change may give this key a value.
-pub spec fn is_target(change: Change, name: Name) -> Bool {
-  match change {
-    :replace(_, :rename(target)) => name == target
-    :replace(_, :split(split)) => split.targets.has(name)
-    :replace(_, :convert(conversion)) => name == conversion.target
-    :move(move) => name.section == move.to
-    :new_default(default) => name == default.name
-    :remove(_, _) => false
-  }
-}
-
 // Whether the file already sets a replacement for the key `source`, and to another value.
 pub spec fn disagrees(settings: Values, source: Name, replacement: Setting) -> Bool {
   replacement.name != source
@@ -337,7 +318,7 @@ pub fn apply(edit settings: Values, edit index: Index, change: Change) {
 
   // A reference to one of her keys finds the same values wherever it survives.
   claim if succeeds {
-    every holder, _ in old settings { references.are_kept(old settings, settings, change, holder) }
+    every holder, _ in old settings { linking.are_kept(old settings, settings, change, holder) }
   }
 
   // A stop is for keys that she does have.
@@ -363,7 +344,7 @@ pub fn apply(edit settings: Values, edit index: Index, change: Change) {
 
   hazard = hazard_of(settings, index, change)
   taken = taken_by(change, settings)
-  linked = references.linked_to(settings, index, taken)
+  linked = linking.linked_to(settings, index, taken)
   match change {
     :replace(name, rule) => if settings.get(name) is some(values) {
       source = Setting { name, values }
@@ -378,7 +359,7 @@ pub fn apply(edit settings: Values, edit index: Index, change: Change) {
 
   // These come last, so that she's always shown a replacement that disagrees.
   if hazard is some(found) { fail Obstacle.hazard(found) }
-  if references.broken(linked, settings, change) is some(broken) {
+  if linking.broken(linked, settings, change) is some(broken) {
     holder = setting_of(linked, broken.holder)
     target = setting_of(linked, broken.reference.target(broken.holder))
     fail Obstacle.hazard(:broken_reference(holder, broken.reference, target))
@@ -389,9 +370,9 @@ pub fn apply(edit settings: Values, edit index: Index, change: Change) {
   }
 
   prove every holder, _ in old settings {
-    references.are_kept(old settings, settings, change, holder)
+    linking.are_kept(old settings, settings, change, holder)
   } by {
-    references.linked_is_enough(old settings, linked, settings, index, change, taken, holder)
+    linking.linked_is_enough(old settings, linked, settings, index, change, taken, holder)
   }
 
   given = given_by(change, taken)
@@ -403,7 +384,7 @@ pub fn apply(edit settings: Values, edit index: Index, change: Change) {
 fn given_by(change: Change, taken: [Name]) -> List<Name> {
   claim every name in taken {
     every heir: Name {
-      if references.is_heir(change, name, heir) { result.has(heir) }
+      if is_heir(change, name, heir) { result.has(heir) }
     }
   }
 

@@ -2,20 +2,12 @@
 
 import ./changes { Change }
 import ./indexing { Index }
-import ./meaning { is_source, is_target }
-import ./values { Name, Values }
+import ./roles { is_source, is_target }
+import ./values { Name, Values, are_alike }
 
 // A key that the file sets, another spelling of it that's at stake in a change, and the key that
 // the change is about.
 pub data Clash { hers: Name, name: Name, source: Name }
-
-// Whether two keys differ at most in ASCII case, and in `-` for `_`.
-pub spec fn are_alike(one: [u8], other: [u8]) -> Bool {
-  one.size == other.size and every at in 0..one.size {
-    one[at].lower_ascii() == other[at].lower_ascii()
-      or (one[at] is '-' | '_' and other[at] is '-' | '_')
-  }
-}
 
 // Whether a change itself names this key. A move names only sections.
 spec fn is_named(change: Change, name: Name) -> Bool {

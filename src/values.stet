@@ -11,6 +11,14 @@ pub Name is Shown {
   }
 }
 
+// Whether two keys differ at most in ASCII case, and in `-` for `_`.
+pub spec fn are_alike(one: [u8], other: [u8]) -> Bool {
+  one.size == other.size and every at in 0..one.size {
+    one[at].lower_ascii() == other[at].lower_ascii()
+      or (one[at] is '-' | '_' and other[at] is '-' | '_')
+  }
+}
+
 pub type Value =
   | text(Text)
   | flag               // the key is set, but has no value
