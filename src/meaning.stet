@@ -3,10 +3,10 @@
 
 import ./changes { Change, Conversion, Move, Rule, Split }
 import ./converting { Misfit }
-import ./indexing { Index }
+import ./indexing { Settings }
 import ./linking
 import ./references { Reference }
-import ./roles { is_heir, is_source, is_target }
+import ./roles { is_source, is_target }
 import ./spellings { is_mistakable }
 import ./splitting
 import ./syntax
@@ -179,15 +179,12 @@ pub spec fn is_set(settings: Values, setting: Setting) -> Bool {
   settings.get(setting.name) == setting.values
 }
 
-pub fn apply(edit settings: Values, edit index: Index, change: Change) {
-  proved require index.covers(settings)
-  claim if succeeds { index.covers(settings) }
-
+pub fn apply(edit settings: Settings, change: Change) {
   // No change overwrites or drops another setting, not even the replacement that it's aiming for.
   claim if succeeds {
     every name: Name {
-      if (old settings).has(name) and not is_source(change, name) {
-        settings.get(name) == (old settings).get(name)
+      if (old settings.by_name).has(name) and not is_source(change, name) {
+        settings.by_name.get(name) == (old settings.by_name).get(name)
       }
     }
   }
@@ -195,8 +192,8 @@ pub fn apply(edit settings: Values, edit index: Index, change: Change) {
   // Old keys are gone, and no key appears that the change doesn't name.
   claim if succeeds {
     every name: Name {
-      if settings.has(name) and not is_target(change, name) {
-        (old settings).has(name) and not is_source(change, name)
+      if settings.by_name.has(name) and not is_target(change, name) {
+        (old settings.by_name).has(name) and not is_source(change, name)
       }
     }
   }
@@ -204,38 +201,39 @@ pub fn apply(edit settings: Values, edit index: Index, change: Change) {
   // With the new default, a setting comes out as it did with the old one.
   claim if change is :new_default(default) {
     (succeeds or fails :hazard(_))
-      and (settings.get(default.name) else [:text(default.after)])
-        == ((old settings).get(default.name) else [:text(default.before)])
+      and (settings.by_name.get(default.name) else [:text(default.after)])
+        == ((old settings.by_name).get(default.name) else [:text(default.before)])
   }
 
   // A renamed key keeps its values in their order, and it stops the upgrade exactly if its
   // replacement disagrees, unless it's a flag that can't have the name.
   claim if change is :replace(source, :rename(target))
-      and (old settings).get(source) is some(values)
+      and (old settings.by_name).get(source) is some(values)
       and values.all(value => can_hold(target, value)) {
-    if (old settings).get(target) is some(other) and other != values {
+    if (old settings.by_name).get(target) is some(other) and other != values {
       fails :conflict(was, existing, _)
         and was == Setting { name: source, values }
         and existing == Setting { name: target, values: other }
     } else {
-      (succeeds or fails :hazard(_)) and settings.get(target) == values
+      (succeeds or fails :hazard(_)) and settings.by_name.get(target) == values
     }
   }
 
   // Whatever the rule, each key that replaces an old one gets the value that the rule gives it.
   claim if succeeds
       and change is :replace(name, rule)
-      and (old settings).get(name) is some(values) {
+      and (old settings.by_name).get(name) is some(values) {
     every replacement in replacements_for(Setting { name, values }, rule) {
-      settings.get(replacement.name) == replacement.values
+      settings.by_name.get(replacement.name) == replacement.values
     }
   }
 
   // Each key of a moved section has the same value in its new one.
   claim if succeeds and change is :move(move) {
     every name: Name {
-      if name.section == move.from and (old settings).has(name) {
-        settings.get(Name { section: move.to, key: name.key }) == (old settings).get(name)
+      if name.section == move.from and (old settings.by_name).has(name) {
+        settings.by_name.get(Name { section: move.to, key: name.key })
+          == (old settings.by_name).get(name)
       }
     }
   }
@@ -243,14 +241,14 @@ pub fn apply(edit settings: Values, edit index: Index, change: Change) {
   // Whatever the rule, a value that suits it stops the upgrade exactly if a replacement disagrees,
   // and then both are given.
   claim if change is :replace(name, rule)
-      and (old settings).get(name) is some(values)
+      and (old settings.by_name).get(name) is some(values)
       and replacements_for(Setting { name, values }, rule) returns replacements {
-    if any replacement in replacements { disagrees(old settings, name, replacement) } {
+    if any replacement in replacements { disagrees(old settings.by_name, name, replacement) } {
       fails :conflict(was, existing, wanted)
         and was == Setting { name, values }
-        and is_set(old settings, existing)
+        and is_set(old settings.by_name, existing)
         and replacements.has(Setting { name: existing.name, values: wanted })
-        and disagrees(old settings, name, Setting { name: existing.name, values: wanted })
+        and disagrees(old settings.by_name, name, Setting { name: existing.name, values: wanted })
     } else {
       succeeds or fails :hazard(_)
     }
@@ -258,7 +256,7 @@ pub fn apply(edit settings: Values, edit index: Index, change: Change) {
 
   // A value that doesn't suit its rule stops the upgrade, for that reason.
   claim if change is :replace(name, rule)
-      and (old settings).get(name) is some(values)
+      and (old settings.by_name).get(name) is some(values)
       and replacements_for(Setting { name, values }, rule) fails obstacle {
     fails Obstacle(reason) and reason == obstacle
   }
@@ -266,8 +264,8 @@ pub fn apply(edit settings: Values, edit index: Index, change: Change) {
   // A move stops exactly if both sections have a key and its values differ, and then both are
   // given.
   claim if change is :move(move) {
-    if any name, values in old settings {
-      name.section == move.from and disagrees(old settings, name, Setting {
+    if any name, values in old settings.by_name {
+      name.section == move.from and disagrees(old settings.by_name, name, Setting {
         name: Name { section: move.to, key: name.key },
         values,
       })
@@ -275,8 +273,8 @@ pub fn apply(edit settings: Values, edit index: Index, change: Change) {
       fails :conflict(was, existing, wanted)
         and was.name.section == move.from
         and existing.name == Name { section: move.to, key: was.name.key }
-        and is_set(old settings, was)
-        and is_set(old settings, existing)
+        and is_set(old settings.by_name, was)
+        and is_set(old settings.by_name, existing)
         and wanted == was.values
         and wanted != existing.values
     } else {
@@ -286,14 +284,14 @@ pub fn apply(edit settings: Values, edit index: Index, change: Change) {
 
   // A key that she hasn't set gets no replacement, so that keeps its default. Nor does a move make
   // one up.
-  claim if change is :replace(name, _) and not (old settings).has(name) {
-    (succeeds or fails :hazard(_)) and identical(settings, old settings)
+  claim if change is :replace(name, _) and not (old settings.by_name).has(name) {
+    (succeeds or fails :hazard(_)) and identical(settings.by_name, old settings.by_name)
   }
 
   claim if succeeds and change is :move(move) {
     every name: Name {
-      if settings.has(name) and not (old settings).has(name) {
-        (old settings).has(Name { section: move.from, key: name.key })
+      if settings.by_name.has(name) and not (old settings.by_name).has(name) {
+        (old settings.by_name).has(Name { section: move.from, key: name.key })
       }
     }
   }
@@ -301,8 +299,10 @@ pub fn apply(edit settings: Values, edit index: Index, change: Change) {
   claim if change is :remove(_, _) { succeeds or fails :hazard(_) }
 
   // No old default overrules a key of hers, under any spelling, in its section or in [DEFAULT].
-  claim if succeeds and change is :new_default(default) and not (old settings).has(default.name) {
-    every hers, _ in old settings {
+  claim if succeeds
+      and change is :new_default(default)
+      and not (old settings.by_name).has(default.name) {
+    every hers, _ in old settings.by_name {
       if are_alike(hers.key, default.name.key) {
         hers.section != default.name.section and hers.section != "DEFAULT"
       }
@@ -311,88 +311,72 @@ pub fn apply(edit settings: Values, edit index: Index, change: Change) {
 
   // No change misses a key for its spelling, or brings a key beside another spelling of it.
   claim if succeeds {
-    every hers, _ in old settings {
-      every name: Name { not is_mistakable(old settings, change, hers, name) }
+    every hers, _ in old settings.by_name {
+      every name: Name { not is_mistakable(old settings.by_name, change, hers, name) }
     }
   }
 
   // A reference to one of her keys finds the same values wherever it survives.
   claim if succeeds {
-    every holder, _ in old settings { linking.are_kept(old settings, settings, change, holder) }
+    every holder, _ in old settings.by_name {
+      linking.are_kept(old settings.by_name, settings.by_name, change, holder)
+    }
   }
 
   // A stop is for keys that she does have.
   claim if fails :hazard(:broken_reference(holder, reference, target)) {
-    is_set(old settings, holder)
+    is_set(old settings.by_name, holder)
       and references.references_in(holder.values).size > 0
-      and is_set(old settings, target)
+      and is_set(old settings.by_name, target)
       and target.name == reference.target(holder.name)
   }
 
   claim if fails :hazard(:other_spelling(hers, name, _)) {
-    is_set(old settings, hers) and is_mistakable(old settings, change, hers.name, name)
+    is_set(old settings.by_name, hers)
+      and is_mistakable(old settings.by_name, change, hers.name, name)
   }
 
   claim if fails :hazard(:overruled(hers, name)) {
     change is :new_default(default)
       and name == default.name
-      and not (old settings).has(name)
-      and is_set(old settings, hers)
+      and not (old settings.by_name).has(name)
+      and is_set(old settings.by_name, hers)
       and hers.name.section == "DEFAULT"
       and are_alike(hers.name.key, name.key)
   }
 
-  hazard = hazard_of(settings, index, change)
-  taken = taken_by(change, settings)
-  linked = linking.linked_to(settings, index, taken)
+  hazard = hazard_of(settings, change)
+  taken = taken_by(change, settings.by_name)
+  linked = linking.linked_to(settings, taken)
   match change {
-    :replace(name, rule) => if settings.get(name) is some(values) {
+    :replace(name, rule) => if settings.by_name.get(name) is some(values) {
       source = Setting { name, values }
       substitute(edit settings, source, replacements_for(source, rule))
     }
     :move(move) => move_section(edit settings, move)
-    :remove(name, _) => settings.swap_remove(name)
-    :new_default(default) => if not settings.has(default.name) {
-      settings[default.name] = [:text(default.before)]
+    :remove(name, _) => settings.remove(name)
+    :new_default(default) => if not settings.by_name.has(default.name) {
+      settings.set(default.name, [:text(default.before)])
     }
   }
 
   // These come last, so that she's always shown a replacement that disagrees.
   if hazard is some(found) { fail Obstacle.hazard(found) }
-  if linking.broken(linked, settings, change) is some(broken) {
+  if linking.broken(linked, settings.by_name, change) is some(broken) {
     holder = setting_of(linked, broken.holder)
     target = setting_of(linked, broken.reference.target(broken.holder))
     fail Obstacle.hazard(:broken_reference(holder, broken.reference, target))
   }
 
-  prove every name, values in old settings {
-    if not is_source(change, name) { settings.get(name) == values }
+  prove every name, values in old settings.by_name {
+    if not is_source(change, name) { settings.by_name.get(name) == values }
   }
 
-  prove every holder, _ in old settings {
-    linking.are_kept(old settings, settings, change, holder)
+  prove every holder, _ in old settings.by_name {
+    linking.are_kept(old settings.by_name, settings.by_name, change, holder)
   } by {
-    linking.linked_is_enough(old settings, linked, settings, index, change, taken, holder)
+    linking.linked_is_enough(old settings, linked, settings.by_name, change, taken, holder)
   }
-
-  given = given_by(change, taken)
-  prove every name, values in settings { given.has(name) or (old settings).get(name) == values }
-  index.add(settings, given)
-}
-
-// The keys that a change may have given new values, if it took these.
-fn given_by(change: Change, taken: [Name]) -> List<Name> {
-  claim every name in taken {
-    every heir: Name {
-      if is_heir(change, name, heir) { result.has(heir) }
-    }
-  }
-
-  claim if change is :new_default(default) { result.has(default.name) }
-
-  var given = taken.flat_map(name => change.heirs(name))
-  if change is :new_default(default) { given.push(default.name) }
-  given
 }
 
 // The keys that are set, of those whose values a change takes elsewhere or drops.
@@ -409,103 +393,111 @@ fn taken_by(change: Change, settings: Values) -> List<Name> {
   }
 }
 
-fn hazard_of(settings: Values, index: Index, change: Change) -> Hazard? {
-  proved require index.covers(settings)
-
-  if spellings.clash(settings, index, change) is some(clash) {
-    source = settings.get(clash.source).map(values => Setting { name: clash.source, values })
-    return :other_spelling(setting_of(settings, clash.hers), clash.name, source)
+fn hazard_of(settings: Settings, change: Change) -> Hazard? {
+  if spellings.clash(settings, change) is some(clash) {
+    source =
+      settings.by_name.get(clash.source).map(values => Setting { name: clash.source, values })
+    return :other_spelling(setting_of(settings.by_name, clash.hers), clash.name, source)
   }
 
   :new_default(default) = change else return none
-  if settings.has(default.name) { return none }
-  inherited = index.spellings_of(settings, Name { section: "DEFAULT", key: default.name.key })
-  :overruled(setting_of(settings, try inherited.first()), default.name)
+  if settings.by_name.has(default.name) { return none }
+  inherited = settings.spellings_of(Name { section: "DEFAULT", key: default.name.key })
+  :overruled(setting_of(settings.by_name, try inherited.first()), default.name)
 }
 
 fn setting_of(settings: Values, name: Name) -> Setting { Setting { name, values: settings[name] } }
 
-fn substitute(edit settings: Values, source: Setting, replacements: [Setting]) {
+fn substitute(edit settings: Settings, source: Setting, replacements: [Setting]) {
   proved require every later in 0..replacements.size {
     every earlier in 0..later { replacements[earlier].name != replacements[later].name }
   }
 
   claim if succeeds {
     every replacement in replacements {
-      is_set(settings, replacement) and not disagrees(old settings, source.name, replacement)
+      is_set(settings.by_name, replacement)
+        and not disagrees(old settings.by_name, source.name, replacement)
     }
   } else {
     fails :conflict(was, existing, wanted)
       and was == source
-      and is_set(old settings, existing)
+      and is_set(old settings.by_name, existing)
       and replacements.has(Setting { name: existing.name, values: wanted })
-      and disagrees(old settings, source.name, Setting { name: existing.name, values: wanted })
+      and disagrees(old settings.by_name, source.name, Setting {
+        name: existing.name,
+        values: wanted,
+      })
   }
 
   claim if succeeds {
     every name: Name {
       if replacements.all(replacement => replacement.name != name) {
-        settings.get(name) == if name == source.name { none } else { (old settings).get(name) }
+        settings.by_name.get(name)
+          == if name == source.name { none } else { (old settings.by_name).get(name) }
       }
     }
   }
 
-  settings.swap_remove(source.name)
-  spec rest = settings
+  settings.remove(source.name)
+  spec rest = settings.by_name
   for at, replacement in replacements {
     invariant every done in replacements[..at] {
-      is_set(settings, done) and not disagrees(old settings, source.name, done)
+      is_set(settings.by_name, done) and not disagrees(old settings.by_name, source.name, done)
     }
 
     invariant every name: Name {
-      if replacements[..at].all(done => done.name != name) { settings.get(name) == rest.get(name) }
+      if replacements[..at].all(done => done.name != name) {
+        settings.by_name.get(name) == rest.get(name)
+      }
     }
 
     hand_on(edit settings, source, replacement)
   }
 }
 
-fn move_section(edit settings: Values, move: Move) {
+fn move_section(edit settings: Settings, move: Move) {
   claim if succeeds {
-    every name: Name { settings.get(name) == after_move(old settings, move, name) }
+    every name: Name {
+      settings.by_name.get(name) == after_move(old settings.by_name, move, name)
+    }
   }
 
   claim if succeeds {
-    every name, values in old settings {
+    every name, values in old settings.by_name {
       if name.section == move.from {
-        not disagrees(old settings, name, Setting { name: move.destination(name), values })
+        not disagrees(old settings.by_name, name, Setting { name: move.destination(name), values })
       }
     }
   } else {
     fails :conflict(was, existing, wanted)
       and was.name.section == move.from
       and existing.name == move.destination(was.name)
-      and is_set(old settings, was)
-      and is_set(old settings, existing)
+      and is_set(old settings.by_name, was)
+      and is_set(old settings.by_name, existing)
       and wanted == was.values
       and wanted != existing.values
   }
 
-  moving = settings.filter((name, _) => name.section == move.from)
+  moving = settings.by_name.filter((name, _) => name.section == move.from)
   for name, values in moving {
     invariant every other: Name {
       origin = Name { section: move.from, key: other.key }
-      settings.get(other)
+      settings.by_name.get(other)
         == if _rest.has(origin) {
-          (old settings).get(other)
+          (old settings.by_name).get(other)
         } else {
-          after_move(old settings, move, other)
+          after_move(old settings.by_name, move, other)
         }
     }
 
     invariant every done, done_values in moving {
-      _rest.has(done) or not disagrees(old settings, done, Setting {
+      _rest.has(done) or not disagrees(old settings.by_name, done, Setting {
         name: move.destination(done),
         values: done_values,
       })
     }
 
-    settings.swap_remove(name)
+    settings.remove(name)
     moved = Setting { name: move.destination(name), values }
     hand_on(edit settings, Setting { name, values }, moved)
   }
@@ -518,10 +510,10 @@ spec fn after_move(settings: Values, move: Move, name: Name) -> List<Value>? {
 }
 
 // Sets a replacement, unless the file has it with another value.
-fn hand_on(edit settings: Values, source: Setting, replacement: Setting) {
-  if settings.get(replacement.name) is some(values) and values != replacement.values {
+fn hand_on(edit settings: Settings, source: Setting, replacement: Setting) {
+  if settings.by_name.get(replacement.name) is some(values) and values != replacement.values {
     fail Obstacle.conflict(source, Setting { name: replacement.name, values }, replacement.values)
   }
 
-  settings[replacement.name] = replacement.values
+  settings.set(replacement.name, replacement.values)
 }

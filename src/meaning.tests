@@ -4,9 +4,9 @@ import ./document
 fn read(text: Str) -> Values { document.parse(text).values() }
 
 fn after(change: Str, text: Str) -> Values {
-  var settings = read(text), index = Index(settings)
-  apply(edit settings, edit index, change_list.parse("release 1\n{change}").releases[0].changes[0])
-  settings
+  var settings = Settings(read(text))
+  apply(edit settings, change_list.parse("release 1\n{change}").releases[0].changes[0])
+  settings.by_name
 }
 
 fn setting(key: Str, value: Str) -> Setting {

@@ -1,6 +1,6 @@
 import ./change_list
 import ./document
-import ./indexing { Index }
+import ./indexing { Settings }
 import ./meaning
 
 const lines: List<Text> = [
@@ -29,9 +29,9 @@ test "a name has been taken away exactly if no file can still have it" {
   (first, second) = (each(lines), each(lines))
   var is_found = false
   for text in ["[s]\na = 0", "[s]\nb = 0", "[t]\na = 0", "[t]\nb = 0"] {
-    var settings = document.parse(text).values(), index = Index(settings)
-    meaning.apply(edit settings, edit index, read(first))
-    if settings.any((name, _) => "{name}".starts_with(topic(second))) { is_found = true }
+    var settings = Settings(document.parse(text).values())
+    meaning.apply(edit settings, read(first))
+    if settings.by_name.any((name, _) => "{name}".starts_with(topic(second))) { is_found = true }
   }
 
   refusal = "an earlier change in this release took {topic(second)} away"

@@ -5,7 +5,7 @@ import ./changes { Change, Move, Release, Rule }
 import ./converting { Misfit }
 import ./dialects { Dialect }
 import ./document { Document }
-import ./indexing { Index }
+import ./indexing { Settings }
 import ./meaning { Hazard, Obstacle }
 import ./stops { Reason }
 import ./syntax
@@ -28,7 +28,7 @@ Place is Shown {
 }
 
 // A setting has an origin for each of its values.
-data Progress { settings: Values, index: Index, origins: Map<Name, List<Origin>> }
+data Progress { settings: Settings, origins: Map<Name, List<Origin>> }
 
 // Returns a line for each change that matters to this file.
 pub fn describe(file: Document, releases: [Release]) -> List<Text> {
@@ -48,8 +48,6 @@ pub fn describe(file: Document, releases: [Release]) -> List<Text> {
 }
 
 fn Progress.new(file: Document) -> Progress {
-  claim result.index.covers(result.settings)
-
   var origins = Map<Name, List<Origin>>()
   for section in file.sections {
     for item in section.items {
@@ -61,8 +59,7 @@ fn Progress.new(file: Document) -> Progress {
     }
   }
 
-  settings = file.values()
-  Progress { index: Index(settings), settings, origins }
+  Progress { settings: Settings(file.values()), origins }
 }
 
 // Lists are never joined, so all of a setting's values come from the same key as its first.
@@ -73,12 +70,9 @@ fn Progress.origin(self, name: Name, index: Int = 0) -> read Origin {
 
 // Makes a change, and says what it did. If it fails, the origins are as they were.
 fn Progress.advance(edit self, change: Change, release: Str) -> List<Text> {
-  proved require @index.covers(@settings)
-  claim if succeeds { @index.covers(@settings) }
-
   events = @events_of(change)
-  heirs = inheritances(change, @settings)
-  meaning.apply(edit @settings, edit @index, change)
+  heirs = inheritances(change, @settings.by_name)
+  meaning.apply(edit @settings, change)
   for (source, targets) in heirs {
     origin = @origins.swap_remove(source) else panic("every setting has an origin")
     for target in targets {
@@ -110,13 +104,13 @@ fn Progress.events_of(self, change: Change) -> List<Text> {
   match change {
     :replace(name, rule) => @replacement_events(name, rule)
     :move(move) => @move_events(move)
-    :remove(name, _) => if @settings.has(name) {
+    :remove(name, _) => if @settings.by_name.has(name) {
       ["commented out {name}, which is gone"]
     } else {
       []
     }
     :new_default(default) => {
-      if @settings.has(default.name) { return [] }
+      if @settings.by_name.has(default.name) { return [] }
       kept = Occurrence { name: default.name, value: :text(default.before) }
       ["added {kept}, since the default is now {syntax.shown_value(default.after)}"]
     }
@@ -124,8 +118,8 @@ fn Progress.events_of(self, change: Change) -> List<Text> {
 }
 
 fn Progress.replacement_events(self, name: Name, rule: Rule) -> List<Text> {
-  already_set = rule.targets().filter(target => target != name and @settings.has(target))
-  if not @settings.has(name) {
+  already_set = rule.targets().filter(target => target != name and @settings.by_name.has(target))
+  if not @settings.by_name.has(name) {
     return already_set.filter_map(target => @notice(target, name))
   }
 
@@ -143,13 +137,13 @@ fn Progress.replacement_events(self, name: Name, rule: Rule) -> List<Text> {
 
 fn Progress.move_events(self, move: Move) -> List<Text> {
   // Keys that earlier changes brought from other sections are where the list means them to be.
-  notices = @settings.filter_map((name, _) => {
+  notices = @settings.by_name.filter_map((name, _) => {
     source = Name { section: move.from, key: name.key }
     is_hers = name.section == move.to and @origin(name).setting.name.section == move.to
-    if is_hers and not @settings.has(source) { @notice(name, source) } else { none }
+    if is_hers and not @settings.by_name.has(source) { @notice(name, source) } else { none }
   })
 
-  count = @settings.count((name, _) => name.section == move.from)
+  count = @settings.by_name.count((name, _) => name.section == move.from)
   if count == 0 { return notices }
   ["moved {count.with_noun("key", "keys")} from [{move.from}] to [{move.to}]"] + notices
 }

@@ -1,7 +1,7 @@
 // Keys that her program may take for one another, though their full names aren't the same.
 
 import ./changes { Change }
-import ./indexing { Index }
+import ./indexing { Settings }
 import ./roles { is_source, is_target }
 import ./values { Name, Values, are_alike }
 
@@ -34,24 +34,24 @@ pub spec fn is_mistakable(settings: Values, change: Change, hers: Name, name: Na
     and not is_named(change, hers)
 }
 
-pub fn clash(settings: Values, index: Index, change: Change) -> Clash? {
-  proved require index.covers(settings)
+pub fn clash(settings: Settings, change: Change) -> Clash? {
   claim if result is some(found) {
-    settings.has(found.hers) and is_mistakable(settings, change, found.hers, found.name)
+    settings.by_name.has(found.hers)
+      and is_mistakable(settings.by_name, change, found.hers, found.name)
   } else {
-    every hers, _ in settings {
-      every name: Name { not is_mistakable(settings, change, hers, name) }
+    every hers, _ in settings.by_name {
+      every name: Name { not is_mistakable(settings.by_name, change, hers, name) }
     }
   }
 
   named: List<Name> = if change is :replace(source, rule) { [source] + rule.targets() } else { [] }
-  stakes = at_stake(settings, change)
+  stakes = at_stake(settings.by_name, change)
   for at, (name, source) in stakes {
     invariant every (done, _) in stakes[..at] {
-      every hers, _ in settings { not is_mistakable(settings, change, hers, done) }
+      every hers, _ in settings.by_name { not is_mistakable(settings.by_name, change, hers, done) }
     }
 
-    others = index.spellings_of(settings, name)
+    others = settings.spellings_of(name)
     if others.first_where(hers => hers != name and not named.has(hers)) is some(hers) {
       return Clash { hers, name, source }
     }

@@ -5,7 +5,7 @@ import ./continuing
 import ./dialects { Dialect }
 import ./document { Comments, Document }
 import ./editing
-import ./indexing { Index }
+import ./indexing { Settings }
 import ./meaning
 import ./ownership
 import ./stops { Stop }
@@ -70,17 +70,17 @@ pub proof fn stopping_makes_no_difference(
 fn to_next(text: Str, release: Release, dialect: Dialect) -> Text {
   claim if succeeds { is_stamped(result, release.name, dialect) }
 
-  var file = document.parse(text, dialect), settings = file.values(), comments = file.comments()
-  var index = Index(settings)
+  var file = document.parse(text, dialect), settings = Settings(file.values())
+  var comments = file.comments()
   file.set_release(release.name)
   for change in release.changes {
-    make_change(edit file, edit settings, edit index, change, release.name)
+    make_change(edit file, edit settings, change, release.name)
     ownership.follow(edit comments, change)
   }
 
   continuing.check_apart(file)
   upgraded = file.render()
-  if not reads_as(upgraded, release.name, settings, comments, dialect)
+  if not reads_as(upgraded, release.name, settings.by_name, comments, dialect)
       or not stretches.are_kept(file) {
     fail FailedCheck { release: release.name }
   }
@@ -92,12 +92,10 @@ fn to_next(text: Str, release: Release, dialect: Dialect) -> Text {
 // that the release before had left, so this repeats the edits on the file as it was read. An old
 // default has no line of hers.
 pub fn her_line(take file: Document, releases: [Release]) -> Int? {
-  var settings = file.values(), index = Index(settings)
+  var settings = Settings(file.values())
   for release in releases {
     {
-      for change in release.changes {
-        make_change(edit file, edit settings, edit index, change, release.name)
-      }
+      for change in release.changes { make_change(edit file, edit settings, change, release.name) }
 
       continuing.check_apart(file)
     } catch e {
@@ -111,23 +109,14 @@ pub fn her_line(take file: Document, releases: [Release]) -> Int? {
 
 // The values change before the text does, since the edits rely on old keys and their replacements
 // agreeing.
-fn make_change(
-  edit file: Document,
-  edit settings: Values,
-  edit index: Index,
-  change: Change,
-  release: Str,
-) {
-  proved require index.covers(settings)
-  claim if succeeds { index.covers(settings) }
-
+fn make_change(edit file: Document, edit settings: Settings, change: Change, release: Str) {
   before: List<Value>? = match change {
-    :replace(name, _) | :remove(name, _) => settings.get(name)
-    :new_default(default) => settings.get(default.name)
+    :replace(name, _) | :remove(name, _) => settings.by_name.get(name)
+    :new_default(default) => settings.by_name.get(default.name)
     :move(_) => none
   }
 
-  meaning.apply(edit settings, edit index, change)
+  meaning.apply(edit settings, change)
   match change {
     :replace(name, rule) => if before is some(values) {
       editing.replace_entries(
