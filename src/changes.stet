@@ -48,24 +48,6 @@ pub data Conversion {
   exceptions: List<Text>,  // values that have no unit, such as -1 for "never"
 }
 
-pub fn Change.takes(self, name: Name) -> Bool {
-  match self {
-    :replace(source, _) | :remove(source, _) => name == source
-    :move(move) => name.section == move.from
-    :new_default(_) => false
-  }
-}
-
-// The keys that have this one's value, or its parts, after the change.
-pub fn Change.heirs(self, name: Name) -> List<Name> {
-  if not @takes(name) { return [name] }
-  match self {
-    :replace(_, rule) => rule.targets()
-    :move(move) => [move.destination(name)]
-    :new_default(_) | :remove(_, _) => []
-  }
-}
-
 pub fn Rule.targets(self) -> List<Name> {
   match self {
     :rename(name) => [name]

@@ -4,6 +4,7 @@ import ./changes { Change }
 import ./indexing { Settings }
 import ./references { Reference, references_in }
 import ./roles { is_heir, is_source }
+import ./transfers
 import ./values { Name, Values }
 
 // A reference in the value of `holder` that would no longer find what it does.
@@ -155,7 +156,7 @@ fn misdirected(
   claim are_same(before, after, compared)
   claim if result is none { are_kept(before, after, change, holder) }
 
-  heirs = change.heirs(holder)
+  heirs = transfers.heirs(change, holder)
   for at, heir in heirs {
     invariant every done in heirs[..at] {
       after.has(done) and every reference in references_in(after[done]) {

@@ -10,6 +10,7 @@ import ./roles { is_source, is_target }
 import ./spellings { is_mistakable }
 import ./splitting
 import ./syntax
+import ./transfers
 import ./values { Name, Occurrence, Setting, Value, Values, are_alike }
 
 // Why a change can't be made without altering what the file means.
@@ -346,7 +347,7 @@ pub fn apply(edit settings: Settings, change: Change) {
   }
 
   hazard = hazard_of(settings, change)
-  taken = taken_by(change, settings.by_name)
+  taken = transfers.taken(change, settings.by_name)
   linked = linking.linked_to(settings, taken)
   match change {
     :replace(name, rule) => if settings.by_name.get(name) is some(values) {
@@ -376,20 +377,6 @@ pub fn apply(edit settings: Settings, change: Change) {
     linking.are_kept(old settings.by_name, settings.by_name, change, holder)
   } by {
     linking.linked_is_enough(old settings, linked, settings.by_name, change, taken, holder)
-  }
-}
-
-// The keys that are set, of those whose values a change takes elsewhere or drops.
-fn taken_by(change: Change, settings: Values) -> List<Name> {
-  claim every name: Name {
-    result.has(name) == (settings.has(name) and is_source(change, name))
-  }
-
-  match change {
-    :replace(name, _) | :remove(name, _) => if settings.has(name) { [name] } else { [] }
-    :move(move) =>
-      settings.filter_map((name, _) => if name.section == move.from { name } else { none })
-    :new_default(_) => []
   }
 }
 

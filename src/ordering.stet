@@ -2,6 +2,7 @@
 // the wrong values.
 
 import ./changes { Change }
+import ./transfers { gives, gives_to_section, takes }
 import ./values { Name }
 
 // What's wrong with making `change` after the `earlier` ones of the same release, if anything.
@@ -14,7 +15,7 @@ pub fn problem(earlier: [Change], change: Change) -> Text? {
 }
 
 fn key_problem(earlier: [Change], change: Change, name: Name) -> Text? {
-  latest = try earlier.last_where(other => gives(other, name) or other.takes(name))
+  latest = try earlier.last_where(other => gives(other, name) or takes(other, name))
 
   // The change would miss the key, or add one that the new release doesn't read.
   if not gives(latest, name) { return "an earlier change in this release took {name} away" }
@@ -31,22 +32,6 @@ fn key_problem(earlier: [Change], change: Change, name: Name) -> Text? {
 // A section that has moved away has no keys to move, until a change gives it some.
 fn section_problem(earlier: [Change], section: Str) -> Text? {
   moved_at = try earlier.find_last_where(other => other is :move(move) and move.from == section)
-  if earlier[moved_at..].any(other => fills(other, section)) { return none }
+  if earlier[moved_at..].any(other => gives_to_section(other, section)) { return none }
   "an earlier change in this release took [{section}] away"
-}
-
-fn fills(change: Change, section: Str) -> Bool {
-  match change {
-    :replace(_, rule) => rule.targets().any(target => target.section == section)
-    :move(move) => move.to == section
-    :new_default(_) | :remove(_, _) => false
-  }
-}
-
-fn gives(change: Change, name: Name) -> Bool {
-  match change {
-    :replace(_, rule) => rule.targets().has(name)
-    :move(move) => name.section == move.to
-    :new_default(_) | :remove(_, _) => false
-  }
 }

@@ -9,7 +9,8 @@ import ./indexing { Settings }
 import ./meaning { Hazard, Obstacle }
 import ./stops { Reason }
 import ./syntax
-import ./values { Name, Occurrence, Setting, Values }
+import ./transfers
+import ./values { Name, Occurrence, Setting }
 
 pub data Stopped { explanation: Text }
 
@@ -71,12 +72,12 @@ fn Progress.origin(self, name: Name, index: Int = 0) -> read Origin {
 // Makes a change, and says what it did. If it fails, the origins are as they were.
 fn Progress.advance(edit self, change: Change, release: Str) -> List<Text> {
   events = @events_of(change)
-  heirs = inheritances(change, @settings.by_name)
+  taken = transfers.taken(change, @settings.by_name)
   meaning.apply(edit @settings, change)
-  for (source, targets) in heirs {
+  for source in taken {
     origin = @origins.swap_remove(source) else panic("every setting has an origin")
-    for target in targets {
-      if not @origins.has(target) { @origins[target] = origin }
+    for heir in transfers.heirs(change, source) {
+      if not @origins.has(heir) { @origins[heir] = origin }
     }
   }
 
@@ -86,18 +87,6 @@ fn Progress.advance(edit self, change: Change, release: Str) -> List<Text> {
   }
 
   events
-}
-
-// The settings that a change takes away, each with the names that get its value.
-fn inheritances(change: Change, settings: Values) -> List<(Name, List<Name>)> {
-  match change {
-    :replace(name, rule) => if settings.has(name) { [(name, rule.targets())] } else { [] }
-    :move(move) => settings.filter_map((name, _) => {
-      if name.section == move.from { (name, [move.destination(name)]) } else { none }
-    })
-    :remove(name, _) => if settings.has(name) { [(name, [])] } else { [] }
-    :new_default(_) => []
-  }
 }
 
 fn Progress.events_of(self, change: Change) -> List<Text> {

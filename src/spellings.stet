@@ -3,6 +3,7 @@
 import ./changes { Change }
 import ./indexing { Settings }
 import ./roles { is_source, is_target }
+import ./transfers
 import ./values { Name, Values, are_alike }
 
 // A key that the file sets, another spelling of it that's at stake in a change, and the key that
@@ -66,15 +67,12 @@ fn at_stake(settings: Values, change: Change) -> List<(Name, Name)> {
     result.any(stake => stake.0 == name) == is_at_stake(settings, change, name)
   }
 
-  match change {
-    :replace(source, rule) if settings.has(source) =>
-      [(source, source)] + rule.targets().map(target => (target, source))
-    :replace(source, _) | :remove(source, _) => [(source, source)]
-    :move(move) => settings.filter_map((source, _) => if source.section == move.from {
-      (move.destination(source), source)
-    } else {
-      none
-    })
-    :new_default(default) => [(default.name, default.name)]
+  own: List<(Name, Name)> = if transfers.subject(change) is some(name) {
+    [(name, name)]
+  } else {
+    []
   }
+
+  own + transfers.taken(change, settings)
+    .flat_map(source => { transfers.heirs(change, source).map(heir => (heir, source)) })
 }

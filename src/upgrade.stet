@@ -11,6 +11,7 @@ import ./ownership
 import ./stops { Stop }
 import ./stretches
 import ./syntax
+import ./transfers
 import ./values { Occurrence, Setting, Value, Values }
 
 // The edited text didn't read back with the right values, and all its comments in their places.
@@ -110,10 +111,10 @@ pub fn her_line(take file: Document, releases: [Release]) -> Int? {
 // The values change before the text does, since the edits rely on old keys and their replacements
 // agreeing.
 fn make_change(edit file: Document, edit settings: Settings, change: Change, release: Str) {
-  before: List<Value>? = match change {
-    :replace(name, _) | :remove(name, _) => settings.by_name.get(name)
-    :new_default(default) => settings.by_name.get(default.name)
-    :move(_) => none
+  before: List<Value>? = if transfers.subject(change) is some(name) {
+    settings.by_name.get(name)
+  } else {
+    none
   }
 
   meaning.apply(edit settings, change)
