@@ -51,6 +51,12 @@ pub fn Settings.spellings_of(self, name: Name) -> List<Name> {
 
 // The keys that refer to this one, and perhaps some that no longer do.
 pub fn Settings.holders_of(self, target: Name) -> List<Name> {
+  claim every holder, values in @by_name {
+    every reference in references_in(values) {
+      if reference.target(holder) == target { result.has(holder) }
+    }
+  }
+
   @index.by_target.get(target) else []
 }
 

@@ -31,25 +31,35 @@ pub spec fn is_copied(linked: Values, settings: Values, name: Name) -> Bool {
 
 // Whether `linked` is a part of the settings that has these keys, those that refer to them, and all
 // that its own references lead to.
-pub spec fn is_linked(linked: Values, settings: Settings, names: [Name]) -> Bool {
-  names.all(name => {
-    is_copied(linked, settings.by_name, name)
-      and settings.holders_of(name).all(holder => is_copied(linked, settings.by_name, holder))
-  })
+pub spec fn is_linked(linked: Values, settings: Values, names: [Name]) -> Bool {
+  names.all(name => is_copied(linked, settings, name))
+    and every holder, values in settings {
+      every reference in references_in(values) {
+        if names.has(reference.target(holder)) { linked.has(holder) }
+      }
+    }
     and every holder, values in linked {
-      settings.by_name.get(holder) == values and every reference in references_in(values) {
-        is_copied(linked, settings.by_name, reference.target(holder))
+      settings.get(holder) == values and every reference in references_in(values) {
+        is_copied(linked, settings, reference.target(holder))
       }
     }
 }
 
 // The only settings whose references a change that takes these keys could break.
 pub fn linked_to(settings: Settings, names: [Name]) -> Values {
-  claim is_linked(result, settings, names)
+  claim is_linked(result, settings.by_name, names)
 
   var pending = copy names + names.flat_map(name => settings.holders_of(name)), linked = Values()
   pending.reverse()  // So the first of several broken references is the one that's reported.
   spec first = pending
+
+  // The proof is several times slower without this step.
+  prove every holder, values in settings.by_name {
+    every reference in references_in(values) {
+      if names.has(reference.target(holder)) { first.has(holder) }
+    }
+  }
+
   while pending.pop() is some(name) {
     invariant every done, values in linked { settings.by_name.get(done) == values }
     invariant every wanted in first {
@@ -74,35 +84,31 @@ pub fn linked_to(settings: Settings, names: [Name]) -> Values {
 
 // A key's references are kept if they are among the linked settings, or if it isn't one of those.
 pub proof fn linked_is_enough(
-  settings: Settings,
+  before: Values,
   linked: Values,
   after: Values,
   change: Change,
   taken: [Name],
   holder: Name,
 ) {
-  require settings.by_name.has(holder), is_linked(linked, settings, taken)
+  require before.has(holder), is_linked(linked, before, taken)
   require every name: Name {
-    taken.has(name) == (settings.by_name.has(name) and is_source(change, name))
+    taken.has(name) == (before.has(name) and is_source(change, name))
   }
 
-  require every name, values in settings.by_name {
-    is_source(change, name) or after.get(name) == values
-  }
-
+  require every name, values in before { is_source(change, name) or after.get(name) == values }
   require if linked.has(holder) { are_kept(linked, after, change, holder) }
-  claim are_kept(settings.by_name, after, change, holder)
+  claim are_kept(before, after, change, holder)
 
   // A key that isn't linked isn't taken, and neither is any that it refers to.
-  written = references_in(settings.by_name[holder])
+  written = references_in(before[holder])
   if linked.has(holder) {
-    prove linked.get(holder) == settings.by_name.get(holder)
+    prove linked.get(holder) == before.get(holder)
     prove every reference in written {
-      linked.get(reference.target(holder)) == settings.by_name.get(reference.target(holder))
+      linked.get(reference.target(holder)) == before.get(reference.target(holder))
     }
   } else {
     prove not is_source(change, holder)
-    prove every reference in written { settings.holders_of(reference.target(holder)).has(holder) }
     prove every reference in written { not taken.has(reference.target(holder)) }
   }
 }

@@ -4,14 +4,10 @@
 import ./changes { Change, Conversion, Move, Rule, Split }
 import ./converting { Misfit }
 import ./indexing { Settings }
-import ./linking
-import ./references { Reference }
 import ./roles { is_source, is_target }
-import ./spellings { is_mistakable }
 import ./splitting
-import ./syntax
-import ./transfers
-import ./values { Name, Occurrence, Setting, Value, Values, are_alike }
+import ./syntax { SectionName }
+import ./values { Name, Occurrence, Setting, Value, Values }
 
 // Why a change can't be made without altering what the file means.
 pub type Obstacle =
@@ -22,13 +18,6 @@ pub type Obstacle =
   | no_value(source: Occurrence)
   | several_lines(source: Occurrence)
   | bad_flag_name(source: Occurrence, Name)
-  | hazard(Hazard)
-
-// How a change that suits its own keys could still alter what her program makes of the file.
-pub type Hazard =
-  | other_spelling(hers: Setting, Name, source: Setting?)
-  | overruled(hers: Setting, Name)  // an old default would hide her key in [DEFAULT]
-  | broken_reference(holder: Setting, Reference, target: Setting)
 
 // What takes the place of one occurrence.
 fn successors(source: Occurrence, rule: Rule) -> List<Occurrence> {
@@ -169,7 +158,7 @@ pub fn replacements_for(source: Setting, rule: Rule) -> List<Setting> {
 }
 
 // Whether the file already sets a replacement for the key `source`, and to another value.
-pub spec fn disagrees(settings: Values, source: Name, replacement: Setting) -> Bool {
+spec fn disagrees(settings: Values, source: Name, replacement: Setting) -> Bool {
   replacement.name != source
     and settings.get(replacement.name) is some(values)
     and values != replacement.values
@@ -180,12 +169,17 @@ pub spec fn is_set(settings: Values, setting: Setting) -> Bool {
   settings.get(setting.name) == setting.values
 }
 
+spec fn in_section(section: SectionName, name: Name) -> Name { Name { section, key: name.key } }
+
+// Makes a change, whatever hazards it has. hazards.stet looks for those.
 pub fn apply(edit settings: Settings, change: Change) {
+  spec before = (old settings).by_name
+
   // No change overwrites or drops another setting, not even the replacement that it's aiming for.
   claim if succeeds {
     every name: Name {
-      if (old settings.by_name).has(name) and not is_source(change, name) {
-        settings.by_name.get(name) == (old settings.by_name).get(name)
+      if before.has(name) and not is_source(change, name) {
+        settings.by_name.get(name) == before.get(name)
       }
     }
   }
@@ -194,161 +188,81 @@ pub fn apply(edit settings: Settings, change: Change) {
   claim if succeeds {
     every name: Name {
       if settings.by_name.has(name) and not is_target(change, name) {
-        (old settings.by_name).has(name) and not is_source(change, name)
+        before.has(name) and not is_source(change, name)
       }
     }
   }
 
-  // With the new default, a setting comes out as it did with the old one.
-  claim if change is :new_default(default) {
-    (succeeds or fails :hazard(_))
-      and (settings.by_name.get(default.name) else [:text(default.after)])
-        == ((old settings.by_name).get(default.name) else [:text(default.before)])
-  }
-
-  // A renamed key keeps its values in their order, and it stops the upgrade exactly if its
-  // replacement disagrees, unless it's a flag that can't have the name.
-  claim if change is :replace(source, :rename(target))
-      and (old settings.by_name).get(source) is some(values)
-      and values.all(value => can_hold(target, value)) {
-    if (old settings.by_name).get(target) is some(other) and other != values {
-      fails :conflict(was, existing, _)
-        and was == Setting { name: source, values }
-        and existing == Setting { name: target, values: other }
-    } else {
-      (succeeds or fails :hazard(_)) and settings.by_name.get(target) == values
-    }
-  }
-
-  // Whatever the rule, each key that replaces an old one gets the value that the rule gives it.
-  claim if succeeds
-      and change is :replace(name, rule)
-      and (old settings.by_name).get(name) is some(values) {
-    every replacement in replacements_for(Setting { name, values }, rule) {
-      settings.by_name.get(replacement.name) == replacement.values
-    }
-  }
-
-  // Each key of a moved section has the same value in its new one.
-  claim if succeeds and change is :move(move) {
-    every name: Name {
-      if name.section == move.from and (old settings.by_name).has(name) {
-        settings.by_name.get(Name { section: move.to, key: name.key })
-          == (old settings.by_name).get(name)
-      }
-    }
-  }
-
-  // Whatever the rule, a value that suits it stops the upgrade exactly if a replacement disagrees,
-  // and then both are given.
+  // A value that suits its rule stops the change exactly if a replacement disagrees, and then both
+  // are given. Otherwise each replacement gets the value that the rule gives it.
   claim if change is :replace(name, rule)
-      and (old settings.by_name).get(name) is some(values)
+      and before.get(name) is some(values)
       and replacements_for(Setting { name, values }, rule) returns replacements {
-    if any replacement in replacements { disagrees(old settings.by_name, name, replacement) } {
+    if any replacement in replacements { disagrees(before, name, replacement) } {
       fails :conflict(was, existing, wanted)
         and was == Setting { name, values }
-        and is_set(old settings.by_name, existing)
+        and is_set(before, existing)
         and replacements.has(Setting { name: existing.name, values: wanted })
-        and disagrees(old settings.by_name, name, Setting { name: existing.name, values: wanted })
+        and disagrees(before, name, Setting { name: existing.name, values: wanted })
     } else {
-      succeeds or fails :hazard(_)
+      succeeds and every replacement in replacements { is_set(settings.by_name, replacement) }
     }
   }
 
-  // A value that doesn't suit its rule stops the upgrade, for that reason.
+  // A value that doesn't suit its rule stops the change, for that reason.
   claim if change is :replace(name, rule)
-      and (old settings.by_name).get(name) is some(values)
+      and before.get(name) is some(values)
       and replacements_for(Setting { name, values }, rule) fails obstacle {
     fails Obstacle(reason) and reason == obstacle
+  }
+
+  // A key that she hasn't set gets no replacement, so that keeps its default.
+  claim if change is :replace(name, _) and not before.has(name) {
+    succeeds and identical(settings.by_name, before)
   }
 
   // A move stops exactly if both sections have a key and its values differ, and then both are
   // given.
   claim if change is :move(move) {
-    if any name, values in old settings.by_name {
-      name.section == move.from and disagrees(old settings.by_name, name, Setting {
-        name: Name { section: move.to, key: name.key },
-        values,
-      })
+    if any name, values in before {
+      name.section == move.from
+        and disagrees(before, name, Setting { name: in_section(move.to, name), values })
     } {
       fails :conflict(was, existing, wanted)
         and was.name.section == move.from
-        and existing.name == Name { section: move.to, key: was.name.key }
-        and is_set(old settings.by_name, was)
-        and is_set(old settings.by_name, existing)
+        and existing.name == in_section(move.to, was.name)
+        and is_set(before, was)
+        and is_set(before, existing)
         and wanted == was.values
         and wanted != existing.values
     } else {
-      succeeds or fails :hazard(_)
+      succeeds
     }
   }
 
-  // A key that she hasn't set gets no replacement, so that keeps its default. Nor does a move make
-  // one up.
-  claim if change is :replace(name, _) and not (old settings.by_name).has(name) {
-    (succeeds or fails :hazard(_)) and identical(settings.by_name, old settings.by_name)
-  }
-
+  // Each key of a moved section has the same value in its new one, and no key is made up.
   claim if succeeds and change is :move(move) {
     every name: Name {
-      if settings.by_name.has(name) and not (old settings.by_name).has(name) {
-        (old settings.by_name).has(Name { section: move.from, key: name.key })
+      if name.section == move.from and before.has(name) {
+        settings.by_name.get(in_section(move.to, name)) == before.get(name)
       }
     }
-  }
-
-  claim if change is :remove(_, _) { succeeds or fails :hazard(_) }
-
-  // No old default overrules a key of hers, under any spelling, in its section or in [DEFAULT].
-  claim if succeeds
-      and change is :new_default(default)
-      and not (old settings.by_name).has(default.name) {
-    every hers, _ in old settings.by_name {
-      if are_alike(hers.key, default.name.key) {
-        hers.section != default.name.section and hers.section != "DEFAULT"
+      and every name: Name {
+        if settings.by_name.has(name) and not before.has(name) {
+          before.has(in_section(move.from, name))
+        }
       }
-    }
   }
 
-  // No change misses a key for its spelling, or brings a key beside another spelling of it.
-  claim if succeeds {
-    every hers, _ in old settings.by_name {
-      every name: Name { not is_mistakable(old settings.by_name, change, hers, name) }
-    }
+  // With the new default, a setting comes out as it did with the old one.
+  claim if change is :new_default(default) {
+    succeeds
+      and (settings.by_name.get(default.name) else [:text(default.after)])
+        == (before.get(default.name) else [:text(default.before)])
   }
 
-  // A reference to one of her keys finds the same values wherever it survives.
-  claim if succeeds {
-    every holder, _ in old settings.by_name {
-      linking.are_kept(old settings.by_name, settings.by_name, change, holder)
-    }
-  }
+  claim if change is :remove(_, _) { succeeds }
 
-  // A stop is for keys that she does have.
-  claim if fails :hazard(:broken_reference(holder, reference, target)) {
-    is_set(old settings.by_name, holder)
-      and references.references_in(holder.values).size > 0
-      and is_set(old settings.by_name, target)
-      and target.name == reference.target(holder.name)
-  }
-
-  claim if fails :hazard(:other_spelling(hers, name, _)) {
-    is_set(old settings.by_name, hers)
-      and is_mistakable(old settings.by_name, change, hers.name, name)
-  }
-
-  claim if fails :hazard(:overruled(hers, name)) {
-    change is :new_default(default)
-      and name == default.name
-      and not (old settings.by_name).has(name)
-      and is_set(old settings.by_name, hers)
-      and hers.name.section == "DEFAULT"
-      and are_alike(hers.name.key, name.key)
-  }
-
-  hazard = hazard_of(settings, change)
-  taken = transfers.taken(change, settings.by_name)
-  linked = linking.linked_to(settings, taken)
   match change {
     :replace(name, rule) => if settings.by_name.get(name) is some(values) {
       source = Setting { name, values }
@@ -360,67 +274,36 @@ pub fn apply(edit settings: Settings, change: Change) {
       settings.set(default.name, [:text(default.before)])
     }
   }
-
-  // These come last, so that she's always shown a replacement that disagrees.
-  if hazard is some(found) { fail Obstacle.hazard(found) }
-  if linking.broken(linked, settings.by_name, change) is some(broken) {
-    holder = setting_of(linked, broken.holder)
-    target = setting_of(linked, broken.reference.target(broken.holder))
-    fail Obstacle.hazard(:broken_reference(holder, broken.reference, target))
-  }
-
-  prove every name, values in old settings.by_name {
-    if not is_source(change, name) { settings.by_name.get(name) == values }
-  }
-
-  prove every holder, _ in old settings.by_name {
-    linking.are_kept(old settings.by_name, settings.by_name, change, holder)
-  } by {
-    linking.linked_is_enough(old settings, linked, settings.by_name, change, taken, holder)
-  }
 }
 
-fn hazard_of(settings: Settings, change: Change) -> Hazard? {
-  if spellings.clash(settings, change) is some(clash) {
-    source =
-      settings.by_name.get(clash.source).map(values => Setting { name: clash.source, values })
-    return :other_spelling(setting_of(settings.by_name, clash.hers), clash.name, source)
-  }
-
-  :new_default(default) = change else return none
-  if settings.by_name.has(default.name) { return none }
-  inherited = settings.spellings_of(Name { section: "DEFAULT", key: default.name.key })
-  :overruled(setting_of(settings.by_name, try inherited.first()), default.name)
+// What `apply` leaves. It's for claims, which can't make a call that edits.
+pub fn applied(take settings: Settings, change: Change) -> Values {
+  apply(edit settings, change)
+  settings.by_name
 }
-
-fn setting_of(settings: Values, name: Name) -> Setting { Setting { name, values: settings[name] } }
 
 fn substitute(edit settings: Settings, source: Setting, replacements: [Setting]) {
   proved require every later in 0..replacements.size {
     every earlier in 0..later { replacements[earlier].name != replacements[later].name }
   }
 
+  spec before = (old settings).by_name
   claim if succeeds {
     every replacement in replacements {
-      is_set(settings.by_name, replacement)
-        and not disagrees(old settings.by_name, source.name, replacement)
+      is_set(settings.by_name, replacement) and not disagrees(before, source.name, replacement)
     }
   } else {
     fails :conflict(was, existing, wanted)
       and was == source
-      and is_set(old settings.by_name, existing)
+      and is_set(before, existing)
       and replacements.has(Setting { name: existing.name, values: wanted })
-      and disagrees(old settings.by_name, source.name, Setting {
-        name: existing.name,
-        values: wanted,
-      })
+      and disagrees(before, source.name, Setting { name: existing.name, values: wanted })
   }
 
   claim if succeeds {
     every name: Name {
       if replacements.all(replacement => replacement.name != name) {
-        settings.by_name.get(name)
-          == if name == source.name { none } else { (old settings.by_name).get(name) }
+        settings.by_name.get(name) == if name == source.name { none } else { before.get(name) }
       }
     }
   }
@@ -429,7 +312,7 @@ fn substitute(edit settings: Settings, source: Setting, replacements: [Setting])
   spec rest = settings.by_name
   for at, replacement in replacements {
     invariant every done in replacements[..at] {
-      is_set(settings.by_name, done) and not disagrees(old settings.by_name, source.name, done)
+      is_set(settings.by_name, done) and not disagrees(before, source.name, done)
     }
 
     invariant every name: Name {
@@ -443,24 +326,23 @@ fn substitute(edit settings: Settings, source: Setting, replacements: [Setting])
 }
 
 fn move_section(edit settings: Settings, move: Move) {
+  spec before = (old settings).by_name
   claim if succeeds {
-    every name: Name {
-      settings.by_name.get(name) == after_move(old settings.by_name, move, name)
-    }
+    every name: Name { settings.by_name.get(name) == after_move(before, move, name) }
   }
 
   claim if succeeds {
-    every name, values in old settings.by_name {
+    every name, values in before {
       if name.section == move.from {
-        not disagrees(old settings.by_name, name, Setting { name: move.destination(name), values })
+        not disagrees(before, name, Setting { name: move.destination(name), values })
       }
     }
   } else {
     fails :conflict(was, existing, wanted)
       and was.name.section == move.from
       and existing.name == move.destination(was.name)
-      and is_set(old settings.by_name, was)
-      and is_set(old settings.by_name, existing)
+      and is_set(before, was)
+      and is_set(before, existing)
       and wanted == was.values
       and wanted != existing.values
   }
@@ -468,17 +350,13 @@ fn move_section(edit settings: Settings, move: Move) {
   moving = settings.by_name.filter((name, _) => name.section == move.from)
   for name, values in moving {
     invariant every other: Name {
-      origin = Name { section: move.from, key: other.key }
+      origin = in_section(move.from, other)
       settings.by_name.get(other)
-        == if _rest.has(origin) {
-          (old settings.by_name).get(other)
-        } else {
-          after_move(old settings.by_name, move, other)
-        }
+        == if _rest.has(origin) { before.get(other) } else { after_move(before, move, other) }
     }
 
     invariant every done, done_values in moving {
-      _rest.has(done) or not disagrees(old settings.by_name, done, Setting {
+      _rest.has(done) or not disagrees(before, done, Setting {
         name: move.destination(done),
         values: done_values,
       })
@@ -493,7 +371,7 @@ fn move_section(edit settings: Settings, move: Move) {
 spec fn after_move(settings: Values, move: Move, name: Name) -> List<Value>? {
   if name.section == move.from { return none }
   if name.section != move.to { return settings.get(name) }
-  settings.get(name) else settings.get(Name { section: move.from, key: name.key })
+  settings.get(name) else settings.get(in_section(move.from, name))
 }
 
 // Sets a replacement, unless the file has it with another value.

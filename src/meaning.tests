@@ -1,11 +1,15 @@
 import ./change_list
 import ./document
+import ./hazards { Hazard }
 
 fn read(text: Str) -> Values { document.parse(text).values() }
 
 fn after(change: Str, text: Str) -> Values {
   var settings = Settings(read(text))
-  apply(edit settings, change_list.parse("release 1\n{change}").releases[0].changes[0])
+  hazards.apply_safely(
+    edit settings,
+    change_list.parse("release 1\n{change}").releases[0].changes[0],
+  )
   settings.by_name
 }
 
@@ -173,7 +177,7 @@ test "a phrase next to a sign that isn't ASCII is still a phrase" {
 
 // Whether a change stops at a hazard, rather than being made.
 fn is_hazardous(change: Str, text: Str) -> Bool {
-  _ = after(change, text) catch :hazard(_) { return true }
+  _ = after(change, text) catch Hazard(_) { return true }
   false
 }
 

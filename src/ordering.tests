@@ -1,7 +1,7 @@
 import ./change_list
 import ./document
+import ./hazards
 import ./indexing { Settings }
-import ./meaning
 
 const lines: List<Text> = [
   "rename [s] a to b",
@@ -30,7 +30,7 @@ test "a name has been taken away exactly if no file can still have it" {
   var is_found = false
   for text in ["[s]\na = 0", "[s]\nb = 0", "[t]\na = 0", "[t]\nb = 0"] {
     var settings = Settings(document.parse(text).values())
-    meaning.apply(edit settings, read(first))
+    hazards.apply_safely(edit settings, read(first))
     if settings.by_name.any((name, _) => "{name}".starts_with(topic(second))) { is_found = true }
   }
 

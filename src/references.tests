@@ -3,6 +3,7 @@
 
 import ./change_list
 import ./document
+import ./hazards
 import ./report
 import ./upgrade
 
@@ -162,9 +163,9 @@ test "a key that moves beside the same text is checked against all that this tex
 // The reference that stops these changes, if one does.
 fn culprit(changes: Str, text: Str) -> Text? {
   history = change_list.parse("allow repeats\nallow flags\nrelease 2\n{changes}")
-  _ = upgrade.through(text, history.releases, history.dialect) catch :hazard(
-    :broken_reference(_, reference, _)
-  ) {
+  _ = upgrade.through(
+    text, history.releases, history.dialect,
+  ) catch hazards.Hazard.broken_reference(_, reference, _) {
     return reference.text
   }
 

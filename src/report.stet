@@ -5,8 +5,9 @@ import ./changes { Change, Move, Release, Rule }
 import ./converting { Misfit }
 import ./dialects { Dialect }
 import ./document { Document }
+import ./hazards { Hazard }
 import ./indexing { Settings }
-import ./meaning { Hazard, Obstacle }
+import ./meaning { Obstacle }
 import ./stops { Reason }
 import ./syntax
 import ./transfers
@@ -36,9 +37,13 @@ pub fn describe(file: Document, releases: [Release]) -> List<Text> {
   var progress = Progress(file), lines = List<Text>()
   for release in releases {
     for change in release.changes {
-      events = progress.advance(change, release.name) catch obstacle {
-        explanation = "can't upgrade to release {release.name}: {progress.explain(obstacle)}"
-        fail Stopped { explanation }
+      events = progress.advance(change, release.name) catch e {
+        reason = match e {
+          Obstacle(obstacle) => progress.explain_obstacle(obstacle)
+          Hazard(hazard) => progress.explain_hazard(hazard)
+        }
+
+        fail Stopped { explanation: "can't upgrade to release {release.name}: {reason}" }
       }
 
       for event in events { lines.push("{release.name}: {event}") }
@@ -73,7 +78,7 @@ fn Progress.origin(self, name: Name, index: Int = 0) -> read Origin {
 fn Progress.advance(edit self, change: Change, release: Str) -> List<Text> {
   events = @events_of(change)
   taken = transfers.taken(change, @settings.by_name)
-  meaning.apply(edit @settings, change)
+  hazards.apply_safely(edit @settings, change)
   for source in taken {
     origin = @origins.swap_remove(source) else panic("every setting has an origin")
     for heir in transfers.heirs(change, source) {
@@ -148,7 +153,7 @@ fn Progress.notice(self, replacement: Name, source: Name) -> Text? {
 
 fn listed(names: [Name]) -> Text { names.map(name => "{name}").join(" and ") }
 
-fn Progress.explain(self, obstacle: Obstacle) -> Text {
+fn Progress.explain_obstacle(self, obstacle: Obstacle) -> Text {
   match obstacle {
     :conflict(source, existing, wanted) => """
       an old key and its replacement disagree
@@ -187,7 +192,6 @@ fn Progress.explain(self, obstacle: Obstacle) -> Text {
         {@trace(source.name, source)}
       A flag's name has only ASCII letters, digits, `_`, `-` and `.`, so give this key a value.
       """
-    :hazard(hazard) => @explain_hazard(hazard)
   }
 }
 

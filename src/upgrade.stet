@@ -5,6 +5,7 @@ import ./continuing
 import ./dialects { Dialect }
 import ./document { Comments, Document }
 import ./editing
+import ./hazards
 import ./indexing { Settings }
 import ./meaning
 import ./ownership
@@ -117,7 +118,7 @@ fn make_change(edit file: Document, edit settings: Settings, change: Change, rel
     none
   }
 
-  meaning.apply(edit settings, change)
+  hazards.apply_safely(edit settings, change)
   match change {
     :replace(name, rule) => if before is some(values) {
       editing.replace_entries(
