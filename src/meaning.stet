@@ -33,16 +33,16 @@ fn successors(source: Occurrence, rule: Rule) -> List<Occurrence> {
   // The first part goes to the first key, and so on. A part loses only the blanks around it. No
   // quoted phrase is cut.
   claim if rule is :split(split) and source.value is :text(text) {
-    if splitting.cut(text, split.separator, split.targets.size, split.cuts) is some(parts) {
+    if splitting.cut(text, split.separator, split.targets.size, split.cuts) is some(pieces) {
       if any phrase in syntax.phrases_in(text) {
-        splitting.is_cut(phrase, parts, splitting.between_parts(split.separator))
+        any gap in pieces.gaps { phrase.opening < gap.start and gap.end <= phrase.closing }
       } {
         fails :cuts_phrase(was, _) and was == source
       } else {
-        succeeds and result.size == parts.size and every at, successor in result {
+        succeeds and result.size == pieces.parts.size and every at, successor in result {
           successor.name == split.targets[at]
             and successor.value is :text(part)
-            and part == parts[at].bytes.trim_chars(ascii_set(" \t"))
+            and part == pieces.parts[at].bytes.trim_chars(ascii_set(" \t"))
         }
       }
     } else {
@@ -84,20 +84,16 @@ fn successors(source: Occurrence, rule: Rule) -> List<Occurrence> {
     ]
     :split(split) => {
       text = text_of(source)
-      parts = splitting.cut(text, split.separator, split.targets.size, split.cuts)
+      pieces = splitting.cut(text, split.separator, split.targets.size, split.cuts)
         else fail Obstacle.wrong_shape(source, split)
-      if splitting.cuts_any(
-        syntax.phrases_in(text),
-        parts,
-        splitting.between_parts(split.separator),
-      ) {
+      if syntax.phrases_in(text).any(phrase => pieces.gaps.any(gap => gap.is_within(phrase))) {
         fail Obstacle.cuts_phrase(source, split)
       }
 
-      List.filled_by(parts.size, i => Occurrence {
+      List.filled_by(pieces.parts.size, i => Occurrence {
         ..source,
         name: split.targets[i],
-        value: :text(syntax.trim(parts[i])),
+        value: :text(syntax.trim(pieces.parts[i])),
       })
     }
   }

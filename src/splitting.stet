@@ -2,230 +2,217 @@
 
 part proofs/splitting
 
-import ./syntax { Phrase }
-
-const blanks = ascii_set(" \t")
+import ./syntax { Phrase, blanks }
 
 // Which separators to cut at. With `all`, there have to be just enough of them.
 pub type Cuts = all | first | last
 
-pub spec fn joined(parts: [Text], separator: Str) -> [u8] {
-  if parts.size == 0 { return [] }
-  if parts.size == 1 { return parts[0] }
-  parts[0] + separator + joined(parts[1..], separator)
-}
+// Where a separator that's cut at lies in its value.
+pub data Gap { start: Int, end: Int }
 
-// How many separators a value has, where no two overlap.
-pub spec fn separators_in(value: [u8], separator: [u8]) -> Int {
-  decreases value.size
-  claim result >= 0
+// A value's parts, and the gap between each two.
+pub data Pieces { parts: List<Text>, gaps: List<Gap> }
 
-  if separator.size == 0 or value.size == 0 { return 0 }
-  if appears_at(value, separator, 0) {
-    return 1 + separators_in(value[separator.size..], separator)
+// The size of the separator that starts here, or 0 if none does. One space stands for any whole run
+// of blanks, and no other claim has to know that.
+spec fn separator_at(value: [u8], separator: [u8], at: Int) -> Int {
+  if separator == " " {
+    return if is_blank_at(value, at - 1) { 0 } else { blanks_from(value, at) }
   }
 
-  separators_in(value[1..], separator)
-}
-
-pub spec fn has_shape(value: [u8], separator: Str, count: Int, cuts: Cuts) -> Bool {
-  found = if separator == " " {
-    runs_before(value, value.size)
-  } else {
-    separators_in(value, separator)
-  }
-
-  is_enough(found, count, cuts)
-}
-
-// Whether this many separators make `count` parts.
-spec fn is_enough(found: Int, count: Int, cuts: Cuts) -> Bool {
-  if cuts is :all { found == count - 1 } else { found >= count - 1 }
-}
-
-// The run of blanks that a later part starts with is the one that was cut at, so it's no extra.
-pub spec fn has_extra(part: Str, at: Int, separator: Str) -> Bool {
-  if separator != " " { return part.contains(separator) }
-  any inner in min(at, 1)..part.size { starts_run(part, inner) }
-}
-
-// Extra separators stay in the last part with `first`, and in the first part with `last`.
-pub spec fn takes_extras(at: Int, count: Int, cuts: Cuts) -> Bool {
-  (cuts is :first and at == count - 1) or (cuts is :last and at == 0)
-}
-
-// Returns exactly `count` parts, or none if the value doesn't have that shape. A separator of one
-// space stands for any run of blanks.
-pub fn cut(value: Str, separator: Str, count: Int, cuts: Cuts) -> List<Text>? {
-  require count >= 1, not separator.is_empty()
-  claim (result is not none) == has_shape(value, separator, count, cuts)
-  claim if result is some(parts) {
-    parts.size == count and joined(parts, between_parts(separator)) == value
-  }
-
-  claim if result is some(parts) {
-    every at, part in parts {
-      if has_extra(part, at, separator) { takes_extras(at, count, cuts) }
-    }
-  }
-
-  if separator == " " { return cut_at_blanks(value, count, cuts) }
-  cut_at_text(value, separator, count, cuts)
-}
-
-// What a cut leaves out of both parts. A run of blanks stays, at the start of the next part.
-pub fn between_parts(separator: Str) -> Str {
-  if separator == " " { "" } else { separator }
+  if appears_at(value, separator, at) { separator.size } else { 0 }
 }
 
 spec fn is_blank_at(text: [u8], at: Int) -> Bool { 0 <= at < text.size and text[at] is ' ' | '\t' }
 
-spec fn starts_run(text: [u8], at: Int) -> Bool {
-  is_blank_at(text, at) and not is_blank_at(text, at - 1)
+spec fn blanks_from(text: [u8], start: Int) -> Int {
+  decreases text.size - start
+  claim result >= 0 and not is_blank_at(text, start + result)
+  claim every at in start..start + result { is_blank_at(text, at) }
+
+  if is_blank_at(text, start) { 1 + blanks_from(text, start + 1) } else { 0 }
 }
 
-spec fn runs_before(text: [u8], end: Int) -> Int {
-  if end <= 0 { return 0 }
-  runs_before(text, end - 1) + if starts_run(text, end - 1) { 1 } else { 0 }
+// Whether a separator starts at `at`, and is over by `end`.
+spec fn fits_at(value: [u8], separator: [u8], at: Int, end: Int) -> Bool {
+  0 < separator_at(value, separator, at) <= end - at
 }
 
-fn cut_at_blanks(value: Str, count: Int, cuts: Cuts) -> List<Text>? {
-  require count >= 1
-  claim (result is not none) == is_enough(runs_before(value, value.size), count, cuts)
-  claim if result is some(parts) { parts.size == count and joined(parts, "") == value }
+// How many separators a stretch of a value has, where no two overlap.
+spec fn separators_in(value: [u8], separator: [u8], start: Int, end: Int) -> Int {
+  decreases end - start
+  claim result >= 0
 
-  // Each cut is at the start of a run, and never within one.
-  claim if result is some(parts) {
-    every at in 1..count {
-      is_blank_at(parts[at], 0) and not is_blank_at(parts[at - 1], parts[at - 1].size - 1)
-    }
+  if start >= end { return 0 }
+  if not fits_at(value, separator, start, end) {
+    return separators_in(value, separator, start + 1, end)
   }
 
-  claim if result is some(parts) {
-    every at, part in parts {
-      if has_extra(part, at, " ") { takes_extras(at, count, cuts) }
-    }
-  }
-
-  runs = run_starts(value)
-  spare = runs.size - (count - 1)
-  if spare < 0 or (cuts is :all and spare > 0) { return none }
-  cut_before(value, if cuts is :last { runs[spare..] } else { runs[..count - 1] })
+  1 + separators_in(value, separator, start + separator_at(value, separator, start), end)
 }
 
-fn run_starts(value: [u8]) -> List<Int> {
-  claim result.size == runs_before(value, value.size)
-  claim every start in result { starts_run(value, start) }
-  claim every at in 0..value.size {
-    if starts_run(value, at) { result.has(at) }
-  }
-
-  claim every later in 0..result.size {
-    every earlier in 0..later { result[earlier] < result[later] }
-  }
-
-  var starts = List<Int>()
-  for at, byte in value {
-    if blanks.has(byte) and (at == 0 or not blanks.has(value[at - 1])) { starts.push(at) }
-  }
-
-  starts
+// Whether a value has the right number of separators to make `count` parts.
+spec fn has_shape(value: [u8], separator: [u8], count: Int, cuts: Cuts) -> Bool {
+  found = separators_in(value, separator, 0, value.size)
+  if cuts is :all { found == count - 1 } else { found >= count - 1 }
 }
 
-// The places are in order.
-fn cut_before(value: Str, places: [Int]) -> List<Text> {
-  claim result.size == places.size + 1 and joined(result, "") == value
-  claim every at, part in result {
-    is_between(part, value, places.get(at - 1) else 0, places.get(at) else value.size)
-  }
-
-  var parts = List<Text>(), start = 0
-  for at, end in places + [value.size] {
-    invariant parts.size == at
-      and start == if at > places.size { value.size } else { places.get(at - 1) else 0 }
-    invariant 0 <= start <= value.size and joined(parts, "") == value.bytes[..start]
-
-    part: Text = value[start..end]
-    prove joined(parts + [part], "") == joined(parts, "") + part by {
-      if at > 0 { joined_with_one_more(parts, part, "") }
-    }
-
-    parts.push(part)
-    start = end
-  }
-
-  parts
+spec fn has_separator(value: [u8], separator: [u8], start: Int, end: Int) -> Bool {
+  any at in start..end { fits_at(value, separator, at, end) }
 }
 
-spec fn is_between(part: [u8], value: [u8], start: Int, end: Int) -> Bool {
-  0 <= start <= end <= value.size and part == value[start..end]
+spec fn is_separator(value: [u8], separator: [u8], gap: Gap) -> Bool {
+  0 <= gap.start < gap.end <= value.size
+    and gap.end - gap.start == separator_at(value, separator, gap.start)
 }
 
-fn cut_at_text(value: Str, separator: Str, count: Int, cuts: Cuts) -> List<Text>? {
+// Where a part starts and ends, which is at the gaps on each side of it.
+spec fn start_of(gaps: [Gap], at: Int) -> Int {
+  if 1 <= at <= gaps.size { gaps[at - 1].end } else { 0 }
+}
+
+spec fn end_of(gaps: [Gap], at: Int, value: [u8]) -> Int {
+  if 0 <= at < gaps.size { gaps[at].start } else { value.size }
+}
+
+// Whether the parts and the gaps, taken in turn, make up the whole value.
+spec fn joins_up(parts: [Text], gaps: [Gap], value: [u8]) -> Bool {
+  parts.size == gaps.size + 1 and every at, part in parts {
+    0 <= start_of(gaps, at) <= end_of(gaps, at, value) <= value.size
+      and part == value[start_of(gaps, at)..end_of(gaps, at, value)]
+  }
+}
+
+// Extra separators stay in the last part with `first`, and in the first part with `last`.
+spec fn takes_extras(at: Int, count: Int, cuts: Cuts) -> Bool {
+  (cuts is :first and at == count - 1) or (cuts is :last and at == 0)
+}
+
+// Returns exactly `count` parts, or none if the value doesn't have that shape.
+pub fn cut(value: Str, separator: Str, count: Int, cuts: Cuts) -> Pieces? {
   require count >= 1, not separator.is_empty()
-  claim (result is not none) == is_enough(separators_in(value, separator), count, cuts)
-  claim if result is some(parts) { parts.size == count and joined(parts, separator) == value }
-  claim if result is some(parts) {
-    every at, part in parts {
-      if part.contains(separator) { takes_extras(at, count, cuts) }
-    }
+  claim (result is not none) == has_shape(value, separator, count, cuts)
+  claim if result is some(pieces) {
+    pieces.parts.size == count
+      and joins_up(pieces.parts, pieces.gaps, value)
+      and every gap in pieces.gaps { is_separator(value, separator, gap) }
   }
 
-  if count == 1 {
-    return if cuts is :all and value.contains(separator) { none } else { [value] }
-  }
-
-  if cuts is :last {
-    (rest, some(part)) = value.cut_last_text(separator) else return none
-    proof counted_from_last(value, separator, rest.size)
-    var parts = try cut_at_text(rest, separator, count - 1, cuts)
-    proof joined_with_one_more(parts, part, separator)
-    parts.push(part)
-    return parts
-  }
-
-  prove every at in 0..=value.size {
-    appears_at(value, separator, at) == can_split_at(value, separator, at)
-  } by {
-    utf8_match(value, separator, at)
-  }
-
-  (part, some(rest)) = value.cut_text(separator) else return none
-  proof counted_from_first(value, separator, part.size)
-
-  var parts = try cut_at_text(rest, separator, count - 1, cuts)
-  parts.insert(0, part)
-  parts
-}
-
-// Whether the separator that follows these parts lies wholly between the quotes of a phrase.
-spec fn is_within(phrase: Phrase, before: [Text], separator: Str) -> Bool {
-  phrase.opening < joined(before, separator).size <= phrase.closing - separator.size
-}
-
-pub spec fn is_cut(phrase: Phrase, parts: [Text], separator: Str) -> Bool {
-  any count in 1..parts.size { is_within(phrase, parts[..count], separator) }
-}
-
-// Whether cutting a value into these parts cuts one of its phrases.
-pub fn cuts_any(phrases: [Phrase], parts: [Text], separator: Str) -> Bool {
-  claim result == any phrase in phrases { is_cut(phrase, parts, separator) }
-
-  var end = 0  // of the last separator
-  for count in 1..parts.size {
-    invariant end
-      == if count == 1 { 0 } else { joined(parts[..count - 1], separator).size + separator.size }
-
-    start = end + parts[count - 1].size
-    end = start + separator.size
-    prove start == joined(parts[..count], separator).size by {
-      if count > 1 {
-        joined_with_one_more(parts[..count - 1], parts[count - 1], separator)
+  claim if result is some(pieces) {
+    every at in 0..count {
+      if has_separator(
+        value,
+        separator,
+        start_of(pieces.gaps, at),
+        end_of(pieces.gaps, at, value),
+      ) {
+        takes_extras(at, count, cuts)
       }
     }
-
-    if phrases.any(phrase => phrase.opening < start and end <= phrase.closing) { return true }
   }
 
-  false
+  gaps = match cuts {
+    :all => first_gaps(value, separator, count)  // This finds one too many, if the value has it.
+    :first => first_gaps(value, separator, count - 1)
+    :last => last_gaps(value, separator, count - 1)
+  }
+
+  if gaps.size != count - 1 { return none }
+  Pieces { parts: parts_around(value, gaps), gaps }
+}
+
+// Whether a gap lies wholly between the quotes of a phrase.
+pub fn Gap.is_within(self, phrase: Phrase) -> Bool {
+  phrase.opening < @start and @end <= phrase.closing
+}
+
+// The only code that knows what a separator of one space means.
+fn separator_size(value: [u8], separator: Str, at: Int) -> Int {
+  proved require 0 <= at < value.size
+  claim result == separator_at(value, separator, at) and 0 <= result <= value.size - at
+
+  if separator != " " {
+    return if value[at..].starts_with(separator) { separator.size } else { 0 }
+  }
+
+  if at > 0 and blanks.has(value[at - 1]) { 0 } else { value.skip(at, blanks) - at }
+}
+
+// The first separators of a value, up to `limit` of them.
+fn first_gaps(value: [u8], separator: Str, limit: Int) -> List<Gap> {
+  proved require limit >= 0
+  claim result.size == min(limit, separators_in(value, separator, 0, value.size))
+  claim every gap in result { is_separator(value, separator, gap) }
+  claim every at in 0..min(result.size + 1, limit) {
+    not has_separator(value, separator, start_of(result, at), end_of(result, at, value))
+  }
+
+  var gaps = List<Gap>(), at = 0
+  while at < value.size and gaps.size < limit {
+    invariant 0 <= start_of(gaps, gaps.size) <= at <= value.size and gaps.size <= limit
+    invariant gaps.size + separators_in(value, separator, at, value.size)
+      == separators_in(value, separator, 0, value.size)
+    invariant every gap in gaps { is_separator(value, separator, gap) }
+    invariant every done in 0..gaps.size {
+      not has_separator(value, separator, start_of(gaps, done), gaps[done].start)
+    }
+
+    invariant every passed in start_of(gaps, gaps.size)..at {
+      separator_at(value, separator, passed) == 0
+    }
+
+    size = separator_size(value, separator, at)
+    if size > 0 { gaps.push(Gap { start: at, end: at + size }) }
+    at += max(size, 1)
+  }
+
+  gaps
+}
+
+// The last separators of a value, up to `limit` of them. They're returned in their own order.
+fn last_gaps(value: [u8], separator: Str, limit: Int) -> List<Gap> {
+  proved require limit >= 0
+  claim result.size == min(limit, separators_in(value, separator, 0, value.size))
+  claim every gap in result { is_separator(value, separator, gap) }
+  claim every at in 1..=result.size {
+    not has_separator(value, separator, start_of(result, at), end_of(result, at, value))
+  }
+
+  var gaps = List<Gap>(), at = value.size, end = value.size
+  while at > 0 and gaps.size < limit {
+    invariant 0 <= at <= end <= value.size and end == end_of(gaps, 0, value) and gaps.size <= limit
+    invariant gaps.size + separators_in(value, separator, 0, end)
+      == separators_in(value, separator, 0, value.size)
+    invariant every gap in gaps { is_separator(value, separator, gap) }
+    invariant every done in 0..gaps.size {
+      not has_separator(value, separator, gaps[done].end, end_of(gaps, done + 1, value))
+    }
+
+    invariant not has_separator(value, separator, at, end)
+
+    at -= 1
+    size = separator_size(value, separator, at)
+    if 0 < size <= end - at {
+      proof counted_from_last(value, separator, 0, at, end)
+      gaps.insert(0, Gap { start: at, end: at + size })
+      end = at
+    }
+  }
+
+  prove if at == 0 { separators_in(value, separator, 0, end) == 0 } by {
+    none_counted(value, separator, 0, end)
+  }
+
+  gaps
+}
+
+// The gaps are in order.
+fn parts_around(value: Str, gaps: [Gap]) -> List<Text> {
+  claim joins_up(result, gaps, value)
+
+  List.filled_by(gaps.size + 1, at => {
+    start = gaps.get(at - 1)?.end else 0
+    end = gaps.get(at)?.start else value.size
+    copy value[start..end]
+  })
 }

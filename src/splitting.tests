@@ -1,5 +1,5 @@
 fn shown(value: Str, separator: Str, count: Int, cuts: Cuts) -> Text? {
-  cut(value, separator, count, cuts)?.join("|")
+  cut(value, separator, count, cuts)?.parts.join("|")
 }
 
 test shown {
@@ -15,8 +15,8 @@ test shown {
   "a:::b", "::", 2, :last   => "a:|b"
   "a:::b", "::", 2, :first  => "a|:b"
   "a:::b", "::", 2, :all    => "a|:b"
-  "a \tb", " ", 2, :all     => "a| \tb"
-  " a  ", " ", 3, :all      => "| a|  "
+  "a \tb", " ", 2, :all     => "a|b"
+  " a  ", " ", 3, :all      => "|a|"
   "a  b", " ", 3, :last     => none
   "a    b", "  ", 3, :all   => "a||b"
   "a\t\tb", "\t", 3, :all   => "a||b"

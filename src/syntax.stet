@@ -4,7 +4,7 @@
 import unicode
 import ./dialects { Dialect }
 
-const blanks = ascii_set(" \t")
+pub const blanks = ascii_set(" \t")
 const comment_marks = ascii_set("#;")
 const quotes = ascii_set("\"'")
 

@@ -1,9 +1,7 @@
 // Reads one line of a list of changes, a word at a time.
 
-import ./syntax { SectionName }
+import ./syntax { SectionName, blanks }
 import ./values { Name }
-
-const blanks = ascii_set(" \t")
 
 pub data Mistake { problem: Text }
 
