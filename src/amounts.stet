@@ -63,9 +63,7 @@ pub proof fn stays_whole(one: Amount, other: Amount) {
   require is_same(one, other), is_whole(one)
   claim is_whole(other)
 
-  count = one.units.abs() / 10.power(one.places)
   prove one.units.abs() * 10.power(other.places) == other.units.abs() * 10.power(one.places)
-  prove one.units.abs() == count * 10.power(one.places)
 }
 
 proof fn cancel(left: Int, right: Int, factor: Int) {

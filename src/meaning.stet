@@ -358,9 +358,15 @@ fn move_section(edit settings: Settings, move: Move) {
       })
     }
 
-    settings.remove(name)
+    // The proof needs a long search without the three steps here.
     moved = Setting { name: move.destination(name), values }
+    prove settings.by_name.get(moved.name) == before.get(moved.name)
+    settings.remove(name)
     hand_on(edit settings, Setting { name, values }, moved)
+    prove not disagrees(before, name, moved)
+    prove every other: Name {
+      (in_section(move.from, other) == name) == (other.key == name.key)
+    }
   }
 }
 

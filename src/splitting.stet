@@ -149,13 +149,8 @@ fn first_gaps(value: [u8], separator: Str, limit: Int) -> List<Gap> {
 
   var gaps = List<Gap>(), at = 0
   while at < value.size and gaps.size < limit {
-    invariant 0 <= start_of(gaps, gaps.size) <= at <= value.size and gaps.size <= limit
     invariant gaps.size + separators_in(value, separator, at, value.size)
       == separators_in(value, separator, 0, value.size)
-    invariant every gap in gaps { is_separator(value, separator, gap) }
-    invariant every done in 0..gaps.size {
-      not has_separator(value, separator, start_of(gaps, done), gaps[done].start)
-    }
 
     invariant every passed in start_of(gaps, gaps.size)..at {
       separator_at(value, separator, passed) == 0
@@ -183,12 +178,6 @@ fn last_gaps(value: [u8], separator: Str, limit: Int) -> List<Gap> {
     invariant 0 <= at <= end <= value.size and end == end_of(gaps, 0, value) and gaps.size <= limit
     invariant gaps.size + separators_in(value, separator, 0, end)
       == separators_in(value, separator, 0, value.size)
-    invariant every gap in gaps { is_separator(value, separator, gap) }
-    invariant every done in 0..gaps.size {
-      not has_separator(value, separator, gaps[done].end, end_of(gaps, done + 1, value))
-    }
-
-    invariant not has_separator(value, separator, at, end)
 
     at -= 1
     size = separator_size(value, separator, at)

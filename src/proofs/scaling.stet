@@ -35,8 +35,6 @@ proof fn more_places(units: Int, places: Int, zeros: Int) {
   require units >= 0, places >= 0, zeros >= 0, places == 0 or units % 10 != 0
   claim units * 10.power(places + zeros) == units * 10.power(zeros) * 10.power(places)
   claim (units * 10.power(zeros) % 10.power(places + zeros) == 0) == (places == 0)
-
-  power_of_sum(10, places, zeros)
 }
 
 // If a quotient's digits haven't ended after as many places as the divisor has bits, they never do.

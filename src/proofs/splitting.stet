@@ -24,6 +24,5 @@ proof fn counted_from_last(value: [u8], separator: [u8], start: Int, last: Int, 
     counted_from_last(value, separator, next, last, end)
   } else {
     none_counted(value, separator, next, end)
-    none_counted(value, separator, start, last)
   }
 }
