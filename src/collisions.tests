@@ -6,6 +6,7 @@ import ./change_list
 import ./changes { Release }
 import ./dialects { Continuation, Dialect }
 import ./document
+import ./layout
 import ./meaning
 import ./report
 import ./stops { Stop }
@@ -631,7 +632,7 @@ fn expect_as_modeled(dialect: Dialect, text: Str, drawn: [Step]) {
   }
 
   file = document.parse(text, dialect)
-  expect file.render() == text
+  expect layout.render(file) == text
 
   // Every step is checked, since most long histories end in a stop.
   all_steps = drawn.filter(step => step.line() is not none)

@@ -7,7 +7,6 @@ import ./syntax { Assignment, Content, Header }
 import ./values { Name, Value, Values }
 
 pub const byte_order_mark = "\u{feff}"
-const stamp_label = "settings-release:"
 
 pub table Ending | spelling: Str {
   lf             | "\n"
@@ -60,14 +59,6 @@ pub data Document {
   release: Text? = none,
 }
 
-// Every comment but the stamp, without the blanks around it. A header's belong to no key.
-pub data Comments {
-  owned: Map<Name, List<List<Text>>> = Map(),  // for each occurrence of a key
-  unowned: List<Text> = [],
-  opening: List<Line> = [],         // the opening lines among those, exactly as they're written
-  includes: List<List<Text>> = [],  // each include line below its comments, all as they're written
-}
-
 pub data Unreadable { line_number: Int, problem: Text }
 
 pub fn Section.name(self) -> Str {
@@ -101,7 +92,7 @@ pub fn Entry.value(self) -> Value {
   :lines(first + @further_lines(:value).map(line => copy syntax.trim(line.text)))
 }
 
-fn Entry.further_lines(self, role: Role) -> List<Line> {
+pub fn Entry.further_lines(self, role: Role) -> List<Line> {
   @further.filter_map(further => if further.role == role { further.line } else { none })
 }
 
@@ -119,34 +110,15 @@ pub fn Heading.comments(self) -> List<Line> {
 
 fn comment_in(tail: Str, ending: Ending, line_number: Int?) -> List<Line> {
   if not syntax.is_comment(tail) { return [] }
-  if stamped_release(tail) is not none { fail Stop { reason: :false_stamp, line_number } }
+  if syntax.stamped_release(tail) is not none { fail Stop { reason: :false_stamp, line_number } }
   [Line { text: syntax.trim(tail), ending }]
 }
 
 // Whether a line that comes right after this entry would be read as one of its comments.
-fn Entry.is_continued_by(self, line: Str) -> Bool {
+pub fn Entry.is_continued_by(self, line: Str) -> Bool {
   (syntax.is_comment(@assignment.tail) or not @further.is_empty())
     and syntax.is_comment(line)
     and syntax.is_deeper(line, @assignment.indent)
-}
-
-// The release that a comment such as `# settings-release: 2.0` names.
-pub fn stamped_release(comment: Str) -> Str? {
-  syntax.trim(try syntax.trim(syntax.trim(comment)[1..]).strip_prefix(stamp_label))
-}
-
-// Whether a line is an opening line if it's at this index, in a file that starts with `top`.
-fn is_opening(line: Str, index: Int, top: Str) -> Bool {
-  match index {
-    0 => line.starts_with("#!") or is_coding_line(line)
-    1 => top.starts_with("#!") and is_coding_line(line)
-    else => false
-  }
-}
-
-// A stamp is never one, even if its release's name has `-*-`, or that release could be made twice.
-fn is_coding_line(line: Str) -> Bool {
-  syntax.is_comment(line) and line.contains("-*-") and stamped_release(line) is none
 }
 
 fn Section.add_loose(edit self, take lines: List<Line>) {
@@ -196,7 +168,7 @@ pub fn parse(text: Str, dialect: Dialect = Dialect {}) -> Document {
 
     match read_content(line.text, line_number, dialect) {
       :blank => section.add_loose(replace(edit comments, []) + [line])
-      :comment if is_opening(line.text, index, body) => section.items.push(:opening(line))
+      :comment if syntax.is_opening(line.text, index, body) => section.items.push(:opening(line))
       :comment => if document.read_stamp(line.text, line_number) {
         section.add_loose(replace(edit comments, []))
         section.items.push(:stamp(line))
@@ -250,7 +222,7 @@ pub fn parse(text: Str, dialect: Dialect = Dialect {}) -> Document {
 
 // Takes the release from a comment if it's the stamp, and says whether it is.
 fn Document.read_stamp(edit self, comment: Str, line_number: Int) -> Bool {
-  release = stamped_release(comment) else return false
+  release = syntax.stamped_release(comment) else return false
   if @release is not none {
     fail Unreadable { line_number, problem: "the file's release is given twice" }
   }
@@ -312,76 +284,9 @@ pub fn Document.values(self) -> Values {
   found
 }
 
-pub fn Document.comments(self) -> Comments {
-  var found = Comments {}
-  for section in @sections {
-    if section.heading is some(heading) {
-      found.unowned.append(trimmed(heading.above, heading.header.tail, []))
-    }
-
-    for item in section.items {
-      match item {
-        :entry(entry) => {
-          own = trimmed(
-            entry.above,
-            entry.assignment.tail,
-            entry.further_lines(:comment) + entry.below,
-          )
-          found.owned.get_or_insert(section.name_of(entry.assignment), []).push(own)
-        }
-        :include(_) => found.includes.push(item.lines().map(line => line.text))
-        :loose(line) => if not item.is_blank() { found.unowned.push(syntax.trim(line.text)) }
-        :opening(line) => {
-          found.unowned.push(syntax.trim(line.text))
-          found.opening.push(line)
-        }
-        :stamp(_) => {}
-      }
-    }
-  }
-
-  found
+pub fn Heading.lines(self) -> List<Line> {
+  @above + [Line { text: @header.line(), ending: @ending }]
 }
-
-// This doesn't use Entry.comments, which the edits do, so a comment that they miss is still wanted.
-fn trimmed(above: [Line], tail: Str, below: [Line]) -> List<Text> {
-  var texts = List<Text>()
-  for line in above { texts.push(syntax.trim(line.text)) }
-  if syntax.is_comment(tail) { texts.push(syntax.trim(tail)) }
-  for line in below { texts.push(syntax.trim(line.text)) }
-  texts
-}
-
-// Updates the stamp, or adds one right below any opening lines.
-pub fn Document.set_release(edit self, release: Str) {
-  @release = release
-  for edit section in @sections {
-    for edit item in section.items {
-      if edit item is :stamp(line) { return restamp(edit line, release) }
-      if edit item is :entry(entry) {
-        for edit further in entry.further {
-          if further.role is :stamp { return restamp(edit further.line, release) }
-        }
-      }
-    }
-  }
-
-  at = @sections[0].items.count(item => item is :opening(_))
-  is_crowded = if @sections[0].items.get(at) is some(next) {
-    not next.is_blank()
-  } else {
-    @sections.size > 1
-  }
-
-  if is_crowded { @sections[0].items.insert(at, @blank()) }
-  @sections[0].items.insert(at, :stamp(Line { text: "# {stamp_label} {release}", ending: @ending }))
-}
-
-fn restamp(edit stamp: Line, release: Str) {
-  stamp.text = "{stamp.text.cut_text(stamp_label).0}{stamp_label} {release}"
-}
-
-fn Heading.lines(self) -> List<Line> { @above + [Line { text: @header.line(), ending: @ending }] }
 
 pub fn Item.lines(self) -> List<Line> {
   match self {
@@ -394,63 +299,4 @@ pub fn Item.lines(self) -> List<Line> {
     :include(include) => include.above + [include.line]
     :loose(line) | :opening(line) | :stamp(line) => [line]
   }
-}
-
-// Lays the file out. Where an edit has put a comment next to a key that doesn't own it, a blank
-// line goes between them, or the next upgrade would carry the comment off with that key.
-fn Document.lines(self) -> List<Line> {
-  gap = Line { text: "", ending: @ending }
-  var lines = List<Line>()
-  var previous: read Item? = none
-  for section in @sections {
-    if section.heading is some(heading) {
-      own = heading.lines()
-      if needs_gap(lines, previous, own[0], is_owner: true) { lines.push(gap) }
-      lines.append(own)
-      previous = none
-    }
-
-    for item in section.items {
-      own = item.lines()
-      if needs_gap(lines, previous, own[0], is_owner: item is :entry(_) | :include(_)) {
-        lines.push(gap)
-      }
-
-      lines.append(own)
-      previous = item
-    }
-  }
-
-  lines
-}
-
-// `is_owner` says whether `next` starts an entry, a heading or an include line, which own the
-// comments above them.
-fn needs_gap(above: [Line], previous: read Item?, next: Line, is_owner: Bool) -> Bool {
-  // An owner would lose a comment that became an opening line.
-  top = above.first() else next
-  if is_owner and is_opening(next.text, above.size, top.text) { return true }
-
-  match previous {
-    some(:entry(entry)) => entry.is_continued_by(next.text) and stamped_release(next.text) is none
-    some(:loose(line)) => is_owner and syntax.is_comment(line.text)
-    some(:include(_)) | some(:opening(_)) | some(:stamp(_)) | none => false
-  }
-}
-
-pub fn Document.render(self) -> Text {
-  var text: Text = if @has_byte_order_mark { byte_order_mark } else { "" }
-  var lines = @lines()
-
-  // If an edit has left an empty line last, the ending before it would become a final one.
-  while not @has_final_ending and lines.last() is some(last) and last.text.is_empty() {
-    _ = lines.pop()
-  }
-
-  for index, line in lines {
-    text.add(line.text)
-    if index < lines.size - 1 or @has_final_ending { text.add(line.ending.spelling) }
-  }
-
-  text
 }

@@ -1,3 +1,5 @@
+import ./layout
+
 fn entries(text: Str) -> List<Entry> {
   parse(text).sections.flat_map(section => {
     section.items.filter_map(item => if item is :entry(entry) { entry } else { none })
@@ -53,10 +55,10 @@ test "a file is written back byte for byte" (lines: List<(Shape, Ending)>) {
   var text: Text = each("", byte_order_mark)
   for number, (shape, ending) in lines { text.add(shape.line(number) + ending.spelling) }
   text.add(each("", "last = 1", "# last", " "))
-  expect parse(text).render() == text
+  expect layout.render(parse(text)) == text
 }
 
 test "any text is refused or written back" (text: Text) {
   document = parse(text) catch _ { return }
-  expect document.render() == text
+  expect layout.render(document) == text
 }

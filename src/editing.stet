@@ -110,7 +110,7 @@ fn rest_as_comments(entry: Entry) -> List<Item> {
     match further.role {
       :value => {
         text = "{indent}# {further.line.text.trim_prefix(indent)}"
-        if document.stamped_release(text) is not none {
+        if syntax.stamped_release(text) is not none {
           first = entry.line_number else panic("an upgrade adds no continued value")
           fail Stop { reason: :stamp_in_value, line_number: first + 1 + at }
         }

@@ -1,7 +1,9 @@
+import ./layout
+
 fn renamed(text: Str, source: Name, target: Name) -> Text {
   var file = document.parse(text)
   replace_entries(edit file, source, [Setting { name: target, values: file.values()[source] }])
-  file.render()
+  layout.render(file)
 }
 
 fn to_section(text: Str, section: Str) -> Text {

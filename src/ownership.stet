@@ -2,7 +2,7 @@
 // an edited file can be checked against it.
 
 import ./changes { Change }
-import ./document { Comments }
+import ./commentary { Comments }
 import ./values { Name }
 
 pub fn follow(edit comments: Comments, change: Change) {

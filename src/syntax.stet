@@ -8,6 +8,8 @@ pub const blanks = ascii_set(" \t")
 const comment_marks = ascii_set("#;")
 const quotes = ascii_set("\"'")
 
+pub const stamp_label = "settings-release:"
+
 // A line with a colon before its `=` is probably `key: value`, which would be misread.
 const banned_in_key = ascii_set("=:#;\"\r\n")
 const banned_in_section = ascii_set("]\r\n")
@@ -70,6 +72,25 @@ fn trailing_blanks(text: Str) -> Str {
 }
 
 pub fn is_comment(text: Str) -> Bool { trim(text).get(0) is some(mark) and comment_marks.has(mark) }
+
+// The release that a comment such as `# settings-release: 2.0` names.
+pub fn stamped_release(comment: Str) -> Str? {
+  trim(try trim(trim(comment)[1..]).strip_prefix(stamp_label))
+}
+
+// Whether a line is an opening line if it's at this index, in a file that starts with `top`.
+pub fn is_opening(line: Str, index: Int, top: Str) -> Bool {
+  match index {
+    0 => line.starts_with("#!") or is_coding_line(line)
+    1 => top.starts_with("#!") and is_coding_line(line)
+    else => false
+  }
+}
+
+// A stamp is never one, even if its release's name has `-*-`, or that release could be made twice.
+fn is_coding_line(line: Str) -> Bool {
+  is_comment(line) and line.contains("-*-") and stamped_release(line) is none
+}
 
 // Backslashes pair off, so only an odd number of them continues a value.
 pub fn ends_with_lone_backslash(line: Str) -> Bool {

@@ -1,14 +1,17 @@
 // Takes the text of a settings file through releases.
 
 import ./changes { Change, Conversion, NewDefault, Release }
+import ./commentary { Comments }
 import ./continuing
 import ./dialects { Dialect }
-import ./document { Comments, Document }
+import ./document { Document }
 import ./editing
 import ./hazards
 import ./indexing { Settings }
+import ./layout
 import ./meaning
 import ./ownership
+import ./stamping
 import ./stops { Stop }
 import ./stretches
 import ./syntax
@@ -73,15 +76,15 @@ fn to_next(text: Str, release: Release, dialect: Dialect) -> Text {
   claim if succeeds { is_stamped(result, release.name, dialect) }
 
   var file = document.parse(text, dialect), settings = Settings(file.values())
-  var comments = file.comments()
-  file.set_release(release.name)
+  var comments = commentary.collect(file)
+  stamping.set_release(edit file, release.name)
   for change in release.changes {
     make_change(edit file, edit settings, change, release.name)
     ownership.follow(edit comments, change)
   }
 
   continuing.check_apart(file)
-  upgraded = file.render()
+  upgraded = layout.render(file)
   if not reads_as(upgraded, release.name, settings.by_name, comments, dialect)
       or not stretches.are_kept(file) {
     fail FailedCheck { release: release.name }
@@ -176,5 +179,5 @@ fn reads_as(
   file = document.parse(text, dialect) catch _ { return false }
   file.release == release
     and file.values() == settings
-    and ownership.are_kept(comments, file.comments())
+    and ownership.are_kept(comments, commentary.collect(file))
 }

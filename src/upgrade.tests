@@ -26,7 +26,7 @@ test "a conflict stops the upgrade" {
 
 test "the check refuses a wrong stamp, a wrong or extra value, and a lost or stray comment" {
   settings = document.parse("a = 1").values()
-  comments = document.parse("# x\na = 1 # x").comments()
+  comments = commentary.collect(document.parse("# x\na = 1 # x"))
   stamp = "# settings-release: 2\n"
   expect reads_as(stamp + "# x\n# new\na = 1 # x", "2", settings, comments)
   expect not reads_as(stamp + "# x\na = 1 # x", "3", settings, comments)
