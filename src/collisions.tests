@@ -8,6 +8,7 @@ import ./dialects { Continuation, Dialect }
 import ./document
 import ./layout
 import ./meaning
+import ./reading
 import ./report
 import ./stops { Stop }
 import ./upgrade
@@ -305,14 +306,14 @@ test "an upgrade stops exactly when it has to, and otherwise loses nothing" (
   steps = drawn.filter(step => step.line() is not none)
   releases = releases_of(steps)
   pairs = expected(start, steps) else {
-    expect report.describe(document.parse(text), releases) fails report.Stopped { .. }
+    expect report.describe(reading.parse(text), releases) fails report.Stopped { .. }
     expect upgrade.through(text, releases) fails meaning.Obstacle(_)
     return
   }
 
-  expect report.describe(document.parse(text), releases) succeeds
+  expect report.describe(reading.parse(text), releases) succeeds
   upgraded = upgrade.through(text, releases)
-  expect document.parse(upgraded).values()
+  expect reading.parse(upgraded).values()
     == Map.of(pairs, pair => (pair.slot.name(), List.filled(1, Value.text(pair.value))))
 
   for number in 0..rows.size {
@@ -434,7 +435,7 @@ fn Step.stands_in(self, slot: Slot, pairs: [Pair]) -> Bool {
 
 // The keys that the report says she had already set.
 fn to_check(text: Str, steps: [Step]) -> Set<Text> {
-  Set.of(report.describe(document.parse(text), releases_of(steps)).filter_map(line => {
+  Set.of(report.describe(reading.parse(text), releases_of(steps)).filter_map(line => {
     (name, rest) = (try line.cut_text(": check ").1).cut_text(": you had already set it")
     copy (try rest).cut(',').0.strip_prefix(" as ") else copy name
   }))
@@ -462,7 +463,7 @@ test "she's told to delete one of two settings exactly if both are in her file" 
   drawn: Steps,
 ) {
   releases = releases_of(drawn)
-  _ = report.describe(document.parse(written(rows).0), releases) catch report.Stopped(stopped) {
+  _ = report.describe(reading.parse(written(rows).0), releases) catch report.Stopped(stopped) {
     expect stopped.explanation.contains("delete") == (stopped.explanation.count("\n  line ") == 2)
   }
 }
@@ -627,11 +628,11 @@ fn continues_flag(seen: [Seen]) -> Bool {
 fn expect_as_modeled(dialect: Dialect, text: Str, drawn: [Step]) {
   before = read_plainly(text, dialect)
   if continues_flag(before) {
-    expect document.parse(text, dialect) fails document.Unreadable { .. }
+    expect reading.parse(text, dialect) fails document.Unreadable { .. }
     return
   }
 
-  file = document.parse(text, dialect)
+  file = reading.parse(text, dialect)
   expect layout.render(file) == text
 
   // Every step is checked, since most long histories end in a stop.

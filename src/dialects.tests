@@ -1,7 +1,7 @@
 // Whole upgrades of the files that each `allow` line admits.
 
 import ./change_list
-import ./document
+import ./reading
 import ./report
 import ./upgrade
 
@@ -10,9 +10,7 @@ import ./upgrade
 fn outcome(allowed: Str, changes: Str, text: Str) -> Text {
   allow_lines = allowed.words().map(word => "allow {word}\n").join("")
   history = change_list.parse("{allow_lines}release 2\n{changes}")
-  file = document.parse(text, history.dialect) catch e {
-    return "line {e.line_number}: {e.problem}"
-  }
+  file = reading.parse(text, history.dialect) catch e { return "line {e.line_number}: {e.problem}" }
 
   _ = report.describe(file, history.releases) catch e { return e.explanation }
   upgrade.through(text, history.releases, history.dialect).trim_prefix("# settings-release: 2\n\n")
@@ -51,7 +49,7 @@ test "an occurrence that can't be split or converted is named by its own line" {
 
 test "a repeated key is counted once" {
   history = change_list.parse("allow repeats\nrelease 2\nmove [s] to [t]")
-  expect report.describe(document.parse("[s]\na = 1\na = 2", history.dialect), history.releases)
+  expect report.describe(reading.parse("[s]\na = 1\na = 2", history.dialect), history.releases)
     == ["2: moved 1 key from [s] to [t]"]
 }
 

@@ -1,7 +1,8 @@
 import ./layout
+import ./reading
 
 fn renamed(text: Str, source: Name, target: Name) -> Text {
-  var file = document.parse(text)
+  var file = reading.parse(text)
   replace_entries(edit file, source, [Setting { name: target, values: file.values()[source] }])
   layout.render(file)
 }

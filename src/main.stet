@@ -8,6 +8,7 @@ import ./change_list
 import ./changes { History, Release }
 import ./dialects { Dialect }
 import ./document { Document, Unreadable }
+import ./reading
 import ./report
 import ./route
 import ./stops { Stop }
@@ -62,13 +63,13 @@ fn read_text(file: cli.File) -> Text {
 fn prepare(options: Options, history: History, text: Str) -> Outcome {
   // The text goes through just the releases that its own stamp, or else --from, calls for.
   claim if succeeds {
-    document.parse(text, history.dialect) returns read
+    reading.parse(text, history.dialect) returns read
       and route.choose(history.releases, read.release, options.from, options.to) returns chosen
       and upgrade.through(text, chosen.releases, history.dialect) returns upgraded
       and result.text == upgraded
   }
 
-  file = document.parse(text, history.dialect) catch e { fail unreadable(options.file, e) }
+  file = reading.parse(text, history.dialect) catch e { fail unreadable(options.file, e) }
   way = route.choose(history.releases, file.release, options.from, options.to) catch e {
     fail bad_input(options.file, e.message())
   }

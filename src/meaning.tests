@@ -1,8 +1,8 @@
 import ./change_list
-import ./document
 import ./hazards { Hazard }
+import ./reading
 
-fn read(text: Str) -> Values { document.parse(text).values() }
+fn read(text: Str) -> Values { reading.parse(text).values() }
 
 fn after(change: Str, text: Str) -> Values {
   var settings = Settings(read(text))

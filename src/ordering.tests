@@ -1,7 +1,7 @@
 import ./change_list
-import ./document
 import ./hazards
 import ./indexing { Settings }
+import ./reading
 
 const lines: List<Text> = [
   "rename [s] a to b",
@@ -29,7 +29,7 @@ test "a name has been taken away exactly if no file can still have it" {
   (first, second) = (each(lines), each(lines))
   var is_found = false
   for text in ["[s]\na = 0", "[s]\nb = 0", "[t]\na = 0", "[t]\nb = 0"] {
-    var settings = Settings(document.parse(text).values())
+    var settings = Settings(reading.parse(text).values())
     hazards.apply_safely(edit settings, read(first))
     if settings.by_name.any((name, _) => "{name}".starts_with(topic(second))) { is_found = true }
   }

@@ -2,8 +2,8 @@
 // reference, as her program would, before the change and after it.
 
 import ./change_list
-import ./document
 import ./hazards
+import ./reading
 import ./report
 import ./upgrade
 
@@ -125,7 +125,7 @@ fn expect_references_kept(world: World, step: Step) {
 
   text = written(world)
   releases = change_list.parse("release 2\n{step.line()}").releases
-  _ = report.describe(document.parse(text), releases) catch report.Stopped(stopped) {
+  _ = report.describe(reading.parse(text), releases) catch report.Stopped(stopped) {
     expect stopped.explanation.contains("refers") and finds.any(((was, now)) => was != now)
     expect upgrade.through(text, releases) fails _
     return
@@ -133,8 +133,8 @@ fn expect_references_kept(world: World, step: Step) {
 
   // A dead end stops nothing, even if the step puts a key there.
   expect finds.all(((was, now)) => was == now or was.has('?'))
-  expect document.parse(upgrade.through(text, releases)).values()
-    == document.parse(written(after)).values()
+  expect reading.parse(upgrade.through(text, releases)).values()
+    == reading.parse(written(after)).values()
 }
 
 test "a change stops exactly if a surviving reference would find something else" (

@@ -1,8 +1,9 @@
 import ./change_list
+import ./reading
 
 fn told(changes: Str, text: Str) -> Text {
   lines = describe(
-    document.parse(text),
+    reading.parse(text),
     change_list.parse("release 2\n{changes}").releases,
   ) catch Stopped(stopped) {
     return stopped.explanation

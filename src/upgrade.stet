@@ -11,6 +11,7 @@ import ./indexing { Settings }
 import ./layout
 import ./meaning
 import ./ownership
+import ./reading
 import ./stamping
 import ./stops { Stop }
 import ./stretches
@@ -22,7 +23,7 @@ import ./values { Occurrence, Setting, Value, Values }
 pub data FailedCheck { release: Text }
 
 spec fn is_stamped(text: Str, release: Str, dialect: Dialect) -> Bool {
-  document.parse(text, dialect) returns file and file.release == release
+  reading.parse(text, dialect) returns file and file.release == release
 }
 
 // Nothing but text passes from one release to the next. That's why one run through two releases
@@ -75,7 +76,7 @@ pub proof fn stopping_makes_no_difference(
 fn to_next(text: Str, release: Release, dialect: Dialect) -> Text {
   claim if succeeds { is_stamped(result, release.name, dialect) }
 
-  var file = document.parse(text, dialect), settings = Settings(file.values())
+  var file = reading.parse(text, dialect), settings = Settings(file.values())
   var comments = commentary.collect(file)
   stamping.set_release(edit file, release.name)
   for change in release.changes {
@@ -176,7 +177,7 @@ fn reads_as(
   comments: Comments,
   dialect: Dialect = Dialect {},
 ) -> Bool {
-  file = document.parse(text, dialect) catch _ { return false }
+  file = reading.parse(text, dialect) catch _ { return false }
   file.release == release
     and file.values() == settings
     and ownership.are_kept(comments, commentary.collect(file))

@@ -25,8 +25,8 @@ test "a conflict stops the upgrade" {
 }
 
 test "the check refuses a wrong stamp, a wrong or extra value, and a lost or stray comment" {
-  settings = document.parse("a = 1").values()
-  comments = commentary.collect(document.parse("# x\na = 1 # x"))
+  settings = reading.parse("a = 1").values()
+  comments = commentary.collect(reading.parse("# x\na = 1 # x"))
   stamp = "# settings-release: 2\n"
   expect reads_as(stamp + "# x\n# new\na = 1 # x", "2", settings, comments)
   expect not reads_as(stamp + "# x\na = 1 # x", "3", settings, comments)
@@ -168,7 +168,7 @@ test "a key that's both given a name and converted comes out right, by either pi
   )
 
   text = each("[s]\na = {value}", "[t]\na = 300")
-  expect document.parse(upgraded(changes, text)).values().get(Name { section: "t", key: "a" })
+  expect reading.parse(upgraded(changes, text)).values().get(Name { section: "t", key: "a" })
     is some([:text("300")])
 }
 

@@ -1,4 +1,4 @@
-import ./document
+import ./reading
 
 test "a name that no file can hold is ruled out" {
   expect KeyName.of(each("", ". ", " a", "a\nb", "a\rb", "a=b", "a#b", "[a")) is none
@@ -21,7 +21,7 @@ table Piece | spelling: Str {
 // Whether a file that's written with these names reads back with them.
 fn reads_back(section: Str, key: Str) -> Bool {
   header = if section.is_empty() { "" } else { "[{section}]" }
-  file = document.parse("{header}\n{key} = 1") catch _ { return false }
+  file = reading.parse("{header}\n{key} = 1") catch _ { return false }
   file.values().any((name, _) => name.section == section and name.key == key)
 }
 

@@ -1,3 +1,4 @@
+import ./document { Ending }
 import ./layout
 
 fn entries(text: Str) -> List<Entry> {
@@ -59,6 +60,6 @@ test "a file is written back byte for byte" (lines: List<(Shape, Ending)>) {
 }
 
 test "any text is refused or written back" (text: Text) {
-  document = parse(text) catch _ { return }
-  expect layout.render(document) == text
+  file = parse(text) catch _ { return }
+  expect layout.render(file) == text
 }
