@@ -3,35 +3,12 @@
 import ./changes { Move }
 import ./dialects { Dialect }
 import ./document { Document, Entry, Heading, Item, Line, Section }
+import ./indenting { indented, line_up, reindent }
+import ./places { Edits, Place, entry_at, places_by_key, places_of, replace_items }
 import ./stops { Stop }
 import ./stretches { Span }
 import ./syntax { Assignment, Header, SectionName }
 import ./values { Name, Occurrence, Setting }
-
-data Place { section: Int, item: Int }
-
-// What to put in place of some items, in file order.
-type Edits = List<(Place, List<Item>)>
-
-// Where each occurrence of a key is.
-fn places_of(file: Document, name: Name) -> List<Place> {
-  var places = List<Place>()
-  for index, section in file.sections {
-    if section.name() != name.section { continue }
-    for at, item in section.items {
-      if item is :entry(entry) and entry.assignment.key == name.key {
-        places.push(Place { section: index, item: at })
-      }
-    }
-  }
-
-  places
-}
-
-fn entry_at(file: Document, place: Place) -> edit Entry {
-  if edit file.sections[place.section].items[place.item] is :entry(entry) { return entry }
-  panic("a place holds an entry")
-}
 
 // Puts `successors` in place of each entry for `name`. One of them inherits its comments: the one
 // that keeps its name, or else the first. A successor that the file already sets has to agree.
@@ -165,9 +142,9 @@ pub fn move_section(edit file: Document, move: Move) {
 
 // Takes out of a moving section each key that its destination already has.
 fn absorb_shared_keys(edit file: Document, move: Move) {
-  existing = places_in(file, move.to)
+  existing = places_by_key(file, move.to)
   var edits = Edits()
-  for key, places in places_in(file, move.from) {
+  for key, places in places_by_key(file, move.from) {
     matching = existing.get(key) else continue
     for index, place in places {
       leaving = copy entry_at(file, place)
@@ -184,7 +161,7 @@ fn absorb_shared_keys(edit file: Document, move: Move) {
 fn merge_section(edit file: Document, move: Move) -> Bool {
   original: Document? = if file.dialect.has_includes { file } else { none }
   moving = take_sections(edit file, move.from)
-  var unmatched = places_in(file, move.to), arriving = List<Item>()
+  var unmatched = places_by_key(file, move.to), arriving = List<Item>()
   for item in take moving {
     if item is :entry(entry) and unmatched.has(entry.assignment.key) {
       place = unmatched[entry.assignment.key].pop_front() else panic("the two lists agree")
@@ -243,21 +220,6 @@ fn drop_final_blanks(edit items: List<Item>) {
   while items.last() is some(last) and last.is_blank() { _ = items.pop() }
 }
 
-fn places_in(file: Document, section_name: Str) -> Map<Text, Deque<Place>> {
-  var places = Map<Text, Deque<Place>>()
-  for index, section in file.sections {
-    if section.name() != section_name { continue }
-    for at, item in section.items {
-      if item is :entry(entry) {
-        places.get_or_insert(entry.assignment.key, Deque())
-          .push_back(Place { section: index, item: at })
-      }
-    }
-  }
-
-  places
-}
-
 fn reassigned(entry: Entry, setting: Occurrence, dialect: Dialect) -> Entry {
   var assignment = entry.assignment.with_key(setting.name.key)
 
@@ -287,29 +249,6 @@ fn absorb(edit file: Document, place: Place, leaving: Entry) {
 
   edit entry = entry_at(edit file, place)
   entry.above = indented(leaving.comments(), entry.assignment.indent) + entry.above
-}
-
-fn indented(comments: [Line], indent: Str) -> List<Line> {
-  comments.map(line => Line { ..line, text: indent + syntax.trim(line.text) })
-}
-
-// Each section is rebuilt just once, however often it repeats a key.
-fn replace_items(edit file: Document, edits: Edits) {
-  for own in edits.chunks_by(((place, _)) => place.section) {
-    edit items = file.sections[own[0].0.section].items
-    var next = 0, drops_blank = false
-    for at, item in take replace(edit items, []) {
-      if own.get(next) is some((place, replacements)) and place.item == at {
-        // An item that stood between blank lines takes one of them with it.
-        drops_blank = replacements.is_empty() and items.last() is some(last) and last.is_blank()
-        items.extend(replacements)
-        next += 1
-      } else {
-        if not (drops_blank and item.is_blank()) { items.push(item) }
-        drops_blank = false
-      }
-    }
-  }
 }
 
 fn insert_items(edit items: List<Item>, at: Int, take added: List<Item>) {
@@ -404,54 +343,10 @@ fn indent_after(file: Document, span: Span) -> Str {
   syntax.indent_of(file.sections.get(span.section + 1)?.heading?.header.opening else "")
 }
 
-// Gives a span's first entries one indentation, if a value would otherwise be continued by the
-// next of them, or by the line that follows them.
-fn line_up(edit items: List<Item>, next_indent: Str, dialect: Dialect) {
-  var indents = items.filter_map(item => if item is :entry(entry) {
-    copy entry.assignment.indent
-  } else {
-    none
-  })
-
-  indents.push(next_indent)
-  if every at in 1..indents.size { not syntax.is_deeper(indents[at], indents[at - 1]) } { return }
-  indent = if syntax.is_deeper(next_indent, indents[0]) { next_indent } else { indents[0][..] }
-  for edit item in items {
-    if edit item is :entry(entry) { reindent(edit entry, indent, dialect) }
-  }
-}
-
 fn append_section(edit file: Document, name: SectionName) {
   blank = file.blank()
   edit last = file.sections.last() else panic("there's always a first section")
   is_crowded = if last.items.last() is some(item) { not item.is_blank() } else { last.name() != "" }
   if is_crowded { last.items.push(blank) }
   file.sections.push(Section { heading: Heading { header: Header { name }, ending: file.ending } })
-}
-
-fn reindent(edit entry: Entry, indent: Str, dialect: Dialect) {
-  previous = replace(edit entry.assignment.indent, indent)
-  for edit line in entry.above { line.text = indent + line.text.trim_prefix(previous) }
-  if entry.further.is_empty() {
-    for edit line in entry.below { line.text = indent + line.text.trim_prefix(previous) }
-  } else if dialect.continuation is some(:indent) {
-    for edit further in entry.further { shift(edit further.line, previous, indent) }
-    for edit line in entry.below { shift(edit line, previous, indent) }
-  } else {
-    // These stay as they're written, unless the key would then lose them.
-    for edit line in entry.below {
-      if not syntax.is_deeper(line.text, indent) { shift(edit line, previous, indent) }
-    }
-  }
-}
-
-// Moves a line along with a key whose indentation changes. If it was deeper, it stays deeper.
-fn shift(edit line: Line, from: Str, to: Str) {
-  own = syntax.indent_of(line.text)
-  if from == to or own == line.text { return }
-  line.text = if from.strip_prefix(own) is some(lead) {
-    to[..max(to.size - lead.size, 0)] + line.text[own.size..]  // It can't pass the margin.
-  } else {
-    to + line.text.trim_prefix(from)
-  }
 }
