@@ -10,6 +10,7 @@ import ./hazards
 import ./indexing { Settings }
 import ./layout
 import ./meaning
+import ./merging
 import ./ownership
 import ./reading
 import ./stamping
@@ -137,14 +138,14 @@ fn make_change(edit file: Document, edit settings: Settings, change: Change, rel
         editing.add_notes(edit file, conversion.target, notes)
       }
     }
-    :move(move) => editing.move_section(edit file, move)
+    :move(move) => merging.move_section(edit file, move)
     :remove(name, reason) => if before is not none {
       notes = with_reason("Release {release} no longer has this setting.", reason)
       editing.comment_out(edit file, name, notes)
     }
     :new_default(default) => if before is none {
       kept = Occurrence { name: default.name, value: :text(default.before) }
-      editing.add_entry(edit file, kept, default_notes(default, release))
+      editing.write_old_default(edit file, kept, default_notes(default, release))
     }
   }
 }
