@@ -126,39 +126,68 @@ pub fn Gap.is_within(self, phrase: Phrase) -> Bool {
   phrase.opening < @start and @end <= phrase.closing
 }
 
-// The only code that knows what a separator of one space means.
-fn separator_size(value: [u8], separator: Str, at: Int) -> Int {
-  proved require 0 <= at < value.size
-  claim result == separator_at(value, separator, at) and 0 <= result <= value.size - at
-
-  if separator != " " {
-    return if value[at..].starts_with(separator) { separator.size } else { 0 }
+// The nearest separator that's after `previous`, or before it when going backward. With none, the
+// search starts at that end of the value. No other code knows what a separator of one space means.
+fn next_gap(value: [u8], separator: Str, previous: Gap?, is_backward: Bool) -> Gap? {
+  proved require not separator.is_empty()
+  proved require if previous is some(gap) { is_separator(value, separator, gap) }
+  spec from = if is_backward { 0 } else { previous?.end else 0 }
+  spec to = if is_backward { previous?.start else value.size } else { value.size }
+  claim if result is some(gap) {
+    is_separator(value, separator, gap)
+      and from <= gap.start
+      and gap.end <= to
+      and every at in from..to {
+        if fits_at(value, separator, at, to) {
+          if is_backward { at <= gap.start } else { at >= gap.start }
+        }
+      }
+  } else {
+    not has_separator(value, separator, from, to)
   }
 
-  if at > 0 and blanks.has(value[at - 1]) { 0 } else { value.skip(at, blanks) - at }
+  start = if is_backward { 0 } else { previous?.end else 0 }
+  rest = if is_backward { value[..previous?.start else value.size] } else { value[start..] }
+  if separator == " " {
+    blank = start
+      + try if is_backward {
+        rest.find_last_where(byte => blanks.has(byte))
+      } else {
+        rest.find_in(blanks)
+      }
+
+    return Gap { start: value[..blank].trim_end_chars(blanks).size, end: value.skip(blank, blanks) }
+  }
+
+  at = start
+    + try if is_backward { rest.find_last_bytes(separator) } else { rest.find_bytes(separator) }
+  Gap { start: at, end: at + separator.size }
 }
 
 // The first separators of a value, up to `limit` of them.
 fn first_gaps(value: [u8], separator: Str, limit: Int) -> List<Gap> {
-  proved require limit >= 0
+  proved require limit >= 0, not separator.is_empty()
   claim result.size == min(limit, separators_in(value, separator, 0, value.size))
   claim every gap in result { is_separator(value, separator, gap) }
   claim every at in 0..min(result.size + 1, limit) {
     not has_separator(value, separator, start_of(result, at), end_of(result, at, value))
   }
 
-  var gaps = List<Gap>(), at = 0
-  while at < value.size and gaps.size < limit {
-    invariant gaps.size + separators_in(value, separator, at, value.size)
+  var gaps = List<Gap>()
+  while gaps.size < limit
+      and next_gap(value, separator, gaps.last(), is_backward: false) is some(gap) {
+    invariant every found in gaps { is_separator(value, separator, found) }
+    invariant gaps.size + separators_in(value, separator, start_of(gaps, gaps.size), value.size)
       == separators_in(value, separator, 0, value.size)
 
-    invariant every passed in start_of(gaps, gaps.size)..at {
-      separator_at(value, separator, passed) == 0
-    }
+    proof none_skipped(value, separator, start_of(gaps, gaps.size), gap.start, value.size)
+    gaps.push(gap)
+  }
 
-    size = separator_size(value, separator, at)
-    if size > 0 { gaps.push(Gap { start: at, end: at + size }) }
-    at += max(size, 1)
+  prove if gaps.size < limit {
+    separators_in(value, separator, start_of(gaps, gaps.size), value.size) == 0
+  } by {
+    none_skipped(value, separator, start_of(gaps, gaps.size), value.size, value.size)
   }
 
   gaps
@@ -166,30 +195,28 @@ fn first_gaps(value: [u8], separator: Str, limit: Int) -> List<Gap> {
 
 // The last separators of a value, up to `limit` of them. They're returned in their own order.
 fn last_gaps(value: [u8], separator: Str, limit: Int) -> List<Gap> {
-  proved require limit >= 0
+  proved require limit >= 0, not separator.is_empty()
   claim result.size == min(limit, separators_in(value, separator, 0, value.size))
   claim every gap in result { is_separator(value, separator, gap) }
   claim every at in 1..=result.size {
     not has_separator(value, separator, start_of(result, at), end_of(result, at, value))
   }
 
-  var gaps = List<Gap>(), at = value.size, end = value.size
-  while at > 0 and gaps.size < limit {
-    invariant 0 <= at <= end <= value.size and end == end_of(gaps, 0, value) and gaps.size <= limit
-    invariant gaps.size + separators_in(value, separator, 0, end)
+  var gaps = List<Gap>()
+  while gaps.size < limit
+      and next_gap(value, separator, gaps.first(), is_backward: true) is some(gap) {
+    invariant every found in gaps { is_separator(value, separator, found) }
+    invariant gaps.size + separators_in(value, separator, 0, end_of(gaps, 0, value))
       == separators_in(value, separator, 0, value.size)
 
-    at -= 1
-    size = separator_size(value, separator, at)
-    if 0 < size <= end - at {
-      proof counted_from_last(value, separator, 0, at, end)
-      gaps.insert(0, Gap { start: at, end: at + size })
-      end = at
-    }
+    proof counted_from_last(value, separator, 0, gap.start, end_of(gaps, 0, value))
+    gaps.insert(0, gap)
   }
 
-  prove if at == 0 { separators_in(value, separator, 0, end) == 0 } by {
-    none_counted(value, separator, 0, end)
+  prove if gaps.size < limit {
+    separators_in(value, separator, 0, end_of(gaps, 0, value)) == 0
+  } by {
+    none_skipped(value, separator, 0, end_of(gaps, 0, value), end_of(gaps, 0, value))
   }
 
   gaps

@@ -2,12 +2,12 @@
 
 part of splitting
 
-proof fn none_counted(value: [u8], separator: [u8], start: Int, end: Int) {
-  require not has_separator(value, separator, start, end)
-  claim separators_in(value, separator, start, end) == 0
-  decreases end - start
+proof fn none_skipped(value: [u8], separator: [u8], start: Int, next: Int, end: Int) {
+  require start <= next, every at in start..next { not fits_at(value, separator, at, end) }
+  claim separators_in(value, separator, start, end) == separators_in(value, separator, next, end)
+  decreases next - start
 
-  if start < end { none_counted(value, separator, start + 1, end) }
+  if start < next { none_skipped(value, separator, start + 1, next, end) }
 }
 
 // Taking the last separator first finds as many as taking the first does, even if some overlap.
@@ -23,6 +23,7 @@ proof fn counted_from_last(value: [u8], separator: [u8], start: Int, last: Int, 
   if next <= last {
     counted_from_last(value, separator, next, last, end)
   } else {
-    none_counted(value, separator, next, end)
+    none_skipped(value, separator, next, end, end)
+    none_skipped(value, separator, start, last, last)
   }
 }
