@@ -134,6 +134,7 @@ fn Reader.refuse_repeat(edit self, assignment: Assignment, line: Line) {
 
 // The rest of the value that starts on the line just taken.
 fn Reader.take_further(edit self, first: Line) -> List<Further> {
+  if @file.dialect.continuation is none { return [] }
   last = continuing.last_line(@lines, @line_number - 1, @file.dialect.continuation) catch e {
     fail if e.line_number == @line_number {
       refusal(first.text, @line_number, e.problem)

@@ -11,7 +11,7 @@ pub type Cuts = all | first | last
 pub data Gap { start: Int, end: Int }
 
 // A value's parts, and the gap between each two.
-pub data Pieces { parts: List<Text>, gaps: List<Gap> }
+pub data Pieces { parts: List<Str>, gaps: List<Gap> }
 
 // The size of the separator that starts here, or 0 if none does. One space stands for any whole run
 // of blanks, and no other claim has to know that.
@@ -76,7 +76,7 @@ spec fn end_of(gaps: [Gap], at: Int, value: [u8]) -> Int {
 }
 
 // Whether the parts and the gaps, taken in turn, make up the whole value.
-spec fn joins_up(parts: [Text], gaps: [Gap], value: [u8]) -> Bool {
+spec fn joins_up(parts: [Str], gaps: [Gap], value: [u8]) -> Bool {
   parts.size == gaps.size + 1 and every at, part in parts {
     0 <= start_of(gaps, at) <= end_of(gaps, at, value) <= value.size
       and part == value[start_of(gaps, at)..end_of(gaps, at, value)]
@@ -223,12 +223,12 @@ fn last_gaps(value: [u8], separator: Str, limit: Int) -> List<Gap> {
 }
 
 // The gaps are in order.
-fn parts_around(value: Str, gaps: [Gap]) -> List<Text> {
+fn parts_around(value: Str, gaps: [Gap]) -> List<Str> {
   claim joins_up(result, gaps, value)
 
   List.filled_by(gaps.size + 1, at => {
     start = gaps.get(at - 1)?.end else 0
     end = gaps.get(at)?.start else value.size
-    copy value[start..end]
+    value[start..end]
   })
 }
