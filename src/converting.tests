@@ -1,8 +1,8 @@
-import ./change_list
+import ./helpers { change_of }
 
 fn after(how: Str, value: Str) -> Text {
-  releases = change_list.parse("release 1\nconvert a from old to new {how}").releases
-  :replace(_, :convert(conversion)) = releases[0].changes[0] else panic("that's a conversion")
+  :replace(_, :convert(conversion)) =
+    change_of("convert a from old to new {how}") else panic("that's a conversion")
   converted(value, conversion)
 }
 

@@ -1,15 +1,12 @@
-import ./change_list
 import ./hazards { Hazard }
+import ./helpers { change_of }
 import ./reading
 
 fn read(text: Str) -> Values { reading.parse(text).values() }
 
 fn after(change: Str, text: Str) -> Values {
   var settings = Settings(read(text))
-  hazards.apply_safely(
-    edit settings,
-    change_list.parse("release 1\n{change}").releases[0].changes[0],
-  )
+  hazards.apply_safely(edit settings, change_of(change))
   settings.by_name
 }
 

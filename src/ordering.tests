@@ -1,5 +1,5 @@
-import ./change_list
 import ./hazards
+import ./helpers { change_of }
 import ./indexing { Settings }
 import ./reading
 
@@ -16,10 +16,6 @@ const lines: List<Text> = [
   "move [t] to [s]",
 ]
 
-fn read(line: Str) -> Change {
-  change_list.parse("release 1\n{line}").releases[0].changes[0]
-}
-
 // The section, or the section and key, that a line is about.
 fn topic(line: Str) -> Text {
   line.words().list()[1..if line.starts_with("move") { 2 } else { 3 }].join(" ")
@@ -30,10 +26,10 @@ test "a name has been taken away exactly if no file can still have it" {
   var is_found = false
   for text in ["[s]\na = 0", "[s]\nb = 0", "[t]\na = 0", "[t]\nb = 0"] {
     var settings = Settings(reading.parse(text).values())
-    hazards.apply_safely(edit settings, read(first))
+    hazards.apply_safely(edit settings, change_of(first))
     if settings.by_name.any((name, _) => "{name}".starts_with(topic(second))) { is_found = true }
   }
 
   refusal = "an earlier change in this release took {topic(second)} away"
-  expect problem([read(first)], read(second)) == if is_found { none } else { refusal }
+  expect problem([change_of(first)], change_of(second)) == if is_found { none } else { refusal }
 }

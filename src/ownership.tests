@@ -1,12 +1,12 @@
-import ./change_list
 import ./dialects { Dialect }
+import ./helpers { change_of }
 import ./reading
 
 // Whether `after` has the comments of `before` where a change should leave them.
 fn accepts(change: Str, before: Str, after: Str) -> Bool {
   dialect = Dialect { has_repeats: true, has_includes: true }
   var wanted = commentary.collect(reading.parse(before, dialect))
-  follow(edit wanted, change_list.parse("release 1\n{change}").releases[0].changes[0])
+  follow(edit wanted, change_of(change))
   are_kept(wanted, commentary.collect(reading.parse(after, dialect)))
 }
 

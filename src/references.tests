@@ -1,8 +1,8 @@
 // Tries every change on small files whose values refer to each other. A plain model expands each
 // reference, as her program would, before the change and after it.
 
-import ./change_list
-import ./hazards
+import ./hazards { Hazard }
+import ./helpers { history_of, upgraded }
 import ./reading
 import ./report
 import ./upgrade
@@ -124,7 +124,7 @@ fn expect_references_kept(world: World, step: Step) {
   }
 
   text = written(world)
-  releases = change_list.parse("release 2\n{step.line()}").releases
+  releases = history_of(step.line()).releases
   _ = report.describe(reading.parse(text), releases) catch report.Stopped(stopped) {
     expect stopped.explanation.contains("refers") and finds.any(((was, now)) => was != now)
     expect upgrade.through(text, releases) fails _
@@ -162,10 +162,11 @@ test "a key that moves beside the same text is checked against all that this tex
 
 // The reference that stops these changes, if one does.
 fn culprit(changes: Str, text: Str) -> Text? {
-  history = change_list.parse("allow repeats\nallow flags\nrelease 2\n{changes}")
-  _ = upgrade.through(
-    text, history.releases, history.dialect,
-  ) catch hazards.Hazard.broken_reference(_, reference, _) {
+  _ = upgraded(
+    changes,
+    text,
+    allow: "repeats flags",
+  ) catch Hazard.broken_reference(_, reference, _) {
     return reference.text
   }
 

@@ -1,16 +1,4 @@
-import ./change_list
-import ./reading
-
-fn told(changes: Str, text: Str) -> Text {
-  lines = describe(
-    reading.parse(text),
-    change_list.parse("release 2\n{changes}").releases,
-  ) catch Stopped(stopped) {
-    return stopped.explanation
-  }
-
-  lines.join("\n")
-}
+import ./helpers { told }
 
 test "renames are reported only if they touch the file" {
   expect told("rename a to b", "a = 1") == "2: renamed a to b"

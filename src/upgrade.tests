@@ -1,14 +1,8 @@
-import ./change_list
+import ./helpers { history_of, upgraded }
 import ./values { Name }
 
-// Upgrades a text, and leaves out the stamp that this puts at its top.
-fn upgraded(changes: Str, text: Str) -> Text {
-  through(text, change_list.parse("release 2\n{changes}").releases)
-    .trim_prefix("# settings-release: 2\n\n")
-}
-
 test "a stamp is added once, and then updated where it is" {
-  releases = change_list.parse("release 2\nrelease 3").releases
+  releases = history_of("release 3").releases
   expect through("a = 1", []) == "a = 1"
   expect through("", releases) == "# settings-release: 3\n"
   expect through("\u{feff}[s]\r\n", releases) == "\u{feff}# settings-release: 3\r\n\r\n[s]\r\n"
@@ -172,7 +166,7 @@ test "a key that's both given a name and converted comes out right, by either pi
     is some([:text("300")])
 }
 
-fn stamped(text: Str) -> Text { through(text, change_list.parse("release 2").releases) }
+fn stamped(text: Str) -> Text { through(text, history_of("").releases) }
 
 test stamped {
   "#!/x"                              => "#!/x\n# settings-release: 2"
