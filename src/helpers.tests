@@ -10,6 +10,9 @@ import ./upgrade
 // The note above a key that release 2 removes.
 pub const gone = "# Release 2 no longer has this setting."
 
+// The refusal of a first line that no dialect admits.
+pub const unexpected = "line 1: expected `key = value`, `[section]` or a comment"
+
 pub fn list_of(changes: Str, allow: Str = "") -> Text {
   allow_lines = allow.words().map(word => "allow {word}\n").join("")
   "{allow_lines}release 1\nrelease 2\n{changes}\n"

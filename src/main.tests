@@ -3,18 +3,7 @@ import file_details
 import server/scenarios {
   CommandResult, check_all_or_nothing, check_concurrent, read_file, run_command, write_file,
 }
-
-const history = "release 1\nrelease 2\nrename a to b\nrelease 3\nrename b to [s] c\n"
-
-fn with_tool(scene: fn()) {
-  files: [(Str, [u8])] = [
-    ("changes", history),
-    ("plain", "# why\na = 1\n"),
-    ("stamped", "# settings-release: 1\na = 1\n"),
-  ]
-
-  scenarios.run(main, autostart: false, files: files, scene)
-}
+import ./commands { history, previewed, refusal, stop, with_tool }
 
 test "a file is upgraded in place, and then knows its release" with scenarios {
   with_tool(() => {
@@ -32,17 +21,15 @@ test "a conflict in the last release leaves the file as it was" with scenarios {
   with_tool(() => {
     text = "a = 1\n[s]\nc = 2\n"
     write_file("plain", text)
-    expect run_command("changes plain --from 1") == CommandResult {
-      exit_code: 1,
-      stderr: """
-        plain: can't upgrade to release 3: an old key and its replacement disagree
+    expect run_command("changes plain --from 1") == stop(
+      """
+        can't upgrade to release 3: an old key and its replacement disagree
           line 1: a = 1, which gives [s] c = 1
           line 3: [s] c = 2
         Make them agree, or delete the one that you don't want.
-        The file hasn't been changed.
-
         """,
-    }
+      file: "plain",
+    )
 
     expect read_file("plain") == text
   })
@@ -66,8 +53,6 @@ test "a dry run shows a diff and changes nothing" with scenarios {
     expect read_file("stamped") == "# settings-release: 1\na = 1\n"
   })
 }
-
-fn refusal(message: Str) -> CommandResult { CommandResult { exit_code: 2, stderr: "{message}\n" } }
 
 test "bad input is refused with its reason" with scenarios {
   with_tool(() => {
@@ -104,8 +89,7 @@ test "text that can't be carried over stops the upgrade" with scenarios {
 
     write_file("changes", "release 1\nrelease 2\nsplit a at : into b and c")
     write_file("plain", text)
-    expect run_command("changes plain --from 1")
-      == CommandResult { exit_code: 1, stderr: "plain: {reason}\nThe file hasn't been changed.\n" }
+    expect run_command("changes plain --from 1") == stop(reason, file: "plain")
     expect read_file("plain") == text
   })
 }
@@ -167,17 +151,6 @@ test "without leave to write, a run ends as a dry run does unless it has to save
   })
 }
 
-// A dry run of these changes, which start at line 3 of their list, on a file for release 1.
-fn previewed(changes: Str, text: Str) -> CommandResult {
-  previewed_with("release 1\nrelease 2\n{changes}\n", text)
-}
-
-fn previewed_with(list: Str, text: Str) -> CommandResult {
-  write_file("changes", list)
-  write_file("app.conf", text)
-  run_command("changes app.conf --from 1 --dry-run")
-}
-
 test "a stray comma in a list of special values or new keys is refused" with scenarios {
   with_tool(() => {
     convert = "convert [a] t from m to s times 60 except"
@@ -216,17 +189,12 @@ const split_command = `split [a] cmd at first " " into prog and args`
 
 test "a split stops at a separator within a quoted phrase" with scenarios {
   with_tool(() => {
-    expect previewed(split_command, "[a]\ncmd = \"/opt/my prog\" -v\n") == CommandResult {
-      exit_code: 1,
-      stderr: """
-        app.conf: can't upgrade to release 2: a value can't be split into [a] prog and [a] args without cutting a quoted phrase
-          line 2: [a] cmd = "/opt/my prog" -v
-        Only you know what those quotes mean, so set the new keys by hand, in place of the old one.
-        If it still stops, give the old key a value with no quotes for now, and set them after upgrading.
-        The file hasn't been changed.
-
-        """,
-    }
+    expect previewed(split_command, "[a]\ncmd = \"/opt/my prog\" -v\n") == stop("""
+      can't upgrade to release 2: a value can't be split into [a] prog and [a] args without cutting a quoted phrase
+        line 2: [a] cmd = "/opt/my prog" -v
+      Only you know what those quotes mean, so set the new keys by hand, in place of the old one.
+      If it still stops, give the old key a value with no quotes for now, and set them after upgrading.
+      """)
   })
 }
 
@@ -300,10 +268,7 @@ fn false_stamp(line_number: Int) -> Text {
 
 test "a comment that would be read as the stamp is pointed out" with scenarios {
   with_tool(() => {
-    expect previewed("remove [a] t", "[a]\nt = 7 # settings-release: 9\n") == CommandResult {
-      exit_code: 1,
-      stderr: "app.conf: {false_stamp(2)}\nThe file hasn't been changed.\n",
-    }
+    expect previewed("remove [a] t", "[a]\nt = 7 # settings-release: 9\n") == stop(false_stamp(2))
   })
 }
 
@@ -340,302 +305,11 @@ test "whichever change makes a false stamp, in any release, her own line is name
   })
 }
 
-test "each occurrence of a repeated key moves with its own comments" with scenarios {
-  with_tool(() => {
-    changes = """
-      allow repeats
-      release 1
-      release 2
-      rename [PHP] extension to [modules] load
-
-      """
-    text = """
-      [PHP]
-      ; Thumbnails.
-      extension=gd
-      memory_limit=128M
-      short_open_tag=Off
-      extension=curl ; For the feed.
-
-      """
-    expect previewed_with(changes, text) == CommandResult {
-      stdout: """
-        @@ -1,6 +1,10 @@
-        +# settings-release: 2
-        +
-         [PHP]
-        -; Thumbnails.
-        -extension=gd
-         memory_limit=128M
-         short_open_tag=Off
-        -extension=curl ; For the feed.
-        +
-        +[modules]
-        +; Thumbnails.
-        +load=gd
-        +load=curl ; For the feed.
-        2: renamed [PHP] extension to [modules] load
-        app.conf would go from release 1 to 2
-
-        """,
-    }
-  })
-}
-
-test "each occurrence of a repeated key is split or converted" with scenarios {
-  with_tool(() => {
-    changes = """
-      allow repeats
-      release 1
-      release 2
-      split [net] listen at : into host and port
-      convert [net] retry from minutes to seconds times 60 except -1
-
-      """
-    text = """
-      [net]
-      listen = a:80
-      listen = b:80  # spare
-      retry = 1
-      retry = 5
-      retry = -1
-
-      """
-    expect previewed_with(changes, text) == CommandResult {
-      stdout: """
-        @@ -1,6 +1,12 @@
-        +# settings-release: 2
-        +
-         [net]
-        -listen = a:80
-        -listen = b:80  # spare
-        -retry = 1
-        -retry = 5
-        +host = a
-        +port = 80
-        +host = b  # spare
-        +port = 80
-        +# Release 2 changed the unit to seconds. This was 1 minutes.
-        +retry = 60
-        +# Release 2 changed the unit to seconds. This was 5 minutes.
-        +retry = 300
-         retry = -1
-        2: split [net] listen into [net] host and [net] port
-        2: converted [net] retry from minutes to seconds
-        app.conf would go from release 1 to 2
-
-        """,
-    }
-  })
-}
-
-test "lists in another order disagree, and every occurrence of both is shown" with scenarios {
-  with_tool(() => {
-    changes = "allow repeats\nrelease 1\nrelease 2\nrename [net] dns to server\n"
-    expect previewed_with(changes, "[net]\ndns = a\ndns = b\nserver = b\nserver = a\n")
-      == CommandResult {
-        exit_code: 1,
-        stderr: """
-          app.conf: can't upgrade to release 2: an old key and its replacement disagree
-            line 2: [net] dns = a, which gives [net] server = a
-            line 3: [net] dns = b, which gives [net] server = b
-            line 4: [net] server = b
-            line 5: [net] server = a
-          Make them agree, or delete the one that you don't want.
-          The file hasn't been changed.
-
-          """,
-      }
-  })
-}
-
-test "a flag is renamed as a flag, and counts as set" with scenarios {
-  with_tool(() => {
-    changes = """
-      allow flags
-      allow repeats
-      release 1
-      release 2
-      rename [mysqld] skip-locking to skip-external-locking
-      default [mysqld] skip-networking from off to on
-
-      """
-    text = """
-      [mysqld]
-      skip-networking
-      skip-locking  # One server only.
-      key_buffer = 16M
-
-      """
-    expect previewed_with(changes, text) == CommandResult {
-      stdout: """
-        @@ -1,4 +1,6 @@
-        +# settings-release: 2
-        +
-         [mysqld]
-         skip-networking
-        -skip-locking  # One server only.
-        +skip-external-locking  # One server only.
-         key_buffer = 16M
-        2: renamed [mysqld] skip-locking to [mysqld] skip-external-locking
-        app.conf would go from release 1 to 2
-
-        """,
-    }
-  })
-}
-
-test "a flag disagrees with an empty value" with scenarios {
-  with_tool(() => {
-    changes = "allow flags\nrelease 1\nrelease 2\nrename [mysqld] log-bin to binlog\n"
-    expect previewed_with(changes, "[mysqld]\nlog-bin\nbinlog =\n") == CommandResult {
-      exit_code: 1,
-      stderr: """
-        app.conf: can't upgrade to release 2: an old key and its replacement disagree
-          line 2: [mysqld] log-bin, which gives [mysqld] binlog
-          line 3: [mysqld] binlog = ""
-        Make them agree, or delete the one that you don't want.
-        The file hasn't been changed.
-
-        """,
-    }
-  })
-}
-
-test "a value that's continued by backslashes moves with all its lines" with scenarios {
-  with_tool(() => {
-    changes = """
-      allow repeats
-      allow backslash
-      release 1
-      release 2
-      rename [Service] ExecStart to [Run] Start
-
-      """
-    text = """
-      [Service]
-      ExecStart=
-      ExecStart=/usr/bin/app \\
-      # Not 443 yet.
-        --port=80
-      User=app
-      Group=app
-      Type=simple
-
-      """
-    expect previewed_with(changes, text) == CommandResult {
-      stdout: """
-        @@ -1,8 +1,12 @@
-        +# settings-release: 2
-        +
-         [Service]
-        -ExecStart=
-        -ExecStart=/usr/bin/app \\
-        -# Not 443 yet.
-        -  --port=80
-         User=app
-         Group=app
-         Type=simple
-        +
-        +[Run]
-        +Start=
-        +Start=/usr/bin/app \\
-        +# Not 443 yet.
-        +  --port=80
-        2: renamed [Service] ExecStart to [Run] Start
-        app.conf would go from release 1 to 2
-
-        """,
-    }
-  })
-}
-
-test "a continued value isn't split" with scenarios {
-  with_tool(() => {
-    changes = "allow backslash\nrelease 1\nrelease 2\n"
-      + "split [Service] ExecStart at first \" \" into Program and Arguments\n"
-    expect previewed_with(changes, "[Service]\nExecStart=/usr/bin/app \\\n  --port=80\n")
-      == CommandResult {
-        exit_code: 1,
-        stderr: """
-          app.conf: can't upgrade to release 2: a value of several lines can't be split or converted
-            line 2: [Service] ExecStart = /usr/bin/app \\ ⏎ --port=80
-          Put it on one line, or take it out for now and set what replaces it after upgrading.
-          The file hasn't been changed.
-
-          """,
-      }
-  })
-}
-
 test "a value's line that would be commented out into a stamp is pointed out" with scenarios {
   with_tool(() => {
-    changes = "allow backslash\nrelease 1\nrelease 2\nrename a to [s] b\nrelease 3\nremove [s] b"
-    expect previewed_with(changes, "a = \\\n# c\n settings-release: 9\n") == CommandResult {
-      exit_code: 1,
-      stderr: "app.conf: line 3: it would be commented out and be read as the stamp, so reword it\n"
-        + "The file hasn't been changed.\n",
-    }
-  })
-}
-
-test "an indented value shifts with its key, or is commented out whole" with scenarios {
-  with_tool(() => {
-    changes = """
-      allow indent
-      release 1
-      release 2
-      rename [testenv] deps to [env] needs
-      remove [testenv] commands
-
-      """
-    text = """
-      [testenv]
-      deps =
-        pytest>=7
-        mock
-        # flake8
-      commands =
-        pytest
-        ruff
-      x = 1
-
-      [env]
-          y = 2
-
-      """
-    expect previewed_with(changes, text) == CommandResult {
-      stdout: """
-        @@ -1,12 +1,16 @@
-        +# settings-release: 2
-        +
-         [testenv]
-        -deps =
-        -  pytest>=7
-        -  mock
-        -  # flake8
-        -commands =
-        -  pytest
-        -  ruff
-        +# Release 2 no longer has this setting.
-        +# commands =
-        +#   pytest
-        +#   ruff
-        +
-         x = 1
-        {" "}
-         [env]
-             y = 2
-        +    needs =
-        +      pytest>=7
-        +      mock
-        +      # flake8
-        2: renamed [testenv] deps to [env] needs
-        2: commented out [testenv] commands, which is gone
-        app.conf would go from release 1 to 2
-
-        """,
-    }
+    changes = "rename a to [s] b\nrelease 3\nremove [s] b"
+    expect previewed(changes, "a = \\\n# c\n settings-release: 9\n", allow: "backslash")
+      == stop("line 3: it would be commented out and be read as the stamp, so reword it")
   })
 }
 
@@ -648,99 +322,32 @@ test "an upgrade stops at a line of hers that would come to continue a value" wi
       ("rename b to [t] b", "\ta = 1\n      b = 1\n\n\t c = 1\n"),
     )
 
-    changes = "allow indent\nallow flags\nrelease 1\nrelease 2\nrelease 3\n{change}"
-    expect previewed_with(changes, text) == CommandResult {
-      exit_code: 1,
-      stderr: "app.conf: line 4: once the lines around it have moved, a value would take in the deeper "
-        + "line below it, so indent the keys and headers there alike\nThe file hasn't been changed.\n",
-    }
+    changes = "release 3\n{change}"
+    expect previewed(changes, text, allow: "indent flags") == stop(
+      "line 4: once the lines around it have moved, a value would take in the deeper line below "
+        + "it, so indent the keys and headers there alike"
+    )
   })
 }
 
 test "an occurrence with a part that no quotes can hold is named by its line" with scenarios {
   with_tool(() => {
-    changes = "allow repeats\nrelease 1\nrelease 2\nrelease 3\nsplit a at : into b and c"
-    expect previewed_with(changes, "a = 1:2\n" + `a = x:'"#'`) == CommandResult {
-      exit_code: 1,
-      stderr: `app.conf: line 2: no quotes can hold the value in c = '"#'`
-        + "\nThe file hasn't been changed.\n",
-    }
-  })
-}
-
-test "a removed continued value stays behind when the key below it moves" with scenarios {
-  with_tool(() => {
-    changes = """
-      allow indent
-      release 1
-      release 2
-      remove [testenv] usedevelop
-      release 3
-      rename [testenv] setenv to [env] set_env
-
-      """
-    text = """
-      [testenv]
-      usedevelop =
-          true
-      setenv =
-          A=1
-      commands = pytest
-
-      [env]
-      x = 1
-
-      """
-    expect previewed_with(changes, text) == CommandResult {
-      stdout: """
-        @@ -1,9 +1,13 @@
-        +# settings-release: 3
-        +
-         [testenv]
-        -usedevelop =
-        -    true
-        -setenv =
-        -    A=1
-        +# Release 2 no longer has this setting.
-        +# usedevelop =
-        +#     true
-        +
-         commands = pytest
-        {" "}
-         [env]
-         x = 1
-        +set_env =
-        +    A=1
-        2: commented out [testenv] usedevelop, which is gone
-        3: renamed [testenv] setenv to [env] set_env
-        app.conf would go from release 1 to 3
-
-        """,
-    }
+    changes = "release 3\nsplit a at : into b and c"
+    expect previewed(changes, "a = 1:2\n" + `a = x:'"#'`, allow: "repeats")
+      == stop(`line 2: no quotes can hold the value in c = '"#'`)
   })
 }
 
 test "a value that no quotes can hold is named by its line with no `allow` line" with scenarios {
   with_tool(() => {
-    expect previewed("split [a] c at : into p and q", "[a]\nc = x:\"it's\"\n") == CommandResult {
-      exit_code: 1,
-      stderr: "app.conf: line 2: no quotes can hold the value in [a] q = \"it's\"\n"
-        + "The file hasn't been changed.\n",
-    }
+    expect previewed("split [a] c at : into p and q", "[a]\nc = x:\"it's\"\n")
+      == stop(`line 2: no quotes can hold the value in [a] q = "it's"`)
   })
 }
 
 test "a my.cnf may end with an include line" with scenarios {
   with_tool(() => {
-    changes = """
-      allow flags
-      allow repeats
-      allow includes
-      release 1
-      release 2
-      rename [mysqld] key_buffer to key_buffer_size
-
-      """
+    changes = "rename [mysqld] key_buffer to key_buffer_size"
     text = """
       [mysqld]
       skip-networking
@@ -750,7 +357,7 @@ test "a my.cnf may end with an include line" with scenarios {
       !includedir /etc/mysql/conf.d/
 
       """
-    expect previewed_with(changes, text) == CommandResult {
+    expect previewed(changes, text, allow: "flags repeats includes") == CommandResult {
       stdout: """
         @@ -1,6 +1,8 @@
         +# settings-release: 2
@@ -772,13 +379,7 @@ test "a my.cnf may end with an include line" with scenarios {
 
 test "an include line keeps its indentation and its comment" with scenarios {
   with_tool(() => {
-    changes = """
-      allow includes
-      release 1
-      release 2
-      remove [mysqld] query_cache_size
-
-      """
+    changes = "remove [mysqld] query_cache_size"
     text = """
       [mysqld]
       # Shared with the replicas.
@@ -787,7 +388,7 @@ test "an include line keeps its indentation and its comment" with scenarios {
       query_cache_size = 16M
 
       """
-    expect previewed_with(changes, text) == CommandResult {
+    expect previewed(changes, text, allow: "includes") == CommandResult {
       stdout: """
         @@ -1,5 +1,8 @@
         +# settings-release: 2
@@ -809,19 +410,13 @@ test "an include line keeps its indentation and its comment" with scenarios {
 
 test "an include line isn't a key, whatever its path holds" with scenarios {
   with_tool(() => {
-    changes = """
-      allow includes
-      release 1
-      release 2
-
-      """
     text = """
       !include role=db #1.cnf
       !include role=db #1.cnf
       [mysqld]
 
       """
-    expect previewed_with(changes, text) == CommandResult {
+    expect previewed("", text, allow: "includes") == CommandResult {
       stdout: """
         @@ -1,3 +1,5 @@
         +# settings-release: 2
@@ -838,21 +433,14 @@ test "an include line isn't a key, whatever its path holds" with scenarios {
 
 test "a line that continues a value isn't an include line" with scenarios {
   with_tool(() => {
-    changes = """
-      allow includes
-      allow backslash
-      release 1
-      release 2
-      remove [a] banner
-
-      """
+    changes = "remove [a] banner"
     text = """
       [a]
       banner = Never write \\
       !include this.cnf
 
       """
-    expect previewed_with(changes, text) == CommandResult {
+    expect previewed(changes, text, allow: "includes backslash") == CommandResult {
       stdout: """
         @@ -1,3 +1,6 @@
         +# settings-release: 2
@@ -873,14 +461,12 @@ test "a line that continues a value isn't an include line" with scenarios {
 
 test "an include line is refused without its `allow` line, or without a path" with scenarios {
   with_tool(() => {
-    releases = "release 1\nrelease 2\n"
     text = "[mysqld]\nport = 3306\n"
-    expect previewed_with("allow flags\nallow repeats\n{releases}", "{text}!includedir conf.d\n")
-      == refusal(
-        "app.conf: line 3: expected `key = value`, `[section]` or a comment. If your program takes "
-          + "includes, put `allow includes` at the top of the list of changes"
-      )
-    expect previewed_with("allow includes\n{releases}", "{text}\n!include \n")
+    expect previewed("", "{text}!includedir conf.d\n", allow: "flags repeats") == refusal(
+      "app.conf: line 3: expected `key = value`, `[section]` or a comment. If your program takes "
+        + "includes, put `allow includes` at the top of the list of changes"
+    )
+    expect previewed("", "{text}\n!include \n", allow: "includes")
       == refusal("app.conf: line 4: an include line needs a path")
   })
 }
@@ -897,17 +483,10 @@ test "an included file has no say in the upgrade, and is left alone" with scenar
   })
 }
 
-fn stop(message: Str) -> CommandResult {
-  CommandResult { exit_code: 1, stderr: "app.conf: {message}\nThe file hasn't been changed.\n" }
-}
-
-// Her lines have shifted by the time that changes added to this list are made.
-const with_includes = "allow includes\nrelease 1\nrelease 2\nrelease 3\n"
-
 test "an upgrade stops at an include line that would come to continue a value" with scenarios {
   with_tool(() => {
     text = "\ta = 1\n      b = 1\n\t !include x\n"
-    expect previewed_with("allow indent\n{with_includes}remove b", text) == stop(
+    expect previewed("release 3\nremove b", text, allow: "indent includes") == stop(
       "line 3: once the lines around it have moved, a value would take in the deeper line below "
         + "it, so indent the keys, headers and include lines there alike"
     )
@@ -923,7 +502,7 @@ test "no key is written so that it reads as an include line" with scenarios {
       ("default '{key}' from 1 to 2", ""),
     )
 
-    expect previewed_with(with_includes + change, "a = 1:2")
+    expect previewed("release 3\n{change}", "a = 1:2", allow: "includes")
       == stop("{place}the key {key} would be read as an include line")
   })
 }
@@ -936,31 +515,34 @@ test "an upgrade stops at an include line that a key would have to pass" with sc
       ("default [t] a from 1 to 2", "\n\n\n"),
     )
 
-    expect previewed_with(with_includes + change, "{above}!include x\n[t]\n") == stop(
+    changes = "release 3\n{change}"
+    expect previewed(changes, "{above}!include x\n[t]\n", allow: "includes") == stop(
       "line 4: [t] a has to be above this include line, whose files may set it too, so put a "
         + "section's header right above that line"
     )
-    expect previewed_with(with_includes + change, "{above}[s]\n!include x\n[t]\n").exit_code == 0
+    expect previewed(changes, "{above}[s]\n!include x\n[t]\n", allow: "includes").exit_code == 0
   })
 }
 
 test "a key below an include line of its section can't go outside all sections" with scenarios {
   with_tool(() => {
-    expect previewed_with("{with_includes}rename [s] a to [] a", "[s]\n!include x\na = 1") == stop(
-      "line 2: a can't leave its section without passing this include line, whose files may set it "
-        + "too, so move it by hand"
-    )
+    expect previewed("release 3\nrename [s] a to [] a", "[s]\n!include x\na = 1", allow: "includes")
+      == stop(
+        "line 2: a can't leave its section without passing this include line, whose files may set it "
+          + "too, so move it by hand"
+      )
   })
 }
 
 test "an old key isn't merged with a replacement beyond an include line" with scenarios {
   with_tool(() => {
-    changes = with_includes + each("rename [s] a to [t] a", "move [s] to [t]")
-    expect previewed_with(changes, "[t]\na = 1\n!include x\n[s]\na = 1") == stop(
+    changes = "release 3\n" + each("rename [s] a to [t] a", "move [s] to [t]")
+    expect previewed(changes, "[t]\na = 1\n!include x\n[s]\na = 1", allow: "includes") == stop(
       "line 2: [t] a and the key that it replaces have an include line between them, whose files "
         + "may set them too, so set both on the same side of it"
     )
-    expect previewed_with(changes, "[t]\n!include x\na = 1\n[s]\na = 1").exit_code == 0
+    expect previewed(changes, "[t]\n!include x\na = 1\n[s]\na = 1", allow: "includes").exit_code
+      == 0
   })
 }
 
@@ -968,13 +550,13 @@ const spelling_advice = "If not, take it out for now and set it again after upgr
 
 test "an old default doesn't overrule a key that's spelled another way" with scenarios {
   with_tool(() => {
-    changes = "allow flags\nallow repeats\nallow includes\nrelease 1\nrelease 2\n"
-      + "default [mysqld] max_connections from 100 to 151\n"
-    expect previewed_with(changes, "[mysqld]\nport = 3306\nmax-connections = 500\n") == stop("""
-      can't upgrade to release 2: your program may take [mysqld] max-connections for [mysqld] max_connections
-        line 3: [mysqld] max-connections = 500
-      If they're the same key, set it only as max_connections. {spelling_advice}
-      """)
+    changes = "default [mysqld] max_connections from 100 to 151"
+    text = "[mysqld]\nport = 3306\nmax-connections = 500\n"
+    expect previewed(changes, text, allow: "flags repeats includes") == stop("""
+        can't upgrade to release 2: your program may take [mysqld] max-connections for [mysqld] max_connections
+          line 3: [mysqld] max-connections = 500
+        If they're the same key, set it only as max_connections. {spelling_advice}
+        """)
   })
 }
 
@@ -1003,89 +585,15 @@ test "a key isn't brought beside another spelling, and both are traced to her li
 
 test "an old default doesn't overrule a key in [DEFAULT]" with scenarios {
   with_tool(() => {
-    changes = "allow indent\nrelease 1\nrelease 2\ndefault [s] t from 5 to 1\n"
+    changes = "default [s] t from 5 to 1"
     key = each("t", "T")
-    expect previewed_with(changes, "[DEFAULT]\n{key} = 9\n\n[s]\nx = 1\n") == stop("""
+    expect previewed(changes, "[DEFAULT]\n{key} = 9\n\n[s]\nx = 1\n", allow: "indent") == stop("""
       can't upgrade to release 2: the old default of [s] t would overrule a key in [DEFAULT]
         line 2: [DEFAULT] {key} = 9
       Set t in its own section, to the value that you want.
       """)
-    expect previewed_with(changes, "[DEFAULT]\n{key} = 9\n\n[s]\nt = 9\n").exit_code == 0
-  })
-}
-
-test "a doubled backslash doesn't take in the key below it" with scenarios {
-  with_tool(() => {
-    changes = "allow repeats\nallow backslash\nrelease 1\nrelease 2\nremove [Service] Environment\n"
-    expect previewed_with(changes, "[Service]\nEnvironment=SEP=\\\\\nUser=www\n") == CommandResult {
-      stdout: """
-        @@ -1,3 +1,7 @@
-        +# settings-release: 2
-        +
-         [Service]
-        -Environment=SEP=\\\\
-        +# Release 2 no longer has this setting.
-        +# Environment=SEP=\\\\
-        +
-         User=www
-        2: commented out [Service] Environment, which is gone
-        app.conf would go from release 1 to 2
-
-        """,
-    }
-  })
-}
-
-test "literal values that differ after a `;` disagree" with scenarios {
-  with_tool(() => {
-    changes = "allow indent\nallow literal\nrelease 1\nrelease 2\nrename [testenv] deps to needs\n"
-    text = """
-      [testenv]
-      deps = mock ; python_version<"3.8"
-      needs = mock ; python_version>="3.8"
-
-      """
-    expect previewed_with(changes, text) == stop("""
-      can't upgrade to release 2: an old key and its replacement disagree
-        line 2: [testenv] deps = mock ; python_version<"3.8", which gives [testenv] needs = mock ; python_version<"3.8"
-        line 3: [testenv] needs = mock ; python_version>="3.8"
-      Make them agree, or delete the one that you don't want.
-      """)
-  })
-}
-
-test "a literal value is split whole, and no part or old default gets quotes" with scenarios {
-  with_tool(() => {
-    changes = """
-      allow repeats
-      allow backslash
-      allow literal
-      release 1
-      release 2
-      split [Service] Old at first " " into User and ExecStart
-      default [Service] ExecStop from "x ; y" to z
-
-      """
-    expect previewed_with(changes, "[Service]\nOld=www /bin/echo a ; /bin/echo b\n")
-      == CommandResult {
-        stdout: """
-          @@ -1,2 +1,9 @@
-          +# settings-release: 2
-          +
-           [Service]
-          -Old=www /bin/echo a ; /bin/echo b
-          +User=www
-          +ExecStart=/bin/echo a ; /bin/echo b
-          +
-          +# Release 2 changed the default of ExecStop from x ; y to z.
-          +# This line keeps the old value. Delete it to take the new default.
-          +ExecStop=x ; y
-          2: split [Service] Old into [Service] User and [Service] ExecStart
-          2: added [Service] ExecStop = x ; y, since the default is now z
-          app.conf would go from release 1 to 2
-
-          """,
-      }
+    expect previewed(changes, "[DEFAULT]\n{key} = 9\n\n[s]\nt = 9\n", allow: "indent").exit_code
+      == 0
   })
 }
 
@@ -1097,8 +605,8 @@ test "a literal part or old default that would need quotes stops the upgrade" wi
       ("default b from ' x' to y", `the value in b = " x"`),
     )
 
-    changes = "allow literal\nallow backslash\nrelease 1\nrelease 2\nrelease 3\n{change}"
-    expect previewed_with(changes, "\na = x\\,y")
+    changes = "release 3\n{change}"
+    expect previewed(changes, "\na = x\\,y", allow: "literal backslash")
       == stop("{start} can't be read back without quotes, and `allow literal` adds none")
   })
 }
@@ -1124,10 +632,10 @@ test "a reference isn't left pointing at nothing, or moved beside another value"
 
 test "a reference from a continued value in another section stops a rename" with scenarios {
   with_tool(() => {
-    changes = "allow indent\nrelease 1\nrelease 2\nrename [base] deps to needs\n"
+    changes = "rename [base] deps to needs"
     reference = `{[base]deps}`
     text = "[base]\ndeps = pytest\n\n[testenv]\ndeps =\n    {reference}\n    mock\n"
-    expect previewed_with(changes, text) == broken_reference("[base] deps", reference, [
+    expect previewed(changes, text, allow: "indent") == broken_reference("[base] deps", reference, [
       "line 5: [testenv] deps = ⏎ {reference} ⏎ mock",
       "line 2: [base] deps = pytest",
     ])
