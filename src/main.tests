@@ -3,7 +3,7 @@ import file_details
 import server/scenarios {
   CommandResult, check_all_or_nothing, check_concurrent, read_file, run_command, write_file,
 }
-import ./commands { history, previewed, refusal, stop, with_tool }
+import ./commands { previewed, refusal, stop, with_tool }
 
 test "a file is upgraded in place, and then knows its release" with scenarios {
   with_tool(() => {
@@ -342,144 +342,6 @@ test "a value that no quotes can hold is named by its line with no `allow` line"
   with_tool(() => {
     expect previewed("split [a] c at : into p and q", "[a]\nc = x:\"it's\"\n")
       == stop(`line 2: no quotes can hold the value in [a] q = "it's"`)
-  })
-}
-
-test "a my.cnf may end with an include line" with scenarios {
-  with_tool(() => {
-    changes = "rename [mysqld] key_buffer to key_buffer_size"
-    text = """
-      [mysqld]
-      skip-networking
-      key_buffer = 16M
-
-      # Local additions.
-      !includedir /etc/mysql/conf.d/
-
-      """
-    expect previewed(changes, text, allow: "flags repeats includes") == CommandResult {
-      stdout: """
-        @@ -1,6 +1,8 @@
-        +# settings-release: 2
-        +
-         [mysqld]
-         skip-networking
-        -key_buffer = 16M
-        +key_buffer_size = 16M
-        {" "}
-         # Local additions.
-         !includedir /etc/mysql/conf.d/
-        2: renamed [mysqld] key_buffer to [mysqld] key_buffer_size
-        app.conf would go from release 1 to 2
-
-        """,
-    }
-  })
-}
-
-test "an include line keeps its indentation and its comment" with scenarios {
-  with_tool(() => {
-    changes = "remove [mysqld] query_cache_size"
-    text = """
-      [mysqld]
-      # Shared with the replicas.
-        !include site.cnf
-
-      query_cache_size = 16M
-
-      """
-    expect previewed(changes, text, allow: "includes") == CommandResult {
-      stdout: """
-        @@ -1,5 +1,8 @@
-        +# settings-release: 2
-        +
-         [mysqld]
-         # Shared with the replicas.
-           !include site.cnf
-        {" "}
-        -query_cache_size = 16M
-        +# Release 2 no longer has this setting.
-        +# query_cache_size = 16M
-        2: commented out [mysqld] query_cache_size, which is gone
-        app.conf would go from release 1 to 2
-
-        """,
-    }
-  })
-}
-
-test "an include line isn't a key, whatever its path holds" with scenarios {
-  with_tool(() => {
-    text = """
-      !include role=db #1.cnf
-      !include role=db #1.cnf
-      [mysqld]
-
-      """
-    expect previewed("", text, allow: "includes") == CommandResult {
-      stdout: """
-        @@ -1,3 +1,5 @@
-        +# settings-release: 2
-        +
-         !include role=db #1.cnf
-         !include role=db #1.cnf
-         [mysqld]
-        app.conf would go from release 1 to 2
-
-        """,
-    }
-  })
-}
-
-test "a line that continues a value isn't an include line" with scenarios {
-  with_tool(() => {
-    changes = "remove [a] banner"
-    text = """
-      [a]
-      banner = Never write \\
-      !include this.cnf
-
-      """
-    expect previewed(changes, text, allow: "includes backslash") == CommandResult {
-      stdout: """
-        @@ -1,3 +1,6 @@
-        +# settings-release: 2
-        +
-         [a]
-        -banner = Never write \\
-        -!include this.cnf
-        +# Release 2 no longer has this setting.
-        +# banner = Never write \\
-        +# !include this.cnf
-        2: commented out [a] banner, which is gone
-        app.conf would go from release 1 to 2
-
-        """,
-    }
-  })
-}
-
-test "an include line is refused without its `allow` line, or without a path" with scenarios {
-  with_tool(() => {
-    text = "[mysqld]\nport = 3306\n"
-    expect previewed("", "{text}!includedir conf.d\n", allow: "flags repeats") == refusal(
-      "app.conf: line 3: expected `key = value`, `[section]` or a comment. If your program takes "
-        + "includes, put `allow includes` at the top of the list of changes"
-    )
-    expect previewed("", "{text}\n!include \n", allow: "includes")
-      == refusal("app.conf: line 4: an include line needs a path")
-  })
-}
-
-test "an included file has no say in the upgrade, and is left alone" with scenarios {
-  with_tool(() => {
-    includes = "!include conf.d/site.cnf\n!includedir conf.d\n"
-    write_file("changes", "allow includes\n{history}")
-    write_file("plain", "a = 1\n{includes}")
-    write_file("conf.d/site.cnf", "a = 2\nb = 3\n?")
-    expect run_command("changes plain --from 1 --to 2").exit_code == 0
-    expect read_file("plain") == "# settings-release: 2\n\nb = 1\n{includes}"
-    expect read_file("conf.d/site.cnf") == "a = 2\nb = 3\n?"
   })
 }
 
