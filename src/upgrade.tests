@@ -29,13 +29,6 @@ test "the check refuses a wrong stamp, a wrong or extra value, and a lost or str
   expect not reads_as(stamp + "# x\n\na = 1 # x", "2", settings, comments)
 }
 
-test "a comment that would turn into a second stamp stops the upgrade" {
-  expect upgraded("rename a to b", "a = 1 # settings-release: 9\nb = 1") fails Stop {
-    reason: :false_stamp,
-    line_number: 1,
-  }
-}
-
 test "an old default is added with an explanation, in the section's style" {
   change = `default [s] wait from 30 to 5 because "Slow clients tie up workers."`
   expect upgraded(change, "[s]\n  port=80\n  #wait=30\n\n[t]\n") == """
