@@ -1,3 +1,6 @@
+import server/scenarios { CommandResult }
+import ./commands { previewed, refusal, with_tool }
+
 fn change(line: Str) -> Change { parse("release 1\n{line}").releases[0].changes[0] }
 
 fn problem(lines: Str) -> Text {
@@ -225,4 +228,38 @@ test "an `allow` line that's late, unknown or at odds with another is refused at
 
   refusal = Unreadable { line_number: 2, problem: reason }
   expect allowed(lines) fails refusal
+}
+
+test "a stray comma in a list of special values or new keys is refused" with scenarios {
+  with_tool(() => {
+    convert = "convert [a] t from m to s times 60 except"
+    (change, item) = each(
+      ("{convert} -1, and 0", "-1,"),
+      ("{convert} -1,0", "-1,0"),
+      ("split [a] t at : into x, and y", "x,"),
+    )
+
+    expect previewed(change, "[a]\nt = -1\n") == refusal(
+      "changes: line 3: `{item}` has a comma, so join the items with `and`, or use quotes if the "
+        + "comma is meant"
+    )
+  })
+}
+
+test "a comma in quotes is part of a special value" with scenarios {
+  with_tool(() => {
+    expect previewed(`convert [a] t from m to s times 60 except "1,5" and -1`, "[a]\nt = 1,5\n")
+      == CommandResult {
+        stdout: """
+          @@ -1,2 +1,4 @@
+          +# settings-release: 2
+          +
+           [a]
+           t = 1,5
+          2: converted [a] t from m to s
+          app.conf would go from release 1 to 2
+
+          """,
+      }
+  })
 }

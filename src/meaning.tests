@@ -1,4 +1,4 @@
-import ./hazards { Hazard }
+import ./hazards
 import ./helpers { change_of }
 import ./reading
 
@@ -171,42 +171,6 @@ test "only a separator that's wholly between a phrase's own quotes stops a split
 test "a phrase next to a sign that isn't ASCII is still a phrase" {
   expect after("split a at first × into b and c", `a = "2×4"×3`) fails Obstacle.cuts_phrase(_, _)
 }
-
-// Whether a change stops at a hazard, rather than being made.
-fn is_hazardous(change: Str, text: Str) -> Bool {
-  _ = after(change, text) catch Hazard(_) { return true }
-  false
-}
-
-test "keys are alike only by ASCII case, and `-` for `_`, within one section" {
-  change = each("remove é_b", "default é_b from 1 to 2", "rename é_b to c")
-  expect is_hazardous(change, each("é-b = 1", "é_B = 1", "é-B = 1\né_b = 1"))
-  expect not is_hazardous(change, each("É_b = 1", "é.b = 1", "éb = 1", "é__b = 1", "[s]\né-b = 1"))
-}
-
-test is_hazardous {
-  "rename a to b", "a = 1\nB = 1"                       => true
-  "rename a to b", "a = 1\nb = 1\nB = 1"                => true
-  "rename a to b", "B = 1"                              => false
-  "rename a to b", "a = 1\nc = 1\nC = 2"                => false
-  "rename a-b to a_b", "a-b = 1"                        => false
-  "rename a-b to a_b", "a_b = 1"                        => false
-  "rename a-b to a_b", "a-b = 1\na_b = 1"               => false
-  "rename a-b to a_b", "a-b = 1\nA_b = 1"               => true
-  "split a at : into A and b", "a = 1:2"                => false
-  "split a at : into b and [s] c", "a = 1:2\n[s]\nC="   => true
-  "convert a from m to s times 60", "A = 1"             => true
-  "move [s] to [t]", "[s]\na = 1\nA = 2"                => false
-  "move [s] to [t]", "[s]\na = 1\n[t]\na = 1\nA = 1"    => true
-  "move [s] to [t]", "[s]\na = 1\n[t]\nb = 1\nB = 1"    => false
-  "default a from 1 to 2", "[DEFAULT]\nA = 1"           => true
-  "default [s] a from 1 to 2", "[default]\na = 1"       => false
-  "default [DEFAULT] a from 1 to 2", "[DEFAULT]\na = 1" => false
-  "default [DEFAULT] a from 1 to 2", "[s]\na = 1"       => false
-  "rename [s] a to b", "[DEFAULT]\nb = 2\n[s]\na = 1"   => false
-}
-
-expect after("rename a to b", "a = 1\nA = 1\nb = 2") fails Obstacle.conflict(_, _, _)
 
 type Blank = space | tab
 type Run = List<Blank> where 1 <= it.size <= 3

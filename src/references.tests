@@ -1,6 +1,8 @@
 // Tries every change on small files whose values refer to each other. A plain model expands each
 // reference, as her program would, before the change and after it.
 
+import server/scenarios { CommandResult }
+import ./commands { previewed, stop, with_tool }
 import ./hazards { Hazard }
 import ./helpers { history_of, upgraded }
 import ./reading
@@ -203,4 +205,63 @@ test "a split doesn't cut a reference to one of her keys" {
   expect culprit(split, "a = {value}\n[s]\nk = x:80") == `${s:k}`
   expect culprit(split, "a = {value}") is none
   expect culprit("split a at last : into b and c", "a = {value}:80\n[s]\nk = x") is none
+}
+
+fn broken_reference(target: Str, reference: Str, lines: [Str]) -> CommandResult {
+  stop("""
+    can't upgrade to release 2: a value refers to {target}, and would then find another value or none
+      {lines.join("\n  ")}
+    References are never rewritten, so write the value out in place of {reference}.
+    """)
+}
+
+test "a reference isn't left pointing at nothing, or moved beside another value" with scenarios {
+  with_tool(() => {
+    change = each("rename [s] base to root", "rename [s] log to [t] log")
+    expect previewed(change, "[s]\nbase = /srv\nlog = %(base)s/log\n[t]\nbase = /tmp\n")
+      == broken_reference("[s] base", "%(base)s", [
+        "line 3: [s] log = %(base)s/log",
+        "line 2: [s] base = /srv",
+      ])
+  })
+}
+
+test "a reference from a continued value in another section stops a rename" with scenarios {
+  with_tool(() => {
+    changes = "rename [base] deps to needs"
+    reference = `{[base]deps}`
+    text = "[base]\ndeps = pytest\n\n[testenv]\ndeps =\n    {reference}\n    mock\n"
+    expect previewed(changes, text, allow: "indent") == broken_reference("[base] deps", reference, [
+      "line 5: [testenv] deps = ⏎ {reference} ⏎ mock",
+      "line 2: [base] deps = pytest",
+    ])
+  })
+}
+
+test "a key is respelled, and references move along with what they refer to" with scenarios {
+  with_tool(() => {
+    changes = """
+      rename [s] max-conn to max_conn
+      default [s] max_conn from 100 to 151
+      move [s] to [t]
+      """
+    expect previewed(changes, "[s]\nmax-conn = 500\nbase = $\{HOME}/srv\nlog = %(base)s/log\n")
+      == CommandResult {
+        stdout: """
+          @@ -1,4 +1,6 @@
+          -[s]
+          -max-conn = 500
+          +# settings-release: 2
+          +
+          +[t]
+          +max_conn = 500
+           base = $\{HOME}/srv
+           log = %(base)s/log
+          2: renamed [s] max-conn to [s] max_conn
+          2: moved 3 keys from [s] to [t]
+          app.conf would go from release 1 to 2
+
+          """,
+      }
+  })
 }

@@ -1,3 +1,6 @@
+import server/scenarios { CommandResult }
+import ./commands { previewed, stop, with_tool }
+
 fn shown(value: Str, separator: Str, count: Int, cuts: Cuts) -> Text? {
   cut(value, separator, count, cuts)?.parts.join("|")
 }
@@ -21,4 +24,57 @@ test shown {
   "a    b", "  ", 3, :all   => "a||b"
   "a\t\tb", "\t", 3, :all   => "a||b"
   "80×24", "×", 2, :all     => "80|24"
+}
+
+const split_command = `split [a] cmd at first " " into prog and args`
+
+test "a split stops at a separator within a quoted phrase" with scenarios {
+  with_tool(() => {
+    expect previewed(split_command, "[a]\ncmd = \"/opt/my prog\" -v\n") == stop("""
+      can't upgrade to release 2: a value can't be split into [a] prog and [a] args without cutting a quoted phrase
+        line 2: [a] cmd = "/opt/my prog" -v
+      Only you know what those quotes mean, so set the new keys by hand, in place of the old one.
+      If it still stops, give the old key a value with no quotes for now, and set them after upgrading.
+      """)
+  })
+}
+
+test "a part that has a whole phrase keeps its quotes" with scenarios {
+  with_tool(() => {
+    expect previewed(split_command, "[a]\ncmd = sh -c \"a b\"\n") == CommandResult {
+      stdout: """
+        @@ -1,2 +1,5 @@
+        +# settings-release: 2
+        +
+         [a]
+        -cmd = sh -c "a b"
+        +prog = sh
+        +args = -c "a b"
+        2: split [a] cmd into [a] prog and [a] args
+        app.conf would go from release 1 to 2
+
+        """,
+    }
+  })
+}
+
+test "extra blanks don't shift the parts of a split" with scenarios {
+  with_tool(() => {
+    change = `split [s] run at first " " into user and program and args`
+    expect previewed(change, "[s]\nrun = www  /bin/prog\t-v  -x\n") == CommandResult {
+      stdout: """
+        @@ -1,2 +1,6 @@
+        +# settings-release: 2
+        +
+         [s]
+        -run = www  /bin/prog\t-v  -x
+        +user = www
+        +program = /bin/prog
+        +args = -v  -x
+        2: split [s] run into [s] user and [s] program and [s] args
+        app.conf would go from release 1 to 2
+
+        """,
+    }
+  })
 }

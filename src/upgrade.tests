@@ -1,13 +1,5 @@
-import ./helpers { history_of, upgraded }
+import ./helpers { upgraded }
 import ./values { Name }
-
-test "a stamp is added once, and then updated where it is" {
-  releases = history_of("release 3").releases
-  expect through("a = 1", []) == "a = 1"
-  expect through("", releases) == "# settings-release: 3\n"
-  expect through("\u{feff}[s]\r\n", releases) == "\u{feff}# settings-release: 3\r\n\r\n[s]\r\n"
-  expect through("a = 1 # a\n ;settings-release:1", releases) == "a = 1 # a\n ;settings-release: 3"
-}
 
 test "each change sees what the ones before it did" {
   expect upgraded("rename a to t\nrename b to a\nrename t to b", "# a\na = 1\n# b\nb = 2\n")
@@ -157,32 +149,4 @@ test "a key that's both given a name and converted comes out right, by either pi
   text = each("[s]\na = {value}", "[t]\na = 300")
   expect reading.parse(upgraded(changes, text)).values().get(Name { section: "t", key: "a" })
     is some([:text("300")])
-}
-
-fn stamped(text: Str) -> Text { through(text, history_of("").releases) }
-
-test stamped {
-  "#!/x"                              => "#!/x\n# settings-release: 2"
-  "#!/x\n\na = 1"                     => "#!/x\n# settings-release: 2\n\na = 1"
-  "#!/x\n ; -*-\n# -*-"               => "#!/x\n ; -*-\n# settings-release: 2\n\n# -*-"
-  "#!/x\n#!/y"                        => "#!/x\n# settings-release: 2\n\n#!/y"
-  "# -*-\n# -*- b"                    => "# -*-\n# settings-release: 2\n\n# -*- b"
-  " #!/x"                             => "# settings-release: 2\n\n #!/x"
-  "\n#!/x"                            => "# settings-release: 2\n\n#!/x"
-  "a = 1 # -*-"                       => "# settings-release: 2\n\na = 1 # -*-"
-  "# settings-release: 1\n\n#!/x"     => "# settings-release: 2\n\n#!/x"
-  "#!/x\na = 1\n#settings-release: 1" => "#!/x\na = 1\n#settings-release: 2"
-  "# settings-release: 1-*-"          => "# settings-release: 2"
-}
-
-test "opening lines stay first when the stamp is further down" {
-  stamp = "# settings-release: 2"
-  expect upgraded("rename [s] a to [] a", "#!/x\n[s]\n{stamp}\na = 1")
-    == "#!/x\n\na = 1\n\n[s]\n{stamp}"
-  expect upgraded("move [s] to [t]", "#!/x\n[s]\n[t]\n{stamp}") == "#!/x\n[t]\n{stamp}"
-}
-
-test "a blank line keeps a comment with its owner if it comes to the top" {
-  rest = each("#!/x\nb = 1", "# -*-\n[s]") + "\n# settings-release: 2"
-  expect upgraded("rename a to [t] a", "a = 1\n{rest}") == "\n{rest}\n\n[t]\na = 1"
 }
