@@ -56,10 +56,36 @@ fn other(group: Group) -> Group {
   if group is :red { :blue } else { :red }
 }
 
-fn written(rows: [Row]) -> (Text, List<Pair>) {
-  var text = "", pairs = List<Pair>()
+// What a drawn setting is made into, if the dialect has that.
+type Form = plain | flag | continued(List<Among>, Margin, Looks)
+type Among = blank | comment(Margin)
+
+table Looks | spelling: Str {
+  word      | "x # y"
+  key       | "a=1"
+  header    | "[red]"
+}
+
+// Which row each include line goes above, and its margin.
+type Includes = List<(u8, Margin)> where it.size <= 4
+
+// A file of these rows, with as much of the rest as the dialect allows. Each comment has its row's
+// number. Under `allow indent`, a row that's deeper than a key continues that one's value too.
+fn written(
+  rows: [Row],
+  dialect: Dialect = Dialect {},
+  forms: [Form] = [],
+  includes: [(u8, Margin)] = [],
+) -> Text {
+  var text = "", slots = List<Slot>()
   var group: Group? = none
   for number, row in rows {
+    for serial, (at, margin) in includes {
+      if dialect.has_includes and Int(at) % rows.size == number {
+        text.add("{margin.spelling}!include a={serial} ;x\n")
+      }
+    }
+
     comment = " # note {number}."
     match row {
       :blank => text.add("\n")
@@ -69,17 +95,42 @@ fn written(rows: [Row]) -> (Text, List<Pair>) {
         text.add("[{next.name}]{if has_comment { comment } else { "" }}\n")
       }
       :setting(word, first, second, margin, has_comment) => {
-        slot = Slot { group, word }
-        if pairs.any(pair => pair.slot == slot) { continue }
+        if not dialect.has_repeats and slots.has(Slot { group, word }) { continue }
+        slots.push(Slot { group, word })
         value = if second is some(digit) { "{first}:{digit}" } else { "{first}" }
-        pairs.push(Pair { slot, value })
-        text.add("{margin.spelling}{word.name}={value}")
-        text.add("{if has_comment { comment } else { "" }}\n")
+        tail = if has_comment { comment } else { "" }
+        text.add(margin.spelling + word.name)
+        text.add(match forms.get(number) else Form.plain {
+          :flag if dialect.has_flags => "{tail}\n"
+          :continued(among, deeper, looks) if dialect.continuation is some(continuation) => {
+            (mark, lead) = if continuation is :backslash {
+              ("\\", "")
+            } else {
+              ("", "{margin.spelling} ")
+            }
+
+            "={value}{mark}\n{lines_among(among, number, continuation)}"
+              + "{lead}{deeper.spelling}{looks.spelling}\n"
+          }
+          else => "={value}{tail}\n"
+        })
       }
     }
   }
 
-  (text, pairs)
+  text
+}
+
+fn lines_among(lines: [Among], number: Int, continuation: Continuation) -> Text {
+  var text = ""
+  for at, among in lines {
+    match among {
+      :blank => if continuation is :indent { text.add("\n") }
+      :comment(margin) => text.add("{margin.spelling}# note {number}-{at}.\n")
+    }
+  }
+
+  text
 }
 
 fn Step.line(self) -> Text? {
@@ -143,6 +194,13 @@ fn expected(start: [Pair], steps: [Step]) -> List<Pair>? {
   }
 
   pairs
+}
+
+// The steps that a list of changes can have.
+fn playable(drawn: [Step]) -> List<Step> { drawn.filter(step => step.line() is not none) }
+
+fn has_to_stop(text: Str, steps: [Step]) -> Bool {
+  expected(pairs_in(read_plainly(text)), steps) is none
 }
 
 fn releases_of(steps: [Step]) -> List<Release> {
@@ -266,12 +324,6 @@ fn read_plainly(text: Str, dialect: Dialect = Dialect {}) -> List<Seen> {
   seen
 }
 
-// The key that has each of her comments, by the comment's number.
-fn owners(text: Str) -> Map<Text, Slot?> {
-  Map.of_pairs(read_plainly(text)
-    .filter_map(line => { (copy try line.text.cut_text("# note ").1, line.owner) }))
-}
-
 // The key that has this one's comments after a step.
 fn Step.heir(self, slot: Slot) -> Slot? {
   match self {
@@ -283,18 +335,6 @@ fn Step.heir(self, slot: Slot) -> Slot? {
   }
 }
 
-// The key that should have each of her comments after these steps.
-fn heirs(text: Str, steps: [Step]) -> Map<Text, Slot?> {
-  var found = owners(text)
-  for step in steps {
-    for _, edit owner in found {
-      if owner is some(slot) { owner = step.heir(slot) }
-    }
-  }
-
-  found
-}
-
 type Rows = List<Row> where it.size <= 20
 type Steps = List<Step> where it.size <= 6
 
@@ -302,10 +342,10 @@ test "an upgrade stops exactly when it has to, and otherwise loses nothing" (
   rows: Rows,
   drawn: Steps,
 ) {
-  (text, start) = written(rows)
-  steps = drawn.filter(step => step.line() is not none)
+  text = written(rows)
+  steps = playable(drawn)
   releases = releases_of(steps)
-  pairs = expected(start, steps) else {
+  pairs = expected(pairs_in(read_plainly(text)), steps) else {
     expect report.describe(reading.parse(text), releases) fails report.Stopped { .. }
     expect upgrade.through(text, releases) fails meaning.Obstacle(_)
     return
@@ -320,7 +360,7 @@ test "an upgrade stops exactly when it has to, and otherwise loses nothing" (
     expect upgraded.count("# note {number}.") == text.count("# note {number}.")
   }
 
-  expect owners(upgraded) == heirs(text, steps)
+  expect_comments_follow(text, steps, upgraded)
 }
 
 // Whether a step is about this line.
@@ -343,7 +383,7 @@ fn told_apart(text: Str, endings: u32) -> List<Text> {
 
 // The lines of the upgraded text, each with its ending, or none if the upgrade has to stop.
 fn upgraded_lines(rows: [Row], lines: [Text], steps: [Step]) -> List<Text>? {
-  _ = try expected(written(rows).1, steps)
+  if has_to_stop(written(rows), steps) { return none }
   upgrade.through(lines.join(""), releases_of(steps)).split_inclusive('\n').map(line => copy line)
 }
 
@@ -352,8 +392,8 @@ test "lines that no change is about keep their text, their endings and their ord
   drawn: Steps,
   endings: u32,
 ) {
-  steps = drawn.filter(step => step.line() is not none)
-  lines = told_apart(written(rows).0, endings)
+  steps = playable(drawn)
+  lines = told_apart(written(rows), endings)
   after = upgraded_lines(rows, lines, steps) else return
   var untouched = List<Text>()
   for at, line in read_plainly(lines.join("")) {
@@ -367,7 +407,7 @@ test "lines that no change is about keep their text, their endings and their ord
 
 test "blank lines come and go only next to an edit" (rows: Rows, step: Step, endings: u32) {
   if step.line() is none { return }
-  lines = told_apart("# settings-release: 0\n" + written(rows).0 + "# end", endings)
+  lines = told_apart("# settings-release: 0\n" + written(rows) + "# end", endings)
   after = upgraded_lines(rows, lines, [step]) else return
   seen = read_plainly(lines.join(""))
   var start = 0
@@ -389,9 +429,9 @@ test "a byte-order mark and a missing final newline are kept, and change nothing
   rows: Rows,
   drawn: Steps,
 ) {
-  (text, start) = written(rows)
-  steps = drawn.filter(step => step.line() is not none)
-  if expected(start, steps) is none { return }
+  text = written(rows)
+  steps = playable(drawn)
+  if has_to_stop(text, steps) { return }
   releases = releases_of(steps)
   upgraded = upgrade.through(text, releases)
   expect upgrade.through("\u{feff}{text}", releases) == "\u{feff}{upgraded}"
@@ -416,9 +456,9 @@ test "a comment between two keys goes with the one that it seems to belong to" {
     :setting(:b, 1, none, each(Margin.all), true),
   ]
 
-  text = written(rows).0
+  text = written(rows)
   step = Step.rename(Slot { group: none, word: :a }, Slot { group: :red, word: :a })
-  expect owners(upgrade.through(text, releases_of([step]))) == heirs(text, [step])
+  expect_comments_follow(text, [step], upgrade.through(text, releases_of([step])))
 }
 
 // Whether a step would give this key its value, had she set another that she hasn't.
@@ -445,17 +485,19 @@ test "she's asked to check each replacement that she set without its old key" (
   rows: Rows,
   step: Step,
 ) {
-  (text, start) = written(rows)
-  if step.line() is none or expected(start, [step]) is none { return }
+  text = written(rows)
+  if step.line() is none or has_to_stop(text, [step]) { return }
+  start = pairs_in(read_plainly(text))
   alone = start.filter(pair => step.stands_in(pair.slot, start))
   expect to_check(text, [step]) == Set.of(alone.map(pair => "{pair.slot.name()}"))
 }
 
 test "she's never told that she set a key that isn't in her file" (rows: Rows, drawn: Steps) {
-  (text, start) = written(rows)
-  steps = drawn.filter(step => step.line() is not none)
-  if expected(start, steps) is none { return }
-  expect Set.of(start.map(pair => "{pair.slot.name()}")).has_all(to_check(text, steps))
+  text = written(rows)
+  steps = playable(drawn)
+  if has_to_stop(text, steps) { return }
+  hers = pairs_in(read_plainly(text)).map(pair => "{pair.slot.name()}")
+  expect Set.of(hers).has_all(to_check(text, steps))
 }
 
 test "she's told to delete one of two settings exactly if both are in her file" (
@@ -463,7 +505,7 @@ test "she's told to delete one of two settings exactly if both are in her file" 
   drawn: Steps,
 ) {
   releases = releases_of(drawn)
-  _ = report.describe(reading.parse(written(rows).0), releases) catch report.Stopped(stopped) {
+  _ = report.describe(reading.parse(written(rows)), releases) catch report.Stopped(stopped) {
     expect stopped.explanation.contains("delete") == (stopped.explanation.count("\n  line ") == 2)
   }
 }
@@ -473,9 +515,9 @@ test "opening lines stay first, and no key's comment becomes one, wherever the s
   drawn: Steps,
   stamp_at: u8?,
 ) {
-  (plain, start) = written(rows)
-  steps = drawn.filter(step => step.line() is not none)
-  if expected(start, steps) is none { return }
+  plain = written(rows)
+  steps = playable(drawn)
+  if has_to_stop(plain, steps) { return }
 
   // Every comment would be an opening line if it came first.
   var lines = (each("", "#!/bin/prog \r\n") + plain.replace(".", ". -*-")).split_inclusive('\n')
@@ -489,7 +531,7 @@ test "opening lines stay first, and no key's comment becomes one, wherever the s
   upgraded = upgrade.through(text, releases)
   expect upgraded.starts_with(opening_of(text))
   expect stamp_at is not none or upgraded.starts_with("{opening_of(text)}# settings-release: ")
-  expect owners(upgraded) == heirs(text, steps)
+  expect_comments_follow(text, steps, upgraded)
   expect upgrade.through("\u{feff}{text}", releases) == "\u{feff}{upgraded}"
 }
 
@@ -506,59 +548,11 @@ test "a comment that moves up to the top stays with its key" {
   top = each("", "#!/bin/prog\n")
   text = "{top}a=1{each("", " # note 0. -*-")}\n# note 1. -*-\nb=1\n# settings-release: 0\n"
   upgraded = upgrade.through(text, releases_of(steps))
-  expect upgraded.starts_with(top) and owners(upgraded) == heirs(text, steps)
-}
-
-// What a drawn setting is made into, if the dialect has that.
-type Form = plain | flag | continued(List<Among>, Margin, Looks)
-type Among = blank | comment(Margin)
-
-table Looks | spelling: Str {
-  word      | "x # y"
-  key       | "a=1"
-  header    | "[red]"
+  expect upgraded.starts_with(top)
+  expect_comments_follow(text, steps, upgraded)
 }
 
 type Drafts = List<(Row, Form)> where it.size <= 12
-
-// Which draft each include line goes above, and its margin.
-type Includes = List<(u8, Margin)> where it.size <= 4
-
-// Under `allow indent`, a row that happens to be deeper than a key continues that one's value too.
-fn written_in(dialect: Dialect, drafts: Drafts, includes: [(u8, Margin)] = []) -> Text {
-  var text = ""
-  for number, (row, form) in drafts {
-    for serial, (at, margin) in includes {
-      if Int(at) % drafts.size == number { text.add("{margin.spelling}!include a={serial} ;x\n") }
-    }
-
-    line = written([row]).0.replace("note 0.", "note {number}.")
-    (name, some(rest)) = line.cut('=') else {
-      text.add(line)
-      continue
-    }
-
-    value = rest.cut(' ').0.trim()
-    match form {
-      :flag => text.add(name + rest[value.size..])
-      :continued(lines, margin, looks) if dialect.continuation is some(continuation) => {
-        text.add("{name}={value}{if continuation is :backslash { "\\" } else { "" }}\n")
-        for at, among in lines {
-          match among {
-            :blank => if continuation is :indent { text.add("\n") }
-            :comment(own) => text.add("{own.spelling}# note {number}-{at}.\n")
-          }
-        }
-
-        lead = if continuation is :indent { "{name[..name.size - 1]} " } else { "" }
-        text.add("{lead}{margin.spelling}{looks.spelling}\n")
-      }
-      else => text.add(line)
-    }
-  }
-
-  text
-}
 
 fn pairs_in(seen: [Seen]) -> List<Pair> {
   var lines = Map<(Slot, Int, Int), List<Text>>(), includes_above = 0
@@ -594,28 +588,29 @@ fn has_room(seen: [Seen], step: Step, pair: Pair) -> Bool {
   pair.slot.group == start or (pair.slot.group is not none and can_add_header)
 }
 
-// The numbers of her comments. On a continued value's lines, what looks like one is value.
-fn notes_in(seen: [Seen]) -> List<Text> {
-  seen.filter_map(line => {
-    if line.value is some(value) and value.has('#') { return none }
-    copy try line.text.cut_text("# note ").1
-  })
-}
+fn Seen.note(self) -> Text? { copy try @text.cut_text("# note ").1 }
 
-// The occurrence that should have each of these comments after these steps.
-fn occurrence_heirs(seen: [Seen], notes: [Text], steps: [Step]) -> List<Text> {
+// Each of her comments, with the occurrence that should have it after these steps.
+fn owners(seen: [Seen], steps: [Step], skipped: [Text]) -> List<Text> {
   seen
     .filter_map(line => {
-      note = try line.text.cut_text("# note ").1
-      if not notes.has(note) { return none }
+      note = try line.note()
+      if skipped.has(note) { return none }
       var owner = line.owner
       for step in steps {
         if owner is some(slot) { owner = step.heir(slot) }
       }
 
-      if owner is some(slot) { "{note} {slot.spelled()} {line.occurrence}" } else { copy note }
+      if owner is some(slot) { "{note} {slot.spelled()} {line.occurrence}" } else { note }
     })
     .sorted()
+}
+
+fn expect_comments_follow(text: Str, steps: [Step], upgraded: Str, dialect: Dialect = Dialect {}) {
+  // In a continued or literal value, what looks like a comment is value.
+  before = read_plainly(text, dialect)
+  in_values = before.filter(line => (line.value else "").has('#')).filter_map(line => line.note())
+  expect owners(read_plainly(upgraded, dialect), [], in_values) == owners(before, steps, in_values)
 }
 
 fn continues_flag(seen: [Seen]) -> Bool {
@@ -636,7 +631,7 @@ fn expect_as_modeled(dialect: Dialect, text: Str, drawn: [Step]) {
   expect layout.render(file) == text
 
   // Every step is checked, since most long histories end in a stop.
-  all_steps = drawn.filter(step => step.line() is not none)
+  all_steps = playable(drawn)
   var stepwise = upgrade.through(text, releases_of([]), dialect)
   for count in 1..=all_steps.size {
     steps = all_steps[..count]
@@ -676,37 +671,27 @@ fn expect_as_modeled(dialect: Dialect, text: Str, drawn: [Step]) {
     after = read_plainly(upgraded, dialect)
     expect pairs_in(after).group_by(pair => pair.slot) == pairs.group_by(pair => pair.slot)
     expect includes_after(after, []) == includes_after(before, steps)
-    notes = notes_in(before)
-    expect occurrence_heirs(after, notes, []) == occurrence_heirs(before, notes, steps)
+    expect_comments_follow(text, steps, upgraded, dialect)
     stepwise = upgrade.through(stepwise, releases.last_items(1), dialect)
     expect stepwise == upgraded
   }
 }
 
-test "repeated keys, flags and continued values keep their values, their order and their comments" (
-  drafts: Drafts,
-  drawn: Steps,
-) {
-  continuations: List<Continuation?> = [none, :backslash, :indent]
-  dialect = Dialect { has_repeats: true, has_flags: true, continuation: continuations[each(0..3)] }
-  expect_as_modeled(dialect, written_in(dialect, drafts), drawn)
-}
-
-test "a literal value keeps what looks like its comment, whatever else is allowed" (
+test "every dialect keeps its values, their order, their comments and its include lines" (
   drafts: Drafts,
   includes: Includes,
   drawn: Steps,
 ) {
+  set_time_limit(120s)
   continuations: List<Continuation?> = [none, :backslash, :indent]
-  dialect = Dialect {
-    has_repeats: true,
-    has_flags: true,
-    has_includes: true,
-    is_literal: true,
-    continuation: continuations[each(0..3)],
-  }
+  plain = Dialect { has_repeats: true, has_flags: true, continuation: continuations[each(0..3)] }
+  including = Dialect { ..plain, has_includes: true }
 
-  expect_as_modeled(dialect, written_in(dialect, drafts, includes), drawn)
+  // With `each` here too, these would share out the runs, and each would get a third as many files.
+  for dialect in [plain, including, Dialect { ..including, is_literal: true }] {
+    text = written(drafts.map(draft => draft.0), dialect, drafts.map(draft => draft.1), includes)
+    expect_as_modeled(dialect, text, drawn)
+  }
 }
 
 test "each line is a key or more of a value, by however many backslashes end the one above" {
@@ -732,17 +717,6 @@ test "no key or header joins an indented value when the lines between them go" {
   )
 
   expect_as_modeled(Dialect { has_repeats: true, continuation: :indent }, text, [step])
-}
-
-test "include lines keep their text, their comments, their section and the keys on each side" (
-  drafts: Drafts,
-  includes: Includes,
-  drawn: Steps,
-) {
-  continuations: List<Continuation?> = [none, :backslash, :indent]
-  continuation = continuations[each(0..3)]
-  dialect = Dialect { has_repeats: true, has_flags: true, has_includes: true, continuation }
-  expect_as_modeled(dialect, written_in(dialect, drafts, includes), drawn)
 }
 
 // Drawn files seldom have an include line just where a change would pass it.
