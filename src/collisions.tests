@@ -1,342 +1,16 @@
-// Tries upgrades with so few names that keys keep landing on each other, in untidy files. A plain
-// list of settings says whether each one has to stop, and what it has to leave. A plain reader says
-// which key has each comment.
+// Tries drawn upgrades, in which keys keep landing on each other, against the plain model.
 
-import ./change_list
-import ./changes { Release }
 import ./dialects { Continuation, Dialect }
-import ./document
-import ./layout
+import ./drafts {
+  Drafts, Includes, Margin, Row, Rows, Slot, Step, Steps, playable, releases_of, written,
+}
 import ./meaning
+import ./plain_model { expect_as_modeled, expect_comments_follow, expected, has_to_stop, stands_in }
+import ./plain_reader { Seen, opening_of, pairs_in, read_plainly }
 import ./reading
 import ./report
-import ./stops { Stop }
 import ./upgrade
-import ./values { Name, Value }
-
-type Group = red | blue
-type Word = a | b
-type Digit = Int where 1 <= it <= 2
-
-table Margin    | spelling: Str {
-  flush         | ""
-  one_space     | " "
-  two_spaces    | "  "
-  four_spaces   | "    "
-  nine_spaces   | "         "
-  tab           | "\t"
-  two_tabs      | "\t\t"
-  space_and_tab | " \t"
-}
-
-data Slot { group: Group?, word: Word }
-
-// A flag's value is "flag", and a continued value has line breaks.
-data Pair { slot: Slot, value: Text, includes_above: Int = 0 }
-
-type Row =
-  | blank
-  | comment(Margin)
-  | header(Group, has_comment: Bool)
-  | setting(Word, Digit, second: Digit?, Margin, has_comment: Bool)
-
-type Step =
-  | rename(Slot, Slot)
-  | move(Group)
-  | split(Slot, Slot, Slot)
-  | double(Slot, Slot)
-  | new_default(Slot, Digit)
-  | remove(Slot)
-
-fn Slot.spelled(self) -> Text { "[{@group?.name else ""}] {@word.name}" }
-
-fn Slot.name(self) -> Name { Name { section: @group?.name else "", key: @word.name } }
-
-fn other(group: Group) -> Group {
-  if group is :red { :blue } else { :red }
-}
-
-// What a drawn setting is made into, if the dialect has that.
-type Form = plain | flag | continued(List<Among>, Margin, Looks)
-type Among = blank | comment(Margin)
-
-table Looks | spelling: Str {
-  word      | "x # y"
-  key       | "a=1"
-  header    | "[red]"
-}
-
-// Which row each include line goes above, and its margin.
-type Includes = List<(u8, Margin)> where it.size <= 4
-
-// A file of these rows, with as much of the rest as the dialect allows. Each comment has its row's
-// number. Under `allow indent`, a row that's deeper than a key continues that one's value too.
-fn written(
-  rows: [Row],
-  dialect: Dialect = Dialect {},
-  forms: [Form] = [],
-  includes: [(u8, Margin)] = [],
-) -> Text {
-  var text = "", slots = List<Slot>()
-  var group: Group? = none
-  for number, row in rows {
-    for serial, (at, margin) in includes {
-      if dialect.has_includes and Int(at) % rows.size == number {
-        text.add("{margin.spelling}!include a={serial} ;x\n")
-      }
-    }
-
-    comment = " # note {number}."
-    match row {
-      :blank => text.add("\n")
-      :comment(margin) => text.add("{margin.spelling}{comment.trim()}\n")
-      :header(next, has_comment) => {
-        group = next
-        text.add("[{next.name}]{if has_comment { comment } else { "" }}\n")
-      }
-      :setting(word, first, second, margin, has_comment) => {
-        if not dialect.has_repeats and slots.has(Slot { group, word }) { continue }
-        slots.push(Slot { group, word })
-        value = if second is some(digit) { "{first}:{digit}" } else { "{first}" }
-        tail = if has_comment { comment } else { "" }
-        text.add(margin.spelling + word.name)
-        text.add(match forms.get(number) else Form.plain {
-          :flag if dialect.has_flags => "{tail}\n"
-          :continued(among, deeper, looks) if dialect.continuation is some(continuation) => {
-            (mark, lead) = if continuation is :backslash {
-              ("\\", "")
-            } else {
-              ("", "{margin.spelling} ")
-            }
-
-            "={value}{mark}\n{lines_among(among, number, continuation)}"
-              + "{lead}{deeper.spelling}{looks.spelling}\n"
-          }
-          else => "={value}{tail}\n"
-        })
-      }
-    }
-  }
-
-  text
-}
-
-fn lines_among(lines: [Among], number: Int, continuation: Continuation) -> Text {
-  var text = ""
-  for at, among in lines {
-    match among {
-      :blank => if continuation is :indent { text.add("\n") }
-      :comment(margin) => text.add("{margin.spelling}# note {number}-{at}.\n")
-    }
-  }
-
-  text
-}
-
-fn Step.line(self) -> Text? {
-  match self {
-    :rename(from, to) if from != to => "rename {from.spelled()} to {to.spelled()}"
-    :move(from) => "move [{from.name}] to [{other(from).name}]"
-    :split(from, first, second) if first != second => {
-      "split {from.spelled()} at : into {first.spelled()} and {second.spelled()}"
-    }
-    :double(from, to) => "convert {from.spelled()} into {to.spelled()} from pairs to socks times 2"
-    :new_default(slot, digit) => "default {slot.spelled()} from {digit} to 9"
-    :remove(slot) => "remove {slot.spelled()}"
-    else => none
-  }
-}
-
-// What a step makes of one setting, or none if its value doesn't suit the step.
-fn Step.images(self, pair: Pair) -> List<Pair>? {
-  match self {
-    :rename(from, slot) if pair.slot == from => [Pair { ..pair, slot }]
-    :move(from) if pair.slot.group == from => {
-      [Pair { ..pair, slot: Slot { ..pair.slot, group: other(from) } }]
-    }
-    :split(from, first, second) if pair.slot == from => {
-      if pair.value.has('\n') { return none }
-      (left, right) = pair.value.cut(':')
-      [Pair { ..pair, slot: first, value: left }, Pair { ..pair, slot: second, value: try right }]
-    }
-    :double(from, slot) if pair.slot == from => [
-      Pair { ..pair, slot, value: "{2 * try pair.value.to_int()}" },
-    ]
-    :remove(slot) if pair.slot == slot => []
-    else => [pair]
-  }
-}
-
-// The settings after these steps, or none if the upgrade has to stop.
-fn expected(start: [Pair], steps: [Step]) -> List<Pair>? {
-  var pairs = copy start
-  for step in steps {
-    // The values that each key gets from each old one.
-    var lists = Map<Slot, Map<Slot, List<Pair>>>()
-    for pair in pairs {
-      for image in try step.images(pair) {
-        lists.get_or_insert(image.slot, Map()).get_or_insert(pair.slot, []).push(image)
-      }
-    }
-
-    var next = List<Pair>()
-    for _, by_source in lists {
-      offers = by_source.values()
-      if offers.any(offer => offer != offers[0]) { return none }
-      next.extend(offers[0])
-    }
-
-    if step is :new_default(slot, digit) and not next.any(pair => pair.slot == slot) {
-      next.push(Pair { slot, value: "{digit}" })
-    }
-
-    pairs = next
-  }
-
-  pairs
-}
-
-// The steps that a list of changes can have.
-fn playable(drawn: [Step]) -> List<Step> { drawn.filter(step => step.line() is not none) }
-
-fn has_to_stop(text: Str, steps: [Step]) -> Bool {
-  expected(pairs_in(read_plainly(text)), steps) is none
-}
-
-fn releases_of(steps: [Step]) -> List<Release> {
-  var history = "release first\n"
-  for number, line in steps.filter_map(step => step.line()) {
-    history.add("release {number}\n{line}\n")
-  }
-
-  change_list.parse(history).releases
-}
-
-// A line, with its section, the key that it sets or is a comment on, and its share of that key's
-// value. The comments above a header count as part of its section.
-data Seen {
-  text: Text,
-  group: Group?,
-  owner: Slot? = none,
-  occurrence: Int = 0,
-  value: Text? = none,
-  is_header: Bool = false,
-  is_include: Bool = false,
-  comments: List<Text> = [],  // an include line's own
-}
-
-// The blanks that an editor shows before a line.
-fn shown_margin(line: Str, tab_width: Int) -> Text {
-  var shown = ""
-  for blank in line[..line.size - line.trim_start().size].bytes {
-    shown.push(' ')
-    while blank == '\t' and shown.size % tab_width != 0 { shown.push(' ') }
-  }
-
-  shown
-}
-
-fn looks_deeper(line: Str, than: Str) -> Bool {
-  [4, 8].all(width => shown_margin(line, width).starts_with(shown_margin(than, width) + " "))
-}
-
-// The opening lines of a text, with their endings.
-fn opening_of(text: Str) -> Text {
-  var opening = ""
-  for at, line in text.split_inclusive('\n') {
-    is_coding = line.trim().starts_with("#") and line.contains("-*-")
-    if at == 0 and (line.starts_with("#!") or is_coding) { opening.add(line) }
-    if at == 1 and text.starts_with("#!") and is_coding { opening.add(line) }
-  }
-
-  opening
-}
-
-// Whether `line`, which is no comment, goes on with the value that runs from `key` to `last`.
-fn goes_on(dialect: Dialect, key: Str, last: Str, line: Str) -> Bool {
-  match dialect.continuation {
-    some(:backslash) => last.replace(`\\`, "").ends_with(`\`)  // A pair is one escaped backslash.
-    some(:indent) => not line.is_blank() and looks_deeper(line, key)
-    none => false
-  }
-}
-
-// Reads a text by README.md's rules on who owns a line.
-fn read_plainly(text: Str, dialect: Dialect = Dialect {}) -> List<Seen> {
-  var seen = List<Seen>(), first_waiting = 0, counts = Map<Slot, Int>()
-  var group: Group? = none
-  var open: Seen? = none        // a key whose comment may go on below it
-  var span: (Int, Int)? = none  // the first and last lines of the latest value
-  opening_count = opening_of(text).lines().size
-  for at, line in text.lines() {
-    body = line.trim()
-    if not body.starts_with("#")
-        and span is some((first, last))
-        and goes_on(dialect, seen[first].text, seen[last].text, line) {
-      key = copy seen[first]
-      seen[first].value = key.text.cut('=').1?.trim()
-      for edit among in seen[last + 1..] { among = Seen { ..key, text: among.text, value: none } }
-      seen.push(Seen { ..key, text: line, value: body })
-      open = key
-      span = (first, at)
-      first_waiting = seen.size
-      continue
-    }
-
-    is_comment =
-      at >= opening_count and body.starts_with("#") and not body.contains("settings-release")
-    if is_comment and open is some(key) and looks_deeper(line, key.text) {
-      seen.push(Seen { ..key, text: line, value: none })
-      first_waiting = seen.size
-      continue
-    }
-
-    open = none
-    seen.push(Seen { text: line, group })
-    if is_comment { continue }
-    is_literal = dialect.is_literal and body.cut('#').0.has('=')
-    (name, value) = (if is_literal { body } else { body.cut('#').0 }).cut('=')
-    if body.starts_with("!include") {
-      seen[at].is_include = true
-      seen[at].comments = seen[first_waiting..at].map(own => own.text)
-      span = none
-    } else if body.strip_prefix("[") is some(rest) {
-      seen[at].is_header = true
-      group = Group.from_name(rest.cut(']').0)
-      span = none
-      for edit own in seen[first_waiting..] { own.group = group }
-    } else if Word.from_name(name.trim()) is some(word) {
-      slot = Slot { group, word }
-      for edit own in seen[first_waiting..] {
-        own.owner = slot
-        own.occurrence = counts.get(slot) else 0
-      }
-
-      counts.increment(slot)
-      seen[at].value = value?.trim() else "flag"
-      span = (at, at)
-      if body.has('#') and not is_literal { open = seen[at] }
-    }
-
-    first_waiting = seen.size
-  }
-
-  seen
-}
-
-// The key that has this one's comments after a step.
-fn Step.heir(self, slot: Slot) -> Slot? {
-  match self {
-    :rename(from, to) | :double(from, to) if slot == from => to
-    :move(from) if slot.group == from => Slot { ..slot, group: other(from) }
-    :split(from, first, second) if slot == from and second != from => first
-    :remove(gone) if slot == gone => none
-    else => slot
-  }
-}
-
-type Rows = List<Row> where it.size <= 20
-type Steps = List<Step> where it.size <= 6
+import ./values { Value }
 
 test "an upgrade stops exactly when it has to, and otherwise loses nothing" (
   rows: Rows,
@@ -461,18 +135,6 @@ test "a comment between two keys goes with the one that it seems to belong to" {
   expect_comments_follow(text, [step], upgrade.through(text, releases_of([step])))
 }
 
-// Whether a step would give this key its value, had she set another that she hasn't.
-fn Step.stands_in(self, slot: Slot, pairs: [Pair]) -> Bool {
-  groups: List<Group?> = [none, :red, :blue]
-  unset = groups
-    .flat_map(group => Word.all.map(word => Slot { group, word }))
-    .filter(source => not pairs.any(pair => pair.slot == source))
-  unset.any(source => ["1", "1:1"].any(value => {
-    @images(Pair { slot: source, value }) is some(images)
-      and images.any(image => image.slot == slot)
-  }))
-}
-
 // The keys that the report says she had already set.
 fn to_check(text: Str, steps: [Step]) -> Set<Text> {
   Set.of(report.describe(reading.parse(text), releases_of(steps)).filter_map(line => {
@@ -488,7 +150,7 @@ test "she's asked to check each replacement that she set without its old key" (
   text = written(rows)
   if step.line() is none or has_to_stop(text, [step]) { return }
   start = pairs_in(read_plainly(text))
-  alone = start.filter(pair => step.stands_in(pair.slot, start))
+  alone = start.filter(pair => stands_in(step, pair.slot, start))
   expect to_check(text, [step]) == Set.of(alone.map(pair => "{pair.slot.name()}"))
 }
 
@@ -550,131 +212,6 @@ test "a comment that moves up to the top stays with its key" {
   upgraded = upgrade.through(text, releases_of(steps))
   expect upgraded.starts_with(top)
   expect_comments_follow(text, steps, upgraded)
-}
-
-type Drafts = List<(Row, Form)> where it.size <= 12
-
-fn pairs_in(seen: [Seen]) -> List<Pair> {
-  var lines = Map<(Slot, Int, Int), List<Text>>(), includes_above = 0
-  for line in seen {
-    if line.is_include { includes_above += 1 }
-    if line.owner is some(slot) and line.value is some(value) {
-      lines.get_or_insert((slot, line.occurrence, includes_above), []).push(value)
-    }
-  }
-
-  lines.map((key, own) => Pair { slot: key.0, value: own.join("\n"), includes_above: key.2 })
-}
-
-// The include lines, each with its comments, and in the section that these steps leave it in.
-fn includes_after(seen: [Seen], steps: [Step]) -> List<Seen> {
-  var includes = seen.filter(line => line.is_include)
-  for step in steps {
-    for edit line in includes {
-      if step is :move(from) and line.group == from { line.group = other(from) }
-    }
-  }
-
-  includes
-}
-
-// Whether a step can write a setting between the right include lines, with each in its section.
-fn has_room(seen: [Seen], step: Step, pair: Pair) -> Bool {
-  parts = seen.split_where(line => line.is_include)
-  includes = includes_after(seen, [step])
-  start = includes.get(pair.includes_above - 1)?.group
-  can_add_header =
-    pair.includes_above == includes.size or parts[pair.includes_above].any(line => line.is_header)
-  pair.slot.group == start or (pair.slot.group is not none and can_add_header)
-}
-
-fn Seen.note(self) -> Text? { copy try @text.cut_text("# note ").1 }
-
-// Each of her comments, with the occurrence that should have it after these steps.
-fn owners(seen: [Seen], steps: [Step], skipped: [Text]) -> List<Text> {
-  seen
-    .filter_map(line => {
-      note = try line.note()
-      if skipped.has(note) { return none }
-      var owner = line.owner
-      for step in steps {
-        if owner is some(slot) { owner = step.heir(slot) }
-      }
-
-      if owner is some(slot) { "{note} {slot.spelled()} {line.occurrence}" } else { note }
-    })
-    .sorted()
-}
-
-fn expect_comments_follow(text: Str, steps: [Step], upgraded: Str, dialect: Dialect = Dialect {}) {
-  // In a continued or literal value, what looks like a comment is value.
-  before = read_plainly(text, dialect)
-  in_values = before.filter(line => (line.value else "").has('#')).filter_map(line => line.note())
-  expect owners(read_plainly(upgraded, dialect), [], in_values) == owners(before, steps, in_values)
-}
-
-fn continues_flag(seen: [Seen]) -> Bool {
-  seen
-    .filter(line => line.owner is not none and not line.text.trim().starts_with("#"))
-    .group_by(line => (line.owner, line.occurrence))
-    .any((_, own) => own.size > 1 and not own[0].text.has('='))
-}
-
-fn expect_as_modeled(dialect: Dialect, text: Str, drawn: [Step]) {
-  before = read_plainly(text, dialect)
-  if continues_flag(before) {
-    expect reading.parse(text, dialect) fails document.Unreadable { .. }
-    return
-  }
-
-  file = reading.parse(text, dialect)
-  expect layout.render(file) == text
-
-  // Every step is checked, since most long histories end in a stop.
-  all_steps = playable(drawn)
-  var stepwise = upgrade.through(text, releases_of([]), dialect)
-  for count in 1..=all_steps.size {
-    steps = all_steps[..count]
-    releases = releases_of(steps)
-    if expected(pairs_in(before.filter(line => not line.is_include)), steps) is none {
-      expect report.describe(file, releases) fails report.Stopped { .. }
-      expect upgrade.through(text, releases, dialect) fails meaning.Obstacle(_)
-      return
-    }
-
-    expect report.describe(file, releases) succeeds
-    pairs = expected(pairs_in(before), steps) else {
-      expect upgrade.through(text, releases, dialect) fails Stop { reason: :parted(_), .. }
-      expect upgrade.her_line(file, releases) is some(number)
-        and before[number - 1].value is not none
-      return
-    }
-
-    so_far = read_plainly(stepwise, dialect)
-    if not pairs.all(pair => has_room(so_far, steps[count - 1], pair)) {
-      expect upgrade.through(text, releases, dialect) fails Stop { reason: :blocked(_), .. }
-      expect upgrade.her_line(file, releases) is some(number) and before[number - 1].is_include
-      return
-    }
-
-    upgraded = upgrade.through(text, releases, dialect) catch Stop { reason: :swallowed, .. } {
-      // That takes an indented header or include line, or a key whose depth depends on a tab's
-      // width.
-      number = upgrade.her_line(file, releases) else panic("the stop has a line")
-      culprit = before[number - 1]
-      expect dialect.continuation is some(:indent)
-      expect text.has('\t')
-        or (culprit.text.starts_with(" ") and (culprit.is_header or culprit.is_include))
-      return
-    }
-
-    after = read_plainly(upgraded, dialect)
-    expect pairs_in(after).group_by(pair => pair.slot) == pairs.group_by(pair => pair.slot)
-    expect includes_after(after, []) == includes_after(before, steps)
-    expect_comments_follow(text, steps, upgraded, dialect)
-    stepwise = upgrade.through(stepwise, releases.last_items(1), dialect)
-    expect stepwise == upgraded
-  }
 }
 
 test "every dialect keeps its values, their order, their comments and its include lines" (
