@@ -2,7 +2,10 @@
 
 import server/scenarios { CommandResult }
 import ./commands { previewed, stop, with_tool }
+import ./dialects { Dialect }
+import ./drafts { Slot, Step }
 import ./helpers { gone, outcome }
+import ./plain_model { expect_as_modeled }
 
 test "a backslash continues a value with the next line that isn't a comment, whatever it is" {
   rest = " = 'x' # y \\\r\n; c \\\n{each("[u]", "b = 1", "  --port 80", "z \\\\\\\nw \\ ")}\n"
@@ -156,4 +159,14 @@ test "a doubled backslash doesn't take in the key below it" with scenarios {
           """,
     }
   })
+}
+
+test "each line is a key or more of a value, by however many backslashes end the one above" {
+  dialect = Dialect { has_repeats: true, continuation: :backslash }
+  (first, second) = (`\`.repeat(each(0..=4)), `\`.repeat(each(0..=4)))
+  text = "a={each("", `\x`)}{first}\n{each("", "# note 0.\\\n")}b=1{second}\na=2\n"
+  a = Slot { group: none, word: :a }
+  b = Slot { ..a, word: :b }
+  step = each(Step.remove(a), :rename(b, Slot { ..b, group: :red }), :new_default(b, 2))
+  expect_as_modeled(dialect, text, [step])
 }

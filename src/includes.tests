@@ -2,7 +2,10 @@
 
 import server/scenarios { CommandResult, read_file, run_command, write_file }
 import ./commands { history, previewed, refusal, with_tool }
+import ./dialects { Dialect }
+import ./drafts { Slot, Step }
 import ./helpers { gone, outcome, unexpected }
+import ./plain_model { expect_as_modeled }
 
 test "a refusal names `allow includes` only if that would admit the line" {
   advice =
@@ -218,4 +221,24 @@ test "an included file has no say in the upgrade, and is left alone" with scenar
     expect read_file("plain") == "# settings-release: 2\n\nb = 1\n{includes}"
     expect read_file("conf.d/site.cnf") == "a = 2\nb = 3\n?"
   })
+}
+
+// Drawn files seldom have an include line just where a change would pass it.
+test "no change takes a key past an include line, in any file of four lines" {
+  lines: List<Str> = ["[red]\n", "[blue]\n", "a=1\n", "!include x\n"]
+  var text = ""
+  for _ in 0..4 { text.add(lines[each(0..4)]) }
+  red = Slot { group: :red, word: :a }
+  top = Slot { ..red, group: none }
+  steps: List<Step> = [
+    :move(:red),
+    :rename(red, Slot { ..red, group: :blue }),
+    :rename(red, top),
+    :rename(top, red),
+    :new_default(red, 1),
+  ]
+
+  for step in steps {
+    expect_as_modeled(Dialect { has_repeats: true, has_includes: true }, text, [step])
+  }
 }

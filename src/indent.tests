@@ -2,7 +2,10 @@
 
 import server/scenarios { CommandResult }
 import ./commands { previewed, with_tool }
+import ./dialects { Dialect }
+import ./drafts { Slot, Step }
 import ./helpers { gone, outcome }
+import ./plain_model { expect_as_modeled }
 
 test "deeper lines continue a value, whatever they are, past blank lines and comments" {
   rest = " = 'x' # y\n  [u]\n\n; among\n b = 1\r\n\t!\n # below\n"
@@ -159,4 +162,19 @@ test "a removed continued value stays behind when the key below it moves" with s
         """,
     }
   })
+}
+
+// Drawn files seldom have these shapes, so they're tried with margins of every relative depth.
+test "no key or header joins an indented value when the lines between them go" {
+  margins: List<Str> = ["", "      ", "\t", "\t "]
+  (top, middle, low) = (margins[each(0..4)], margins[each(0..4)], margins[each(0..4)])
+  b = Slot { group: none, word: :b }
+  (text, step) = each(
+    ("{top}a=1\n{middle}b=1\n{low}a=2\n", Step.remove(b)),
+    ("{top}a=1\n[red]\n{middle}b=1\n{low}[blue]\n", Step.move(:red)),
+    ("[blue]\n{top}[red]\n{middle}a=1\n[red]\n{low}a=2\n", Step.move(:red)),
+    ("{top}b=1\n{middle}b=2\n[red]\n{low}[blue]\n", Step.rename(b, Slot { ..b, group: :red })),
+  )
+
+  expect_as_modeled(Dialect { has_repeats: true, continuation: :indent }, text, [step])
 }

@@ -1,4 +1,8 @@
+import ./drafts { Rows, Step, Steps, playable, releases_of, written }
 import ./helpers { told }
+import ./plain_model { has_to_stop, stands_in }
+import ./plain_reader { pairs_in, read_plainly }
+import ./reading
 
 test "renames are reported only if they touch the file" {
   expect told("rename a to b", "a = 1") == "2: renamed a to b"
@@ -97,4 +101,41 @@ test "a phrase that would be cut is traced to her line, and the advice gets her 
 
   // A key that keeps its name would be split again, so this one takes the second piece of advice.
   expect told("{changes} a and c", "z = x:1").ends_with("3: split a into a and c")
+}
+
+// The keys that the report says she had already set.
+fn to_check(text: Str, steps: [Step]) -> Set<Text> {
+  Set.of(describe(reading.parse(text), releases_of(steps)).filter_map(line => {
+    (name, rest) = (try line.cut_text(": check ").1).cut_text(": you had already set it")
+    copy (try rest).cut(',').0.strip_prefix(" as ") else copy name
+  }))
+}
+
+test "she's asked to check each replacement that she set without its old key" (
+  rows: Rows,
+  step: Step,
+) {
+  text = written(rows)
+  if step.line() is none or has_to_stop(text, [step]) { return }
+  start = pairs_in(read_plainly(text))
+  alone = start.filter(pair => stands_in(step, pair.slot, start))
+  expect to_check(text, [step]) == Set.of(alone.map(pair => "{pair.slot.name()}"))
+}
+
+test "she's never told that she set a key that isn't in her file" (rows: Rows, drawn: Steps) {
+  text = written(rows)
+  steps = playable(drawn)
+  if has_to_stop(text, steps) { return }
+  hers = pairs_in(read_plainly(text)).map(pair => "{pair.slot.name()}")
+  expect Set.of(hers).has_all(to_check(text, steps))
+}
+
+test "she's told to delete one of two settings exactly if both are in her file" (
+  rows: Rows,
+  drawn: Steps,
+) {
+  releases = releases_of(drawn)
+  _ = describe(reading.parse(written(rows)), releases) catch Stopped(stopped) {
+    expect stopped.explanation.contains("delete") == (stopped.explanation.count("\n  line ") == 2)
+  }
 }

@@ -2,7 +2,10 @@
 
 import server/scenarios { CommandResult }
 import ./commands { previewed, with_tool }
+import ./drafts { Rows, Slot, Step, Steps, playable, releases_of, written }
 import ./helpers { history_of, upgraded }
+import ./plain_model { expect_comments_follow, has_to_stop }
+import ./plain_reader { opening_of }
 import ./upgrade
 
 test "a stamp is added once, and then updated where it is" {
@@ -86,4 +89,46 @@ test "the opening lines stay when the key below them leaves" with scenarios {
         """,
     }
   })
+}
+
+test "opening lines stay first, and no key's comment becomes one, wherever the stamp is" (
+  rows: Rows,
+  drawn: Steps,
+  stamp_at: u8?,
+) {
+  plain = written(rows)
+  steps = playable(drawn)
+  if has_to_stop(plain, steps) { return }
+
+  // Every comment would be an opening line if it came first.
+  var lines = (each("", "#!/bin/prog \r\n") + plain.replace(".", ". -*-")).split_inclusive('\n')
+    .map(line => copy line)
+  if stamp_at is some(at) {
+    lines.insert(Int(at) % (lines.size + 1), "# settings-release: 0\n")
+  }
+
+  text = lines.join("")
+  releases = releases_of(steps)
+  upgraded = upgrade.through(text, releases)
+  expect upgraded.starts_with(opening_of(text))
+  expect stamp_at is not none or upgraded.starts_with("{opening_of(text)}# settings-release: ")
+  expect_comments_follow(text, steps, upgraded)
+  expect upgrade.through("\u{feff}{text}", releases) == "\u{feff}{upgraded}"
+}
+
+// Drawn files seldom have this shape, so it's tried with every way for the first key to go.
+test "a comment that moves up to the top stays with its key" {
+  first = Slot { group: none, word: :a }
+  second = Slot { group: none, word: :b }
+  away = Slot { group: :red, word: :a }
+  steps: List<Step> = [
+    each(Step.rename(first, away), :rename(first, second), :double(first, away), :remove(first)),
+    :rename(second, Slot { group: :blue, word: :b }),
+  ]
+
+  top = each("", "#!/bin/prog\n")
+  text = "{top}a=1{each("", " # note 0. -*-")}\n# note 1. -*-\nb=1\n# settings-release: 0\n"
+  upgraded = upgrade.through(text, releases_of(steps))
+  expect upgraded.starts_with(top)
+  expect_comments_follow(text, steps, upgraded)
 }
