@@ -17,6 +17,53 @@ test "a file is upgraded in place, and then knows its release" with scenarios {
   })
 }
 
+test "an old default that one run saves is converted and moved by the next" with scenarios {
+  with_tool(() => {
+    write_file(
+      "changes",
+      """
+        release 1
+        release 2
+        default [cache] ttl from 1500 to 500
+        release 3
+        convert [cache] ttl into ttl_s from ms to s divided by 1000
+        move [cache] to [store]
+        """,
+    )
+    write_file("app.conf", "[cache]\n# Measured in March.\nsize = 64\n")
+    expect run_command("changes app.conf --from 1 --to 2") == CommandResult {
+      stdout: """
+        2: added [cache] ttl = 1500, since the default is now 500
+        app.conf went from release 1 to 2
+
+        """,
+    }
+
+    expect run_command("changes app.conf --dry-run") == CommandResult {
+      stdout: """
+        @@ -1,9 +1,10 @@
+        -# settings-release: 2
+        +# settings-release: 3
+        {" "}
+        -[cache]
+        +[store]
+         # Measured in March.
+         size = 64
+        {" "}
+         # Release 2 changed the default of ttl from 1500 to 500.
+         # This line keeps the old value. Delete it to take the new default.
+        -ttl = 1500
+        +# Release 3 changed the unit to s. This was 1500 ms.
+        +ttl_s = 1.5
+        3: converted [cache] ttl into [cache] ttl_s from ms to s
+        3: moved 2 keys from [cache] to [store]
+        app.conf would go from release 2 to 3
+
+        """,
+    }
+  })
+}
+
 test "a conflict in the last release leaves the file as it was" with scenarios {
   with_tool(() => {
     text = "a = 1\n[s]\nc = 2\n"

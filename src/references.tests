@@ -238,6 +238,18 @@ test "a reference from a continued value in another section stops a rename" with
   })
 }
 
+test "the stop for a reference that a split would cut shows both keys" with scenarios {
+  with_tool(() => {
+    reference = `${db:address}`
+    text = "[db]\naddress = db1:5432\n\n[app]\nserver = {reference}\n"
+    expect previewed("split [app] server at : into host and port", text)
+      == broken_reference("[db] address", reference, [
+        "line 5: [app] server = {reference}",
+        "line 2: [db] address = db1:5432",
+      ])
+  })
+}
+
 test "a key is respelled, and references move along with what they refer to" with scenarios {
   with_tool(() => {
     changes = """

@@ -78,3 +78,29 @@ test "extra blanks don't shift the parts of a split" with scenarios {
     }
   })
 }
+
+test "a split at the last run of blanks leaves the others as written" with scenarios {
+  with_tool(() => {
+    changes = """
+      split [job] run at last " " into command and target
+      rename [job] mail to notify
+      """
+    text = "[job]\nrun = tar  -c \"my files\" \t/backup  # nightly\nnotify = root\n"
+    expect previewed(changes, text) == CommandResult {
+      stdout: """
+        @@ -1,3 +1,6 @@
+        +# settings-release: 2
+        +
+         [job]
+        -run = tar  -c "my files" \t/backup  # nightly
+        +command = tar  -c "my files"  # nightly
+        +target = /backup
+         notify = root
+        2: split [job] run into [job] command and [job] target
+        2: check [job] notify: you had already set it, and it replaces [job] mail
+        app.conf would go from release 1 to 2
+
+        """,
+    }
+  })
+}

@@ -51,6 +51,16 @@ test "a literal part or old default that would need quotes stops the upgrade" wi
   })
 }
 
+test "a literal old default can't end with a blank" with scenarios {
+  with_tool(() => {
+    change = `default [shell] prompt from "> " to "$"`
+    expect previewed(change, "[shell]\nhistory = 100\n", allow: "literal") == stop(
+      `the value in [shell] prompt = "> " can't be read back without quotes, `
+        + "and `allow literal` adds none"
+    )
+  })
+}
+
 test "a comment that would turn into a second stamp stops the upgrade" {
   expect upgraded("rename a to b", "a = 1 # settings-release: 9\nb = 1") fails Stop {
     reason: :false_stamp,
@@ -158,10 +168,37 @@ test "an old key isn't merged with a replacement beyond an include line" with sc
   })
 }
 
+test "a stop at an include line has her line, though an old default came first" with scenarios {
+  with_tool(() => {
+    changes = """
+      default [mysqld] port from 3306 to 3307
+      release 3
+      rename [mysqld] key_buffer to key_buffer_size
+      """
+    text = "[mysqld]\nkey_buffer = 16M\n!includedir conf.d\nkey_buffer_size = 16M\n"
+    expect previewed(changes, text, allow: "includes") == stop(
+      "line 4: [mysqld] key_buffer_size and the key that it replaces have an include line between "
+        + "them, whose files may set them too, so set both on the same side of it"
+    )
+  })
+}
+
+test "a file of only an include line has no room for an old default" with scenarios {
+  with_tool(() => {
+    changes = "release 3\ndefault [mysqld] max_connections from 100 to 151"
+    text = "# All settings are in conf.d.\n!includedir conf.d\n"
+    expect previewed(changes, text, allow: "includes") == stop(
+      "line 2: [mysqld] max_connections has to be above this include line, whose files may set it "
+        + "too, so put a section's header right above that line"
+    )
+  })
+}
+
 test "an upgrade stops at a line of hers that would come to continue a value" with scenarios {
   with_tool(() => {
     (change, text) = each(
       ("move [s] to [t]", "a = 1\n[s]\n  b = 1\n  [t]\n"),
+      ("move [old] to [new]", "debug = on\n[old]\n  size = 1\n  [new]\n"),
       ("move [s] to [t]", "a\n[s]\n\n  [t]\n"),
       ("remove b", "\ta = 1\n      b = 1\n\n\t c = 1\n"),
       ("rename b to [t] b", "\ta = 1\n      b = 1\n\n\t c = 1\n"),
