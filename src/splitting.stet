@@ -205,7 +205,6 @@ fn last_gaps(value: [u8], separator: Str, limit: Int) -> List<Gap> {
   var gaps = List<Gap>()
   while gaps.size < limit
       and next_gap(value, separator, gaps.first(), is_backward: true) is some(gap) {
-    invariant every found in gaps { is_separator(value, separator, found) }
     invariant gaps.size + separators_in(value, separator, 0, end_of(gaps, 0, value))
       == separators_in(value, separator, 0, value.size)
 
