@@ -67,12 +67,8 @@ fn at_stake(settings: Values, change: Change) -> List<(Name, Name)> {
     result.any(stake => stake.0 == name) == is_at_stake(settings, change, name)
   }
 
-  own: List<(Name, Name)> = if transfers.subject(change) is some(name) {
-    [(name, name)]
-  } else {
-    []
-  }
-
-  own + transfers.taken(change, settings)
-    .flat_map(source => { transfers.heirs(change, source).map(heir => (heir, source)) })
+  var stakes = List<(Name, Name)>()
+  if transfers.subject(change) is some(name) { stakes.push((name, name)) }
+  taken = transfers.taken(change, settings)
+  stakes + taken.flat_map(source => transfers.heirs(change, source).map(heir => (heir, source)))
 }
